@@ -1,0 +1,40 @@
+# Notes
+
+## Open questions
+The brief is silent on these. Each has the answer that the app gives today.
+
+1. **Who decides who is on the committee?** The accountant does, by appointing and removing members. So an accountant could make a majority by removing those who disagree, or by appointing friends. The app doesn't stop that, but it can't be done quietly: a removal needs a reason, each change stays in the case's history and is emailed to the members, and a settlement keeps the committee that it was counted against. Should a change need the committee's consent?
+2. **"Within a month" of what?** A deadline is a calendar date that the member chooses, and it doesn't move. The form offers "1 month", "1 year" and so on, counted from the day that it's filled in.
+3. **Can an offer be accepted once one of its dates has passed?** No. Its installments might add up on paper, but the money could no longer come in time. The accountant enters it again with new dates.
+4. **Do members see each other's instructions?** Yes, since they couldn't otherwise check the accountant's count.
+5. **Does a larger creditor have a larger vote?** No. Each seat counts once.
+6. **Can a case pass to another accountant?** Not yet.
+
+## Rules that always hold
+
+### Who may see and do what
+- Anyone who has an account can open a case, and is that case's accountant.
+- Only a case's accountant, and the members who have taken their seats, can see it. To anyone else, including the site's staff and admins, it doesn't exist. Someone who has been invited sees only their invitation.
+- Only the accountant appoints and removes members, enters debts and offers, and records an acceptance.
+- Only the person whose email address was invited can take a seat, and it never passes to anyone else. A member can resign.
+- Nobody has two seats on one committee, and the accountant has none.
+- Only a member changes their own instructions. The accountant can't, and nor can another member or an admin.
+
+### Settling
+- An offer satisfies a member when, for at least one of their sums, the installments due on or before that sum's deadline add up to that sum or more.
+- An offer is accepted only if it satisfies more than half of the whole committee, under the instructions standing at that moment. A tie isn't enough. A member who has given no instructions, or hasn't taken their seat yet, counts in the whole and not in favor.
+- An offer isn't accepted once it has been withdrawn, or the date of any of its installments has passed.
+- An offer's installments never change after it's entered.
+- Once anyone has given instructions on a debt, its debtor and its amount never change.
+- A debt is settled at most once. Once it's settled or closed, nothing about it changes.
+- Every change to a case's committee, debts, instructions or offers is in its history, which nobody can edit.
+
+## Other rules
+- "Today" is the date in the case's time zone. That and the currency are chosen when the case is opened, and never change.
+- A new deadline or installment can be today, but no earlier.
+- The instructions of someone who has left the committee no longer count, and don't come back if they're appointed again. Disabling someone's account doesn't take them off a committee.
+- A member's comment is only for people to read, and makes no difference to the count.
+- A sum or an offer may be more than the debt, as with interest or costs.
+- A debt can have several offers open at once.
+- The accountant can close a debt with no settlement, as when it's paid in full or was entered by mistake, and has to say why.
+- A committee has up to 25 seats, a member states up to 8 sums for a debt, and an offer has up to 120 installments.
