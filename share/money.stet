@@ -1,0 +1,16 @@
+// Sums of money. A case keeps all of its sums in one currency.
+
+// Each of these has two decimal places.
+pub table Currency | code: Str | title: Str {
+  gbp              | "GBP"     | "Pound sterling"
+  eur              | "EUR"     | "Euro"
+  usd              | "USD"     | "US dollar"
+  aud              | "AUD"     | "Australian dollar"
+  cad              | "CAD"     | "Canadian dollar"
+  chf              | "CHF"     | "Swiss franc"
+  hkd              | "HKD"     | "Hong Kong dollar"
+  inr              | "INR"     | "Indian rupee"
+  nzd              | "NZD"     | "New Zealand dollar"
+  sgd              | "SGD"     | "Singapore dollar"
+  zar              | "ZAR"     | "South African rand"
+}

@@ -1,0 +1,24 @@
+// The rows that the server saves. A form shows the message that follows each `where`.
+import time
+import tzdata
+import ../share/money { Currency }
+
+pub type Name = Text
+  where not it.is_blank() and it.char_count() <= 100, "Enter a name of up to 100 characters."
+
+pub type Reference = Text where it.char_count() <= 60, "Keep the reference to 60 characters."
+
+// The winding up of one company.
+pub data Case {
+  company: Name,
+  reference: Reference,
+  currency: Currency,
+  time_zone: Text,
+  accountant_id: Text,
+}
+
+// A deadline has to pass at the same moment for everyone on a case, wherever they are.
+pub fn Case.today(self, now: Moment) -> time.Date {
+  zone = tzdata.load(@time_zone) else panic("a case's time zone is checked when it's opened")
+  zone.to_local(now).date
+}
