@@ -1,5 +1,11 @@
 // Sums of money. A case keeps all of its sums in one currency.
 
+pub type Money = Decimal(2)
+
+// The upper limit keeps any total of these from overflowing.
+pub type Amount = Money
+  where 0.01 <= it <= 999_999_999_999.99, "Enter an amount above zero, and under a trillion."
+
 // Each of these has two decimal places.
 pub table Currency | code: Str | title: Str {
   gbp              | "GBP"     | "Pound sterling"
