@@ -1,9 +1,81 @@
 // Who may see and do what. Queries and mutations get their rows from here, and don't test the user
 // themselves.
+import calls
 import server/backend { User }
+import ./rows { Case, Seat }
 import ./state { State }
 
-// The ids of the cases that a user is on.
-pub fn case_ids(db: State, user: User) -> List<Text> {
-  db.cases.all_with_key(it => it.accountant, user.id).keys()
+// Someone who is on a case. Only `viewer_for` makes one, so a query can't skip the check.
+pub check Viewer {
+  pub readonly case_id: Text,
+  pub readonly case: Case,
+  pub readonly is_accountant: Bool,
+  pub readonly seat_id: Text?,
+}
+
+// A stranger gets the same answer whether or not the case exists.
+pub fn viewer_for(db: State, user: User, case_id: Str) -> Viewer {
+  case = db.cases.get(case_id) else fail calls.not_found(no_such_case)
+  is_accountant = case.accountant_id == user.id
+  seat_id = seat_held(db, user, case_id)
+  if not is_accountant and seat_id is none { fail calls.not_found(no_such_case) }
+  Viewer { case_id, case, is_accountant, seat_id }
+}
+
+const no_such_case = "There's no such case, or you aren't on it."
+
+fn seat_held(db: State, user: User, case_id: Str) -> Text? {
+  claim if result is some(id) { db.seats.row((case_id, id))?.holder_id == user.id }
+
+  db.seats.all()
+    .under(case_id)
+    .keys()
+    .map(key => key.1)
+    .first_where(id => { db.seats.get((case_id, id))?.holder_id == user.id })
+}
+
+pub fn accountant_for(db: State, user: User, case_id: Str) -> Viewer {
+  viewer = viewer_for(db, user, case_id)
+  if not viewer.is_accountant {
+    fail calls.forbidden("Only the case's accountant can do that.")
+  }
+
+  viewer
+}
+
+pub fn Viewer.own_seat_id(self) -> Text {
+  @seat_id else fail calls.forbidden("Only a member of the committee can do that.")
+}
+
+pub fn Viewer.key(self, id: Str) -> (Text, Text) { (@case_id, id) }
+
+// Every case that a user is on, with the newest first.
+pub fn viewers_for(db: State, user: User) -> List<Viewer> {
+  run = db.cases.all_with_key(it => it.accountant, user.id).keys()
+  overseen = db.seats.all_with_key(it => it.holder, user.id).keys().map(key => key.0)
+  (run + overseen).sorted().reversed().map(case_id => viewer_for(db, user, case_id))
+}
+
+// ## Seats
+
+// The seats by their ids, in the order that they were made.
+pub fn seats(db: State, viewer: Viewer) -> List<(Text, Seat)> {
+  db.seats.all().under(viewer.case_id).map(row => (row.key().1, row.value()))
+}
+
+pub fn own_seat(db: State, viewer: Viewer) -> Seat? { db.seats.get(viewer.key(try viewer.seat_id)) }
+
+// The seats that are waiting for the owner of `address`, by case and id.
+pub fn invitations(db: State, address: Str) -> List<((Text, Text), Seat)> {
+  db.seats.all_with_key(it => it.invited, address).map(row => (row.key(), row.value()))
+}
+
+pub fn invitation(db: State, address: Str?, case_id: Str, seat_id: Str) -> Seat {
+  if db.seats.get((case_id, seat_id)) is some(seat)
+      and seat.holder_id is none
+      and address == seat.email {
+    return seat
+  }
+
+  fail calls.not_found("That invitation is no longer open.")
 }

@@ -4,7 +4,8 @@ import text_search
 import tzdata
 import server/backend { Tx, User }
 import ../share/money { Currency }
-import ./access
+import ./access { Viewer }
+import ./account
 import ./rows { Case, Name, Reference }
 import ./state { State }
 
@@ -28,12 +29,36 @@ export query time_zones(_user: User, search: Text) -> List<Text> {
   found
 }
 
-pub data ListedCase { key id: Text, company: Text, reference: Text }
+// `creditor` is the one that the user sits for, or none if they're the accountant.
+pub data CaseInfo {
+  key id: Text,
+  company: Text,
+  reference: Text,
+  currency: Currency,
+  time_zone: Text,
+  accountant: Text,
+  is_accountant: Bool,
+  creditor: Text?,
+}
 
-// Gives the newest first.
-export query list(user: User, db: State) -> List<ListedCase> {
-  access.case_ids(db, user).sorted().reversed().map(id => {
-    case = db.cases.get(id) else panic("a case is never removed")
-    ListedCase { id, company: case.company, reference: case.reference }
-  })
+pub fn info_for(db: State, viewer: Viewer) -> CaseInfo {
+  case = viewer.case
+  CaseInfo {
+    id: viewer.case_id,
+    company: case.company,
+    reference: case.reference,
+    currency: case.currency,
+    time_zone: case.time_zone,
+    accountant: account.name_of(db, case.accountant_id),
+    is_accountant: viewer.is_accountant,
+    creditor: access.own_seat(db, viewer)?.creditor,
+  }
+}
+
+export query info(user: User, db: State, case_id: Text) -> CaseInfo {
+  info_for(db, access.viewer_for(db, user, case_id))
+}
+
+export query list(user: User, db: State) -> List<CaseInfo> {
+  access.viewers_for(db, user).map(viewer => info_for(db, viewer))
 }

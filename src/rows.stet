@@ -22,3 +22,9 @@ pub fn Case.today(self, now: Moment) -> time.Date {
   zone = tzdata.load(@time_zone) else panic("a case's time zone is checked when it's opened")
   zone.to_local(now).date
 }
+
+pub const max_seats = 25
+
+// A creditor's place on a case's committee. It counts from when it's made, though `holder_id` is
+// none until the owner of `email` takes it.
+pub data Seat { creditor: Name, email: Text, holder_id: Text? = none }

@@ -1,8 +1,22 @@
 // How each kind of row may change, which `State.rules` holds every mutation to. A row is none
 // before it's added, and after it's removed.
-import ./rows { Case }
+import ./rows { Case, Seat }
+
+// Whoever is making a change, as the case that it's in knows them.
+pub data Author { id: Text, is_accountant: Bool }
 
 // Every sum and date in a case would mean something else in another currency or time zone.
 pub fn allows_case(user_id: Str, old_case: Case?, new_case: Case?) -> Bool {
   old_case is none and new_case is some(opened) and opened.accountant_id == user_id
+}
+
+// `address` is the author's own email address.
+pub fn allows_seat(author: Author, address: Str?, old_seat: Seat?, new_seat: Seat?) -> Bool {
+  seat = old_seat else return author.is_accountant and new_seat?.holder_id is none
+  is_invitee = seat.holder_id is none and address == seat.email
+  if new_seat is none {
+    return author.is_accountant or is_invitee or seat.holder_id == author.id
+  }
+
+  is_invitee and not author.is_accountant and new_seat == Seat { ..seat, holder_id: author.id }
 }

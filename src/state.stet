@@ -4,8 +4,8 @@ import server/members
 import server/saved_state
 import server/store
 import ./roles { Role }
-import ./rows { Case }
-import ./rules
+import ./rows { Case, Seat }
+import ./rules { Author }
 
 // A form shows the message that follows the `where`.
 pub type UserName = Text
@@ -17,10 +17,31 @@ pub CaseIndexes is store.Indexes<Text, Case> {
   fn add_keys(edit self, _id: Text, case: Case) { @accountant.add(case.accountant_id) }
 }
 
+pub data SeatIndexes {
+  holder: store.Index<Text>,
+  invited: store.Index<Text>,
+  one_each: store.Index<(Text, Text)>,
+}
+
+pub SeatIndexes is store.Indexes<(Text, Text), Seat> {
+  fn add_keys(edit self, key: (Text, Text), seat: Seat) {
+    if seat.holder_id is some(holder_id) {
+      @holder.add(holder_id)
+    } else {
+      @invited.add(seat.email)
+    }
+
+    // An account has one address, so this keeps anyone from having two seats on a committee.
+    @one_each.add_unique((key.0, seat.email))
+  }
+}
+
+// Whatever belongs to a case has a key that begins with the case's id.
 pub type State {
   // By user id. Show these to others, and not email addresses.
   pub names: store.Table<Text, UserName> = store.Table(),
   pub cases: store.Table<Text, Case, store.InMemory, CaseIndexes> = store.Table(),
+  pub seats: store.Table<(Text, Text), Seat, store.InMemory, SeatIndexes> = store.Table(),
 }
 
 pub State is store.Tables
@@ -46,7 +67,7 @@ pub State is saved_state.Stored {
   // This runs after every change, whichever mutation, job or sign-up made it. If a rule is broken,
   // nothing is saved. Each `proved require` also shows that no mutation can break that rule.
   fn rules(before: State, after: State, edit tx: saved_state.Tx) {
-    State { names, cases } = after
+    State { names, cases, seats } = after
 
     only_own_name = names.all_changes(before.names, (member_id, _, _) => member_id == tx.user_id)
     tx.guard_rule(
@@ -60,5 +81,28 @@ pub State is saved_state.Stored {
 
     kept_cases = tx.keeps_rule("a case stays with the accountant who opened it", cases_are_kept)
     proved require kept_cases
+
+    address = address_of(tx.members, tx.user_id)
+    seats_are_kept = seats.all_changes(before.seats, (key, old_seat, new_seat) => {
+      rules.allows_seat(before.author(tx.user_id, key.0), address, old_seat, new_seat)
+    })
+
+    kept_seats =
+      tx.keeps_rule("the accountant makes a seat, and only its invitee takes it", seats_are_kept)
+    proved require kept_seats
   }
+}
+
+pub fn State.is_accountant(self, user_id: Str, case_id: Str) -> Bool {
+  @cases.get(case_id)?.accountant_id == user_id
+}
+
+fn State.author(self, user_id: Str, case_id: Str) -> Author {
+  Author { id: user_id, is_accountant: @is_accountant(user_id, case_id) }
+}
+
+// A user's email address, spelled as a seat has it. Nobody has an account until they've shown that
+// its address is theirs.
+pub fn address_of(accounts: members.Members, user_id: Str) -> Text? {
+  accounts.get(user_id).map(account => account.name.lower_ascii())
 }

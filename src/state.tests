@@ -34,3 +34,10 @@ test "a case stays with the accountant who opened it" {
   changed = each(Case { ..mill, accountant_id: "bo" }, Case { ..mill, currency: :inr })
   expect not is_allowed(each("ann", "bo"), current => current.cases.put("mill", changed))
 }
+
+test "only a case's own accountant makes its seats" {
+  seat = Seat { creditor: "Dyers", email: "cy@example.com" }
+  expect is_allowed("ann", current => current.seats.put(("mill", "dyers"), seat))
+  expect not is_allowed("bo", current => current.seats.put(("mill", "dyers"), seat))
+  expect not is_allowed("ann", current => current.seats.put(("other", "dyers"), seat))
+}

@@ -1,6 +1,6 @@
 // The first screen, which lists the cases that someone is on.
 import icons { Icon }
-import ../../src/cases { ListedCase }
+import ../../src/cases { CaseInfo }
 import ./layout { EmptyState, Shell }
 import ./new_case_form { NewCaseForm }
 
@@ -26,7 +26,7 @@ view CasesScreen() at "/" in Shell {
   if @is_opening { <NewCaseForm on.close={@is_opening = false}/> }
 }
 
-view CaseCard(case: ListedCase) {
+view CaseCard(case: CaseInfo) {
   <article class="case card">
     <h2>{case.company}</h2>
     <p class="muted">{case.reference}</p>

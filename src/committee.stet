@@ -1,0 +1,108 @@
+// Who sits on a case's committee. The accountant appoints a creditor by an email address, and its
+// owner then takes the seat.
+import calls
+import email { Email }
+import unicode
+import server/backend { Tx, User }
+import ./access { Viewer }
+import ./account
+import ./rows { Name, Seat, max_seats }
+import ./state { database, State }
+
+// `holder` is the name of whoever has taken the seat. Only the accountant is given `email`.
+pub data Member { key id: Text, creditor: Text, holder: Text?, email: Text?, is_you: Bool }
+
+export query members(user: User, db: State, case_id: Text) -> List<Member> {
+  viewer = access.viewer_for(db, user, case_id)
+  access.seats(db, viewer).map(((id, seat)) => Member {
+    id,
+    creditor: seat.creditor,
+    holder: seat.holder_id.map(holder_id => account.name_of(db, holder_id)),
+    email: if viewer.is_accountant { seat.email } else { none },
+    is_you: viewer.seat_id == id,
+  })
+}
+
+export mutation appoint(
+  user: User,
+  edit db: State,
+  edit tx: Tx,
+  case_id: Text,
+  creditor: Name,
+  address: Email,
+) {
+  viewer = access.accountant_for(db, user, case_id)
+  seat = Seat { creditor, email: "{address}" }
+  if state.address_of(tx.members, user.id) == seat.email {
+    fail calls.invalid("You can't sit on the committee that oversees you.", field: "address")
+  }
+
+  check_room_for(db, viewer, seat)
+  db.seats.insert(viewer.key(tx.new_id()), seat)
+}
+
+fn check_room_for(db: State, viewer: Viewer, seat: Seat) {
+  seats = access.seats(db, viewer)
+  if seats.size >= max_seats {
+    fail calls.invalid("A committee has at most {max_seats} seats.")
+  }
+
+  for (_, other) in seats {
+    if other.email == seat.email {
+      fail calls.invalid("That person already has a seat, for {other.creditor}.", field: "address")
+    }
+
+    if unicode.name_key(other.creditor) == unicode.name_key(seat.creditor) {
+      fail calls.invalid("That creditor already has a seat.", field: "creditor")
+    }
+  }
+}
+
+export mutation remove(user: User, edit db: State, case_id: Text, seat_id: Text) {
+  key = access.accountant_for(db, user, case_id).key(seat_id)
+  if not db.seats.has(key) {
+    fail calls.not_found("They have already left the committee.")
+  }
+
+  db.seats.remove(key)
+}
+
+export mutation resign(user: User, edit db: State, case_id: Text) {
+  viewer = access.viewer_for(db, user, case_id)
+  db.seats.remove(viewer.key(viewer.own_seat_id()))
+}
+
+// ## Invitations
+
+// This is all that someone sees of a case before they take their seat.
+pub data Invitation {
+  case_id: Text,
+  key seat_id: Text,
+  company: Text,
+  creditor: Text,
+  accountant: Text,
+}
+
+export query invitations(user: User) -> List<Invitation> {
+  address = state.address_of(database.members(), user.id) else return []
+  db = database.state()
+  access.invitations(db, address).map((((case_id, seat_id), seat)) => {
+    case = db.cases.get(case_id) else panic("a case is never removed")
+    accountant = account.name_of(db, case.accountant_id)
+    Invitation { case_id, seat_id, company: case.company, creditor: seat.creditor, accountant }
+  })
+}
+
+export mutation take_seat(user: User, edit db: State, edit tx: Tx, case_id: Text, seat_id: Text) {
+  seat = access.invitation(db, state.address_of(tx.members, user.id), case_id, seat_id)
+  if db.is_accountant(user.id, case_id) {
+    fail calls.forbidden("You can't sit on the committee that oversees you.")
+  }
+
+  db.seats.put((case_id, seat_id), Seat { ..seat, holder_id: user.id })
+}
+
+export mutation decline(user: User, edit db: State, edit tx: Tx, case_id: Text, seat_id: Text) {
+  _ = access.invitation(db, state.address_of(tx.members, user.id), case_id, seat_id)
+  db.seats.remove((case_id, seat_id))
+}

@@ -1,0 +1,85 @@
+import server/scenarios { TestClient }
+import ./account { joined, signed_in }
+import ./cases { open_case }
+import ./main { play }
+
+pub fn appointing(case_id: Str, creditor: Name, name: Str) -> calls.ExportCall<()> {
+  address = Email.read("{name}@example.com") else panic("that isn't an address")
+  Server.committee.appoint(case_id, creditor, address)
+}
+
+// Appoints someone new for `creditor`, and has them join and take their seat.
+pub fn seated(accountant: TestClient, case_id: Str, creditor: Name, name: Str) -> TestClient {
+  accountant.send(appointing(case_id, creditor, name))
+  member = joined(name)
+  take_first_seat(member)
+  member
+}
+
+pub fn take_first_seat(member: TestClient) {
+  invitation = member.send(Server.committee.invitations())[0]
+  member.send(Server.committee.take_seat(invitation.case_id, invitation.seat_id))
+}
+
+pub fn seat_of(someone: TestClient, case_id: Str, creditor: Str) -> Text {
+  everyone = someone.send(Server.committee.members(case_id))
+  everyone.first_where(it => it.creditor == creditor)?.id else panic("they have no seat")
+}
+
+test "a case opens to an invitee once they take their seat, which nobody else can" with scenarios {
+  play(() => {
+    (ann, bo, mal) = (joined("ann"), joined("bo"), joined("mal"))
+    case_id = open_case(ann, "Harlow Mills")
+    ann.send(appointing(case_id, "Bank", "BO"))
+    seat_id = seat_of(ann, case_id, "Bank")
+    expect bo.send(Server.cases.info(case_id)) fails e and e.kind is :not_found
+    expect mal.send(Server.committee.invitations()).is_empty()
+    for other in [mal, copy ann, signed_in("admin")] {
+      expect other.send(Server.committee.take_seat(case_id, seat_id)) fails e
+        and e.kind is :not_found
+      expect other.send(Server.committee.decline(case_id, seat_id)) fails e and e.kind is :not_found
+    }
+
+    take_first_seat(bo)
+    expect bo.send(Server.cases.list()).map(it => it.creditor) == [some("Bank")]
+    expect bo.send(Server.committee.invitations()).is_empty()
+    expect bo.send(Server.committee.members(case_id))[0].email is none
+    expect ann.send(Server.committee.members(case_id))[0].email == "bo@example.com"
+  })
+}
+
+test "nobody has two seats, the accountant has none, and a committee has a limit" with scenarios {
+  play(() => {
+    ann = joined("ann")
+    case_id = open_case(ann, "Harlow Mills")
+    ann.send(appointing(case_id, "Bank", "bo"))
+    expect ann.send(appointing(case_id, "Mill", "Bo")) fails e
+      and e.message == "That person already has a seat, for Bank."
+    expect ann.send(appointing(case_id, "BANK", "cy")) fails e
+      and e.message == "That creditor already has a seat."
+    expect ann.send(appointing(case_id, "Mill", "Ann")) fails e
+      and e.message == "You can't sit on the committee that oversees you."
+    for n in 2..=25 { ann.send(appointing(case_id, "Creditor {n}", "c{n}")) }
+    expect ann.send(appointing(case_id, "Mill", "cy")) fails e
+      and e.message == "A committee has at most 25 seats."
+  })
+}
+
+test "only the accountant appoints and removes, and whoever leaves loses the case" with scenarios {
+  play(() => {
+    ann = joined("ann")
+    case_id = open_case(ann, "Harlow Mills")
+    (bo, cy) = (seated(ann, case_id, "Bank", "bo"), seated(ann, case_id, "Dyers", "cy"))
+    removing = Server.committee.remove(case_id, seat_of(ann, case_id, "Dyers"))
+    expect bo.send(removing) fails e and e.kind is :forbidden
+    expect bo.send(appointing(case_id, "Friend", "di")) fails e and e.kind is :forbidden
+    expect ann.send(Server.committee.resign(case_id)) fails e and e.kind is :forbidden
+
+    ann.send(removing)
+    bo.send(Server.committee.resign(case_id))
+    expect ann.send(Server.committee.members(case_id)).is_empty()
+    for gone in [bo, cy] {
+      expect gone.send(Server.committee.members(case_id)) fails e and e.kind is :not_found
+    }
+  })
+}
