@@ -2,6 +2,7 @@
 // themselves.
 import calls
 import server/backend { User }
+import server/private_rows { Private, Reader }
 import ./rows { Case, Seat }
 import ./state { State }
 
@@ -11,15 +12,22 @@ pub check Viewer {
   pub readonly case: Case,
   pub readonly is_accountant: Bool,
   pub readonly seat_id: Text?,
+  reader: Reader,
 }
 
 // A stranger gets the same answer whether or not the case exists.
 pub fn viewer_for(db: State, user: User, case_id: Str) -> Viewer {
+  claim if succeeds {
+    result.reader.owner == case_id
+      and (db.cases.row(case_id)?.accountant_id == user.id
+        or (result.seat_id is some(id) and db.seats.row((case_id, id))?.holder_id == user.id))
+  }
+
   case = db.cases.get(case_id) else fail calls.not_found(no_such_case)
   is_accountant = case.accountant_id == user.id
   seat_id = seat_held(db, user, case_id)
   if not is_accountant and seat_id is none { fail calls.not_found(no_such_case) }
-  Viewer { case_id, case, is_accountant, seat_id }
+  Viewer { case_id, case, is_accountant, seat_id, reader: private_rows.read_as(case_id) }
 }
 
 const no_such_case = "There's no such case, or you aren't on it."
@@ -48,6 +56,9 @@ pub fn Viewer.own_seat_id(self) -> Text {
 }
 
 pub fn Viewer.key(self, id: Str) -> (Text, Text) { (@case_id, id) }
+
+// Returns none if the row is another case's.
+pub fn Viewer.read<T: Copy + Owned>(self, stored: Private<T>) -> T? { stored.read(@reader) }
 
 // Every case that a user is on, with the newest first.
 pub fn viewers_for(db: State, user: User) -> List<Viewer> {

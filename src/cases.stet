@@ -6,6 +6,7 @@ import server/backend { Tx, User }
 import ../share/money { Currency }
 import ./access { Viewer }
 import ./account
+import ./history
 import ./rows { Case, Name, Reference }
 import ./state { State }
 
@@ -20,6 +21,7 @@ export mutation open(user: User, edit db: State, edit tx: Tx, details: NewCase) 
 
   id = tx.new_id()
   db.cases.insert(id, Case { company, reference, currency, time_zone, accountant_id: user.id })
+  history.record(edit db, edit tx, id, :opened)
   id
 }
 

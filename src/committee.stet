@@ -6,7 +6,8 @@ import unicode
 import server/backend { Tx, User }
 import ./access { Viewer }
 import ./account
-import ./rows { Name, Seat, max_seats }
+import ./history
+import ./rows { Name, Reason, Seat, max_seats }
 import ./state { database, State }
 
 // `holder` is the name of whoever has taken the seat. Only the accountant is given `email`.
@@ -39,6 +40,7 @@ export mutation appoint(
 
   check_room_for(db, viewer, seat)
   db.seats.insert(viewer.key(tx.new_id()), seat)
+  history.record(edit db, edit tx, case_id, :appointed(creditor))
 }
 
 fn check_room_for(db: State, viewer: Viewer, seat: Seat) {
@@ -58,18 +60,26 @@ fn check_room_for(db: State, viewer: Viewer, seat: Seat) {
   }
 }
 
-export mutation remove(user: User, edit db: State, case_id: Text, seat_id: Text) {
+export mutation remove(
+  user: User,
+  edit db: State,
+  edit tx: Tx,
+  case_id: Text,
+  seat_id: Text,
+  reason: Reason,
+) {
   key = access.accountant_for(db, user, case_id).key(seat_id)
-  if not db.seats.has(key) {
-    fail calls.not_found("They have already left the committee.")
-  }
-
+  seat = db.seats.get(key) else fail calls.not_found("They have already left the committee.")
   db.seats.remove(key)
+  history.record(edit db, edit tx, case_id, :removed(seat.creditor, reason))
 }
 
-export mutation resign(user: User, edit db: State, case_id: Text) {
+export mutation resign(user: User, edit db: State, edit tx: Tx, case_id: Text) {
   viewer = access.viewer_for(db, user, case_id)
-  db.seats.remove(viewer.key(viewer.own_seat_id()))
+  key = viewer.key(viewer.own_seat_id())
+  seat = db.seats.get(key) else panic("a member has a seat")
+  db.seats.remove(key)
+  history.record(edit db, edit tx, case_id, :resigned(seat.creditor))
 }
 
 // ## Invitations
@@ -100,9 +110,11 @@ export mutation take_seat(user: User, edit db: State, edit tx: Tx, case_id: Text
   }
 
   db.seats.put((case_id, seat_id), Seat { ..seat, holder_id: user.id })
+  history.record(edit db, edit tx, case_id, :took_seat(seat.creditor))
 }
 
 export mutation decline(user: User, edit db: State, edit tx: Tx, case_id: Text, seat_id: Text) {
-  _ = access.invitation(db, state.address_of(tx.members, user.id), case_id, seat_id)
+  seat = access.invitation(db, state.address_of(tx.members, user.id), case_id, seat_id)
   db.seats.remove((case_id, seat_id))
+  history.record(edit db, edit tx, case_id, :declined(seat.creditor))
 }

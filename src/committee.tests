@@ -70,7 +70,7 @@ test "only the accountant appoints and removes, and whoever leaves loses the cas
     ann = joined("ann")
     case_id = open_case(ann, "Harlow Mills")
     (bo, cy) = (seated(ann, case_id, "Bank", "bo"), seated(ann, case_id, "Dyers", "cy"))
-    removing = Server.committee.remove(case_id, seat_of(ann, case_id, "Dyers"))
+    removing = Server.committee.remove(case_id, seat_of(ann, case_id, "Dyers"), "Paid in full")
     expect bo.send(removing) fails e and e.kind is :forbidden
     expect bo.send(appointing(case_id, "Friend", "di")) fails e and e.kind is :forbidden
     expect ann.send(Server.committee.resign(case_id)) fails e and e.kind is :forbidden

@@ -28,3 +28,17 @@ pub const max_seats = 25
 // A creditor's place on a case's committee. It counts from when it's made, though `holder_id` is
 // none until the owner of `email` takes it.
 pub data Seat { creditor: Name, email: Text, holder_id: Text? = none }
+
+pub type Reason = Text
+  where not it.is_blank() and it.char_count() <= 500, "Give a reason, in up to 500 characters."
+
+// Something that happened in a case.
+pub type Event =
+  | opened
+  | appointed(creditor: Text)
+  | took_seat(creditor: Text)
+  | declined(creditor: Text)
+  | resigned(creditor: Text)
+  | removed(creditor: Text, reason: Text)
+
+pub data Entry { at: Moment, author_id: Text, event: Event }

@@ -1,10 +1,11 @@
 // What the server saves, and the rules that it follows. Rows are held in memory, and each change is
 // synced to a log on disk before the reply is sent.
 import server/members
+import server/private_rows { Private }
 import server/saved_state
 import server/store
 import ./roles { Role }
-import ./rows { Case, Seat }
+import ./rows { Case, Entry, Seat }
 import ./rules { Author }
 
 // A form shows the message that follows the `where`.
@@ -36,12 +37,14 @@ pub SeatIndexes is store.Indexes<(Text, Text), Seat> {
   }
 }
 
-// Whatever belongs to a case has a key that begins with the case's id.
+// Whatever belongs to a case has a key that begins with the case's id, and a private row's owner
+// is its case.
 pub type State {
   // By user id. Show these to others, and not email addresses.
   pub names: store.Table<Text, UserName> = store.Table(),
   pub cases: store.Table<Text, Case, store.InMemory, CaseIndexes> = store.Table(),
   pub seats: store.Table<(Text, Text), Seat, store.InMemory, SeatIndexes> = store.Table(),
+  pub history: store.Table<(Text, Text), Private<Entry>> = store.Table(),
 }
 
 pub State is store.Tables
@@ -67,7 +70,7 @@ pub State is saved_state.Stored {
   // This runs after every change, whichever mutation, job or sign-up made it. If a rule is broken,
   // nothing is saved. Each `proved require` also shows that no mutation can break that rule.
   fn rules(before: State, after: State, edit tx: saved_state.Tx) {
-    State { names, cases, seats } = after
+    State { names, cases, seats, history } = after
 
     only_own_name = names.all_changes(before.names, (member_id, _, _) => member_id == tx.user_id)
     tx.guard_rule(
@@ -90,11 +93,23 @@ pub State is saved_state.Stored {
     kept_seats =
       tx.keeps_rule("the accountant makes a seat, and only its invitee takes it", seats_are_kept)
     proved require kept_seats
+
+    kept_history =
+      tx.keeps_rule("the history is never edited", history.all_old_rows(before.history, _ => false))
+    proved require kept_history
+
+    is_recorded = seats.all_changes(before.seats, (key, _, _) => after.has_news(before, key.0))
+    kept_recorded = tx.keeps_rule("every change to a case is in its history", is_recorded)
+    proved require kept_recorded
   }
 }
 
 pub fn State.is_accountant(self, user_id: Str, case_id: Str) -> Bool {
   @cases.get(case_id)?.accountant_id == user_id
+}
+
+fn State.has_news(self, before: State, case_id: Str) -> Bool {
+  @history.count_under(case_id) > before.history.count_under(case_id)
 }
 
 fn State.author(self, user_id: Str, case_id: Str) -> Author {

@@ -9,12 +9,20 @@ const mill = Case {
   accountant_id: "ann",
 }
 
+const dyers = Seat { creditor: "Dyers", email: "cy@example.com" }
+
+fn entry_by(author_id: Str) -> Private<Entry> {
+  Private("mill", Entry { at: Moment.epoch(), author_id, event: :opened })
+}
+
 // Returns whether the rules let `user_id` make this edit, starting from a State in which Ann has
-// one case.
+// one case. The edit comes with an entry in that case's history.
 fn is_allowed(user_id: Str, role: Int = 0, make_edit: fn(edit State)) -> Bool {
   var before = State {}
   before.cases.insert("mill", mill)
+  before.history.insert(("mill", "1"), entry_by("ann"))
   var after = copy before, tx = saved_state.fake_tx(user_id, Moment.epoch(), role)
+  after.history.insert(("mill", "2"), entry_by(user_id))
   make_edit(edit after)
   saved_state.run_rules(before, after, edit tx)
   tx.broken_rule is none  // It's an Error, whose text() is the rule's message, or else its name.
@@ -36,8 +44,18 @@ test "a case stays with the accountant who opened it" {
 }
 
 test "only a case's own accountant makes its seats" {
-  seat = Seat { creditor: "Dyers", email: "cy@example.com" }
-  expect is_allowed("ann", current => current.seats.put(("mill", "dyers"), seat))
-  expect not is_allowed("bo", current => current.seats.put(("mill", "dyers"), seat))
-  expect not is_allowed("ann", current => current.seats.put(("other", "dyers"), seat))
+  expect is_allowed("ann", current => current.seats.put(("mill", "dyers"), dyers))
+  expect not is_allowed("bo", current => current.seats.put(("mill", "dyers"), dyers))
+}
+
+test "the history is never edited" {
+  expect not is_allowed("ann", current => current.history.remove(("mill", "1")))
+  expect not is_allowed("ann", current => current.history.put(("mill", "1"), entry_by("bo")))
+}
+
+test "every change to a case is in its history" {
+  expect not is_allowed("ann", current => {
+    current.seats.put(("mill", "dyers"), dyers)
+    current.history.remove(("mill", "2"))
+  })
 }

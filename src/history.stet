@@ -1,0 +1,36 @@
+// Each case's history, by which the committee can see all that has been done in its name.
+import server/backend { Tx, User }
+import server/private_rows { Private }
+import ./access
+import ./account
+import ./rows { Entry, Event }
+import ./state { State }
+
+pub fn record(edit db: State, edit tx: Tx, case_id: Str, event: Event) {
+  entry = Entry { at: tx.now, author_id: tx.user_id, event }
+  db.history.insert((case_id, tx.new_id()), Private(case_id, entry))
+}
+
+pub data Line { key id: Text, at: Moment, author: Text, event: Event }
+
+// `older` is what to pass as `before` for the following page, if there is one.
+pub data HistoryPage { lines: List<Line>, older: Text? }
+
+const page_size = 50
+
+// Gives the newest first.
+export query page(user: User, db: State, case_id: Text, before: Text?) -> HistoryPage {
+  viewer = access.viewer_for(db, user, case_id)
+  newest_first = db.history.all().under(case_id).reversed()
+  found = newest_first.page(before else "", page_size, (key, stored) => {
+    entry = try viewer.read(stored)
+    Line {
+      id: key.1,
+      at: entry.at,
+      author: account.name_of(db, entry.author_id),
+      event: entry.event,
+    }
+  })
+
+  HistoryPage { lines: found.items, older: found.next }
+}
