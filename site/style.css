@@ -20,6 +20,37 @@ h2 { font-size: 1.25rem }
 /* The list of cases */
 .cases { display: grid; gap: 1rem; grid-template-columns: repeat(auto-fill, minmax(min(22rem, 100%), 1fr)) }
 
+.case { position: relative; display: grid; gap: .35rem; align-content: start }
+.case:hover { border-color: var(--primary) }
+.case h2 a { color: inherit; text-decoration: none }
+.case h2 a::after { content: ""; position: absolute; inset: 0 }
+.invitation { border-inline-start: 4px solid var(--primary) }
+
+/* A case */
+.case-header {
+  display: flex; flex-wrap: wrap; align-items: end; justify-content: space-between; gap: .5rem 2rem;
+  border-block-end: 1px solid var(--border);
+}
+.case-header > div { padding-block-end: .75rem }
+.company { font: 600 1.15rem var(--font-heading) }
+.case-header nav { display: flex; gap: 1.5rem }
+.case-header nav a {
+  display: flex; align-items: center; gap: .4rem; margin-block-end: -1px; padding-block: .75rem;
+  border-block-end: 2px solid transparent; color: var(--muted-foreground); font-weight: 500; text-decoration: none;
+}
+.case-header nav a:is(:hover, [aria-current]) { color: var(--foreground) }
+.case-header nav a[aria-current] { border-color: var(--primary) }
+.with-aside { display: grid; gap: 2rem; align-items: start; grid-template-columns: minmax(0, 1fr) 22rem }
+@media (max-width: 58rem) {
+  .with-aside { grid-template-columns: minmax(0, 1fr) }
+}
+
+/* The history */
+.history { padding: 0; list-style: none }
+.history li { display: flex; flex-wrap: wrap; gap: .1rem 1.5rem; padding-block: .7rem; border-block-end: 1px solid var(--border) }
+.history time { width: 11rem; font-variant-numeric: tabular-nums }
+.history p { flex: 1 1 20rem }
+
 /* Signing in */
 .welcome { display: grid; align-items: center; min-height: 100dvh; grid-template-columns: 1.15fr 1fr }
 .welcome > section {

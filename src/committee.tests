@@ -1,4 +1,5 @@
-import server/scenarios { TestClient }
+import test_tabs { css }
+import server/scenarios { TestClient, becomes_true }
 import ./account { joined, signed_in }
 import ./cases { open_case }
 import ./main { play }
@@ -81,5 +82,56 @@ test "only the accountant appoints and removes, and whoever leaves loses the cas
     for gone in [bo, cy] {
       expect gone.send(Server.committee.members(case_id)) fails e and e.kind is :not_found
     }
+  })
+}
+
+// ## Through the page
+
+test "the accountant appoints three, of whom one sits and one declines" with scenarios, test_tabs {
+  play(() => {
+    ann = joined("ann")
+    office = ann.open_tab("/cases/{open_case(ann, "Harlow Mills")}/committee")
+    expect office.is_visible("Nobody has been appointed")
+    for (creditor, name) in [("Bank", "bo"), ("Dyers", "cy"), ("Haulage", "di")] {
+      office.type("Creditor", creditor)
+      office.type("Their representative's email", "{name}@example.com")
+      office.click("Appoint")
+    }
+
+    expect office.is_visible("An offer needs 2 of 3 seats, counting any that haven't been taken.")
+    (bo, cy) = (joined("bo").open_tab("/"), joined("cy").open_tab("/"))
+    bo.click("Take your seat")
+    expect bo.is_visible("You sit for Bank") and not bo.is_visible("Appoint")
+    cy.click("Decline")
+    cy.click("Decline the seat")
+    expect cy.is_visible("You aren't on a case yet")
+    expect becomes_true(5s, () => office.texts(css(".members strong")) == ["Bank", "Haulage"])
+    expect office.texts(css(".members small")) == ["bo · bo@example.com", "di@example.com"]
+    expect office.count(css(".members .badge")) == 1
+    expect office.is_visible("An offer needs 2 of 2 seats, counting any that haven't been taken.")
+  })
+}
+
+test "a removal needs a reason, which the rest of the committee can read"
+    with scenarios, test_tabs {
+  play(() => {
+    ann = joined("ann")
+    case_id = open_case(ann, "Harlow Mills")
+    (bo, _) = (seated(ann, case_id, "Bank", "bo"), seated(ann, case_id, "Dyers", "cy"))
+    office = ann.open_tab("/cases/{case_id}/committee")
+    office.click("Remove Dyers")
+    office.type("Reason", " ")
+    office.click("Remove from the committee")
+    expect office.is_visible("Give a reason, in up to 500 characters.")
+    office.type("Reason", "Sold its claim")
+    office.click("Remove from the committee")
+
+    tab = bo.open_tab("/cases/{case_id}/history")
+    expect tab.texts(css(".history p"))[0]
+      == "ann removed Dyers from the committee: “Sold its claim”"
+    tab.click("Committee")
+    tab.click("Resign")
+    tab.click(css("dialog button", text: "Resign"))
+    expect tab.is_visible("You aren't on a case yet")
   })
 }

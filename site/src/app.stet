@@ -4,6 +4,8 @@ import icons { Icon }
 import site
 import ./account_screen
 import ./cases_screen
+import ./committee_screen
+import ./history_screen
 import ./layout { Layout }
 import ./people_screen
 import ./reset_screens

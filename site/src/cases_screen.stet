@@ -1,11 +1,16 @@
 // The first screen, which lists the cases that someone is on.
 import icons { Icon }
+import router
+import widgets/dialog
 import ../../src/cases { CaseInfo }
+import ../../src/committee { Invitation }
+import ./case_layout { byline }
 import ./layout { EmptyState, Shell }
 import ./new_case_form { NewCaseForm }
 
 view CasesScreen() at "/" in Shell {
   live listed = await Server.cases.list()
+  live invitations = await Server.committee.invitations()
   var is_opening = false
 
   <title>"Your cases"</title>
@@ -14,7 +19,8 @@ view CasesScreen() at "/" in Shell {
       <h1>"Your cases"</h1>
       <button on.click={@is_opening = true}><Icon name={icons.plus}/>"Open a case"</button>
     </header>
-    if @listed.is_empty() {
+    for invitation in @invitations { <InvitationCard invitation={invitation}/> }
+    if @listed.is_empty() and @invitations.is_empty() {
       <EmptyState title="You aren't on a case yet">
         "If you're the accountant, open one. If you're on a creditors' committee, ask the accountant to appoint you, and your invitation will appear here."
       </EmptyState>
@@ -28,7 +34,43 @@ view CasesScreen() at "/" in Shell {
 
 view CaseCard(case: CaseInfo) {
   <article class="case card">
-    <h2>{case.company}</h2>
-    <p class="muted">{case.reference}</p>
+    <h2><a href="/cases/{case.id}/committee">{case.company}</a></h2>
+    <p class="muted">{byline(case)}</p>
+  </article>
+}
+
+view InvitationCard(invitation: Invitation) {
+  action take_seat() {
+    skip if running
+
+    await Server.committee.take_seat(invitation.case_id, invitation.seat_id)
+    router.push("/cases/{invitation.case_id}/committee")
+  }
+
+  action decline() {
+    skip if running
+
+    detail = "{invitation.creditor} will have no seat, unless the accountant appoints it again."
+    if await dialog.confirm(
+      "Decline the seat?",
+      detail,
+      accept: "Decline the seat",
+      is_destructive: true,
+    ) {
+      await Server.committee.decline(invitation.case_id, invitation.seat_id)
+    }
+  }
+
+  <article class="invitation card row">
+    <div>
+      <h2>{invitation.company}</h2>
+      <p>
+        "{invitation.accountant} has appointed you to the creditors' committee, for {invitation.creditor}."
+      </p>
+    </div>
+    <div class="row end">
+      <button class="primary" on.click={take_seat()}>"Take your seat"</button>
+      <button class="ghost" on.click={decline()}>"Decline"</button>
+    </div>
   </article>
 }

@@ -1,5 +1,6 @@
 // The form with which an accountant opens a case.
 import locale
+import router
 import widgets/combobox { Option }
 import ../../share/money { Currency }
 import ../../src/cases
@@ -9,8 +10,8 @@ pub view NewCaseForm(on.close) {
   <FormDialog title="Open a case" on.close={on.close()}>
     <form
       on.submit={
-        _ = await Server.cases.open(form)
-        on.close()
+        id = await Server.cases.open(form)
+        router.push("/cases/{id}/committee")
       }
     >
       <Field label="Company being wound up" name="company" required autofocus autocomplete="off"/>

@@ -1,0 +1,39 @@
+// What the screens of one case share.
+import icons { Icon }
+import router
+import ../../src/cases { CaseInfo }
+import ./layout { Shell }
+
+pub view CaseLayout(case_id: Text, children: view()) at "/cases/{case_id}" in Shell {
+  live case = await Server.cases.info(case_id)
+  live section = Text(router.segments().get(2) else "debts")
+
+  <main class="flow">
+    <header class="case-header">
+      <div>
+        <p class="company">{@case.company}</p>
+        <p class="muted">{byline(@case)}</p>
+      </div>
+      <nav aria-label="Case">
+        <a href="/cases/{case_id}/committee" aria-current={if @section == "committee" { "page" }}>
+          <Icon name={icons.users}/>"Committee"
+        </a>
+        <a href="/cases/{case_id}/history" aria-current={if @section == "history" { "page" }}>
+          <Icon name={icons.scroll_text}/>"History"
+        </a>
+      </nav>
+    </header>
+    children()
+  </main>
+}
+
+// The case's reference, and the part that the user has in it.
+pub fn byline(case: CaseInfo) -> Text {
+  part: Text = if case.creditor is some(creditor) {
+    "You sit for {creditor}"
+  } else {
+    "You're the accountant"
+  }
+
+  if case.reference.is_blank() { part } else { "{case.reference} · {part}" }
+}

@@ -1,0 +1,48 @@
+// All that has happened in a case, with the newest first.
+import locale
+import ../../src/cases { CaseInfo }
+import ../../src/history { Line }
+import ./case_layout { CaseLayout }
+
+view HistoryScreen(
+  case_id: Text,
+  before: Text? = none,
+) at "/cases/{case_id}/history" in CaseLayout {
+  live case = await Server.cases.info(case_id)
+  live page = await Server.history.page(case_id, before)
+
+  <title>"History · {@case.company}"</title>
+  <header>
+    <hgroup>
+      <h1>"History"</h1>
+      <p>"Nobody can edit this record. Times are for {@case.time_zone.replace("_", " ")}."</p>
+    </hgroup>
+  </header>
+  <ol class="history">
+    for line in @page.lines { <HistoryLine case={@case} line={line}/> }
+  </ol>
+  <nav class="row" aria-label="Pages">
+    if before is not none { <a href="/cases/{case_id}/history">"Newest"</a> }
+    if @page.older is some(older) {
+      <a class="end" href="/cases/{case_id}/history?before={older}">"Older"</a>
+    }
+  </nav>
+}
+
+view HistoryLine(case: CaseInfo, line: Line) {
+  <li>
+    <time class="muted">{locale.date_time(line.at, zone: case.time_zone)}</time>
+    <p><strong>{line.author}</strong> " {what_they_did(line)}"</p>
+  </li>
+}
+
+fn what_they_did(line: Line) -> Text {
+  match line.event {
+    :opened => "opened the case."
+    :appointed(creditor) => "appointed {creditor} to the committee."
+    :took_seat(creditor) => "took the seat of {creditor}."
+    :declined(creditor) => "declined the seat of {creditor}."
+    :resigned(creditor) => "resigned the seat of {creditor}."
+    :removed(creditor, reason) => "removed {creditor} from the committee: “{reason}”"
+  }
+}
