@@ -3,7 +3,7 @@
 import calls
 import server/backend { User }
 import server/private_rows { Private, Reader }
-import ./rows { Case, Seat }
+import ./rows { Case, Debt, Seat }
 import ./state { State }
 
 // Someone who is on a case. Only `viewer_for` makes one, so a query can't skip the check.
@@ -60,6 +60,9 @@ pub fn Viewer.key(self, id: Str) -> (Text, Text) { (@case_id, id) }
 // Returns none if the row is another case's.
 pub fn Viewer.read<T: Copy + Owned>(self, stored: Private<T>) -> T? { stored.read(@reader) }
 
+// Wraps a row for saving, so that it belongs to the viewer's case.
+pub fn Viewer.own<T>(self, take row: T) -> Private<T> { Private(@case_id, row) }
+
 // Every case that a user is on, with the newest first.
 pub fn viewers_for(db: State, user: User) -> List<Viewer> {
   run = db.cases.all_with_key(it => it.accountant, user.id).keys()
@@ -89,4 +92,27 @@ pub fn invitation(db: State, address: Str?, case_id: Str, seat_id: Str) -> Seat 
   }
 
   fail calls.not_found("That invitation is no longer open.")
+}
+
+// ## Debts
+
+pub fn debt_ids(db: State, viewer: Viewer) -> List<Text> {
+  db.debts.all().under(viewer.case_id).keys().map(key => key.1)
+}
+
+pub fn debt(db: State, viewer: Viewer, id: Str) -> Debt {
+  if db.debts.get(viewer.key(id)) is some(stored) and viewer.read(stored) is some(found) {
+    return found
+  }
+
+  fail calls.not_found("There's no such debt.")
+}
+
+// Every mutation that's about a debt starts here.
+pub fn open_debt(db: State, viewer: Viewer, id: Str) -> Debt {
+  found = debt(db, viewer, id)
+  match found.outcome {
+    :open => found
+    :closed(_) => fail calls.invalid("This debt has been closed, so nothing about it can change.")
+  }
 }

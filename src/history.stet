@@ -1,17 +1,19 @@
 // Each case's history, by which the committee can see all that has been done in its name.
 import server/backend { Tx, User }
 import server/private_rows { Private }
-import ./access
+import ./access { Viewer }
 import ./account
 import ./rows { Entry, Event }
 import ./state { State }
 
-pub fn record(edit db: State, edit tx: Tx, case_id: Str, event: Event) {
-  entry = Entry { at: tx.now, author_id: tx.user_id, event }
+pub fn record(edit db: State, edit tx: Tx, case_id: Str, event: Event, debt_id: Str? = none) {
+  entry = Entry { at: tx.now, author_id: tx.user_id, event, debt_id }
   db.history.insert((case_id, tx.new_id()), Private(case_id, entry))
 }
 
-pub data Line { key id: Text, at: Moment, author: Text, event: Event }
+pub data DebtLink { id: Text, debtor: Text }
+
+pub data Line { key id: Text, at: Moment, author: Text, event: Event, debt: DebtLink? }
 
 // `older` is what to pass as `before` for the following page, if there is one.
 pub data HistoryPage { lines: List<Line>, older: Text? }
@@ -23,14 +25,17 @@ export query page(user: User, db: State, case_id: Text, before: Text?) -> Histor
   viewer = access.viewer_for(db, user, case_id)
   newest_first = db.history.all().under(case_id).reversed()
   found = newest_first.page(before else "", page_size, (key, stored) => {
-    entry = try viewer.read(stored)
-    Line {
-      id: key.1,
-      at: entry.at,
-      author: account.name_of(db, entry.author_id),
-      event: entry.event,
-    }
+    line_for(db, viewer, key.1, try viewer.read(stored))
   })
 
   HistoryPage { lines: found.items, older: found.next }
+}
+
+fn line_for(db: State, viewer: Viewer, id: Str, entry: Entry) -> Line {
+  debt = entry.debt_id.map(debt_id => DebtLink {
+    id: debt_id,
+    debtor: access.debt(db, viewer, debt_id).particulars.debtor,
+  })
+
+  Line { id, at: entry.at, author: account.name_of(db, entry.author_id), event: entry.event, debt }
 }

@@ -17,8 +17,8 @@ import ./people
 import ./routes
 import ./state { database }
 
-// A case's private rows can only be read for someone who is on that case.
-claim never uses private_rows.read_as except [access.viewer_for]
+// A case's private rows can only be read for someone who is on that case, or by the rules.
+claim never uses private_rows.read_as except [access.viewer_for, state.State.rules]
 
 fn main() {
   system.private_file_modes()  // so that this machine's other users can't read what it saves

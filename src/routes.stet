@@ -5,7 +5,10 @@ import ./account
 import ./account_mail
 import ./cases
 import ./committee
+import ./debts
+import ./files
 import ./history
+import ./ledger
 import ./people
 import ./reset
 import ./state { database }
@@ -22,7 +25,10 @@ pub fn add(edit router: backend.Router) {
   account.add_routes(edit router)
   cases.add_routes(edit router)
   committee.add_routes(edit router)
+  debts.add_routes(edit router)
+  files.add_routes(edit router)
   history.add_routes(edit router)
+  ledger.add_routes(edit router)
   people.add_routes(edit router)
   reset.add_routes(edit router)
   backend.add_sign_out(edit router, database)

@@ -1,7 +1,7 @@
 // The rows that the server saves. A form shows the message that follows each `where`.
 import time
 import tzdata
-import ../share/money { Currency }
+import ../share/money { Amount, Currency }
 
 pub type Name = Text
   where not it.is_blank() and it.char_count() <= 100, "Enter a name of up to 100 characters."
@@ -32,6 +32,14 @@ pub data Seat { creditor: Name, email: Text, holder_id: Text? = none }
 pub type Reason = Text
   where not it.is_blank() and it.char_count() <= 500, "Give a reason, in up to 500 characters."
 
+pub type Note = Text where it.char_count() <= 2_000, "Keep this to 2,000 characters."
+
+pub data Particulars { debtor: Name, amount: Amount, background: Note = "" }
+
+pub type Outcome = open | closed(reason: Reason)
+
+pub data Debt { particulars: Particulars, outcome: Outcome = :open }
+
 // Something that happened in a case.
 pub type Event =
   | opened
@@ -40,5 +48,8 @@ pub type Event =
   | declined(creditor: Text)
   | resigned(creditor: Text)
   | removed(creditor: Text, reason: Text)
+  | entered_debt(particulars: Particulars)
+  | corrected_debt(particulars: Particulars)
+  | closed_debt(reason: Text)
 
-pub data Entry { at: Moment, author_id: Text, event: Event }
+pub data Entry { at: Moment, author_id: Text, event: Event, debt_id: Text? = none }

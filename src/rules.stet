@@ -1,6 +1,6 @@
 // How each kind of row may change, which `State.rules` holds every mutation to. A row is none
 // before it's added, and after it's removed.
-import ./rows { Case, Seat }
+import ./rows { Case, Debt, Seat }
 
 // Whoever is making a change, as the case that it's in knows them.
 pub data Author { id: Text, is_accountant: Bool }
@@ -19,4 +19,8 @@ pub fn allows_seat(author: Author, address: Str?, old_seat: Seat?, new_seat: Sea
   }
 
   is_invitee and not author.is_accountant and new_seat == Seat { ..seat, holder_id: author.id }
+}
+
+pub fn allows_debt(author: Author, old_debt: Debt?, new_debt: Debt?) -> Bool {
+  author.is_accountant and new_debt is not none and (old_debt?.outcome else :open) is :open
 }

@@ -25,3 +25,11 @@ test "one member can't remove another" {
   cys = Seat { creditor: "Dyers", email: "cy@example.com", holder_id: each(none, some("cy")) }
   expect not allows_seat(bo, "bo@example.com", cys, none)
 }
+
+const kestrel = Debt { particulars: rows.Particulars { debtor: "Kestrel", amount: 1_000 } }
+
+test "a debt that isn't open never changes" {
+  closed = Debt { ..kestrel, outcome: :closed("Paid") }
+  expect allows_debt(ann, kestrel, closed)
+  expect not allows_debt(ann, closed, kestrel)
+}

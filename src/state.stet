@@ -1,11 +1,11 @@
 // What the server saves, and the rules that it follows. Rows are held in memory, and each change is
 // synced to a log on disk before the reply is sent.
 import server/members
-import server/private_rows { Private }
+import server/private_rows { Private, Reader }
 import server/saved_state
 import server/store
 import ./roles { Role }
-import ./rows { Case, Entry, Seat }
+import ./rows { Case, Debt, Entry, Seat }
 import ./rules { Author }
 
 // A form shows the message that follows the `where`.
@@ -44,6 +44,7 @@ pub type State {
   pub names: store.Table<Text, UserName> = store.Table(),
   pub cases: store.Table<Text, Case, store.InMemory, CaseIndexes> = store.Table(),
   pub seats: store.Table<(Text, Text), Seat, store.InMemory, SeatIndexes> = store.Table(),
+  pub debts: store.Table<(Text, Text), Private<Debt>> = store.Table(),
   pub history: store.Table<(Text, Text), Private<Entry>> = store.Table(),
 }
 
@@ -70,7 +71,7 @@ pub State is saved_state.Stored {
   // This runs after every change, whichever mutation, job or sign-up made it. If a rule is broken,
   // nothing is saved. Each `proved require` also shows that no mutation can break that rule.
   fn rules(before: State, after: State, edit tx: saved_state.Tx) {
-    State { names, cases, seats, history } = after
+    State { names, cases, seats, debts, history } = after
 
     only_own_name = names.all_changes(before.names, (member_id, _, _) => member_id == tx.user_id)
     tx.guard_rule(
@@ -94,11 +95,25 @@ pub State is saved_state.Stored {
       tx.keeps_rule("the accountant makes a seat, and only its invitee takes it", seats_are_kept)
     proved require kept_seats
 
+    debts_are_kept = debts.all_changes(before.debts, (key, old_row, new_row) => {
+      reader = private_rows.read_as(key.0)
+      rules.allows_debt(
+        before.author(tx.user_id, key.0),
+        opened(old_row, reader),
+        opened(new_row, reader),
+      )
+    })
+
+    kept_debts =
+      tx.keeps_rule("only the accountant changes a debt, and only while it's open", debts_are_kept)
+    proved require kept_debts
+
     kept_history =
       tx.keeps_rule("the history is never edited", history.all_old_rows(before.history, _ => false))
     proved require kept_history
 
     is_recorded = seats.all_changes(before.seats, (key, _, _) => after.has_news(before, key.0))
+      and debts.all_changes(before.debts, (key, _, _) => after.has_news(before, key.0))
     kept_recorded = tx.keeps_rule("every change to a case is in its history", is_recorded)
     proved require kept_recorded
   }
@@ -107,6 +122,8 @@ pub State is saved_state.Stored {
 pub fn State.is_accountant(self, user_id: Str, case_id: Str) -> Bool {
   @cases.get(case_id)?.accountant_id == user_id
 }
+
+fn opened<T: Copy + Owned>(stored: Private<T>?, reader: Reader) -> T? { (try stored).read(reader) }
 
 fn State.has_news(self, before: State, case_id: Str) -> Bool {
   @history.count_under(case_id) > before.history.count_under(case_id)

@@ -11,15 +11,18 @@ const mill = Case {
 
 const dyers = Seat { creditor: "Dyers", email: "cy@example.com" }
 
+const kestrel = Debt { particulars: rows.Particulars { debtor: "Kestrel", amount: 1_000 } }
+
 fn entry_by(author_id: Str) -> Private<Entry> {
   Private("mill", Entry { at: Moment.epoch(), author_id, event: :opened })
 }
 
 // Returns whether the rules let `user_id` make this edit, starting from a State in which Ann has
-// one case. The edit comes with an entry in that case's history.
+// one case, with a debt. The edit comes with an entry in that case's history.
 fn is_allowed(user_id: Str, role: Int = 0, make_edit: fn(edit State)) -> Bool {
   var before = State {}
   before.cases.insert("mill", mill)
+  before.debts.insert(("mill", "kestrel"), Private("mill", kestrel))
   before.history.insert(("mill", "1"), entry_by("ann"))
   var after = copy before, tx = saved_state.fake_tx(user_id, Moment.epoch(), role)
   after.history.insert(("mill", "2"), entry_by(user_id))
@@ -46,6 +49,18 @@ test "a case stays with the accountant who opened it" {
 test "only a case's own accountant makes its seats" {
   expect is_allowed("ann", current => current.seats.put(("mill", "dyers"), dyers))
   expect not is_allowed("bo", current => current.seats.put(("mill", "dyers"), dyers))
+}
+
+fn put_debt(edit current: State, debt: Debt, owner: Str = "mill") {
+  current.debts.put(("mill", "kestrel"), Private(owner, debt))
+}
+
+test "only the accountant changes a debt, which stays in its case" {
+  closed = Debt { ..kestrel, outcome: :closed("Paid") }
+  expect is_allowed("ann", current => put_debt(edit current, closed))
+  expect not is_allowed("bo", current => put_debt(edit current, closed))
+  expect not is_allowed("ann", current => put_debt(edit current, closed, owner: "other"))
+  expect not is_allowed("ann", current => current.debts.remove(("mill", "kestrel")))
 }
 
 test "the history is never edited" {

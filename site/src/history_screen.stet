@@ -1,8 +1,10 @@
 // All that has happened in a case, with the newest first.
 import locale
+import ../../share/money { Currency }
 import ../../src/cases { CaseInfo }
 import ../../src/history { Line }
 import ./case_layout { CaseLayout }
+import ./wording { format_money }
 
 view HistoryScreen(
   case_id: Text,
@@ -32,11 +34,14 @@ view HistoryScreen(
 view HistoryLine(case: CaseInfo, line: Line) {
   <li>
     <time class="muted">{locale.date_time(line.at, zone: case.time_zone)}</time>
-    <p><strong>{line.author}</strong> " {what_they_did(line)}"</p>
+    <p><strong>{line.author}</strong> " {what_they_did(line, case.currency)}"</p>
+    if line.debt is some(debt) {
+      <a href="/cases/{case.id}/debts/{debt.id}">{debt.debtor}</a>
+    }
   </li>
 }
 
-fn what_they_did(line: Line) -> Text {
+fn what_they_did(line: Line, currency: Currency) -> Text {
   match line.event {
     :opened => "opened the case."
     :appointed(creditor) => "appointed {creditor} to the committee."
@@ -44,5 +49,10 @@ fn what_they_did(line: Line) -> Text {
     :declined(creditor) => "declined the seat of {creditor}."
     :resigned(creditor) => "resigned the seat of {creditor}."
     :removed(creditor, reason) => "removed {creditor} from the committee: “{reason}”"
+    :entered_debt(debt) =>
+      "entered a debt of {format_money(debt.amount, currency)} from {debt.debtor}."
+    :corrected_debt(debt) =>
+      "edited the debt of {format_money(debt.amount, currency)} from {debt.debtor}."
+    :closed_debt(reason) => "closed the debt without a settlement: “{reason}”"
   }
 }

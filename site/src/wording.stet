@@ -1,0 +1,8 @@
+// How sums and dates are written, so that every screen agrees.
+import locale
+import ../../share/money { Currency, Money }
+
+// Leaves out the decimals of a whole sum.
+pub fn format_money(sum: Money, currency: Currency) -> Text {
+  locale.money(sum, currency.code, decimals: if sum.units % 100 == 0 { 0 } else { 2 })
+}

@@ -1,0 +1,56 @@
+// Entering, correcting and closing the debts that are owed to a case's company.
+import calls { Edit, Seen }
+import server/backend { Tx, User }
+import ./access
+import ./history
+import ./rows { Debt, Particulars, Reason }
+import ./state { State }
+
+// Returns the new debt's id.
+export mutation enter(
+  user: User,
+  edit db: State,
+  edit tx: Tx,
+  case_id: Text,
+  particulars: Particulars,
+) -> Text {
+  viewer = access.accountant_for(db, user, case_id)
+  id = tx.new_id()
+  db.debts.insert(viewer.key(id), viewer.own(Debt { particulars }))
+  history.record(edit db, edit tx, case_id, :entered_debt(particulars), debt_id: id)
+  id
+}
+
+export mutation correct(
+  user: User,
+  edit db: State,
+  edit tx: Tx,
+  case_id: Text,
+  id: Text,
+  change: Edit<Particulars>,
+) -> Particulars {
+  viewer = access.accountant_for(db, user, case_id)
+  debt = access.open_debt(db, viewer, id)
+  particulars = change.over(debt.particulars)
+  if particulars == debt.particulars { return particulars }
+  db.debts.put(viewer.key(id), viewer.own(Debt { ..debt, particulars }))
+  history.record(edit db, edit tx, case_id, :corrected_debt(particulars), debt_id: id)
+  particulars
+}
+
+// This ends the work on a debt without settling it, so it needs no majority.
+export mutation close(
+  user: User,
+  edit db: State,
+  edit tx: Tx,
+  case_id: Text,
+  id: Text,
+  seen: Seen<Particulars>,
+  reason: Reason,
+) {
+  viewer = access.accountant_for(db, user, case_id)
+  debt = access.open_debt(db, viewer, id)
+  seen.check_unchanged(debt.particulars)
+  db.debts.put(viewer.key(id), viewer.own(Debt { ..debt, outcome: :closed(reason) }))
+  history.record(edit db, edit tx, case_id, :closed_debt(reason), debt_id: id)
+}

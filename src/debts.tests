@@ -1,0 +1,80 @@
+import server/scenarios { TestClient }
+import ../share/money { Amount }
+import ./account { joined }
+import ./cases { open_case }
+import ./committee { seated }
+import ./files { DebtFile }
+import ./main { play }
+import ./rows { Name }
+
+// Ann is the accountant. Bo sits for Bank, Cy for Dyers and Di for Haulage. Kestrel owes 1,000.
+pub data Cast {
+  ann: TestClient,
+  bo: TestClient,
+  cy: TestClient,
+  di: TestClient,
+  case_id: Text,
+  debt_id: Text,
+}
+
+pub fn set_up_case(time_zone: Str = "Europe/London") -> Cast {
+  ann = joined("ann")
+  case_id = open_case(ann, "Harlow Mills", time_zone)
+  bo = seated(ann, case_id, "Bank", "bo")
+  cy = seated(ann, case_id, "Dyers", "cy")
+  di = seated(ann, case_id, "Haulage", "di")
+  debt_id = ann.send(Server.debts.enter(case_id, owed_by("Kestrel", 1_000)))
+  Cast { ann, bo, cy, di, case_id, debt_id }
+}
+
+pub fn owed_by(debtor: Name, amount: Amount) -> Particulars { Particulars { debtor, amount } }
+
+// The same case, with another debt.
+pub fn Cast.with_debt(self, debtor: Name, amount: Amount) -> Cast {
+  Cast { ..self, debt_id: @ann.send(Server.debts.enter(@case_id, owed_by(debtor, amount))) }
+}
+
+pub fn Cast.file(self) -> DebtFile { @ann.send(Server.files.one(@case_id, @debt_id)) }
+
+pub fn Cast.correcting(self, particulars: Particulars) -> calls.ExportCall<Particulars> {
+  Server.debts.correct(@case_id, @debt_id, Edit.of(@file().particulars, particulars))
+}
+
+pub fn Cast.closing(self) -> calls.ExportCall<()> {
+  Server.debts.close(@case_id, @debt_id, Seen.of(@file().particulars), "Paid in full")
+}
+
+test "only the accountant enters, corrects and closes a debt" with scenarios {
+  play(() => {
+    cast = set_up_case()
+    other = owed_by("Osprey", 5)
+    expect cast.bo.send(Server.debts.enter(cast.case_id, other)) fails e and e.kind is :forbidden
+    expect cast.bo.send(cast.correcting(other)) fails e and e.kind is :forbidden
+    expect cast.bo.send(cast.closing()) fails e and e.kind is :forbidden
+
+    _ = cast.ann.send(cast.correcting(other))
+    expect cast.bo.send(Server.files.one(cast.case_id, cast.debt_id)).particulars == other
+  })
+}
+
+test "a debt can't be reached through another case" with scenarios {
+  play(() => {
+    (cast, mal) = (set_up_case(), joined("mal"))
+    for case_id in [copy cast.case_id, open_case(mal, "A Front")] {
+      expect mal.send(Server.files.one(case_id, cast.debt_id)) fails e and e.kind is :not_found
+    }
+  })
+}
+
+test "a closed debt doesn't change, and isn't closed from an old screen" with scenarios {
+  play(() => {
+    cast = set_up_case()
+    stale = cast.closing()
+    _ = cast.ann.send(cast.correcting(owed_by("Kestrel", 9_000)))
+    expect cast.ann.send(stale) fails e and e.code == "changed_elsewhere"
+    cast.ann.send(cast.closing())
+    expect cast.file().outcome == :closed("Paid in full")
+    expect cast.ann.send(cast.correcting(owed_by("Kestrel", 1))) fails e
+      and e.message == "This debt has been closed, so nothing about it can change."
+  })
+}
