@@ -45,6 +45,9 @@ h2 { font-size: 1.25rem }
   .with-aside { grid-template-columns: minmax(0, 1fr) }
 }
 
+/* A debt */
+.background { max-width: 48rem; white-space: pre-line }
+
 /* The history */
 .history { padding: 0; list-style: none }
 .history li { display: flex; flex-wrap: wrap; gap: .1rem 1.5rem; padding-block: .7rem; border-block-end: 1px solid var(--border) }

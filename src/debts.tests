@@ -1,3 +1,4 @@
+import test_tabs { BrowserTab, css }
 import server/scenarios { TestClient }
 import ../share/money { Amount }
 import ./account { joined }
@@ -35,6 +36,10 @@ pub fn Cast.with_debt(self, debtor: Name, amount: Amount) -> Cast {
 }
 
 pub fn Cast.file(self) -> DebtFile { @ann.send(Server.files.one(@case_id, @debt_id)) }
+
+pub fn Cast.open_debt_tab(self, person: TestClient) -> BrowserTab {
+  person.open_tab("/cases/{@case_id}/debts/{@debt_id}")
+}
 
 pub fn Cast.correcting(self, particulars: Particulars) -> calls.ExportCall<Particulars> {
   Server.debts.correct(@case_id, @debt_id, Edit.of(@file().particulars, particulars))
@@ -76,5 +81,43 @@ test "a closed debt doesn't change, and isn't closed from an old screen" with sc
     expect cast.file().outcome == :closed("Paid in full")
     expect cast.ann.send(cast.correcting(owed_by("Kestrel", 1))) fails e
       and e.message == "This debt has been closed, so nothing about it can change."
+  })
+}
+
+// ## Through the page
+
+test "the accountant enters a debt, corrects it and closes it" with scenarios, test_tabs {
+  play(() => {
+    ann = joined("ann")
+    tab = ann.open_tab("/cases/{open_case(ann, "Harlow Mills")}")
+    expect tab.is_visible("No debts yet")
+    tab.click("Enter a debt")
+    tab.type("Debtor", "Kestrel")
+    tab.type("Amount owed (GBP)", "0")
+    tab.click("Enter the debt")
+    expect tab.is_visible("Enter an amount above zero, and under a trillion.")
+    tab.type("Amount owed (GBP)", "48,200.5")
+    tab.click("Enter the debt")
+    expect tab.is_visible("Debt of £48,200.50")
+
+    tab.click("More")
+    tab.click("Edit the debt")
+    tab.type("Amount owed (GBP)", "48,000")
+    tab.click("Save")
+    expect tab.is_visible("Debt of £48,000")
+
+    tab.click("More")
+    tab.click("Close without a settlement")
+    tab.type("Reason", "Paid in full")
+    tab.click("Close the debt")
+    expect tab.is_visible("Closed without a settlement: “Paid in full”")
+      and not tab.is_visible("More")
+    tab.click("History")
+    expect tab.texts(css(".history p")) == [
+      "ann closed the debt without a settlement: “Paid in full”",
+      "ann edited the debt of £48,000 from Kestrel.",
+      "ann entered a debt of £48,200.50 from Kestrel.",
+      "ann opened the case.",
+    ]
   })
 }

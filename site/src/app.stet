@@ -5,8 +5,10 @@ import site
 import ./account_screen
 import ./cases_screen
 import ./committee_screen
+import ./debt_screen
 import ./history_screen
 import ./layout { Layout }
+import ./ledger_screen
 import ./people_screen
 import ./reset_screens
 import ./sign_in { SignInForm }

@@ -15,6 +15,9 @@ pub view CaseLayout(case_id: Text, children: view()) at "/cases/{case_id}" in Sh
         <p class="muted">{byline(@case)}</p>
       </div>
       <nav aria-label="Case">
+        <a href="/cases/{case_id}" aria-current={if @section == "debts" { "page" }}>
+          <Icon name={icons.receipt_text}/>"Debts"
+        </a>
         <a href="/cases/{case_id}/committee" aria-current={if @section == "committee" { "page" }}>
           <Icon name={icons.users}/>"Committee"
         </a>

@@ -34,7 +34,7 @@ view CasesScreen() at "/" in Shell {
 
 view CaseCard(case: CaseInfo) {
   <article class="case card">
-    <h2><a href="/cases/{case.id}/committee">{case.company}</a></h2>
+    <h2><a href="/cases/{case.id}">{case.company}</a></h2>
     <p class="muted">{byline(case)}</p>
   </article>
 }
@@ -44,7 +44,7 @@ view InvitationCard(invitation: Invitation) {
     skip if running
 
     await Server.committee.take_seat(invitation.case_id, invitation.seat_id)
-    router.push("/cases/{invitation.case_id}/committee")
+    router.push("/cases/{invitation.case_id}")
   }
 
   action decline() {

@@ -1,0 +1,78 @@
+// The accountant's forms for a debt.
+import calls { Seen }
+import editing { Draft }
+import router
+import ../../src/cases { CaseInfo }
+import ../../src/debts
+import ../../src/files { DebtFile }
+import ../../src/rows { Particulars }
+import ./layout { Field, FormButtons, FormDialog }
+
+pub view NewDebtForm(case: CaseInfo, on.close) {
+  var draft = Draft<Particulars>.blank()
+
+  <FormDialog title="Enter a debt" on.close={on.close()}>
+    <form
+      edits={edit @draft}
+      key={case.id}
+      on.submit={
+        id = await Server.debts.enter(case.id, form)
+        router.push("/cases/{case.id}/debts/{id}")
+      }
+    >
+      <DebtFields case={case} draft={edit @draft}/>
+      <FormButtons save="Enter the debt" on.cancel={on.close()}/>
+    </form>
+  </FormDialog>
+}
+
+pub view EditDebtForm(case: CaseInfo, file: DebtFile, on.close) {
+  var draft = Draft.of(file.particulars)
+
+  <FormDialog title="Edit the debt" on.close={on.close()}>
+    <form
+      edits={edit @draft}
+      key={file.id}
+      on.submit={
+        await Server.debts.correct(case.id, file.id, form)
+        on.close()
+      }
+    >
+      <DebtFields case={case} draft={edit @draft}/>
+      <FormButtons save="Save" on.cancel={on.close()}/>
+    </form>
+  </FormDialog>
+}
+
+view DebtFields(case: CaseInfo, edit draft: Draft<Particulars>) {
+  <Field label="Debtor" value={edit @draft.debtor} required autofocus/>
+  <Field
+    label="Amount owed ({case.currency.code})"
+    inputmode="decimal"
+    value={edit @draft.amount}
+    required
+  />
+  <label>
+    "Background for the committee (optional)"
+    <textarea rows="3" value={edit @draft.background}></textarea>
+  </label>
+}
+
+pub view CloseDebtForm(case: CaseInfo, file: DebtFile, on.close) {
+  live decision = calls.deciding_on(file.particulars)
+
+  <FormDialog title="Close without a settlement?" on.close={on.close()}>
+    <form
+      on.submit={
+        await Server.debts.close(case.id, file.id, @decision.seen, form)
+        on.close()
+      }
+    >
+      <p>
+        "This is for a debt that has been paid in full, or was entered by mistake. It can't be undone, and the committee will see your reason."
+      </p>
+      <Field label="Reason" name="reason" required autofocus autocomplete="off"/>
+      <FormButtons save="Close the debt" on.cancel={on.close()}/>
+    </form>
+  </FormDialog>
+}

@@ -1,0 +1,48 @@
+// One debt: what the committee would accept for it, and the offers that have been made.
+import icons { Icon }
+import widgets/menus
+import ../../src/cases { CaseInfo }
+import ../../src/files { DebtFile }
+import ./case_layout { CaseLayout }
+import ./debt_forms { CloseDebtForm, EditDebtForm }
+import ./wording { format_money }
+
+view DebtScreen(case_id: Text, id: Text) at "/cases/{case_id}/debts/{id}" in CaseLayout {
+  live case = await Server.cases.info(case_id)
+  live file = await Server.files.one(case_id, id)
+  live particulars = @file.particulars
+
+  <title>"{@particulars.debtor} · {@case.company}"</title>
+  <header>
+    <hgroup>
+      <h1>{@particulars.debtor}</h1>
+      <p>"Debt of {format_money(@particulars.amount, @case.currency)}"</p>
+    </hgroup>
+    if @case.is_accountant and @file.outcome is :open {
+      <DebtActions case={@case} file={@file} key={id}/>
+    }
+  </header>
+  if not @particulars.background.is_blank() { <p class="background">{@particulars.background}</p> }
+  if @file.outcome is :closed(reason) {
+    <p class="alert">"Closed without a settlement: “{reason}”"</p>
+  }
+}
+
+view DebtActions(case: CaseInfo, file: DebtFile) {
+  var is_editing = false
+  var is_closing = false
+
+  <div class="row">
+    <menus.Menu aria-label="More" class="icon">
+      view label() { <Icon name={icons.ellipsis}/> }
+      <menus.MenuItem on.click={@is_editing = true}>"Edit the debt"</menus.MenuItem>
+      <menus.MenuItem on.click={@is_closing = true}>"Close without a settlement"</menus.MenuItem>
+    </menus.Menu>
+  </div>
+  if @is_editing {
+    <EditDebtForm case={case} file={file} on.close={@is_editing = false}/>
+  }
+  if @is_closing {
+    <CloseDebtForm case={case} file={file} on.close={@is_closing = false}/>
+  }
+}
