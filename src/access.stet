@@ -3,7 +3,7 @@
 import calls
 import server/backend { User }
 import server/private_rows { Private, Reader }
-import ./rows { Case, Debt, Seat }
+import ./rows { Case, Debt, Seat, Standing }
 import ./state { State }
 
 // Someone who is on a case. Only `viewer_for` makes one, so a query can't skip the check.
@@ -115,4 +115,9 @@ pub fn open_debt(db: State, viewer: Viewer, id: Str) -> Debt {
     :open => found
     :closed(_) => fail calls.invalid("This debt has been closed, so nothing about it can change.")
   }
+}
+
+// Everyone on a case may read each member's instructions.
+pub fn standing(db: State, viewer: Viewer, debt_id: Str, seat_id: Str) -> Standing? {
+  viewer.read(try db.instructions.get((viewer.case_id, debt_id, seat_id)))
 }

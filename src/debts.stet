@@ -33,6 +33,12 @@ export mutation correct(
   debt = access.open_debt(db, viewer, id)
   particulars = change.over(debt.particulars)
   if particulars == debt.particulars { return particulars }
+  if db.has_instructions(case_id, id) and not particulars.is_same_debt(debt.particulars) {
+    fail calls.invalid(
+      "The committee has given instructions on this debtor and amount, so they can't change. Close the debt, and enter it again."
+    )
+  }
+
   db.debts.put(viewer.key(id), viewer.own(Debt { ..debt, particulars }))
   history.record(edit db, edit tx, case_id, :corrected_debt(particulars), debt_id: id)
   particulars

@@ -8,6 +8,7 @@ import ./committee
 import ./debts
 import ./files
 import ./history
+import ./instructions
 import ./ledger
 import ./people
 import ./reset
@@ -28,6 +29,7 @@ pub fn add(edit router: backend.Router) {
   debts.add_routes(edit router)
   files.add_routes(edit router)
   history.add_routes(edit router)
+  instructions.add_routes(edit router)
   ledger.add_routes(edit router)
   people.add_routes(edit router)
   reset.add_routes(edit router)

@@ -2,6 +2,7 @@
 import time
 import tzdata
 import ../share/money { Amount, Currency }
+import ../share/support { Terms }
 
 pub type Name = Text
   where not it.is_blank() and it.char_count() <= 100, "Enter a name of up to 100 characters."
@@ -36,9 +37,19 @@ pub type Note = Text where it.char_count() <= 2_000, "Keep this to 2,000 charact
 
 pub data Particulars { debtor: Name, amount: Amount, background: Note = "" }
 
+// The debtor and the amount are what a member's instructions are about.
+pub fn Particulars.is_same_debt(self, other: Particulars) -> Bool {
+  @debtor == other.debtor and @amount == other.amount
+}
+
 pub type Outcome = open | closed(reason: Reason)
 
 pub data Debt { particulars: Particulars, outcome: Outcome = :open }
+
+// A member would accept any one of `terms`.
+pub data Instructions { terms: Terms = [], comment: Note = "" }
+
+pub data Standing { instructions: Instructions, since: Moment }
 
 // Something that happened in a case.
 pub type Event =
@@ -51,5 +62,6 @@ pub type Event =
   | entered_debt(particulars: Particulars)
   | corrected_debt(particulars: Particulars)
   | closed_debt(reason: Text)
+  | instructed(terms: Terms)
 
 pub data Entry { at: Moment, author_id: Text, event: Event, debt_id: Text? = none }

@@ -24,3 +24,11 @@ pub fn allows_seat(author: Author, address: Str?, old_seat: Seat?, new_seat: Sea
 pub fn allows_debt(author: Author, old_debt: Debt?, new_debt: Debt?) -> Bool {
   author.is_accountant and new_debt is not none and (old_debt?.outcome else :open) is :open
 }
+
+pub fn stays_same_debt(old_debt: Debt?, new_debt: Debt?) -> Bool {
+  old_debt is some(was) and new_debt is some(now) and now.particulars.is_same_debt(was.particulars)
+}
+
+pub fn allows_instructions(user_id: Str, seat: Seat?, debt: Debt?) -> Bool {
+  seat?.holder_id == user_id and debt?.outcome is some(:open)
+}

@@ -32,4 +32,8 @@ test "a debt that isn't open never changes" {
   closed = Debt { ..kestrel, outcome: :closed("Paid") }
   expect allows_debt(ann, kestrel, closed)
   expect not allows_debt(ann, closed, kestrel)
+
+  bos_seat = Seat { ..waiting, holder_id: "bo" }
+  expect allows_instructions("bo", bos_seat, kestrel)
+  expect not allows_instructions("bo", bos_seat, closed)
 }

@@ -5,7 +5,7 @@ import server/private_rows { Private, Reader }
 import server/saved_state
 import server/store
 import ./roles { Role }
-import ./rows { Case, Debt, Entry, Seat }
+import ./rows { Case, Debt, Entry, Seat, Standing }
 import ./rules { Author }
 
 // A form shows the message that follows the `where`.
@@ -45,6 +45,9 @@ pub type State {
   pub cases: store.Table<Text, Case, store.InMemory, CaseIndexes> = store.Table(),
   pub seats: store.Table<(Text, Text), Seat, store.InMemory, SeatIndexes> = store.Table(),
   pub debts: store.Table<(Text, Text), Private<Debt>> = store.Table(),
+
+  // By case, debt and seat. A row outlives its seat, and is then ignored.
+  pub instructions: store.Table<(Text, Text, Text), Private<Standing>> = store.Table(),
   pub history: store.Table<(Text, Text), Private<Entry>> = store.Table(),
 }
 
@@ -71,7 +74,7 @@ pub State is saved_state.Stored {
   // This runs after every change, whichever mutation, job or sign-up made it. If a rule is broken,
   // nothing is saved. Each `proved require` also shows that no mutation can break that rule.
   fn rules(before: State, after: State, edit tx: saved_state.Tx) {
-    State { names, cases, seats, debts, history } = after
+    State { names, cases, seats, debts, instructions, history } = after
 
     only_own_name = names.all_changes(before.names, (member_id, _, _) => member_id == tx.user_id)
     tx.guard_rule(
@@ -108,12 +111,35 @@ pub State is saved_state.Stored {
       tx.keeps_rule("only the accountant changes a debt, and only while it's open", debts_are_kept)
     proved require kept_debts
 
+    debts_are_fixed = debts.all_changes(before.debts, (key, old_row, new_row) => {
+      reader = private_rows.read_as(key.0)
+      old_row is none
+        or not before.has_instructions(key.0, key.1)
+        or rules.stays_same_debt(opened(old_row, reader), opened(new_row, reader))
+    })
+
+    kept_fixed =
+      tx.keeps_rule("a debtor and an amount are fixed by the first instructions", debts_are_fixed)
+    proved require kept_fixed
+
+    are_own = instructions.all_changes(before.instructions, ((case_id, debt_id, seat_id), _, _) => {
+      debt = opened(before.debts.get((case_id, debt_id)), private_rows.read_as(case_id))
+      rules.allows_instructions(tx.user_id, before.seats.get((case_id, seat_id)), debt)
+    })
+
+    kept_own = tx.keeps_rule("only a member changes their own instructions", are_own)
+    proved require kept_own
+
     kept_history =
       tx.keeps_rule("the history is never edited", history.all_old_rows(before.history, _ => false))
     proved require kept_history
 
     is_recorded = seats.all_changes(before.seats, (key, _, _) => after.has_news(before, key.0))
       and debts.all_changes(before.debts, (key, _, _) => after.has_news(before, key.0))
+      and instructions.all_changes(
+        before.instructions,
+        (key, _, _) => after.has_news(before, key.0),
+      )
     kept_recorded = tx.keeps_rule("every change to a case is in its history", is_recorded)
     proved require kept_recorded
   }
@@ -121,6 +147,10 @@ pub State is saved_state.Stored {
 
 pub fn State.is_accountant(self, user_id: Str, case_id: Str) -> Bool {
   @cases.get(case_id)?.accountant_id == user_id
+}
+
+pub fn State.has_instructions(self, case_id: Str, debt_id: Str) -> Bool {
+  @instructions.count_under((case_id, debt_id)) > 0
 }
 
 fn opened<T: Copy + Owned>(stored: Private<T>?, reader: Reader) -> T? { (try stored).read(reader) }

@@ -1,6 +1,9 @@
 // These tests break each rule in `State.rules` on purpose. The mutations never do, so nothing else
 // would notice if a rule were weakened or removed. The same works for a rule that you add.
 
+import ../share/money { Amount }
+import ../share/support { by }
+
 const mill = Case {
   company: "Harlow Mills",
   reference: "",
@@ -13,16 +16,26 @@ const dyers = Seat { creditor: "Dyers", email: "cy@example.com" }
 
 const kestrel = Debt { particulars: rows.Particulars { debtor: "Kestrel", amount: 1_000 } }
 
+const bank = Seat { creditor: "Bank", email: "bo@example.com", holder_id: "bo" }
+
+fn asking_for(sum: Amount) -> Private<Standing> {
+  instructions = rows.Instructions { terms: [by(sum, "2027-04-01")] }
+  Private("mill", Standing { instructions, since: Moment.epoch() })
+}
+
 fn entry_by(author_id: Str) -> Private<Entry> {
   Private("mill", Entry { at: Moment.epoch(), author_id, event: :opened })
 }
 
 // Returns whether the rules let `user_id` make this edit, starting from a State in which Ann has
-// one case, with a debt. The edit comes with an entry in that case's history.
+// one case, with a debt for which Bo would accept 600. The edit comes with an entry in that case's
+// history.
 fn is_allowed(user_id: Str, role: Int = 0, make_edit: fn(edit State)) -> Bool {
   var before = State {}
   before.cases.insert("mill", mill)
   before.debts.insert(("mill", "kestrel"), Private("mill", kestrel))
+  before.seats.insert(("mill", "bank"), bank)
+  before.instructions.insert(("mill", "kestrel", "bank"), asking_for(600))
   before.history.insert(("mill", "1"), entry_by("ann"))
   var after = copy before, tx = saved_state.fake_tx(user_id, Moment.epoch(), role)
   after.history.insert(("mill", "2"), entry_by(user_id))
@@ -61,6 +74,26 @@ test "only the accountant changes a debt, which stays in its case" {
   expect not is_allowed("bo", current => put_debt(edit current, closed))
   expect not is_allowed("ann", current => put_debt(edit current, closed, owner: "other"))
   expect not is_allowed("ann", current => current.debts.remove(("mill", "kestrel")))
+}
+
+test "a debtor and an amount are fixed by the first instructions" {
+  particulars = each(
+    rows.Particulars { debtor: "Osprey", amount: 1_000 },
+    rows.Particulars { debtor: "Kestrel", amount: 9_000 },
+  )
+  expect not is_allowed("ann", current => put_debt(edit current, Debt { particulars }))
+}
+
+test "only a member changes their own instructions" {
+  bos = ("mill", "kestrel", "bank")
+  expect is_allowed("bo", current => current.instructions.put(bos, asking_for(1)))
+  other = each("ann", "cy", "")
+  expect not is_allowed(other, current => current.instructions.put(bos, asking_for(1)))
+  expect not is_allowed(other, current => current.instructions.remove(bos))
+  expect not is_allowed(
+    "bo",
+    current => current.instructions.put(("mill", "kestrel", "dyers"), asking_for(1)),
+  )
 }
 
 test "the history is never edited" {

@@ -4,7 +4,7 @@ import ../../share/money { Currency }
 import ../../src/cases { CaseInfo }
 import ../../src/history { Line }
 import ./case_layout { CaseLayout }
-import ./wording { format_money }
+import ./wording { format_money, format_term }
 
 view HistoryScreen(
   case_id: Text,
@@ -54,5 +54,8 @@ fn what_they_did(line: Line, currency: Currency) -> Text {
     :corrected_debt(debt) =>
       "edited the debt of {format_money(debt.amount, currency)} from {debt.debtor}."
     :closed_debt(reason) => "closed the debt without a settlement: “{reason}”"
+    :instructed(terms) if terms.is_empty() => "gave no sum that they would accept."
+    :instructed(terms) =>
+      "would accept {terms.map(term => format_term(term, currency)).join(", or ")}."
   }
 }
