@@ -13,7 +13,7 @@
 .account { display: flex; align-items: center; gap: .5rem; color: inherit; text-decoration: none }
 h1 { font-size: 1.9rem }
 h2 { font-size: 1.25rem }
-.form-dialog { width: 32rem }
+.form-dialog { width: 36rem }
 .form-dialog > h2 { margin-block-end: 1rem }
 .empty p { max-width: 32rem }
 
@@ -47,6 +47,24 @@ h2 { font-size: 1.25rem }
 
 /* A debt */
 .background { max-width: 48rem; white-space: pre-line }
+
+.stances { padding: 0; list-style: none }
+.stances > li {
+  display: grid; grid-template-columns: auto minmax(0, 2fr) minmax(0, 3fr); gap: .25rem .75rem;
+  padding-block: .85rem; border-block-start: 1px solid var(--border);
+}
+.who { display: grid; align-content: start; justify-items: start; gap: .15rem; overflow-wrap: anywhere }
+.terms { display: grid; align-content: start; gap: .2rem; font-variant-numeric: tabular-nums }
+.terms p { display: flex; flex-wrap: wrap; align-items: baseline; justify-content: space-between; gap: 0 .75rem }
+.terms small, .terms q, .expired { color: var(--muted-foreground) }
+.terms q { font-style: italic; overflow-wrap: anywhere }
+.expired > span { text-decoration: line-through }
+
+/* Forms with rows */
+.term-fields { display: grid; grid-template-columns: 1fr 1fr auto auto; gap: .25rem .5rem; align-items: start }
+.term-fields > button { margin-block-start: 1.6rem }
+.term-fields > small { grid-column: 1 / -1 }
+.add-row { justify-self: start; align-self: start }
 
 /* The history */
 .history { padding: 0; list-style: none }

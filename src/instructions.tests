@@ -1,4 +1,5 @@
-import server/scenarios { TestClient, wait }
+import test_tabs { css }
+import server/scenarios { TestClient, becomes_true, wait }
 import ../share/support { Terms, by }
 import ./account { signed_in }
 import ./committee { appointing, seat_of, take_first_seat }
@@ -94,5 +95,55 @@ test "someone who is appointed again starts with no instructions" with scenarios
     cast.ann.send(appointing(cast.case_id, "Bank", "bo"))
     take_first_seat(cast.bo)
     expect terms_by_seat(cast) == [[], [], []]
+  })
+}
+
+// ## Through the page
+
+test "a member states two sums, which the accountant sees at once" with scenarios, test_tabs {
+  play(() => {
+    cast = set_up_case()
+    (office, tab) = (cast.open_debt_tab(cast.ann), cast.open_debt_tab(cast.cy))
+    expect not office.is_visible("Give your instructions")
+    tab.click("Give your instructions")
+    tab.type("Sum 1", "900")
+    tab.click("Choose a period for sum 1")
+    tab.click("1 year")
+    expect tab.is_visible("90% of the debt, in 1 year")
+    tab.click("Add a sum")
+    tab.type("Sum 2", "600")
+    tab.type("Deadline 2", "2027-02-01")
+    tab.click("Save instructions")
+    expect tab.is_visible("That date has passed.")
+    tab.type("Deadline 2", "2027-04-01")
+    tab.click("Save instructions")
+
+    shown: List<Text> = [
+      "No instructions yet",
+      "£600 by Apr 1, 2027",
+      "£900 by Mar 1, 2028",
+      "No instructions yet",
+    ]
+    expect becomes_true(5s, () => office.texts(css(".terms p")) == shown)
+  })
+}
+
+test "a member removes one sum, and then the other" with scenarios, test_tabs {
+  play(() => {
+    cast = set_up_case()
+    instruct(cast, cast.bo, [april, next_year])
+    tab = cast.open_debt_tab(cast.bo)
+    tab.click("Change your instructions")
+    tab.double_click("Remove sum 1")
+    tab.click("Save instructions")
+    expect terms_by_seat(cast)[0] == [next_year]
+
+    tab.click("Change your instructions")
+    tab.click("Remove sum 1")
+    tab.click("Save instructions")
+    expect tab.texts(css(".terms p"))[0] == "States no sum"
+    tab.click("History")
+    expect tab.texts(css(".history p"))[2]
+      == "bo would accept £600 by Apr 1, 2027, or £900 by Mar 1, 2028."
   })
 }

@@ -38,18 +38,24 @@ pub view EditDebtForm(case: CaseInfo, file: DebtFile, on.close) {
         on.close()
       }
     >
-      <DebtFields case={case} draft={edit @draft}/>
+      if file.is_fixed {
+        <p class="muted">
+          "The committee has given instructions on this debtor and amount, so only the background can change."
+        </p>
+      }
+      <DebtFields case={case} draft={edit @draft} is_fixed={file.is_fixed}/>
       <FormButtons save="Save" on.cancel={on.close()}/>
     </form>
   </FormDialog>
 }
 
-view DebtFields(case: CaseInfo, edit draft: Draft<Particulars>) {
-  <Field label="Debtor" value={edit @draft.debtor} required autofocus/>
+view DebtFields(case: CaseInfo, edit draft: Draft<Particulars>, is_fixed: Bool = false) {
+  <Field label="Debtor" value={edit @draft.debtor} required readonly={is_fixed} autofocus/>
   <Field
     label="Amount owed ({case.currency.code})"
     inputmode="decimal"
     value={edit @draft.amount}
+    readonly={is_fixed}
     required
   />
   <label>

@@ -3,8 +3,12 @@ import icons { Icon }
 import widgets/menus
 import ../../src/cases { CaseInfo }
 import ../../src/files { DebtFile }
+import ../../src/rows { Instructions }
 import ./case_layout { CaseLayout }
 import ./debt_forms { CloseDebtForm, EditDebtForm }
+import ./instructions_form { InstructionsForm }
+import ./layout { EmptyState }
+import ./stances { Stances }
 import ./wording { format_money }
 
 view DebtScreen(case_id: Text, id: Text) at "/cases/{case_id}/debts/{id}" in CaseLayout {
@@ -21,10 +25,33 @@ view DebtScreen(case_id: Text, id: Text) at "/cases/{case_id}/debts/{id}" in Cas
     if @case.is_accountant and @file.outcome is :open {
       <DebtActions case={@case} file={@file} key={id}/>
     }
+    if @file.outcome is :open and @file.members.first_where(it => it.is_you) is some(you) {
+      <InstructButton case={@case} file={@file} saved={you.instructions} key={id}/>
+    }
   </header>
   if not @particulars.background.is_blank() { <p class="background">{@particulars.background}</p> }
   if @file.outcome is :closed(reason) {
     <p class="alert">"Closed without a settlement: “{reason}”"</p>
+  } else if @file.members.is_empty() {
+    <EmptyState title="There's no committee yet">
+      "No offer can be accepted until "
+      <a href="/cases/{case_id}/committee">"one is appointed"</a> "."
+    </EmptyState>
+  } else {
+    <h2>"Standing instructions"</h2>
+    <Stances members={@file.members} currency={@case.currency} today={@file.today}/>
+  }
+}
+
+view InstructButton(case: CaseInfo, file: DebtFile, saved: Instructions) {
+  var is_editing = false
+
+  <button class="primary" on.click={@is_editing = true}>
+    <Icon name={icons.pen_line}/>
+    if saved.terms.is_empty() { "Give your instructions" } else { "Change your instructions" }
+  </button>
+  if @is_editing {
+    <InstructionsForm case={case} file={file} saved={saved} on.close={@is_editing = false}/>
   }
 }
 

@@ -64,6 +64,19 @@ pub view FormButtons(save: Str, on.cancel) {
   </footer>
 }
 
+// Removes a row of a form. The next row then moves under the pointer, so the second click of a
+// double click is ignored.
+pub view RemoveButton(label: Str, on.remove) {
+  <button
+    type="button"
+    class="ghost icon"
+    aria-label={label}
+    on.click={if event.click_count < 2 { on.remove() }}
+  >
+    <Icon name={icons.x}/>
+  </button>
+}
+
 pub view EmptyState(title: Str, children: view()) {
   <div class="empty"><strong>{title}</strong> <p>children()</p></div>
 }

@@ -1,6 +1,6 @@
 // How sums and dates are written, so that every screen agrees.
 import locale
-import ../../share/money { Currency, Money }
+import ../../share/money { Amount, Currency, Money }
 import ../../share/support { Term }
 
 // Leaves out the decimals of a whole sum.
@@ -10,4 +10,9 @@ pub fn format_money(sum: Money, currency: Currency) -> Text {
 
 pub fn format_term(term: Term, currency: Currency) -> Text {
   "{format_money(term.sum, currency)} by {locale.date(term.deadline)}"
+}
+
+// Rounds down, so that "100%" is never said of less than the whole.
+pub fn format_share(part: Money, whole: Amount) -> Text {
+  "{i128(part.units) * 100 / whole.units}%"
 }
