@@ -3,7 +3,8 @@
 import calls
 import server/backend { User }
 import server/private_rows { Private, Reader }
-import ./rows { Case, Debt, Seat, Standing }
+import ../share/support { Position }
+import ./rows { Case, Debt, Offer, Seat, Standing }
 import ./state { State }
 
 // Someone who is on a case. Only `viewer_for` makes one, so a query can't skip the check.
@@ -120,4 +121,25 @@ pub fn open_debt(db: State, viewer: Viewer, id: Str) -> Debt {
 // Everyone on a case may read each member's instructions.
 pub fn standing(db: State, viewer: Viewer, debt_id: Str, seat_id: Str) -> Standing? {
   viewer.read(try db.instructions.get((viewer.case_id, debt_id, seat_id)))
+}
+
+pub fn committee_on(db: State, viewer: Viewer, debt_id: Str) -> List<Position> {
+  db.committee_on(viewer.reader, debt_id)
+}
+
+pub fn offer_numbers(db: State, viewer: Viewer, debt_id: Str) -> List<Int> {
+  db.offers.all().under((viewer.case_id, debt_id)).keys().map(key => key.2)
+}
+
+pub fn offer(db: State, viewer: Viewer, debt_id: Str, number: Int) -> Offer {
+  if db.offers.get((viewer.case_id, debt_id, number)) is some(stored)
+      and viewer.read(stored) is some(found) {
+    return found
+  }
+
+  fail calls.not_found("There's no such offer.")
+}
+
+pub fn is_withdrawn(db: State, viewer: Viewer, debt_id: Str, number: Int) -> Bool {
+  db.withdrawals.has((viewer.case_id, debt_id, number))
 }

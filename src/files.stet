@@ -1,8 +1,9 @@
 // A debt's file, which is all that the people on its case can see about it.
 import time
 import server/backend { Now, User }
+import ../share/support { Position, Schedule }
 import ./access { Viewer }
-import ./rows { Debt, Instructions, Outcome, Particulars, Seat }
+import ./rows { Debt, Instructions, Offer, Outcome, Particulars, Seat }
 import ./state { State }
 
 // `since` is none until the member has given instructions on this debt.
@@ -15,13 +16,27 @@ pub data MemberStance {
   since: Moment?,
 }
 
-// `is_fixed` says that the debtor and the amount can no longer be corrected.
+// An offer that's `carried` has a majority and can be accepted, and one that's `short` hasn't.
+pub type OfferStatus = carried | short | lapsed | withdrawn
+
+pub data ShownOffer {
+  key number: Int,
+  schedule: Schedule,
+  note: Text,
+  entered_at: Moment,
+  status: OfferStatus,
+}
+
+// `is_fixed` says that the debtor and the amount can no longer be corrected. `committee` is what
+// offers are counted against, and `members` has the rest of what's shown about the same seats.
 pub data DebtFile {
   key id: Text,
   particulars: Particulars,
   is_fixed: Bool,
   outcome: Outcome,
   members: List<MemberStance>,
+  committee: List<Position>,
+  offers: List<ShownOffer>,
   today: time.Date,
 }
 
@@ -29,14 +44,39 @@ pub fn file_for(db: State, viewer: Viewer, id: Str, today: time.Date) -> DebtFil
   Debt { particulars, outcome } = access.debt(db, viewer, id)
   members =
     access.seats(db, viewer).map(((seat_id, seat)) => stance_of(db, viewer, id, seat_id, seat))
+  committee = access.committee_on(db, viewer, id)
+  offers = access.offer_numbers(db, viewer, id).map(number => {
+    Offer { schedule, note, entered_at } = access.offer(db, viewer, id, number)
+    status = status_of(schedule, access.is_withdrawn(db, viewer, id, number), committee, today)
+    ShownOffer { number, schedule, note, entered_at, status }
+  })
+
   DebtFile {
     id,
     particulars,
     is_fixed: db.has_instructions(viewer.case_id, id),
     outcome,
     members,
+    committee,
+    offers,
     today,
   }
+}
+
+fn status_of(
+  schedule: Schedule,
+  is_withdrawn: Bool,
+  committee: [Position],
+  today: time.Date,
+) -> OfferStatus {
+  claim (result is :carried)
+    == (support.has_majority(schedule, committee)
+      and not is_withdrawn
+      and (every installment in schedule { installment.due >= today }))
+
+  if is_withdrawn { return :withdrawn }
+  if support.has_lapsed(schedule, today) { return :lapsed }
+  if support.has_majority(schedule, committee) { :carried } else { :short }
 }
 
 fn stance_of(db: State, viewer: Viewer, debt_id: Str, seat_id: Str, seat: Seat) -> MemberStance {

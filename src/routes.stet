@@ -10,6 +10,7 @@ import ./files
 import ./history
 import ./instructions
 import ./ledger
+import ./offers
 import ./people
 import ./reset
 import ./state { database }
@@ -31,6 +32,7 @@ pub fn add(edit router: backend.Router) {
   history.add_routes(edit router)
   instructions.add_routes(edit router)
   ledger.add_routes(edit router)
+  offers.add_routes(edit router)
   people.add_routes(edit router)
   reset.add_routes(edit router)
   backend.add_sign_out(edit router, database)

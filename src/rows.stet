@@ -1,8 +1,8 @@
 // The rows that the server saves. A form shows the message that follows each `where`.
 import time
 import tzdata
-import ../share/money { Amount, Currency }
-import ../share/support { Terms }
+import ../share/money { Amount, Currency, Money }
+import ../share/support { Schedule, Terms }
 
 pub type Name = Text
   where not it.is_blank() and it.char_count() <= 100, "Enter a name of up to 100 characters."
@@ -51,6 +51,8 @@ pub data Instructions { terms: Terms = [], comment: Note = "" }
 
 pub data Standing { instructions: Instructions, since: Moment }
 
+pub data Offer { schedule: Schedule, note: Note, entered_at: Moment }
+
 // Something that happened in a case.
 pub type Event =
   | opened
@@ -63,5 +65,7 @@ pub type Event =
   | corrected_debt(particulars: Particulars)
   | closed_debt(reason: Text)
   | instructed(terms: Terms)
+  | entered_offer(number: Int, total: Money)
+  | withdrew_offer(number: Int)
 
 pub data Entry { at: Moment, author_id: Text, event: Event, debt_id: Text? = none }

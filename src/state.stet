@@ -4,8 +4,9 @@ import server/members
 import server/private_rows { Private, Reader }
 import server/saved_state
 import server/store
+import ../share/support { Position }
 import ./roles { Role }
-import ./rows { Case, Debt, Entry, Seat, Standing }
+import ./rows { Case, Debt, Entry, Offer, Seat, Standing }
 import ./rules { Author }
 
 // A form shows the message that follows the `where`.
@@ -48,6 +49,10 @@ pub type State {
 
   // By case, debt and seat. A row outlives its seat, and is then ignored.
   pub instructions: store.Table<(Text, Text, Text), Private<Standing>> = store.Table(),
+
+  // By case, debt and number.
+  pub offers: store.Table<(Text, Text, Int), Private<Offer>> = store.Table(),
+  pub withdrawals: store.Table<(Text, Text, Int), Moment> = store.Table(),
   pub history: store.Table<(Text, Text), Private<Entry>> = store.Table(),
 }
 
@@ -74,7 +79,7 @@ pub State is saved_state.Stored {
   // This runs after every change, whichever mutation, job or sign-up made it. If a rule is broken,
   // nothing is saved. Each `proved require` also shows that no mutation can break that rule.
   fn rules(before: State, after: State, edit tx: saved_state.Tx) {
-    State { names, cases, seats, debts, instructions, history } = after
+    State { names, cases, seats, debts, instructions, offers, withdrawals, history } = after
 
     only_own_name = names.all_changes(before.names, (member_id, _, _) => member_id == tx.user_id)
     tx.guard_rule(
@@ -130,6 +135,23 @@ pub State is saved_state.Stored {
     kept_own = tx.keeps_rule("only a member changes their own instructions", are_own)
     proved require kept_own
 
+    are_by_accountant = offers.all_changes(before.offers, ((case_id, debt_id, _), _, _) => {
+      before.may_handle_offers(tx.user_id, private_rows.read_as(case_id), debt_id)
+    })
+      and withdrawals.all_changes(before.withdrawals, ((case_id, debt_id, _), _, _) => {
+        before.may_handle_offers(tx.user_id, private_rows.read_as(case_id), debt_id)
+      })
+
+    kept_offers =
+      tx.keeps_rule("only the accountant enters or withdraws an offer", are_by_accountant)
+    proved require kept_offers
+
+    are_final = offers.all_old_rows(before.offers, _ => false)
+      and withdrawals.all_old_rows(before.withdrawals, _ => false)
+    kept_final =
+      tx.keeps_rule("an offer never changes, and a withdrawal is never undone", are_final)
+    proved require kept_final
+
     kept_history =
       tx.keeps_rule("the history is never edited", history.all_old_rows(before.history, _ => false))
     proved require kept_history
@@ -140,6 +162,8 @@ pub State is saved_state.Stored {
         before.instructions,
         (key, _, _) => after.has_news(before, key.0),
       )
+      and offers.all_changes(before.offers, (key, _, _) => after.has_news(before, key.0))
+      and withdrawals.all_changes(before.withdrawals, (key, _, _) => after.has_news(before, key.0))
     kept_recorded = tx.keeps_rule("every change to a case is in its history", is_recorded)
     proved require kept_recorded
   }
@@ -153,7 +177,35 @@ pub fn State.has_instructions(self, case_id: Str, debt_id: Str) -> Bool {
   @instructions.count_under((case_id, debt_id)) > 0
 }
 
-fn opened<T: Copy + Owned>(stored: Private<T>?, reader: Reader) -> T? { (try stored).read(reader) }
+// Where every seat on a case's committee stands on a debt right now. `reader` is the case's.
+pub fn State.committee_on(self, reader: Reader, debt_id: Str) -> List<Position> {
+  // The rules and the code both count by this, so only these claims would notice a mistake in it.
+  spec seats = @seats.all().under(reader.owner).to_list()
+  claim result.size == @seats.count_under(reader.owner)
+  claim every i in 0..result.size {
+    result[i].terms
+      == (opened(
+        @instructions.row((reader.owner, debt_id, seats[i].0.1)),
+        reader,
+      )?.instructions.terms else [])
+  }
+
+  @seats.all().under(reader.owner).to_list().map(((key, seat)) => {
+    standing = opened(@instructions.get((key.0, debt_id, key.1)), reader)
+    Position { creditor: seat.creditor, terms: standing?.instructions.terms else [] }
+  })
+}
+
+fn opened<T: Copy + Owned>(stored: Private<T>?, reader: Reader) -> T? {
+  claim (result is not none) == (stored?.owner == reader.owner)
+
+  (try stored).read(reader)
+}
+
+fn State.may_handle_offers(self, user_id: Str, reader: Reader, debt_id: Str) -> Bool {
+  debt = opened(@debts.get((reader.owner, debt_id)), reader)
+  @is_accountant(user_id, reader.owner) and debt?.outcome is some(:open)
+}
 
 fn State.has_news(self, before: State, case_id: Str) -> Bool {
   @history.count_under(case_id) > before.history.count_under(case_id)

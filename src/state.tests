@@ -2,7 +2,7 @@
 // would notice if a rule were weakened or removed. The same works for a rule that you add.
 
 import ../share/money { Amount }
-import ../share/support { by }
+import ../share/support { by, on }
 
 const mill = Case {
   company: "Harlow Mills",
@@ -23,6 +23,10 @@ fn asking_for(sum: Amount) -> Private<Standing> {
   Private("mill", Standing { instructions, since: Moment.epoch() })
 }
 
+fn offer_of(amount: Amount) -> Offer {
+  Offer { schedule: [on(amount, "2027-03-10")], note: "", entered_at: Moment.epoch() }
+}
+
 fn entry_by(author_id: Str) -> Private<Entry> {
   Private("mill", Entry { at: Moment.epoch(), author_id, event: :opened })
 }
@@ -36,6 +40,7 @@ fn is_allowed(user_id: Str, role: Int = 0, make_edit: fn(edit State)) -> Bool {
   before.debts.insert(("mill", "kestrel"), Private("mill", kestrel))
   before.seats.insert(("mill", "bank"), bank)
   before.instructions.insert(("mill", "kestrel", "bank"), asking_for(600))
+  before.offers.insert(("mill", "kestrel", 1), Private("mill", offer_of(600)))
   before.history.insert(("mill", "1"), entry_by("ann"))
   var after = copy before, tx = saved_state.fake_tx(user_id, Moment.epoch(), role)
   after.history.insert(("mill", "2"), entry_by(user_id))
@@ -94,6 +99,26 @@ test "only a member changes their own instructions" {
     "bo",
     current => current.instructions.put(("mill", "kestrel", "dyers"), asking_for(1)),
   )
+}
+
+fn put_offer(edit current: State, number: Int, offer: Offer) {
+  current.offers.put(("mill", "kestrel", number), Private("mill", offer))
+}
+
+test "only the accountant enters or withdraws an offer" {
+  user_id = each("ann", "bo")
+  is_ann = user_id == "ann"
+  expect is_allowed(user_id, current => put_offer(edit current, 2, offer_of(1))) == is_ann
+  expect is_allowed(user_id, current => withdraw_offer(edit current)) == is_ann
+}
+
+fn withdraw_offer(edit current: State) {
+  current.withdrawals.put(("mill", "kestrel", 1), Moment.epoch())
+}
+
+test "an offer never changes" {
+  expect not is_allowed("ann", current => put_offer(edit current, 1, offer_of(1)))
+  expect not is_allowed("ann", current => current.offers.remove(("mill", "kestrel", 1)))
 }
 
 test "the history is never edited" {

@@ -54,6 +54,8 @@ fn what_they_did(line: Line, currency: Currency) -> Text {
     :corrected_debt(debt) =>
       "edited the debt of {format_money(debt.amount, currency)} from {debt.debtor}."
     :closed_debt(reason) => "closed the debt without a settlement: “{reason}”"
+    :entered_offer(number, total) => "entered offer {number}, of {format_money(total, currency)}."
+    :withdrew_offer(number) => "marked offer {number} as withdrawn."
     :instructed(terms) if terms.is_empty() => "gave no sum that they would accept."
     :instructed(terms) =>
       "would accept {terms.map(term => format_term(term, currency)).join(", or ")}."

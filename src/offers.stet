@@ -1,0 +1,75 @@
+// Entering a debtor's offers, and marking those that have been withdrawn.
+import calls
+import server/backend { Tx, User }
+import ../share/support { Schedule }
+import ./access { Viewer }
+import ./history
+import ./rows { Note, Offer }
+import ./state { State }
+
+pub data NewOffer { schedule: Schedule, note: Note = "" }
+
+// Returns the offer's number.
+export mutation enter(
+  user: User,
+  edit db: State,
+  edit tx: Tx,
+  case_id: Text,
+  debt_id: Text,
+  details: NewOffer,
+) -> Int {
+  add(edit db, edit tx, access.accountant_for(db, user, case_id), debt_id, details)
+}
+
+// An offer never changes, so this withdraws it, and returns the number of the one that replaces it.
+export mutation revise(
+  user: User,
+  edit db: State,
+  edit tx: Tx,
+  case_id: Text,
+  debt_id: Text,
+  number: Int,
+  details: NewOffer,
+) -> Int {
+  viewer = access.accountant_for(db, user, case_id)
+  mark_withdrawn(edit db, edit tx, viewer, debt_id, number)
+  add(edit db, edit tx, viewer, debt_id, details)
+}
+
+export mutation withdraw(
+  user: User,
+  edit db: State,
+  edit tx: Tx,
+  case_id: Text,
+  debt_id: Text,
+  number: Int,
+) {
+  mark_withdrawn(edit db, edit tx, access.accountant_for(db, user, case_id), debt_id, number)
+}
+
+fn add(edit db: State, edit tx: Tx, viewer: Viewer, debt_id: Str, details: NewOffer) -> Int {
+  _ = access.open_debt(db, viewer, debt_id)
+  today = viewer.case.today(tx.now)
+  if details.schedule.find_where(installment => installment.due < today) is some(i) {
+    fail calls.invalid("That date has passed.", field: "schedule[{i}].due")
+  }
+
+  number = db.offers.count_under(viewer.key(debt_id)) + 1
+  schedule: Schedule = details.schedule.sorted_by(installment => installment.due)
+  offer = Offer { schedule, note: details.note, entered_at: tx.now }
+  db.offers.insert((viewer.case_id, debt_id, number), viewer.own(offer))
+  total = support.total(schedule)
+  history.record(edit db, edit tx, viewer.case_id, :entered_offer(number, total), debt_id: debt_id)
+  number
+}
+
+fn mark_withdrawn(edit db: State, edit tx: Tx, viewer: Viewer, debt_id: Str, number: Int) {
+  _ = access.open_debt(db, viewer, debt_id)
+  _ = access.offer(db, viewer, debt_id, number)
+  if access.is_withdrawn(db, viewer, debt_id, number) {
+    fail calls.invalid("Offer {number} has already been withdrawn.")
+  }
+
+  db.withdrawals.insert((viewer.case_id, debt_id, number), tx.now)
+  history.record(edit db, edit tx, viewer.case_id, :withdrew_offer(number), debt_id: debt_id)
+}

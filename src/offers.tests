@@ -1,0 +1,64 @@
+import server/scenarios { wait }
+import ../share/support { by, on }
+import ./debts { Cast, set_up_case }
+import ./files
+import ./instructions { instruct }
+import ./main { play }
+
+pub fn offering(cast: Cast, schedule: Schedule) -> calls.ExportCall<Int> {
+  Server.offers.enter(cast.case_id, cast.debt_id, NewOffer { schedule })
+}
+
+fn revising(cast: Cast, number: Int, schedule: Schedule) -> calls.ExportCall<Int> {
+  Server.offers.revise(cast.case_id, cast.debt_id, number, NewOffer { schedule })
+}
+
+pub fn offer(cast: Cast, schedule: Schedule) -> Int { cast.ann.send(offering(cast, schedule)) }
+
+fn statuses(cast: Cast) -> List<files.OfferStatus> { cast.file().offers.map(it => it.status) }
+
+test "only the accountant enters and withdraws an offer" with scenarios {
+  play(() => {
+    cast = set_up_case()
+    entering = offering(cast, [on(400, "2027-05-01"), on(200, "2027-03-01")])
+    expect cast.bo.send(entering) fails e and e.kind is :forbidden
+    expect cast.ann.send(entering) == 1
+    expect cast.file().offers[0].schedule == [on(200, "2027-03-01"), on(400, "2027-05-01")]
+
+    withdrawing = Server.offers.withdraw(cast.case_id, cast.debt_id, 1)
+    expect cast.bo.send(withdrawing) fails e and e.kind is :forbidden
+    cast.ann.send(withdrawing)
+    expect statuses(cast) == [:withdrawn]
+  })
+}
+
+test "a revised offer withdraws only the one that it replaces, and only if it's saved"
+    with scenarios {
+  play(() => {
+    cast = set_up_case()
+    (first, _) = (offer(cast, [on(400, "2027-05-01")]), offer(cast, [on(700, "2028-01-01")]))
+    backdated = revising(cast, first, [on(1, "2027-05-01"), on(500, "2027-02-28")])
+    expect cast.ann.send(backdated) fails e and e.field == "schedule[1].due"
+    expect statuses(cast) == [:short, :short]
+
+    revision = revising(cast, first, [on(500, "2027-05-01")])
+    expect cast.bo.send(revision) fails e and e.kind is :forbidden
+    expect cast.ann.send(revision) == 3
+    expect cast.ann.send(revision) fails e and e.message == "Offer 1 has already been withdrawn."
+    expect statuses(cast) == [:withdrawn, :short, :short]
+    expect offer(cast.with_debt("Osprey", 5), [on(5, "2027-05-01")]) == 1
+  })
+}
+
+test "an offer's status follows the instructions, and then the calendar" with scenarios {
+  play(() => {
+    cast = set_up_case()
+    _ = offer(cast, [on(600, "2027-03-01")])
+    instruct(cast, cast.bo, [by(600, "2027-04-01")])
+    expect statuses(cast) == [:short]
+    instruct(cast, cast.di, [by(500, "2027-03-01")])
+    expect statuses(cast) == [:carried]
+    wait(15h)
+    expect statuses(cast) == [:lapsed]
+  })
+}
