@@ -114,6 +114,7 @@ pub fn open_debt(db: State, viewer: Viewer, id: Str) -> Debt {
   found = debt(db, viewer, id)
   match found.outcome {
     :open => found
+    :settled(_) => fail calls.invalid("This debt has been settled, so nothing about it can change.")
     :closed(_) => fail calls.invalid("This debt has been closed, so nothing about it can change.")
   }
 }

@@ -63,7 +63,7 @@ pub fn file_for(db: State, viewer: Viewer, id: Str, today: time.Date) -> DebtFil
   }
 }
 
-fn status_of(
+pub fn status_of(
   schedule: Schedule,
   is_withdrawn: Bool,
   committee: [Position],

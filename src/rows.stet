@@ -2,7 +2,7 @@
 import time
 import tzdata
 import ../share/money { Amount, Currency, Money }
-import ../share/support { Schedule, Terms }
+import ../share/support { Position, Schedule, Terms }
 
 pub type Name = Text
   where not it.is_blank() and it.char_count() <= 100, "Enter a name of up to 100 characters."
@@ -42,7 +42,15 @@ pub fn Particulars.is_same_debt(self, other: Particulars) -> Bool {
   @debtor == other.debtor and @amount == other.amount
 }
 
-pub type Outcome = open | closed(reason: Reason)
+// An accepted offer, with every seat's instructions as they stood at that moment.
+pub data Settlement {
+  offer_number: Int,
+  schedule: Schedule,
+  committee: List<Position>,
+  accepted_at: Moment,
+}
+
+pub type Outcome = open | settled(Settlement) | closed(reason: Reason)
 
 pub data Debt { particulars: Particulars, outcome: Outcome = :open }
 
@@ -67,5 +75,6 @@ pub type Event =
   | instructed(terms: Terms)
   | entered_offer(number: Int, total: Money)
   | withdrew_offer(number: Int)
+  | accepted(number: Int, satisfied: Int, seats: Int)
 
 pub data Entry { at: Moment, author_id: Text, event: Event, debt_id: Text? = none }

@@ -6,7 +6,7 @@ import server/saved_state
 import server/store
 import ../share/support { Position }
 import ./roles { Role }
-import ./rows { Case, Debt, Entry, Offer, Seat, Standing }
+import ./rows { Case, Debt, Entry, Offer, Seat, Settlement, Standing }
 import ./rules { Author }
 
 // A form shows the message that follows the `where`.
@@ -152,6 +152,16 @@ pub State is saved_state.Stored {
       tx.keeps_rule("an offer never changes, and a withdrawal is never undone", are_final)
     proved require kept_final
 
+    have_authority = debts.all_changes(before.debts, ((case_id, debt_id), _, new_row) => {
+      reader = private_rows.read_as(case_id)
+      opened(new_row, reader)?.outcome is not some(:settled(settlement))
+        or before.authorizes(settlement, reader, debt_id, tx.now)
+    })
+
+    kept_authority =
+      tx.keeps_rule("a settlement needs a majority of the whole committee", have_authority)
+    proved require kept_authority
+
     kept_history =
       tx.keeps_rule("the history is never edited", history.all_old_rows(before.history, _ => false))
     proved require kept_history
@@ -200,6 +210,25 @@ fn opened<T: Copy + Owned>(stored: Private<T>?, reader: Reader) -> T? {
   claim (result is not none) == (stored?.owner == reader.owner)
 
   (try stored).read(reader)
+}
+
+// Whether `settlement` is of an offer that's live, and that the committee supports as it stands
+// now.
+fn State.authorizes(
+  self,
+  settlement: Settlement,
+  reader: Reader,
+  debt_id: Str,
+  now: Moment,
+) -> Bool {
+  case = @cases.get(reader.owner) else return false
+  offer_key = (reader.owner, debt_id, settlement.offer_number)
+  opened(@offers.get(offer_key), reader)?.schedule == settlement.schedule
+    and not @withdrawals.has(offer_key)
+    and not support.has_lapsed(settlement.schedule, case.today(now))
+    and settlement.accepted_at == now
+    and settlement.committee == @committee_on(reader, debt_id)
+    and support.has_majority(settlement.schedule, settlement.committee)
 }
 
 fn State.may_handle_offers(self, user_id: Str, reader: Reader, debt_id: Str) -> Bool {

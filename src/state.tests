@@ -2,7 +2,7 @@
 // would notice if a rule were weakened or removed. The same works for a rule that you add.
 
 import ../share/money { Amount }
-import ../share/support { by, on }
+import ../share/support { by, day, on }
 
 const mill = Case {
   company: "Harlow Mills",
@@ -31,22 +31,31 @@ fn entry_by(author_id: Str) -> Private<Entry> {
   Private("mill", Entry { at: Moment.epoch(), author_id, event: :opened })
 }
 
-// Returns whether the rules let `user_id` make this edit, starting from a State in which Ann has
-// one case, with a debt for which Bo would accept 600. The edit comes with an entry in that case's
-// history.
-fn is_allowed(user_id: Str, role: Int = 0, make_edit: fn(edit State)) -> Bool {
-  var before = State {}
-  before.cases.insert("mill", mill)
-  before.debts.insert(("mill", "kestrel"), Private("mill", kestrel))
-  before.seats.insert(("mill", "bank"), bank)
-  before.instructions.insert(("mill", "kestrel", "bank"), asking_for(600))
-  before.offers.insert(("mill", "kestrel", 1), Private("mill", offer_of(600)))
-  before.history.insert(("mill", "1"), entry_by("ann"))
-  var after = copy before, tx = saved_state.fake_tx(user_id, Moment.epoch(), role)
+// Ann's case has a debt, an offer of 600 for it, and one member, Bo, who would accept that.
+fn sample_state() -> State {
+  var sample = State {}
+  sample.cases.insert("mill", mill)
+  sample.seats.insert(("mill", "bank"), bank)
+  put_debt(edit sample, kestrel)
+  sample.instructions.insert(("mill", "kestrel", "bank"), asking_for(600))
+  put_offer(edit sample, 1, offer_of(600))
+  sample.history.insert(("mill", "1"), entry_by("ann"))
+  sample
+}
+
+// Returns whether the rules let `user_id` make this edit, which comes with an entry in the history.
+fn is_allowed(
+  user_id: Str,
+  role: Int = 0,
+  before: State = sample_state(),
+  now: Moment = Moment.epoch(),
+  make_edit: fn(edit State),
+) -> Bool {
+  var after = copy before, tx = saved_state.fake_tx(user_id, now, role)
   after.history.insert(("mill", "2"), entry_by(user_id))
   make_edit(edit after)
   saved_state.run_rules(before, after, edit tx)
-  tx.broken_rule is none  // It's an Error, whose text() is the rule's message, or else its name.
+  tx.broken_rule is none
 }
 
 test "only staff can set someone else's name" {
@@ -119,6 +128,48 @@ fn withdraw_offer(edit current: State) {
 test "an offer never changes" {
   expect not is_allowed("ann", current => put_offer(edit current, 1, offer_of(1)))
   expect not is_allowed("ann", current => current.offers.remove(("mill", "kestrel", 1)))
+}
+
+const bank_in_favor = Position { creditor: "Bank", terms: [by(600, "2027-04-01")] }
+
+const agreed = Settlement {
+  offer_number: 1,
+  schedule: offer_of(600).schedule,
+  committee: [bank_in_favor],
+  accepted_at: Moment.epoch(),
+}
+
+fn may_settle(settlement: Settlement, before: State = sample_state()) -> Bool {
+  settled = Debt { ..kestrel, outcome: :settled(settlement) }
+  is_allowed(
+    "ann",
+    before: before,
+    now: settlement.accepted_at,
+    current => put_debt(edit current, settled),
+  )
+}
+
+test "a settlement is of an offer that was entered, and is still live" {
+  expect may_settle(agreed)
+  expect not may_settle(Settlement { ..agreed, offer_number: 2 })
+  expect not may_settle(Settlement { ..agreed, schedule: offer_of(700).schedule })
+  expect not may_settle(Settlement { ..agreed, accepted_at: day("2027-03-11").start_of_day() })
+
+  var withdrawn = sample_state()
+  withdraw_offer(edit withdrawn)
+  expect not may_settle(agreed, withdrawn)
+}
+
+test "a settlement needs a majority of the whole committee, as it stands" {
+  var changed_mind = sample_state()
+  changed_mind.instructions.put(("mill", "kestrel", "bank"), asking_for(601))
+  expect not may_settle(agreed, changed_mind)
+
+  var tied = sample_state()
+  tied.seats.insert(("mill", "dyers"), dyers)
+  expect not may_settle(agreed, tied)
+  silent = Position { creditor: "Dyers", terms: [] }
+  expect not may_settle(Settlement { ..agreed, committee: [bank_in_favor, silent] }, tied)
 }
 
 test "the history is never edited" {

@@ -56,6 +56,8 @@ fn what_they_did(line: Line, currency: Currency) -> Text {
     :closed_debt(reason) => "closed the debt without a settlement: “{reason}”"
     :entered_offer(number, total) => "entered offer {number}, of {format_money(total, currency)}."
     :withdrew_offer(number) => "marked offer {number} as withdrawn."
+    :accepted(number, satisfied, seats) =>
+      "accepted offer {number}, which satisfied {satisfied} of {seats}."
     :instructed(terms) if terms.is_empty() => "gave no sum that they would accept."
     :instructed(terms) =>
       "would accept {terms.map(term => format_term(term, currency)).join(", or ")}."

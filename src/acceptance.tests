@@ -1,0 +1,155 @@
+import tasks
+import server/scenarios { kill, start, wait }
+import ../share/support { by, on }
+import ./committee { appointing, seat_of }
+import ./debts { Cast, set_up_case }
+import ./instructions { instruct, instructing }
+import ./main { play }
+import ./offers { offer, offering }
+
+// The call that the accountant would send from a page that's up to date.
+pub fn accepting(cast: Cast, number: Int) -> calls.ExportCall<()> {
+  Server.acceptance.accept(cast.case_id, cast.debt_id, number, Seen.of(cast.file().committee))
+}
+
+// Offer 1 satisfies Bank and Dyers, and not Haulage.
+pub fn set_up_majority(time_zone: Str = "Europe/London") -> Cast {
+  cast = set_up_case(time_zone)
+  instruct(cast, cast.bo, [by(600, "2027-04-01"), by(900, "2028-03-01")])
+  instruct(cast, cast.cy, [by(750, "2027-09-01")])
+  instruct(cast, cast.di, [by(800, "2027-06-01")])
+  _ = offer(cast, [on(600, "2027-03-02"), on(200, "2027-09-01")])
+  cast
+}
+
+fn settlement_of(cast: Cast) -> Settlement? {
+  if cast.file().outcome is :settled(settlement) { settlement } else { none }
+}
+
+test "only the accountant accepts, and the record outlasts the committee" with scenarios {
+  play(() => {
+    cast = set_up_majority()
+    committee = cast.file().committee
+    expect cast.bo.send(accepting(cast, 1)) fails e and e.kind is :forbidden
+    cast.ann.send(accepting(cast, 1))
+    cast.bo.send(Server.committee.resign(cast.case_id))
+    kill()
+    start([])
+    expect settlement_of(cast)?.committee == committee
+    expect settlement_of(cast)?.schedule == cast.file().offers[0].schedule
+  })
+}
+
+test "nothing about a settled debt can change" with scenarios {
+  play(() => {
+    cast = set_up_majority()
+    better = offer(cast, [on(1_000, "2027-03-02")])
+    cast.ann.send(accepting(cast, 1))
+    refusal = "This debt has been settled, so nothing about it can change."
+    withdrawing = Server.offers.withdraw(cast.case_id, cast.debt_id, 1)
+    for call in [accepting(cast, better), cast.closing(), withdrawing] {
+      expect cast.ann.send(call) fails e and e.message == refusal
+    }
+
+    expect cast.ann.send(offering(cast, [on(1, "2027-04-01")])) fails e and e.message == refusal
+    expect instruct(cast, cast.bo, []) fails e and e.message == refusal
+  })
+}
+
+test "an offer that had a majority on an old screen is refused once it has lost it" with scenarios {
+  play(() => {
+    cast = set_up_majority()
+    stale = accepting(cast, 1)
+    instruct(cast, cast.cy, [by(800.01, "2027-09-01")])
+    expect cast.ann.send(stale) fails e
+      and e.message == "This offer doesn't have a majority. It satisfies 1 of 3, and needs 2."
+  })
+}
+
+test "the accountant looks again if the majority is no longer the one they saw" with scenarios {
+  play(() => {
+    cast = set_up_majority()
+    stale = accepting(cast, 1)
+    instruct(cast, cast.cy, [])
+    instruct(cast, cast.di, [by(600, "2027-06-01")])
+    expect cast.ann.send(stale) fails e and e.message.contains("have just changed")
+    cast.ann.send(accepting(cast, 1))
+  })
+}
+
+test "a seat that hasn't been taken counts in the whole, and one that's gone doesn't"
+    with scenarios {
+  play(() => {
+    cast = set_up_majority()
+    cast.ann.send(appointing(cast.case_id, "Weavers", "ed"))
+    expect cast.ann.send(accepting(cast, 1)) fails e and e.message.contains("2 of 4, and needs 3")
+    seat_id = seat_of(cast.ann, cast.case_id, "Bank")
+    cast.ann.send(Server.committee.remove(cast.case_id, seat_id, "Sold its claim"))
+    expect cast.ann.send(accepting(cast, 1)) fails e and e.message.contains("1 of 3, and needs 2")
+  })
+}
+
+test "a withdrawn offer isn't accepted" with scenarios {
+  play(() => {
+    cast = set_up_majority()
+    cast.ann.send(Server.offers.withdraw(cast.case_id, cast.debt_id, 1))
+    expect cast.ann.send(accepting(cast, 1)) fails e
+      and e.message == "This offer has been withdrawn."
+    expect cast.ann.send(accepting(cast, 2)) fails e and e.kind is :not_found
+  })
+}
+
+test "an offer can be accepted until midnight on its first date, in the case's zone"
+    with scenarios {
+  play(() => {
+    // It's 18:00 on March 1 in Tokyo, so March 2 ends in 30 hours.
+    cast = set_up_majority("Asia/Tokyo")
+    is_late = each(false, true)
+    wait(if is_late { 30h } else { 29h })
+    if is_late {
+      expect cast.ann.send(accepting(cast, 1)) fails e and e.message.contains("dates has passed")
+    } else {
+      cast.ann.send(accepting(cast, 1))
+    }
+  })
+}
+
+test "if a member withdraws their support during an acceptance, only one succeeds" with scenarios {
+  play(() => {
+    cast = set_up_majority()
+    (accept, retract) = (accepting(cast, 1), instructing(cast, cast.cy, []))
+    simulate(only: [], () => {
+      replies = tasks.map_index(2, i => if i == 0 {
+        cast.ann.post_call(accept)
+      } else {
+        cast.cy.post_call(retract)
+      })
+
+      expect replies.map(it => it.status()).sorted() == [200, 400]
+      expect (settlement_of(cast) is not none) == (replies[0].status() == 200)
+    })
+  })
+}
+
+test "of two offers that are accepted at once, exactly one settles the debt" with scenarios {
+  play(() => {
+    cast = set_up_majority()
+    both = [accepting(cast, 1), accepting(cast, offer(cast, [on(1_000, "2027-03-02")]))]
+    simulate(only: [], () => {
+      statuses = tasks.map_index(2, i => cast.ann.post_call(both[i]).status())
+      expect statuses.sorted() == [200, 400]
+      expect settlement_of(cast)?.offer_number == if statuses[0] == 200 { 1 } else { 2 }
+    })
+  })
+}
+
+test "an acceptance is saved once, even if the server crashes or its disk fails" with scenarios {
+  play(() => {
+    cast = set_up_majority()
+    (same_call, accept) = (cast.ann.with_header("idempotency-key", "k1"), accepting(cast, 1))
+    _ = simulate(() => same_call.post_call(accept))
+    same_call.send(accept)
+    lines = cast.bo.send(Server.history.page(cast.case_id, none)).lines
+    expect lines.count(line => line.event == :accepted(1, 2, 3)) == 1
+  })
+}
