@@ -77,3 +77,24 @@ pub fn has_lapsed(schedule: Schedule, today: time.Date) -> Bool {
 pub proof fn expired_terms_are_never_met(schedule: Schedule, term: Term, today: time.Date) {
   claim if not has_lapsed(schedule, today) and term.deadline < today { not meets(schedule, term) }
 }
+
+// An offer that's `carried` has a majority and can be accepted, and one that's `short` hasn't.
+pub type OfferStatus = carried | short | lapsed | withdrawn
+
+pub fn OfferStatus.is_live(self) -> Bool { self is :carried | :short }
+
+pub fn status_of(
+  schedule: Schedule,
+  is_withdrawn: Bool,
+  committee: [Position],
+  today: time.Date,
+) -> OfferStatus {
+  claim (result is :carried)
+    == (has_majority(schedule, committee)
+      and not is_withdrawn
+      and (every installment in schedule { installment.due >= today }))
+
+  if is_withdrawn { return :withdrawn }
+  if has_lapsed(schedule, today) { return :lapsed }
+  if has_majority(schedule, committee) { :carried } else { :short }
+}

@@ -6,6 +6,8 @@
   --font-heading: "Iowan Old Style", Charter, Georgia, "Liberation Serif", serif;
   --radius: 8px;
   --ink: #1b3350;
+  --yes: light-dark(#17693f, #6fd39b);
+  --not-yet: light-dark(#94540a, #f0b45f);
 }
 
 /* The frame */
@@ -59,6 +61,37 @@ h2 { font-size: 1.25rem }
 .terms small, .terms q, .expired { color: var(--muted-foreground) }
 .terms q { font-style: italic; overflow-wrap: anywhere }
 .expired > span { text-decoration: line-through }
+
+.who .muted { font-weight: normal }
+.mark { display: inline-flex; align-items: center; gap: .25rem; font-size: .875rem }
+.terms .met { color: var(--yes); font-weight: 600 }
+
+/* An offer and its verdict */
+.carried { --tone: var(--yes) }
+.short { --tone: var(--not-yet) }
+.offer-tab::before {
+  content: ""; display: inline-block; width: .55rem; height: .55rem; margin-inline-end: .45rem;
+  border-radius: 50%; background: var(--tone, var(--border));
+}
+.verdict {
+  --edge: var(--tone, var(--muted-foreground));
+  display: flex; flex-wrap: wrap; align-items: center; justify-content: space-between; gap: 1rem;
+  padding: 1.1rem 1.35rem; border-radius: var(--radius); border-inline-start: 5px solid var(--edge);
+  background: color-mix(in oklab, var(--edge) 9%, var(--background));
+}
+.verdict > :first-child { display: grid; gap: .4rem }
+.verdict h2 { font-size: 1.5rem; color: var(--edge) }
+.tally { display: flex; flex-wrap: wrap; align-items: center; gap: .25rem .75rem }
+.pips { display: flex; flex-wrap: wrap; gap: .3rem }
+.pips i { position: relative; width: 1rem; height: 1rem; border: 2px solid var(--edge); border-radius: 50% }
+.pips .filled { background: var(--edge); print-color-adjust: exact }
+.pips .last-needed:not(:last-child) { margin-inline-end: .45rem }
+.pips .last-needed:not(:last-child)::after {
+  content: ""; position: absolute; inset-block: -5px; inset-inline-end: -.55rem;
+  border-inline-end: 1.5px solid var(--foreground);
+}
+@media screen { .installments { max-height: 24rem } }
+@media print { button, .account { display: none } }
 
 /* Forms with rows */
 .term-fields { display: grid; grid-template-columns: 1fr 1fr auto auto; gap: .25rem .5rem; align-items: start }

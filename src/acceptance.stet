@@ -4,7 +4,6 @@ import time
 import server/backend { Tx, User }
 import ../share/support { Position, Schedule }
 import ./access
-import ./files
 import ./history
 import ./rows { Debt, Settlement }
 import ./state { State }
@@ -50,7 +49,7 @@ fn check_authority(
       and (every installment in schedule { installment.due >= today })
       and committee.count(it => support.satisfies(schedule, it.terms)) * 2 > committee.size)
 
-  match files.status_of(schedule, is_withdrawn, committee, today) {
+  match support.status_of(schedule, is_withdrawn, committee, today) {
     :carried => {}
     :withdrawn => fail calls.invalid("This offer has been withdrawn.")
     :lapsed =>

@@ -1,6 +1,8 @@
 import tasks
-import server/scenarios { kill, start, wait }
+import test_tabs { css }
+import server/scenarios { becomes_true, kill, start, wait }
 import ../share/support { by, on }
+import ./account { signed_in }
 import ./committee { appointing, seat_of }
 import ./debts { Cast, set_up_case }
 import ./instructions { instruct, instructing }
@@ -151,5 +153,76 @@ test "an acceptance is saved once, even if the server crashes or its disk fails"
     same_call.send(accept)
     lines = cast.bo.send(Server.history.page(cast.case_id, none)).lines
     expect lines.count(line => line.event == :accepted(1, 2, 3)) == 1
+  })
+}
+
+// ## Through the page
+
+test "the page shows whom an offer satisfies, and by how much it misses" with scenarios, test_tabs {
+  play(() => {
+    cast = set_up_majority()
+    tab = cast.open_debt_tab(cast.di)
+    expect tab.is_visible("Has a majority") and tab.is_visible("2 of 3 satisfied. A majority is 2.")
+    expect tab.count(css(".pips i")) == 3 and tab.count(css(".pips .filled")) == 2
+    expect tab.texts(css(".who strong")) == ["Bank", "Dyers", "Haulage (you)"]
+    expect tab.texts(css(".mark")) == ["Satisfied", "Satisfied", "Not satisfied"]
+    expect tab.texts(css(".terms small")) == ["Met", "£100 short", "Met", "£200 short"]
+    expect tab.texts(css(".installments td"))
+      == ["Mar 2, 2027", "£600", "£600", "Sep 1, 2027", "£200", "£800"]
+    expect tab.is_visible("80% of the debt · entered Mar 1, 2027")
+    expect not tab.is_visible("Record acceptance") and not tab.is_visible("Withdraw")
+  })
+}
+
+test "the accountant chooses between offers, and accepts one" with scenarios, test_tabs {
+  play(() => {
+    cast = set_up_majority()
+    _ = offer(cast, [on(900, "2028-03-01")])
+    tab = cast.open_debt_tab(cast.ann)
+    expect tab.is_visible("No majority") and not tab.is_visible("Record acceptance")
+    tab.click("Offer 1 · £800")
+    tab.click("Record acceptance")
+    tab.click("Accept the offer")
+    expect tab.is_visible("Settled for £800 in 2 installments, by Sep 1, 2027")
+
+    // The record reads the same after a deadline has passed and a member has left.
+    cast.bo.send(Server.committee.resign(cast.case_id))
+    tab.close()
+    wait(24h * 40)
+    record = cast.open_debt_tab(signed_in("cy"))
+    expect record.is_visible("2 of 3 satisfied. A majority is 2.")
+    expect record.is_visible("Offer 1: £800") and not record.is_visible("Change your instructions")
+    expect record.texts(css(".terms small")) == ["Met", "£100 short", "Met", "£200 short"]
+  })
+}
+
+test "a change of mind that overtakes the accountant's click is explained"
+    with scenarios, test_tabs {
+  play(() => {
+    cast = set_up_majority()
+    tab = cast.open_debt_tab(cast.ann)
+    tab.click("Record acceptance")
+    tab.set_network(:late_request(2s))
+    tab.click("Accept the offer")
+    instruct(cast, cast.cy, [])
+    refusal = "This offer doesn't have a majority. It satisfies 1 of 3, and needs 2."
+    expect becomes_true(10s, () => tab.is_visible("No majority") and tab.is_visible(refusal))
+    expect settlement_of(cast) is none
+  })
+}
+
+test "an open page notices when an offer lapses and a sum expires" with scenarios, test_tabs {
+  play(() => {
+    cast = set_up_majority()
+    instruct(cast, cast.di, [by(600, "2027-03-02")])
+    wait(38h + 55m)
+    tab = cast.open_debt_tab(cast.ann)
+    expect tab.is_visible("3 of 3 satisfied. A majority is 2.")
+    wait(6m)
+    expect tab.is_visible("Lapsed") and not tab.is_visible("Record acceptance")
+    expect tab.count(css(".mark")) == 0 and tab.texts(css(".terms small")) == ["Expired"]
+    tab.click("Withdraw")
+    tab.click("Withdraw the offer")
+    expect tab.is_visible("Withdrawn")
   })
 }

@@ -1,7 +1,7 @@
 // A debt's file, which is all that the people on its case can see about it.
 import time
 import server/backend { Now, User }
-import ../share/support { Position, Schedule }
+import ../share/support { OfferStatus, Position, Schedule }
 import ./access { Viewer }
 import ./rows { Debt, Instructions, Offer, Outcome, Particulars, Seat }
 import ./state { State }
@@ -15,9 +15,6 @@ pub data MemberStance {
   instructions: Instructions,
   since: Moment?,
 }
-
-// An offer that's `carried` has a majority and can be accepted, and one that's `short` hasn't.
-pub type OfferStatus = carried | short | lapsed | withdrawn
 
 pub data ShownOffer {
   key number: Int,
@@ -47,7 +44,8 @@ pub fn file_for(db: State, viewer: Viewer, id: Str, today: time.Date) -> DebtFil
   committee = access.committee_on(db, viewer, id)
   offers = access.offer_numbers(db, viewer, id).map(number => {
     Offer { schedule, note, entered_at } = access.offer(db, viewer, id, number)
-    status = status_of(schedule, access.is_withdrawn(db, viewer, id, number), committee, today)
+    status =
+      support.status_of(schedule, access.is_withdrawn(db, viewer, id, number), committee, today)
     ShownOffer { number, schedule, note, entered_at, status }
   })
 
@@ -61,22 +59,6 @@ pub fn file_for(db: State, viewer: Viewer, id: Str, today: time.Date) -> DebtFil
     offers,
     today,
   }
-}
-
-pub fn status_of(
-  schedule: Schedule,
-  is_withdrawn: Bool,
-  committee: [Position],
-  today: time.Date,
-) -> OfferStatus {
-  claim (result is :carried)
-    == (support.has_majority(schedule, committee)
-      and not is_withdrawn
-      and (every installment in schedule { installment.due >= today }))
-
-  if is_withdrawn { return :withdrawn }
-  if support.has_lapsed(schedule, today) { return :lapsed }
-  if support.has_majority(schedule, committee) { :carried } else { :short }
 }
 
 fn stance_of(db: State, viewer: Viewer, debt_id: Str, seat_id: Str, seat: Seat) -> MemberStance {

@@ -1,7 +1,6 @@
 import server/scenarios { wait }
 import ../share/support { by, on }
 import ./debts { Cast, set_up_case }
-import ./files
 import ./instructions { instruct }
 import ./main { play }
 
@@ -15,7 +14,7 @@ fn revising(cast: Cast, number: Int, schedule: Schedule) -> calls.ExportCall<Int
 
 pub fn offer(cast: Cast, schedule: Schedule) -> Int { cast.ann.send(offering(cast, schedule)) }
 
-fn statuses(cast: Cast) -> List<files.OfferStatus> { cast.file().offers.map(it => it.status) }
+fn statuses(cast: Cast) -> List<support.OfferStatus> { cast.file().offers.map(it => it.status) }
 
 test "only the accountant enters and withdraws an offer" with scenarios {
   play(() => {

@@ -7,11 +7,15 @@ import ../../src/rows { Instructions }
 import ./case_layout { CaseLayout }
 import ./debt_forms { CloseDebtForm, EditDebtForm }
 import ./instructions_form { InstructionsForm }
-import ./layout { EmptyState }
-import ./stances { Stances }
+import ./offer_panel { OfferPanel }
+import ./settlement_record { SettlementRecord }
 import ./wording { format_money }
 
-view DebtScreen(case_id: Text, id: Text) at "/cases/{case_id}/debts/{id}" in CaseLayout {
+view DebtScreen(
+  case_id: Text,
+  id: Text,
+  edit offer: Int? = none,
+) at "/cases/{case_id}/debts/{id}" in CaseLayout {
   live case = await Server.cases.info(case_id)
   live file = await Server.files.one(case_id, id)
   live particulars = @file.particulars
@@ -30,16 +34,20 @@ view DebtScreen(case_id: Text, id: Text) at "/cases/{case_id}/debts/{id}" in Cas
     }
   </header>
   if not @particulars.background.is_blank() { <p class="background">{@particulars.background}</p> }
-  if @file.outcome is :closed(reason) {
-    <p class="alert">"Closed without a settlement: “{reason}”"</p>
-  } else if @file.members.is_empty() {
-    <EmptyState title="There's no committee yet">
-      "No offer can be accepted until "
-      <a href="/cases/{case_id}/committee">"one is appointed"</a> "."
-    </EmptyState>
-  } else {
-    <h2>"Standing instructions"</h2>
-    <Stances members={@file.members} currency={@case.currency} today={@file.today}/>
+  match @file.outcome {
+    :settled(settlement) => <SettlementRecord case={@case} file={@file} settlement={settlement}/>
+    :closed(reason) => <p class="alert">"Closed without a settlement: “{reason}”"</p>
+    :open => {
+      if @file.members.is_empty() {
+        <p class="alert warning">
+          <span>
+            "No offer can be accepted until "
+            <a href="/cases/{case_id}/committee">"a committee is appointed"</a> "."
+          </span>
+        </p>
+      }
+      <OfferPanel case={@case} file={@file} chosen={edit @offer}/>
+    }
   }
 }
 

@@ -1,46 +1,88 @@
-// Each member's standing instructions on a debt.
+// Each member's instructions on a debt, and whether an offer satisfies them.
 import avatar { Avatar }
+import icons { Icon }
 import time
 import ../../share/money { Currency }
-import ../../share/support { Term }
+import ../../share/support { Position, Schedule, Term }
 import ../../src/files { MemberStance }
-import ./wording { format_term }
+import ./wording { format_money, format_term }
 
-pub view Stances(members: [MemberStance], currency: Currency, today: time.Date) {
-  <ul class="stances">
-    for member in members {
-      <StanceRow member={member} currency={currency} today={today}/>
-    }
-  </ul>
+// `if_silent` is what's shown for a member who has no terms.
+pub data Stance {
+  creditor: Text,
+  terms: List<Term>,
+  if_silent: Text,
+  comment: Text = "",
+  is_you: Bool = false,
 }
 
-view StanceRow(member: MemberStance, currency: Currency, today: time.Date) {
-  live terms = member.instructions.terms.sorted_by(term => term.deadline)
-
-  <li>
-    <Avatar name={member.creditor}/>
-    <div class="who">
-      <strong>{member.creditor}</strong>
-      if member.is_you { <small class="muted">"You"</small> }
-    </div>
-    <div class="terms">
-      for i, term in @terms key i {
-        <TermLine term={term} currency={currency} today={today}/>
-      }
-      if @terms.is_empty() { <p class="muted">{why_silent(member)}</p> }
-      if not member.instructions.comment.is_blank() { <q>{member.instructions.comment}</q> }
-    </div>
-  </li>
-}
-
-view TermLine(term: Term, currency: Currency, today: time.Date) {
-  <p class.expired={term.deadline < today}>
-    <span>{format_term(term, currency)}</span>
-    if term.deadline < today { " " <small>"Expired"</small> }
-  </p>
+pub fn standing(member: MemberStance) -> Stance {
+  Stance {
+    creditor: member.creditor,
+    terms: member.instructions.terms,
+    if_silent: why_silent(member),
+    comment: member.instructions.comment,
+    is_you: member.is_you,
+  }
 }
 
 fn why_silent(member: MemberStance) -> Str {
   if not member.is_seated { return "Hasn't taken their seat yet" }
   if member.since is none { "No instructions yet" } else { "States no sum" }
+}
+
+pub fn recorded(position: Position) -> Stance {
+  Stance { creditor: position.creditor, terms: position.terms, if_silent: "Stated no sum" }
+}
+
+pub view Stances(committee: [Stance], offer: Schedule?, currency: Currency, today: time.Date) {
+  <ul class="stances">
+    for stance in committee key stance.creditor {
+      <StanceRow stance={stance} offer={offer} currency={currency} today={today}/>
+    }
+  </ul>
+}
+
+view StanceRow(stance: Stance, offer: Schedule?, currency: Currency, today: time.Date) {
+  <li>
+    <Avatar name={stance.creditor}/>
+    <div class="who">
+      <strong>
+        {stance.creditor}
+        if stance.is_you { <span class="muted">" (you)"</span> }
+      </strong>
+      if offer is some(schedule) {
+        if support.satisfies(schedule, stance.terms) {
+          <span class="mark success"><Icon name={icons.check}/>"Satisfied"</span>
+        } else {
+          <span class="mark muted"><Icon name={icons.x}/>"Not satisfied"</span>
+        }
+      }
+    </div>
+    <div class="terms">
+      for i, term in stance.terms.sorted_by(it => it.deadline) key i {
+        <TermLine term={term} offer={offer} currency={currency} today={today}/>
+      }
+      if stance.terms.is_empty() { <p class="muted">{stance.if_silent}</p> }
+      if not stance.comment.is_blank() { <q>{stance.comment}</q> }
+    </div>
+  </li>
+}
+
+view TermLine(term: Term, offer: Schedule?, currency: Currency, today: time.Date) {
+  <p class.expired={term.deadline < today}>
+    <span>{format_term(term, currency)}</span>
+    if term.deadline < today {
+      " " <small>"Expired"</small>
+    } else if offer is some(schedule) {
+      " "
+      if support.meets(schedule, term) {
+        <small class="met">"Met"</small>
+      } else {
+        <small>
+          "{format_money(term.sum - support.paid_by(schedule, term.deadline), currency)} short"
+        </small>
+      }
+    }
+  </p>
 }

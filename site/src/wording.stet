@@ -1,7 +1,7 @@
 // How sums and dates are written, so that every screen agrees.
 import locale
 import ../../share/money { Amount, Currency, Money }
-import ../../share/support { Term }
+import ../../share/support { Schedule, Term }
 
 // Leaves out the decimals of a whole sum.
 pub fn format_money(sum: Money, currency: Currency) -> Text {
@@ -15,4 +15,15 @@ pub fn format_term(term: Term, currency: Currency) -> Text {
 // Rounds down, so that "100%" is never said of less than the whole.
 pub fn format_share(part: Money, whole: Amount) -> Text {
   "{i128(part.units) * 100 / whole.units}%"
+}
+
+// As in "£800 in 2 installments, by Sep 1, 2027".
+pub fn format_offer(schedule: Schedule, currency: Currency) -> Text {
+  total = format_money(support.total(schedule), currency)
+  end = locale.date(schedule.map(it => it.due).max() else panic("an offer has an installment"))
+  if schedule.size == 1 {
+    "{total} on {end}"
+  } else {
+    "{total} in {schedule.size} installments, by {end}"
+  }
 }
