@@ -97,6 +97,16 @@ h2 { font-size: 1.25rem }
 .term-fields { display: grid; grid-template-columns: 1fr 1fr auto auto; gap: .25rem .5rem; align-items: start }
 .term-fields > button { margin-block-start: 1.6rem }
 .term-fields > small { grid-column: 1 / -1 }
+.pairs { display: grid; grid-template-columns: 1fr 1fr; gap: 1rem; align-items: start }
+.offer-editor { display: grid; gap: 2rem; align-items: start; grid-template-columns: 26rem minmax(0, 1fr) }
+@media (max-width: 58rem) {
+  .offer-editor { grid-template-columns: minmax(0, 1fr) }
+}
+.schedule-fields { display: grid; gap: .5rem }
+.schedule-fields > div { display: grid; grid-template-columns: minmax(0, 1fr) 10rem 2.25rem; gap: .5rem; align-items: start }
+.schedule-fields span { font-size: .875rem; font-weight: 500 }
+.schedule-fields input { width: 100% }
+.offer-total { display: grid }
 .add-row { justify-self: start; align-self: start }
 
 /* The history */

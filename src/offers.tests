@@ -1,3 +1,4 @@
+import test_tabs { css }
 import server/scenarios { wait }
 import ../share/support { by, on }
 import ./debts { Cast, set_up_case }
@@ -59,5 +60,72 @@ test "an offer's status follows the instructions, and then the calendar" with sc
     expect statuses(cast) == [:carried]
     wait(15h)
     expect statuses(cast) == [:lapsed]
+  })
+}
+
+// ## Through the page
+
+test "the count follows an offer as it's typed, and nothing is saved until then"
+    with scenarios, test_tabs {
+  play(() => {
+    cast = set_up_case()
+    instruct(cast, cast.bo, [by(600, "2027-04-01")])
+    instruct(cast, cast.cy, [by(900, "2027-06-30")])
+    tab = cast.open_debt_tab(cast.ann)
+    tab.click("Enter an offer")
+    tab.type("Amount 1", "600")
+    tab.type("Date 1", "2027-04-01")
+    expect tab.is_visible("No majority") and tab.texts(css(".terms small")) == ["Met", "£300 short"]
+
+    tab.click("Add one")
+    tab.type("Amount 2", "5")
+    expect tab.is_visible("This leaves out 1 unfinished installment.")
+    tab.click("Remove installment 2")
+    tab.click("Add regular installments")
+    tab.type("Each one (GBP)", "100")
+    tab.type("How many", "120")
+    tab.type("First one due", "2027-04-30")
+    tab.click("Add them")
+    expect tab.is_visible("This offer has room for 119 more.")
+    tab.type("How many", "4")
+    tab.click("Add them")
+    expect tab.is_visible("Has a majority") and statuses(cast).is_empty()
+    expect tab.is_visible("£1,000 in 5 installments, by Jul 30, 2027")
+
+    tab.click("Save the offer")
+    expect tab.is_visible("Record acceptance") and tab.is_visible("Offer 1: £1,000")
+  })
+}
+
+test "a revision starts from the earlier offer, and a past date is pointed out"
+    with scenarios, test_tabs {
+  play(() => {
+    cast = set_up_case()
+    _ = offer(cast, [on(400, "2027-05-01"), on(100, "2027-06-01")])
+    tab = cast.open_debt_tab(cast.ann)
+    tab.click("Revise")
+    tab.type("Date 2", "2026-06-01")
+    tab.click("Save the offer")
+    expect tab.texts(css(".schedule-fields .field-error")) == ["That date has passed."]
+    tab.type("Date 2", "2027-04-01")
+    tab.click("Save the offer")
+    expect cast.file().offers[1].schedule == [on(100, "2027-04-01"), on(400, "2027-05-01")]
+    expect statuses(cast) == [:withdrawn, :short]
+  })
+}
+
+test "an offer is entered once, whatever the network does" with scenarios, test_tabs {
+  play(() => {
+    cast = set_up_case()
+    tab = cast.open_debt_tab(cast.ann)
+    tab.click("Enter an offer")
+    tab.type("Amount 1", "600")
+    tab.type("Date 1", "2027-04-01")
+    tab.set_network(each(:lost_request(1), :lost_reply(1), :repeat(5s)))
+    tab.click("Save the offer")
+    wait(45s)
+    expect statuses(cast) == [:short]
+    tab.click("Enter an offer")
+    expect tab.value("Amount 1") == ""
   })
 }

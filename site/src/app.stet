@@ -9,6 +9,7 @@ import ./debt_screen
 import ./history_screen
 import ./layout { Layout }
 import ./ledger_screen
+import ./new_offer_screen
 import ./people_screen
 import ./reset_screens
 import ./sign_in { SignInForm }

@@ -68,6 +68,13 @@ view DebtActions(case: CaseInfo, file: DebtFile) {
   var is_closing = false
 
   <div class="row">
+    <a
+      class="button"
+      class.primary={not file.offers.any(it => it.status is :carried)}
+      href="/cases/{case.id}/debts/{file.id}/new-offer"
+    >
+      <Icon name={icons.plus}/>"Enter an offer"
+    </a>
     <menus.Menu aria-label="More" class="icon">
       view label() { <Icon name={icons.ellipsis}/> }
       <menus.MenuItem on.click={@is_editing = true}>"Edit the debt"</menus.MenuItem>

@@ -104,6 +104,12 @@ view OfferButtons(case: CaseInfo, file: DebtFile, offer: ShownOffer) {
 
   if offer.status is not :withdrawn {
     <button class="ghost" on.click={withdraw()}>"Withdraw"</button>
+    <a
+      class="button ghost"
+      href="/cases/{case.id}/debts/{file.id}/new-offer?revises={offer.number}"
+    >
+      "Revise"
+    </a>
   }
   if offer.status is :carried {
     <button class="primary" on.click={accept()}>
