@@ -93,6 +93,10 @@ h2 { font-size: 1.25rem }
 @media screen { .installments { max-height: 24rem } }
 @media print { button, .account { display: none } }
 
+.authority ul { display: grid; gap: .4rem; padding: 0; list-style: none }
+.authority li { display: flex; justify-content: space-between; gap: 1rem; font-variant-numeric: tabular-nums }
+.authority p { font-size: .85rem }
+
 /* Forms with rows */
 .term-fields { display: grid; grid-template-columns: 1fr 1fr auto auto; gap: .25rem .5rem; align-items: start }
 .term-fields > button { margin-block-start: 1.6rem }

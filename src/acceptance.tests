@@ -169,6 +169,8 @@ test "the page shows whom an offer satisfies, and by how much it misses" with sc
     expect tab.texts(css(".terms small")) == ["Met", "£100 short", "Met", "£200 short"]
     expect tab.texts(css(".installments td"))
       == ["Mar 2, 2027", "£600", "£600", "Sep 1, 2027", "£200", "£800"]
+    expect tab.texts(css(".authority li"))
+      == ["£750 by Apr 1, 2027", "£800 by Jun 1, 2027", "£900 by Sep 1, 2027"]
     expect tab.is_visible("80% of the debt · entered Mar 1, 2027")
     expect not tab.is_visible("Record acceptance") and not tab.is_visible("Withdraw")
   })

@@ -8,6 +8,7 @@ import ../../src/acceptance
 import ../../src/cases { CaseInfo }
 import ../../src/files { DebtFile, ShownOffer }
 import ../../src/offers
+import ./authority_card { AuthorityCard }
 import ./installments { Installments }
 import ./stances { Stances }
 import ./verdict { Verdict }
@@ -44,6 +45,7 @@ pub view OfferPanel(case: CaseInfo, file: DebtFile, edit chosen: Int?) {
     </div>
     <aside class="stack">
       if @offer is some(shown) { <OfferCard case={case} file={file} offer={shown}/> }
+      <AuthorityCard file={file} currency={case.currency}/>
     </aside>
   </div>
 }

@@ -27,7 +27,7 @@ pub view SettlementRecord(case: CaseInfo, file: DebtFile, settlement: Settlement
       <h2>"Instructions at the moment of acceptance"</h2>
       <Stances
         committee={settlement.committee.map(stances.recorded)}
-        offer={settlement.schedule}
+        offer={copy settlement.schedule}
         currency={case.currency}
         today={@accepted_on}
       />
