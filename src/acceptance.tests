@@ -176,6 +176,22 @@ test "the page shows whom an offer satisfies, and by how much it misses" with sc
   })
 }
 
+test "the chart draws the offer's running total, and marks the sums that it meets"
+    with scenarios, test_tabs {
+  play(() => {
+    cast = set_up_majority()
+    tab = cast.open_debt_tab(cast.ann)
+    expect tab.count(css(".plot .dot")) == 4 and tab.count(css(".plot .dot.met")) == 2
+    expect tab.texts(css(".level span")) == ["£0", "£200", "£400", "£600", "£800", "£1K"]
+
+    // The frame is 384 days wide, and September 1 is 184 days in.
+    expect tab.attribute(css(".plot polyline"), "points")
+      == "0.00,100.00 0.26,100.00 0.26,40.00 47.92,40.00 47.92,20.00 100.00,20.00"
+    dyers = css(`.dot.met[aria-label="Dyers: £750 by Sep 1, 2027"]`)
+    expect tab.attribute(dyers, "style") == "left: 47.92%; bottom: 75%;"
+  })
+}
+
 test "the accountant chooses between offers, and accepts one" with scenarios, test_tabs {
   play(() => {
     cast = set_up_majority()

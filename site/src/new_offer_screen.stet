@@ -7,6 +7,7 @@ import ../../src/cases { CaseInfo }
 import ../../src/files { DebtFile, ShownOffer }
 import ../../src/offers { NewOffer }
 import ./case_layout { CaseLayout }
+import ./chart { Chart }
 import ./layout { Field, FormButtons, RemoveButton }
 import ./series_form { SeriesForm }
 import ./stances { Stances }
@@ -148,6 +149,11 @@ view ScheduleFields(currency_code: Str, edit schedule: Draft<Schedule>) {
 // `typed` has the rows that are complete, out of the `filled_rows` that have anything in them.
 view Preview(case: CaseInfo, file: DebtFile, typed: List<Installment>, filled_rows: Int) {
   live offer = Schedule.of(typed)
+  live counted = if @offer is some(schedule) and not support.has_lapsed(schedule, file.today) {
+    @offer
+  } else {
+    none
+  }
 
   <div class="stack">
     if @offer is some(schedule) {
@@ -176,7 +182,14 @@ view Preview(case: CaseInfo, file: DebtFile, typed: List<Installment>, filled_ro
     }
     <Stances
       committee={file.members.map(stances.standing)}
-      offer={@offer}
+      offer={@counted}
+      currency={case.currency}
+      today={file.today}
+    />
+    <Chart
+      owed={file.particulars.amount}
+      committee={file.committee}
+      offer={@counted}
       currency={case.currency}
       today={file.today}
     />

@@ -9,6 +9,7 @@ import ../../src/cases { CaseInfo }
 import ../../src/files { DebtFile, ShownOffer }
 import ../../src/offers
 import ./authority_card { AuthorityCard }
+import ./chart { Chart }
 import ./installments { Installments }
 import ./stances { Stances }
 import ./verdict { Verdict }
@@ -38,6 +39,13 @@ pub view OfferPanel(case: CaseInfo, file: DebtFile, edit chosen: Int?) {
       <h2>"Standing instructions"</h2>
       <Stances
         committee={file.members.map(stances.standing)}
+        offer={@counted}
+        currency={case.currency}
+        today={file.today}
+      />
+      <Chart
+        owed={file.particulars.amount}
+        committee={file.committee}
         offer={@counted}
         currency={case.currency}
         today={file.today}

@@ -4,6 +4,7 @@ import locale
 import ../../src/cases { CaseInfo }
 import ../../src/files { DebtFile }
 import ../../src/rows { Settlement }
+import ./chart { Chart }
 import ./offer_panel { OfferCard }
 import ./stances { Stances }
 import ./verdict { Tally }
@@ -27,6 +28,13 @@ pub view SettlementRecord(case: CaseInfo, file: DebtFile, settlement: Settlement
       <h2>"Instructions at the moment of acceptance"</h2>
       <Stances
         committee={settlement.committee.map(stances.recorded)}
+        offer={copy settlement.schedule}
+        currency={case.currency}
+        today={@accepted_on}
+      />
+      <Chart
+        owed={file.particulars.amount}
+        committee={settlement.committee}
         offer={copy settlement.schedule}
         currency={case.currency}
         today={@accepted_on}
