@@ -14,7 +14,8 @@
 .brand { font-family: var(--font-heading); font-size: 1.15rem }
 .account { display: flex; align-items: center; gap: .5rem; color: inherit; text-decoration: none }
 h1 { font-size: 1.9rem }
-h2 { font-size: 1.25rem }
+h2 { font: 600 1.25rem var(--font-heading) }
+:is(.case, .case-header, .invitation, .terms, .verdict, .welcome, .card, form) p { margin-block: 0 }
 .form-dialog { width: 36rem }
 .form-dialog > h2 { margin-block-end: 1rem }
 .empty p { max-width: 32rem }
@@ -26,6 +27,9 @@ h2 { font-size: 1.25rem }
 .case:hover { border-color: var(--primary) }
 .case h2 a { color: inherit; text-decoration: none }
 .case h2 a::after { content: ""; position: absolute; inset: 0 }
+.case dl { display: flex; flex-wrap: wrap; gap: .5rem 2.5rem; margin-block: .75rem .25rem }
+.case dt { font-size: .85rem; color: var(--muted-foreground) }
+.case dd { margin: 0; font-size: 1.25rem; font-weight: 600 }
 .invitation { border-inline-start: 4px solid var(--primary) }
 
 /* A case */
@@ -59,6 +63,7 @@ h2 { font-size: 1.25rem }
 .terms { display: grid; align-content: start; gap: .2rem; font-variant-numeric: tabular-nums }
 .terms p { display: flex; flex-wrap: wrap; align-items: baseline; justify-content: space-between; gap: 0 .75rem }
 .terms small, .terms q, .expired { color: var(--muted-foreground) }
+.terms p + p > span::before { content: "or "; color: var(--muted-foreground) }
 .terms q { font-style: italic; overflow-wrap: anywhere }
 .expired > span { text-decoration: line-through }
 
@@ -79,6 +84,7 @@ h2 { font-size: 1.25rem }
   padding: 1.1rem 1.35rem; border-radius: var(--radius); border-inline-start: 5px solid var(--edge);
   background: color-mix(in oklab, var(--edge) 9%, var(--background));
 }
+.with-aside:not(header + *) { margin-block-start: 1.75rem }
 .verdict > :first-child { display: grid; gap: .4rem }
 .verdict h2 { font-size: 1.5rem; color: var(--edge) }
 .tally { display: flex; flex-wrap: wrap; align-items: center; gap: .25rem .75rem }

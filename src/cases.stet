@@ -2,11 +2,12 @@
 import calls
 import text_search
 import tzdata
-import server/backend { Tx, User }
+import server/backend { Now, Tx, User }
 import ../share/money { Currency }
 import ./access { Viewer }
 import ./account
 import ./history
+import ./ledger { Totals }
 import ./rows { Case, Name, Reference }
 import ./state { State }
 
@@ -43,7 +44,7 @@ pub data CaseInfo {
   creditor: Text?,
 }
 
-pub fn info_for(db: State, viewer: Viewer) -> CaseInfo {
+fn info_for(db: State, viewer: Viewer) -> CaseInfo {
   case = viewer.case
   CaseInfo {
     id: viewer.case_id,
@@ -61,6 +62,11 @@ export query info(user: User, db: State, case_id: Text) -> CaseInfo {
   info_for(db, access.viewer_for(db, user, case_id))
 }
 
-export query list(user: User, db: State) -> List<CaseInfo> {
-  access.viewers_for(db, user).map(viewer => info_for(db, viewer))
+pub data ListedCase { info: CaseInfo, totals: Totals }
+
+export query list(user: User, db: State, now: Now) -> List<ListedCase> {
+  access.viewers_for(db, user).map(viewer => ListedCase {
+    info: info_for(db, viewer),
+    totals: ledger.ledger_for(db, viewer, now).totals,
+  })
 }

@@ -42,7 +42,7 @@ test "a case opens to an invitee once they take their seat, which nobody else ca
     }
 
     take_first_seat(bo)
-    expect bo.send(Server.cases.list()).map(it => it.creditor) == [some("Bank")]
+    expect bo.send(Server.cases.list()).map(it => it.info.creditor) == [some("Bank")]
     expect bo.send(Server.committee.invitations()).is_empty()
     expect bo.send(Server.committee.members(case_id))[0].email is none
     expect ann.send(Server.committee.members(case_id))[0].email == "bo@example.com"

@@ -3,27 +3,103 @@ import fields
 import server/backend { Now, User }
 import ../share/money { Money }
 import ./access { Viewer }
-import ./files { DebtFile }
+import ./files { DebtFile, ShownOffer }
 import ./state { State }
+import ../share/support
 
 // In the order that they need attention.
-pub type Stage = no_offer | closed
+pub type Stage = carried | short | no_offer | settled | closed
 
-pub data LedgerLine { key id: Text, debtor: Text, owed: Money, stage: Stage }
+pub fn Stage.is_open(self) -> Bool { self is not :settled | :closed }
+
+// `offered` is the total of the offer that was accepted, or else of the leading one. `instructed`
+// counts the members who have a sum that hasn't expired, and `needs_you` is for one who hasn't.
+pub data LedgerLine {
+  key id: Text,
+  debtor: Text,
+  owed: Money,
+  stage: Stage,
+  offered: Money? = none,
+  instructed: Int? = none,
+  needs_you: Bool = false,
+}
 
 pub LedgerLine is fields.Fields
 
-pub data Ledger { lines: List<LedgerLine> }
+pub data Totals {
+  open_debts: Int,
+  outstanding: Money,
+  settled_debts: Int,
+  settled_for: Money,
+  settled_out_of: Money,
+  carried: Int,
+  needing_you: Int,
+}
+
+pub data Ledger { lines: List<LedgerLine>, totals: Totals, seats: Int }
 
 export query of_case(user: User, db: State, now: Now, case_id: Text) -> Ledger {
-  viewer = access.viewer_for(db, user, case_id)
+  ledger_for(db, access.viewer_for(db, user, case_id), now)
+}
+
+pub fn ledger_for(db: State, viewer: Viewer, now: Moment) -> Ledger {
   today = viewer.case.today(now)
-  Ledger {
-    lines: access.debt_ids(db, viewer).map(id => line_for(files.file_for(db, viewer, id, today))),
+  lines = access.debt_ids(db, viewer).map(id => {
+    debt = access.debt(db, viewer, id)
+    line = LedgerLine {
+      id,
+      debtor: debt.particulars.debtor,
+      owed: debt.particulars.amount,
+      stage: :closed,
+    }
+
+    match debt.outcome {
+      :open => open_line(files.file_for(db, viewer, id, today))
+      :settled(settlement) => LedgerLine {
+        ..line,
+        stage: :settled,
+        offered: support.total(settlement.schedule),
+      }
+      :closed(_) => line
+    }
+  })
+
+  Ledger { totals: totals_of(lines), lines, seats: access.seats(db, viewer).size }
+}
+
+fn open_line(file: DebtFile) -> LedgerLine {
+  leader = leading_offer(file.offers)
+  silent = file.members.filter(it => it.instructions.terms.all(term => term.deadline < file.today))
+  LedgerLine {
+    id: file.id,
+    debtor: file.particulars.debtor,
+    owed: file.particulars.amount,
+    stage: match leader?.status {
+      none => :no_offer
+      some(:carried) => :carried
+      some(_) => :short
+    },
+    offered: leader.map(offer => support.total(offer.schedule)),
+    instructed: file.members.size - silent.size,
+    needs_you: silent.any(member => member.is_you),
   }
 }
 
-fn line_for(file: DebtFile) -> LedgerLine {
-  stage: Stage = if file.outcome is :open { :no_offer } else { :closed }
-  LedgerLine { id: file.id, debtor: file.particulars.debtor, owed: file.particulars.amount, stage }
+// The newest that has a majority, or else the newest that could still get one.
+fn leading_offer(offers: [ShownOffer]) -> ShownOffer? {
+  offers.last_where(it => it.status is :carried) else offers.last_where(it => it.status is :short)
+}
+
+fn totals_of(lines: [LedgerLine]) -> Totals {
+  open = lines.filter(line => line.stage.is_open())
+  settled = lines.filter(line => line.stage is :settled)
+  Totals {
+    open_debts: open.size,
+    outstanding: open.sum(line => line.owed),
+    settled_debts: settled.size,
+    settled_for: settled.filter_map(line => line.offered).sum(),
+    settled_out_of: settled.sum(line => line.owed),
+    carried: open.count(line => line.stage is :carried),
+    needing_you: open.count(line => line.needs_you),
+  }
 }

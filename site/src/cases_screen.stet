@@ -3,10 +3,12 @@ import icons { Icon }
 import router
 import widgets/dialog
 import ../../src/cases { CaseInfo }
+import ../../src/ledger { Totals }
 import ../../src/committee { Invitation }
 import ./case_layout { byline }
 import ./layout { EmptyState, Shell }
 import ./new_case_form { NewCaseForm }
+import ./wording { format_money }
 
 view CasesScreen() at "/" in Shell {
   live listed = await Server.cases.list()
@@ -26,16 +28,34 @@ view CasesScreen() at "/" in Shell {
       </EmptyState>
     }
     <div class="cases">
-      for case in @listed { <CaseCard case={case}/> }
+      for case in @listed key case.info.id { <CaseCard case={case.info} totals={case.totals}/> }
     </div>
   </main>
   if @is_opening { <NewCaseForm on.close={@is_opening = false}/> }
 }
 
-view CaseCard(case: CaseInfo) {
+view CaseCard(case: CaseInfo, totals: Totals) {
   <article class="case card">
     <h2><a href="/cases/{case.id}">{case.company}</a></h2>
     <p class="muted">{byline(case)}</p>
+    <dl>
+      <div>
+        <dt>"Still to collect"</dt><dd>{format_money(totals.outstanding, case.currency)}</dd>
+      </div>
+      <div><dt>"Settled for"</dt><dd>{format_money(totals.settled_for, case.currency)}</dd></div>
+    </dl>
+    <div class="row">
+      if totals.carried > 0 {
+        <span class="badge success">
+          "{totals.carried.with_noun("debt", "debts")} ready to settle"
+        </span>
+      }
+      if totals.needing_you > 0 {
+        <span class="badge warning">
+          "{totals.needing_you.with_noun("debt needs", "debts need")} your instructions"
+        </span>
+      }
+    </div>
   </article>
 }
 

@@ -2,7 +2,7 @@
 import icons { Icon }
 import extra/data_table
 import ../../src/cases { CaseInfo }
-import ../../src/ledger { LedgerLine, Stage }
+import ../../src/ledger { Ledger, LedgerLine, Stage, Totals }
 import ./case_layout { CaseLayout }
 import ./debt_forms { NewDebtForm }
 import ./layout { EmptyState }
@@ -27,30 +27,71 @@ view LedgerScreen(case_id: Text) at "/cases/{case_id}" in CaseLayout {
       "Once the accountant has entered a debt, each member can say what they would accept for it."
     </EmptyState>
   } else {
-    <LedgerTable case={@case} lines={@book.lines}/>
+    <Summary case={@case} totals={@book.totals}/>
+    <LedgerTable case={@case} book={@book}/>
   }
   if @is_entering {
     <NewDebtForm case={@case} on.close={@is_entering = false}/>
   }
 }
 
-view LedgerTable(case: CaseInfo, lines: List<LedgerLine>) {
+view Summary(case: CaseInfo, totals: Totals) {
+  <dl class="stats">
+    <div>
+      <dt>"Still to collect"</dt>
+      <dd>{format_money(totals.outstanding, case.currency)}</dd>
+      <dd>{totals.open_debts.with_noun("open debt", "open debts")}</dd>
+    </div>
+    <div>
+      <dt>"Settled for"</dt>
+      <dd>{format_money(totals.settled_for, case.currency)}</dd>
+      <dd>
+        "{totals.settled_debts.with_noun("debt", "debts")}, of {format_money(totals.settled_out_of, case.currency)}"
+      </dd>
+    </div>
+    <div>
+      <dt>"Ready to settle"</dt>
+      <dd>"{totals.carried}"</dd>
+      <dd>"With an offer that has a majority"</dd>
+    </div>
+    if not case.is_accountant {
+      <div>
+        <dt>"Waiting for you"</dt>
+        <dd>"{totals.needing_you}"</dd>
+        <dd>"With no current sum from you"</dd>
+      </div>
+    }
+  </dl>
+}
+
+view LedgerTable(case: CaseInfo, book: Ledger) {
   live columns = [
     data_table.column("debtor", "Debtor", cell_class: "wrap"),
     data_table.column("owed", "Owed"),
-    data_table.column("stage", "Status", options: stage_options()),
+    data_table.column("offered", "Offer"),
+    data_table.column("instructed", "Instructions", searchable: false),
+    data_table.column("stage", "Status", options: stage_options(), searchable: false),
   ]
-  live table = data_table.table(lines, line => line.id, @columns, default_sort: "stage,-owed")
+  live table = data_table.table(book.lines, line => line.id, @columns, default_sort: "stage,-owed")
 
   <data_table.DataTable table={@table} label="Debts">
     view cell(line, field) {
-      match field {
-        "debtor" => <a class="row-link" href="/cases/{case.id}/debts/{line.id}">{line.debtor}</a>
-        "owed" => "{format_money(line.owed, case.currency)}"
-        else => <span class="badge {tone(line.stage)}">{label(line.stage)}</span>
-      }
+      <Cell case={case} seats={book.seats} line={line} field={field}/>
     }
   </data_table.DataTable>
+}
+
+view Cell(case: CaseInfo, seats: Int, line: LedgerLine, field: Str) {
+  match field {
+    "debtor" => <a class="row-link" href="/cases/{case.id}/debts/{line.id}">{line.debtor}</a>
+    "owed" => "{format_money(line.owed, case.currency)}"
+    "offered" => if line.offered is some(sum) { "{format_money(sum, case.currency)}" } else { "–" }
+    "instructed" => {
+      if line.needs_you { <span class="badge primary">"Needs yours"</span> " " }
+      if line.instructed is some(count) { "{count} of {seats}" } else { "–" }
+    }
+    else => <span class="badge {tone(line.stage)}">{label(line.stage)}</span>
+  }
 }
 
 fn stage_options() -> List<data_table.FilterOption> {
@@ -58,8 +99,16 @@ fn stage_options() -> List<data_table.FilterOption> {
 }
 
 table label(stage: Stage) -> Str {
-  :no_offer => "No offer"
+  :carried  => "Has a majority"
+  :short    => "No majority"
+  :no_offer => "No live offer"
+  :settled  => "Settled"
   :closed   => "Closed"
 }
 
-table tone(stage: Stage) -> Literal { :no_offer or :closed => "neutral" }
+table tone(stage: Stage) -> Literal {
+  :carried             => "success"
+  :short               => "warning"
+  :settled             => "primary"
+  :no_offer or :closed => "neutral"
+}

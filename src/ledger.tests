@@ -1,0 +1,71 @@
+import test_tabs { BrowserTab, css }
+import server/scenarios { wait }
+import ../share/support { by, on }
+import ./acceptance { accepting, set_up_majority }
+import ./debts { Cast }
+import ./instructions { instruct }
+import ./main { play }
+import ./offers { offer }
+
+// A case with a debt at each stage.
+fn set_up_ledger() -> Cast {
+  kestrel = set_up_majority()
+  _ = offer(kestrel, [on(50, "2027-05-01")])
+
+  osprey = kestrel.with_debt("Osprey", 400)
+  instruct(osprey, osprey.bo, [by(300, "2027-03-01")])
+  instruct(osprey, osprey.cy, [by(350, "2027-06-01")])
+  _ = offer(osprey, [on(120, "2027-05-01")])
+
+  plover = kestrel.with_debt("Plover", 2_000.50)
+  _ = offer(plover, [on(999, "2027-03-01")])
+
+  raven = kestrel.with_debt("Raven", 300)
+  for member in [copy raven.bo, copy raven.di] { instruct(raven, member, [by(200, "2027-06-01")]) }
+  raven.ann.send(accepting(raven, offer(raven, [on(150, "2027-04-01"), on(50, "2027-05-01")])))
+
+  kestrel.ann.send(kestrel.with_debt("Swift", 7_000).closing())
+
+  // Bank's sum for Osprey expires, and Plover's offer lapses.
+  wait(24h)
+  kestrel
+}
+
+fn rows_shown(tab: BrowserTab) -> List<Text> {
+  tab.texts(css("tbody td")).chunks(5).map(cells => cells.join(" | "))
+}
+
+test "the accountant sees which debts can be settled, and the totals" with scenarios, test_tabs {
+  play(() => {
+    tab = set_up_ledger().ann.open_tab("/")
+    expect tab.texts(css(".case dd")) == ["£3,400.50", "£200"]
+    expect tab.texts(css(".case .badge")) == ["1 debt ready to settle"]
+    tab.click("Harlow Mills")
+    expect rows_shown(tab) == [
+      "Kestrel | £1,000 | £800 | 3 of 3 | Has a majority",
+      "Osprey | £400 | £120 | 1 of 3 | No majority",
+      "Plover | £2,000.50 | – | 0 of 3 | No live offer",
+      "Raven | £300 | £200 | – | Settled",
+      "Swift | £7,000 | – | – | Closed",
+    ]
+    expect tab.texts(css(".stats dd")) == [
+      "£3,400.50",
+      "3 open debts",
+      "£200",
+      "1 debt, of £300",
+      "1",
+      "With an offer that has a majority",
+    ]
+  })
+}
+
+test "a member sees which debts need their instructions" with scenarios, test_tabs {
+  play(() => {
+    cast = set_up_ledger()
+    expect cast.cy.open_tab("/").is_visible("1 debt needs your instructions")
+    tab = cast.bo.open_tab("/cases/{cast.case_id}")
+    expect tab.texts(css(".stats dd"))[6] == "2" and not tab.is_visible("Enter a debt")
+    expect rows_shown(tab).map(row => row.contains("Needs yours"))
+      == [false, true, true, false, false]
+  })
+}
