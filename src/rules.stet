@@ -1,19 +1,35 @@
-// How each kind of row may change, which `State.rules` holds every mutation to. A row is none
-// before it's added, and after it's removed.
-import ./rows { Case, Debt, Seat }
+// The rules that `State.rules` holds every change to. Each looks at the rows that differ between
+// `before` and `after`, where a row is none before it's added, and after it's removed.
+import server/private_rows { Reader }
+import ../share/support
+import ./rows { Seat, Settlement }
+import ./state { State, opened }
 
-// Whoever is making a change, as the case that it's in knows them.
-pub data Author { id: Text, is_accountant: Bool }
+// Gives the Reader for a case. It's passed in so that no query can read a case by calling a rule.
+type ReaderFor = fn(Str) -> Reader
 
 // Every sum and date in a case would mean something else in another currency or time zone.
-pub fn allows_case(user_id: Str, old_case: Case?, new_case: Case?) -> Bool {
-  old_case is none and new_case is some(opened) and opened.accountant_id == user_id
+pub fn cases_are_fixed(before: State, after: State, user_id: Str) -> Bool {
+  after.cases.all_changes(before.cases, (_, old_case, new_case) => {
+    old_case is none and new_case?.accountant_id == user_id
+  })
 }
 
-// `address` is the author's own email address.
-pub fn allows_seat(author: Author, address: Str?, old_seat: Seat?, new_seat: Seat?) -> Bool {
+// ## Seats
+
+// Whoever is changing a seat.
+data Author { id: Text, address: Text?, is_accountant: Bool }
+
+pub fn seats_are_rightful(before: State, after: State, user_id: Str, address: Text?) -> Bool {
+  after.seats.all_changes(before.seats, (key, old_seat, new_seat) => {
+    author = Author { id: user_id, address, is_accountant: before.is_accountant(user_id, key.0) }
+    allows_seat(author, old_seat, new_seat)
+  })
+}
+
+fn allows_seat(author: Author, old_seat: Seat?, new_seat: Seat?) -> Bool {
   seat = old_seat else return author.is_accountant and new_seat?.holder_id is none
-  is_invitee = seat.holder_id is none and address == seat.email
+  is_invitee = seat.holder_id is none and author.address == seat.email
   if new_seat is none {
     return author.is_accountant or is_invitee or seat.holder_id == author.id
   }
@@ -21,14 +37,103 @@ pub fn allows_seat(author: Author, address: Str?, old_seat: Seat?, new_seat: Sea
   is_invitee and not author.is_accountant and new_seat == Seat { ..seat, holder_id: author.id }
 }
 
-pub fn allows_debt(author: Author, old_debt: Debt?, new_debt: Debt?) -> Bool {
-  author.is_accountant and new_debt is not none and (old_debt?.outcome else :open) is :open
+// ## Debts and instructions
+
+fn is_open(db: State, reader: Reader, debt_id: Str) -> Bool {
+  opened(db.debts.get((reader.owner, debt_id)), reader)?.outcome is some(:open)
 }
 
-pub fn stays_same_debt(old_debt: Debt?, new_debt: Debt?) -> Bool {
-  old_debt is some(was) and new_debt is some(now) and now.particulars.is_same_debt(was.particulars)
+pub fn debts_are_the_accountants(
+  before: State,
+  after: State,
+  user_id: Str,
+  reader_for: ReaderFor,
+) -> Bool {
+  after.debts.all_changes(before.debts, ((case_id, debt_id), old_row, new_row) => {
+    before.is_accountant(user_id, case_id)
+      and new_row?.owner == case_id
+      and (old_row is none or is_open(before, reader_for(case_id), debt_id))
+  })
 }
 
-pub fn allows_instructions(user_id: Str, seat: Seat?, debt: Debt?) -> Bool {
-  seat?.holder_id == user_id and debt?.outcome is some(:open)
+pub fn instructed_debts_are_fixed(before: State, after: State, reader_for: ReaderFor) -> Bool {
+  after.debts.all_changes(before.debts, ((case_id, debt_id), old_row, new_row) => {
+    if old_row is none or not before.has_instructions(case_id, debt_id) { return true }
+    was = opened(old_row, reader_for(case_id))?.particulars else return false
+    now = opened(new_row, reader_for(case_id))?.particulars else return false
+    now.debtor == was.debtor and now.amount == was.amount
+  })
+}
+
+pub fn instructions_are_own(
+  before: State,
+  after: State,
+  user_id: Str,
+  reader_for: ReaderFor,
+) -> Bool {
+  after.instructions.all_changes(before.instructions, ((case_id, debt_id, seat_id), _, _) => {
+    before.seats.get((case_id, seat_id))?.holder_id == user_id
+      and is_open(before, reader_for(case_id), debt_id)
+  })
+}
+
+// ## Offers and settlements
+
+pub fn offers_are_the_accountants(
+  before: State,
+  after: State,
+  user_id: Str,
+  reader_for: ReaderFor,
+) -> Bool {
+  after.offers.all_changes(before.offers, ((case_id, debt_id, _), _, _) => {
+    before.is_accountant(user_id, case_id) and is_open(before, reader_for(case_id), debt_id)
+  })
+    and after.withdrawals.all_changes(before.withdrawals, ((case_id, debt_id, _), _, _) => {
+      before.is_accountant(user_id, case_id) and is_open(before, reader_for(case_id), debt_id)
+    })
+}
+
+pub fn settlements_have_authority(
+  before: State,
+  after: State,
+  now: Moment,
+  reader_for: ReaderFor,
+) -> Bool {
+  after.debts.all_changes(before.debts, ((case_id, debt_id), _, new_row) => {
+    reader = reader_for(case_id)
+    some(:settled(settlement)) = opened(new_row, reader)?.outcome else return true
+    settlement.accepted_at == now
+      and is_of_live_offer(before, reader, debt_id, settlement)
+      and settlement.committee == before.committee_on(reader, debt_id)
+      and support.has_majority(settlement.schedule, settlement.committee)
+  })
+}
+
+fn is_of_live_offer(db: State, reader: Reader, debt_id: Str, settlement: Settlement) -> Bool {
+  case = db.cases.get(reader.owner) else return false
+  key = (reader.owner, debt_id, settlement.offer_number)
+  opened(db.offers.get(key), reader)?.schedule == settlement.schedule
+    and not db.withdrawals.has(key)
+    and not support.has_lapsed(settlement.schedule, case.today(settlement.accepted_at))
+}
+
+// ## The record
+
+pub fn records_are_final(before: State, after: State) -> Bool {
+  after.offers.all_old_rows(before.offers, _ => false)
+    and after.withdrawals.all_old_rows(before.withdrawals, _ => false)
+    and after.history.all_old_rows(before.history, _ => false)
+}
+
+pub fn changes_are_recorded(before: State, after: State) -> Bool {
+  State { seats, debts, instructions, offers, withdrawals, .. } = after
+  seats.all_changes(before.seats, (key, _, _) => has_news(before, after, key.0))
+    and debts.all_changes(before.debts, (key, _, _) => has_news(before, after, key.0))
+    and instructions.all_changes(before.instructions, (key, _, _) => has_news(before, after, key.0))
+    and offers.all_changes(before.offers, (key, _, _) => has_news(before, after, key.0))
+    and withdrawals.all_changes(before.withdrawals, (key, _, _) => has_news(before, after, key.0))
+}
+
+fn has_news(before: State, after: State, case_id: Str) -> Bool {
+  after.history.count_under(case_id) > before.history.count_under(case_id)
 }

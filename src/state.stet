@@ -4,10 +4,10 @@ import server/members
 import server/private_rows { Private, Reader }
 import server/saved_state
 import server/store
-import ../share/support { Position }
+import ../share/support { Position, Term }
 import ./roles { Role }
-import ./rows { Case, Debt, Entry, Offer, Seat, Settlement, Standing }
-import ./rules { Author }
+import ./rows { Case, Debt, Entry, Offer, Seat, Standing }
+import ./rules
 
 // A form shows the message that follows the `where`.
 pub type UserName = Text
@@ -65,8 +65,7 @@ pub const store_options: saved_state.Options = saved_state.Options {
   members: members.Options {
     token_transport: :cookie,
     names: :confirmed_emails,
-    // So that an admin who leaves can be removed by another. Any admin can then demote or disable
-    // the rest, so say that in your README.
+    // So that an admin who leaves can be removed by another.
     top_role: Role.admin.rank(),
   },
 }
@@ -79,103 +78,79 @@ pub State is saved_state.Stored {
   // This runs after every change, whichever mutation, job or sign-up made it. If a rule is broken,
   // nothing is saved. Each `proved require` also shows that no mutation can break that rule.
   fn rules(before: State, after: State, edit tx: saved_state.Tx) {
-    State { names, cases, seats, debts, instructions, offers, withdrawals, history } = after
+    // A new table won't compile until it's listed here, as a reminder to give it a rule.
+    State {
+      names,
+      cases: _,
+      seats: _,
+      debts: _,
+      instructions: _,
+      offers: _,
+      withdrawals: _,
+      history: _,
+    } = after
 
-    only_own_name = names.all_changes(before.names, (member_id, _, _) => member_id == tx.user_id)
+    user_id = copy tx.user_id
+
+    only_own_name = names.all_changes(before.names, (member_id, _, _) => member_id == user_id)
     tx.guard_rule(
       "only staff can set someone else's name",
       only_own_name or tx.role >= Role.staff.rank(),
     )
 
-    cases_are_kept = cases.all_changes(before.cases, (_, old_case, new_case) => {
-      rules.allows_case(tx.user_id, old_case, new_case)
-    })
-
-    kept_cases = tx.keeps_rule("a case stays with the accountant who opened it", cases_are_kept)
+    kept_cases = tx.keeps_rule(
+      "a case stays as its accountant opened it",
+      rules.cases_are_fixed(before, after, user_id),
+    )
     proved require kept_cases
 
-    address = address_of(tx.members, tx.user_id)
-    seats_are_kept = seats.all_changes(before.seats, (key, old_seat, new_seat) => {
-      rules.allows_seat(before.author(tx.user_id, key.0), address, old_seat, new_seat)
-    })
-
-    kept_seats =
-      tx.keeps_rule("the accountant makes a seat, and only its invitee takes it", seats_are_kept)
+    kept_seats = tx.keeps_rule(
+      "the accountant makes a seat, and only its invitee takes it",
+      rules.seats_are_rightful(before, after, user_id, address_of(tx.members, user_id)),
+    )
     proved require kept_seats
 
-    debts_are_kept = debts.all_changes(before.debts, (key, old_row, new_row) => {
-      reader = private_rows.read_as(key.0)
-      rules.allows_debt(
-        before.author(tx.user_id, key.0),
-        opened(old_row, reader),
-        opened(new_row, reader),
-      )
-    })
-
-    kept_debts =
-      tx.keeps_rule("only the accountant changes a debt, and only while it's open", debts_are_kept)
+    kept_debts = tx.keeps_rule(
+      "only the accountant changes a debt, and only while it's open",
+      rules.debts_are_the_accountants(before, after, user_id, private_rows.read_as),
+    )
     proved require kept_debts
 
-    debts_are_fixed = debts.all_changes(before.debts, (key, old_row, new_row) => {
-      reader = private_rows.read_as(key.0)
-      old_row is none
-        or not before.has_instructions(key.0, key.1)
-        or rules.stays_same_debt(opened(old_row, reader), opened(new_row, reader))
-    })
+    kept_particulars = tx.keeps_rule(
+      "a debtor and an amount are fixed by the first instructions",
+      rules.instructed_debts_are_fixed(before, after, private_rows.read_as),
+    )
+    proved require kept_particulars
 
-    kept_fixed =
-      tx.keeps_rule("a debtor and an amount are fixed by the first instructions", debts_are_fixed)
-    proved require kept_fixed
+    kept_instructions = tx.keeps_rule(
+      "only a member changes their own instructions",
+      rules.instructions_are_own(before, after, user_id, private_rows.read_as),
+    )
+    proved require kept_instructions
 
-    are_own = instructions.all_changes(before.instructions, ((case_id, debt_id, seat_id), _, _) => {
-      debt = opened(before.debts.get((case_id, debt_id)), private_rows.read_as(case_id))
-      rules.allows_instructions(tx.user_id, before.seats.get((case_id, seat_id)), debt)
-    })
-
-    kept_own = tx.keeps_rule("only a member changes their own instructions", are_own)
-    proved require kept_own
-
-    are_by_accountant = offers.all_changes(before.offers, ((case_id, debt_id, _), _, _) => {
-      before.may_handle_offers(tx.user_id, private_rows.read_as(case_id), debt_id)
-    })
-      and withdrawals.all_changes(before.withdrawals, ((case_id, debt_id, _), _, _) => {
-        before.may_handle_offers(tx.user_id, private_rows.read_as(case_id), debt_id)
-      })
-
-    kept_offers =
-      tx.keeps_rule("only the accountant enters or withdraws an offer", are_by_accountant)
+    kept_offers = tx.keeps_rule(
+      "only the accountant enters or withdraws an offer",
+      rules.offers_are_the_accountants(before, after, user_id, private_rows.read_as),
+    )
     proved require kept_offers
 
-    are_final = offers.all_old_rows(before.offers, _ => false)
-      and withdrawals.all_old_rows(before.withdrawals, _ => false)
-    kept_final =
-      tx.keeps_rule("an offer never changes, and a withdrawal is never undone", are_final)
-    proved require kept_final
+    kept_majority = tx.keeps_rule(
+      "a settlement needs a majority of the whole committee",
+      rules.settlements_have_authority(before, after, tx.now, private_rows.read_as),
+    )
+    proved require kept_majority
 
-    have_authority = debts.all_changes(before.debts, ((case_id, debt_id), _, new_row) => {
-      reader = private_rows.read_as(case_id)
-      opened(new_row, reader)?.outcome is not some(:settled(settlement))
-        or before.authorizes(settlement, reader, debt_id, tx.now)
-    })
+    kept_records = tx.keeps_rule(
+      "offers, withdrawals and the history are never edited",
+      rules.records_are_final(before, after),
+    )
+    proved require kept_records
 
-    kept_authority =
-      tx.keeps_rule("a settlement needs a majority of the whole committee", have_authority)
-    proved require kept_authority
-
-    kept_history =
-      tx.keeps_rule("the history is never edited", history.all_old_rows(before.history, _ => false))
+    kept_history = tx.keeps_rule(
+      "every change to a case is in its history",
+      rules.changes_are_recorded(before, after),
+    )
     proved require kept_history
-
-    is_recorded = seats.all_changes(before.seats, (key, _, _) => after.has_news(before, key.0))
-      and debts.all_changes(before.debts, (key, _, _) => after.has_news(before, key.0))
-      and instructions.all_changes(
-        before.instructions,
-        (key, _, _) => after.has_news(before, key.0),
-      )
-      and offers.all_changes(before.offers, (key, _, _) => after.has_news(before, key.0))
-      and withdrawals.all_changes(before.withdrawals, (key, _, _) => after.has_news(before, key.0))
-    kept_recorded = tx.keeps_rule("every change to a case is in its history", is_recorded)
-    proved require kept_recorded
   }
 }
 
@@ -192,13 +167,7 @@ pub fn State.committee_on(self, reader: Reader, debt_id: Str) -> List<Position> 
   // The rules and the code both count by this, so only these claims would notice a mistake in it.
   spec seats = @seats.all().under(reader.owner).to_list()
   claim result.size == @seats.count_under(reader.owner)
-  claim every i in 0..result.size {
-    result[i].terms
-      == (opened(
-        @instructions.row((reader.owner, debt_id, seats[i].0.1)),
-        reader,
-      )?.instructions.terms else [])
-  }
+  claim every i in 0..result.size { result[i].terms == @stated_by(reader, debt_id, seats[i].0.1) }
 
   @seats.all().under(reader.owner).to_list().map(((key, seat)) => {
     standing = opened(@instructions.get((key.0, debt_id, key.1)), reader)
@@ -206,42 +175,14 @@ pub fn State.committee_on(self, reader: Reader, debt_id: Str) -> List<Position> 
   })
 }
 
-fn opened<T: Copy + Owned>(stored: Private<T>?, reader: Reader) -> T? {
+spec fn State.stated_by(self, reader: Reader, debt_id: Str, seat_id: Str) -> [Term] {
+  opened(@instructions.row((reader.owner, debt_id, seat_id)), reader)?.instructions.terms else []
+}
+
+pub fn opened<T: Copy + Owned>(stored: Private<T>?, reader: Reader) -> T? {
   claim (result is not none) == (stored?.owner == reader.owner)
 
   (try stored).read(reader)
-}
-
-// Whether `settlement` is of an offer that's live, and that the committee supports as it stands
-// now.
-fn State.authorizes(
-  self,
-  settlement: Settlement,
-  reader: Reader,
-  debt_id: Str,
-  now: Moment,
-) -> Bool {
-  case = @cases.get(reader.owner) else return false
-  offer_key = (reader.owner, debt_id, settlement.offer_number)
-  opened(@offers.get(offer_key), reader)?.schedule == settlement.schedule
-    and not @withdrawals.has(offer_key)
-    and not support.has_lapsed(settlement.schedule, case.today(now))
-    and settlement.accepted_at == now
-    and settlement.committee == @committee_on(reader, debt_id)
-    and support.has_majority(settlement.schedule, settlement.committee)
-}
-
-fn State.may_handle_offers(self, user_id: Str, reader: Reader, debt_id: Str) -> Bool {
-  debt = opened(@debts.get((reader.owner, debt_id)), reader)
-  @is_accountant(user_id, reader.owner) and debt?.outcome is some(:open)
-}
-
-fn State.has_news(self, before: State, case_id: Str) -> Bool {
-  @history.count_under(case_id) > before.history.count_under(case_id)
-}
-
-fn State.author(self, user_id: Str, case_id: Str) -> Author {
-  Author { id: user_id, is_accountant: @is_accountant(user_id, case_id) }
 }
 
 // A user's email address, spelled as a seat has it. Nobody has an account until they've shown that

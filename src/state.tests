@@ -3,6 +3,7 @@
 
 import ../share/money { Amount }
 import ../share/support { by, day, on }
+import ./rows { Settlement }
 
 const mill = Case {
   company: "Harlow Mills",
@@ -170,6 +171,24 @@ test "a settlement needs a majority of the whole committee, as it stands" {
   expect not may_settle(agreed, tied)
   silent = Position { creditor: "Dyers", terms: [] }
   expect not may_settle(Settlement { ..agreed, committee: [bank_in_favor, silent] }, tied)
+}
+
+test "nothing about a debt changes once it isn't open" {
+  var ended = sample_state()
+  outcome: rows.Outcome = each(:closed("Paid"), :settled(agreed))
+  put_debt(edit ended, Debt { ..kestrel, outcome })
+  expect not is_allowed("ann", before: ended, current => put_debt(edit current, kestrel))
+  expect not is_allowed("ann", before: ended, current => put_offer(edit current, 2, offer_of(1)))
+  expect not is_allowed("ann", before: ended, current => withdraw_offer(edit current))
+  expect not is_allowed("bo", before: ended, current => {
+    current.instructions.put(("mill", "kestrel", "bank"), asking_for(1))
+  })
+}
+
+test "a withdrawal is never undone" {
+  var withdrawn = sample_state()
+  withdraw_offer(edit withdrawn)
+  expect not is_allowed("ann", before: withdrawn, current => current.withdrawals.clear())
 }
 
 test "the history is never edited" {
