@@ -33,6 +33,7 @@ The brief is silent on these. Each has the answer that the app gives today.
 - "Today" is the date in the case's time zone. That and the currency are chosen when the case is opened, and never change.
 - A new deadline or installment can be today, but no earlier.
 - The instructions of someone who has left the committee no longer count, and don't come back if they're appointed again. Disabling someone's account doesn't take them off a committee.
+- Everyone on a case sees the email address of each seat, and an invitee sees the accountant's.
 - A member's comment is only for people to read, and makes no difference to the count.
 - A sum or an offer may be more than the debt, as with interest or costs.
 - A debt can have several offers open at once.

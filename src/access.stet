@@ -52,10 +52,6 @@ pub fn accountant_for(db: State, user: User, case_id: Str) -> Viewer {
   viewer
 }
 
-pub fn Viewer.own_seat_id(self) -> Text {
-  @seat_id else fail calls.forbidden("Only a member of the committee can do that.")
-}
-
 pub fn Viewer.key(self, id: Str) -> (Text, Text) { (@case_id, id) }
 
 // Returns none if the row is another case's.
@@ -78,7 +74,15 @@ pub fn seats(db: State, viewer: Viewer) -> List<(Text, Seat)> {
   db.seats.all().under(viewer.case_id).map(row => (row.key().1, row.value()))
 }
 
-pub fn own_seat(db: State, viewer: Viewer) -> Seat? { db.seats.get(viewer.key(try viewer.seat_id)) }
+pub fn seat_if_member(db: State, viewer: Viewer) -> Seat? {
+  db.seats.get(viewer.key(try viewer.seat_id))
+}
+
+// The viewer's seat and its id, for something that only a member may do.
+pub fn own_seat(db: State, viewer: Viewer) -> (Text, Seat) {
+  if viewer.seat_id is some(id) and seat_if_member(db, viewer) is some(seat) { return (id, seat) }
+  fail calls.forbidden("Only a member of the committee can do that.")
+}
 
 // The seats that are waiting for the owner of `address`, by case and id.
 pub fn invitations(db: State, address: Str) -> List<((Text, Text), Seat)> {

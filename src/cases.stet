@@ -54,7 +54,7 @@ fn info_for(db: State, viewer: Viewer) -> CaseInfo {
     time_zone: case.time_zone,
     accountant: account.name_of(db, case.accountant_id),
     is_accountant: viewer.is_accountant,
-    creditor: access.own_seat(db, viewer)?.creditor,
+    creditor: access.seat_if_member(db, viewer)?.creditor,
   }
 }
 

@@ -10,8 +10,9 @@ import ./history
 import ./rows { Name, Reason, Seat, max_seats }
 import ./state { database, State }
 
-// `holder` is the name of whoever has taken the seat. Only the accountant is given `email`.
-pub data Member { key id: Text, creditor: Text, holder: Text?, email: Text?, is_you: Bool }
+// `holder` is the name of whoever has taken the seat. Everyone on the case is given `email`,
+// since anyone can choose any name, and members need to know who really votes beside them.
+pub data Member { key id: Text, creditor: Text, holder: Text?, email: Text, is_you: Bool }
 
 export query members(user: User, db: State, case_id: Text) -> List<Member> {
   viewer = access.viewer_for(db, user, case_id)
@@ -19,7 +20,7 @@ export query members(user: User, db: State, case_id: Text) -> List<Member> {
     id,
     creditor: seat.creditor,
     holder: seat.holder_id.map(holder_id => account.name_of(db, holder_id)),
-    email: if viewer.is_accountant { seat.email } else { none },
+    email: seat.email,
     is_you: viewer.seat_id == id,
   })
 }
@@ -40,7 +41,7 @@ export mutation appoint(
 
   check_room_for(db, viewer, seat)
   db.seats.insert(viewer.key(tx.new_id()), seat)
-  history.record(edit db, edit tx, case_id, :appointed(creditor))
+  history.record(edit db, edit tx, case_id, :appointed(creditor, seat.email))
 }
 
 fn check_room_for(db: State, viewer: Viewer, seat: Seat) {
@@ -76,9 +77,8 @@ export mutation remove(
 
 export mutation resign(user: User, edit db: State, edit tx: Tx, case_id: Text) {
   viewer = access.viewer_for(db, user, case_id)
-  key = viewer.key(viewer.own_seat_id())
-  seat = db.seats.get(key) else panic("a member has a seat")
-  db.seats.remove(key)
+  (seat_id, seat) = access.own_seat(db, viewer)
+  db.seats.remove(viewer.key(seat_id))
   history.record(edit db, edit tx, case_id, :resigned(seat.creditor))
 }
 
@@ -91,6 +91,7 @@ pub data Invitation {
   company: Text,
   creditor: Text,
   accountant: Text,
+  accountant_email: Text,
 }
 
 export query invitations(user: User) -> List<Invitation> {
@@ -99,7 +100,15 @@ export query invitations(user: User) -> List<Invitation> {
   access.invitations(db, address).map((((case_id, seat_id), seat)) => {
     case = db.cases.get(case_id) else panic("a case is never removed")
     accountant = account.name_of(db, case.accountant_id)
-    Invitation { case_id, seat_id, company: case.company, creditor: seat.creditor, accountant }
+    accountant_email = state.address_of(database.members(), case.accountant_id) else ""
+    Invitation {
+      case_id,
+      seat_id,
+      company: case.company,
+      creditor: seat.creditor,
+      accountant,
+      accountant_email,
+    }
   })
 }
 

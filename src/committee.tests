@@ -44,8 +44,7 @@ test "a case opens to an invitee once they take their seat, which nobody else ca
     take_first_seat(bo)
     expect bo.send(Server.cases.list()).map(it => it.info.creditor) == [some("Bank")]
     expect bo.send(Server.committee.invitations()).is_empty()
-    expect bo.send(Server.committee.members(case_id))[0].email is none
-    expect ann.send(Server.committee.members(case_id))[0].email == "bo@example.com"
+    expect bo.send(Server.committee.members(case_id))[0].email == "bo@example.com"
   })
 }
 
@@ -100,6 +99,9 @@ test "the accountant appoints three, of whom one sits and one declines" with sce
 
     expect office.is_visible("An offer needs 2 of 3 seats, counting any that haven't been taken.")
     (bo, cy) = (joined("bo").open_tab("/"), joined("cy").open_tab("/"))
+    expect bo.is_visible(
+      "ann (ann@example.com) has appointed you to the creditors' committee, for Bank."
+    )
     bo.click("Take your seat")
     expect bo.is_visible("You sit for Bank") and not bo.is_visible("Appoint")
     cy.click("Decline")

@@ -15,8 +15,8 @@ test "the history says who changed the committee, with the newest first" with sc
     lines = bo.send(Server.history.page(case_id, none)).lines
     expect lines.map(it => it.author) == ["ann", "ann", "bo", "ann", "ann"]
     expect lines.map(it => it.event) == [
-      :removed("Dyers", "Paid in full"), :appointed("Dyers"), :took_seat("Bank"),
-      :appointed("Bank"), :opened,
+      :removed("Dyers", "Paid in full"), :appointed("Dyers", "cy@example.com"), :took_seat("Bank"),
+      :appointed("Bank", "bo@example.com"), :opened,
     ]
   })
 }
@@ -31,7 +31,8 @@ test "the history's second page starts where the first one ends" with scenarios 
     }
 
     first = ann.send(Server.history.page(case_id, none))
-    expect first.lines.size == 50 and first.lines[49].event == :appointed("Bank 2")
+    expect first.lines.size == 50
+      and first.lines[49].event == :appointed("Bank 2", "bo@example.com")
     second = ann.send(Server.history.page(case_id, first.older))
     expect second.lines.size == 3 and second.older is none
   })

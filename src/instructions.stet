@@ -21,7 +21,7 @@ export mutation give(
   change: Edit<Instructions>,
 ) -> Instructions {
   viewer = access.viewer_for(db, user, case_id)
-  seat_id = viewer.own_seat_id()
+  (seat_id, seat) = access.own_seat(db, viewer)
   debt_seen.check_unchanged(
     access.open_debt(db, viewer, debt_id).particulars,
     "The accountant has just edited this debt. Check it, and then save again.",
@@ -36,7 +36,13 @@ export mutation give(
     since: tx.now,
   }))
 
-  history.record(edit db, edit tx, case_id, :instructed(instructions.terms), debt_id: debt_id)
+  history.record(
+    edit db,
+    edit tx,
+    case_id,
+    :instructed(seat.creditor, instructions.terms),
+    debt_id: debt_id,
+  )
   instructions
 }
 

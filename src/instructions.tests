@@ -144,6 +144,6 @@ test "a member removes one sum, and then the other" with scenarios, test_tabs {
     expect tab.texts(css(".terms p"))[0] == "States no sum"
     tab.click("History")
     expect tab.texts(css(".history p"))[2]
-      == "bo would accept £600 by Apr 1, 2027, or £900 by Mar 1, 2028."
+      == "bo for Bank would accept £600 by Apr 1, 2027, or £900 by Mar 1, 2028."
   })
 }

@@ -64,7 +64,7 @@ pub data Offer { schedule: Schedule, note: Note, entered_at: Moment }
 // Something that happened in a case.
 pub type Event =
   | opened
-  | appointed(creditor: Text)
+  | appointed(creditor: Text, email: Text)
   | took_seat(creditor: Text)
   | declined(creditor: Text)
   | resigned(creditor: Text)
@@ -72,7 +72,7 @@ pub type Event =
   | entered_debt(particulars: Particulars)
   | corrected_debt(particulars: Particulars)
   | closed_debt(reason: Text)
-  | instructed(terms: Terms)
+  | instructed(creditor: Text, terms: Terms)
   | entered_offer(number: Int, total: Money)
   | withdrew_offer(number: Int)
   | accepted(number: Int, satisfied: Int, seats: Int)

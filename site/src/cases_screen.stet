@@ -85,7 +85,7 @@ view InvitationCard(invitation: Invitation) {
     <div>
       <h2>{invitation.company}</h2>
       <p>
-        "{invitation.accountant} has appointed you to the creditors' committee, for {invitation.creditor}."
+        "{invitation.accountant} ({invitation.accountant_email}) has appointed you to the creditors' committee, for {invitation.creditor}."
       </p>
     </div>
     <div class="row end">

@@ -72,7 +72,9 @@ view MemberRow(case_id: Str, member: Member, may_remove: Bool) {
     <Avatar name={member.creditor}/>
     <div>
       <strong>{member.creditor}</strong>
-      <small>{[member.holder, member.email].filter_map(it => it).join(" · ")}</small>
+      <small>
+        if member.holder is some(holder) { "{holder} · " } {member.email}
+      </small>
     </div>
     if member.holder is none { <span class="badge warning">"Invited"</span> }
     if member.is_you {

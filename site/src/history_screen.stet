@@ -44,7 +44,7 @@ view HistoryLine(case: CaseInfo, line: Line) {
 fn what_they_did(line: Line, currency: Currency) -> Text {
   match line.event {
     :opened => "opened the case."
-    :appointed(creditor) => "appointed {creditor} to the committee."
+    :appointed(creditor, email) => "appointed {creditor} ({email}) to the committee."
     :took_seat(creditor) => "took the seat of {creditor}."
     :declined(creditor) => "declined the seat of {creditor}."
     :resigned(creditor) => "resigned the seat of {creditor}."
@@ -58,8 +58,8 @@ fn what_they_did(line: Line, currency: Currency) -> Text {
     :withdrew_offer(number) => "marked offer {number} as withdrawn."
     :accepted(number, satisfied, seats) =>
       "accepted offer {number}, which satisfied {satisfied} of {seats}."
-    :instructed(terms) if terms.is_empty() => "gave no sum that they would accept."
-    :instructed(terms) =>
-      "would accept {terms.map(term => format_term(term, currency)).join(", or ")}."
+    :instructed(creditor, terms) if terms.is_empty() => "for {creditor} states no sum."
+    :instructed(creditor, terms) =>
+      "for {creditor} would accept {terms.map(term => format_term(term, currency)).join(", or ")}."
   }
 }
