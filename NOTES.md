@@ -38,4 +38,6 @@ The brief is silent on these. Each has the answer that the app gives today.
 - A sum or an offer may be more than the debt, as with interest or costs.
 - A debt can have several offers open at once.
 - The accountant can close a debt with no settlement, as when it's paid in full or was entered by mistake, and has to say why.
+- Everyone on a case is emailed when someone else changes its committee, enters or accepts an offer, or closes a debt. New debts are announced at most once a day. The app's mail names no debtor and no sum.
+- One person can appoint up to 100 members a day, since each is sent an email.
 - A committee has up to 25 seats, a member states up to 8 sums for a debt, and an offer has up to 120 installments.

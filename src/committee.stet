@@ -7,6 +7,7 @@ import server/backend { Tx, User }
 import ./access { Viewer }
 import ./account
 import ./history
+import ./notices
 import ./rows { Name, Reason, Seat, max_seats }
 import ./state { database, State }
 
@@ -42,6 +43,7 @@ export mutation appoint(
   check_room_for(db, viewer, seat)
   db.seats.insert(viewer.key(tx.new_id()), seat)
   history.record(edit db, edit tx, case_id, :appointed(creditor, seat.email))
+  notices.invite(edit db, edit tx, case_id, viewer.case.company, seat)
 }
 
 fn check_room_for(db: State, viewer: Viewer, seat: Seat) {
@@ -69,10 +71,12 @@ export mutation remove(
   seat_id: Text,
   reason: Reason,
 ) {
-  key = access.accountant_for(db, user, case_id).key(seat_id)
+  viewer = access.accountant_for(db, user, case_id)
+  key = viewer.key(seat_id)
   seat = db.seats.get(key) else fail calls.not_found("They have already left the committee.")
   db.seats.remove(key)
   history.record(edit db, edit tx, case_id, :removed(seat.creditor, reason))
+  notices.tell_removed(edit tx, case_id, viewer.case.company, seat, reason)
 }
 
 export mutation resign(user: User, edit db: State, edit tx: Tx, case_id: Text) {

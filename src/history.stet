@@ -3,12 +3,15 @@ import server/backend { Tx, User }
 import server/private_rows { Private }
 import ./access { Viewer }
 import ./account
+import ./notices
 import ./rows { Entry, Event }
 import ./state { State }
 
+// Adds to the history, and mails those who should hear of it.
 pub fn record(edit db: State, edit tx: Tx, case_id: Str, event: Event, debt_id: Str? = none) {
   entry = Entry { at: tx.now, author_id: tx.user_id, event, debt_id }
   db.history.insert((case_id, tx.new_id()), Private(case_id, entry))
+  notices.announce(edit db, edit tx, case_id, event)
 }
 
 pub data DebtLink { id: Text, debtor: Text }

@@ -78,3 +78,6 @@ pub type Event =
   | accepted(number: Int, satisfied: Int, seats: Int)
 
 pub data Entry { at: Moment, author_id: Text, event: Event, debt_id: Text? = none }
+
+// How many mails of one kind have been sent on a day.
+pub data Allowance { day: time.Date, used: Int }

@@ -6,7 +6,7 @@ import server/saved_state
 import server/store
 import ../share/support { Position, Term }
 import ./roles { Role }
-import ./rows { Case, Debt, Entry, Offer, Seat, Standing }
+import ./rows { Allowance, Case, Debt, Entry, Offer, Seat, Standing }
 import ./rules
 
 // A form shows the message that follows the `where`.
@@ -54,6 +54,9 @@ pub type State {
   pub offers: store.Table<(Text, Text, Int), Private<Offer>> = store.Table(),
   pub withdrawals: store.Table<(Text, Text, Int), Moment> = store.Table(),
   pub history: store.Table<(Text, Text), Private<Entry>> = store.Table(),
+
+  // By the kind of mail, and the user or the case that it's limited for.
+  pub allowances: store.Table<(Text, Text), Allowance> = store.Table(),
 }
 
 pub State is store.Tables
@@ -88,6 +91,7 @@ pub State is saved_state.Stored {
       offers: _,
       withdrawals: _,
       history: _,
+      allowances: _,
     } = after
 
     user_id = copy tx.user_id

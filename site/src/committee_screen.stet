@@ -120,7 +120,9 @@ view AppointForm(case_id: Str) {
       required
       autocomplete="off"
     />
-    <p class="muted">"They take their seat by signing in with that address."</p>
+    <p class="muted">
+      "They'll get an email, and take their seat by signing in with that address."
+    </p>
     <button class="primary"><Icon name={icons.user_plus}/>"Appoint"</button>
   </form>
 }

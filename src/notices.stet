@@ -1,0 +1,129 @@
+// Email about what happens in a case. It names no debtor and no sum, since mail isn't private.
+import calls
+import error
+import json { Json }
+import smtp
+import time
+import server/backend { Tx }
+import server/jobs
+import server/mail
+import ./mail_settings { Mailer }
+import ./rows { Allowance, Event, Seat }
+import ./state { database, State }
+
+// `case_id` is none for someone who can't open the case.
+data Notice { to: Text, subject: Text, news: Text, case_id: Text? }
+
+Notice is Json { is_saved = true }
+
+data Notices {}
+
+Notices is jobs.Queue {
+  name = "notices"
+  Value = Notice
+}
+
+// Tells everyone on the case about an event that they need to know of, apart from whoever did it.
+pub fn announce(edit db: State, edit tx: Tx, case_id: Str, event: Event) {
+  news = news_of(event) else return
+  if event is :entered_debt(_) and not spend(edit db, ("new debts", case_id), 1, tx.now) { return }
+
+  case = db.cases.get(case_id) else panic("a case is never removed")
+  holders = db.seats.all().under(case_id).values().filter_map(seat => seat.holder_id)
+  for user_id in holders + [case.accountant_id] {
+    if user_id == tx.user_id { continue }
+    to = state.address_of(tx.members, user_id) else continue
+    Notices {}.add(edit tx, case_id, Notice {
+      to,
+      subject: subject_for(case.company),
+      news,
+      case_id,
+    })
+  }
+}
+
+fn news_of(event: Event) -> Text? {
+  match event {
+    :appointed(creditor, email) => "{creditor} ({email}) has been appointed to the committee."
+    :declined(creditor) => "{creditor} has declined its seat on the committee."
+    :resigned(creditor) => "{creditor} has resigned from the committee."
+    :removed(creditor, _) => "The accountant has removed {creditor} from the committee."
+    :entered_debt(_) => "There are new debts that need your instructions."
+    :entered_offer(_, _) =>
+      "A debtor has made an offer. It's counted against your standing instructions."
+    :accepted(_, satisfied, seats) =>
+      "The accountant has accepted an offer that satisfied {satisfied} of {seats}."
+    :closed_debt(_) => "The accountant has closed a debt without a settlement."
+    :opened | :took_seat(_) | :corrected_debt(_) | :instructed(_, _) | :withdrew_offer(_) => none
+  }
+}
+
+// Anyone can open a case, so without a limit they could use it to mail any number of strangers.
+const daily_invitations = 100
+
+pub fn invite(edit db: State, edit tx: Tx, case_id: Str, company: Str, seat: Seat) {
+  if not spend(edit db, ("invitations", tx.user_id), daily_invitations, tx.now) {
+    fail calls.invalid("You can appoint {daily_invitations} members a day. Try again tomorrow.")
+  }
+
+  sender = state.address_of(tx.members, tx.user_id) else "The accountant"
+  news: Text = "{sender} has appointed you to the creditors' committee, for {seat.creditor}. To take your seat, sign in or create an account with this email address."
+  Notices {}.add(edit tx, case_id, Notice {
+    to: seat.email,
+    subject: subject_for(company),
+    news,
+    case_id: none,
+  })
+}
+
+// They're no longer on the case, so `announce` leaves them out.
+pub fn tell_removed(edit tx: Tx, case_id: Str, company: Str, seat: Seat, reason: Str) {
+  if seat.holder_id is none { return }
+  news: Text = "The accountant has removed you from the creditors' committee: “{reason}”"
+  Notices {}.add(edit tx, case_id, Notice {
+    to: seat.email,
+    subject: subject_for(company),
+    news,
+    case_id: none,
+  })
+}
+
+// A line break in a subject would stop the mail from being sent.
+fn subject_for(company: Str) -> Text {
+  var subject = "Creditors' committee: "
+  for char in company.chars {
+    subject.push_char(if char < ' ' or char == '\u{7f}' { ' ' } else { char })
+  }
+
+  subject
+}
+
+// Uses up one of the day's `limit`, or returns false if they've all gone.
+fn spend(edit db: State, key: (Text, Text), limit: Int, now: Moment) -> Bool {
+  day = time.date(now)
+  used = if db.allowances.get(key) is some(saved) and saved.day == day { saved.used } else { 0 }
+  if used >= limit { return false }
+  db.allowances.put(key, Allowance { day, used: used + 1 })
+  true
+}
+
+// Sends the notices until the server stops. `send_links` logs what's wrong with the settings.
+pub fn send_queued() {
+  (mailer, site_url) = (mail_settings.mailer(), mail_settings.site_url()) catch _ { return }
+  Notices {}.run_calls(database, :one_peer, job => send(mailer, site_url, job))
+}
+
+// If this fails, it's called again later.
+fn send(mailer: Mailer, site_url: Href, job: jobs.Job<Notice>) {
+  Notice { to, subject, news, case_id } = job.value
+  address = smtp.Address.parse(to) else fail jobs.give_up(error.other("bad address"))
+  link: Href = if case_id is some(id) { "{site_url}/cases/{id}" } else { "{site_url}/" }
+  message = smtp.Mail {
+    sender: smtp.Mailbox { name: "Authority to Settle", address: mailer.sender },
+    to: [smtp.Mailbox { name: "", address }],
+    subject,
+    text: "{news}\n\n{link}\n",
+  }
+
+  jobs.require_sent(mail.try_send_smtp(mailer.relay, job.idempotency_key, message))
+}
