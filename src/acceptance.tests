@@ -3,7 +3,7 @@ import test_tabs { css }
 import server/scenarios { becomes_true, kill, start, wait }
 import ../share/support { by, on }
 import ./account { signed_in }
-import ./committee { appointing, seat_of }
+import ./committee { appointing, resign_from, seat_of }
 import ./debts { Cast, set_up_case }
 import ./instructions { instruct, instructing }
 import ./main { play }
@@ -34,7 +34,7 @@ test "only the accountant accepts, and the record outlasts the committee" with s
     committee = cast.file().committee
     expect cast.bo.send(accepting(cast, 1)) fails e and e.kind is :forbidden
     cast.ann.send(accepting(cast, 1))
-    cast.bo.send(Server.committee.resign(cast.case_id))
+    resign_from(cast.bo, cast.case_id, "Bank")
     kill()
     start([])
     expect settlement_of(cast)?.committee == committee
@@ -204,7 +204,7 @@ test "the accountant chooses between offers, and accepts one" with scenarios, te
     expect tab.is_visible("Settled for £800 in 2 installments, by Sep 1, 2027")
 
     // The record reads the same after a deadline has passed and a member has left.
-    cast.bo.send(Server.committee.resign(cast.case_id))
+    resign_from(cast.bo, cast.case_id, "Bank")
     tab.close()
     wait(24h * 40)
     record = cast.open_debt_tab(signed_in("cy"))

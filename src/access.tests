@@ -1,25 +1,31 @@
 import server/access_test { Customer }
-import server/scenarios { anonymous }
+import server/scenarios { TestClient, anonymous }
 import server/two_worlds
+import ../share/support { by, on }
+import ./acceptance { accepting }
 import ./account { joined, signed_in }
+import ./cases { open_case }
+import ./committee { appointing, resign_from, seat_of, seated }
+import ./debts { Cast, owed_by, set_up_case }
+import ./instructions { instruct, instructing }
 import ./main { play }
+import ./offers
 import ./people { invited }
 
-// This fails if a user can see or change what's another's, or use what's only for staff. It finds
-// each export by itself, so keep it when you replace the example. If the app is meant to share
-// something, list that here.
-test "each route keeps users apart" with scenarios {
+// This fails if someone can see or change another case, or use what's not for their role. It finds
+// each export by itself.
+test "each route keeps cases apart" with scenarios {
   set_time_limit(5m)
   access_test.run(play, set_up_users, [
     :shared("/_calls/account/join"),
     :shared("/_calls/reset/*"),
+    :shared("/_calls/cases/time_zones"),
   ])
 }
 
-// The test above lets a `:shared` route send anything. This one plays a scene twice, changing only
-// a secret, and fails if any route then sends an outsider something different. Copy it for each
-// thing that your app hides, such as a private title or a bid.
-test "only staff can tell what a member's email address is" with scenarios {
+// These two play a scene twice, changing only a secret, and fail if any route then sends an
+// outsider something different.
+test "only staff can tell what a new user's email address is" with scenarios {
   set_time_limit(5m)
   two_worlds.run(play, worlds => {
     (admin, (bo, _)) = (signed_in("admin"), invited("bo"))
@@ -32,24 +38,87 @@ test "only staff can tell what a member's email address is" with scenarios {
   })
 }
 
+// A debtor who knew the committee's lowest sum would never offer more. Taking a seat is how an
+// invitee is meant to find out.
+test "no stranger, admin, invitee or past member can tell what a member would accept"
+    with scenarios {
+  set_time_limit(5m)
+  two_worlds.run(
+    play,
+    worlds => {
+      cast = set_up_case()
+      (debtor, invitee) = (joined("mal"), joined("ed"))
+      _ = open_case(debtor, "A Front")
+      cast.ann.send(appointing(cast.case_id, "Weavers", "ed"))
+      resign_from(cast.di, cast.case_id, "Haulage")
+      low = instructing(cast, cast.bo, [by(100, "2027-04-01")])
+      high = instructing(cast, cast.bo, [by(900, "2027-04-01")])
+      _ = worlds.secretly_either(
+        owner: cast.bo,
+        outsiders: [debtor, signed_in("admin"), invitee, cast.di, anonymous()],
+        () => cast.bo.post_call(low),
+        () => cast.bo.post_call(high),
+      )
+    },
+    except: ["POST /_calls/committee/take_seat"],
+  )
+}
+
+const only_for_the_accountant = """
+  /_calls/acceptance/* /_calls/debts/* /_calls/offers/*
+  /_calls/committee/appoint /_calls/committee/remove
+  """
+
 // List what a lower role may use after `except`, so that a route that's added later is refused too.
 const only_for_admins = """
   /_calls/people/* except /_calls/people/list /_calls/people/invite /_calls/people/withdraw
   /_calls/people/set_disabled
   """
 
-// This is called for each of two users, on one server. If the test can't make an export work, it
+// This is called for each of two cases, on one server. If the test can't make an export work, it
 // prints a line to add here, and a release waits for that.
 fn set_up_users(name: Str) -> Customer {
-  (user, signed_out, admin) = (joined(name), joined("old-{name}"), signed_in("admin"))
+  (signed_out, admin) = (joined("old-{name}"), signed_in("admin"))
   expect signed_out.post("/_calls/sign_out", "").status() == 204
-  ((clerk, _), (leaver, leaver_id)) =
-    (invited("clerk-{name}", :staff), invited("left-{name}", :staff))
+  (clerk, _) = invited("clerk-{name}", :staff)
+  cast = set_up_busy_case(name)
+  invitee = joined("invitee-{name}")
+  cast.ann.send(appointing(cast.case_id, "Weavers {name}", "invitee-{name}"))
+  leaver = seated(cast.ann, cast.case_id, "Leavers {name}", "left-{name}")
+  seat_id = seat_of(cast.ann, cast.case_id, "Leavers {name}")
   Customer {
-    people: [user],
-    staff: [copy admin, copy clerk],  // They may see every user's data.
+    people: [copy cast.ann, copy cast.bo, copy cast.cy, copy cast.di, invitee],
+    staff: [admin, copy clerk],
     staff_only: ["/_calls/people/*"],
-    refused: [(signed_out, "/_calls/account/my_name"), (clerk, only_for_admins)],
-    leavers: [(leaver, admin.new_call(Server.people.set_disabled(leaver_id, true)))],
+    refused: [
+      (signed_out, "/_calls/account/my_name"),
+      (clerk, only_for_admins),
+      (copy cast.bo, only_for_the_accountant),
+      (copy cast.ann, "/_calls/instructions/* /_calls/committee/resign"),
+    ],
+    leavers: [(leaver, cast.ann.new_call(Server.committee.remove(cast.case_id, seat_id, "Left")))],
   }
+}
+
+// A case with one debt that's settled, and another with an offer that could be accepted.
+fn set_up_busy_case(name: Str) -> Cast {
+  ann = joined(name)
+  case_id = open_case(ann, "Mills {name}")
+  bo = seated(ann, case_id, "Bank {name}", "bo-{name}")
+  cy = seated(ann, case_id, "Dyers {name}", "cy-{name}")
+  di = seated(ann, case_id, "Haulage {name}", "di-{name}")
+  debt_id = ann.send(Server.debts.enter(case_id, owed_by("Kestrel {name}", 1_000)))
+  cast = Cast { ann, bo, cy, di, case_id, debt_id }
+  settled = cast.with_debt("Osprey {name}", 900)
+  for debt in [copy cast, copy settled] {
+    for member in [copy cast.bo, copy cast.cy, copy cast.di] {
+      instruct(debt, member, [by(600, "2027-04-01")])
+    }
+
+    details = offers.NewOffer { schedule: [on(600, "2027-03-20")], note: "Note {name}" }
+    _ = cast.ann.send(Server.offers.enter(cast.case_id, debt.debt_id, details))
+  }
+
+  cast.ann.send(accepting(settled, 1))
+  cast
 }

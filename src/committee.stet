@@ -79,9 +79,11 @@ export mutation remove(
   notices.tell_removed(edit tx, case_id, viewer.case.company, seat, reason)
 }
 
-export mutation resign(user: User, edit db: State, edit tx: Tx, case_id: Text) {
+// This names the seat, so that a resignation that arrives late can't end a later appointment.
+export mutation resign(user: User, edit db: State, edit tx: Tx, case_id: Text, seat_id: Text) {
   viewer = access.viewer_for(db, user, case_id)
-  (seat_id, seat) = access.own_seat(db, viewer)
+  (own_id, seat) = access.own_seat(db, viewer)
+  if seat_id != own_id { fail calls.forbidden("That isn't your seat.") }
   db.seats.remove(viewer.key(seat_id))
   history.record(edit db, edit tx, case_id, :resigned(seat.creditor))
 }

@@ -27,6 +27,10 @@ pub fn seat_of(someone: TestClient, case_id: Str, creditor: Str) -> Text {
   everyone.first_where(it => it.creditor == creditor)?.id else panic("they have no seat")
 }
 
+pub fn resign_from(member: TestClient, case_id: Str, creditor: Str) {
+  member.send(Server.committee.resign(case_id, seat_of(member, case_id, creditor)))
+}
+
 test "a case opens to an invitee once they take their seat, which nobody else can" with scenarios {
   play(() => {
     (ann, bo, mal) = (joined("ann"), joined("bo"), joined("mal"))
@@ -73,10 +77,11 @@ test "only the accountant appoints and removes, and whoever leaves loses the cas
     removing = Server.committee.remove(case_id, seat_of(ann, case_id, "Dyers"), "Paid in full")
     expect bo.send(removing) fails e and e.kind is :forbidden
     expect bo.send(appointing(case_id, "Friend", "di")) fails e and e.kind is :forbidden
-    expect ann.send(Server.committee.resign(case_id)) fails e and e.kind is :forbidden
+    expect resign_from(bo, case_id, "Dyers") fails e and e.message == "That isn't your seat."
+    expect resign_from(ann, case_id, "Dyers") fails e and e.kind is :forbidden
 
     ann.send(removing)
-    bo.send(Server.committee.resign(case_id))
+    resign_from(bo, case_id, "Bank")
     expect ann.send(Server.committee.members(case_id)).is_empty()
     for gone in [bo, cy] {
       expect gone.send(Server.committee.members(case_id)) fails e and e.kind is :not_found

@@ -90,9 +90,11 @@ test "someone who is appointed again starts with no instructions" with scenarios
   play(() => {
     cast = set_up_case()
     instruct(cast, cast.bo, [april])
+    late = instructing(cast, cast.bo, [next_year])
     seat_id = seat_of(cast.ann, cast.case_id, "Bank")
     cast.ann.send(Server.committee.remove(cast.case_id, seat_id, "A mistake"))
     cast.ann.send(appointing(cast.case_id, "Bank", "bo"))
+    expect cast.bo.send(late) fails e and e.kind is :not_found
     take_first_seat(cast.bo)
     expect terms_by_seat(cast) == [[], [], []]
   })

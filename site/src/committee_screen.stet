@@ -63,7 +63,7 @@ view MemberRow(case_id: Str, member: Member, may_remove: Bool) {
       accept: "Resign",
       is_destructive: true,
     ) {
-      await Server.committee.resign(case_id)
+      await Server.committee.resign(case_id, member.id)
       router.push("/")
     }
   }
