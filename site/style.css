@@ -15,7 +15,9 @@
 .account { display: flex; align-items: center; gap: .5rem; color: inherit; text-decoration: none }
 h1 { font-size: 1.9rem }
 h2 { font: 600 1.25rem var(--font-heading) }
-:is(.case, .case-header, .invitation, .terms, .verdict, .welcome, .card, form) p { margin-block: 0 }
+:is(.case-header, .terms, .verdict, .welcome, .history, .card, form) p, .card h2 { margin-block: 0 }
+:is(h1, h2, .company, .background, .history, .members, .invitation, hgroup) { overflow-wrap: anywhere }
+.stats { margin-block-end: 2rem }
 .form-dialog { width: 36rem }
 .form-dialog > h2 { margin-block-end: 1rem }
 .empty p { max-width: 32rem }
@@ -86,6 +88,8 @@ h2 { font: 600 1.25rem var(--font-heading) }
 }
 .with-aside:not(header + *) { margin-block-start: 1.75rem }
 .verdict > :first-child { display: grid; gap: .4rem }
+.verdict > .row:empty { display: none }
+.verdict button:not(.primary, .ghost) { background: var(--card) }
 .verdict h2 { font-size: 1.5rem; color: var(--edge) }
 .tally { display: flex; flex-wrap: wrap; align-items: center; gap: .25rem .75rem }
 .pips { display: flex; flex-wrap: wrap; gap: .3rem }
@@ -107,6 +111,15 @@ h2 { font: 600 1.25rem var(--font-heading) }
 .term-fields { display: grid; grid-template-columns: 1fr 1fr auto auto; gap: .25rem .5rem; align-items: start }
 .term-fields > button { margin-block-start: 1.6rem }
 .term-fields > small { grid-column: 1 / -1 }
+@media (max-width: 36rem) {
+  .stances > li { grid-template-columns: auto minmax(0, 1fr) }
+  .terms { grid-column: 2 }
+  .term-fields { grid-template-columns: repeat(4, minmax(0, 1fr)); align-items: center }
+  .term-fields > div { grid-column: span 2; align-self: start }
+  .term-fields > button { margin-block-start: .25rem; justify-self: end }
+  .term-fields > button:first-of-type { grid-column: 3; justify-self: start }
+  .term-fields > small { grid-area: 2 / 1 / 3 / 3 }
+}
 .pairs { display: grid; grid-template-columns: 1fr 1fr; gap: 1rem; align-items: start }
 .offer-editor { display: grid; gap: 2rem; align-items: start; grid-template-columns: 26rem minmax(0, 1fr) }
 @media (max-width: 58rem) {
@@ -123,6 +136,7 @@ h2 { font: 600 1.25rem var(--font-heading) }
 .history { padding: 0; list-style: none }
 .history li { display: flex; flex-wrap: wrap; gap: .1rem 1.5rem; padding-block: .7rem; border-block-end: 1px solid var(--border) }
 .history time { width: 11rem; font-variant-numeric: tabular-nums }
+.history a { width: 14rem }
 .history p { flex: 1 1 20rem }
 
 /* Signing in */

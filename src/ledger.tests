@@ -69,3 +69,19 @@ test "a member sees which debts need their instructions" with scenarios, test_ta
       == [false, true, true, false, false]
   })
 }
+
+test "each screen fits a phone, even with long names and large sums" with scenarios, test_tabs {
+  play(() => {
+    cast = set_up_majority()
+      .with_debt("Llanfairpwllgwyngyllgogerychwyrndrobwllllantysiliogogogoch", 999_999_999.99)
+    instruct(cast, cast.bo, [by(888_888_888.88, "2027-06-01")])
+    _ = offer(cast, [on(777_777_777.77, "2027-05-01"), on(1, "9999-12-31")])
+    tab = cast.ann.open_tab("/")
+    tab.resize(390, 800)
+    debt: Text = "/debts/{cast.debt_id}"
+    for screen in ["", "/committee", "/history", copy debt, "{debt}/new-offer?revises=1"] {
+      tab.visit("/cases/{cast.case_id}{screen}")
+      expect tab.is_visible("Harlow Mills") and not tab.overflows_horizontally(css("html"))
+    }
+  })
+}

@@ -40,7 +40,7 @@ view CaseCard(case: CaseInfo, totals: Totals) {
     <p class="muted">{byline(case)}</p>
     <dl>
       <div>
-        <dt>"Still to collect"</dt><dd>{format_money(totals.outstanding, case.currency)}</dd>
+        <dt>"Not yet settled"</dt><dd>{format_money(totals.outstanding, case.currency)}</dd>
       </div>
       <div><dt>"Settled for"</dt><dd>{format_money(totals.settled_for, case.currency)}</dd></div>
     </dl>

@@ -1,10 +1,10 @@
-.chart { display: grid; gap: 2rem; margin: 0; padding-block-start: 1.25rem; font-size: .8rem; color: var(--muted-foreground) }
+.chart { display: grid; gap: 2rem; margin: 0; padding-block-start: 1.25rem; break-inside: avoid; font-size: .8rem; color: var(--muted-foreground) }
 .plot { position: relative; height: 13rem; margin-inline: 3.25rem .75rem; direction: ltr }
 .plot > * { position: absolute }
 .level, .owed { inset-inline: 0; border-block-start: 1px solid var(--border) }
 .level span { position: absolute; right: calc(100% + .5rem); translate: 0 -50%; white-space: nowrap }
 .owed { border-block-start: 1px dashed var(--muted-foreground) }
-.owed span { position: absolute; bottom: .15rem; left: .25rem; color: var(--foreground) }
+.owed span { position: absolute; bottom: .15rem; left: .25rem; background: var(--background); color: var(--foreground) }
 .month { top: 100%; padding-block-start: .45rem; translate: -50%; white-space: nowrap }
 .month::before { content: ""; position: absolute; top: 0; left: 50%; height: .35rem; border-left: 1px solid }
 

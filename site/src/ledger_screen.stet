@@ -38,7 +38,7 @@ view LedgerScreen(case_id: Text) at "/cases/{case_id}" in CaseLayout {
 view Summary(case: CaseInfo, totals: Totals) {
   <dl class="stats">
     <div>
-      <dt>"Still to collect"</dt>
+      <dt>"Not yet settled"</dt>
       <dd>{format_money(totals.outstanding, case.currency)}</dd>
       <dd>{totals.open_debts.with_noun("open debt", "open debts")}</dd>
     </div>
