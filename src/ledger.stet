@@ -20,6 +20,7 @@ pub data LedgerLine {
   owed: Money,
   stage: Stage,
   offered: Money? = none,
+  leading_offer: Int? = none,
   instructed: Int? = none,
   needs_you: Bool = false,
 }
@@ -80,6 +81,7 @@ fn open_line(file: DebtFile) -> LedgerLine {
       some(_) => :short
     },
     offered: leader.map(offer => support.total(offer.schedule)),
+    leading_offer: leader?.number,
     instructed: file.members.size - silent.size,
     needs_you: silent.any(member => member.is_you),
   }

@@ -56,6 +56,9 @@ test "the accountant sees which debts can be settled, and the totals" with scena
       "1",
       "With an offer that has a majority",
     ]
+
+    tab.click("Kestrel")
+    expect tab.is_visible("Offer 1: £800") and tab.is_visible("Record acceptance")
   })
 }
 
@@ -83,5 +86,14 @@ test "each screen fits a phone, even with long names and large sums" with scenar
       tab.visit("/cases/{cast.case_id}{screen}")
       expect tab.is_visible("Harlow Mills") and not tab.overflows_horizontally(css("html"))
     }
+  })
+}
+
+test "clicking and typing at random doesn't break a screen" with scenarios, test_tabs {
+  set_time_limit(2m)
+  play(() => {
+    cast = set_up_majority()
+    tab = cast.open_debt_tab(each(copy cast.ann, copy cast.bo))
+    tab.run_random_steps(80)
   })
 }

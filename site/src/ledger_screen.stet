@@ -83,7 +83,7 @@ view LedgerTable(case: CaseInfo, book: Ledger) {
 
 view Cell(case: CaseInfo, seats: Int, line: LedgerLine, field: Str) {
   match field {
-    "debtor" => <a class="row-link" href="/cases/{case.id}/debts/{line.id}">{line.debtor}</a>
+    "debtor" => <a class="row-link" href={link_to(case, line)}>{line.debtor}</a>
     "owed" => "{format_money(line.owed, case.currency)}"
     "offered" => if line.offered is some(sum) { "{format_money(sum, case.currency)}" } else { "–" }
     "instructed" => {
@@ -92,6 +92,12 @@ view Cell(case: CaseInfo, seats: Int, line: LedgerLine, field: Str) {
     }
     else => <span class="badge {tone(line.stage)}">{label(line.stage)}</span>
   }
+}
+
+// Opens the debt at the offer that its line describes.
+fn link_to(case: CaseInfo, line: LedgerLine) -> Href {
+  number = line.leading_offer else return "/cases/{case.id}/debts/{line.id}"
+  "/cases/{case.id}/debts/{line.id}?offer={number}"
 }
 
 fn stage_options() -> List<data_table.FilterOption> {
