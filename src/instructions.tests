@@ -127,6 +127,8 @@ test "a member states two sums, which the accountant sees at once" with scenario
       "No instructions yet",
     ]
     expect becomes_true(5s, () => office.texts(css(".terms p")) == shown)
+    wait(3m)
+    expect office.texts(css(".who small")) == ["Updated 3 minutes ago"]
   })
 }
 

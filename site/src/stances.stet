@@ -2,6 +2,7 @@
 import avatar { Avatar }
 import icons { Icon }
 import time
+import widgets/relative_time { RelativeTime }
 import ../../share/money { Currency }
 import ../../share/support { Position, Schedule, Term }
 import ../../src/files { MemberStance }
@@ -13,6 +14,7 @@ pub data Stance {
   terms: List<Term>,
   if_silent: Text,
   comment: Text = "",
+  since: Moment? = none,
   is_you: Bool = false,
 }
 
@@ -22,6 +24,7 @@ pub fn standing(member: MemberStance) -> Stance {
     terms: member.instructions.terms,
     if_silent: why_silent(member),
     comment: member.instructions.comment,
+    since: member.since,
     is_you: member.is_you,
   }
 }
@@ -57,6 +60,8 @@ view StanceRow(stance: Stance, offer: Schedule?, currency: Currency, today: time
         } else {
           <span class="mark muted"><Icon name={icons.x}/>"Not satisfied"</span>
         }
+      } else if stance.since is some(since) {
+        <small class="muted">"Updated " <RelativeTime at={since} is_past={true}/></small>
       }
     </div>
     <div class="terms">
