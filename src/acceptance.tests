@@ -164,6 +164,7 @@ test "the page shows whom an offer satisfies, and by how much it misses" with sc
     tab = cast.open_debt_tab(cast.di)
     expect tab.is_visible("Has a majority") and tab.is_visible("2 of 3 satisfied. A majority is 2.")
     expect tab.count(css(".pips i")) == 3 and tab.count(css(".pips .filled")) == 2
+    expect tab.count(css(".pips .last-needed:nth-child(2)")) == 1
     expect tab.texts(css(".who strong")) == ["Bank", "Dyers", "Haulage (you)"]
     expect tab.texts(css(".mark")) == ["Satisfied", "Satisfied", "Not satisfied"]
     expect tab.texts(css(".terms small")) == ["Met", "£100 short", "Met", "£200 short"]
@@ -187,6 +188,7 @@ test "the chart draws the offer's running total, and marks the sums that it meet
     // The frame is 384 days wide, and September 1 is 184 days in.
     expect tab.attribute(css(".plot polyline"), "points")
       == "0.00,100.00 0.26,100.00 0.26,40.00 47.92,40.00 47.92,20.00 100.00,20.00"
+    expect tab.attribute(css(".owed"), "style") == "bottom: 100%;"
     dyers = css(`.dot.met[aria-label="Dyers: £750 by Sep 1, 2027"]`)
     expect tab.attribute(dyers, "style") == "left: 47.92%; bottom: 75%;"
   })
@@ -198,8 +200,10 @@ test "the accountant chooses between offers, and accepts one" with scenarios, te
     _ = offer(cast, [on(900, "2028-03-01")])
     tab = cast.open_debt_tab(cast.ann)
     expect tab.is_visible("No majority") and not tab.is_visible("Record acceptance")
+    expect tab.texts(css(".offer-tab.carried")) == ["Offer 1 · £800"]
     tab.click("Offer 1 · £800")
     tab.click("Record acceptance")
+    expect tab.has_text(css("dialog"), "Kestrel will pay £800 in 2 installments, by Sep 1, 2027.")
     tab.click("Accept the offer")
     expect tab.is_visible("Settled for £800 in 2 installments, by Sep 1, 2027")
 
@@ -211,6 +215,13 @@ test "the accountant chooses between offers, and accepts one" with scenarios, te
     expect record.is_visible("2 of 3 satisfied. A majority is 2.")
     expect record.is_visible("Offer 1: £800") and not record.is_visible("Change your instructions")
     expect record.texts(css(".terms small")) == ["Met", "£100 short", "Met", "£200 short"]
+    expect record.has_text(css(".verdict"), "Accepted by ann on Mar 1, 2027, 9:00")
+    record.click("History")
+    expect record.texts(css(".history p"))[..3] == [
+      "bo resigned the seat of Bank.",
+      "ann accepted offer 1, which satisfied 2 of 3.",
+      "ann entered offer 2, of £900.",
+    ]
   })
 }
 

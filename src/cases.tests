@@ -54,3 +54,19 @@ test "signing out clears every tab" with scenarios, test_tabs {
     expect tab.is_visible("Sign in") and not tab.is_visible("Harlow Mills")
   })
 }
+
+test "a case keeps the currency and the time zone that were chosen" with scenarios, test_tabs {
+  play(() => {
+    tab = joined("ann").open_tab("/")
+    tab.click("Open a case")
+    tab.type("Company being wound up", "Hudson Mills")
+    tab.type("Currency", "US dollar (USD)")
+    tab.type(css("[role=combobox]"), "new york")
+    tab.click("America/New York")
+    tab.click("Open the case")
+    tab.click("History")
+    expect tab.has_text(css(".history time"), "Mar 1, 2027, 4:00")
+    tab.visit("/")
+    expect tab.texts(css(".case dd")) == ["$0", "$0"]
+  })
+}

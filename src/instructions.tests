@@ -151,3 +151,37 @@ test "a member removes one sum, and then the other" with scenarios, test_tabs {
       == "bo for Bank would accept £600 by Apr 1, 2027, or £900 by Mar 1, 2028."
   })
 }
+
+test "a comment is shown, and so is a seat that nobody has taken" with scenarios, test_tabs {
+  play(() => {
+    cast = set_up_case()
+    cast.ann.send(appointing(cast.case_id, "Weavers", "ed"))
+    tab = cast.open_debt_tab(cast.bo)
+    tab.click("Give your instructions")
+    tab.click("Remove sum 1")
+    tab.type(css("textarea"), "We should sue.")
+    tab.click("Save instructions")
+    expect tab.texts(css(".terms q")) == ["We should sue."]
+    expect tab.texts(css(".terms p"))[3] == "Hasn't taken their seat yet"
+    expect tab.is_visible(
+      "Nothing yet. That takes 3 members with a sum whose deadline hasn't passed."
+    )
+  })
+}
+
+test "an edit doesn't overwrite one from another device unasked" with scenarios, test_tabs {
+  play(() => {
+    cast = set_up_case()
+    instruct(cast, cast.bo, [april])
+    tab = cast.open_debt_tab(cast.bo)
+    tab.click("Change your instructions")
+    tab.type("Sum 1", "100")
+    instruct(cast, cast.bo, [next_year])
+    wait(5s)
+    tab.click("Save instructions")
+    expect terms_by_seat(cast)[0] == [next_year]
+    tab.click("Keep mine")
+    tab.click("Save instructions")
+    expect terms_by_seat(cast)[0] == [by(100, "2027-04-01")]
+  })
+}

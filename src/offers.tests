@@ -91,6 +91,7 @@ test "the count follows an offer as it's typed, and nothing is saved until then"
     tab.click("Add them")
     expect tab.is_visible("Has a majority") and statuses(cast).is_empty()
     expect tab.is_visible("£1,000 in 5 installments, by Jul 30, 2027")
+    expect tab.is_visible("100% of the debt")
 
     tab.click("Save the offer")
     expect tab.is_visible("Record acceptance") and tab.is_visible("Offer 1: £1,000")
