@@ -2,7 +2,7 @@
 
 pub type Money = Decimal(2)
 
-// The upper limit keeps any total of these from overflowing.
+// The upper limit keeps an offer's total from overflowing.
 pub type Amount = Money
   where 0.01 <= it <= 999_999_999_999.99, "Enter an amount above zero, and under a trillion."
 
