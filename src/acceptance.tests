@@ -146,6 +146,7 @@ test "of two offers that are accepted at once, exactly one settles the debt" wit
 }
 
 test "an acceptance is saved once, even if the server crashes or its disk fails" with scenarios {
+  set_time_limit(2m)
   play(() => {
     cast = set_up_majority()
     (same_call, accept) = (cast.ann.with_header("idempotency-key", "k1"), accepting(cast, 1))

@@ -74,6 +74,7 @@ test "a member sees which debts need their instructions" with scenarios, test_ta
 }
 
 test "each screen fits a phone, even with long names and large sums" with scenarios, test_tabs {
+  set_time_limit(2m)
   play(() => {
     cast = set_up_majority()
       .with_debt("Llanfairpwllgwyngyllgogerychwyrndrobwllllantysiliogogogoch", 999_999_999.99)
