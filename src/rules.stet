@@ -1,6 +1,6 @@
 // The rules that `State.rules` holds every change to. Each looks at the rows that differ between
 // `before` and `after`, where a row is none before it's added, and after it's removed.
-import server/private_rows { Reader }
+import server/private_rows { Private, Reader }
 import ../share/support
 import ./rows { Seat, Settlement }
 import ./state { State, opened }
@@ -14,6 +14,17 @@ pub fn cases_are_fixed(before: State, after: State, user_id: Str) -> Bool {
     old_case is none and new_case?.accountant_id == user_id
   })
 }
+
+// A row with another owner couldn't be read, so a member's instructions would count as none.
+pub fn rows_belong_to_their_case(before: State, after: State) -> Bool {
+  State { debts, instructions, offers, history, .. } = after
+  debts.all_changes(before.debts, (key, _, row) => belongs_to(key.0, row))
+    and instructions.all_changes(before.instructions, (key, _, row) => belongs_to(key.0, row))
+    and offers.all_changes(before.offers, (key, _, row) => belongs_to(key.0, row))
+    and history.all_changes(before.history, (key, _, row) => belongs_to(key.0, row))
+}
+
+fn belongs_to<T>(case_id: Str, row: Private<T>?) -> Bool { row is none or row?.owner == case_id }
 
 // ## Seats
 
@@ -71,8 +82,10 @@ pub fn instructions_are_own(
   user_id: Str,
   reader_for: ReaderFor,
 ) -> Bool {
-  after.instructions.all_changes(before.instructions, ((case_id, debt_id, seat_id), _, _) => {
-    before.seats.get((case_id, seat_id))?.holder_id == user_id
+  after.instructions.all_changes(before.instructions, ((case_id, debt_id, seat_id), _, new_row) => {
+    // Removing the row would free the debtor and the amount to change again.
+    new_row is not none
+      and before.seats.get((case_id, seat_id))?.holder_id == user_id
       and is_open(before, reader_for(case_id), debt_id)
   })
 }

@@ -156,6 +156,15 @@ pub State is saved_state.Stored {
     )
     proved require kept_history
   }
+
+  // A new release also tests these on all the saved rows, and doesn't start if one is broken.
+  fn invariants(before: State, after: State, edit checks: saved_state.Checks) {
+    kept_owners = checks.keeps_rule(
+      "a private row belongs to the case that it's saved under",
+      rules.rows_belong_to_their_case(before, after),
+    )
+    proved require kept_owners
+  }
 }
 
 pub fn State.is_accountant(self, user_id: Str, case_id: Str) -> Bool {

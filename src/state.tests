@@ -111,6 +111,23 @@ test "only a member changes their own instructions" {
   )
 }
 
+test "instructions stay on record, even if it's their member who removes them" {
+  expect not is_allowed("bo", current => current.instructions.remove(("mill", "kestrel", "bank")))
+}
+
+test "instructions, offers and history are only saved as their own case's" {
+  owner = each("mill", "other", "bo")
+  standing = Standing { instructions: rows.Instructions {}, since: Moment.epoch() }
+  is_own = owner == "mill"
+  expect is_own == is_allowed("bo", current => {
+    current.instructions.put(("mill", "kestrel", "bank"), Private(owner, standing))
+  })
+
+  expect is_own == is_allowed("ann", current => {
+    current.offers.put(("mill", "kestrel", 2), Private(owner, offer_of(1)))
+  })
+}
+
 fn put_offer(edit current: State, number: Int, offer: Offer) {
   current.offers.put(("mill", "kestrel", number), Private("mill", offer))
 }
