@@ -33,8 +33,12 @@ pub fn viewer_for(db: State, user: User, case_id: Str) -> Viewer {
 
 const no_such_case = "There's no such case, or you aren't on it."
 
-fn seat_held(db: State, user: User, case_id: Str) -> Text? {
-  claim if result is some(id) { db.seats.row((case_id, id))?.holder_id == user.id }
+pub fn seat_held(db: State, user: User, case_id: Str) -> Text? {
+  claim if result is some(id) {
+    db.seats.row((case_id, id))?.holder_id == user.id
+  } else {
+    every id: Text { db.seats.row((case_id, id))?.holder_id != user.id }
+  }
 
   db.seats.all()
     .under(case_id)
@@ -71,7 +75,7 @@ pub fn viewers_for(db: State, user: User) -> List<Viewer> {
 
 // The seats by their ids, in the order that they were made.
 pub fn seats(db: State, viewer: Viewer) -> List<(Text, Seat)> {
-  db.seats.all().under(viewer.case_id).map(row => (row.key().1, row.value()))
+  db.seats.all().under(viewer.case_id).to_list().map(((key, seat)) => (key.1, seat))
 }
 
 pub fn seat_if_member(db: State, viewer: Viewer) -> Seat? {

@@ -47,6 +47,15 @@ export mutation appoint(
 }
 
 fn check_room_for(db: State, viewer: Viewer, seat: Seat) {
+  claim if succeeds {
+    db.seats.count_in(:under(viewer.case_id)) < max_seats
+      and (every id: Text {
+        if db.seats.row((viewer.case_id, id)) is some(other) {
+          other.email != seat.email and other.creditor != seat.creditor
+        }
+      })
+  }
+
   seats = access.seats(db, viewer)
   if seats.size >= max_seats {
     fail calls.invalid("A committee has at most {max_seats} seats.")
@@ -122,6 +131,10 @@ export mutation take_seat(user: User, edit db: State, edit tx: Tx, case_id: Text
   seat = access.invitation(db, state.address_of(tx.members, user.id), case_id, seat_id)
   if db.is_accountant(user.id, case_id) {
     fail calls.forbidden("You can't sit on the committee that oversees you.")
+  }
+
+  if access.seat_held(db, user, case_id) is not none {
+    fail calls.forbidden("You already have a seat on this committee.")
   }
 
   db.seats.put((case_id, seat_id), Seat { ..seat, holder_id: user.id })

@@ -39,13 +39,44 @@ pub fn seats_are_rightful(before: State, after: State, user_id: Str, address: Te
 }
 
 fn allows_seat(author: Author, old_seat: Seat?, new_seat: Seat?) -> Bool {
-  seat = old_seat else return author.is_accountant and new_seat?.holder_id is none
+  seat = old_seat else {
+    // The accountant's own address would add a seat to the whole that nobody could take.
+    return author.is_accountant
+      and new_seat?.holder_id is none
+      and new_seat?.email != author.address
+  }
+
   is_invitee = seat.holder_id is none and author.address == seat.email
   if new_seat is none {
     return author.is_accountant or is_invitee or seat.holder_id == author.id
   }
 
   is_invitee and not author.is_accountant and new_seat == Seat { ..seat, holder_id: author.id }
+}
+
+// The limit is written out, so that a slip in `max_seats` is noticed.
+pub fn committees_are_within_limit(before: State, after: State) -> Bool {
+  after.seats.all_changes(before.seats, (key, old_seat, _) => {
+    old_seat is not none or after.seats.count_under(key.0) <= 25
+  })
+}
+
+// This compares the holders themselves, so it holds even if people can one day change address.
+pub fn seats_are_one_each(before: State, after: State) -> Bool {
+  after.seats.all_changes(before.seats, (key, old_seat, new_seat) => {
+    seat = new_seat else return true
+    after.seats.all().under(key.0).keys().all(other_key => {
+      other = after.seats.get(other_key) else return true
+      other_key == key or not starts_to_share(old_seat, seat, other)
+    })
+  })
+}
+
+// Whether a seat has just been given something that `other` has.
+fn starts_to_share(old_seat: Seat?, seat: Seat, other: Seat) -> Bool {
+  (seat.email == other.email and seat.email != old_seat?.email)
+    or (seat.creditor == other.creditor and seat.creditor != old_seat?.creditor)
+    or (seat.holder_id is some(id) and id == other.holder_id and id != old_seat?.holder_id)
 }
 
 // ## Debts and instructions

@@ -11,6 +11,10 @@ test "only the accountant makes a seat, and it starts empty" {
   expect not allows_seat(ann, none, bos)
 }
 
+test "the accountant doesn't appoint their own address" {
+  expect not allows_seat(ann, none, Seat { ..waiting, email: "ann@example.com" })
+}
+
 test "only its invitee takes a seat, and it never passes to anyone else" {
   anns = Seat { ..waiting, holder_id: "ann" }
   expect allows_seat(bo, waiting, bos)

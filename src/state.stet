@@ -33,7 +33,7 @@ pub SeatIndexes is store.Indexes<(Text, Text), Seat> {
       @invited.add(seat.email)
     }
 
-    // An account has one address, so this keeps anyone from having two seats on a committee.
+    // No address is invited to two seats on a committee.
     @one_each.add_unique((key.0, seat.email))
   }
 }
@@ -114,6 +114,12 @@ pub State is saved_state.Stored {
     )
     proved require kept_seats
 
+    kept_size = tx.keeps_rule(
+      "a committee has at most 25 seats",
+      rules.committees_are_within_limit(before, after),
+    )
+    proved require kept_size
+
     kept_debts = tx.keeps_rule(
       "only the accountant changes a debt, and only while it's open",
       rules.debts_are_the_accountants(before, after, user_id, private_rows.read_as),
@@ -164,6 +170,12 @@ pub State is saved_state.Stored {
       rules.rows_belong_to_their_case(before, after),
     )
     proved require kept_owners
+
+    kept_one_each = checks.keeps_rule(
+      "no person, address or creditor has two seats on a committee",
+      rules.seats_are_one_each(before, after),
+    )
+    proved require kept_one_each
   }
 }
 

@@ -79,6 +79,32 @@ test "only a case's own accountant makes its seats" {
   expect not is_allowed("bo", current => current.seats.put(("mill", "dyers"), dyers))
 }
 
+test "a committee has at most 25 seats, whatever other cases have" {
+  seats = each(24, 25)
+  var large = sample_state()
+  large.seats.insert(("other", "dyers"), dyers)
+  for n in 2..=seats {
+    large.seats.insert(("mill", "{n}"), Seat { creditor: "Creditor {n}", email: "{n}@example.com" })
+  }
+
+  expect is_allowed("ann", before: large, current => current.seats.put(("mill", "dyers"), dyers))
+    == (seats == 24)
+}
+
+test "no address or creditor is given a second seat" {
+  second = each(Seat { ..dyers, email: bank.email }, Seat { ..dyers, creditor: bank.creditor })
+  expect not is_allowed("ann", current => current.seats.put(("mill", "dyers"), second))
+}
+
+test "nobody holds two seats on one committee, even under two addresses" {
+  var before = sample_state()
+  case_id = each("mill", "other")
+  before.seats.insert((case_id, "dyers"), dyers)
+  var after = copy before
+  after.seats.put((case_id, "dyers"), Seat { ..dyers, holder_id: "bo" })
+  expect rules.seats_are_one_each(before, after) == (case_id == "other")
+}
+
 fn put_debt(edit current: State, debt: Debt, owner: Str = "mill") {
   current.debts.put(("mill", "kestrel"), Private(owner, debt))
 }
