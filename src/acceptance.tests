@@ -31,7 +31,12 @@ fn settlement_of(cast: Cast) -> Settlement? {
 test "only the accountant accepts, and the record outlasts the committee" with scenarios {
   play(() => {
     cast = set_up_majority()
-    committee = cast.file().committee
+    committee: List<Position> = [
+      Position { creditor: "Bank", terms: [by(600, "2027-04-01"), by(900, "2028-03-01")] },
+      Position { creditor: "Dyers", terms: [by(750, "2027-09-01")] },
+      Position { creditor: "Haulage", terms: [by(800, "2027-06-01")] },
+    ]
+    expect cast.file().committee == committee
     expect cast.bo.send(accepting(cast, 1)) fails e and e.kind is :forbidden
     cast.ann.send(accepting(cast, 1))
     resign_from(cast.bo, cast.case_id, "Bank")
@@ -215,6 +220,7 @@ test "the accountant chooses between offers, and accepts one" with scenarios, te
     record = cast.open_debt_tab(signed_in("cy"))
     expect record.is_visible("2 of 3 satisfied. A majority is 2.")
     expect record.is_visible("Offer 1: £800") and not record.is_visible("Change your instructions")
+    expect record.texts(css(".who strong")) == ["Bank", "Dyers", "Haulage"]
     expect record.texts(css(".terms small")) == ["Met", "£100 short", "Met", "£200 short"]
     expect record.has_text(css(".verdict"), "Accepted by ann on Mar 1, 2027, 9:00")
     record.click("History")

@@ -14,7 +14,7 @@ pub check Viewer {
   pub readonly is_accountant: Bool,
   pub readonly seat_id: Text?,
   reader: Reader,
-}
+} where reader.owner == case_id
 
 // A stranger gets the same answer whether or not the case exists.
 pub fn viewer_for(db: State, user: User, case_id: Str) -> Viewer {

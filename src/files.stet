@@ -38,6 +38,15 @@ pub data DebtFile {
 }
 
 pub fn file_for(db: State, viewer: Viewer, id: Str, today: time.Date) -> DebtFile {
+  // The screen lists `members` and counts `committee`, so they have to say the same of each seat.
+  claim if succeeds {
+    result.members.size == result.committee.size
+      and (every i, member in result.members {
+        result.committee[i]
+          == Position { creditor: member.creditor, terms: member.instructions.terms }
+      })
+  }
+
   Debt { particulars, outcome } = access.debt(db, viewer, id)
   members =
     access.seats(db, viewer).map(((seat_id, seat)) => stance_of(db, viewer, id, seat_id, seat))

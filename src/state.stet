@@ -180,10 +180,17 @@ pub State is saved_state.Stored {
 }
 
 pub fn State.is_accountant(self, user_id: Str, case_id: Str) -> Bool {
+  // The rules and the code share this function and the next, so each has a claim of its own.
+  claim result == (@cases.row(case_id) is some(case) and case.accountant_id == user_id)
+
   @cases.get(case_id)?.accountant_id == user_id
 }
 
 pub fn State.has_instructions(self, case_id: Str, debt_id: Str) -> Bool {
+  claim every seat_id: Text {
+    if @instructions.row((case_id, debt_id, seat_id)) is not none { result }
+  }
+
   @instructions.count_under((case_id, debt_id)) > 0
 }
 
@@ -192,7 +199,10 @@ pub fn State.committee_on(self, reader: Reader, debt_id: Str) -> List<Position> 
   // The rules and the code both count by this, so only these claims would notice a mistake in it.
   spec seats = @seats.all().under(reader.owner).to_list()
   claim result.size == @seats.count_under(reader.owner)
-  claim every i in 0..result.size { result[i].terms == @stated_by(reader, debt_id, seats[i].0.1) }
+  claim every i in 0..result.size {
+    ((_, seat_id), seat) = seats[i]
+    result[i].creditor == seat.creditor and result[i].terms == @stated_by(reader, debt_id, seat_id)
+  }
 
   @seats.all().under(reader.owner).to_list().map(((key, seat)) => {
     standing = opened(@instructions.get((key.0, debt_id, key.1)), reader)
@@ -206,6 +216,7 @@ spec fn State.stated_by(self, reader: Reader, debt_id: Str, seat_id: Str) -> [Te
 
 pub fn opened<T: Copy + Owned>(stored: Private<T>?, reader: Reader) -> T? {
   claim (result is not none) == (stored?.owner == reader.owner)
+  claim if stored is some(row) { identical(result, row.read(reader)) }
 
   (try stored).read(reader)
 }

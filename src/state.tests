@@ -216,6 +216,23 @@ test "a settlement needs a majority of the whole committee, as it stands" {
   expect not may_settle(Settlement { ..agreed, committee: [bank_in_favor, silent] }, tied)
 }
 
+test "a settlement's record has each creditor's name beside their own instructions" {
+  var three = sample_state()
+  three.seats.insert(("mill", "dyers"), dyers)
+  three.seats.insert(("mill", "haulage"), Seat { creditor: "Haulage", email: "di@example.com" })
+  three.instructions.insert(("mill", "kestrel", "haulage"), asking_for(500))
+  silent = Position { creditor: "Dyers", terms: [] }
+  haulage = Position { creditor: "Haulage", terms: [by(500, "2027-04-01")] }
+  expect may_settle(Settlement { ..agreed, committee: [bank_in_favor, silent, haulage] }, three)
+
+  swapped: List<Position> = [
+    Position { ..bank_in_favor, creditor: "Dyers" },
+    Position { ..silent, creditor: "Bank" },
+    haulage,
+  ]
+  expect not may_settle(Settlement { ..agreed, committee: swapped }, three)
+}
+
 test "nothing about a debt changes once it isn't open" {
   var ended = sample_state()
   outcome: rows.Outcome = each(:closed("Paid"), :settled(agreed))
