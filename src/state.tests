@@ -44,56 +44,77 @@ fn sample_state() -> State {
   sample
 }
 
-// Returns whether the rules let `user_id` make this edit, which comes with an entry in the history.
-fn is_allowed(
+// Returns the rule that stops `user_id` from making this edit, which comes with an entry in the
+// history. Each test names the rule that it expects, so that another can't be what refuses it.
+fn refusal(
   user_id: Str,
   role: Int = 0,
   before: State = sample_state(),
   now: Moment = Moment.epoch(),
   make_edit: fn(edit State),
-) -> Bool {
+) -> Text? {
   var after = copy before, tx = saved_state.fake_tx(user_id, now, role)
   after.history.insert(("mill", "2"), entry_by(user_id))
   make_edit(edit after)
   saved_state.run_rules(before, after, edit tx)
-  tx.broken_rule is none
+  tx.broken_rule.map(rule => Text(rule.text()))
 }
 
+const name_rule = "only staff can set someone else's name"
+const case_rule = "a case stays as its accountant opened it"
+const seat_rule = "the accountant makes a seat, and only its invitee takes it"
+const size_rule = "a committee has at most 25 seats"
+const one_each_rule = "no person, address or creditor has two seats on a committee"
+const debt_rule = "only the accountant changes a debt, and only while it's open"
+const particulars_rule = "a debtor and an amount are fixed by the first instructions"
+const instructions_rule = "only a member changes their own instructions"
+const offer_rule = "only the accountant enters or withdraws an offer"
+const majority_rule = "a settlement needs a majority of the whole committee"
+const owner_rule = "a private row belongs to the case that it's saved under"
+const final_rule = "offers, withdrawals and the history are never edited"
+const recorded_rule = "every change to a case is in its history"
+
 test "only staff can set someone else's name" {
-  expect is_allowed("ann", current => current.names.put("ann", "Ann"))
-  expect not is_allowed("bo", current => current.names.put("ann", "Ann"))
-  expect is_allowed("bo", Role.staff.rank(), current => current.names.put("ann", "Ann"))
+  expect refusal("ann", current => current.names.put("ann", "Ann")) is none
+  expect refusal("bo", current => current.names.put("ann", "Ann")) == name_rule
+  expect refusal("bo", Role.staff.rank(), current => current.names.put("ann", "Ann")) is none
 }
 
 test "a case stays with the accountant who opened it" {
-  expect is_allowed("ann", current => current.cases.put("other", mill))
-  expect not is_allowed("bo", current => current.cases.put("other", mill))
-  expect not is_allowed("ann", current => current.cases.remove("mill"))
+  expect refusal("ann", current => open_other(edit current)) is none
+  expect refusal("bo", current => open_other(edit current)) == case_rule
+  expect refusal("ann", current => current.cases.remove("mill")) == case_rule
 
   changed = each(Case { ..mill, accountant_id: "bo" }, Case { ..mill, currency: :inr })
-  expect not is_allowed(each("ann", "bo"), current => current.cases.put("mill", changed))
+  expect refusal(each("ann", "bo"), current => current.cases.put("mill", changed)) == case_rule
 }
 
+fn open_other(edit current: State) { current.cases.put("other", mill) }
+
+// ## Seats
+
+fn add_seat(edit current: State, seat: Seat) { current.seats.put(("mill", "dyers"), seat) }
+
 test "only a case's own accountant makes its seats" {
-  expect is_allowed("ann", current => current.seats.put(("mill", "dyers"), dyers))
-  expect not is_allowed("bo", current => current.seats.put(("mill", "dyers"), dyers))
+  expect refusal("ann", current => add_seat(edit current, dyers)) is none
+  expect refusal("bo", current => add_seat(edit current, dyers)) == seat_rule
 }
 
 test "a committee has at most 25 seats, whatever other cases have" {
-  seats = each(24, 25)
   var large = sample_state()
   large.seats.insert(("other", "dyers"), dyers)
-  for n in 2..=seats {
+  for n in 2..=24 {
     large.seats.insert(("mill", "{n}"), Seat { creditor: "Creditor {n}", email: "{n}@example.com" })
   }
 
-  expect is_allowed("ann", before: large, current => current.seats.put(("mill", "dyers"), dyers))
-    == (seats == 24)
+  expect refusal("ann", before: large, current => add_seat(edit current, dyers)) is none
+  large.seats.insert(("mill", "25"), Seat { creditor: "Creditor 25", email: "25@example.com" })
+  expect refusal("ann", before: large, current => add_seat(edit current, dyers)) == size_rule
 }
 
 test "no address or creditor is given a second seat" {
   second = each(Seat { ..dyers, email: bank.email }, Seat { ..dyers, creditor: bank.creditor })
-  expect not is_allowed("ann", current => current.seats.put(("mill", "dyers"), second))
+  expect refusal("ann", current => add_seat(edit current, second)) == one_each_rule
 }
 
 test "nobody holds two seats on one committee, even under two addresses" {
@@ -105,16 +126,18 @@ test "nobody holds two seats on one committee, even under two addresses" {
   expect rules.seats_are_one_each(before, after) == (case_id == "other")
 }
 
+// ## Debts and instructions
+
 fn put_debt(edit current: State, debt: Debt, owner: Str = "mill") {
   current.debts.put(("mill", "kestrel"), Private(owner, debt))
 }
 
 test "only the accountant changes a debt, which stays in its case" {
   closed = Debt { ..kestrel, outcome: :closed("Paid") }
-  expect is_allowed("ann", current => put_debt(edit current, closed))
-  expect not is_allowed("bo", current => put_debt(edit current, closed))
-  expect not is_allowed("ann", current => put_debt(edit current, closed, owner: "other"))
-  expect not is_allowed("ann", current => current.debts.remove(("mill", "kestrel")))
+  expect refusal("ann", current => put_debt(edit current, closed)) is none
+  expect refusal("bo", current => put_debt(edit current, closed)) == debt_rule
+  expect refusal("ann", current => put_debt(edit current, closed, owner: "other")) == debt_rule
+  expect refusal("ann", current => current.debts.remove(("mill", "kestrel"))) == debt_rule
 }
 
 test "a debtor and an amount are fixed by the first instructions" {
@@ -122,47 +145,46 @@ test "a debtor and an amount are fixed by the first instructions" {
     rows.Particulars { debtor: "Osprey", amount: 1_000 },
     rows.Particulars { debtor: "Kestrel", amount: 9_000 },
   )
-  expect not is_allowed("ann", current => put_debt(edit current, Debt { particulars }))
+  expect refusal("ann", current => put_debt(edit current, Debt { particulars })) == particulars_rule
 }
 
+const bos = ("mill", "kestrel", "bank")
+
 test "only a member changes their own instructions" {
-  bos = ("mill", "kestrel", "bank")
-  expect is_allowed("bo", current => current.instructions.put(bos, asking_for(1)))
+  expect refusal("bo", current => current.instructions.put(bos, asking_for(1))) is none
   other = each("ann", "cy", "")
-  expect not is_allowed(other, current => current.instructions.put(bos, asking_for(1)))
-  expect not is_allowed(other, current => current.instructions.remove(bos))
-  expect not is_allowed(
-    "bo",
-    current => current.instructions.put(("mill", "kestrel", "dyers"), asking_for(1)),
-  )
+  expect refusal(other, current => current.instructions.put(bos, asking_for(1)))
+    == instructions_rule
+  expect refusal(other, current => current.instructions.remove(bos)) == instructions_rule
+  cys = ("mill", "kestrel", "dyers")
+  expect refusal("bo", current => current.instructions.put(cys, asking_for(1))) == instructions_rule
 }
 
 test "instructions stay on record, even if it's their member who removes them" {
-  expect not is_allowed("bo", current => current.instructions.remove(("mill", "kestrel", "bank")))
+  expect refusal("bo", current => current.instructions.remove(bos)) == instructions_rule
 }
 
-test "instructions, offers and history are only saved as their own case's" {
-  owner = each("mill", "other", "bo")
+test "instructions and offers are only saved as their own case's" {
+  owner = each("other", "bo")
   standing = Standing { instructions: rows.Instructions {}, since: Moment.epoch() }
-  is_own = owner == "mill"
-  expect is_own == is_allowed("bo", current => {
-    current.instructions.put(("mill", "kestrel", "bank"), Private(owner, standing))
-  })
-
-  expect is_own == is_allowed("ann", current => {
-    current.offers.put(("mill", "kestrel", 2), Private(owner, offer_of(1)))
-  })
+  expect refusal("bo", current => current.instructions.put(bos, Private(owner, standing)))
+    == owner_rule
+  misfiled = Private(owner, offer_of(1))
+  expect refusal("ann", current => current.offers.put(("mill", "kestrel", 2), misfiled))
+    == owner_rule
 }
+
+// ## Offers and settlements
 
 fn put_offer(edit current: State, number: Int, offer: Offer) {
   current.offers.put(("mill", "kestrel", number), Private("mill", offer))
 }
 
 test "only the accountant enters or withdraws an offer" {
-  user_id = each("ann", "bo")
-  is_ann = user_id == "ann"
-  expect is_allowed(user_id, current => put_offer(edit current, 2, offer_of(1))) == is_ann
-  expect is_allowed(user_id, current => withdraw_offer(edit current)) == is_ann
+  expect refusal("ann", current => put_offer(edit current, 2, offer_of(1))) is none
+  expect refusal("bo", current => put_offer(edit current, 2, offer_of(1))) == offer_rule
+  expect refusal("ann", current => withdraw_offer(edit current)) is none
+  expect refusal("bo", current => withdraw_offer(edit current)) == offer_rule
 }
 
 fn withdraw_offer(edit current: State) {
@@ -170,8 +192,8 @@ fn withdraw_offer(edit current: State) {
 }
 
 test "an offer never changes" {
-  expect not is_allowed("ann", current => put_offer(edit current, 1, offer_of(1)))
-  expect not is_allowed("ann", current => current.offers.remove(("mill", "kestrel", 1)))
+  expect refusal("ann", current => put_offer(edit current, 1, offer_of(1))) == final_rule
+  expect refusal("ann", current => current.offers.remove(("mill", "kestrel", 1))) == final_rule
 }
 
 const bank_in_favor = Position { creditor: "Bank", terms: [by(600, "2027-04-01")] }
@@ -183,9 +205,9 @@ const agreed = Settlement {
   accepted_at: Moment.epoch(),
 }
 
-fn may_settle(settlement: Settlement, before: State = sample_state()) -> Bool {
+fn refusal_to_settle(settlement: Settlement, before: State = sample_state()) -> Text? {
   settled = Debt { ..kestrel, outcome: :settled(settlement) }
-  is_allowed(
+  refusal(
     "ann",
     before: before,
     now: settlement.accepted_at,
@@ -194,26 +216,30 @@ fn may_settle(settlement: Settlement, before: State = sample_state()) -> Bool {
 }
 
 test "a settlement is of an offer that was entered, and is still live" {
-  expect may_settle(agreed)
-  expect not may_settle(Settlement { ..agreed, offer_number: 2 })
-  expect not may_settle(Settlement { ..agreed, schedule: offer_of(700).schedule })
-  expect not may_settle(Settlement { ..agreed, accepted_at: day("2027-03-11").start_of_day() })
+  expect refusal_to_settle(agreed) is none
+  wrong = each(
+    Settlement { ..agreed, offer_number: 2 },
+    Settlement { ..agreed, schedule: offer_of(700).schedule },
+    Settlement { ..agreed, accepted_at: day("2027-03-11").start_of_day() },
+  )
+  expect refusal_to_settle(wrong) == majority_rule
 
   var withdrawn = sample_state()
   withdraw_offer(edit withdrawn)
-  expect not may_settle(agreed, withdrawn)
+  expect refusal_to_settle(agreed, withdrawn) == majority_rule
 }
 
 test "a settlement needs a majority of the whole committee, as it stands" {
   var changed_mind = sample_state()
-  changed_mind.instructions.put(("mill", "kestrel", "bank"), asking_for(601))
-  expect not may_settle(agreed, changed_mind)
+  changed_mind.instructions.put(bos, asking_for(601))
+  expect refusal_to_settle(agreed, changed_mind) == majority_rule
 
   var tied = sample_state()
   tied.seats.insert(("mill", "dyers"), dyers)
-  expect not may_settle(agreed, tied)
+  expect refusal_to_settle(agreed, tied) == majority_rule
   silent = Position { creditor: "Dyers", terms: [] }
-  expect not may_settle(Settlement { ..agreed, committee: [bank_in_favor, silent] }, tied)
+  expect refusal_to_settle(Settlement { ..agreed, committee: [bank_in_favor, silent] }, tied)
+    == majority_rule
 }
 
 test "a settlement's record has each creditor's name beside their own instructions" {
@@ -223,42 +249,45 @@ test "a settlement's record has each creditor's name beside their own instructio
   three.instructions.insert(("mill", "kestrel", "haulage"), asking_for(500))
   silent = Position { creditor: "Dyers", terms: [] }
   haulage = Position { creditor: "Haulage", terms: [by(500, "2027-04-01")] }
-  expect may_settle(Settlement { ..agreed, committee: [bank_in_favor, silent, haulage] }, three)
+  faithful: List<Position> = [bank_in_favor, silent, haulage]
+  expect refusal_to_settle(Settlement { ..agreed, committee: faithful }, three) is none
 
   swapped: List<Position> = [
     Position { ..bank_in_favor, creditor: "Dyers" },
     Position { ..silent, creditor: "Bank" },
     haulage,
   ]
-  expect not may_settle(Settlement { ..agreed, committee: swapped }, three)
+  expect refusal_to_settle(Settlement { ..agreed, committee: swapped }, three) == majority_rule
 }
 
 test "nothing about a debt changes once it isn't open" {
   var ended = sample_state()
   outcome: rows.Outcome = each(:closed("Paid"), :settled(agreed))
   put_debt(edit ended, Debt { ..kestrel, outcome })
-  expect not is_allowed("ann", before: ended, current => put_debt(edit current, kestrel))
-  expect not is_allowed("ann", before: ended, current => put_offer(edit current, 2, offer_of(1)))
-  expect not is_allowed("ann", before: ended, current => withdraw_offer(edit current))
-  expect not is_allowed("bo", before: ended, current => {
-    current.instructions.put(("mill", "kestrel", "bank"), asking_for(1))
-  })
+  expect refusal("ann", before: ended, current => put_debt(edit current, kestrel)) == debt_rule
+  expect refusal("ann", before: ended, current => put_offer(edit current, 2, offer_of(1)))
+    == offer_rule
+  expect refusal("ann", before: ended, current => withdraw_offer(edit current)) == offer_rule
+  expect refusal("bo", before: ended, current => current.instructions.put(bos, asking_for(1)))
+    == instructions_rule
 }
+
+// ## The record
 
 test "a withdrawal is never undone" {
   var withdrawn = sample_state()
   withdraw_offer(edit withdrawn)
-  expect not is_allowed("ann", before: withdrawn, current => current.withdrawals.clear())
+  expect refusal("ann", before: withdrawn, current => current.withdrawals.clear()) == final_rule
 }
 
 test "the history is never edited" {
-  expect not is_allowed("ann", current => current.history.remove(("mill", "1")))
-  expect not is_allowed("ann", current => current.history.put(("mill", "1"), entry_by("bo")))
+  expect refusal("ann", current => current.history.remove(("mill", "1"))) == final_rule
+  expect refusal("ann", current => current.history.put(("mill", "1"), entry_by("bo"))) == final_rule
 }
 
 test "every change to a case is in its history" {
-  expect not is_allowed("ann", current => {
-    current.seats.put(("mill", "dyers"), dyers)
+  expect recorded_rule == refusal("ann", current => {
+    add_seat(edit current, dyers)
     current.history.remove(("mill", "2"))
   })
 }
