@@ -24,6 +24,12 @@ pub fn viewer_for(db: State, user: User, case_id: Str) -> Viewer {
         or (result.seat_id is some(id) and db.seats.row((case_id, id))?.holder_id == user.id))
   }
 
+  // Nobody is taken for the accountant, or for the holder of someone else's seat.
+  claim if succeeds {
+    result.is_accountant == (db.cases.row(case_id)?.accountant_id == user.id)
+      and (if result.seat_id is some(id) { db.seats.row((case_id, id))?.holder_id == user.id })
+  }
+
   case = db.cases.get(case_id) else fail calls.not_found(no_such_case)
   is_accountant = case.accountant_id == user.id
   seat_id = seat_held(db, user, case_id)

@@ -27,6 +27,13 @@ Notices is jobs.Queue {
 pub fn announce(edit db: State, edit tx: Tx, case_id: Str, event: Event) {
   news = news_of(event) else return
   if event is :entered_debt(_) and not spend(edit db, ("new debts", case_id), 1, tx.now) { return }
+  tell_everyone_else(db, edit tx, case_id, news)
+}
+
+fn tell_everyone_else(db: State, edit tx: Tx, case_id: Str, news: Str) {
+  claim tx.user_id == old tx.user_id
+    and tx.now == old tx.now
+    and identical(tx.members, old tx.members)
 
   case = db.cases.get(case_id) else panic("a case is never removed")
   holders = db.seats.all().under(case_id).values().filter_map(seat => seat.holder_id)

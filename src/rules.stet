@@ -6,7 +6,7 @@ import ./rows { Seat, Settlement }
 import ./state { State, opened }
 
 // Gives the Reader for a case. It's passed in so that no query can read a case by calling a rule.
-type ReaderFor = fn(Str) -> Reader
+pub type ReaderFor = fn(Str) -> Reader
 
 // Every sum and date in a case would mean something else in another currency or time zone.
 pub fn cases_are_fixed(before: State, after: State, user_id: Str) -> Bool {
@@ -167,17 +167,4 @@ pub fn records_are_final(before: State, after: State) -> Bool {
   after.offers.all_old_rows(before.offers, _ => false)
     and after.withdrawals.all_old_rows(before.withdrawals, _ => false)
     and after.history.all_old_rows(before.history, _ => false)
-}
-
-pub fn changes_are_recorded(before: State, after: State) -> Bool {
-  State { seats, debts, instructions, offers, withdrawals, .. } = after
-  seats.all_changes(before.seats, (key, _, _) => has_news(before, after, key.0))
-    and debts.all_changes(before.debts, (key, _, _) => has_news(before, after, key.0))
-    and instructions.all_changes(before.instructions, (key, _, _) => has_news(before, after, key.0))
-    and offers.all_changes(before.offers, (key, _, _) => has_news(before, after, key.0))
-    and withdrawals.all_changes(before.withdrawals, (key, _, _) => has_news(before, after, key.0))
-}
-
-fn has_news(before: State, after: State, case_id: Str) -> Bool {
-  after.history.count_under(case_id) > before.history.count_under(case_id)
 }

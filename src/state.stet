@@ -5,6 +5,7 @@ import server/private_rows { Private, Reader }
 import server/saved_state
 import server/store
 import ../share/support { Position, Term }
+import ./history_rules
 import ./roles { Role }
 import ./rows { Allowance, Case, Debt, Entry, Offer, Seat, Standing }
 import ./rules
@@ -95,6 +96,7 @@ pub State is saved_state.Stored {
     } = after
 
     user_id = copy tx.user_id
+    address = address_of(tx.members, user_id)
 
     only_own_name = names.all_changes(before.names, (member_id, _, _) => member_id == user_id)
     tx.guard_rule(
@@ -110,7 +112,7 @@ pub State is saved_state.Stored {
 
     kept_seats = tx.keeps_rule(
       "the accountant makes a seat, and only its invitee takes it",
-      rules.seats_are_rightful(before, after, user_id, address_of(tx.members, user_id)),
+      rules.seats_are_rightful(before, after, user_id, address),
     )
     proved require kept_seats
 
@@ -156,11 +158,24 @@ pub State is saved_state.Stored {
     )
     proved require kept_records
 
+    by = history_rules.Signature { user_id, address, at: tx.now }
+    kept_signatures = tx.keeps_rule(
+      "an entry in the history has its real author and time",
+      history_rules.entries_are_signed(before, after, by, private_rows.read_as),
+    )
+    proved require kept_signatures
+
     kept_history = tx.keeps_rule(
       "every change to a case is in its history",
-      rules.changes_are_recorded(before, after),
+      history_rules.changes_are_recorded(before, after, by, private_rows.read_as),
     )
     proved require kept_history
+
+    kept_truth = tx.keeps_rule(
+      "the history only tells of changes that were made",
+      history_rules.entries_are_true(before, after, by, private_rows.read_as),
+    )
+    proved require kept_truth
   }
 
   // A new release also tests these on all the saved rows, and doesn't start if one is broken.

@@ -5,7 +5,7 @@ import ../share/money { Amount }
 import ../share/support { by, day, on }
 import ./rows { Settlement }
 
-const mill = Case {
+pub const mill = Case {
   company: "Harlow Mills",
   reference: "",
   currency: :gbp,
@@ -13,18 +13,18 @@ const mill = Case {
   accountant_id: "ann",
 }
 
-const dyers = Seat { creditor: "Dyers", email: "cy@example.com" }
+pub const dyers = Seat { creditor: "Dyers", email: "cy@example.com" }
 
-const kestrel = Debt { particulars: rows.Particulars { debtor: "Kestrel", amount: 1_000 } }
+pub const kestrel = Debt { particulars: rows.Particulars { debtor: "Kestrel", amount: 1_000 } }
 
 const bank = Seat { creditor: "Bank", email: "bo@example.com", holder_id: "bo" }
 
-fn asking_for(sum: Amount) -> Private<Standing> {
+pub fn asking_for(sum: Amount) -> Private<Standing> {
   instructions = rows.Instructions { terms: [by(sum, "2027-04-01")] }
   Private("mill", Standing { instructions, since: Moment.epoch() })
 }
 
-fn offer_of(amount: Amount) -> Offer {
+pub fn offer_of(amount: Amount) -> Offer {
   Offer { schedule: [on(amount, "2027-03-10")], note: "", entered_at: Moment.epoch() }
 }
 
@@ -33,7 +33,7 @@ fn entry_by(author_id: Str) -> Private<Entry> {
 }
 
 // Ann's case has a debt, an offer of 600 for it, and one member, Bo, who would accept that.
-fn sample_state() -> State {
+pub fn sample_state() -> State {
   var sample = State {}
   sample.cases.insert("mill", mill)
   sample.seats.insert(("mill", "bank"), bank)
@@ -44,9 +44,10 @@ fn sample_state() -> State {
   sample
 }
 
-// Returns the rule that stops `user_id` from making this edit, which comes with an entry in the
-// history. Each test names the rule that it expects, so that another can't be what refuses it.
-fn refusal(
+// Returns the first rule that stops `user_id` from making this edit. Each test names the rule that
+// it expects, so that another can't be what refuses it. The history's rules come after most, so
+// only an edit that gets that far needs to `tell` of itself.
+pub fn refusal(
   user_id: Str,
   role: Int = 0,
   before: State = sample_state(),
@@ -54,10 +55,17 @@ fn refusal(
   make_edit: fn(edit State),
 ) -> Text? {
   var after = copy before, tx = saved_state.fake_tx(user_id, now, role)
-  after.history.insert(("mill", "2"), entry_by(user_id))
   make_edit(edit after)
   saved_state.run_rules(before, after, edit tx)
   tx.broken_rule.map(rule => Text(rule.text()))
+}
+
+pub fn tell(edit current: State, author_id: Str, event: rows.Event, debt_id: Str? = none) {
+  add_entry(edit current, "mill", Entry { at: Moment.epoch(), author_id, event, debt_id })
+}
+
+pub fn add_entry(edit current: State, case_id: Str, entry: Entry) {
+  current.history.insert((case_id, "{current.history.size() + 1}"), Private(case_id, entry))
 }
 
 const name_rule = "only staff can set someone else's name"
@@ -70,9 +78,7 @@ const particulars_rule = "a debtor and an amount are fixed by the first instruct
 const instructions_rule = "only a member changes their own instructions"
 const offer_rule = "only the accountant enters or withdraws an offer"
 const majority_rule = "a settlement needs a majority of the whole committee"
-const owner_rule = "a private row belongs to the case that it's saved under"
 const final_rule = "offers, withdrawals and the history are never edited"
-const recorded_rule = "every change to a case is in its history"
 
 test "only staff can set someone else's name" {
   expect refusal("ann", current => current.names.put("ann", "Ann")) is none
@@ -89,11 +95,17 @@ test "a case stays with the accountant who opened it" {
   expect refusal(each("ann", "bo"), current => current.cases.put("mill", changed)) == case_rule
 }
 
-fn open_other(edit current: State) { current.cases.put("other", mill) }
+fn open_other(edit current: State) {
+  current.cases.put("other", mill)
+  add_entry(edit current, "other", Entry { at: Moment.epoch(), author_id: "ann", event: :opened })
+}
 
 // ## Seats
 
-fn add_seat(edit current: State, seat: Seat) { current.seats.put(("mill", "dyers"), seat) }
+fn add_seat(edit current: State, seat: Seat) {
+  current.seats.put(("mill", "dyers"), seat)
+  tell(edit current, "ann", :appointed(seat.creditor, seat.email))
+}
 
 test "only a case's own accountant makes its seats" {
   expect refusal("ann", current => add_seat(edit current, dyers)) is none
@@ -128,13 +140,17 @@ test "nobody holds two seats on one committee, even under two addresses" {
 
 // ## Debts and instructions
 
-fn put_debt(edit current: State, debt: Debt, owner: Str = "mill") {
+pub fn put_debt(edit current: State, debt: Debt, owner: Str = "mill") {
   current.debts.put(("mill", "kestrel"), Private(owner, debt))
 }
 
 test "only the accountant changes a debt, which stays in its case" {
   closed = Debt { ..kestrel, outcome: :closed("Paid") }
-  expect refusal("ann", current => put_debt(edit current, closed)) is none
+  expect none == refusal("ann", current => {
+    put_debt(edit current, closed)
+    tell(edit current, "ann", :closed_debt("Paid"), "kestrel")
+  })
+
   expect refusal("bo", current => put_debt(edit current, closed)) == debt_rule
   expect refusal("ann", current => put_debt(edit current, closed, owner: "other")) == debt_rule
   expect refusal("ann", current => current.debts.remove(("mill", "kestrel"))) == debt_rule
@@ -148,10 +164,14 @@ test "a debtor and an amount are fixed by the first instructions" {
   expect refusal("ann", current => put_debt(edit current, Debt { particulars })) == particulars_rule
 }
 
-const bos = ("mill", "kestrel", "bank")
+pub const bos = ("mill", "kestrel", "bank")
 
 test "only a member changes their own instructions" {
-  expect refusal("bo", current => current.instructions.put(bos, asking_for(1))) is none
+  expect none == refusal("bo", current => {
+    current.instructions.put(bos, asking_for(1))
+    tell(edit current, "bo", :instructed("Bank", [by(1, "2027-04-01")]), "kestrel")
+  })
+
   other = each("ann", "cy", "")
   expect refusal(other, current => current.instructions.put(bos, asking_for(1)))
     == instructions_rule
@@ -164,30 +184,43 @@ test "instructions stay on record, even if it's their member who removes them" {
   expect refusal("bo", current => current.instructions.remove(bos)) == instructions_rule
 }
 
-test "instructions and offers are only saved as their own case's" {
-  owner = each("other", "bo")
+// In a change, the history's rules would refuse these first. So this tests them as a start does.
+test "a private row is only saved as its own case's" {
+  owner = each("mill", "other", "bo")
+  var saved = sample_state()
   standing = Standing { instructions: rows.Instructions {}, since: Moment.epoch() }
-  expect refusal("bo", current => current.instructions.put(bos, Private(owner, standing)))
-    == owner_rule
-  misfiled = Private(owner, offer_of(1))
-  expect refusal("ann", current => current.offers.put(("mill", "kestrel", 2), misfiled))
-    == owner_rule
+  entry = Entry { at: Moment.epoch(), author_id: "ann", event: :opened }
+  match each(0..4) {
+    0 => put_debt(edit saved, kestrel, owner)
+    1 => saved.instructions.put(bos, Private(owner, standing))
+    2 => saved.offers.put(("mill", "kestrel", 1), Private(owner, offer_of(1)))
+    else => saved.history.put(("mill", "1"), Private(owner, entry))
+  }
+
+  expect rules.rows_belong_to_their_case(State {}, saved) == (owner == "mill")
 }
 
 // ## Offers and settlements
 
-fn put_offer(edit current: State, number: Int, offer: Offer) {
+pub fn put_offer(edit current: State, number: Int, offer: Offer) {
   current.offers.put(("mill", "kestrel", number), Private("mill", offer))
 }
 
 test "only the accountant enters or withdraws an offer" {
-  expect refusal("ann", current => put_offer(edit current, 2, offer_of(1))) is none
-  expect refusal("bo", current => put_offer(edit current, 2, offer_of(1))) == offer_rule
-  expect refusal("ann", current => withdraw_offer(edit current)) is none
-  expect refusal("bo", current => withdraw_offer(edit current)) == offer_rule
+  user_id = each("ann", "bo")
+  expected: Text? = if user_id == "ann" { none } else { offer_rule }
+  expect expected == refusal(user_id, current => {
+    put_offer(edit current, 2, offer_of(1))
+    tell(edit current, user_id, :entered_offer(2, 1), "kestrel")
+  })
+
+  expect expected == refusal(user_id, current => {
+    withdraw_offer(edit current)
+    tell(edit current, user_id, :withdrew_offer(1), "kestrel")
+  })
 }
 
-fn withdraw_offer(edit current: State) {
+pub fn withdraw_offer(edit current: State) {
   current.withdrawals.put(("mill", "kestrel", 1), Moment.epoch())
 }
 
@@ -198,7 +231,7 @@ test "an offer never changes" {
 
 const bank_in_favor = Position { creditor: "Bank", terms: [by(600, "2027-04-01")] }
 
-const agreed = Settlement {
+pub const agreed = Settlement {
   offer_number: 1,
   schedule: offer_of(600).schedule,
   committee: [bank_in_favor],
@@ -207,12 +240,12 @@ const agreed = Settlement {
 
 fn refusal_to_settle(settlement: Settlement, before: State = sample_state()) -> Text? {
   settled = Debt { ..kestrel, outcome: :settled(settlement) }
-  refusal(
-    "ann",
-    before: before,
-    now: settlement.accepted_at,
-    current => put_debt(edit current, settled),
-  )
+  satisfied = support.count_satisfied(settlement.schedule, settlement.committee)
+  refusal("ann", before: before, now: settlement.accepted_at, current => {
+    put_debt(edit current, settled)
+    event: rows.Event = :accepted(settlement.offer_number, satisfied, settlement.committee.size)
+    tell(edit current, "ann", event, "kestrel")
+  })
 }
 
 test "a settlement is of an offer that was entered, and is still live" {
@@ -283,11 +316,4 @@ test "a withdrawal is never undone" {
 test "the history is never edited" {
   expect refusal("ann", current => current.history.remove(("mill", "1"))) == final_rule
   expect refusal("ann", current => current.history.put(("mill", "1"), entry_by("bo"))) == final_rule
-}
-
-test "every change to a case is in its history" {
-  expect recorded_rule == refusal("ann", current => {
-    add_seat(edit current, dyers)
-    current.history.remove(("mill", "2"))
-  })
 }

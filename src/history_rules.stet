@@ -1,0 +1,201 @@
+// The rules that tie a case's history to what happened in it. Each row that changes has one new
+// entry that tells of it, and each new entry tells of a row that changed.
+import server/private_rows { Private, Reader }
+import ../share/support
+import ./rows { Debt, Entry, Event, Offer, Seat, Standing }
+import ./rules { ReaderFor }
+import ./state { State, opened }
+
+// Who is making a change, and when.
+pub data Signature { user_id: Text, address: Text?, at: Moment }
+
+pub fn entries_are_signed(
+  before: State,
+  after: State,
+  by: Signature,
+  reader_for: ReaderFor,
+) -> Bool {
+  after.history.all_changes(before.history, ((case_id, _), _, row) => {
+    entry = opened(row, reader_for(case_id)) else return false
+    entry.author_id == by.user_id and entry.at == by.at
+  })
+}
+
+// ## Every change has its entry
+
+pub fn changes_are_recorded(
+  before: State,
+  after: State,
+  by: Signature,
+  reader_for: ReaderFor,
+) -> Bool {
+  cases = after.cases.all_changes(before.cases, (case_id, _, _) => {
+    is_told_once(before, after, by, case_id, none, :opened)
+  })
+
+  seats = after.seats.all_changes(before.seats, ((case_id, _), was, now) => {
+    (reader, is_accountant) = (reader_for(case_id), before.is_accountant(by.user_id, case_id))
+    times_told = after.history.total_change(before.history, row => {
+      if row.read(reader) is some(entry) and tells_of_seat(entry, by, is_accountant, was, now) {
+        1
+      } else {
+        0
+      }
+    })
+
+    times_told == 1
+  })
+
+  debts = after.debts.all_changes(before.debts, ((case_id, debt_id), was, now) => {
+    reader = reader_for(case_id)
+    event = debt_event(opened(was, reader), opened(now, reader)) else return false
+    is_told_once(before, after, by, case_id, debt_id, event)
+  })
+
+  instructions = after.instructions.all_changes(before.instructions, (key, _, now) => {
+    (case_id, debt_id, seat_id) = key
+    seat = before.seats.get((case_id, seat_id))
+    event = instructions_event(seat, opened(now, reader_for(case_id))) else return false
+    is_told_once(before, after, by, case_id, debt_id, event)
+  })
+
+  offers = after.offers.all_changes(before.offers, ((case_id, debt_id, number), _, now) => {
+    event = offer_event(number, opened(now, reader_for(case_id))) else return false
+    is_told_once(before, after, by, case_id, debt_id, event)
+  })
+
+  withdrawals = after.withdrawals.all_changes(before.withdrawals, (key, _, _) => {
+    (case_id, debt_id, number) = key
+    is_told_once(before, after, by, case_id, debt_id, :withdrew_offer(number))
+  })
+
+  cases and seats and debts and instructions and offers and withdrawals
+}
+
+fn is_told_once(
+  before: State,
+  after: State,
+  by: Signature,
+  case_id: Str,
+  debt_id: Str?,
+  event: Event,
+) -> Bool {
+  expected = Private(case_id, Entry { at: by.at, author_id: by.user_id, event, debt_id })
+  after.history.total_change(before.history, row => if row == expected { 1 } else { 0 }) == 1
+}
+
+// ## Every entry has its change
+
+pub fn entries_are_true(before: State, after: State, by: Signature, reader_for: ReaderFor) -> Bool {
+  after.history.all_changes(before.history, ((case_id, _), _, row) => {
+    reader = reader_for(case_id)
+    entry = opened(row, reader) else return false
+    if entry.debt_id is some(debt_id) {
+      happened_to_debt(before, after, reader, debt_id, entry.event)
+    } else {
+      happened_to_case(before, after, by, case_id, entry)
+    }
+  })
+}
+
+fn happened_to_case(
+  before: State,
+  after: State,
+  by: Signature,
+  case_id: Str,
+  entry: Entry,
+) -> Bool {
+  if entry.event is :opened {
+    return after.cases.has(case_id) and not before.cases.has(case_id)
+  }
+
+  is_accountant = before.is_accountant(by.user_id, case_id)
+  fits_no_seat = after.seats.all_changes(before.seats, (key, was, now) => {
+    key.0 != case_id or not tells_of_seat(entry, by, is_accountant, was, now)
+  })
+
+  not fits_no_seat
+}
+
+fn happened_to_debt(
+  before: State,
+  after: State,
+  reader: Reader,
+  debt_id: Str,
+  event: Event,
+) -> Bool {
+  case_id = reader.owner
+  match event {
+    :entered_debt(_) | :corrected_debt(_) | :closed_debt(_) | :accepted(_, _, _) => {
+      was = opened(before.debts.get((case_id, debt_id)), reader)
+      now = opened(after.debts.get((case_id, debt_id)), reader)
+      was != now and debt_event(was, now) == event
+    }
+    :instructed(_, _) => {
+      fits_no_row = after.instructions.all_changes(before.instructions, (key, _, now) => {
+        key.0 != case_id
+          or key.1 != debt_id
+          or instructions_event(before.seats.get((case_id, key.2)), opened(now, reader)) != event
+      })
+
+      not fits_no_row
+    }
+    :entered_offer(number, _) => {
+      key = (case_id, debt_id, number)
+      not before.offers.has(key)
+        and offer_event(number, opened(after.offers.get(key), reader)) == event
+    }
+    :withdrew_offer(number) => {
+      key = (case_id, debt_id, number)
+      after.withdrawals.has(key) and not before.withdrawals.has(key)
+    }
+    :opened | :appointed(_, _) | :took_seat(_) | :declined(_) | :resigned(_) | :removed(_, _) =>
+      false
+  }
+}
+
+// ## What an entry has to say
+
+// A removal's reason is kept nowhere else, so there's nothing to compare it with.
+fn tells_of_seat(entry: Entry, by: Signature, is_accountant: Bool, was: Seat?, now: Seat?) -> Bool {
+  if entry.debt_id is not none { return false }
+  match (was, now) {
+    (none, none) => false
+    (none, some(seat)) => entry.event == :appointed(seat.creditor, seat.email)
+    (some(_), some(seat)) =>
+      entry.event == :took_seat(seat.creditor) and seat.holder_id == by.user_id
+    (some(seat), none) => match entry.event {
+      :removed(creditor, _) => creditor == seat.creditor and is_accountant
+      :resigned(creditor) => creditor == seat.creditor and seat.holder_id == by.user_id
+      :declined(creditor) =>
+        creditor == seat.creditor and seat.holder_id is none and by.address == seat.email
+      else => false
+    }
+  }
+}
+
+// This and the next two return none for a change that no event describes.
+fn debt_event(was: Debt?, now: Debt?) -> Event? {
+  Debt { particulars, outcome } = try now
+  match outcome {
+    :open if was is none => :entered_debt(particulars)
+    :open => :corrected_debt(particulars)
+
+    // The entries below give no particulars, so an edit to those would go untold.
+    _ if was?.particulars != particulars => none
+    :closed(reason) => :closed_debt(reason)
+    :settled(settlement) => :accepted(
+      settlement.offer_number,
+      support.count_satisfied(settlement.schedule, settlement.committee),
+      settlement.committee.size,
+    )
+  }
+}
+
+fn instructions_event(seat: Seat?, now: Standing?) -> Event? {
+  :instructed((try seat).creditor, (try now).instructions.terms)
+}
+
+fn offer_event(number: Int, now: Offer?) -> Event? {
+  :entered_offer(number, support.total((try now).schedule))
+}

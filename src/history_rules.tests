@@ -1,0 +1,185 @@
+// These break each of the history's rules on purpose, starting from the case in state.tests.
+
+import ../share/support { by }
+import ./rows { Particulars }
+import ./state {
+  add_entry, agreed, asking_for, bos, dyers, kestrel, mill, offer_of, put_debt, put_offer, refusal,
+  sample_state, tell, withdraw_offer,
+}
+
+const signed_rule = "an entry in the history has its real author and time"
+const recorded_rule = "every change to a case is in its history"
+const truth_rule = "the history only tells of changes that were made"
+
+const osprey = Particulars { debtor: "Osprey", amount: 5 }
+const annotated = Particulars { ..kestrel.particulars, background: "News" }
+
+// Each kind of change that a test can make with no account. `decline` and `take_seat` need one.
+type Deed =
+  | appoint
+  | remove
+  | resign
+  | enter
+  | correct
+  | close
+  | instruct
+  | offer
+  | withdraw
+  | accept
+
+// Makes the change, without its entry.
+fn Deed.make(self, edit current: State) {
+  match self {
+    :appoint => current.seats.put(("mill", "dyers"), dyers)
+    :remove | :resign => current.seats.remove(("mill", "bank"))
+    :enter => current.debts.put(("mill", "osprey"), Private("mill", Debt { particulars: osprey }))
+    :correct => put_debt(edit current, Debt { particulars: annotated })
+    :close => put_debt(edit current, Debt { ..kestrel, outcome: :closed("Paid") })
+    :instruct => current.instructions.put(bos, asking_for(1))
+    :offer => put_offer(edit current, 2, offer_of(7))
+    :withdraw => withdraw_offer(edit current)
+    :accept => put_debt(edit current, Debt { ..kestrel, outcome: :settled(agreed) })
+  }
+}
+
+// The entry that belongs with the change.
+fn Deed.entry(self) -> Entry {
+  event: Event = match self {
+    :appoint => :appointed("Dyers", "cy@example.com")
+    :remove => :removed("Bank", "Paid")
+    :resign => :resigned("Bank")
+    :enter => :entered_debt(osprey)
+    :correct => :corrected_debt(annotated)
+    :close => :closed_debt("Paid")
+    :instruct => :instructed("Bank", [by(1, "2027-04-01")])
+    :offer => :entered_offer(2, 7)
+    :withdraw => :withdrew_offer(1)
+    :accept => :accepted(1, 1, 1)
+  }
+
+  debt_id: Text? = match self {
+    :appoint | :remove | :resign => none
+    :enter => "osprey"
+    else => "kestrel"
+  }
+
+  author_id = if self is :resign | :instruct { "bo" } else { "ann" }
+  Entry { at: Moment.epoch(), author_id, event, debt_id }
+}
+
+fn refusal_of(deed: Deed, entries: [Entry], case_id: Str = "mill") -> Text? {
+  refusal(deed.entry().author_id, current => {
+    deed.make(edit current)
+    for entry in entries { add_entry(edit current, case_id, entry) }
+  })
+}
+
+test "each change has one entry, in its own case and about its own debt" {
+  for deed in Deed.all {
+    entry = deed.entry()
+    expect refusal_of(deed, [copy entry]) is none
+    expect refusal_of(deed, []) == recorded_rule
+    expect refusal_of(deed, [copy entry, copy entry]) == recorded_rule
+    expect refusal_of(deed, [copy entry], case_id: "other") == recorded_rule
+    expect refusal_of(deed, [Entry { ..entry, debt_id: "plover" }]) == recorded_rule
+  }
+
+  expect refusal("ann", current => current.cases.put("other", mill)) == recorded_rule
+}
+
+test "an entry isn't in someone else's name, or at another time" {
+  for deed in Deed.all {
+    expect refusal_of(deed, [Entry { ..deed.entry(), author_id: "cy" }]) == signed_rule
+    expect refusal_of(deed, [Entry { ..deed.entry(), at: Moment.epoch() + 1ms }]) == signed_rule
+  }
+}
+
+test "one change's entry doesn't pass for another's, or slip in beside it" {
+  for deed in Deed.all {
+    for other in Deed.all {
+      if other == deed { continue }
+      entry = Entry { ..other.entry(), author_id: deed.entry().author_id }
+      expect refusal_of(deed, [copy entry]) == recorded_rule
+      expect refusal_of(deed, [deed.entry(), entry]) == truth_rule
+    }
+  }
+}
+
+test "an entry has the right names and figures" {
+  slips: List<(Deed, Event)> = [
+    (:appoint, :appointed("Dyers", "di@example.com")),
+    (:appoint, :appointed("Haulage", "cy@example.com")),
+    (:remove, :removed("Dyers", "Paid")),
+    (:remove, :declined("Bank")),
+    (:resign, :resigned("Dyers")),
+    (:enter, :entered_debt(Particulars { ..osprey, amount: 6 })),
+    (:correct, :corrected_debt(kestrel.particulars)),
+    (:close, :closed_debt("A mistake")),
+    (:instruct, :instructed("Dyers", [by(1, "2027-04-01")])),
+    (:instruct, :instructed("Bank", [by(600, "2027-04-01")])),
+    (:offer, :entered_offer(1, 7)),
+    (:offer, :entered_offer(2, 8)),
+    (:withdraw, :withdrew_offer(2)),
+    (:accept, :accepted(2, 1, 1)),
+    (:accept, :accepted(1, 2, 1)),
+    (:accept, :accepted(1, 1, 2)),
+  ]
+
+  for (deed, event) in slips {
+    expect refusal_of(deed, [Entry { ..deed.entry(), event }]) == recorded_rule
+  }
+}
+
+test "nobody adds an entry when nothing has happened" {
+  author_id = each("ann", "bo", "mal")
+  for deed in Deed.all {
+    entry = Entry { ..deed.entry(), author_id }
+    expect refusal(author_id, current => add_entry(edit current, "mill", entry)) == truth_rule
+  }
+
+  // These are true of the case as it stands, but they aren't news.
+  stale: List<Event> = [
+    :corrected_debt(kestrel.particulars),
+    :instructed("Bank", [by(600, "2027-04-01")]),
+    :entered_offer(1, 600),
+  ]
+  for event in stale {
+    expect refusal(author_id, current => tell(edit current, author_id, event, "kestrel"))
+      == truth_rule
+  }
+
+  expect refusal(author_id, current => tell(edit current, author_id, :opened)) == truth_rule
+}
+
+test "a revision has an entry for each of its two changes" {
+  (tells_withdrawal, tells_offer) = (each(false, true), each(false, true))
+  found = refusal("ann", current => {
+    for deed in [Deed.withdraw, :offer] { deed.make(edit current) }
+    if tells_withdrawal { add_entry(edit current, "mill", Deed.withdraw.entry()) }
+    if tells_offer { add_entry(edit current, "mill", Deed.offer.entry()) }
+  })
+
+  expect found == if tells_withdrawal and tells_offer { none } else { some(Text(recorded_rule)) }
+}
+
+test "a debt isn't edited under cover of closing it" {
+  expect recorded_rule == refusal("ann", current => {
+    put_debt(edit current, Debt { particulars: annotated, outcome: :closed("Paid") })
+    add_entry(edit current, "mill", Deed.close.entry())
+  })
+}
+
+test "only its invitee is said to have taken or declined a seat" {
+  cy = Signature { user_id: "cy", address: "cy@example.com", at: Moment.epoch() }
+  ann = Signature { ..cy, user_id: "ann", address: "ann@example.com" }
+  taken = Seat { ..dyers, holder_id: "cy" }
+  took = Entry { at: Moment.epoch(), author_id: "cy", event: :took_seat("Dyers") }
+  expect tells_of_seat(took, cy, false, dyers, taken)
+  expect not tells_of_seat(took, ann, true, dyers, taken)
+  expect not tells_of_seat(Entry { ..took, event: :took_seat("Bank") }, cy, false, dyers, taken)
+
+  declined = Entry { ..took, event: :declined("Dyers") }
+  expect tells_of_seat(declined, cy, false, dyers, none)
+  expect not tells_of_seat(declined, ann, true, dyers, none)
+  expect not tells_of_seat(declined, cy, false, taken, none)
+}
