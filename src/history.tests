@@ -1,8 +1,14 @@
-import server/scenarios
+import test_tabs { css }
+import server/scenarios { wait }
+import ../share/support { by, on }
+import ./acceptance { accepting, set_up_majority }
 import ./account { joined }
 import ./cases { open_case }
-import ./committee { appointing, seat_of, seated }
+import ./committee { appointing, resign_from, seat_of, seated }
+import ./debts { Cast, owed_by, set_up_case }
+import ./instructions { instruct }
 import ./main { play }
+import ./offers { offer, revising }
 
 test "the history says who changed the committee, with the newest first" with scenarios {
   play(() => {
@@ -35,5 +41,96 @@ test "the history's second page starts where the first one ends" with scenarios 
       and first.lines[49].event == :appointed("Bank 2", "bo@example.com")
     second = ann.send(Server.history.page(case_id, first.older))
     expect second.lines.size == 3 and second.older is none
+  })
+}
+
+test "every kind of change is read back with its author, its debt and its time" with scenarios {
+  play(() => {
+    cast = set_up_case()
+    Cast { ann, bo, di, case_id, debt_id, .. } = copy cast
+    wait(1h)
+    ann.send(appointing(case_id, "Weavers", "ed"))
+    joined("ed").send(Server.committee.decline(case_id, seat_of(ann, case_id, "Weavers")))
+    resign_from(di, case_id, "Haulage")
+    ann.send(Server.committee.remove(case_id, seat_of(ann, case_id, "Dyers"), "Sold its claim"))
+
+    wait(1h)
+    _ = ann.send(cast.correcting(owed_by("Kestrel", 1_200)))
+    instruct(cast, bo, [by(600, "2027-04-01")])
+    (first, second) = (offer(cast, [on(300, "2027-03-20")]), offer(cast, [on(400, "2027-03-20")]))
+    ann.send(Server.offers.withdraw(case_id, debt_id, second))
+    revised = ann.send(revising(cast, first, [on(500, "2027-03-20"), on(150, "2027-04-01")]))
+    ann.send(accepting(cast, revised))
+
+    wait(1h)
+    ann.send(cast.with_debt("Osprey", 5).closing())
+
+    // The hour in UTC, the author, the debtor and the event, with the oldest first.
+    expected: List<(Int, Text, Text?, Event)> = [
+      (9, "ann", none, :opened),
+      (9, "ann", none, :appointed("Bank", "bo@example.com")),
+      (9, "bo", none, :took_seat("Bank")),
+      (9, "ann", none, :appointed("Dyers", "cy@example.com")),
+      (9, "cy", none, :took_seat("Dyers")),
+      (9, "ann", none, :appointed("Haulage", "di@example.com")),
+      (9, "di", none, :took_seat("Haulage")),
+      (9, "ann", "Kestrel", :entered_debt(owed_by("Kestrel", 1_000))),
+      (10, "ann", none, :appointed("Weavers", "ed@example.com")),
+      (10, "ed", none, :declined("Weavers")),
+      (10, "di", none, :resigned("Haulage")),
+      (10, "ann", none, :removed("Dyers", "Sold its claim")),
+      (11, "ann", "Kestrel", :corrected_debt(owed_by("Kestrel", 1_200))),
+      (11, "bo", "Kestrel", :instructed("Bank", [by(600, "2027-04-01")])),
+      (11, "ann", "Kestrel", :entered_offer(1, 300)),
+      (11, "ann", "Kestrel", :entered_offer(2, 400)),
+      (11, "ann", "Kestrel", :withdrew_offer(2)),
+      (11, "ann", "Kestrel", :withdrew_offer(1)),
+      (11, "ann", "Kestrel", :entered_offer(3, 650)),
+      (11, "ann", "Kestrel", :accepted(3, 1, 1)),
+      (12, "ann", "Osprey", :entered_debt(owed_by("Osprey", 5))),
+      (12, "ann", "Osprey", :closed_debt("Paid in full")),
+    ]
+
+    lines = bo.send(Server.history.page(case_id, none)).lines.reversed()
+    expect expected == lines.map(it => {
+      (it.at.ms() / 1h.ms() % 24, it.author, it.debt?.debtor, it.event)
+    })
+  })
+}
+
+test "a call that's refused, or changes nothing, leaves no entry" with scenarios {
+  play(() => {
+    cast = set_up_majority()
+    reading = Server.history.page(cast.case_id, none)
+    earlier = cast.bo.send(reading).lines
+    _ = cast.ann.send(cast.correcting(owed_by("Kestrel", 1_000)))
+    instruct(cast, cast.cy, [by(750, "2027-09-01")])
+
+    // This one has withdrawn the offer by the time that it fails.
+    expect cast.ann.send(revising(cast, 1, [on(1, "2027-02-28")])) fails e and e.kind is :invalid
+    expect cast.bo.send(reading).lines == earlier
+  })
+}
+
+// ## Through the page
+
+test "the page tells of a declined seat, a revision and a withdrawal" with scenarios, test_tabs {
+  play(() => {
+    cast = set_up_majority()
+    Cast { ann, case_id, debt_id, .. } = copy cast
+    ann.send(appointing(case_id, "Weavers", "ed"))
+    joined("ed").send(Server.committee.decline(case_id, seat_of(ann, case_id, "Weavers")))
+    revised = ann.send(revising(cast, 1, [on(500, "2027-03-20"), on(150.25, "2027-04-01")]))
+    ann.send(Server.offers.withdraw(case_id, debt_id, revised))
+
+    tab = cast.bo.open_tab("/cases/{case_id}/history")
+    expect tab.texts(css(".history p"))[..5] == [
+      "ann marked offer 2 as withdrawn.",
+      "ann entered offer 2, of £650.25.",
+      "ann marked offer 1 as withdrawn.",
+      "ed declined the seat of Weavers.",
+      "ann appointed Weavers (ed@example.com) to the committee.",
+    ]
+    expect tab.is_visible("di took the seat of Haulage.")
   })
 }

@@ -9,7 +9,7 @@ pub fn offering(cast: Cast, schedule: Schedule) -> calls.ExportCall<Int> {
   Server.offers.enter(cast.case_id, cast.debt_id, NewOffer { schedule })
 }
 
-fn revising(cast: Cast, number: Int, schedule: Schedule) -> calls.ExportCall<Int> {
+pub fn revising(cast: Cast, number: Int, schedule: Schedule) -> calls.ExportCall<Int> {
   Server.offers.revise(cast.case_id, cast.debt_id, number, NewOffer { schedule })
 }
 
