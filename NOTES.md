@@ -9,6 +9,7 @@ The brief is silent on these. Each has the answer that the app gives today.
 4. **Do members see each other's instructions?** Yes, since they couldn't otherwise check the accountant's count.
 5. **Does a larger creditor have a larger vote?** No. Each seat counts once.
 6. **Can a case pass to another accountant?** Not yet.
+7. **Is a removed member told why?** Not by the app. The reason is free text that may name a debtor or a sum, so it isn't mailed, and they can no longer open the history. Their mail says to ask the accountant. Should they be shown it when they sign in?
 
 ## Rules that always hold
 
@@ -38,6 +39,6 @@ The brief is silent on these. Each has the answer that the app gives today.
 - A sum or an offer may be more than the debt, as with interest or costs.
 - A debt can have several offers open at once.
 - The accountant can close a debt with no settlement, as when it's paid in full or was entered by mistake, and has to say why.
-- Everyone on a case is emailed when someone else changes its committee, enters or accepts an offer, or closes a debt. New debts are announced at most once a day. The app's mail names no debtor and no sum.
+- Everyone on a case is emailed when someone else changes its committee, enters or accepts an offer, or closes a debt. New debts are announced at most once a day. The app's mail names no debtor and no sum, and so quotes no reason, note or comment. It does give the company's and the creditors' names, as they were typed.
 - One person can appoint up to 100 members a day, since each is sent an email.
 - A committee has up to 25 seats, a member states up to 8 sums for a debt, and an offer has up to 120 installments.

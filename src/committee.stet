@@ -85,7 +85,7 @@ export mutation remove(
   seat = db.seats.get(key) else fail calls.not_found("They have already left the committee.")
   db.seats.remove(key)
   history.record(edit db, edit tx, case_id, :removed(seat.creditor, reason))
-  notices.tell_removed(edit tx, case_id, viewer.case.company, seat, reason)
+  notices.tell_removed(edit tx, case_id, viewer.case.company, seat)
 }
 
 // This names the seat, so that a resignation that arrives late can't end a later appointment.

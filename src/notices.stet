@@ -65,6 +65,25 @@ fn news_of(event: Event) -> Text? {
   }
 }
 
+// No debtor, sum or reason in an event makes any difference to its news.
+pub proof fn news_gives_nothing_away(event: Event, other: Event) {
+  claim if differ_only_in_secrets(event, other) { news_of(event) == news_of(other) }
+}
+
+// A new kind of event won't compile until this says which of its parts may be mailed.
+spec fn differ_only_in_secrets(event: Event, other: Event) -> Bool {
+  match event {
+    :opened | :appointed(_, _) | :took_seat(_) | :declined(_) | :resigned(_) => other == event
+    :removed(creditor, _) => other is :removed(same, _) and same == creditor
+    :entered_debt(_) => other is :entered_debt(_)
+    :corrected_debt(_) => other is :corrected_debt(_)
+    :closed_debt(_) => other is :closed_debt(_)
+    :instructed(creditor, _) => other is :instructed(same, _) and same == creditor
+    :entered_offer(_, _) => other is :entered_offer(_, _)
+    :withdrew_offer(_) | :accepted(_, _, _) => other == event
+  }
+}
+
 // Anyone can open a case, so without a limit they could use it to mail any number of strangers.
 const daily_invitations = 100
 
@@ -83,10 +102,11 @@ pub fn invite(edit db: State, edit tx: Tx, case_id: Str, company: Str, seat: Sea
   })
 }
 
-// They're no longer on the case, so `announce` leaves them out.
-pub fn tell_removed(edit tx: Tx, case_id: Str, company: Str, seat: Seat, reason: Str) {
+// They're no longer on the case, so `announce` leaves them out. The reason isn't mailed, since it's
+// written for the committee to read, and may name a debtor or a sum.
+pub fn tell_removed(edit tx: Tx, case_id: Str, company: Str, seat: Seat) {
   if seat.holder_id is none { return }
-  news: Text = "The accountant has removed you from the creditors' committee: “{reason}”"
+  news: Text = "The accountant has removed you from the creditors' committee. You can ask them why."
   Notices {}.add(edit tx, case_id, Notice {
     to: seat.email,
     subject: subject_for(company),

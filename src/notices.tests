@@ -1,10 +1,13 @@
 import server/scenarios { Checkpoint, checkpoint, kill, last_as_reply, start, wait }
+import ../share/support { by, on }
 import ./acceptance { accepting, set_up_majority }
 import ./account { joined }
 import ./cases { open_case }
-import ./committee { appointing, seat_of }
-import ./debts { set_up_case }
+import ./committee { appointing, resign_from, seat_of, take_first_seat }
+import ./debts { Cast, owed_by, set_up_case }
+import ./instructions { instruct }
 import ./main { play }
+import ./offers { offer, revising }
 
 // The first line of each mail to `name`.
 fn mail_to(name: Str, since: Checkpoint) -> List<Text> {
@@ -17,6 +20,94 @@ fn mail_to(name: Str, since: Checkpoint) -> List<Text> {
 fn quiet_checkpoint() -> Checkpoint {
   wait(20s)
   checkpoint()
+}
+
+// All the mail that `act` causes, whole, with each one's recipient first.
+fn mail_after(act: fn()) -> List<Text> {
+  since = quiet_checkpoint()
+  act()
+  wait(20s)
+  since.outgoing_calls("MAIL ")
+    .map(call => Text("{call.header("to")}\n{call.header("subject")}\n{call.body}"))
+    .sorted()
+}
+
+fn whole_mail(name: Str, news: Str, path: Str) -> Text {
+  "{name}@example.com\nCreditors' committee: Harlow Mills\n{news}\n\nhttps://app.example{path}\n"
+}
+
+fn Cast.news(self, names: [Str], news: Str) -> List<Text> {
+  names.map(name => whole_mail(name, news, "/cases/{@case_id}"))
+}
+
+// These two compare every word of every mail, so no debtor or sum can be anywhere in one.
+test "each change to a committee is mailed to everyone else on the case" with scenarios {
+  play(() => {
+    (cast, ed) = (set_up_majority(), joined("ed"))
+    Cast { ann, di, case_id, .. } = copy cast
+    invitation = "ann@example.com has appointed you to the creditors' committee, for Weavers. To take your seat, sign in or create an account with this email address."
+    expect mail_after(() => ann.send(appointing(case_id, "Weavers", "ed")))
+      == cast.news(
+        ["bo", "cy", "di"],
+        "Weavers (ed@example.com) has been appointed to the committee.",
+      ) + [whole_mail("ed", invitation, "/")]
+
+    declining = Server.committee.decline(case_id, seat_of(ann, case_id, "Weavers"))
+    expect mail_after(() => ed.send(declining))
+      == cast.news(["ann", "bo", "cy", "di"], "Weavers has declined its seat on the committee.")
+    expect mail_after(() => resign_from(di, case_id, "Haulage"))
+      == cast.news(["ann", "bo", "cy"], "Haulage has resigned from the committee.")
+
+    ann.send(appointing(case_id, "Weavers", "ed"))
+    expect mail_after(() => take_first_seat(ed)).is_empty()
+
+    reason = "Owns Kestrel, which owes £1,000"
+    removing = Server.committee.remove(case_id, seat_of(ann, case_id, "Weavers"), reason)
+    farewell = "The accountant has removed you from the creditors' committee. You can ask them why."
+    expect mail_after(() => ann.send(removing))
+      == cast.news(["bo", "cy"], "The accountant has removed Weavers from the committee.")
+        + [whole_mail("ed", farewell, "/")]
+  })
+}
+
+test "mail about a debt names no debtor and no sum, and only goes to seated members"
+    with scenarios {
+  play(() => {
+    cast = set_up_majority()
+    Cast { ann, di, case_id, debt_id, .. } = copy cast
+    ann.send(appointing(case_id, "Weavers", "ed"))
+    members: [Str] = ["bo", "cy", "di"]
+    wait(24h)
+
+    expect mail_after(() => { _ = cast.with_debt("Osprey", 400) })
+      == cast.news(members, "There are new debts that need your instructions.")
+    offered = cast.news(
+      members,
+      "A debtor has made an offer. It's counted against your standing instructions.",
+    )
+    expect mail_after(() => { _ = offer(cast, [on(700, "2027-04-01")]) }) == offered
+    expect mail_after(() => { _ = ann.send(revising(cast, 2, [on(800, "2027-04-01")])) }) == offered
+
+    unannounced = mail_after(() => {
+      ann.send(Server.offers.withdraw(case_id, debt_id, 1))
+      instruct(cast, di, [by(790, "2027-06-01")])
+      _ = ann.send(cast.correcting(rows.Particulars {
+        ..owed_by("Kestrel", 1_000),
+        background: "News",
+      }))
+    })
+
+    expect unannounced.is_empty()
+
+    expect mail_after(() => ann.send(accepting(cast, 3)))
+      == cast.news(members, "The accountant has accepted an offer that satisfied 3 of 4.")
+
+    plover = cast.with_debt("Plover", 90)
+    seen = calls.Seen.of(plover.file().particulars)
+    closing = Server.debts.close(case_id, plover.debt_id, seen, "Plover paid £90")
+    expect mail_after(() => ann.send(closing))
+      == cast.news(members, "The accountant has closed a debt without a settlement.")
+  })
 }
 
 test "an appointee is invited by mail, whatever the company is called" with scenarios {
@@ -37,7 +128,7 @@ test "a removal is mailed to the member who is removed, and to the rest" with sc
     expect mail_to(each("bo", "cy"), since)
       == ["The accountant has removed Haulage from the committee."]
     expect mail_to("di", since)
-      == ["The accountant has removed you from the creditors' committee: “Sold its claim”"]
+      == ["The accountant has removed you from the creditors' committee. You can ask them why."]
     expect mail_to("ann", since).is_empty()
   })
 }
