@@ -79,6 +79,16 @@ fn starts_to_share(old_seat: Seat?, seat: Seat, other: Seat) -> Bool {
     or (seat.holder_id is some(id) and id == other.holder_id and id != old_seat?.holder_id)
 }
 
+// Instructions outlive their seat, so a new seat under an old id would be counted by them.
+pub fn new_seats_are_uninstructed(before: State, after: State) -> Bool {
+  after.seats.all_changes(before.seats, ((case_id, seat_id), old_seat, _) => {
+    old_seat is not none
+      or after.debts.all().under(case_id).keys().all(key => {
+        not after.instructions.has((case_id, key.1, seat_id))
+      })
+  })
+}
+
 // ## Debts and instructions
 
 fn is_open(db: State, reader: Reader, debt_id: Str) -> Bool {
@@ -159,6 +169,27 @@ fn is_of_live_offer(db: State, reader: Reader, debt_id: Str, settlement: Settlem
   opened(db.offers.get(key), reader)?.schedule == settlement.schedule
     and not db.withdrawals.has(key)
     and not support.has_lapsed(settlement.schedule, case.today(settlement.accepted_at))
+}
+
+// ## Dates
+
+// A deadline that has passed since it was saved may stay.
+pub fn dates_are_current(before: State, after: State, now: Moment, reader_for: ReaderFor) -> Bool {
+  instructions = after.instructions.all_changes(before.instructions, (key, old_row, new_row) => {
+    today = before.cases.get(key.0)?.today(now) else return false
+    standing = opened(new_row, reader_for(key.0)) else return false
+    kept = opened(old_row, reader_for(key.0))?.instructions.terms else []
+    standing.since == now
+      and standing.instructions.terms.all(term => term.deadline >= today or kept.has(term))
+  })
+
+  offers = after.offers.all_changes(before.offers, (key, _, new_row) => {
+    today = before.cases.get(key.0)?.today(now) else return false
+    offer = opened(new_row, reader_for(key.0)) else return false
+    offer.entered_at == now and not support.has_lapsed(offer.schedule, today)
+  })
+
+  instructions and offers
 }
 
 // ## The record

@@ -122,6 +122,12 @@ pub State is saved_state.Stored {
     )
     proved require kept_size
 
+    // This can't be proved, since it rests on `tx.new_id` never giving the same id twice.
+    tx.guard_rule(
+      "a new seat starts with no instructions",
+      rules.new_seats_are_uninstructed(before, after),
+    )
+
     kept_debts = tx.keeps_rule(
       "only the accountant changes a debt, and only while it's open",
       rules.debts_are_the_accountants(before, after, user_id, private_rows.read_as),
@@ -157,6 +163,12 @@ pub State is saved_state.Stored {
       rules.records_are_final(before, after),
     )
     proved require kept_records
+
+    kept_dates = tx.keeps_rule(
+      "instructions and offers aren't backdated",
+      rules.dates_are_current(before, after, tx.now, private_rows.read_as),
+    )
+    proved require kept_dates
 
     by = history_rules.Signature { user_id, address, at: tx.now }
     kept_signatures = tx.keeps_rule(

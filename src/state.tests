@@ -78,6 +78,8 @@ const particulars_rule = "a debtor and an amount are fixed by the first instruct
 const instructions_rule = "only a member changes their own instructions"
 const offer_rule = "only the accountant enters or withdraws an offer"
 const majority_rule = "a settlement needs a majority of the whole committee"
+const fresh_rule = "a new seat starts with no instructions"
+const dates_rule = "instructions and offers aren't backdated"
 const final_rule = "offers, withdrawals and the history are never edited"
 
 test "only staff can set someone else's name" {
@@ -136,6 +138,12 @@ test "nobody holds two seats on one committee, even under two addresses" {
   var after = copy before
   after.seats.put((case_id, "dyers"), Seat { ..dyers, holder_id: "bo" })
   expect rules.seats_are_one_each(before, after) == (case_id == "other")
+}
+
+test "a new seat doesn't inherit the instructions of one that has gone" {
+  var vacated = sample_state()
+  vacated.instructions.insert(("mill", "kestrel", "dyers"), asking_for(1))
+  expect refusal("ann", before: vacated, current => add_seat(edit current, dyers)) == fresh_rule
 }
 
 // ## Debts and instructions
@@ -303,6 +311,43 @@ test "nothing about a debt changes once it isn't open" {
   expect refusal("ann", before: ended, current => withdraw_offer(edit current)) == offer_rule
   expect refusal("bo", before: ended, current => current.instructions.put(bos, asking_for(1)))
     == instructions_rule
+}
+
+// ## Dates
+
+// London's clocks are an hour ahead in April, so April 1 ends there at 23:00 UTC.
+const last_moment = day("2027-04-01").start_of_day() + 23h - 1ms
+
+fn refusal_to_instruct(terms: support.Terms, since: Moment, now: Moment) -> Text? {
+  refusal("bo", now: now, current => {
+    standing = Standing { instructions: rows.Instructions { terms }, since }
+    current.instructions.put(bos, Private("mill", standing))
+    event: rows.Event = :instructed("Bank", terms)
+    add_entry(edit current, "mill", Entry { at: now, author_id: "bo", event, debt_id: "kestrel" })
+  })
+}
+
+test "a new deadline hasn't passed, and instructions say when they were really given" {
+  (saved, lower, late) = (by(600, "2027-04-01"), by(500, "2027-04-01"), last_moment + 1ms)
+  expect refusal_to_instruct([lower], last_moment, last_moment) is none
+  expect refusal_to_instruct([lower], late, late) == dates_rule
+  expect refusal_to_instruct([saved, by(700, "2027-05-01")], late, late) is none
+  expect refusal_to_instruct([lower], last_moment - 1ms, last_moment) == dates_rule
+}
+
+fn refusal_to_offer(entered_at: Moment, now: Moment) -> Text? {
+  refusal("ann", now: now, current => {
+    schedule: support.Schedule = [on(1, "2027-05-01"), on(2, "2027-04-01")]
+    put_offer(edit current, 2, Offer { schedule, note: "", entered_at })
+    event: rows.Event = :entered_offer(2, 3)
+    add_entry(edit current, "mill", Entry { at: now, author_id: "ann", event, debt_id: "kestrel" })
+  })
+}
+
+test "a new installment's date hasn't passed, and an offer says when it was really entered" {
+  expect refusal_to_offer(last_moment, last_moment) is none
+  expect refusal_to_offer(last_moment + 1ms, last_moment + 1ms) == dates_rule
+  expect refusal_to_offer(last_moment - 1ms, last_moment) == dates_rule
 }
 
 // ## The record
