@@ -18,6 +18,7 @@ pub check Viewer {
 
 // A stranger gets the same answer whether or not the case exists.
 pub fn viewer_for(db: State, user: User, case_id: Str) -> Viewer {
+  claim succeeds == is_on_case(db, user.id, case_id)
   claim if succeeds {
     result.reader.owner == case_id
       and (db.cases.row(case_id)?.accountant_id == user.id
@@ -26,18 +27,27 @@ pub fn viewer_for(db: State, user: User, case_id: Str) -> Viewer {
 
   // Nobody is taken for the accountant, or for the holder of someone else's seat.
   claim if succeeds {
-    result.is_accountant == (db.cases.row(case_id)?.accountant_id == user.id)
+    identical(db.cases.row(case_id), some(result.case))
+      and result.is_accountant == (db.cases.row(case_id)?.accountant_id == user.id)
       and (if result.seat_id is some(id) { db.seats.row((case_id, id))?.holder_id == user.id })
   }
 
-  case = db.cases.get(case_id) else fail calls.not_found(no_such_case)
+  case = db.cases.get(case_id) else fail no_such_case()
   is_accountant = case.accountant_id == user.id
   seat_id = seat_held(db, user, case_id)
-  if not is_accountant and seat_id is none { fail calls.not_found(no_such_case) }
+  if not is_accountant and seat_id is none { fail no_such_case() }
   Viewer { case_id, case, is_accountant, seat_id, reader: private_rows.read_as(case_id) }
 }
 
-const no_such_case = "There's no such case, or you aren't on it."
+pub fn no_such_case() -> calls.CallError {
+  calls.not_found("There's no such case, or you aren't on it.")
+}
+
+pub spec fn is_on_case(db: State, user_id: Str, case_id: Str) -> Bool {
+  db.cases.row(case_id) is some(case)
+    and (case.accountant_id == user_id
+      or (any id: Text { db.seats.row((case_id, id))?.holder_id == user_id }))
+}
 
 pub fn seat_held(db: State, user: User, case_id: Str) -> Text? {
   claim if result is some(id) {

@@ -9,6 +9,22 @@ import ./state { State }
 
 // Adds to the history, and mails those who should hear of it.
 pub fn record(edit db: State, edit tx: Tx, case_id: Str, event: Event, debt_id: Str? = none) {
+  // These are all that a mutation's proof needs, so it doesn't have to look at the mail.
+  claim identical(db, State { ..old db, history: db.history, allowances: db.allowances })
+  claim tx.user_id == old tx.user_id
+    and tx.now == old tx.now
+    and identical(tx.members, old tx.members)
+  claim if succeeds {
+    any id: Text {
+      (old db).history.row((case_id, id)) is none
+        and db.history.differs_only_at(old db.history, (case_id, id))
+        and identical(
+          db.history.row((case_id, id)),
+          some(Private(case_id, Entry { at: tx.now, author_id: tx.user_id, event, debt_id })),
+        )
+    }
+  }
+
   entry = Entry { at: tx.now, author_id: tx.user_id, event, debt_id }
   db.history.insert((case_id, tx.new_id()), Private(case_id, entry))
   notices.announce(edit db, edit tx, case_id, event)

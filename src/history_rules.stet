@@ -16,7 +16,7 @@ pub fn entries_are_signed(
   reader_for: ReaderFor,
 ) -> Bool {
   after.history.all_changes(before.history, ((case_id, _), _, row) => {
-    entry = opened(row, reader_for(case_id)) else return false
+    entry = row?.read(reader_for(case_id)) else return false
     entry.author_id == by.user_id and entry.at == by.at
   })
 }

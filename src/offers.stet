@@ -1,5 +1,6 @@
 // Entering a debtor's offers, and marking those that have been withdrawn.
 import calls
+import time
 import server/backend { Tx, User }
 import ../share/support { Schedule }
 import ./access { Viewer }
@@ -49,18 +50,26 @@ export mutation withdraw(
 
 fn add(edit db: State, edit tx: Tx, viewer: Viewer, debt_id: Str, details: NewOffer) -> Int {
   _ = access.open_debt(db, viewer, debt_id)
-  today = viewer.case.today(tx.now)
-  if details.schedule.find_where(installment => installment.due < today) is some(i) {
-    fail calls.invalid("That date has passed.", field: "schedule[{i}].due")
-  }
-
+  schedule = checked_and_sorted(details.schedule, viewer.case.today(tx.now))
   number = db.offers.count_under(viewer.key(debt_id)) + 1
-  schedule: Schedule = details.schedule.sorted_by(installment => installment.due)
   offer = Offer { schedule, note: details.note, entered_at: tx.now }
   db.offers.insert((viewer.case_id, debt_id, number), viewer.own(offer))
   total = support.total(schedule)
   history.record(edit db, edit tx, viewer.case_id, :entered_offer(number, total), debt_id: debt_id)
   number
+}
+
+fn checked_and_sorted(typed: Schedule, today: time.Date) -> Schedule {
+  claim succeeds == not support.has_lapsed(typed, today)
+  claim if succeeds {
+    is_permutation(result, typed) and not support.has_lapsed(result, today)
+  }
+
+  if typed.find_where(installment => installment.due < today) is some(i) {
+    fail calls.invalid("That date has passed.", field: "schedule[{i}].due")
+  }
+
+  typed.sorted_by(installment => installment.due)
 }
 
 fn mark_withdrawn(edit db: State, edit tx: Tx, viewer: Viewer, debt_id: Str, number: Int) {

@@ -82,10 +82,10 @@ fn starts_to_share(old_seat: Seat?, seat: Seat, other: Seat) -> Bool {
 // Instructions outlive their seat, so a new seat under an old id would be counted by them.
 pub fn new_seats_are_uninstructed(before: State, after: State) -> Bool {
   after.seats.all_changes(before.seats, ((case_id, seat_id), old_seat, _) => {
-    old_seat is not none
-      or after.debts.all().under(case_id).keys().all(key => {
-        not after.instructions.has((case_id, key.1, seat_id))
-      })
+    old_seat is not none or after.debts.all()
+      .under(case_id)
+      .keys()
+      .all(key => { not after.instructions.has((case_id, key.1, seat_id)) })
   })
 }
 

@@ -1,0 +1,40 @@
+// Proves that a case's queries tell an outsider nothing. Nothing calls this code.
+import calls { CallError }
+import server/backend { Now, User }
+import ./access
+import ./cases
+import ./committee
+import ./files
+import ./history
+import ./ledger
+import ./state { State }
+
+// Every query that takes a case's id, with its other arguments. Add a case for each new one.
+pub type Question = info | members | ledger | file(debt_id: Text) | history(before: Text?)
+
+fn ask(db: State, user: User, now: Now, case_id: Str, question: Question) {
+  match question {
+    :info => { _ = cases.info(user, db, case_id) }
+    :members => { _ = committee.members(user, db, case_id) }
+    :ledger => { _ = ledger.of_case(user, db, now, case_id) }
+    :file(debt_id) => { _ = files.one(user, db, now, case_id, debt_id) }
+    :history(before) => { _ = history.page(user, db, case_id, before) }
+  }
+}
+
+// The refusal is always the same, so it can't show what's in the case, or whether there is one.
+pub fn outsiders_are_told_nothing(
+  db: State,
+  user: User,
+  now: Now,
+  case_id: Str,
+  question: Question,
+) -> ProofOnly<Bool> fails nothing {
+  claim if not access.is_on_case(db, user.id, case_id) { result }
+
+  ask(db, user, now, case_id, question) catch e {
+    return proof_only(e is CallError(refusal) and identical(refusal, access.no_such_case()))
+  }
+
+  proof_only(false)
+}
