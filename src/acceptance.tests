@@ -1,9 +1,10 @@
 import tasks
 import test_tabs { css }
 import server/scenarios { becomes_true, kill, start, wait }
+import ../share/money { Amount }
 import ../share/support { by, on }
 import ./account { signed_in }
-import ./committee { appointing, resign_from, seat_of }
+import ./committee { appointing, resign_from, seat_of, take_first_seat }
 import ./debts { Cast, set_up_case }
 import ./instructions { instruct, instructing }
 import ./main { play }
@@ -160,6 +161,132 @@ test "an acceptance is saved once, even if the server crashes or its disk fails"
     lines = cast.bo.send(Server.history.page(cast.case_id, none)).lines
     expect lines.count(line => line.event == :accepted(1, 2, 3)) == 1
   })
+}
+
+// ## Against a plain model
+// It's written from SPEC.md and NOTES.md, and shares no code with the server.
+
+type Person = bo | cy | di
+
+// A sum in hundreds, by a day of March. There are few of each, so that they often tie.
+type Hundreds = Int where 1 <= it <= 3
+type March = Int where 1 <= it <= 4
+type Dated = (Hundreds, March)
+type Few = List<Dated> where it.size <= 2
+
+type Step =
+  | ask(Person, Few)
+  | leave_or_rejoin(Person)
+  | toggle_empty_seat
+  | enter(first: Dated, rest: Few)
+  | withdraw_newest
+  | next_day
+  | restart
+
+type Steps = List<Step> where it.size <= 12
+
+// `asks` has a key for each person who holds a seat.
+data Model {
+  asks: Map<Person, List<Dated>>,
+  has_empty_seat: Bool = false,
+  offers: List<(List<Dated>, Bool)> = [],  // each one's payments, and whether it's withdrawn
+  today: Int = 1,
+}
+
+fn Model.may_accept(self, number: Int) -> Bool {
+  (payments, is_withdrawn) = @offers[number - 1]
+  in_favor = @asks.count((_, asks) => asks.any(((sum, deadline)) => {
+    payments.filter(it => it.1 <= deadline).sum(it => Int(it.0)) >= sum
+  }))
+
+  others = @asks.size - in_favor + (if @has_empty_seat { 1 } else { 0 })
+  in_favor > others and not is_withdrawn and payments.all(it => it.1 >= @today)
+}
+
+fn amount_of(dated: Dated) -> Amount { [Amount(100), 200, 300][dated.0 - 1] }
+
+fn Step.play(self, cast: Cast, edit model: Model) {
+  Cast { ann, case_id, debt_id, .. } = copy cast
+  (clients, creditors) = ([copy cast.bo, copy cast.cy, copy cast.di], ["Bank", "Dyers", "Haulage"])
+  match self {
+    :ask(person, asks) => if model.asks.get(person) is some(saved) {
+      terms = asks.map(it => by(amount_of(it), "2027-03-0{it.1}"))
+      call = instructing(cast, clients[Int(person)], terms)
+      is_valid = asks.all(it => it.1 >= model.today or saved.has(it))
+      expect clients[Int(person)].post_call(call).status() == if is_valid { 200 } else { 400 }
+      if is_valid { model.asks[person] = asks }
+    }
+    :leave_or_rejoin(person) => if model.asks.swap_remove(person) is not none {
+      resign_from(clients[Int(person)], case_id, creditors[Int(person)])
+    } else {
+      ann.send(appointing(case_id, creditors[Int(person)], person.name))
+      take_first_seat(clients[Int(person)])
+      model.asks[person] = []
+    }
+    :toggle_empty_seat => {
+      if model.has_empty_seat {
+        ann.send(Server.committee.remove(case_id, seat_of(ann, case_id, "Weavers"), "No reply"))
+      } else {
+        ann.send(appointing(case_id, "Weavers", "ed"))
+      }
+
+      model.has_empty_seat = not model.has_empty_seat
+    }
+    :enter(first, rest) => {
+      payments: List<Dated> = [first] + rest
+      call = offering(cast, payments.map(it => on(amount_of(it), "2027-03-0{it.1}")))
+      is_valid = payments.all(it => it.1 >= model.today)
+      expect ann.post_call(call).status() == if is_valid { 200 } else { 400 }
+      if is_valid { model.offers.push((payments, false)) }
+    }
+    :withdraw_newest => {
+      newest = model.offers.size
+      call = Server.offers.withdraw(case_id, debt_id, newest)
+      expect ann.post_call(call).status() == if model.offers[newest - 1].1 { 400 } else { 200 }
+      model.offers[newest - 1].1 = true
+    }
+    :next_day => {
+      wait(24h)
+      model.today += 1
+    }
+    :restart => {
+      kill()
+      start([])
+    }
+  }
+}
+
+test "an offer can be accepted just when a plain model says so" (steps: Steps) with scenarios {
+  set_time_limit(2m)
+  play(() => {
+    cast = set_up_case()
+    var model = Model { asks: Map.of(Person.all, person => (person, List<Dated>())) }
+
+    // Starting from a bare majority makes most steps matter.
+    opening: List<Step> = [
+      :ask(:bo, [(2, 3)]),
+      :ask(:cy, [(1, 2), (3, 4)]),
+      :enter((1, 2), [(1, 3)]),
+    ]
+    for step in opening + steps {
+      step.play(cast, edit model)
+      for shown in cast.file().offers {
+        expect (shown.status is :carried) == model.may_accept(shown.number)
+        if shown.status is not :carried { expect ann_accepts(cast, shown.number) == 400 }
+      }
+    }
+
+    expect cast.file().offers.size == model.offers.size and settlement_of(cast) is none
+    for number in 1..=model.offers.size {
+      if not model.may_accept(number) { continue }
+      expect ann_accepts(cast, number) == 200 and settlement_of(cast)?.offer_number == number
+      break
+    }
+  })
+}
+
+fn ann_accepts(cast: Cast, number: Int) -> Int {
+  cast.ann.post_call(accepting(cast, number)).status()
 }
 
 // ## Through the page
