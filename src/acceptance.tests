@@ -97,6 +97,17 @@ test "a seat that hasn't been taken counts in the whole, and one that's gone doe
   })
 }
 
+test "a removed member can't take their seat again, or accept an offer" with scenarios {
+  play(() => {
+    cast = set_up_majority()
+    seat_id = seat_of(cast.ann, cast.case_id, "Haulage")
+    cast.ann.send(Server.committee.remove(cast.case_id, seat_id, "Sold its claim"))
+    for call in [Server.committee.take_seat(cast.case_id, seat_id), accepting(cast, 1)] {
+      expect cast.di.send(call) fails e and e.kind is :not_found
+    }
+  })
+}
+
 test "a withdrawn offer isn't accepted" with scenarios {
   play(() => {
     cast = set_up_majority()

@@ -81,10 +81,9 @@ fn set_up_users(name: Str) -> Customer {
   (signed_out, admin) = (joined("old-{name}"), signed_in("admin"))
   expect signed_out.post("/_calls/sign_out", "").status() == 204
   (clerk, _) = invited("clerk-{name}", :staff)
-  cast = set_up_busy_case(name)
+  (cast, leaver) = set_up_busy_case(name)
   invitee = joined("invitee-{name}")
   cast.ann.send(appointing(cast.case_id, "Weavers {name}", "invitee-{name}"))
-  leaver = seated(cast.ann, cast.case_id, "Leavers {name}", "left-{name}")
   seat_id = seat_of(cast.ann, cast.case_id, "Leavers {name}")
   Customer {
     people: [copy cast.ann, copy cast.bo, copy cast.cy, copy cast.di, invitee],
@@ -100,13 +99,15 @@ fn set_up_users(name: Str) -> Customer {
   }
 }
 
-// A case with one debt that's settled, and another with an offer that could be accepted.
-fn set_up_busy_case(name: Str) -> Cast {
+// A case with one debt that's settled, and another with an offer that could be accepted. It also
+// returns a spare member, who is seated early so that the test can try the later calls as them.
+fn set_up_busy_case(name: Str) -> (Cast, TestClient) {
   ann = joined(name)
   case_id = open_case(ann, "Mills {name}")
   bo = seated(ann, case_id, "Bank {name}", "bo-{name}")
   cy = seated(ann, case_id, "Dyers {name}", "cy-{name}")
   di = seated(ann, case_id, "Haulage {name}", "di-{name}")
+  leaver = seated(ann, case_id, "Leavers {name}", "left-{name}")
   debt_id = ann.send(Server.debts.enter(case_id, owed_by("Kestrel {name}", 1_000)))
   cast = Cast { ann, bo, cy, di, case_id, debt_id }
   settled = cast.with_debt("Osprey {name}", 900)
@@ -119,6 +120,9 @@ fn set_up_busy_case(name: Str) -> Cast {
     _ = cast.ann.send(Server.offers.enter(cast.case_id, debt.debt_id, details))
   }
 
-  cast.ann.send(accepting(settled, 1))
-  cast
+  revised = offers.NewOffer { schedule: [on(650, "2027-03-20")], note: "Revised {name}" }
+  cast.ann.send(
+    accepting(settled, cast.ann.send(Server.offers.revise(case_id, settled.debt_id, 1, revised)))
+  )
+  (cast, leaver)
 }

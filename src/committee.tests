@@ -1,3 +1,4 @@
+import tasks
 import test_tabs { css }
 import server/scenarios { TestClient, becomes_true }
 import ./account { joined, signed_in }
@@ -66,6 +67,20 @@ test "nobody has two seats, the accountant has none, and a committee has a limit
     for n in 2..=25 { ann.send(appointing(case_id, "Creditor {n}", "c{n}")) }
     expect ann.send(appointing(case_id, "Mill", "cy")) fails e
       and e.message == "A committee has at most 25 seats."
+  })
+}
+
+test "of two appointments at once, only one gets an address or the last seat" with scenarios {
+  play(() => {
+    ann = joined("ann")
+    case_id = open_case(ann, "Harlow Mills")
+    (taken, rival) = each((0, "bo"), (24, "cy"))
+    for n in 0..taken { ann.send(appointing(case_id, "Creditor {n}", "c{n}")) }
+    both = [appointing(case_id, "Bank", "bo"), appointing(case_id, "Dyers", rival)]
+    simulate(only: [], () => {
+      expect tasks.map_index(2, i => ann.post_call(both[i]).status()).sorted() == [200, 400]
+      expect ann.send(Server.committee.members(case_id)).size == taken + 1
+    })
   })
 }
 
