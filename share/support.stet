@@ -20,7 +20,16 @@ pub type Schedule = List<Installment>
 // Where one seat on the committee stands on a debt. A seat with no instructions has no terms.
 pub data Position { creditor: Text, terms: Terms }
 
-pub fn total(schedule: Schedule) -> Money { schedule.sum(installment => installment.amount) }
+pub fn total(schedule: Schedule) -> Money {
+  // The history and its rules share this and `count_satisfied`, so each has a claim of its own.
+  claim every day: time.Date {
+    if (every installment in schedule { installment.due <= day }) {
+      result == paid_by(schedule, day)
+    }
+  }
+
+  schedule.sum(installment => installment.amount)
+}
 
 // An installment that's due on `day` itself counts.
 pub fn paid_by(schedule: Schedule, day: time.Date) -> Money {
@@ -47,6 +56,8 @@ pub fn satisfies(schedule: Schedule, terms: [Term]) -> Bool {
 }
 
 pub fn count_satisfied(schedule: Schedule, committee: [Position]) -> Size {
+  claim result == committee.filter(it => satisfies(schedule, it.terms)).size
+
   committee.count(position => satisfies(schedule, position.terms))
 }
 

@@ -48,6 +48,8 @@ export mutation give(
 
 // A term that has expired since it was saved may stay, so that it doesn't hold up other edits.
 fn check_deadlines(terms: [Term], saved: [Term], today: time.Date) {
+  claim succeeds == terms.all(term => term.deadline >= today or saved.has(term))
+
   for i, term in terms {
     if term.deadline < today and not saved.has(term) {
       fail calls.invalid("That date has passed.", field: "terms[{i}].deadline")
