@@ -18,7 +18,7 @@ The brief is silent on these. Each has the answer that the app gives today.
 - Only a case's accountant, and the members who have taken their seats, can see it. To anyone else, including the site's staff and admins, it doesn't exist. Someone who has been invited sees only their invitation.
 - Only the accountant appoints and removes members, enters debts and offers, and records an acceptance.
 - Only the person whose email address was invited can take a seat, and it never passes to anyone else. A member can resign.
-- Nobody has two seats on one committee, and the accountant has none.
+- Nobody has two seats on one committee, and nor does any address or creditor. The accountant has none, and can't appoint their own address.
 - Only a member changes their own instructions. The accountant can't, and nor can another member or an admin.
 
 ### Settling
@@ -28,7 +28,7 @@ The brief is silent on these. Each has the answer that the app gives today.
 - An offer's installments never change after it's entered.
 - Once anyone has given instructions on a debt, its debtor and its amount never change.
 - A debt is settled at most once. Once it's settled or closed, nothing about it changes.
-- Every change to a case's committee, debts, instructions or offers is in its history, which nobody can edit.
+- Every change to a case's committee, debts, instructions or offers is in its history once, with who made it and when. The history holds nothing else but the case's opening, and nobody can edit it.
 
 ## Other rules
 - "Today" is the date in the case's time zone. That and the currency are chosen when the case is opened, and never change.
@@ -37,7 +37,7 @@ The brief is silent on these. Each has the answer that the app gives today.
 - Everyone on a case sees the email address of each seat, and an invitee sees the accountant's.
 - A member's comment is only for people to read, and makes no difference to the count.
 - A sum or an offer may be more than the debt, as with interest or costs.
-- A debt can have several offers open at once.
+- A debt can have several offers open at once. Revising one withdraws it and enters another, and the history shows both.
 - The accountant can close a debt with no settlement, as when it's paid in full or was entered by mistake, and has to say why.
 - Everyone on a case is emailed when someone else changes its committee, enters or accepts an offer, or closes a debt. New debts are announced at most once a day. The app's mail names no debtor and no sum, and so quotes no reason, note or comment. It does give the company's and the creditors' names, as they were typed.
 - One person can appoint up to 100 members a day, since each is sent an email.

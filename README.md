@@ -13,28 +13,40 @@ The accountant opens a case, appoints its committee by email, and enters the deb
 It needs no settings. Create an account with the code that's printed in place of an email, and open a case. To play a member too, appoint another address, and join with that in a private window.
 
 ## What's proved
-These hold for every mutation, including any that's added later. They take the word of Stet's store and sign-in.
-- A debt is only settled by an offer that satisfies more than half of all the seats, under the instructions standing at that moment. That offer was entered, hasn't been withdrawn, and has no date before today. Working out today's date in the case's time zone is only tested.
+These hold for every mutation, including any that's added later, and each is also checked on every change. They take the word of Stet's store and sign-in. They say what may be saved, and not that a valid request is.
+- A debt is only settled by an offer that satisfies more than half of all the seats, under the instructions standing at that moment. That offer was entered, hasn't been withdrawn, and has no date before today. The settlement's record has every seat, with each creditor's name beside their own sums.
 - Only the member who holds a seat changes its instructions.
-- Only the accountant makes a seat, and only the owner of the invited address takes it. It never passes to anyone else, or to the accountant.
-- Only the accountant changes a debt, or enters or withdraws an offer. An offer is never edited.
+- Only the accountant makes a seat, and only the owner of the invited address takes it. It never passes to anyone else, or to the accountant, whose own address is never appointed.
+- A committee has at most 25 seats, and no account, address or creditor's name is given two. This stops at accounts, so it can't tell that two belong to one person. Catching a name that's only spelled differently, as in capitals, is only tested.
+- Only the accountant changes a debt, or enters or withdraws an offer. An offer is never edited, and nor is a case's accountant, currency or time zone.
 - A debtor and an amount don't change once anyone has given instructions on them, and a debt that's settled or closed doesn't change at all.
-- Each change to a case's seats, debts, instructions or offers adds to its history, which is never edited. What the entry says is only tested.
+- No new deadline or installment is before today, and instructions and offers carry the time that they were saved.
+- A debt, an offer, instructions or a history entry is only saved as the property of the case that it's filed under.
+- Each change to a case, or to its seats, debts, instructions or offers, has exactly one entry in that case's history, with the right debt, names and figures. So a revised offer has two. Each entry tells of a change that was made, has the account that made it and the time, and is never edited. The entries' order and a removal's reason are only tested, and no entry holds a member's comment or an offer's note.
+
+Wherever those say "today", working out the date in the case's time zone is only tested.
 
 These are proved of the functions that decide.
 - An offer satisfies a member exactly when the installments due by one of their deadlines add up to that deadline's sum. A sum that has expired never supports an offer that can still be accepted.
 - The check on an acceptance passes every offer that's live and has a majority. That the settlement is then saved is only tested.
-- An offer that meets one of the sums under "What a majority would accept" has a majority. That those are the lowest single payments that would do is only tested.
-- A case's debts, instructions, offers and history can only be opened for its accountant, or for someone who holds one of its seats.
+- The members that the server sends for a debt's screen have the same names and sums as the committee that it counts.
+- An offer that meets one of the sums under "What a majority would accept" has a majority. Each is the lowest single payment that would do on its date, and every single payment from today on that has a majority meets one of them. No offer that can be accepted comes to less than the lowest of them, even in installments. That they're listed in order, with none to spare, is only tested.
+- A case opens for its accountant and for those who hold its seats, and for nobody else. Its debts, instructions, offers and history can't be read any other way. Anyone else gets the same refusal, whether or not the case exists, from each of the five queries that take a case's id. A new query has to be added to src/privacy.stet, and the proof says nothing of timing.
+- The news of an event that's mailed to a committee doesn't depend on any debtor, sum or reason in it. The rest of each mail is only tested.
+
+## What's checked at run time
+- On every change: a new seat has no instructions left over from an old one, and only staff set someone else's name.
+- When a new release first starts: in all the saved rows, nobody has two seats, and each private row belongs to its case.
 
 ## What's only tested
-- That no route shows an outsider anything else about a case, such as its committee, and that nobody gets two seats.
-- That what's saved is what was typed, through old screens, races, lost replies and crashes.
-- All that the page shows, including the totals and the chart. Also the email, and accounts.
+- That the mutations, the list of cases and the list of invitations show an outsider nothing about a case.
+- That valid requests are accepted, and that what's saved is what was typed, through old screens, races, lost replies and crashes. Acceptances are also compared with a plain model, as instructions, seats, offers and the date change.
+- Who is mailed about each kind of change, and every word of that mail.
+- All that the page shows, including the totals, the chart and the history's sentences. Also accounts.
 
 ## Finding your way
 - share/support.stet counts an offer's support, for both the server and the page.
-- src/ is the server. Start with rows.stet and state.stet for what's saved, rules.stet for how it may change, and access.stet for who may see it. The .tests files there play scenes with several people.
+- src/ is the server. Start with rows.stet and state.stet for what's saved, rules.stet and history_rules.stet for how it may change, and access.stet for who may see it. The .tests files there play scenes with several people.
 - site/ is the page, which starts in site/src/app.stet. It uses Stet's look, data tables, dialogs, menus, tabs, toasts, tooltips and combobox. The history and the members' instructions are plain lists and not data tables, since they're sentences in a fixed order. A case's sections are links and not tabs, since each has an address. Stet has no part for charts, so that one is drawn by hand.
 
 Anyone can join, with a code that's mailed to their address. The site's staff and admins manage accounts at /people, and see no cases. Admins give roles, and can demote or disable each other.
