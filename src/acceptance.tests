@@ -85,6 +85,16 @@ test "the accountant looks again if the majority is no longer the one they saw" 
   })
 }
 
+test "a member who is outvoted can't stop an acceptance by changing their sum" with scenarios {
+  play(() => {
+    cast = set_up_majority()
+    (pressed, raised) = (accepting(cast, 1), by(801, "2027-06-01"))
+    instruct(cast, cast.di, [raised])
+    cast.ann.send(pressed)
+    expect settlement_of(cast)?.committee[2].terms == [raised]
+  })
+}
+
 test "a seat that hasn't been taken counts in the whole, and one that's gone doesn't"
     with scenarios {
   play(() => {
@@ -382,6 +392,22 @@ test "a change of mind that overtakes the accountant's click is explained"
     refusal = "This offer doesn't have a majority. It satisfies 1 of 3, and needs 2."
     expect becomes_true(10s, () => tab.is_visible("No majority") and tab.is_visible(refusal))
     expect settlement_of(cast) is none
+  })
+}
+
+test "a member who keeps changing sides doesn't hold up the accountant's page"
+    with scenarios, test_tabs {
+  play(() => {
+    cast = set_up_majority()
+    tab = cast.open_debt_tab(cast.ann)
+    instruct(cast, cast.di, [by(600, "2027-06-01")])
+    wait(5s)
+    tab.click("Record acceptance")
+    instruct(cast, cast.di, [])
+    wait(5s)
+    tab.click("Accept the offer")
+    expect tab.is_visible("Settled for £800 in 2 installments, by Sep 1, 2027")
+    expect tab.is_visible("2 of 3 satisfied. A majority is 2.")
   })
 }
 

@@ -169,6 +169,25 @@ test "a comment is shown, and so is a seat that nobody has taken" with scenarios
   })
 }
 
+test "the accountant can't stop a member from withdrawing by editing the background"
+    with scenarios, test_tabs {
+  play(() => {
+    cast = set_up_case()
+    instruct(cast, cast.bo, [april])
+    tab = cast.open_debt_tab(cast.bo)
+    tab.click("Change your instructions")
+    tab.click("Remove sum 1")
+    _ = cast.ann.send(cast.correcting(Particulars {
+      ..owed_by("Kestrel", 1_000),
+      background: "News",
+    }))
+
+    wait(5s)
+    tab.click("Save instructions")
+    expect terms_by_seat(cast)[0].is_empty()
+  })
+}
+
 test "an edit doesn't overwrite one from another device unasked" with scenarios, test_tabs {
   play(() => {
     cast = set_up_case()
