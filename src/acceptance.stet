@@ -25,10 +25,7 @@ export mutation accept(
   committee = access.committee_on(db, viewer, debt_id)
   is_withdrawn = access.is_withdrawn(db, viewer, debt_id, number)
   check_authority(schedule, is_withdrawn, committee, viewer.case.today(tx.now))
-  seen.check_unchanged(
-    committee,
-    "The committee or its instructions have just changed. Check the count, and then accept again.",
-  )
+  check_still_as_seen(schedule, committee, seen)
 
   settlement = Settlement { offer_number: number, schedule, committee, accepted_at: tx.now }
   db.debts.put(viewer.key(debt_id), viewer.own(Debt { ..debt, outcome: :settled(settlement) }))
@@ -62,4 +59,21 @@ fn check_authority(
       )
     }
   }
+}
+
+fn check_still_as_seen(schedule: Schedule, committee: List<Position>, seen: Seen<List<Position>>) {
+  // While the supporters that the accountant saw are still a majority, nothing that the other
+  // members do can hold up the acceptance.
+  claim succeeds
+    == (committee.count(
+      it => support.satisfies(schedule, it.terms)
+        and seen.value.any(
+          was => was.creditor == it.creditor and support.satisfies(schedule, was.terms)
+        )
+    ) * 2 > committee.size)
+
+  seen.check_unchanged(
+    committee,
+    "The committee or its instructions have just changed. Check the count, and then accept again.",
+  )
 }

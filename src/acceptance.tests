@@ -201,6 +201,7 @@ type Step =
   | toggle_empty_seat
   | enter(first: Dated, rest: Few)
   | withdraw_newest
+  | edit_background
   | next_day
   | restart
 
@@ -214,12 +215,16 @@ data Model {
   today: Int = 1,
 }
 
-fn Model.may_accept(self, number: Int) -> Bool {
-  (payments, is_withdrawn) = @offers[number - 1]
-  in_favor = @asks.count((_, asks) => asks.any(((sum, deadline)) => {
-    payments.filter(it => it.1 <= deadline).sum(it => Int(it.0)) >= sum
-  }))
+fn Model.is_in_favor(self, person: Person, number: Int) -> Bool {
+  @asks.get(person) is some(asks) and asks.any(((sum, deadline)) => {
+    @offers[number - 1].0.filter(it => it.1 <= deadline).sum(it => Int(it.0)) >= sum
+  })
+}
 
+// Only those who are `counted` can be in favor.
+fn Model.may_accept(self, number: Int, counted: [Person] = Person.all) -> Bool {
+  (payments, is_withdrawn) = @offers[number - 1]
+  in_favor = counted.count(person => @is_in_favor(person, number))
   others = @asks.size - in_favor + (if @has_empty_seat { 1 } else { 0 })
   in_favor > others and not is_withdrawn and payments.all(it => it.1 >= @today)
 }
@@ -266,6 +271,13 @@ fn Step.play(self, cast: Cast, edit model: Model) {
       expect ann.post_call(call).status() == if model.offers[newest - 1].1 { 400 } else { 200 }
       model.offers[newest - 1].1 = true
     }
+    :edit_background => {
+      particulars = cast.file().particulars
+      _ = ann.send(cast.correcting(rows.Particulars {
+        ..particulars,
+        background: "{particulars.background}More. ",
+      }))
+    }
     :next_day => {
       wait(24h)
       model.today += 1
@@ -277,18 +289,22 @@ fn Step.play(self, cast: Cast, edit model: Model) {
   }
 }
 
+fn Model.new() -> Model {
+  Model { asks: Map.of(Person.all, person => (person, List<Dated>())) }
+}
+
+// Starting from a bare majority makes most steps matter.
+const opening: List<Step> = [
+  :ask(:bo, [(2, 3)]),
+  :ask(:cy, [(1, 2), (3, 4)]),
+  :enter((1, 2), [(1, 3)]),
+]
+
 test "an offer can be accepted just when a plain model says so" (steps: Steps) with scenarios {
   set_time_limit(2m)
   play(() => {
     cast = set_up_case()
-    var model = Model { asks: Map.of(Person.all, person => (person, List<Dated>())) }
-
-    // Starting from a bare majority makes most steps matter.
-    opening: List<Step> = [
-      :ask(:bo, [(2, 3)]),
-      :ask(:cy, [(1, 2), (3, 4)]),
-      :enter((1, 2), [(1, 3)]),
-    ]
+    var model = Model()
     for step in opening + steps {
       step.play(cast, edit model)
       for shown in cast.file().offers {
@@ -303,6 +319,55 @@ test "an offer can be accepted just when a plain model says so" (steps: Steps) w
       expect ann_accepts(cast, number) == 200 and settlement_of(cast)?.offer_number == number
       break
     }
+  })
+}
+
+// Every kind of step, with asks that do and don't support the opening's offer.
+const interruptions: List<Step> = [
+  :ask(:cy, []),
+  :ask(:cy, [(1, 3)]),
+  :ask(:di, [(3, 2)]),
+  :ask(:di, [(1, 4)]),
+  :leave_or_rejoin(:cy),
+  :leave_or_rejoin(:di),
+  :toggle_empty_seat,
+  :enter((3, 4), []),
+  :withdraw_newest,
+  :edit_background,
+  :next_day,
+  :restart,
+]
+
+test "an old screen's acceptance goes through just while the supporters it showed are a majority"
+    with scenarios {
+  set_time_limit(2m)
+  play(() => {
+    cast = set_up_case()
+    var model = Model()
+    for step in opening { step.play(cast, edit model) }
+
+    // Di comes round before the accountant looks, or afterward, or not at all.
+    (coming_round, turn) = (Step.ask(:di, [(2, 4)]), each(0..3))
+    if turn == 0 { coming_round.play(cast, edit model) }
+    (pressed, shown) = (accepting(cast, 1), Person.all.filter(it => model.is_in_favor(it, 1)))
+    if turn == 1 { coming_round.play(cast, edit model) }
+    interruptions[each(0..interruptions.size)].play(cast, edit model)
+    expect cast.ann.post_call(pressed).status()
+      == if model.may_accept(1, shown) { 200 } else { 400 }
+  })
+}
+
+test "nothing that others do to an open debt stops a member from withdrawing their sums"
+    with scenarios {
+  set_time_limit(2m)
+  play(() => {
+    cast = set_up_case()
+    var model = Model()
+    for step in opening { step.play(cast, edit model) }
+    withdrawing = instructing(cast, cast.bo, [])
+    interruptions[each(0..interruptions.size)].play(cast, edit model)
+    _ = cast.bo.send(withdrawing)
+    expect cast.file().committee[0] == Position { creditor: "Bank", terms: [] }
   })
 }
 
