@@ -25,6 +25,7 @@ The brief is silent on these. Each has the answer that the app gives today.
 - An offer satisfies a member when, for at least one of their sums, the installments due on or before that sum's deadline add up to that sum or more.
 - An offer is accepted only if it satisfies more than half of the whole committee, under the instructions standing at that moment. A tie isn't enough. A member who has given no instructions, or hasn't taken their seat yet, counts in the whole and not in favor.
 - An offer isn't accepted once it has been withdrawn, or the date of any of its installments has passed.
+- No member outside the majority can hold up an acceptance. It goes through as long as the supporters that the accountant was shown are still a majority. And while a debt is open, no edit to it can stop a member from withdrawing their sums.
 - An offer's installments never change after it's entered.
 - Once anyone has given instructions on a debt, its debtor and its amount never change.
 - A debt is settled at most once. Once it's settled or closed, nothing about it changes.

@@ -28,7 +28,7 @@ Wherever those say "today", working out the date in the case's time zone is only
 
 These are proved of the functions that decide.
 - An offer satisfies a member exactly when the installments due by one of their deadlines add up to that deadline's sum. A sum that has expired never supports an offer that can still be accepted.
-- The check on an acceptance passes every offer that's live and has a majority. That the settlement is then saved is only tested.
+- The check on an acceptance passes every offer that's live and has a majority. The check on an old screen passes just while the supporters that it showed are still a majority, whatever the other members do. That the settlement is then saved is only tested.
 - The members that the server sends for a debt's screen have the same names and sums as the committee that it counts.
 - An offer that meets one of the sums under "What a majority would accept" has a majority. Each is the lowest single payment that would do on its date, and every single payment from today on that has a majority meets one of them. No offer that can be accepted comes to less than the lowest of them, even in installments. That they're listed in order, with none to spare, is only tested.
 - A case opens for its accountant and for those who hold its seats, and for nobody else. Its debts, instructions, offers and history can't be read any other way. Anyone else gets the same refusal, whether or not the case exists, from each of the five queries that take a case's id. A new query has to be added to src/privacy.stet, and the proof says nothing of timing.

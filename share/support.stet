@@ -61,6 +61,17 @@ pub fn count_satisfied(schedule: Schedule, committee: [Position]) -> Size {
   committee.count(position => satisfies(schedule, position.terms))
 }
 
+// The names of the creditors whom an offer satisfies.
+pub fn supporters(schedule: Schedule, committee: [Position]) -> List<Text> {
+  claim every name: Text {
+    result.has(name) == committee.any(it => it.creditor == name and satisfies(schedule, it.terms))
+  }
+
+  committee
+    .filter(position => satisfies(schedule, position.terms))
+    .map(position => position.creditor)
+}
+
 // The fewest members who are more than half of a committee.
 pub fn majority_of(seats: Size) -> Int {
   claim result * 2 > seats and (result - 1) * 2 <= seats

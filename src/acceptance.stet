@@ -1,5 +1,5 @@
 // Recording that an offer is accepted, which settles its debt.
-import calls { Seen }
+import calls
 import time
 import server/backend { Tx, User }
 import ../share/support { Position, Schedule }
@@ -8,8 +8,8 @@ import ./history
 import ./rows { Debt, Settlement }
 import ./state { State }
 
-// `seen` is the committee as the accountant's screen had it. It's only compared, and the count is
-// made afresh, in the same transaction that saves the settlement.
+// `supporters` are the creditors whom the accountant was shown in favor. They can only stop an
+// acceptance, since the count is made afresh, in the same transaction that saves the settlement.
 export mutation accept(
   user: User,
   edit db: State,
@@ -17,7 +17,7 @@ export mutation accept(
   case_id: Text,
   debt_id: Text,
   number: Int,
-  seen: Seen<List<Position>>,
+  supporters: List<Text>,
 ) {
   viewer = access.accountant_for(db, user, case_id)
   debt = access.open_debt(db, viewer, debt_id)
@@ -25,7 +25,7 @@ export mutation accept(
   committee = access.committee_on(db, viewer, debt_id)
   is_withdrawn = access.is_withdrawn(db, viewer, debt_id, number)
   check_authority(schedule, is_withdrawn, committee, viewer.case.today(tx.now))
-  check_still_as_seen(schedule, committee, seen)
+  check_still_as_seen(schedule, committee, supporters)
 
   settlement = Settlement { offer_number: number, schedule, committee, accepted_at: tx.now }
   db.debts.put(viewer.key(debt_id), viewer.own(Debt { ..debt, outcome: :settled(settlement) }))
@@ -61,19 +61,17 @@ fn check_authority(
   }
 }
 
-fn check_still_as_seen(schedule: Schedule, committee: List<Position>, seen: Seen<List<Position>>) {
-  // While the supporters that the accountant saw are still a majority, nothing that the other
-  // members do can hold up the acceptance.
+// The accountant decided on the strength of the supporters who were `shown`, so those have to be
+// enough. To stop at any other change would give a veto to a member who kept making changes.
+fn check_still_as_seen(schedule: Schedule, committee: [Position], shown: [Text]) {
   claim succeeds
-    == (committee.count(
-      it => support.satisfies(schedule, it.terms)
-        and seen.value.any(
-          was => was.creditor == it.creditor and support.satisfies(schedule, was.terms)
-        )
-    ) * 2 > committee.size)
+    == (committee.count(it => shown.has(it.creditor) and support.satisfies(schedule, it.terms)) * 2
+      > committee.size)
 
-  seen.check_unchanged(
-    committee,
-    "The committee or its instructions have just changed. Check the count, and then accept again.",
-  )
+  lasting = support.count_satisfied(schedule, committee.filter(it => shown.has(it.creditor)))
+  if lasting < support.majority_of(committee.size) {
+    fail calls.invalid(
+      "The committee or its instructions have just changed. Check the count, and then accept again."
+    )
+  }
 }

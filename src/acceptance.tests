@@ -12,7 +12,10 @@ import ./offers { offer, offering }
 
 // The call that the accountant would send from a page that's up to date.
 pub fn accepting(cast: Cast, number: Int) -> calls.ExportCall<()> {
-  Server.acceptance.accept(cast.case_id, cast.debt_id, number, Seen.of(cast.file().committee))
+  file = cast.file()
+  supporters =
+    file.offers.get(number - 1).map(it => support.supporters(it.schedule, file.committee))
+  Server.acceptance.accept(cast.case_id, cast.debt_id, number, supporters else [])
 }
 
 // Offer 1 satisfies Bank and Dyers, and not Haulage.
@@ -92,6 +95,16 @@ test "a member who is outvoted can't stop an acceptance by changing their sum" w
     instruct(cast, cast.di, [raised])
     cast.ann.send(pressed)
     expect settlement_of(cast)?.committee[2].terms == [raised]
+  })
+}
+
+test "naming more supporters than an offer has doesn't give it a majority" with scenarios {
+  play(() => {
+    cast = set_up_majority()
+    instruct(cast, cast.cy, [])
+    named: List<Text> = ["Bank", "Bank", "Dyers", "Haulage"]
+    expect cast.ann.send(Server.acceptance.accept(cast.case_id, cast.debt_id, 1, named)) fails e
+      and e.message.contains("1 of 3, and needs 2")
   })
 }
 
@@ -422,7 +435,8 @@ test "the accountant chooses between offers, and accepts one" with scenarios, te
     expect tab.texts(css(".offer-tab.carried")) == ["Offer 1 · £800"]
     tab.click("Offer 1 · £800")
     tab.click("Record acceptance")
-    expect tab.has_text(css("dialog"), "Kestrel will pay £800 in 2 installments, by Sep 1, 2027.")
+    question = "Kestrel will pay £800 in 2 installments, by Sep 1, 2027. In favor: Bank, Dyers."
+    expect tab.has_text(css("dialog"), question)
     tab.click("Accept the offer")
     expect tab.is_visible("Settled for £800 in 2 installments, by Sep 1, 2027")
 
@@ -457,6 +471,22 @@ test "a change of mind that overtakes the accountant's click is explained"
     refusal = "This offer doesn't have a majority. It satisfies 1 of 3, and needs 2."
     expect becomes_true(10s, () => tab.is_visible("No majority") and tab.is_visible(refusal))
     expect settlement_of(cast) is none
+  })
+}
+
+test "the accountant is asked again if the supporters that were named are no longer enough"
+    with scenarios, test_tabs {
+  play(() => {
+    cast = set_up_majority()
+    tab = cast.open_debt_tab(cast.ann)
+    tab.click("Record acceptance")
+    instruct(cast, cast.di, [by(600, "2027-06-01")])
+    instruct(cast, cast.cy, [])
+    wait(5s)
+    tab.click("Accept the offer")
+    expect tab.screen().contains("have just changed") and settlement_of(cast) is none
+    tab.click("Record acceptance")
+    expect tab.has_text(css("dialog"), "In favor: Bank, Haulage.")
   })
 }
 

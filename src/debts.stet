@@ -33,7 +33,7 @@ export mutation correct(
   debt = access.open_debt(db, viewer, id)
   particulars = change.over(debt.particulars)
   if particulars == debt.particulars { return particulars }
-  if db.has_instructions(case_id, id) and not particulars.is_same_debt(debt.particulars) {
+  if db.has_instructions(case_id, id) and particulars.owing() != debt.particulars.owing() {
     fail calls.invalid(
       "The committee has given instructions on this debtor and amount, so they can't change. Close the debt, and enter it again."
     )

@@ -5,25 +5,26 @@ import server/backend { Tx, User }
 import ../share/support { Term }
 import ./access
 import ./history
-import ./rows { Instructions, Particulars, Standing }
+import ./rows { Instructions, Owing, Standing }
 import ./state { State }
 
 // This takes no seat, since it always acts for the caller's own. To withdraw their instructions, a
 // member gives some that have no terms. `debt_seen` keeps a sum that was meant for one debtor or
-// amount from being saved against another.
+// amount from being saved against another. It leaves out the background, or the accountant could
+// keep editing that to stop a member from withdrawing.
 export mutation give(
   user: User,
   edit db: State,
   edit tx: Tx,
   case_id: Text,
   debt_id: Text,
-  debt_seen: Seen<Particulars>,
+  debt_seen: Seen<Owing>,
   change: Edit<Instructions>,
 ) -> Instructions {
   viewer = access.viewer_for(db, user, case_id)
   (seat_id, seat) = access.own_seat(db, viewer)
   debt_seen.check_unchanged(
-    access.open_debt(db, viewer, debt_id).particulars,
+    access.open_debt(db, viewer, debt_id).particulars.owing(),
     "The accountant has just edited this debt. Check it, and then save again.",
   )
 

@@ -6,13 +6,14 @@ import ./committee { appointing, seat_of, take_first_seat }
 import ./debts { Cast, owed_by, set_up_case }
 import ./main { play }
 import ./files
+import ./rows { Particulars }
 
 // The call that `member` would send from a page that's up to date.
 pub fn instructing(cast: Cast, member: TestClient, terms: Terms) -> calls.ExportCall<Instructions> {
   file = member.send(Server.files.one(cast.case_id, cast.debt_id))
   saved = file.members.first_where(it => it.is_you)?.instructions else Instructions {}
   change = Edit.of(saved, Instructions { terms })
-  Server.instructions.give(cast.case_id, cast.debt_id, Seen.of(file.particulars), change)
+  Server.instructions.give(cast.case_id, cast.debt_id, Seen.of(file.particulars.owing()), change)
 }
 
 pub fn instruct(cast: Cast, member: TestClient, terms: Terms) {

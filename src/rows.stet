@@ -37,10 +37,10 @@ pub type Note = Text where it.char_count() <= 2_000, "Keep this to 2,000 charact
 
 pub data Particulars { debtor: Name, amount: Amount, background: Note = "" }
 
-// The debtor and the amount are what a member's instructions are about.
-pub fn Particulars.is_same_debt(self, other: Particulars) -> Bool {
-  @debtor == other.debtor and @amount == other.amount
-}
+// What a member's instructions are about. It's fixed once anyone has given some.
+pub data Owing { debtor: Name, amount: Amount }
+
+pub fn Particulars.owing(self) -> Owing { Owing { debtor: @debtor, amount: @amount } }
 
 // An accepted offer, with every seat's instructions as they stood at that moment.
 pub data Settlement {

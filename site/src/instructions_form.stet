@@ -10,12 +10,13 @@ import ../../share/support { Term, max_terms }
 import ../../src/cases { CaseInfo }
 import ../../src/files { DebtFile }
 import ../../src/instructions
-import ../../src/rows { Instructions }
+import ../../src/rows { Instructions, Owing }
 import ./layout { Field, FormButtons, FormDialog, RemoveButton }
 import ./wording { format_money, format_share }
 
 pub view InstructionsForm(case: CaseInfo, file: DebtFile, saved: Instructions, on.close) {
-  live decision = calls.deciding_on(file.particulars)
+  live decision =
+    calls.deciding_on(Owing { debtor: file.particulars.debtor, amount: file.particulars.amount })
   var draft =
     Draft.of(saved).preset((edit new) => if saved.terms.is_empty() { _ = new.terms.add() })
 

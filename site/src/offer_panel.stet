@@ -1,5 +1,4 @@
 // The offers for a debt that's still open, and the committee's answer to the chosen one.
-import calls
 import icons { Icon }
 import locale
 import widgets/dialog
@@ -87,14 +86,15 @@ view OfferTabs(case: CaseInfo, all: [ShownOffer], selected: Int, on.select: Int)
 }
 
 view OfferButtons(case: CaseInfo, file: DebtFile, offer: ShownOffer) {
-  live decision = calls.deciding_on(file.committee)
-
   action accept() {
     skip if running
 
-    detail = "{file.particulars.debtor} will pay {format_offer(offer.schedule, case.currency)}. This settles the debt, and can't be undone."
+    // With `calls.deciding_on`, any member could stop every press by changing their instructions.
+    // So the question names the supporters, and the server checks that they're still enough.
+    supporters = support.supporters(offer.schedule, file.committee)
+    detail = "{file.particulars.debtor} will pay {format_offer(offer.schedule, case.currency)}. In favor: {supporters.join(", ")}. This settles the debt, and can't be undone."
     if await dialog.confirm("Accept offer {offer.number}?", detail, accept: "Accept the offer") {
-      await Server.acceptance.accept(case.id, file.id, offer.number, @decision.seen)
+      await Server.acceptance.accept(case.id, file.id, offer.number, supporters)
     }
   }
 
