@@ -3,12 +3,12 @@ import calls
 import error
 import json { Json }
 import smtp
-import time
 import server/backend { Tx }
 import server/jobs
 import server/mail
+import ./allowances { spend }
 import ./mail_settings { Mailer }
-import ./rows { Allowance, Event, Seat }
+import ./rows { Event, Seat }
 import ./state { database, State }
 
 // `case_id` is none for someone who can't open the case.
@@ -123,15 +123,6 @@ fn subject_for(company: Str) -> Text {
   }
 
   subject
-}
-
-// Uses up one of the day's `limit`, or returns false if they've all gone.
-fn spend(edit db: State, key: (Text, Text), limit: Int, now: Moment) -> Bool {
-  day = time.date(now)
-  used = if db.allowances.get(key) is some(saved) and saved.day == day { saved.used } else { 0 }
-  if used >= limit { return false }
-  db.allowances.put(key, Allowance { day, used: used + 1 })
-  true
 }
 
 // Sends the notices until the server stops. `send_links` logs what's wrong with the settings.

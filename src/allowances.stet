@@ -1,0 +1,13 @@
+// Daily limits on what one user or case can make the server do.
+import time
+import ./rows { Allowance }
+import ./state { State }
+
+// Uses up one of the day's `limit`, or returns false if they've all gone.
+pub fn spend(edit db: State, key: (Text, Text), limit: Int, now: Moment) -> Bool {
+  day = time.date(now)
+  used = if db.allowances.get(key) is some(saved) and saved.day == day { saved.used } else { 0 }
+  if used >= limit { return false }
+  db.allowances.put(key, Allowance { day, used: used + 1 })
+  true
+}
