@@ -11,3 +11,8 @@ pub fn spend(edit db: State, key: (Text, Text), limit: Int, now: Moment) -> Bool
   db.allowances.put(key, Allowance { day, used: used + 1 })
   true
 }
+
+// How much of an allowance has gone on the day of `now`.
+pub spec fn used(db: State, key: (Text, Text), now: Moment) -> Int {
+  if db.allowances.row(key) is some(saved) and saved.day == time.date(now) { saved.used } else { 0 }
+}

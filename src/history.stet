@@ -3,6 +3,7 @@ import server/backend { Tx, User }
 import server/private_rows { Private }
 import ./access { Viewer }
 import ./account
+import ./allowances
 import ./notices
 import ./rows { Entry, Event }
 import ./state { State }
@@ -23,6 +24,12 @@ pub fn record(edit db: State, edit tx: Tx, case_id: Str, event: Event, debt_id: 
           some(Private(case_id, Entry { at: tx.now, author_id: tx.user_id, event, debt_id })),
         )
     }
+  }
+
+  // Every change to a case comes through here, so this bounds what one account can save in a day.
+  claim if succeeds {
+    made = allowances.used(db, ("changes", tx.user_id), tx.now)
+    made == allowances.used(old db, ("changes", tx.user_id), tx.now) + 1 and made <= 2_000
   }
 
   entry = Entry { at: tx.now, author_id: tx.user_id, event, debt_id }
