@@ -1,7 +1,18 @@
 // Daily limits on what one user or case can make the server do.
+import calls
 import time
 import ./rows { Allowance }
 import ./state { State }
+
+// All cases share the server's memory, and anyone can open one. This is about four changes a minute
+// for a whole working day.
+const daily_changes = 2_000
+
+pub fn charge_for_change(edit db: State, user_id: Str, now: Moment) {
+  if not spend(edit db, ("changes", user_id), daily_changes, now) {
+    fail calls.invalid("You can make 2,000 changes a day. Try again tomorrow.")
+  }
+}
 
 // Uses up one of the day's `limit`, or returns false if they've all gone.
 pub fn spend(edit db: State, key: (Text, Text), limit: Int, now: Moment) -> Bool {

@@ -32,6 +32,7 @@ pub fn record(edit db: State, edit tx: Tx, case_id: Str, event: Event, debt_id: 
     made == allowances.used(old db, ("changes", tx.user_id), tx.now) + 1 and made <= 2_000
   }
 
+  allowances.charge_for_change(edit db, tx.user_id, tx.now)
   entry = Entry { at: tx.now, author_id: tx.user_id, event, debt_id }
   db.history.insert((case_id, tx.new_id()), Private(case_id, entry))
   notices.announce(edit db, edit tx, case_id, event)

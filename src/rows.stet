@@ -79,5 +79,5 @@ pub type Event =
 
 pub data Entry { at: Moment, author_id: Text, event: Event, debt_id: Text? = none }
 
-// How many mails of one kind have been sent on a day.
+// How much of a daily limit has been used.
 pub data Allowance { day: time.Date, used: Int }

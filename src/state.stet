@@ -56,7 +56,7 @@ pub type State {
   pub withdrawals: store.Table<(Text, Text, Int), Moment> = store.Table(),
   pub history: store.Table<(Text, Text), Private<Entry>> = store.Table(),
 
-  // By the kind of mail, and the user or the case that it's limited for.
+  // By what's limited, and the user or the case that it's limited for.
   pub allowances: store.Table<(Text, Text), Allowance> = store.Table(),
 }
 
@@ -72,6 +72,9 @@ pub const store_options: saved_state.Options = saved_state.Options {
     // So that an admin who leaves can be removed by another.
     top_role: Role.admin.rank(),
   },
+  // Each call's reply is kept for a day, even if it changed nothing. This leaves room for the
+  // changes that src/allowances.stet allows.
+  max_idempotency_keys_per_caller: 5_000,
 }
 
 pub State is saved_state.Stored {
