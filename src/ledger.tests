@@ -73,6 +73,20 @@ test "a member sees which debts need their instructions" with scenarios, test_ta
   })
 }
 
+test "a case's totals are still given when its settlements add up to more than a sum can hold" {
+  // This is 120 installments of the largest amount.
+  largest = LedgerLine {
+    id: "",
+    debtor: "Kestrel",
+    owed: 1_000,
+    stage: :settled,
+    offered: 119_999_999_999_998.80,
+  }
+
+  totals = totals_of(List.filled(769, largest))
+  expect totals.settled_debts == 769 and totals.settled_out_of == 769_000
+}
+
 test "each screen fits a phone, even with long names and large sums" with scenarios, test_tabs {
   set_time_limit(2m)
   play(() => {
