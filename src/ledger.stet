@@ -93,6 +93,9 @@ fn leading_offer(offers: [ShownOffer]) -> ShownOffer? {
 }
 
 fn totals_of(lines: [LedgerLine]) -> Totals {
+  // Everyone's first screen has the totals of all their cases, so one case mustn't break it.
+  claim never panics
+
   open = lines.filter(line => line.stage.is_open())
   settled = lines.filter(line => line.stage is :settled)
   Totals {
