@@ -27,12 +27,13 @@ pub data LedgerLine {
 
 pub LedgerLine is fields.Fields
 
+// A sum is none if it's too large to hold.
 pub data Totals {
   open_debts: Int,
-  outstanding: Money,
+  outstanding: Money?,
   settled_debts: Int,
-  settled_for: Money,
-  settled_out_of: Money,
+  settled_for: Money?,
+  settled_out_of: Money?,
   carried: Int,
   needing_you: Int,
 }
@@ -100,11 +101,17 @@ fn totals_of(lines: [LedgerLine]) -> Totals {
   settled = lines.filter(line => line.stage is :settled)
   Totals {
     open_debts: open.size,
-    outstanding: open.sum(line => line.owed),
+    outstanding: add_up(open.map(line => line.owed)),
     settled_debts: settled.size,
-    settled_for: settled.filter_map(line => line.offered).sum(),
-    settled_out_of: settled.sum(line => line.owed),
+    settled_for: add_up(settled.filter_map(line => line.offered)),
+    settled_out_of: add_up(settled.map(line => line.owed)),
     carried: open.count(line => line.stage is :carried),
     needing_you: open.count(line => line.needs_you),
   }
+}
+
+fn add_up(sums: [Money]) -> Money? {
+  var total: Money = 0
+  for sum in sums { total = try total.checked_add(sum) }
+  total
 }

@@ -85,6 +85,7 @@ test "a case's totals are still given when its settlements add up to more than a
 
   totals = totals_of(List.filled(769, largest))
   expect totals.settled_debts == 769 and totals.settled_out_of == 769_000
+  expect totals.settled_for is none
 }
 
 test "each screen fits a phone, even with long names and large sums" with scenarios, test_tabs {

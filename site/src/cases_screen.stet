@@ -8,7 +8,7 @@ import ../../src/committee { Invitation }
 import ./case_layout { byline }
 import ./layout { EmptyState, Shell }
 import ./new_case_form { NewCaseForm }
-import ./wording { format_money }
+import ./wording { format_total }
 
 view CasesScreen() at "/" in Shell {
   live listed = await Server.cases.list()
@@ -40,9 +40,9 @@ view CaseCard(case: CaseInfo, totals: Totals) {
     <p class="muted">{byline(case)}</p>
     <dl>
       <div>
-        <dt>"Not yet settled"</dt><dd>{format_money(totals.outstanding, case.currency)}</dd>
+        <dt>"Not yet settled"</dt><dd>{format_total(totals.outstanding, case.currency)}</dd>
       </div>
-      <div><dt>"Settled for"</dt><dd>{format_money(totals.settled_for, case.currency)}</dd></div>
+      <div><dt>"Settled for"</dt><dd>{format_total(totals.settled_for, case.currency)}</dd></div>
     </dl>
     <div class="row">
       if totals.carried > 0 {

@@ -6,7 +6,7 @@ import ../../src/ledger { Ledger, LedgerLine, Stage, Totals }
 import ./case_layout { CaseLayout }
 import ./debt_forms { NewDebtForm }
 import ./layout { EmptyState }
-import ./wording { format_money }
+import ./wording { format_money, format_total }
 
 view LedgerScreen(case_id: Text) at "/cases/{case_id}" in CaseLayout {
   live case = await Server.cases.info(case_id)
@@ -39,14 +39,14 @@ view Summary(case: CaseInfo, totals: Totals) {
   <dl class="stats">
     <div>
       <dt>"Not yet settled"</dt>
-      <dd>{format_money(totals.outstanding, case.currency)}</dd>
+      <dd>{format_total(totals.outstanding, case.currency)}</dd>
       <dd>{totals.open_debts.with_noun("open debt", "open debts")}</dd>
     </div>
     <div>
       <dt>"Settled for"</dt>
-      <dd>{format_money(totals.settled_for, case.currency)}</dd>
+      <dd>{format_total(totals.settled_for, case.currency)}</dd>
       <dd>
-        "{totals.settled_debts.with_noun("debt", "debts")}, of {format_money(totals.settled_out_of, case.currency)}"
+        "{totals.settled_debts.with_noun("debt", "debts")}, of {format_total(totals.settled_out_of, case.currency)}"
       </dd>
     </div>
     <div>

@@ -8,6 +8,10 @@ pub fn format_money(sum: Money, currency: Currency) -> Text {
   locale.money(sum, currency.code, decimals: if sum.units % 100 == 0 { 0 } else { 2 })
 }
 
+pub fn format_total(total: Money?, currency: Currency) -> Text {
+  total.map(sum => format_money(sum, currency)) else "Too much to show"
+}
+
 pub fn format_term(term: Term, currency: Currency) -> Text {
   "{format_money(term.sum, currency)} by {locale.date(term.deadline)}"
 }
