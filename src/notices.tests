@@ -1,9 +1,11 @@
-import server/scenarios { Checkpoint, checkpoint, kill, last_as_reply, start, wait }
+import server/scenarios {
+  Checkpoint, TestClient, anonymous, as_user, checkpoint, kill, last_as_reply, start, wait,
+}
 import ../share/support { by, on }
 import ./acceptance { accepting, set_up_majority }
 import ./account { joined }
 import ./cases { open_case }
-import ./committee { appointing, resign_from, seat_of, take_first_seat }
+import ./committee { appointing, resign_from, seat_of, seated, take_first_seat }
 import ./debts { Cast, owed_by, set_up_case }
 import ./instructions { instruct }
 import ./main { play }
@@ -118,6 +120,27 @@ test "an appointee is invited by mail, whatever the company is called" with scen
     invitation = mail_to("bo", since)
     expect invitation.size == 1 and invitation[0].starts_with("ann@example.com has appointed you")
   })
+}
+
+test "an accountant is mailed at any address that they could join with" with scenarios {
+  play(() => {
+    (address, on_the_wire) =
+      each(("zoë@example.com", "zoë@example.com"), ("jo@müller.de", "jo@xn--mller-kva.de"))
+    accountant = joined_at(address)
+    case_id = open_case(accountant, "Harlow Mills")
+    bo = seated(accountant, case_id, "Bank", "bo")
+    sent = mail_after(() => resign_from(bo, case_id, "Bank"))
+    expect sent.size == 1 and sent[0].starts_with("{on_the_wire}\n")
+  })
+}
+
+fn joined_at(address: Str) -> TestClient {
+  since = checkpoint()
+  _ = anonymous().post_call(Server.account.join("Jo", address, "a-password", none))
+  wait(20s)
+  code = copy last_as_reply(since.outgoing_calls("MAIL ")).body.lines()[0]
+  as_user("jo")
+    .with_login(anonymous().post_call(Server.account.join("Jo", address, "a-password", code)))
 }
 
 test "a removal is mailed to the member who is removed, and to the rest" with scenarios {
