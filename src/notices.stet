@@ -134,7 +134,7 @@ pub fn send_queued() {
 // If this fails, it's called again later.
 fn send(mailer: Mailer, site_url: Href, job: jobs.Job<Notice>) {
   Notice { to, subject, news, case_id } = job.value
-  address = smtp.Address.parse(to) else fail jobs.give_up(error.other("bad address"))
+  address = smtp.Address.parse_international(to) else fail jobs.give_up(error.other("bad address"))
   link: Href = if case_id is some(id) { "{site_url}/cases/{id}" } else { "{site_url}/" }
   message = smtp.Mail {
     sender: smtp.Mailbox { name: "Authority to Settle", address: mailer.sender },
