@@ -156,6 +156,17 @@ test "a removal is mailed to the member who is removed, and to the rest" with sc
   })
 }
 
+test "an appointee who is removed before they take their seat is told" with scenarios {
+  play(() => {
+    ann = joined("ann")
+    case_id = open_case(ann, "Harlow Mills")
+    ann.send(appointing(case_id, "Bank", "bo"))
+    removing = Server.committee.remove(case_id, seat_of(ann, case_id, "Bank"), "No reply")
+    farewell = "The accountant has removed you from the creditors' committee. You can ask them why."
+    expect mail_after(() => ann.send(removing)) == [whole_mail("bo", farewell, "/")]
+  })
+}
+
 test "an acceptance is mailed to a member who disagreed, even after a crash" with scenarios {
   play(() => {
     (cast, since) = (set_up_majority(), quiet_checkpoint())
