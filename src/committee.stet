@@ -80,6 +80,12 @@ export mutation remove(
   seat_id: Text,
   reason: Reason,
 ) {
+  // A removal can change what has a majority, so no creditor loses a seat without being told.
+  claim if succeeds { notices.tell_removed returned _ }
+  claim before notices.tell_removed(_, _, _, told) {
+    (old db).seats.row((case_id, seat_id))?.email == told.email
+  }
+
   viewer = access.accountant_for(db, user, case_id)
   key = viewer.key(seat_id)
   seat = db.seats.get(key) else fail calls.not_found("They have already left the committee.")

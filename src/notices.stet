@@ -23,6 +23,8 @@ Notices is jobs.Queue {
   Value = Notice
 }
 
+fn queue(edit tx: Tx, case_id: Str, notice: Notice) { Notices {}.add(edit tx, case_id, notice) }
+
 // Tells everyone on the case about an event that they need to know of, apart from whoever did it.
 pub fn announce(edit db: State, edit tx: Tx, case_id: Str, event: Event) {
   news = news_of(event) else return
@@ -40,12 +42,7 @@ fn tell_everyone_else(db: State, edit tx: Tx, case_id: Str, news: Str) {
   for user_id in holders + [case.accountant_id] {
     if user_id == tx.user_id { continue }
     to = state.address_of(tx.members, user_id) else continue
-    Notices {}.add(edit tx, case_id, Notice {
-      to,
-      subject: subject_for(case.company),
-      news,
-      case_id,
-    })
+    queue(edit tx, case_id, Notice { to, subject: subject_for(case.company), news, case_id })
   }
 }
 
@@ -94,7 +91,7 @@ pub fn invite(edit db: State, edit tx: Tx, case_id: Str, company: Str, seat: Sea
 
   sender = state.address_of(tx.members, tx.user_id) else "The accountant"
   news: Text = "{sender} has appointed you to the creditors' committee, for {seat.creditor}. To take your seat, sign in or create an account with this email address."
-  Notices {}.add(edit tx, case_id, Notice {
+  queue(edit tx, case_id, Notice {
     to: seat.email,
     subject: subject_for(company),
     news,
@@ -105,9 +102,12 @@ pub fn invite(edit db: State, edit tx: Tx, case_id: Str, company: Str, seat: Sea
 // They're no longer on the case, so `announce` leaves them out. The reason isn't mailed, since it's
 // written for the committee to read, and may name a debtor or a sum.
 pub fn tell_removed(edit tx: Tx, case_id: Str, company: Str, seat: Seat) {
+  claim if succeeds { queue.calls.size == 1 }
+  claim before queue(_, _, notice) { notice.to == seat.email }
+
   if seat.holder_id is none { return }
   news: Text = "The accountant has removed you from the creditors' committee. You can ask them why."
-  Notices {}.add(edit tx, case_id, Notice {
+  queue(edit tx, case_id, Notice {
     to: seat.email,
     subject: subject_for(company),
     news,
