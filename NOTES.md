@@ -40,7 +40,7 @@ The brief is silent on these. Each has the answer that the app gives today.
 - A sum or an offer may be more than the debt, as with interest or costs.
 - A debt can have several offers open at once. Revising one withdraws it and enters another, and the history shows both.
 - The accountant can close a debt with no settlement, as when it's paid in full or was entered by mistake, and has to say why.
-- Everyone on a case is emailed when someone else changes its committee, enters or accepts an offer, or closes a debt. New debts are announced at most once a day. The app's mail names no debtor and no sum, and so quotes no reason, note or comment. It does give the company's and the creditors' names, as they were typed.
+- Everyone on a case is emailed when someone else appoints or removes a member, declines or resigns a seat, enters or accepts an offer, or closes a debt. Whoever is removed is emailed too, even if they hadn't taken their seat. Only a day's first new debt is announced. The app's mail names no debtor and no sum, and so quotes no reason, note or comment. It does give the company's and the creditors' names, as they were typed.
 - One person can appoint up to 100 members a day, since each is sent an email.
 - One person can make up to 2,000 changes a day, in all their cases together, so that one account can't quickly fill the server. A revised offer counts as two. Nobody else can use up their limit. These days end at midnight UTC.
 - A committee has up to 25 seats, a member states up to 8 sums for a debt, and an offer has up to 120 installments.

@@ -33,6 +33,7 @@ These are proved of the functions that decide.
 - An offer that meets one of the sums under "What a majority would accept" has a majority. Each is the lowest single payment that would do on its date, and every single payment from today on that has a majority meets one of them. No offer that can be accepted comes to less than the lowest of them, even in installments. That they're listed in order, with none to spare, is only tested.
 - A case opens for its accountant and for those who hold its seats, and for nobody else. Its debts, instructions, offers and history can't be read any other way. Anyone else gets the same refusal, whether or not the case exists, from each of the five queries that take a case's id. A new query has to be added to src/privacy.stet, and the proof says nothing of timing.
 - Each entry that `history.record` adds is charged to its author, and it adds at most 2,000 a day for one account. That only it adds entries isn't proved.
+- A removal queues one mail to the address on the seat, whether or not it had been taken.
 - The news of an event that's mailed to a committee doesn't depend on any debtor, sum or reason in it. The rest of each mail is only tested.
 
 ## What's checked at run time

@@ -105,7 +105,6 @@ pub fn tell_removed(edit tx: Tx, case_id: Str, company: Str, seat: Seat) {
   claim if succeeds { queue.calls.size == 1 }
   claim before queue(_, _, notice) { notice.to == seat.email }
 
-  if seat.holder_id is none { return }
   news: Text = "The accountant has removed you from the creditors' committee. You can ask them why."
   queue(edit tx, case_id, Notice {
     to: seat.email,
