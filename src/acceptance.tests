@@ -459,6 +459,21 @@ test "the accountant chooses between offers, and accepts one" with scenarios, te
   })
 }
 
+// A browser can be older than the server's list of time zones. None knows the one called Factory.
+test "a settlement's record is as of its own day, even in a zone that the browser doesn't know"
+    with scenarios, test_tabs {
+  play(() => {
+    // It's still February 28 in Honolulu, so Haulage's sum is in its last day.
+    (zone, today) = each(("Factory", "2027-03-01"), ("Pacific/Honolulu", "2027-02-28"))
+    cast = set_up_majority(zone)
+    instruct(cast, cast.di, [by(1, today)])
+    cast.ann.send(accepting(cast, 1))
+    wait(24h * 40)
+    record = cast.open_debt_tab(signed_in("cy"))
+    expect record.texts(css(".terms small")) == ["Met", "£100 short", "Met", "£1 short"]
+  })
+}
+
 test "a change of mind that overtakes the accountant's click is explained"
     with scenarios, test_tabs {
   play(() => {
