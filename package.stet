@@ -13,6 +13,8 @@ limits src/main.stet
 // The sites that the page may load from or send to. It checks each address against this as it runs (stet doc NEEDS, Pages).
 limits site
   may connect to self
+  // The server says what day it is in a case, since a browser may not know the case's time zone.
+  nobody may use locale.local_date
 
 ui site/
 shared share/  // Both the server and the page may import these files, so anyone can read them.
