@@ -26,6 +26,7 @@ pub data ShownOffer {
 
 // `is_fixed` says that the debtor and the amount can no longer be corrected. `committee` is what
 // offers are counted against, and `members` has the rest of what's shown about the same seats.
+// `as_of` is the day that the debt was settled, or else today.
 pub data DebtFile {
   key id: Text,
   particulars: Particulars,
@@ -35,6 +36,7 @@ pub data DebtFile {
   committee: List<Position>,
   offers: List<ShownOffer>,
   today: time.Date,
+  as_of: time.Date,
 }
 
 pub fn file_for(db: State, viewer: Viewer, id: Str, today: time.Date) -> DebtFile {
@@ -58,6 +60,7 @@ pub fn file_for(db: State, viewer: Viewer, id: Str, today: time.Date) -> DebtFil
     ShownOffer { number, schedule, note, entered_at, status }
   })
 
+  as_of = if outcome is :settled(settlement) { viewer.case.today(settlement.accepted_at) } else { today }
   DebtFile {
     id,
     particulars,
@@ -67,6 +70,7 @@ pub fn file_for(db: State, viewer: Viewer, id: Str, today: time.Date) -> DebtFil
     committee,
     offers,
     today,
+    as_of,
   }
 }
 

@@ -11,8 +11,6 @@ import ./verdict { Tally }
 import ./wording { format_offer }
 
 pub view SettlementRecord(case: CaseInfo, file: DebtFile, settlement: Settlement) {
-  live accepted_on = locale.local_date(settlement.accepted_at, case.time_zone) else file.today
-
   <div class="verdict carried">
     <div>
       <h2>"Settled for {format_offer(settlement.schedule, case.currency)}"</h2>
@@ -30,14 +28,14 @@ pub view SettlementRecord(case: CaseInfo, file: DebtFile, settlement: Settlement
         committee={settlement.committee.map(stances.recorded)}
         offer={copy settlement.schedule}
         currency={case.currency}
-        today={@accepted_on}
+        today={file.as_of}
       />
       <Chart
         owed={file.particulars.amount}
         committee={settlement.committee}
         offer={copy settlement.schedule}
         currency={case.currency}
-        today={@accepted_on}
+        today={file.as_of}
       />
     </div>
     if file.offers.first_where(it => it.number == settlement.offer_number) is some(offer) {
