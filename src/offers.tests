@@ -130,3 +130,18 @@ test "an offer is entered once, whatever the network does" with scenarios, test_
     expect tab.value("Amount 1") == ""
   })
 }
+
+test "an offer that's half entered is still there after a reload" with scenarios, test_tabs {
+  play(() => {
+    cast = set_up_case()
+    tab = cast.open_debt_tab(cast.ann)
+    tab.click("Enter an offer")
+    tab.type("Amount 1", "600")
+    tab.type("Date 1", "2027-04-01")
+    tab.click("Add one")
+    tab.type("Amount 2", "77")
+    wait(2s)
+    tab.reload()
+    expect tab.value("Amount 1") == "600" and tab.value("Amount 2") == "77"
+  })
+}
