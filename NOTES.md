@@ -39,6 +39,7 @@ The brief is silent on these. Each has the answer that the app gives today.
 - A member's comment is only for people to read, and makes no difference to the count.
 - A sum or an offer may be more than the debt, as with interest or costs.
 - A debt can have several offers open at once. Revising one withdraws it and enters another, and the history shows both.
+- An offer that's being typed is kept on the accountant's device until they save it, cancel it or sign out.
 - The accountant can close a debt with no settlement, as when it's paid in full or was entered by mistake, and has to say why.
 - Everyone on a case is emailed when someone else appoints or removes a member, declines or resigns a seat, enters or accepts an offer, or closes a debt. Whoever is removed is emailed too, even if they hadn't taken their seat. Only a day's first new debt is announced. The app's mail names no debtor and no sum, and so quotes no reason, note or comment. It does give the company's and the creditors' names, as they were typed.
 - One person can appoint up to 100 members a day, since each is sent an email.

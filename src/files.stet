@@ -60,7 +60,12 @@ pub fn file_for(db: State, viewer: Viewer, id: Str, today: time.Date) -> DebtFil
     ShownOffer { number, schedule, note, entered_at, status }
   })
 
-  as_of = if outcome is :settled(settlement) { viewer.case.today(settlement.accepted_at) } else { today }
+  as_of = if outcome is :settled(settlement) {
+    viewer.case.today(settlement.accepted_at)
+  } else {
+    today
+  }
+
   DebtFile {
     id,
     particulars,

@@ -1,6 +1,7 @@
 import test_tabs { css }
 import server/scenarios { wait }
 import ../share/support { by, on }
+import ./account { sign_in_by_form }
 import ./debts { Cast, set_up_case }
 import ./instructions { instruct }
 import ./main { play }
@@ -143,5 +144,34 @@ test "an offer that's half entered is still there after a reload" with scenarios
     wait(2s)
     tab.reload()
     expect tab.value("Amount 1") == "600" and tab.value("Amount 2") == "77"
+  })
+}
+
+test "a half-entered offer waits for its own form, until it's canceled or they sign out"
+    with scenarios, test_tabs {
+  play(() => {
+    cast = set_up_case()
+    _ = offer(cast, [on(400, "2027-05-01")])
+    tab = cast.open_debt_tab(cast.ann)
+    tab.click("Enter an offer")
+    tab.click("Add one")
+    tab.type("Amount 1", "600")
+    tab.click("Kestrel")
+    tab.click("Revise")
+    expect tab.value("Amount 1") == "400.00"
+    tab.click("Kestrel")
+    tab.click("Enter an offer")
+    expect tab.value("Amount 1") == "600" and tab.value("Amount 2") == ""
+
+    if each(true, false) {
+      tab.click("Cancel")
+    } else {
+      tab.click("Sign out")
+      sign_in_by_form(tab, "ann", "a-password")
+      tab.visit("/cases/{cast.case_id}/debts/{cast.debt_id}")
+    }
+
+    tab.click("Enter an offer")
+    expect tab.value("Amount 1") == "" and not tab.is_visible("Amount 2")
   })
 }

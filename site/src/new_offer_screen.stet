@@ -1,4 +1,5 @@
 // The accountant types in an offer, and sees the committee's answer before saving it.
+import drafts
 import editing { Draft }
 import icons { Icon }
 import router
@@ -8,7 +9,7 @@ import ../../src/files { DebtFile, ShownOffer }
 import ../../src/offers { NewOffer }
 import ./case_layout { CaseLayout }
 import ./chart { Chart }
-import ./layout { Field, FormButtons, RemoveButton }
+import ./layout { RemoveButton }
 import ./series_form { SeriesForm }
 import ./stances { Stances }
 import ./verdict { Verdict }
@@ -59,25 +60,26 @@ view OfferEditor(case: CaseInfo, file: DebtFile, earlier: ShownOffer?) {
   var is_adding_series = false
   live filled_rows = @draft.schedule.count(row => not is_blank(row))
 
-  action save(details: NewOffer) {
-    skip if running
-
-    number = if earlier is some(offer) {
-      await Server.offers.revise(case.id, file.id, offer.number, details)
-    } else {
-      await Server.offers.enter(case.id, file.id, details)
-    }
-
-    router.push("/cases/{case.id}/debts/{file.id}?offer={number}")
-  }
-
   fn add_series(installments: [Installment]) {
     @draft.schedule.retain(row => not is_blank(row))
     for installment in installments { @draft.schedule.push(Draft.of(installment)) }
   }
 
   <div class="offer-editor">
-    <form class="card" edits={edit @draft} key={file.id} on.submit={save(form)}>
+    <form
+      class="card"
+      edits={edit @draft}
+      key={file.id}
+      on.submit={
+        number = if earlier is some(offer) {
+          await Server.offers.revise(case.id, file.id, offer.number, form)
+        } else {
+          await Server.offers.enter(case.id, file.id, form)
+        }
+
+        router.push("/cases/{case.id}/debts/{file.id}?offer={number}")
+      }
+    >
       <h2>"Installments"</h2>
       <ScheduleFields currency_code={case.currency.code} schedule={edit @draft.schedule}/>
       if @draft.schedule.size < max_installments {
@@ -96,10 +98,21 @@ view OfferEditor(case: CaseInfo, file: DebtFile, earlier: ShownOffer?) {
       if earlier is some(offer) {
         <p class="muted">"Saving this withdraws offer {offer.number}."</p>
       }
-      <FormButtons
-        save="Save the offer"
-        on.cancel={router.push("/cases/{case.id}/debts/{file.id}")}
+      <drafts.Autosave
+        name={if earlier is some(offer) { "revision of {offer.number}" } else { "new offer" }}
       />
+      <footer>
+        <button class="primary">"Save the offer"</button>
+        <button
+          type="button"
+          on.click={
+            form.reset()
+            router.push("/cases/{case.id}/debts/{file.id}")
+          }
+        >
+          "Cancel"
+        </button>
+      </footer>
     </form>
     <Preview
       case={case}
