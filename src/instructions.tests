@@ -205,3 +205,21 @@ test "an edit doesn't overwrite one from another device unasked" with scenarios,
     expect terms_by_seat(cast)[0] == [by(100, "2027-04-01")]
   })
 }
+
+test "the background can still be saved if instructions come while the debt is being edited"
+    with scenarios, test_tabs {
+  play(() => {
+    cast = set_up_case()
+    tab = cast.open_debt_tab(cast.ann)
+    tab.click("More")
+    tab.click("Edit the debt")
+    field = each("Debtor", "Amount owed (GBP)")
+    tab.type(field, "5")
+    tab.type(css("textarea"), "News")
+    instruct(cast, cast.bo, [april])
+    wait(5s)
+    tab.click("Save")
+    expect cast.file().particulars
+      == Particulars { ..owed_by("Kestrel", 1_000), background: "News" }
+  })
+}
