@@ -29,6 +29,14 @@ pub view NewDebtForm(case: CaseInfo, on.close) {
 pub view EditDebtForm(case: CaseInfo, file: DebtFile, on.close) {
   var draft = Draft.of(file.particulars)
 
+  // If instructions arrive meanwhile, what was typed in the locked fields could never be saved.
+  task restore_locked_fields {
+    run while file.is_fixed
+
+    @draft.debtor.set(file.particulars.debtor)
+    @draft.amount.set(file.particulars.amount)
+  }
+
   <FormDialog title="Edit the debt" on.close={on.close()}>
     <form
       edits={edit @draft}
