@@ -1,4 +1,5 @@
 // What the screens of one case share.
+import drafts
 import icons { Icon }
 import router
 import ../../src/cases { CaseInfo }
@@ -27,6 +28,7 @@ pub view CaseLayout(case_id: Text, children: view()) at "/cases/{case_id}" in Sh
       </nav>
     </header>
     children()
+    <drafts.UnsavedDrafts/>
   </main>
 }
 

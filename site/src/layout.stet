@@ -1,6 +1,5 @@
 // What the screens share.
 import avatar { Avatar }
-import drafts
 import icons { Icon }
 import widgets/dialog
 import widgets/toasts
@@ -41,7 +40,6 @@ pub view Shell(children: view()) in Layout {
         <button class="ghost" on.click={Server.sign_out("/")}>"Sign out"</button>
       </div>
     </header>
-    <drafts.UnsavedDrafts/>
     children()
   </div>
 }
