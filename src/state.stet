@@ -251,8 +251,14 @@ pub fn opened<T: Copy + Owned>(stored: Private<T>?, reader: Reader) -> T? {
   (try stored).read(reader)
 }
 
-// A user's email address, spelled as a seat has it. Nobody has an account until they've shown that
-// its address is theirs.
+// A user's email address, spelled as a seat has it. Nobody can sign in until they've shown that the
+// address is theirs, apart from the admin that ADMIN_EMAIL adds.
 pub fn address_of(accounts: members.Members, user_id: Str) -> Text? {
+  // The rules and the code both go by this. If it dropped a tag or a dot, they would both let
+  // someone take a seat that was meant for another mailbox.
+  claim if result is some(address) {
+    accounts.get(user_id) is some(account) and address.equals_no_case_ascii(account.name)
+  }
+
   accounts.get(user_id).map(account => account.name.lower_ascii())
 }
