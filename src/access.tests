@@ -1,9 +1,9 @@
 import server/access_test { Customer }
-import server/scenarios { TestClient, anonymous }
+import server/scenarios { TestClient, anonymous, checkpoint }
 import server/two_worlds
 import ../share/support { by, on }
 import ./acceptance { accepting }
-import ./account { joined, signed_in }
+import ./account { joined, mailed_code, signed_in }
 import ./cases { open_case }
 import ./committee { appointing, resign_from, seat_of, seated }
 import ./debts { Cast, owed_by, set_up_case }
@@ -11,6 +11,7 @@ import ./instructions { instruct, instructing }
 import ./main { play }
 import ./offers
 import ./people { invited }
+import ./reset
 
 // This fails if someone can see or change another case, or use what's not for their role. It finds
 // each export by itself.
@@ -35,6 +36,9 @@ test "only staff can tell what a new user's email address is" with scenarios {
       () => admin.post_call(Server.people.invite("Ann", "ann@example.com", :member)),
       () => admin.post_call(Server.people.invite("Ann", "amy@example.com", :member)),
     )
+
+    // The test can't make up a time zone by itself.
+    _ = open_case(bo, "ann@example.com")
   })
 }
 
@@ -47,7 +51,7 @@ test "no stranger, admin, invitee or past member can tell what a member would ac
     play,
     worlds => {
       cast = set_up_case()
-      (debtor, invitee) = (joined("mal"), joined("ed"))
+      (debtor, invitee, _) = (joined("mal"), joined("ed"), joined("zed"))
       _ = open_case(debtor, "A Front")
       cast.ann.send(appointing(cast.case_id, "Weavers", "ed"))
       resign_from(cast.di, cast.case_id, "Haulage")
@@ -59,6 +63,12 @@ test "no stranger, admin, invitee or past member can tell what a member would ac
         () => cast.bo.post_call(low),
         () => cast.bo.post_call(high),
       )
+
+      // The test can't make up a link's code by itself. It's for a spare account, since setting a
+      // password signs its owner out.
+      since = checkpoint()
+      debtor.send(Server.reset.send_link("zed@example.com"))
+      debtor.send(Server.reset.set_password(mailed_code("zed", since), "a-password"))
     },
     except: ["POST /_calls/committee/take_seat"],
   )
