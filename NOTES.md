@@ -1,15 +1,19 @@
 # Notes
 
 ## Open questions
-The brief is silent on these. Each has the answer that the app gives today.
+The brief is silent on these. Each has the answer that the app gives today. **Hold the release until 1, 8 and 9 are answered,** since each lets the accountant get around the committee with every proof still true.
 
-1. **Who decides who is on the committee?** The accountant does, by appointing and removing members. So an accountant could make a majority by removing those who disagree, or by appointing friends. The app doesn't stop that, but it can't be done quietly: a removal needs a reason, each change stays in the case's history and is emailed to the members, and a settlement keeps the committee that it was counted against. Should a change need the committee's consent?
+1. **Who decides who is on the committee?** The accountant does, alone and with effect at once. So they can remove every member, appoint a second address of their own under a real creditor's name, and settle a £1,000 debt for £1. The printed record then shows that creditor as satisfied, and doesn't say who held the seat. Those who were removed are emailed, but can't open the history, and don't hear of the settlement. A name that only looks like another, such as "Bank." beside "Bank", gets a seat of its own. Should a change need the committee's consent, or only count after a few days' notice?
 2. **"Within a month" of what?** A deadline is a calendar date that the member chooses, and it doesn't move. The form offers "1 month", "1 year" and so on, counted from the day that it's filled in.
 3. **Can an offer be accepted once one of its dates has passed?** No. Its installments might add up on paper, but the money could no longer come in time. The accountant enters it again with new dates.
 4. **Do members see each other's instructions?** Yes, since they couldn't otherwise check the accountant's count.
 5. **Does a larger creditor have a larger vote?** No. Each seat counts once.
 6. **Can a case pass to another accountant?** Not yet.
 7. **Is a removed member told why?** Not by the app. The reason is free text that may name a debtor or a sum, so it isn't mailed, and they can no longer open the history. Their mail says to ask the accountant. Should they be shown it when they sign in?
+8. **Does a member whose account is disabled still count?** Yes. Their instructions stand, and they can't sign in to withdraw them, though they still get the case's mail. The history says nothing of it. So an accountant who is also on the site's staff can lock in a member's support. Should those instructions stop counting, or should staff be unable to disable someone on a case of their own?
+9. **Does closing a debt need a majority?** No, only a reason, and the members are emailed afterward. So the accountant can write off a debt, or settle it outside the app and call it paid, and that can't be undone. Should it need a majority?
+10. **Should members see what a debt's background used to say?** The accountant can rewrite it after instructions were given on the strength of it. Those stand, nobody is emailed, and the history only says that the debt was edited. The old text is saved, so it could be shown. A member's earlier comments aren't kept.
+11. **Should strangers be able to join?** They can, and open cases. One account can take about 40 MB of the server's memory a day, and nothing is ever deleted, so someone with many addresses could fill it. Nobody could then save anything, even to withdraw their support. With `anyone_may_join` off, staff would have to invite each member.
 
 ## Rules that always hold
 

@@ -13,11 +13,11 @@ The accountant opens a case, appoints its committee by email, and enters the deb
 It needs no settings. Create an account with the code that's printed in place of an email, and open a case. To play a member too, appoint another address, and join with that in a private window.
 
 ## What's proved
-These hold for every mutation, including any that's added later, and each is also checked on every change. They take the word of Stet's store and sign-in. They say what may be saved, and not that a valid request is.
+These hold for every mutation, including any that's added later, and each is also checked on every change. They take the word of Stet's store and sign-in. They say what may be saved, and not that a valid request is. None of them limits whom the accountant appoints or removes, so a majority is only of the seats that the accountant has left in place (NOTES.md, question 1).
 - A debt is only settled by an offer that satisfies more than half of all the seats, under the instructions standing at that moment. That offer was entered, hasn't been withdrawn, and has no date before today. The settlement's record has every seat, with each creditor's name beside their own sums.
 - Only the member who holds a seat changes its instructions.
 - Only the accountant makes a seat, and only the owner of the invited address takes it. It never passes to anyone else, or to the accountant, whose own address is never appointed.
-- A committee has at most 25 seats, and no account, address or creditor's name is given two. This stops at accounts, so it can't tell that two belong to one person. Catching a name that's only spelled differently, as in capitals, is only tested.
+- A committee has at most 25 seats, and no account, address or creditor's name is given two. This stops at accounts, so it can't tell that two belong to one person. Catching a name that differs only in its capitals is only tested, and one that merely looks the same isn't caught.
 - Only the accountant changes a debt, or enters or withdraws an offer. An offer is never edited, and nor is a case's accountant, currency or time zone.
 - A debtor and an amount don't change once anyone has given instructions on them, and a debt that's settled or closed doesn't change at all.
 - No new deadline or installment is before today, and instructions and offers carry the time that they were saved.
@@ -31,8 +31,9 @@ These are proved of the functions that decide.
 - The check on an acceptance passes every offer that's live and has a majority. The check on an old screen passes just while the supporters that it showed are still a majority, whatever the other members do. That the settlement is then saved is only tested.
 - The members that the server sends for a debt's screen have the same names and sums as the committee that it counts.
 - An offer that meets one of the sums under "What a majority would accept" has a majority. Each is the lowest single payment that would do on its date, and every single payment from today on that has a majority meets one of them. No offer that can be accepted comes to less than the lowest of them, even in installments. That they're listed in order, with none to spare, is only tested.
-- A case opens for its accountant and for those who hold its seats, and for nobody else. Its debts, instructions, offers and history can't be read any other way. Anyone else gets the same refusal, whether or not the case exists, from each of the five queries that take a case's id. A new query has to be added to src/privacy.stet, and the proof says nothing of timing.
-- Each entry that `history.record` adds is charged to its author, and it adds at most 2,000 a day for one account. That only it adds entries isn't proved.
+- A case opens for its accountant and for those who hold its seats, and for nobody else. What its debts, instructions, offers and history say can't be read any other way. Its name, its seats, how many rows it has and which offers are withdrawn aren't guarded like that, so only a test would catch a new query that gave those away. Anyone else gets the same refusal, whether or not the case exists, from each of the five queries that take a case's id. A new query has to be added to src/privacy.stet, and the proof says nothing of timing.
+- The function that writes the history takes at most 2,000 entries a day from one account. That every mutation uses it is only a convention.
+- Adding up a case's totals never crashes, however large they are.
 - A removal queues one mail to the address on the seat, whether or not it had been taken.
 - The news of an event that's mailed to a committee doesn't depend on any debtor, sum or reason in it. The rest of each mail is only tested.
 
@@ -43,6 +44,7 @@ These are proved of the functions that decide.
 ## What's only tested
 - That the mutations, the list of cases and the list of invitations show an outsider nothing about a case.
 - That valid requests are accepted, and that what's saved is what was typed, through old screens, races, lost replies and crashes. Acceptances are also compared with a plain model, as instructions, seats, offers and the date change.
+- That nothing another person does to an open debt stops a member from withdrawing their sums.
 - Who is mailed about each kind of change, and every word of that mail.
 - All that the page shows, including the totals, the chart and the history's sentences. Also accounts.
 
@@ -60,5 +62,5 @@ For a hosting service, run `stet release --verify --target x86_64-linux-gnu` and
 - HOST=0.0.0.0 serves other machines, and PORT is 8080 by default. HOSTS lists the names that people call it by, separated by commas, such as notes.example.com or a router's nas.lan or nas.fritz.box. The server refuses any other, apart from an address or a local name such as localhost.
 - STET_BEHIND_PROXY=https says that a proxy in front of it handles TLS. With no proxy, as on a local network, set it to `none`. Passwords and cookies then travel unencrypted.
 - DATA is the folder that it saves in, which has to be on a disk that lasts. After the first start, set DATA_THERE=1, so that it won't start empty if that disk is missing. Back it up with `out/backup --from FOLDER --to NEW_FOLDER`, and never with cp.
-- ADMIN_EMAIL and ADMIN_PASSWORD add an admin. Use an address that's yours, since its mail can reset the password. If no admin can sign in, a new address adds another.
+- ADMIN_EMAIL and ADMIN_PASSWORD add an admin. Use an address that's yours, since its mail can reset the password. It isn't confirmed, so this admin could take a seat that was meant for its real owner. If no admin can sign in, a new address adds another.
 - SMTP is the mail relay's HOST:PORT, and SMTP_LOGIN is user:password@HOST if it needs a login. MAIL_FROM is the sender's address, and SITE_URL is where a mail's links lead. A built server starts without these, but nobody can join until it can send mail. To try one out, set SMTP=log, which prints each mail.
