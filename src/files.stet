@@ -53,6 +53,7 @@ pub fn file_for(db: State, viewer: Viewer, id: Str, today: time.Date) -> DebtFil
   members =
     access.seats(db, viewer).map(((seat_id, seat)) => stance_of(db, viewer, id, seat_id, seat))
   committee = access.committee_on(db, viewer, id)
+  prove members.size == committee.size
   offers = access.offer_numbers(db, viewer, id).map(number => {
     Offer { schedule, note, entered_at } = access.offer(db, viewer, id, number)
     status =
