@@ -10,6 +10,7 @@ import ./debts { Cast, owed_by, set_up_case }
 import ./instructions { instruct }
 import ./main { play }
 import ./offers { offer, revising }
+import ./history
 
 // The first line of each mail to `name`.
 fn mail_to(name: Str, since: Checkpoint) -> List<Text> {
@@ -119,6 +120,37 @@ test "an appointee is invited by mail, whatever the company is called" with scen
     ann.send(appointing(case_id, "Bank", "bo"))
     invitation = mail_to("bo", since)
     expect invitation.size == 1 and invitation[0].starts_with("ann@example.com has appointed you")
+  })
+}
+
+test "a creditor's name can't add paragraphs to an invitation" with scenarios {
+  play(() => {
+    cast = set_up_case()
+    reading = Server.history.page(cast.case_id, none)
+    earlier = cast.bo.send(reading).lines
+    sent = mail_after(() => {
+      for gap in [
+        "\n\n",
+        "\r",
+        "\t",
+        "\u{0}",
+        "\u{7f}",
+        "\u{85}",
+        "\u{2028}",
+        "\u{2029}",
+        "\u{202e}",
+      ] {
+        name = rows.Name.of("Bank.{gap}Confirm your password first") else panic("that's short")
+        expect cast.ann.send(appointing(cast.case_id, name, "ed")) fails e
+          and e.field == "creditor"
+          and e.message.contains("on one line")
+      }
+    })
+
+    expect sent.is_empty() and cast.bo.send(reading).lines == earlier
+
+    // The last begins with a Cyrillic letter.
+    cast.ann.send(appointing(cast.case_id, each("Müller & Söhne (UK) Ltd.", "Bank.", "Вank"), "ed"))
   })
 }
 
