@@ -7,6 +7,9 @@ import ../share/support { Position, Schedule, Terms }
 pub type Name = Text
   where not it.is_blank() and it.char_count() <= 100, "Enter a name of up to 100 characters."
 
+// Whether a name has no line break or other control character, such as one that reverses text.
+pub fn is_one_line(name: Str) -> Bool { not name.chars.any(char => char.is_unsafe_to_print()) }
+
 pub type Reference = Text where it.char_count() <= 60, "Keep the reference to 60 characters."
 
 // The winding up of one company.

@@ -61,6 +61,11 @@ pub fn committees_are_within_limit(before: State, after: State) -> Bool {
   })
 }
 
+// A creditor's name goes into mail. `Name` can't say this, since older seats may break it.
+pub fn new_names_are_one_line(before: State, after: State) -> Bool {
+  after.seats.all_new_values(before.seats, seat => seat.creditor, name => rows.is_one_line(name))
+}
+
 // This compares the holders themselves, so it holds even if people can one day change address.
 pub fn seats_are_one_each(before: State, after: State) -> Bool {
   after.seats.all_changes(before.seats, (key, old_seat, new_seat) => {

@@ -125,6 +125,12 @@ pub State is saved_state.Stored {
     )
     proved require kept_size
 
+    kept_names = tx.keeps_rule(
+      "a new creditor's name has no control character",
+      rules.new_names_are_one_line(before, after),
+    )
+    proved require kept_names
+
     // This can't be proved, since it rests on `tx.new_id` never giving the same id twice.
     tx.guard_rule(
       "a new seat starts with no instructions",

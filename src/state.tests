@@ -72,6 +72,7 @@ const name_rule = "only staff can set someone else's name"
 const case_rule = "a case stays as its accountant opened it"
 const seat_rule = "the accountant makes a seat, and only its invitee takes it"
 const size_rule = "a committee has at most 25 seats"
+const one_line_rule = "a new creditor's name has no control character"
 const one_each_rule = "no person, address or creditor has two seats on a committee"
 const debt_rule = "only the accountant changes a debt, and only while it's open"
 const particulars_rule = "a debtor and an amount are fixed by the first instructions"
@@ -124,6 +125,17 @@ test "a committee has at most 25 seats, whatever other cases have" {
   expect refusal("ann", before: large, current => add_seat(edit current, dyers)) is none
   large.seats.insert(("mill", "25"), Seat { creditor: "Creditor 25", email: "25@example.com" })
   expect refusal("ann", before: large, current => add_seat(edit current, dyers)) == size_rule
+}
+
+test "a new creditor's name is on one line, and an older one that isn't can stay" {
+  forged = Seat { ..dyers, creditor: "Dyers.\n\nConfirm your password first" }
+  expect refusal("ann", current => add_seat(edit current, forged)) == one_line_rule
+
+  var before = sample_state()
+  before.seats.insert(("mill", "dyers"), forged)
+  var after = copy before
+  after.seats.put(("mill", "dyers"), Seat { ..forged, holder_id: "cy" })
+  expect rules.new_names_are_one_line(before, after)
 }
 
 test "no address or creditor is given a second seat" {
