@@ -3,7 +3,7 @@
 ## Open questions
 The brief is silent on these. Each has the answer that the app gives today. **Hold the release until 1, 8 and 9 are answered,** since each lets the accountant get around the committee with every proof still true.
 
-1. **Who decides who is on the committee?** The accountant does, alone and with effect at once. So they can remove every member, appoint a second address of their own under a real creditor's name, and settle a £1,000 debt for £1. The printed record then shows that creditor as satisfied, and doesn't say who held the seat. Those who were removed are emailed, but can't open the history, and don't hear of the settlement. A name that only looks like another, such as "Bank." beside "Bank", gets a seat of its own. Should a change need the committee's consent, or only count after a few days' notice?
+1. **Who decides who is on the committee?** The accountant does, alone and with effect at once. So they can remove every member, appoint a second address of their own under a real creditor's name, and settle a £1,000 debt for £1. The printed record then shows that creditor as satisfied, and doesn't say who held the seat. Those who were removed are emailed, but can't open the history, and don't hear of the settlement. Should a change need the committee's consent, or only count after a few days' notice?
 2. **"Within a month" of what?** A deadline is a calendar date that the member chooses, and it doesn't move. The form offers "1 month", "1 year" and so on, counted from the day that it's filled in.
 3. **Can an offer be accepted once one of its dates has passed?** No. Its installments might add up on paper, but the money could no longer come in time. The accountant enters it again with new dates.
 4. **Do members see each other's instructions?** Yes, since they couldn't otherwise check the accountant's count.
@@ -23,6 +23,7 @@ The brief is silent on these. Each has the answer that the app gives today. **Ho
 - Only the accountant appoints and removes members, enters debts and offers, and records an acceptance.
 - Only the person whose email address was invited can take a seat, and it never passes to anyone else. A member can resign.
 - Nobody has two seats on one committee, and nor does any address or creditor. The accountant has none, and can't appoint their own address.
+- A new creditor's name has no line break or other control character, and no name adds a line to a mail.
 - Only a member changes their own instructions. The accountant can't, and nor can another member or an admin.
 
 ### Settling
@@ -40,6 +41,7 @@ The brief is silent on these. Each has the answer that the app gives today. **Ho
 - A new deadline or installment can be today, but no earlier.
 - The instructions of someone who has left the committee no longer count, and don't come back if they're appointed again. Disabling someone's account doesn't take them off a committee.
 - Everyone on a case sees the email address of each seat, and an invitee sees the accountant's.
+- The marks that change the direction of text count as control characters. A name that only looks like another, such as "Bank." beside "Bank", gets a seat of its own.
 - A member's comment is only for people to read, and makes no difference to the count.
 - A sum or an offer may be more than the debt, as with interest or costs.
 - A debt can have several offers open at once. Revising one withdraws it and enters another, and the history shows both.

@@ -18,6 +18,7 @@ These hold for every mutation, including any that's added later, and each is als
 - Only the member who holds a seat changes its instructions.
 - Only the accountant makes a seat, and only the owner of the invited address takes it. It never passes to anyone else, or to the accountant, whose own address is never appointed.
 - A committee has at most 25 seats, and no account, address or creditor's name is given two. This stops at accounts, so it can't tell that two belong to one person. Catching a name that differs only in its capitals is only tested, and one that merely looks the same isn't caught.
+- A new creditor's name has no line break or other control character. That an older one is mailed on one line is only tested.
 - Only the accountant changes a debt, or enters or withdraws an offer. An offer is never edited, and nor is a case's accountant, currency or time zone.
 - A debtor and an amount don't change once anyone has given instructions on them, and a debt that's settled or closed doesn't change at all.
 - No new deadline or installment is before today, and instructions and offers carry the time that they were saved.

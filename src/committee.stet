@@ -36,6 +36,10 @@ export mutation appoint(
 ) {
   viewer = access.accountant_for(db, user, case_id)
   seat = Seat { creditor, email: "{address}" }
+  if not rows.is_one_line(creditor) {
+    fail calls.invalid("Enter the name on one line, with no control characters.", field: "creditor")
+  }
+
   if state.address_of(tx.members, user.id) == seat.email {
     fail calls.invalid("You can't sit on the committee that oversees you.", field: "address")
   }

@@ -114,14 +114,17 @@ pub fn tell_removed(edit tx: Tx, case_id: Str, company: Str, seat: Seat) {
   })
 }
 
-// A line break in a subject would stop the mail from being sent.
-fn subject_for(company: Str) -> Text {
-  var subject = "Creditors' committee: "
-  for char in company.chars {
-    subject.push_char(if char < ' ' or char == '\u{7f}' { ' ' } else { char })
+fn subject_for(company: Str) -> Text { "Creditors' committee: {on_one_line(company)}" }
+
+// A line break in a subject would stop the mail from being sent. One in the news, from the name on
+// an older seat, would let whoever typed it write a paragraph of their own.
+fn on_one_line(text: Str) -> Text {
+  var line = ""
+  for char in text.chars {
+    line.push_char(if char.is_unsafe_to_print() { ' ' } else { char })
   }
 
-  subject
+  line
 }
 
 // Sends the notices until the server stops. `send_links` logs what's wrong with the settings.
@@ -139,7 +142,7 @@ fn send(mailer: Mailer, site_url: Href, job: jobs.Job<Notice>) {
     sender: smtp.Mailbox { name: "Authority to Settle", address: mailer.sender },
     to: [smtp.Mailbox { name: "", address }],
     subject,
-    text: "{news}\n\n{link}\n",
+    text: "{on_one_line(news)}\n\n{link}\n",
   }
 
   jobs.require_sent(mail.try_send_smtp(mailer.relay, job.idempotency_key, message))

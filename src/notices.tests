@@ -154,6 +154,12 @@ test "a creditor's name can't add paragraphs to an invitation" with scenarios {
   })
 }
 
+test "a subject or a piece of news is sent as one line" (text: Text) {
+  expect on_one_line("Müller.\r\n\u{2029}Confirm") == "Müller.   Confirm"
+  expect rows.is_one_line(on_one_line(text))
+  expect (on_one_line(text) == text) == rows.is_one_line(text)
+}
+
 test "an accountant is mailed at any address that they could join with" with scenarios {
   play(() => {
     (address, on_the_wire) =
