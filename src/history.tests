@@ -6,9 +6,10 @@ import ./account { joined }
 import ./cases { open_case }
 import ./committee { appointing, resign_from, seat_of, seated }
 import ./debts { Cast, owed_by, set_up_case }
-import ./instructions { instruct }
+import ./instructions { instruct, instructing }
 import ./main { play }
 import ./offers { offer, revising }
+import ./rows { Particulars }
 
 test "the history says who changed the committee, with the newest first" with scenarios {
   play(() => {
@@ -132,5 +133,46 @@ test "the page tells of a declined seat, a revision and a withdrawal" with scena
       "ann appointed Weavers (ed@example.com) to the committee.",
     ]
     expect tab.is_visible("di took the seat of Haulage.")
+  })
+}
+
+test "the history shows each background and comment as it was saved" with scenarios, test_tabs {
+  play(() => {
+    with_background = Particulars {
+      ..owed_by("Kestrel", 1_000),
+      background: "Kestrel has no assets",
+    }
+
+    first = set_up_case()
+    cast = Cast {
+      ..first,
+      debt_id: first.ann.send(Server.debts.enter(first.case_id, with_background)),
+    }
+
+    terms: support.Terms = [by(800, "2027-04-01")]
+    for comment in [rows.Note("Only with a guarantee"), "No conditions"] {
+      wait(1h)
+      _ = cast.bo.send(instructing(cast, cast.bo, terms, comment))
+    }
+
+    wait(1h)
+    _ = cast.ann.send(cast.correcting(Particulars {
+      ..with_background,
+      background: "Kestrel owns its yard",
+    }))
+
+    tab = cast.cy.open_tab("/cases/{cast.case_id}/history")
+    expect tab.texts(css(".history blockquote")) == [
+      "Background: Kestrel owns its yard",
+      "Comment: No conditions",
+      "Comment: Only with a guarantee",
+      "Background: Kestrel has no assets",
+    ]
+    expect tab.texts(css(".history strong"))[..4] == ["ann", "bo", "bo", "ann"]
+    for i, time in ["12:00", "11:00", "10:00", "9:00"] {
+      expect tab.texts(css(".history time"))[i].contains(time)
+    }
+
+    expect cast.file().committee[0].terms == terms
   })
 }
