@@ -131,7 +131,7 @@ fn happened_to_debt(
       now = opened(after.debts.get((case_id, debt_id)), reader)
       was != now and debt_event(was, now) == event
     }
-    :instructed(_, _) => {
+    :gave_instructions(_, _) => {
       fits_no_row = after.instructions.all_changes(before.instructions, (key, _, now) => {
         key.0 != case_id
           or key.1 != debt_id
@@ -149,8 +149,13 @@ fn happened_to_debt(
       key = (case_id, debt_id, number)
       after.withdrawals.has(key) and not before.withdrawals.has(key)
     }
-    :opened | :appointed(_, _) | :took_seat(_) | :declined(_) | :resigned(_) | :removed(_, _) =>
-      false
+    :opened
+      | :appointed(_, _)
+      | :took_seat(_)
+      | :declined(_)
+      | :resigned(_)
+      | :removed(_, _)
+      | :instructed(_, _) => false
   }
 }
 
@@ -193,7 +198,7 @@ fn debt_event(was: Debt?, now: Debt?) -> Event? {
 }
 
 fn instructions_event(seat: Seat?, now: Standing?) -> Event? {
-  :instructed((try seat).creditor, (try now).instructions.terms)
+  :gave_instructions((try seat).creditor, (try now).instructions)
 }
 
 fn offer_event(number: Int, now: Offer?) -> Event? {

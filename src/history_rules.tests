@@ -3,8 +3,8 @@
 import ../share/support { by }
 import ./rows { Particulars }
 import ./state {
-  add_entry, agreed, asking_for, bos, dyers, kestrel, mill, offer_of, put_debt, put_offer, refusal,
-  sample_state, tell, withdraw_offer,
+  add_entry, agreed, asked_for, asking_for, bos, dyers, kestrel, mill, offer_of, put_debt,
+  put_offer, refusal, sample_state, tell, withdraw_offer,
 }
 
 const signed_rule = "an entry in the history has its real author and time"
@@ -51,7 +51,7 @@ fn Deed.entry(self) -> Entry {
     :enter => :entered_debt(osprey)
     :correct => :corrected_debt(annotated)
     :close => :closed_debt("Paid")
-    :instruct => :instructed("Bank", [by(1, "2027-04-01")])
+    :instruct => asked_for("Bank", 1)
     :offer => :entered_offer(2, 7)
     :withdraw => :withdrew_offer(1)
     :accept => :accepted(1, 1, 1)
@@ -115,8 +115,10 @@ test "an entry has the right names and figures" {
     (:enter, :entered_debt(Particulars { ..osprey, amount: 6 })),
     (:correct, :corrected_debt(kestrel.particulars)),
     (:close, :closed_debt("A mistake")),
-    (:instruct, :instructed("Dyers", [by(1, "2027-04-01")])),
-    (:instruct, :instructed("Bank", [by(600, "2027-04-01")])),
+    (:instruct, asked_for("Dyers", 1)),
+    (:instruct, asked_for("Bank", 600)),
+    (:instruct, asked_for("Bank", 1, comment: "Only with a guarantee")),
+    (:instruct, :instructed("Bank", [by(1, "2027-04-01")])),
     (:offer, :entered_offer(1, 7)),
     (:offer, :entered_offer(2, 8)),
     (:withdraw, :withdrew_offer(2)),
@@ -140,7 +142,7 @@ test "nobody adds an entry when nothing has happened" {
   // These are true of the case as it stands, but they aren't news.
   stale: List<Event> = [
     :corrected_debt(kestrel.particulars),
-    :instructed("Bank", [by(600, "2027-04-01")]),
+    asked_for("Bank", 600),
     :entered_offer(1, 600),
   ]
   for event in stale {

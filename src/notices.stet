@@ -58,7 +58,7 @@ fn news_of(event: Event) -> Text? {
     :accepted(_, satisfied, seats) =>
       "The accountant has accepted an offer that satisfied {satisfied} of {seats}."
     :closed_debt(_) => "The accountant has closed a debt without a settlement."
-    :opened | :took_seat(_) | :corrected_debt(_) | :instructed(_, _) | :withdrew_offer(_) => none
+    :opened | :took_seat(_) | :corrected_debt(_) | :gave_instructions(_, _) | :instructed(_, _) | :withdrew_offer(_) => none
   }
 }
 
@@ -75,6 +75,7 @@ spec fn differ_only_in_secrets(event: Event, other: Event) -> Bool {
     :entered_debt(_) => other is :entered_debt(_)
     :corrected_debt(_) => other is :corrected_debt(_)
     :closed_debt(_) => other is :closed_debt(_)
+    :gave_instructions(creditor, _) => other is :gave_instructions(same, _) and same == creditor
     :instructed(creditor, _) => other is :instructed(same, _) and same == creditor
     :entered_offer(_, _) => other is :entered_offer(_, _)
     :withdrew_offer(_) | :accepted(_, _, _) => other == event

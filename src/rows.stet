@@ -75,7 +75,8 @@ pub type Event =
   | entered_debt(particulars: Particulars)
   | corrected_debt(particulars: Particulars)
   | closed_debt(reason: Text)
-  | instructed(creditor: Text, terms: Terms)
+  | gave_instructions(creditor: Text, instructions: Instructions)
+  | instructed(creditor: Text, terms: Terms)  // only in older entries, which kept no comment
   | entered_offer(number: Int, total: Money)
   | withdrew_offer(number: Int)
   | accepted(number: Int, satisfied: Int, seats: Int)

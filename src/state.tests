@@ -24,6 +24,10 @@ pub fn asking_for(sum: Amount) -> Private<Standing> {
   Private("mill", Standing { instructions, since: Moment.epoch() })
 }
 
+pub fn asked_for(creditor: Str, sum: Amount, comment: rows.Note = "") -> rows.Event {
+  :gave_instructions(creditor, rows.Instructions { terms: [by(sum, "2027-04-01")], comment })
+}
+
 pub fn offer_of(amount: Amount) -> Offer {
   Offer { schedule: [on(amount, "2027-03-10")], note: "", entered_at: Moment.epoch() }
 }
@@ -189,7 +193,7 @@ pub const bos = ("mill", "kestrel", "bank")
 test "only a member changes their own instructions" {
   expect none == refusal("bo", current => {
     current.instructions.put(bos, asking_for(1))
-    tell(edit current, "bo", :instructed("Bank", [by(1, "2027-04-01")]), "kestrel")
+    tell(edit current, "bo", asked_for("Bank", 1), "kestrel")
   })
 
   other = each("ann", "cy", "")
@@ -334,7 +338,7 @@ fn refusal_to_instruct(terms: support.Terms, since: Moment, now: Moment) -> Text
   refusal("bo", now: now, current => {
     standing = Standing { instructions: rows.Instructions { terms }, since }
     current.instructions.put(bos, Private("mill", standing))
-    event: rows.Event = :instructed("Bank", terms)
+    event: rows.Event = :gave_instructions("Bank", standing.instructions)
     add_entry(edit current, "mill", Entry { at: now, author_id: "bo", event, debt_id: "kestrel" })
   })
 }

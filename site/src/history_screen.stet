@@ -1,6 +1,7 @@
 // All that has happened in a case, with the newest first.
 import locale
 import ../../share/money { Currency }
+import ../../share/support { Term }
 import ../../src/cases { CaseInfo }
 import ../../src/history { Line }
 import ./case_layout { CaseLayout }
@@ -58,8 +59,12 @@ fn what_they_did(line: Line, currency: Currency) -> Text {
     :withdrew_offer(number) => "marked offer {number} as withdrawn."
     :accepted(number, satisfied, seats) =>
       "accepted offer {number}, which satisfied {satisfied} of {seats}."
-    :instructed(creditor, terms) if terms.is_empty() => "for {creditor} states no sum."
-    :instructed(creditor, terms) =>
-      "for {creditor} would accept {terms.map(term => format_term(term, currency)).join(", or ")}."
+    :gave_instructions(creditor, instructions) => what_they_ask(creditor, instructions.terms, currency)
+    :instructed(creditor, terms) => what_they_ask(creditor, terms, currency)
   }
+}
+
+fn what_they_ask(creditor: Str, terms: [Term], currency: Currency) -> Text {
+  if terms.is_empty() { return "for {creditor} states no sum." }
+  "for {creditor} would accept {terms.map(term => format_term(term, currency)).join(", or ")}."
 }
