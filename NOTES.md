@@ -12,7 +12,6 @@ The brief is silent on these. Each has the answer that the app gives today. **Ho
 7. **Is a removed member told why?** Not by the app. The reason is free text that may name a debtor or a sum, so it isn't mailed, and they can no longer open the history. Their mail says to ask the accountant. Should they be shown it when they sign in?
 8. **Does a member whose account is disabled still count?** Yes. Their instructions stand, and they can't sign in to withdraw them, though they still get the case's mail. The history says nothing of it. So an accountant who is also on the site's staff can lock in a member's support. Should those instructions stop counting, or should staff be unable to disable someone on a case of their own?
 9. **Does closing a debt need a majority?** No, only a reason, and the members are emailed afterward. So the accountant can write off a debt, or settle it outside the app and call it paid, and that can't be undone. Should it need a majority?
-10. **Should members see what a debt's background used to say?** The accountant can rewrite it after instructions were given on the strength of it. Those stand, nobody is emailed, and the history only says that the debt was edited. The old text is saved, so it could be shown. A member's earlier comments aren't kept.
 11. **Should strangers be able to join?** They can, and open cases. One account can take about 40 MB of the server's memory a day, and nothing is ever deleted, so someone with many addresses could fill it. Nobody could then save anything, even to withdraw their support. With `anyone_may_join` off, staff would have to invite each member.
 
 ## Rules that always hold
@@ -43,6 +42,7 @@ The brief is silent on these. Each has the answer that the app gives today. **Ho
 - Everyone on a case sees the email address of each seat, and an invitee sees the accountant's.
 - The marks that change the direction of text count as control characters. A name that only looks like another, such as "Bank." beside "Bank", gets a seat of its own.
 - A member's comment is only for people to read, and makes no difference to the count.
+- The history shows each background and comment as it was saved, apart from comments that were saved before it began to keep them. Instructions still stand after a background changes.
 - A sum or an offer may be more than the debt, as with interest or costs.
 - A debt can have several offers open at once. Revising one withdraws it and enters another, and the history shows both.
 - An offer that's being typed is kept on the accountant's device until they save it, cancel it or sign out.

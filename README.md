@@ -23,7 +23,7 @@ These hold for every mutation, including any that's added later, and each is als
 - A debtor and an amount don't change once anyone has given instructions on them, and a debt that's settled or closed doesn't change at all.
 - No new deadline or installment is before today, and instructions and offers carry the time that they were saved.
 - A debt, an offer, instructions or a history entry is only saved as the property of the case that it's filed under.
-- Each change to a case, or to its seats, debts, instructions or offers, has exactly one entry in that case's history, with the right debt, names and figures. So a revised offer has two. Each entry tells of a change that was made, has the account that made it and the time, and is never edited. The entries' order and a removal's reason are only tested, and no entry holds a member's comment or an offer's note.
+- Each change to a case, or to its seats, debts, instructions or offers, has exactly one entry in that case's history, with the right debt, names, figures, background and comment. So a revised offer has two. Each entry tells of a change that was made, has the account that made it and the time, and is never edited. The entries' order and a removal's reason are only tested, and no entry holds an offer's note.
 
 Wherever those say "today", working out the date in the case's time zone is only tested.
 

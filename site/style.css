@@ -137,7 +137,8 @@ h2 { font: 600 1.25rem var(--font-heading) }
 .history li { display: flex; flex-wrap: wrap; gap: .1rem 1.5rem; padding-block: .7rem; border-block-end: 1px solid var(--border) }
 .history time { width: 11rem; font-variant-numeric: tabular-nums }
 .history a { width: 14rem }
-.history p { flex: 1 1 20rem }
+.history li > div { flex: 1 1 20rem }
+.history blockquote { margin: .35rem 0 0; color: inherit; white-space: pre-line }
 
 /* Signing in */
 .welcome { display: grid; align-items: center; min-height: 100dvh; grid-template-columns: 1.15fr 1fr }

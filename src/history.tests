@@ -10,6 +10,7 @@ import ./instructions { instruct, instructing }
 import ./main { play }
 import ./offers { offer, revising }
 import ./rows { Particulars }
+import ./state { asked_for }
 
 test "the history says who changed the committee, with the newest first" with scenarios {
   play(() => {
@@ -81,7 +82,7 @@ test "every kind of change is read back with its author, its debt and its time" 
       (10, "di", none, :resigned("Haulage")),
       (10, "ann", none, :removed("Dyers", "Sold its claim")),
       (11, "ann", "Kestrel", :corrected_debt(owed_by("Kestrel", 1_200))),
-      (11, "bo", "Kestrel", :instructed("Bank", [by(600, "2027-04-01")])),
+      (11, "bo", "Kestrel", asked_for("Bank", 600)),
       (11, "ann", "Kestrel", :entered_offer(1, 300)),
       (11, "ann", "Kestrel", :entered_offer(2, 400)),
       (11, "ann", "Kestrel", :withdrew_offer(2)),

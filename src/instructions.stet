@@ -41,7 +41,7 @@ export mutation give(
     edit db,
     edit tx,
     case_id,
-    :instructed(seat.creditor, instructions.terms),
+    :gave_instructions(seat.creditor, instructions),
     debt_id: debt_id,
   )
   instructions

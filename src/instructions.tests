@@ -9,7 +9,12 @@ import ./files
 import ./rows { Particulars }
 
 // The call that `member` would send from a page that's up to date.
-pub fn instructing(cast: Cast, member: TestClient, terms: Terms, comment: rows.Note = "") -> calls.ExportCall<Instructions> {
+pub fn instructing(
+  cast: Cast,
+  member: TestClient,
+  terms: Terms,
+  comment: rows.Note = "",
+) -> calls.ExportCall<Instructions> {
   file = member.send(Server.files.one(cast.case_id, cast.debt_id))
   saved = file.members.first_where(it => it.is_you)?.instructions else Instructions {}
   change = Edit.of(saved, Instructions { terms, comment })

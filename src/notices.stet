@@ -58,7 +58,12 @@ fn news_of(event: Event) -> Text? {
     :accepted(_, satisfied, seats) =>
       "The accountant has accepted an offer that satisfied {satisfied} of {seats}."
     :closed_debt(_) => "The accountant has closed a debt without a settlement."
-    :opened | :took_seat(_) | :corrected_debt(_) | :gave_instructions(_, _) | :instructed(_, _) | :withdrew_offer(_) => none
+    :opened
+      | :took_seat(_)
+      | :corrected_debt(_)
+      | :gave_instructions(_, _)
+      | :instructed(_, _)
+      | :withdrew_offer(_) => none
   }
 }
 

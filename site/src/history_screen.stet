@@ -35,11 +35,27 @@ view HistoryScreen(
 view HistoryLine(case: CaseInfo, line: Line) {
   <li>
     <time class="muted">{locale.date_time(line.at, zone: case.time_zone)}</time>
-    <p><strong>{line.author}</strong> " {what_they_did(line, case.currency)}"</p>
+    <div>
+      <p><strong>{line.author}</strong> " {what_they_did(line, case.currency)}"</p>
+      match line.event {
+        :entered_debt(debt) | :corrected_debt(debt) => <Quote
+          label="Background"
+          text={debt.background}
+        />
+        :gave_instructions(_, instructions) => <Quote label="Comment" text={instructions.comment}/>
+        else => {}
+      }
+    </div>
     if line.debt is some(debt) {
       <a href="/cases/{case.id}/debts/{debt.id}">{debt.debtor}</a>
     }
   </li>
+}
+
+view Quote(label: Str, text: Str) {
+  if not text.is_blank() {
+    <blockquote><span class="muted">"{label}: "</span>{text}</blockquote>
+  }
 }
 
 fn what_they_did(line: Line, currency: Currency) -> Text {
@@ -59,7 +75,8 @@ fn what_they_did(line: Line, currency: Currency) -> Text {
     :withdrew_offer(number) => "marked offer {number} as withdrawn."
     :accepted(number, satisfied, seats) =>
       "accepted offer {number}, which satisfied {satisfied} of {seats}."
-    :gave_instructions(creditor, instructions) => what_they_ask(creditor, instructions.terms, currency)
+    :gave_instructions(creditor, instructions) =>
+      what_they_ask(creditor, instructions.terms, currency)
     :instructed(creditor, terms) => what_they_ask(creditor, terms, currency)
   }
 }
