@@ -9,6 +9,7 @@ import ./debts { Cast, set_up_case }
 import ./instructions { instruct, instructing }
 import ./main { play }
 import ./offers { offer, offering }
+import ./people { set_disabled_for }
 
 // The call that the accountant would send from a page that's up to date.
 pub fn accepting(cast: Cast, number: Int) -> calls.ExportCall<()> {
@@ -128,6 +129,22 @@ test "a removed member can't take their seat again, or accept an offer" with sce
     for call in [Server.committee.take_seat(cast.case_id, seat_id), accepting(cast, 1)] {
       expect cast.di.send(call) fails e and e.kind is :not_found
     }
+  })
+}
+
+test "a disabled member's sums don't count until they're enabled, but their seat does"
+    with scenarios {
+  play(() => {
+    cast = set_up_majority()
+    stale = accepting(cast, 1)
+    set_disabled_for("cy")
+    for call in [copy stale, accepting(cast, 1)] {
+      expect cast.ann.send(call) fails e
+        and e.message == "This offer doesn't have a majority. It satisfies 1 of 3, and needs 2."
+    }
+
+    set_disabled_for("cy", false)
+    cast.ann.send(stale)
   })
 }
 
