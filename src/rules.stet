@@ -1,5 +1,6 @@
 // The rules that `State.rules` holds every change to. Each looks at the rows that differ between
 // `before` and `after`, where a row is none before it's added, and after it's removed.
+import server/members { Members }
 import server/private_rows { Private, Reader }
 import ../share/support
 import ./rows { Seat, Settlement }
@@ -165,6 +166,26 @@ pub fn settlements_have_authority(
       and is_of_live_offer(before, reader, debt_id, settlement)
       and settlement.committee == before.committee_on(reader, debt_id)
       and support.has_majority(settlement.schedule, settlement.committee)
+  })
+}
+
+// A member who is locked out can't withdraw their sums, so no settlement may rest on them.
+pub fn settlements_leave_out_the_disabled(
+  before: State,
+  after: State,
+  accounts: Members,
+  reader_for: ReaderFor,
+) -> Bool {
+  after.debts.all_changes(before.debts, ((case_id, _), _, new_row) => {
+    some(:settled(settlement)) = opened(new_row, reader_for(case_id))?.outcome else return true
+    seats = before.seats.all().under(case_id).to_list()
+    if seats.size != settlement.committee.size { return false }
+    for i, (_, seat) in seats {
+      is_disabled = seat.holder_id is some(id) and accounts.get(id)?.disabled == true
+      if is_disabled and not settlement.committee[i].terms.is_empty() { return false }
+    }
+
+    true
   })
 }
 

@@ -167,6 +167,12 @@ pub State is saved_state.Stored {
     )
     proved require kept_majority
 
+    kept_disabled_out = tx.keeps_rule(
+      "a settlement doesn't count a disabled member's sums",
+      rules.settlements_leave_out_the_disabled(before, after, tx.members, private_rows.read_as),
+    )
+    proved require kept_disabled_out
+
     kept_records = tx.keeps_rule(
       "offers, withdrawals and the history are never edited",
       rules.records_are_final(before, after),

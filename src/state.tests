@@ -317,6 +317,28 @@ test "a settlement's record has each creditor's name beside their own instructio
   expect refusal_to_settle(Settlement { ..agreed, committee: swapped }, three) == majority_rule
 }
 
+test "a settlement doesn't count the sums of a member whose account is disabled" {
+  is_disabled = each(false, true)
+  (accounts, holder_id) = one_account(is_disabled)
+  var before = sample_state()
+  before.seats.put(("mill", "bank"), Seat { ..bank, holder_id })
+  var after = copy before
+  put_debt(edit after, Debt { ..kestrel, outcome: :settled(agreed) })
+  expect rules.settlements_leave_out_the_disabled(before, after, accounts, private_rows.read_as)
+    == not is_disabled
+}
+
+// Also returns the account's id.
+pub fn one_account(is_disabled: Bool) -> (members.Members, Text) {
+  var tx = saved_state.fake_tx("", Moment.epoch())
+  id = members.add_account(edit tx, "bo@example.com", members.no_password(), database).id
+  if is_disabled {
+    members.disable(edit tx, id, members.allowed_by_app(), database)
+  }
+
+  (tx.members, id)
+}
+
 test "nothing about a debt changes once it isn't open" {
   var ended = sample_state()
   outcome: rows.Outcome = each(:closed("Paid"), :settled(agreed))
