@@ -10,7 +10,6 @@ The brief is silent on these. Each has the answer that the app gives today. **Ho
 5. **Does a larger creditor have a larger vote?** No. Each seat counts once.
 6. **Can a case pass to another accountant?** Not yet.
 7. **Is a removed member told why?** Not by the app. The reason is free text that may name a debtor or a sum, so it isn't mailed, and they can no longer open the history. Their mail says to ask the accountant. Should they be shown it when they sign in?
-8. **Does a member whose account is disabled still count?** Yes. Their instructions stand, and they can't sign in to withdraw them, though they still get the case's mail. The history says nothing of it. So an accountant who is also on the site's staff can lock in a member's support. Should those instructions stop counting, or should staff be unable to disable someone on a case of their own?
 9. **Does closing a debt need a majority?** No, only a reason, and the members are emailed afterward. So the accountant can write off a debt, or settle it outside the app and call it paid, and that can't be undone. Should it need a majority?
 11. **Should strangers be able to join?** They can, and open cases. One account can take about 40 MB of the server's memory a day, and nothing is ever deleted, so someone with many addresses could fill it. Nobody could then save anything, even to withdraw their support. With `anyone_may_join` off, staff would have to invite each member.
 
@@ -28,6 +27,7 @@ The brief is silent on these. Each has the answer that the app gives today. **Ho
 ### Settling
 - An offer satisfies a member when, for at least one of their sums, the installments due on or before that sum's deadline add up to that sum or more.
 - An offer is accepted only if it satisfies more than half of the whole committee, under the instructions standing at that moment. A tie isn't enough. A member who has given no instructions, or hasn't taken their seat yet, counts in the whole and not in favor.
+- A member whose account is disabled never counts in favor of anything. They're still a seated member, and count in the whole. Enabling the account makes them count again.
 - An offer isn't accepted once it has been withdrawn, or the date of any of its installments has passed.
 - No member outside the majority can hold up an acceptance. It goes through as long as the supporters that the accountant was shown are still a majority. And while a debt is open, no edit to it can stop a member from withdrawing their sums.
 - An offer's installments never change after it's entered.
@@ -38,7 +38,7 @@ The brief is silent on these. Each has the answer that the app gives today. **Ho
 ## Other rules
 - "Today" is the date in the case's time zone. That and the currency are chosen when the case is opened, and never change.
 - A new deadline or installment can be today, but no earlier.
-- The instructions of someone who has left the committee no longer count, and don't come back if they're appointed again. Disabling someone's account doesn't take them off a committee.
+- The instructions of someone who has left the committee no longer count, and don't come back if they're appointed again. Someone whose account is disabled still gets the case's mail. The case's screens say that they're disabled, and its history doesn't.
 - Everyone on a case sees the email address of each seat, and an invitee sees the accountant's.
 - The marks that change the direction of text count as control characters. A name that only looks like another, such as "Bank." beside "Bank", gets a seat of its own.
 - A member's comment is only for people to read, and makes no difference to the count.

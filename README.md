@@ -15,6 +15,7 @@ It needs no settings. Create an account with the code that's printed in place of
 ## What's proved
 These hold for every mutation, including any that's added later, and each is also checked on every change. They take the word of Stet's store and sign-in. They say what may be saved, and not that a valid request is. None of them limits whom the accountant appoints or removes, so a majority is only of the seats that the accountant has left in place (NOTES.md, question 1).
 - A debt is only settled by an offer that satisfies more than half of all the seats, under the instructions standing at that moment. That offer was entered, hasn't been withdrawn, and has no date before today. The settlement's record has every seat, with each creditor's name beside their own sums.
+- A settlement never counts the sums of a member whose account is disabled at that moment.
 - Only the member who holds a seat changes its instructions.
 - Only the accountant makes a seat, and only the owner of the invited address takes it. It never passes to anyone else, or to the accountant, whose own address is never appointed.
 - A committee has at most 25 seats, and no account, address or creditor's name is given two. This stops at accounts, so it can't tell that two belong to one person. Catching a name that differs only in its capitals is only tested, and one that merely looks the same isn't caught.
@@ -30,7 +31,7 @@ Wherever those say "today", working out the date in the case's time zone is only
 These are proved of the functions that decide.
 - An offer satisfies a member exactly when the installments due by one of their deadlines add up to that deadline's sum. A sum that has expired never supports an offer that can still be accepted.
 - The check on an acceptance passes every offer that's live and has a majority. The check on an old screen passes just while the supporters that it showed are still a majority, whatever the other members do. That the settlement is then saved is only tested.
-- The members that the server sends for a debt's screen have the same names and sums as the committee that it counts.
+- The members that the server sends for a debt's screen have the same names and sums as the committee that it counts, except that a disabled member's sums are listed and not counted.
 - An offer that meets one of the sums under "What a majority would accept" has a majority. Each is the lowest single payment that would do on its date, and every single payment from today on that has a majority meets one of them. No offer that can be accepted comes to less than the lowest of them, even in installments. That they're listed in order, with none to spare, is only tested.
 - A case opens for its accountant and for those who hold its seats, and for nobody else. What its debts, instructions, offers and history say can't be read any other way. Its name, its seats, how many rows it has and which offers are withdrawn aren't guarded like that, so only a test would catch a new query that gave those away. Anyone else gets the same refusal, whether or not the case exists, from each of the five queries that take a case's id. A new query has to be added to src/privacy.stet, and the proof says nothing of timing.
 - The function that writes the history takes at most 2,000 entries a day from one account. That every mutation uses it is only a convention.
@@ -44,7 +45,7 @@ These are proved of the functions that decide.
 
 ## What's only tested
 - That the mutations, the list of cases and the list of invitations show an outsider nothing about a case.
-- That valid requests are accepted, and that what's saved is what was typed, through old screens, races, lost replies and crashes. Acceptances are also compared with a plain model, as instructions, seats, offers and the date change.
+- That valid requests are accepted, and that what's saved is what was typed, through old screens, races, lost replies and crashes. Acceptances are also compared with a plain model, as instructions, seats, accounts, offers and the date change.
 - That nothing another person does to an open debt stops a member from withdrawing their sums.
 - Who is mailed about each kind of change, and every word of that mail.
 - All that the page shows, including the totals, the chart and the history's sentences. Also accounts.

@@ -17,7 +17,11 @@ pub data Installment { amount: Amount, due: time.Date }
 pub type Schedule = List<Installment>
   where 1 <= it.size <= max_installments, "Enter from 1 to 120 installments."
 
-// Where one seat on the committee stands on a debt. A seat with no instructions has no terms.
+// Whether a seat has been taken, and if so, whether its holder's account is disabled.
+pub type Tenure = invited | active | disabled
+
+// Where one seat on the committee stands on a debt. `terms` are the sums that count, so a seat
+// has none if it has no instructions, or its holder's account is disabled.
 pub data Position { creditor: Text, terms: Terms }
 
 pub fn total(schedule: Schedule) -> Money {

@@ -101,7 +101,7 @@ h2 { font: 600 1.25rem var(--font-heading) }
   border-inline-end: 1.5px solid var(--foreground);
 }
 @media screen { .installments { max-height: 24rem } }
-@media print { button, .account { display: none } }
+@media print { button, .account, .case-notice { display: none } }
 
 .authority ul { display: grid; gap: .4rem; padding: 0; list-style: none }
 .authority li { display: flex; justify-content: space-between; gap: 1rem; font-variant-numeric: tabular-nums }

@@ -22,7 +22,7 @@ export mutation accept(
   viewer = access.accountant_for(db, user, case_id)
   debt = access.open_debt(db, viewer, debt_id)
   schedule = access.offer(db, viewer, debt_id, number).schedule
-  committee = access.committee_on(db, viewer, debt_id)
+  committee = access.committee_on(db, tx.members, viewer, debt_id)
   is_withdrawn = access.is_withdrawn(db, viewer, debt_id, number)
   check_authority(schedule, is_withdrawn, committee, viewer.case.today(tx.now))
   check_still_as_seen(schedule, committee, supporters)

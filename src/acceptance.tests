@@ -228,6 +228,7 @@ type Few = List<Dated> where it.size <= 2
 type Step =
   | ask(Person, Few)
   | leave_or_rejoin(Person)
+  | disable_or_enable(Person)
   | toggle_empty_seat
   | enter(first: Dated, rest: Few)
   | withdraw_newest
@@ -240,13 +241,14 @@ type Steps = List<Step> where it.size <= 12
 // `asks` has a key for each person who holds a seat.
 data Model {
   asks: Map<Person, List<Dated>>,
+  disabled: Set<Person> = Set(),
   has_empty_seat: Bool = false,
   offers: List<(List<Dated>, Bool)> = [],  // each one's payments, and whether it's withdrawn
   today: Int = 1,
 }
 
 fn Model.is_in_favor(self, person: Person, number: Int) -> Bool {
-  @asks.get(person) is some(asks) and asks.any(((sum, deadline)) => {
+  not @disabled.has(person) and @asks.get(person) is some(asks) and asks.any(((sum, deadline)) => {
     @offers[number - 1].0.filter(it => it.1 <= deadline).sum(it => Int(it.0)) >= sum
   })
 }
@@ -261,10 +263,12 @@ fn Model.may_accept(self, number: Int, counted: [Person] = Person.all) -> Bool {
 
 fn amount_of(dated: Dated) -> Amount { [Amount(100), 200, 300][dated.0 - 1] }
 
-fn Step.play(self, cast: Cast, edit model: Model) {
+fn Step.play(self, edit cast: Cast, edit model: Model) {
   Cast { ann, case_id, debt_id, .. } = copy cast
   (clients, creditors) = ([copy cast.bo, copy cast.cy, copy cast.di], ["Bank", "Dyers", "Haulage"])
   match self {
+    // Someone who is disabled can't sign in.
+    :ask(person, _) | :leave_or_rejoin(person) if model.disabled.has(person) => {}
     :ask(person, asks) => if model.asks.get(person) is some(saved) {
       terms = asks.map(it => by(amount_of(it), "2027-03-0{it.1}"))
       call = instructing(cast, clients[Int(person)], terms)
@@ -278,6 +282,17 @@ fn Step.play(self, cast: Cast, edit model: Model) {
       ann.send(appointing(case_id, creditors[Int(person)], person.name))
       take_first_seat(clients[Int(person)])
       model.asks[person] = []
+    }
+    :disable_or_enable(person) => if model.disabled.swap_remove(person) {
+      set_disabled_for(person.name, false)
+      match person {
+        :bo => cast.bo = signed_in("bo")
+        :cy => cast.cy = signed_in("cy")
+        :di => cast.di = signed_in("di")
+      }
+    } else {
+      set_disabled_for(person.name)
+      model.disabled.add(person)
     }
     :toggle_empty_seat => {
       if model.has_empty_seat {
@@ -333,10 +348,10 @@ const opening: List<Step> = [
 test "an offer can be accepted just when a plain model says so" (steps: Steps) with scenarios {
   set_time_limit(2m)
   play(() => {
-    cast = set_up_case()
+    var cast = set_up_case()
     var model = Model()
     for step in opening + steps {
-      step.play(cast, edit model)
+      step.play(edit cast, edit model)
       for shown in cast.file().offers {
         expect (shown.status is :carried) == model.may_accept(shown.number)
         if shown.status is not :carried { expect ann_accepts(cast, shown.number) == 400 }
@@ -360,6 +375,8 @@ const interruptions: List<Step> = [
   :ask(:di, [(1, 4)]),
   :leave_or_rejoin(:cy),
   :leave_or_rejoin(:di),
+  :disable_or_enable(:cy),
+  :disable_or_enable(:di),
   :toggle_empty_seat,
   :enter((3, 4), []),
   :withdraw_newest,
@@ -372,16 +389,16 @@ test "an old screen's acceptance goes through just while the supporters it showe
     with scenarios {
   set_time_limit(2m)
   play(() => {
-    cast = set_up_case()
+    var cast = set_up_case()
     var model = Model()
-    for step in opening { step.play(cast, edit model) }
+    for step in opening { step.play(edit cast, edit model) }
 
     // Di comes round before the accountant looks, or afterward, or not at all.
     (coming_round, turn) = (Step.ask(:di, [(2, 4)]), each(0..3))
-    if turn == 0 { coming_round.play(cast, edit model) }
+    if turn == 0 { coming_round.play(edit cast, edit model) }
     (pressed, shown) = (accepting(cast, 1), Person.all.filter(it => model.is_in_favor(it, 1)))
-    if turn == 1 { coming_round.play(cast, edit model) }
-    interruptions[each(0..interruptions.size)].play(cast, edit model)
+    if turn == 1 { coming_round.play(edit cast, edit model) }
+    interruptions[each(0..interruptions.size)].play(edit cast, edit model)
     expect cast.ann.post_call(pressed).status()
       == if model.may_accept(1, shown) { 200 } else { 400 }
   })
@@ -391,11 +408,11 @@ test "nothing that others do to an open debt stops a member from withdrawing the
     with scenarios {
   set_time_limit(2m)
   play(() => {
-    cast = set_up_case()
+    var cast = set_up_case()
     var model = Model()
-    for step in opening { step.play(cast, edit model) }
+    for step in opening { step.play(edit cast, edit model) }
     withdrawing = instructing(cast, cast.bo, [])
-    interruptions[each(0..interruptions.size)].play(cast, edit model)
+    interruptions[each(0..interruptions.size)].play(edit cast, edit model)
     _ = cast.bo.send(withdrawing)
     expect cast.file().committee[0] == Position { creditor: "Bank", terms: [] }
   })
@@ -423,6 +440,29 @@ test "the page shows whom an offer satisfies, and by how much it misses" with sc
       == ["£750 by Apr 1, 2027", "£800 by Jun 1, 2027", "£900 by Sep 1, 2027"]
     expect tab.is_visible("80% of the debt · entered Mar 1, 2027")
     expect not tab.is_visible("Record acceptance") and not tab.is_visible("Withdraw")
+  })
+}
+
+test "open screens stop counting a member who is disabled, and say why" with scenarios, test_tabs {
+  play(() => {
+    cast = set_up_majority()
+    instruct(cast, cast.di, [])
+    tab = cast.open_debt_tab(cast.ann)
+    expect tab.texts(css(".authority li")) == ["£750 by Apr 1, 2027", "£900 by Sep 1, 2027"]
+    set_disabled_for("cy")
+    expect becomes_true(5s, () => tab.is_visible("1 of 3 satisfied. A majority is 2."))
+    expect tab.texts(css(".mark")) == ["Satisfied", "Not satisfied", "Not satisfied"]
+    expect tab.texts(css(".terms .expired")) == ["£750 by Sep 1, 2027"]
+    expect tab.is_visible("Their account is disabled, so their sums don't count")
+    expect tab.count(css(".authority li")) == 0 and tab.count(css(".plot .dot")) == 2
+
+    why = "The account for Dyers is disabled. Its seat still counts toward the whole committee, but not in favor of anything."
+    tab.click("Debts")
+    expect tab.texts(css("tbody td"))[3..] == ["1 of 3", "No majority"] and tab.is_visible(why)
+    tab.click("Committee")
+    expect tab.texts(css(".members .badge")) == ["Account disabled"]
+    set_disabled_for("cy", false)
+    expect becomes_true(5s, () => not tab.is_visible(why))
   })
 }
 

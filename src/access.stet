@@ -2,6 +2,7 @@
 // themselves.
 import calls
 import server/backend { User }
+import server/members { Members }
 import server/private_rows { Private, Reader }
 import ../share/support { Position }
 import ./rows { Case, Debt, Offer, Seat, Standing }
@@ -148,8 +149,8 @@ pub fn standing(db: State, viewer: Viewer, debt_id: Str, seat_id: Str) -> Standi
   viewer.read(try db.instructions.get((viewer.case_id, debt_id, seat_id)))
 }
 
-pub fn committee_on(db: State, viewer: Viewer, debt_id: Str) -> List<Position> {
-  db.committee_on(viewer.reader, debt_id)
+pub fn committee_on(db: State, accounts: Members, viewer: Viewer, debt_id: Str) -> List<Position> {
+  db.committee_on(accounts, viewer.reader, debt_id)
 }
 
 pub fn offer_numbers(db: State, viewer: Viewer, debt_id: Str) -> List<Int> {

@@ -2,7 +2,7 @@
 import calls
 import text_search
 import tzdata
-import server/backend { Now, Tx, User }
+import server/backend { Now, Request, Tx, User }
 import ../share/money { Currency }
 import ./access { Viewer }
 import ./account
@@ -64,9 +64,11 @@ export query info(user: User, db: State, case_id: Text) -> CaseInfo {
 
 pub data ListedCase { info: CaseInfo, totals: Totals }
 
-export query list(user: User, db: State, now: Now) -> List<ListedCase> {
-  access.viewers_for(db, user).map(viewer => ListedCase {
-    info: info_for(db, viewer),
-    totals: ledger.ledger_for(db, viewer, now).totals,
+export query list(user: User, request: Request, now: Now) -> List<ListedCase> {
+  state.read_with_accounts(request, (db, accounts) => {
+    access.viewers_for(db, user).map(viewer => ListedCase {
+      info: info_for(db, viewer),
+      totals: ledger.ledger_for(db, accounts, viewer, now).totals,
+    })
   })
 }

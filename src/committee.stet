@@ -3,7 +3,8 @@
 import calls
 import email { Email }
 import unicode
-import server/backend { Tx, User }
+import server/backend { Request, Tx, User }
+import ../share/support { Tenure }
 import ./access { Viewer }
 import ./account
 import ./history
@@ -13,16 +14,26 @@ import ./state { database, State }
 
 // `holder` is the name of whoever has taken the seat. Everyone on the case is given `email`,
 // since anyone can choose any name, and members need to know who really votes beside them.
-pub data Member { key id: Text, creditor: Text, holder: Text?, email: Text, is_you: Bool }
+pub data Member {
+  key id: Text,
+  creditor: Text,
+  holder: Text?,
+  email: Text,
+  tenure: Tenure,
+  is_you: Bool,
+}
 
-export query members(user: User, db: State, case_id: Text) -> List<Member> {
-  viewer = access.viewer_for(db, user, case_id)
-  access.seats(db, viewer).map(((id, seat)) => Member {
-    id,
-    creditor: seat.creditor,
-    holder: seat.holder_id.map(holder_id => account.name_of(db, holder_id)),
-    email: seat.email,
-    is_you: viewer.seat_id == id,
+export query members(user: User, request: Request, case_id: Text) -> List<Member> {
+  state.read_with_accounts(request, (db, accounts) => {
+    viewer = access.viewer_for(db, user, case_id)
+    access.seats(db, viewer).map(((id, seat)) => Member {
+      id,
+      creditor: seat.creditor,
+      holder: seat.holder_id.map(holder_id => account.name_of(db, holder_id)),
+      email: seat.email,
+      tenure: state.tenure_of(accounts, seat),
+      is_you: viewer.seat_id == id,
+    })
   })
 }
 

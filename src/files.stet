@@ -1,7 +1,8 @@
 // A debt's file, which is all that the people on its case can see about it.
 import time
-import server/backend { Now, User }
-import ../share/support { OfferStatus, Position, Schedule }
+import server/backend { Now, Request, User }
+import server/members { Members }
+import ../share/support { OfferStatus, Position, Schedule, Tenure }
 import ./access { Viewer }
 import ./rows { Debt, Instructions, Offer, Outcome, Particulars, Seat }
 import ./state { State }
@@ -10,7 +11,7 @@ import ./state { State }
 pub data MemberStance {
   key seat_id: Text,
   creditor: Text,
-  is_seated: Bool,
+  tenure: Tenure,
   is_you: Bool,
   instructions: Instructions,
   since: Moment?,
@@ -39,20 +40,31 @@ pub data DebtFile {
   as_of: time.Date,
 }
 
-pub fn file_for(db: State, viewer: Viewer, id: Str, today: time.Date) -> DebtFile {
+pub fn file_for(
+  db: State,
+  accounts: Members,
+  viewer: Viewer,
+  id: Str,
+  today: time.Date,
+) -> DebtFile {
   // The screen lists `members` and counts `committee`, so they have to say the same of each seat.
   claim if succeeds {
     result.members.size == result.committee.size
       and (every i, member in result.members {
-        result.committee[i]
-          == Position { creditor: member.creditor, terms: member.instructions.terms }
+        Position { creditor, terms } = result.committee[i]
+        creditor == member.creditor
+          and (if member.tenure is :disabled {
+            terms.is_empty()
+          } else {
+            terms == member.instructions.terms
+          })
       })
   }
 
   Debt { particulars, outcome } = access.debt(db, viewer, id)
-  members =
-    access.seats(db, viewer).map(((seat_id, seat)) => stance_of(db, viewer, id, seat_id, seat))
-  committee = access.committee_on(db, viewer, id)
+  members = access.seats(db, viewer)
+    .map(((seat_id, seat)) => stance_of(db, accounts, viewer, id, seat_id, seat))
+  committee = access.committee_on(db, accounts, viewer, id)
   prove members.size == committee.size
   offers = access.offer_numbers(db, viewer, id).map(number => {
     Offer { schedule, note, entered_at } = access.offer(db, viewer, id, number)
@@ -80,19 +92,28 @@ pub fn file_for(db: State, viewer: Viewer, id: Str, today: time.Date) -> DebtFil
   }
 }
 
-fn stance_of(db: State, viewer: Viewer, debt_id: Str, seat_id: Str, seat: Seat) -> MemberStance {
+fn stance_of(
+  db: State,
+  accounts: Members,
+  viewer: Viewer,
+  debt_id: Str,
+  seat_id: Str,
+  seat: Seat,
+) -> MemberStance {
   standing = access.standing(db, viewer, debt_id, seat_id)
   MemberStance {
     seat_id,
     creditor: seat.creditor,
-    is_seated: seat.holder_id is not none,
+    tenure: state.tenure_of(accounts, seat),
     is_you: viewer.seat_id == seat_id,
     instructions: standing?.instructions else Instructions {},
     since: standing?.since,
   }
 }
 
-export query one(user: User, db: State, now: Now, case_id: Text, id: Text) -> DebtFile {
-  viewer = access.viewer_for(db, user, case_id)
-  file_for(db, viewer, id, viewer.case.today(now))
+export query one(user: User, request: Request, now: Now, case_id: Text, id: Text) -> DebtFile {
+  state.read_with_accounts(request, (db, accounts) => {
+    viewer = access.viewer_for(db, user, case_id)
+    file_for(db, accounts, viewer, id, viewer.case.today(now))
+  })
 }

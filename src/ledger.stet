@@ -1,6 +1,7 @@
 // A line for each of a case's debts, and their totals.
 import fields
-import server/backend { Now, User }
+import server/backend { Now, Request, User }
+import server/members { Members }
 import ../share/money { Money }
 import ./access { Viewer }
 import ./files { DebtFile, ShownOffer }
@@ -13,7 +14,7 @@ pub type Stage = carried | short | no_offer | settled | closed
 pub fn Stage.is_open(self) -> Bool { self is not :settled | :closed }
 
 // `offered` is the total of the offer that was accepted, or else of the leading one. `instructed`
-// counts the members who have a sum that hasn't expired, and `needs_you` is for one who hasn't.
+// counts the members who have a sum that still counts, and `needs_you` is for one who hasn't.
 pub data LedgerLine {
   key id: Text,
   debtor: Text,
@@ -40,11 +41,13 @@ pub data Totals {
 
 pub data Ledger { lines: List<LedgerLine>, totals: Totals, seats: Int }
 
-export query of_case(user: User, db: State, now: Now, case_id: Text) -> Ledger {
-  ledger_for(db, access.viewer_for(db, user, case_id), now)
+export query of_case(user: User, request: Request, now: Now, case_id: Text) -> Ledger {
+  state.read_with_accounts(request, (db, accounts) => {
+    ledger_for(db, accounts, access.viewer_for(db, user, case_id), now)
+  })
 }
 
-pub fn ledger_for(db: State, viewer: Viewer, now: Moment) -> Ledger {
+pub fn ledger_for(db: State, accounts: Members, viewer: Viewer, now: Moment) -> Ledger {
   today = viewer.case.today(now)
   lines = access.debt_ids(db, viewer).map(id => {
     debt = access.debt(db, viewer, id)
@@ -56,7 +59,7 @@ pub fn ledger_for(db: State, viewer: Viewer, now: Moment) -> Ledger {
     }
 
     match debt.outcome {
-      :open => open_line(files.file_for(db, viewer, id, today))
+      :open => open_line(files.file_for(db, accounts, viewer, id, today))
       :settled(settlement) => LedgerLine {
         ..line,
         stage: :settled,
@@ -71,7 +74,10 @@ pub fn ledger_for(db: State, viewer: Viewer, now: Moment) -> Ledger {
 
 fn open_line(file: DebtFile) -> LedgerLine {
   leader = leading_offer(file.offers)
-  silent = file.members.filter(it => it.instructions.terms.all(term => term.deadline < file.today))
+  silent = file.members.filter(it => {
+    it.tenure is :disabled or it.instructions.terms.all(term => term.deadline < file.today)
+  })
+
   LedgerLine {
     id: file.id,
     debtor: file.particulars.debtor,

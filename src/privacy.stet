@@ -1,6 +1,7 @@
 // Proves that a case's queries tell an outsider nothing. Nothing calls this code.
 import calls { CallError }
-import server/backend { Now, User }
+import error
+import server/backend { Now, Request, User }
 import ./access
 import ./cases
 import ./committee
@@ -12,12 +13,12 @@ import ./state { State }
 // Every query that takes a case's id, with its other arguments. Add a case for each new one.
 pub type Question = info | members | ledger | file(debt_id: Text) | history(before: Text?)
 
-fn ask(db: State, user: User, now: Now, case_id: Str, question: Question) {
+fn ask(db: State, user: User, request: Request, now: Now, case_id: Str, question: Question) {
   match question {
     :info => { _ = cases.info(user, db, case_id) }
-    :members => { _ = committee.members(user, db, case_id) }
-    :ledger => { _ = ledger.of_case(user, db, now, case_id) }
-    :file(debt_id) => { _ = files.one(user, db, now, case_id, debt_id) }
+    :members => { _ = committee.members(user, request, case_id) }
+    :ledger => { _ = ledger.of_case(user, request, now, case_id) }
+    :file(debt_id) => { _ = files.one(user, request, now, case_id, debt_id) }
     :history(before) => { _ = history.page(user, db, case_id, before) }
   }
 }
@@ -26,14 +27,22 @@ fn ask(db: State, user: User, now: Now, case_id: Str, question: Question) {
 pub fn outsiders_are_told_nothing(
   db: State,
   user: User,
+  request: Request,
   now: Now,
   case_id: Str,
   question: Question,
 ) -> ProofOnly<Bool> fails nothing {
-  claim if not access.is_on_case(db, user.id, case_id) { result }
+  // Some of the queries read the State for themselves, so this goes by the one that they read.
+  claim result
+    or (any access.viewer_for(saved) returned _ { access.is_on_case(saved, user.id, case_id) })
 
-  ask(db, user, now, case_id, question) catch e {
-    return proof_only(e is CallError(refusal) and identical(refusal, access.no_such_case()))
+  ask(db, user, request, now, case_id, question) catch e {
+    return proof_only(
+      match e {
+        CallError(refusal) => identical(refusal, access.no_such_case())
+        error.Error(_) => true  // The store is too busy to read.
+      }
+    )
   }
 
   proof_only(false)

@@ -156,6 +156,7 @@ pub fn offers_are_the_accountants(
 pub fn settlements_have_authority(
   before: State,
   after: State,
+  accounts: Members,
   now: Moment,
   reader_for: ReaderFor,
 ) -> Bool {
@@ -164,7 +165,7 @@ pub fn settlements_have_authority(
     some(:settled(settlement)) = opened(new_row, reader)?.outcome else return true
     settlement.accepted_at == now
       and is_of_live_offer(before, reader, debt_id, settlement)
-      and settlement.committee == before.committee_on(reader, debt_id)
+      and settlement.committee == before.committee_on(accounts, reader, debt_id)
       and support.has_majority(settlement.schedule, settlement.committee)
   })
 }

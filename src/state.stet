@@ -1,10 +1,12 @@
 // What the server saves, and the rules that it follows. Rows are held in memory, and each change is
 // synced to a log on disk before the reply is sent.
-import server/members
+import calls
+import server/backend { Request }
+import server/members { Members }
 import server/private_rows { Private, Reader }
 import server/saved_state
 import server/store
-import ../share/support { Position, Term }
+import ../share/support { Position, Tenure, Term }
 import ./history_rules
 import ./roles { Role }
 import ./rows { Allowance, Case, Debt, Entry, Offer, Seat, Standing }
@@ -163,7 +165,7 @@ pub State is saved_state.Stored {
 
     kept_majority = tx.keeps_rule(
       "a settlement needs a majority of the whole committee",
-      rules.settlements_have_authority(before, after, tx.now, private_rows.read_as),
+      rules.settlements_have_authority(before, after, tx.members, tx.now, private_rows.read_as),
     )
     proved require kept_majority
 
@@ -237,18 +239,27 @@ pub fn State.has_instructions(self, case_id: Str, debt_id: Str) -> Bool {
 }
 
 // Where every seat on a case's committee stands on a debt right now. `reader` is the case's.
-pub fn State.committee_on(self, reader: Reader, debt_id: Str) -> List<Position> {
+pub fn State.committee_on(self, accounts: Members, reader: Reader, debt_id: Str) -> List<Position> {
   // The rules and the code both count by this, so only these claims would notice a mistake in it.
   spec seats = @seats.all().under(reader.owner).to_list()
   claim result.size == @seats.count_under(reader.owner)
   claim every i in 0..result.size {
     ((_, seat_id), seat) = seats[i]
-    result[i].creditor == seat.creditor and result[i].terms == @stated_by(reader, debt_id, seat_id)
+    result[i].creditor == seat.creditor
+      and (if tenure_of(accounts, seat) is :disabled {
+        result[i].terms.is_empty()
+      } else {
+        result[i].terms == @stated_by(reader, debt_id, seat_id)
+      })
   }
 
   @seats.all().under(reader.owner).to_list().map(((key, seat)) => {
     standing = opened(@instructions.get((key.0, debt_id, key.1)), reader)
-    Position { creditor: seat.creditor, terms: standing?.instructions.terms else [] }
+    stated = standing?.instructions.terms else []
+    Position {
+      creditor: seat.creditor,
+      terms: if tenure_of(accounts, seat) is :disabled { [] } else { stated },
+    }
   })
 }
 
@@ -265,7 +276,7 @@ pub fn opened<T: Copy + Owned>(stored: Private<T>?, reader: Reader) -> T? {
 
 // A user's email address, spelled as a seat has it. Nobody can sign in until they've shown that the
 // address is theirs, apart from the admin that ADMIN_EMAIL adds.
-pub fn address_of(accounts: members.Members, user_id: Str) -> Text? {
+pub fn address_of(accounts: Members, user_id: Str) -> Text? {
   // The rules and the code both go by this. If it dropped a tag or a dot, they would both let
   // someone take a seat that was meant for another mailbox.
   claim if result is some(address) {
@@ -273,4 +284,23 @@ pub fn address_of(accounts: members.Members, user_id: Str) -> Text? {
   }
 
   accounts.get(user_id).map(account => account.name.lower_ascii())
+}
+
+pub fn tenure_of(accounts: Members, seat: Seat) -> Tenure {
+  claim (result is :invited) == (seat.holder_id is none)
+  claim (result is :disabled)
+    == (seat.holder_id is some(id) and accounts.get(id) is some(account) and account.disabled)
+
+  holder_id = seat.holder_id else return :invited
+  if accounts.get(holder_id)?.disabled == true { :disabled } else { :active }
+}
+
+// For a query that needs to know who is disabled, since one that takes `db` can't read the
+// accounts.
+pub fn read_with_accounts<T: Copy + Owned>(
+  request: Request,
+  answer: pure fn(State, Members) -> T fails calls.CallError,
+) -> T {
+  accounts = database.members()
+  database.read(request, db => answer(db, accounts))
 }

@@ -3,10 +3,12 @@ import drafts
 import icons { Icon }
 import router
 import ../../src/cases { CaseInfo }
+import ../../src/committee
 import ./layout { Shell }
 
 pub view CaseLayout(case_id: Text, children: view()) at "/cases/{case_id}" in Shell {
   live case = await Server.cases.info(case_id)
+  live members = await Server.committee.members(case_id)
   live section = Text(router.segments().get(2) else "debts")
 
   <main class="flow">
@@ -27,6 +29,11 @@ pub view CaseLayout(case_id: Text, children: view()) at "/cases/{case_id}" in Sh
         </a>
       </nav>
     </header>
+    for member in @members if member.tenure is :disabled {
+      <p class="alert warning case-notice">
+        "The account for {member.creditor} is disabled. Its seat still counts toward the whole committee, but not in favor of anything."
+      </p>
+    }
     children()
     <drafts.UnsavedDrafts/>
   </main>

@@ -76,7 +76,11 @@ view MemberRow(case_id: Str, member: Member, may_remove: Bool) {
         if member.holder is some(holder) { "{holder} · " } {member.email}
       </small>
     </div>
-    if member.holder is none { <span class="badge warning">"Invited"</span> }
+    match member.tenure {
+      :invited => <span class="badge warning">"Invited"</span>
+      :disabled => <span class="badge danger">"Account disabled"</span>
+      :active => {}
+    }
     if member.is_you {
       <button class="ghost" on.click={resign()}>"Resign"</button>
     }

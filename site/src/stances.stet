@@ -8,20 +8,24 @@ import ../../share/support { Position, Schedule, Term }
 import ../../src/files { MemberStance }
 import ./wording { format_money, format_term }
 
-// `if_silent` is what's shown for a member who has no terms.
+// `if_silent` is what's shown for a member who has no terms that count. `set_aside` are the terms
+// of one whose account is disabled.
 pub data Stance {
   creditor: Text,
   terms: List<Term>,
   if_silent: Text,
+  set_aside: List<Term> = [],
   comment: Text = "",
   since: Moment? = none,
   is_you: Bool = false,
 }
 
 pub fn standing(member: MemberStance) -> Stance {
+  (stated, is_disabled) = (member.instructions.terms, member.tenure is :disabled)
   Stance {
     creditor: member.creditor,
-    terms: member.instructions.terms,
+    terms: if is_disabled { [] } else { stated },
+    set_aside: if is_disabled { stated } else { [] },
     if_silent: why_silent(member),
     comment: member.instructions.comment,
     since: member.since,
@@ -30,8 +34,11 @@ pub fn standing(member: MemberStance) -> Stance {
 }
 
 fn why_silent(member: MemberStance) -> Str {
-  if not member.is_seated { return "Hasn't taken their seat yet" }
-  if member.since is none { "No instructions yet" } else { "States no sum" }
+  match member.tenure {
+    :invited => "Hasn't taken their seat yet"
+    :disabled => "Their account is disabled, so their sums don't count"
+    :active => if member.since is none { "No instructions yet" } else { "States no sum" }
+  }
 }
 
 pub fn recorded(position: Position) -> Stance {
@@ -67,6 +74,9 @@ view StanceRow(stance: Stance, offer: Schedule?, currency: Currency, today: time
     <div class="terms">
       for i, term in stance.terms.sorted_by(it => it.deadline) key i {
         <TermLine term={term} offer={offer} currency={currency} today={today}/>
+      }
+      for i, term in stance.set_aside.sorted_by(it => it.deadline) key i {
+        <p class="expired"><span>{format_term(term, currency)}</span></p>
       }
       if stance.terms.is_empty() { <p class="muted">{stance.if_silent}</p> }
       if not stance.comment.is_blank() { <q>{stance.comment}</q> }
