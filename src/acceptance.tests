@@ -3,7 +3,7 @@ import test_tabs { css }
 import server/scenarios { becomes_true, kill, start, wait }
 import ../share/money { Amount }
 import ../share/support { by, on }
-import ./account { signed_in }
+import ./account { joined, signed_in }
 import ./committee { appointing, resign_from, seat_of, take_first_seat }
 import ./debts { Cast, set_up_case }
 import ./instructions { instruct, instructing }
@@ -513,6 +513,31 @@ test "the accountant chooses between offers, and accepts one" with scenarios, te
       "ann accepted offer 1, which satisfied 2 of 3.",
       "ann entered offer 2, of £900.",
     ]
+  })
+}
+
+test "a settlement's record says who held each seat, and stays as it was"
+    with scenarios, test_tabs {
+  play(() => {
+    cast = set_up_majority()
+    for (creditor, name) in [("Weavers", "ed"), ("Mills", "flo")] {
+      cast.ann.send(appointing(cast.case_id, rows.Name(creditor), name))
+    }
+
+    ed = joined("ed")
+    take_first_seat(ed)
+    for member in [ed, copy cast.di] { instruct(cast, member, [by(800, "2027-09-01")]) }
+    set_disabled_for("cy")
+    cast.ann.send(accepting(cast, 1))
+
+    set_disabled_for("cy", false)
+    take_first_seat(joined("flo"))
+    record = cast.open_debt_tab(cast.bo)
+    expect record.is_visible("3 of 5 satisfied. A majority is 3.")
+    expect record.texts(css(".who small"))
+      == ["bo", "cy", "di", "ed", "flo"].map(name => Text("{name}@example.com"))
+    expect record.texts(css(".terms .muted"))
+      == ["Their account was disabled, so their sums didn't count", "Hadn't taken their seat"]
   })
 }
 
