@@ -20,9 +20,12 @@ pub type Schedule = List<Installment>
 // Whether a seat has been taken, and if so, whether its holder's account is disabled.
 pub type Tenure = invited | active | disabled
 
+pub data Occupant { email: Text, tenure: Tenure }
+
 // Where one seat on the committee stands on a debt. `terms` are the sums that count, so a seat
-// has none if it has no instructions, or its holder's account is disabled.
-pub data Position { creditor: Text, terms: Terms }
+// has none if it has no instructions, or its holder's account is disabled. Only an older
+// settlement's record has no `occupant`.
+pub data Position { creditor: Text, terms: Terms, occupant: Occupant? = none }
 
 pub fn total(schedule: Schedule) -> Money {
   // The history and its rules share this and `count_satisfied`, so each has a claim of its own.

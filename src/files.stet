@@ -51,7 +51,7 @@ pub fn file_for(
   claim if succeeds {
     result.members.size == result.committee.size
       and (every i, member in result.members {
-        Position { creditor, terms } = result.committee[i]
+        Position { creditor, terms, .. } = result.committee[i]
         creditor == member.creditor
           and (if member.tenure is :disabled {
             terms.is_empty()

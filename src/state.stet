@@ -6,7 +6,7 @@ import server/members { Members }
 import server/private_rows { Private, Reader }
 import server/saved_state
 import server/store
-import ../share/support { Position, Tenure, Term }
+import ../share/support { Occupant, Position, Tenure, Term }
 import ./history_rules
 import ./roles { Role }
 import ./rows { Allowance, Case, Debt, Entry, Offer, Seat, Standing }
@@ -246,6 +246,7 @@ pub fn State.committee_on(self, accounts: Members, reader: Reader, debt_id: Str)
   claim every i in 0..result.size {
     ((_, seat_id), seat) = seats[i]
     result[i].creditor == seat.creditor
+      and result[i].occupant == Occupant { email: seat.email, tenure: tenure_of(accounts, seat) }
       and (if tenure_of(accounts, seat) is :disabled {
         result[i].terms.is_empty()
       } else {
