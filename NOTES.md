@@ -3,7 +3,7 @@
 ## Open questions
 The brief is silent on these. Each has the answer that the app gives today. **Hold the release until 1, 8 and 9 are answered,** since each lets the accountant get around the committee with every proof still true.
 
-1. **Who decides who is on the committee?** The accountant does, alone and with effect at once. So they can remove every member, appoint a second address of their own under a real creditor's name, and settle a £1,000 debt for £1. The printed record then shows that creditor as satisfied, and doesn't say who held the seat. Those who were removed are emailed, but can't open the history, and don't hear of the settlement. Should a change need the committee's consent, or only count after a few days' notice?
+1. **Who decides who is on the committee?** The accountant does, alone and with effect at once. So they can remove every member, appoint a second address of their own under a real creditor's name, and settle a £1,000 debt for £1. The printed record then shows that creditor as satisfied. Those who were removed are emailed, but can't open the history, and don't hear of the settlement. Should a change need the committee's consent, or only count after a few days' notice?
 2. **"Within a month" of what?** A deadline is a calendar date that the member chooses, and it doesn't move. The form offers "1 month", "1 year" and so on, counted from the day that it's filled in.
 3. **Can an offer be accepted once one of its dates has passed?** No. Its installments might add up on paper, but the money could no longer come in time. The accountant enters it again with new dates.
 4. **Do members see each other's instructions?** Yes, since they couldn't otherwise check the accountant's count.
@@ -32,6 +32,7 @@ The brief is silent on these. Each has the answer that the app gives today. **Ho
 - No member outside the majority can hold up an acceptance. It goes through as long as the supporters that the accountant was shown are still a majority. And while a debt is open, no edit to it can stop a member from withdrawing their sums.
 - An offer's installments never change after it's entered.
 - Once anyone has given instructions on a debt, its debtor and its amount never change.
+- A settlement's record gives each seat's address, and says if the seat hadn't been taken or its account was disabled. Older records don't, and stay as they are.
 - A debt is settled at most once. Once it's settled or closed, nothing about it changes.
 - Every change to a case's committee, debts, instructions or offers is in its history once, with who made it and when. The history holds nothing else but the case's opening, and nobody can edit it.
 

@@ -14,7 +14,7 @@ It needs no settings. Create an account with the code that's printed in place of
 
 ## What's proved
 These hold for every mutation, including any that's added later, and each is also checked on every change. They take the word of Stet's store and sign-in. They say what may be saved, and not that a valid request is. None of them limits whom the accountant appoints or removes, so a majority is only of the seats that the accountant has left in place (NOTES.md, question 1).
-- A debt is only settled by an offer that satisfies more than half of all the seats, under the instructions standing at that moment. That offer was entered, hasn't been withdrawn, and has no date before today. The settlement's record has every seat, with each creditor's name beside their own sums.
+- A debt is only settled by an offer that satisfies more than half of all the seats, under the instructions standing at that moment. That offer was entered, hasn't been withdrawn, and has no date before today. A new settlement's record has every seat, with its creditor's name, its address, whether it was taken or disabled, and those of its own sums that counted.
 - A settlement never counts the sums of a member whose account is disabled at that moment.
 - Only the member who holds a seat changes its instructions.
 - Only the accountant makes a seat, and only the owner of the invited address takes it. It never passes to anyone else, or to the accountant, whose own address is never appointed.

@@ -10,6 +10,7 @@ import ./instructions { instruct, instructing }
 import ./main { play }
 import ./offers { offer, offering }
 import ./people { set_disabled_for }
+import ./state { held_by }
 
 // The call that the accountant would send from a page that's up to date.
 pub fn accepting(cast: Cast, number: Int) -> calls.ExportCall<()> {
@@ -37,9 +38,9 @@ test "only the accountant accepts, and the record outlasts the committee" with s
   play(() => {
     cast = set_up_majority()
     committee: List<Position> = [
-      Position { creditor: "Bank", terms: [by(600, "2027-04-01"), by(900, "2028-03-01")] },
-      Position { creditor: "Dyers", terms: [by(750, "2027-09-01")] },
-      Position { creditor: "Haulage", terms: [by(800, "2027-06-01")] },
+      held_by("bo", "Bank", [by(600, "2027-04-01"), by(900, "2028-03-01")]),
+      held_by("cy", "Dyers", [by(750, "2027-09-01")]),
+      held_by("di", "Haulage", [by(800, "2027-06-01")]),
     ]
     expect cast.file().committee == committee
     expect cast.bo.send(accepting(cast, 1)) fails e and e.kind is :forbidden
@@ -414,7 +415,7 @@ test "nothing that others do to an open debt stops a member from withdrawing the
     withdrawing = instructing(cast, cast.bo, [])
     interruptions[each(0..interruptions.size)].play(edit cast, edit model)
     _ = cast.bo.send(withdrawing)
-    expect cast.file().committee[0] == Position { creditor: "Bank", terms: [] }
+    expect cast.file().committee[0] == held_by("bo", "Bank", [])
   })
 }
 

@@ -257,9 +257,11 @@ pub fn State.committee_on(self, accounts: Members, reader: Reader, debt_id: Str)
   @seats.all().under(reader.owner).to_list().map(((key, seat)) => {
     standing = opened(@instructions.get((key.0, debt_id, key.1)), reader)
     stated = standing?.instructions.terms else []
+    tenure = tenure_of(accounts, seat)
     Position {
       creditor: seat.creditor,
-      terms: if tenure_of(accounts, seat) is :disabled { [] } else { stated },
+      terms: if tenure is :disabled { [] } else { stated },
+      occupant: Occupant { email: seat.email, tenure },
     }
   })
 }

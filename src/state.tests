@@ -253,7 +253,16 @@ test "an offer never changes" {
   expect refusal("ann", current => current.offers.remove(("mill", "kestrel", 1))) == final_rule
 }
 
-const bank_in_favor = Position { creditor: "Bank", terms: [by(600, "2027-04-01")] }
+pub fn held_by(
+  name: Str,
+  creditor: Str,
+  terms: support.Terms,
+  tenure: Tenure = :active,
+) -> Position {
+  Position { creditor, terms, occupant: Occupant { email: "{name}@example.com", tenure } }
+}
+
+const bank_in_favor = held_by("bo", "Bank", [by(600, "2027-04-01")])
 
 pub const agreed = Settlement {
   offer_number: 1,
@@ -294,7 +303,7 @@ test "a settlement needs a majority of the whole committee, as it stands" {
   var tied = sample_state()
   tied.seats.insert(("mill", "dyers"), dyers)
   expect refusal_to_settle(agreed, tied) == majority_rule
-  silent = Position { creditor: "Dyers", terms: [] }
+  silent = held_by("cy", "Dyers", [], :invited)
   expect refusal_to_settle(Settlement { ..agreed, committee: [bank_in_favor, silent] }, tied)
     == majority_rule
 }
@@ -304,8 +313,8 @@ test "a settlement's record has each creditor's name beside their own instructio
   three.seats.insert(("mill", "dyers"), dyers)
   three.seats.insert(("mill", "haulage"), Seat { creditor: "Haulage", email: "di@example.com" })
   three.instructions.insert(("mill", "kestrel", "haulage"), asking_for(500))
-  silent = Position { creditor: "Dyers", terms: [] }
-  haulage = Position { creditor: "Haulage", terms: [by(500, "2027-04-01")] }
+  silent = held_by("cy", "Dyers", [], :invited)
+  haulage = held_by("di", "Haulage", [by(500, "2027-04-01")], :invited)
   faithful: List<Position> = [bank_in_favor, silent, haulage]
   expect refusal_to_settle(Settlement { ..agreed, committee: faithful }, three) is none
 
@@ -315,6 +324,15 @@ test "a settlement's record has each creditor's name beside their own instructio
     haulage,
   ]
   expect refusal_to_settle(Settlement { ..agreed, committee: swapped }, three) == majority_rule
+}
+
+test "a new settlement's record says who really held each seat" {
+  position = each(
+    Position { ..bank_in_favor, occupant: none },
+    held_by("cy", "Bank", bank_in_favor.terms),
+    held_by("bo", "Bank", bank_in_favor.terms, :invited),
+  )
+  expect refusal_to_settle(Settlement { ..agreed, committee: [position] }) == majority_rule
 }
 
 test "a settlement doesn't count the sums of a member whose account is disabled" {

@@ -15,6 +15,7 @@ pub data Stance {
   terms: List<Term>,
   if_silent: Text,
   set_aside: List<Term> = [],
+  email: Text? = none,
   comment: Text = "",
   since: Moment? = none,
   is_you: Bool = false,
@@ -42,7 +43,14 @@ fn why_silent(member: MemberStance) -> Str {
 }
 
 pub fn recorded(position: Position) -> Stance {
-  Stance { creditor: position.creditor, terms: position.terms, if_silent: "Stated no sum" }
+  Position { creditor, terms, occupant } = position
+  if_silent = match occupant?.tenure {
+    some(:invited) => "Hadn't taken their seat"
+    some(:disabled) => "Their account was disabled, so their sums didn't count"
+    some(:active) | none => "Stated no sum"
+  }
+
+  Stance { creditor, terms, if_silent, email: occupant?.email }
 }
 
 pub view Stances(committee: [Stance], offer: Schedule?, currency: Currency, today: time.Date) {
@@ -61,6 +69,7 @@ view StanceRow(stance: Stance, offer: Schedule?, currency: Currency, today: time
         {stance.creditor}
         if stance.is_you { <span class="muted">" (you)"</span> }
       </strong>
+      if stance.email is some(email) { <small class="muted">{email}</small> }
       if offer is some(schedule) {
         if support.satisfies(schedule, stance.terms) {
           <span class="mark success"><Icon name={icons.check}/>"Satisfied"</span>
