@@ -149,6 +149,38 @@ test "a disabled member's sums don't count until they're enabled, but their seat
   })
 }
 
+test "the accountant can't replace the committee alone, and then settle for £1" with scenarios {
+  play(() => {
+    (cast, twin) = (set_up_majority(), joined("twin"))
+    Cast { ann, case_id, .. } = copy cast
+    committee = cast.file().committee
+    for position in committee {
+      ann.send(Server.committee.remove(case_id, seat_of(ann, case_id, position.creditor), "Gone"))
+    }
+
+    ann.send(appointing(case_id, "Bank.", "twin"))
+    expect cast.file().committee == committee
+    expect twin.send(Server.committee.invitations()).is_empty()
+    expect ann.send(accepting(cast, offer(cast, [on(1, "2027-03-02")]))) fails e
+      and e.message.contains("0 of 3, and needs 2")
+  })
+}
+
+test "the accountant can't write off alone a debt that has had instructions" with scenarios {
+  play(() => {
+    cast = set_up_case()
+    instruct(cast, cast.bo, [by(900, "2027-04-01")])
+    match each(0..3) {
+      0 => {}
+      1 => instruct(cast, cast.bo, [])
+      else => resign_from(cast.bo, cast.case_id, "Bank")
+    }
+
+    cast.ann.send(cast.closing())
+    expect cast.file().outcome is :open
+  })
+}
+
 test "a withdrawn offer isn't accepted" with scenarios {
   play(() => {
     cast = set_up_majority()
