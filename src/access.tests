@@ -114,12 +114,15 @@ fn set_up_users(name: Str) -> Customer {
 fn set_up_busy_case(name: Str) -> (Cast, TestClient) {
   ann = joined(name)
   case_id = open_case(ann, "Mills {name}")
-  bo = seated(ann, case_id, "Bank {name}", "bo-{name}")
-  cy = seated(ann, case_id, "Dyers {name}", "cy-{name}")
-  di = seated(ann, case_id, "Haulage {name}", "di-{name}")
-  leaver = seated(ann, case_id, "Leavers {name}", "left-{name}")
+  members = seated(
+    ann,
+    case_id,
+    [("Bank", "bo"), ("Dyers", "cy"), ("Haulage", "di"), ("Leavers", "left")].map(
+      ((creditor, person)) => (rows.Name("{creditor} {name}"), Text("{person}-{name}"))
+    ),
+  )
   debt_id = ann.send(Server.debts.enter(case_id, owed_by("Kestrel {name}", 1_000)))
-  cast = Cast { ann, bo, cy, di, case_id, debt_id }
+  cast = Cast { ann, bo: members[0], cy: members[1], di: members[2], case_id, debt_id }
   settled = cast.with_debt("Osprey {name}", 900)
   for debt in [copy cast, copy settled] {
     for member in [copy cast.bo, copy cast.cy, copy cast.di] {
@@ -134,5 +137,5 @@ fn set_up_busy_case(name: Str) -> (Cast, TestClient) {
   cast.ann.send(
     accepting(settled, cast.ann.send(Server.offers.revise(case_id, settled.debt_id, 1, revised)))
   )
-  (cast, leaver)
+  (cast, members[3])
 }

@@ -10,12 +10,14 @@ pub fn appointing(case_id: Str, creditor: Name, name: Str) -> calls.ExportCall<(
   Server.committee.appoint(case_id, creditor, address)
 }
 
-// Appoints someone new for `creditor`, and has them join and take their seat.
-pub fn seated(accountant: TestClient, case_id: Str, creditor: Name, name: Str) -> TestClient {
-  accountant.send(appointing(case_id, creditor, name))
-  member = joined(name)
-  take_first_seat(member)
-  member
+// Appoints a whole first committee, given each creditor and its person, before any of them sits.
+pub fn seated(accountant: TestClient, case_id: Str, seats: [(Name, Text)]) -> List<TestClient> {
+  for (creditor, name) in seats { accountant.send(appointing(case_id, creditor, name)) }
+  seats.map(((_, name)) => {
+    member = joined(name)
+    take_first_seat(member)
+    member
+  })
 }
 
 pub fn take_first_seat(member: TestClient) {
@@ -88,7 +90,8 @@ test "only the accountant appoints and removes, and whoever leaves loses the cas
   play(() => {
     ann = joined("ann")
     case_id = open_case(ann, "Harlow Mills")
-    (bo, cy) = (seated(ann, case_id, "Bank", "bo"), seated(ann, case_id, "Dyers", "cy"))
+    members = seated(ann, case_id, [("Bank", "bo"), ("Dyers", "cy")])
+    (bo, cy) = (members[0], members[1])
     removing = Server.committee.remove(case_id, seat_of(ann, case_id, "Dyers"), "Paid in full")
     expect bo.send(removing) fails e and e.kind is :forbidden
     expect bo.send(appointing(case_id, "Friend", "di")) fails e and e.kind is :forbidden
@@ -139,7 +142,7 @@ test "a removal needs a reason, which the rest of the committee can read"
   play(() => {
     ann = joined("ann")
     case_id = open_case(ann, "Harlow Mills")
-    (bo, _) = (seated(ann, case_id, "Bank", "bo"), seated(ann, case_id, "Dyers", "cy"))
+    bo = seated(ann, case_id, [("Bank", "bo"), ("Dyers", "cy")])[0]
     office = ann.open_tab("/cases/{case_id}/committee")
     office.click("Remove Dyers")
     office.type("Reason", " ")

@@ -21,11 +21,9 @@ pub data Cast {
 pub fn set_up_case(time_zone: Str = "Europe/London") -> Cast {
   ann = joined("ann")
   case_id = open_case(ann, "Harlow Mills", time_zone)
-  bo = seated(ann, case_id, "Bank", "bo")
-  cy = seated(ann, case_id, "Dyers", "cy")
-  di = seated(ann, case_id, "Haulage", "di")
+  members = seated(ann, case_id, [("Bank", "bo"), ("Dyers", "cy"), ("Haulage", "di")])
   debt_id = ann.send(Server.debts.enter(case_id, owed_by("Kestrel", 1_000)))
-  Cast { ann, bo, cy, di, case_id, debt_id }
+  Cast { ann, bo: members[0], cy: members[1], di: members[2], case_id, debt_id }
 }
 
 pub fn owed_by(debtor: Name, amount: Amount) -> Particulars { Particulars { debtor, amount } }

@@ -17,14 +17,14 @@ test "the history says who changed the committee, with the newest first" with sc
     ann = joined("ann")
     case_id = open_case(ann, "Harlow Mills")
     _ = open_case(ann, "Another Company")
-    bo = seated(ann, case_id, "Bank", "bo")
     ann.send(appointing(case_id, "Dyers", "cy"))
     ann.send(Server.committee.remove(case_id, seat_of(ann, case_id, "Dyers"), "Paid in full"))
+    bo = seated(ann, case_id, [("Bank", "bo")])[0]
     lines = bo.send(Server.history.page(case_id, none)).lines
-    expect lines.map(it => it.author) == ["ann", "ann", "bo", "ann", "ann"]
+    expect lines.map(it => it.author) == ["bo", "ann", "ann", "ann", "ann"]
     expect lines.map(it => it.event) == [
-      :removed("Dyers", "Paid in full"), :appointed("Dyers", "cy@example.com"), :took_seat("Bank"),
-      :appointed("Bank", "bo@example.com"), :opened,
+      :took_seat("Bank"), :appointed("Bank", "bo@example.com"), :removed("Dyers", "Paid in full"),
+      :appointed("Dyers", "cy@example.com"), :opened,
     ]
   })
 }
@@ -71,10 +71,10 @@ test "every kind of change is read back with its author, its debt and its time" 
     expected: List<(Int, Text, Text?, Event)> = [
       (9, "ann", none, :opened),
       (9, "ann", none, :appointed("Bank", "bo@example.com")),
-      (9, "bo", none, :took_seat("Bank")),
       (9, "ann", none, :appointed("Dyers", "cy@example.com")),
-      (9, "cy", none, :took_seat("Dyers")),
       (9, "ann", none, :appointed("Haulage", "di@example.com")),
+      (9, "bo", none, :took_seat("Bank")),
+      (9, "cy", none, :took_seat("Dyers")),
       (9, "di", none, :took_seat("Haulage")),
       (9, "ann", "Kestrel", :entered_debt(owed_by("Kestrel", 1_000))),
       (10, "ann", none, :appointed("Weavers", "ed@example.com")),

@@ -166,7 +166,7 @@ test "an accountant is mailed at any address that they could join with" with sce
       each(("zoë@example.com", "zoë@example.com"), ("jo@müller.de", "jo@xn--mller-kva.de"))
     accountant = joined_at(address)
     case_id = open_case(accountant, "Harlow Mills")
-    bo = seated(accountant, case_id, "Bank", "bo")
+    bo = seated(accountant, case_id, [("Bank", "bo")])[0]
     sent = mail_after(() => resign_from(bo, case_id, "Bank"))
     expect sent.size == 1 and sent[0].starts_with("{on_the_wire}\n")
   })
