@@ -1,8 +1,9 @@
 // The rules that tie a case's history to what happened in it. Each row that changes has one new
 // entry that tells of it, and each new entry tells of a row that changed.
 import server/private_rows { Private, Reader }
+import ../share/agreement { Answer }
 import ../share/support
-import ./rows { Debt, Entry, Event, Offer, Seat, Standing }
+import ./rows { Debt, Ending, Entry, Event, Offer, Proposal, Seat, Standing }
 import ./rules { ReaderFor }
 import ./state { State, opened }
 
@@ -72,6 +73,42 @@ pub fn changes_are_recorded(
   cases and seats and debts and instructions and offers and withdrawals
 }
 
+pub fn proposals_are_recorded(
+  before: State,
+  after: State,
+  by: Signature,
+  reader_for: ReaderFor,
+) -> Bool {
+  proposals = after.proposals.all_changes(before.proposals, ((case_id, number), _, now) => {
+    proposal = opened(now, reader_for(case_id)) else return false
+    is_told_once(before, after, by, case_id, proposal.debt_id(), :proposed(number, proposal))
+  })
+
+  answers = after.answers.all_changes(before.answers, ((case_id, number, seat_id), _, now) => {
+    reader = reader_for(case_id)
+    proposal = opened(before.proposals.get((case_id, number)), reader) else return false
+    seat = before.seats.get((case_id, seat_id))
+    event = answer_event(number, seat, opened(now, reader)) else return false
+    is_told_once(before, after, by, case_id, proposal.debt_id(), event)
+  })
+
+  endings = after.endings.all_changes(before.endings, ((case_id, number), _, now) => {
+    proposal =
+      opened(before.proposals.get((case_id, number)), reader_for(case_id)) else return false
+    ending = now else return false
+    is_told_once(
+      before,
+      after,
+      by,
+      case_id,
+      proposal.debt_id(),
+      ending_event(number, proposal, ending),
+    )
+  })
+
+  proposals and answers and endings
+}
+
 fn is_told_once(
   before: State,
   after: State,
@@ -90,7 +127,9 @@ pub fn entries_are_true(before: State, after: State, by: Signature, reader_for: 
   after.history.all_changes(before.history, ((case_id, _), _, row) => {
     reader = reader_for(case_id)
     entry = opened(row, reader) else return false
-    if entry.debt_id is some(debt_id) {
+    if entry.event is :proposed(number, _) | :answered(number, _, _) | :withdrew_proposal(number) {
+      happened_to_proposal(before, after, reader, number, entry)
+    } else if entry.debt_id is some(debt_id) {
       happened_to_debt(before, after, reader, debt_id, entry.event)
     } else {
       happened_to_case(before, after, by, case_id, entry)
@@ -155,7 +194,38 @@ fn happened_to_debt(
       | :declined(_)
       | :resigned(_)
       | :removed(_, _)
-      | :instructed(_, _) => false
+      | :instructed(_, _)
+      | :proposed(_, _)
+      | :answered(_, _, _)
+      | :withdrew_proposal(_) => false
+  }
+}
+
+fn happened_to_proposal(
+  before: State,
+  after: State,
+  reader: Reader,
+  number: Int,
+  entry: Entry,
+) -> Bool {
+  case_id = reader.owner
+  key = (case_id, number)
+  proposal = opened(after.proposals.get(key), reader) else return false
+  if entry.debt_id != proposal.debt_id() { return false }
+  match entry.event {
+    :proposed(_, told) => told == proposal and not before.proposals.has(key)
+    :withdrew_proposal(_) =>
+      after.endings.get(key) is some(:withdrawn) and not before.endings.has(key)
+    else => {
+      fits_no_row = after.answers.all_changes(before.answers, (changed, _, now) => {
+        changed.0 != case_id
+          or changed.1 != number
+          or answer_event(number, before.seats.get((case_id, changed.2)), opened(now, reader))
+            != entry.event
+      })
+
+      not fits_no_row
+    }
   }
 }
 
@@ -179,7 +249,7 @@ fn tells_of_seat(entry: Entry, by: Signature, is_accountant: Bool, was: Seat?, n
   }
 }
 
-// This and the next two return none for a change that no event describes.
+// This and the next three return none for a change that no event describes.
 fn debt_event(was: Debt?, now: Debt?) -> Event? {
   Debt { particulars, outcome } = try now
   match outcome {
@@ -203,4 +273,18 @@ fn instructions_event(seat: Seat?, now: Standing?) -> Event? {
 
 fn offer_event(number: Int, now: Offer?) -> Event? {
   :entered_offer(number, support.total((try now).schedule))
+}
+
+fn answer_event(number: Int, seat: Seat?, now: Answer?) -> Event? {
+  :answered(number, (try seat).creditor, try now)
+}
+
+// A proposal that's carried out is told by the change itself, which therefore has to be made.
+fn ending_event(number: Int, proposal: Proposal, ending: Ending) -> Event {
+  if ending is :withdrawn { return :withdrew_proposal(number) }
+  match proposal {
+    :appoint(creditor, email) => :appointed(creditor, email)
+    :remove(_, creditor, reason) => :removed(creditor, reason)
+    :close(_, reason) => :closed_debt(reason)
+  }
 }

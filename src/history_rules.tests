@@ -3,12 +3,13 @@
 import ../share/support { by }
 import ./rows { Particulars }
 import ./state {
-  add_entry, agreed, asked_for, asking_for, bos, dyers, kestrel, mill, offer_of, put_debt,
-  put_offer, refusal, sample_state, tell, withdraw_offer,
+  add_entry, agreed, agreed_to, end, put_answer, put_proposal, asked_for, asking_for, bos, dyers,
+  kestrel, mill, offer_of, put_debt, put_offer, refusal, sample_state, tell, withdraw_offer,
 }
 
 const signed_rule = "an entry in the history has its real author and time"
 const recorded_rule = "every change to a case is in its history"
+const minutes_rule = "every proposal, answer and ending is in the history"
 const truth_rule = "the history only tells of changes that were made"
 
 const osprey = Particulars { debtor: "Osprey", amount: 5 }
@@ -26,6 +27,14 @@ type Deed =
   | offer
   | withdraw
   | accept
+  | propose
+  | answer
+  | withdraw_proposal
+
+// The rule that asks for the change's entry.
+fn Deed.rule(self) -> Str {
+  if self is :propose | :answer | :withdraw_proposal { minutes_rule } else { recorded_rule }
+}
 
 // Makes the change, without its entry.
 fn Deed.make(self, edit current: State) {
@@ -39,6 +48,9 @@ fn Deed.make(self, edit current: State) {
     :offer => put_offer(edit current, 2, offer_of(7))
     :withdraw => withdraw_offer(edit current)
     :accept => put_debt(edit current, Debt { ..kestrel, outcome: :settled(agreed) })
+    :propose => put_proposal(edit current, 4, :close("kestrel", "Hopeless"))
+    :answer => put_answer(edit current, 1, "bank", :objects)
+    :withdraw_proposal => end(edit current, 3, :withdrawn)
   }
 }
 
@@ -55,15 +67,18 @@ fn Deed.entry(self) -> Entry {
     :offer => :entered_offer(2, 7)
     :withdraw => :withdrew_offer(1)
     :accept => :accepted(1, 1, 1)
+    :propose => :proposed(4, :close("kestrel", "Hopeless"))
+    :answer => :answered(1, "Bank", :objects)
+    :withdraw_proposal => :withdrew_proposal(3)
   }
 
   debt_id: Text? = match self {
-    :appoint | :remove | :resign => none
+    :appoint | :remove | :resign | :answer => none
     :enter => "osprey"
     else => "kestrel"
   }
 
-  author_id = if self is :resign | :instruct { "bo" } else { "ann" }
+  author_id = if self is :resign | :instruct | :answer { "bo" } else { "ann" }
   Entry { at: Moment.epoch(), author_id, event, debt_id }
 }
 
@@ -78,10 +93,10 @@ test "each change has one entry, in its own case and about its own debt" {
   for deed in Deed.all {
     entry = deed.entry()
     expect refusal_of(deed, [copy entry]) is none
-    expect refusal_of(deed, []) == recorded_rule
-    expect refusal_of(deed, [copy entry, copy entry]) == recorded_rule
-    expect refusal_of(deed, [copy entry], case_id: "other") == recorded_rule
-    expect refusal_of(deed, [Entry { ..entry, debt_id: "plover" }]) == recorded_rule
+    expect refusal_of(deed, []) == deed.rule()
+    expect refusal_of(deed, [copy entry, copy entry]) == deed.rule()
+    expect refusal_of(deed, [copy entry], case_id: "other") == deed.rule()
+    expect refusal_of(deed, [Entry { ..entry, debt_id: "plover" }]) == deed.rule()
   }
 
   expect refusal("ann", current => current.cases.put("other", mill)) == recorded_rule
@@ -99,7 +114,7 @@ test "one change's entry doesn't pass for another's, or slip in beside it" {
     for other in Deed.all {
       if other == deed { continue }
       entry = Entry { ..other.entry(), author_id: deed.entry().author_id }
-      expect refusal_of(deed, [copy entry]) == recorded_rule
+      expect refusal_of(deed, [copy entry]) == deed.rule()
       expect refusal_of(deed, [deed.entry(), entry]) == truth_rule
     }
   }
@@ -125,10 +140,16 @@ test "an entry has the right names and figures" {
     (:accept, :accepted(2, 1, 1)),
     (:accept, :accepted(1, 2, 1)),
     (:accept, :accepted(1, 1, 2)),
+    (:propose, :proposed(5, :close("kestrel", "Hopeless"))),
+    (:propose, :proposed(4, :close("kestrel", "Paid"))),
+    (:answer, :answered(2, "Bank", :objects)),
+    (:answer, :answered(1, "Dyers", :objects)),
+    (:answer, :answered(1, "Bank", :agrees)),
+    (:withdraw_proposal, :withdrew_proposal(2)),
   ]
 
   for (deed, event) in slips {
-    expect refusal_of(deed, [Entry { ..deed.entry(), event }]) == recorded_rule
+    expect refusal_of(deed, [Entry { ..deed.entry(), event }]) == deed.rule()
   }
 }
 
@@ -144,6 +165,8 @@ test "nobody adds an entry when nothing has happened" {
     :corrected_debt(kestrel.particulars),
     asked_for("Bank", 600),
     :entered_offer(1, 600),
+    :proposed(3, agreed_to[2]),
+    :answered(3, "Bank", :agrees),
   ]
   for event in stale {
     expect refusal(author_id, current => tell(edit current, author_id, event, "kestrel"))
@@ -169,6 +192,11 @@ test "a debt isn't edited under cover of closing it" {
     put_debt(edit current, Debt { particulars: annotated, outcome: :closed("Paid") })
     add_entry(edit current, "mill", Deed.close.entry())
   })
+}
+
+test "a proposal isn't marked as carried out unless its change is made" {
+  number = each(1..=3)
+  expect refusal("ann", current => end(edit current, number)) == minutes_rule
 }
 
 test "only its invitee is said to have taken or declined a seat" {

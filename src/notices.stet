@@ -8,7 +8,7 @@ import server/jobs
 import server/mail
 import ./allowances { spend }
 import ./mail_settings { Mailer }
-import ./rows { Event, Seat }
+import ./rows { Event, Proposal, Seat }
 import ./state { database, State }
 
 // `case_id` is none for someone who can't open the case.
@@ -58,12 +58,24 @@ fn news_of(event: Event) -> Text? {
     :accepted(_, satisfied, seats) =>
       "The accountant has accepted an offer that satisfied {satisfied} of {seats}."
     :closed_debt(_) => "The accountant has closed a debt without a settlement."
+    :proposed(_, proposal) =>
+      "The accountant proposes to {gist_of(proposal)}. Please agree or object."
     :opened
+      | :answered(_, _, _)
+      | :withdrew_proposal(_)
       | :took_seat(_)
       | :corrected_debt(_)
       | :gave_instructions(_, _)
       | :instructed(_, _)
       | :withdrew_offer(_) => none
+  }
+}
+
+fn gist_of(proposal: Proposal) -> Text {
+  match proposal {
+    :appoint(creditor, email) => "appoint {creditor} ({email}) to the committee"
+    :remove(_, creditor, _) => "remove {creditor} from the committee"
+    :close(_, _) => "close a debt without a settlement"
   }
 }
 
@@ -84,6 +96,10 @@ spec fn differ_only_in_secrets(event: Event, other: Event) -> Bool {
     :instructed(creditor, _) => other is :instructed(same, _) and same == creditor
     :entered_offer(_, _) => other is :entered_offer(_, _)
     :withdrew_offer(_) | :accepted(_, _, _) => other == event
+    :proposed(_, :appoint(_, _)) | :answered(_, _, _) | :withdrew_proposal(_) => other == event
+    :proposed(_, :remove(_, creditor, _)) =>
+      other is :proposed(_, :remove(_, same, _)) and same == creditor
+    :proposed(_, :close(_, _)) => other is :proposed(_, :close(_, _))
   }
 }
 

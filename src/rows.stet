@@ -1,6 +1,7 @@
 // The rows that the server saves. A form shows the message that follows each `where`.
 import time
 import tzdata
+import ../share/agreement { Answer }
 import ../share/money { Amount, Currency, Money }
 import ../share/support { Position, Schedule, Terms }
 
@@ -64,6 +65,19 @@ pub data Standing { instructions: Instructions, since: Moment }
 
 pub data Offer { schedule: Schedule, note: Note, entered_at: Moment }
 
+// A change that the accountant can only make with the committee's agreement.
+pub type Proposal =
+  | appoint(creditor: Name, email: Text)
+  | remove(seat_id: Text, creditor: Text, reason: Reason)
+  | close(debt_id: Text, reason: Reason)
+
+pub fn Proposal.debt_id(self) -> Text? {
+  if self is :close(id, _) { id } else { none }
+}
+
+// How the accountant ended a proposal.
+pub type Ending = carried_out | withdrawn
+
 // Something that happened in a case.
 pub type Event =
   | opened
@@ -80,6 +94,9 @@ pub type Event =
   | entered_offer(number: Int, total: Money)
   | withdrew_offer(number: Int)
   | accepted(number: Int, satisfied: Int, seats: Int)
+  | proposed(number: Int, proposal: Proposal)
+  | answered(number: Int, creditor: Text, answer: Answer)
+  | withdrew_proposal(number: Int)
 
 pub data Entry { at: Moment, author_id: Text, event: Event, debt_id: Text? = none }
 

@@ -18,11 +18,13 @@ pub fn cases_are_fixed(before: State, after: State, user_id: Str) -> Bool {
 
 // A row with another owner couldn't be read, so a member's instructions would count as none.
 pub fn rows_belong_to_their_case(before: State, after: State) -> Bool {
-  State { debts, instructions, offers, history, .. } = after
+  State { debts, instructions, offers, history, proposals, answers, .. } = after
   debts.all_changes(before.debts, (key, _, row) => belongs_to(key.0, row))
     and instructions.all_changes(before.instructions, (key, _, row) => belongs_to(key.0, row))
     and offers.all_changes(before.offers, (key, _, row) => belongs_to(key.0, row))
     and history.all_changes(before.history, (key, _, row) => belongs_to(key.0, row))
+    and proposals.all_changes(before.proposals, (key, _, row) => belongs_to(key.0, row))
+    and answers.all_changes(before.answers, (key, _, row) => belongs_to(key.0, row))
 }
 
 fn belongs_to<T>(case_id: Str, row: Private<T>?) -> Bool { row is none or row?.owner == case_id }
@@ -85,13 +87,14 @@ fn starts_to_share(old_seat: Seat?, seat: Seat, other: Seat) -> Bool {
     or (seat.holder_id is some(id) and id == other.holder_id and id != old_seat?.holder_id)
 }
 
-// Instructions outlive their seat, so a new seat under an old id would be counted by them.
-pub fn new_seats_are_uninstructed(before: State, after: State) -> Bool {
+// Instructions and answers outlive their seat, so a new seat under an old id would inherit them.
+pub fn new_seats_are_blank(before: State, after: State) -> Bool {
   after.seats.all_changes(before.seats, ((case_id, seat_id), old_seat, _) => {
-    old_seat is not none or after.debts.all()
-      .under(case_id)
-      .keys()
-      .all(key => { not after.instructions.has((case_id, key.1, seat_id)) })
+    if old_seat is not none { return true }
+    debts = after.debts.all().under(case_id).keys()
+    proposals = after.proposals.all().under(case_id).keys()
+    debts.all(key => not after.instructions.has((case_id, key.1, seat_id)))
+      and proposals.all(key => not after.answers.has((case_id, key.1, seat_id)))
   })
 }
 
@@ -198,6 +201,31 @@ fn is_of_live_offer(db: State, reader: Reader, debt_id: Str, settlement: Settlem
     and not support.has_lapsed(settlement.schedule, case.today(settlement.accepted_at))
 }
 
+// ## Proposals
+
+pub fn proposals_are_the_accountants(
+  before: State,
+  after: State,
+  user_id: Str,
+  reader_for: ReaderFor,
+) -> Bool {
+  after.proposals.all_changes(before.proposals, ((case_id, _), _, _) => {
+    before.is_accountant(user_id, case_id)
+  })
+    and after.endings.all_changes(before.endings, ((case_id, number), _, _) => {
+      before.is_accountant(user_id, case_id)
+        and before.open_proposal(reader_for(case_id), number) is not none
+    })
+}
+
+pub fn answers_are_own(before: State, after: State, user_id: Str, reader_for: ReaderFor) -> Bool {
+  after.answers.all_changes(before.answers, ((case_id, number, seat_id), _, new_row) => {
+    new_row is not none
+      and before.seats.get((case_id, seat_id))?.holder_id == user_id
+      and before.open_proposal(reader_for(case_id), number) is not none
+  })
+}
+
 // ## Dates
 
 // A deadline that has passed since it was saved may stay.
@@ -224,5 +252,7 @@ pub fn dates_are_current(before: State, after: State, now: Moment, reader_for: R
 pub fn records_are_final(before: State, after: State) -> Bool {
   after.offers.all_old_rows(before.offers, _ => false)
     and after.withdrawals.all_old_rows(before.withdrawals, _ => false)
+    and after.proposals.all_old_rows(before.proposals, _ => false)
+    and after.endings.all_old_rows(before.endings, _ => false)
     and after.history.all_old_rows(before.history, _ => false)
 }

@@ -6,10 +6,11 @@ import server/members { Members }
 import server/private_rows { Private, Reader }
 import server/saved_state
 import server/store
+import ../share/agreement { Answer, Vote }
 import ../share/support { Occupant, Position, Tenure, Term }
 import ./history_rules
 import ./roles { Role }
-import ./rows { Allowance, Case, Debt, Entry, Offer, Seat, Standing }
+import ./rows { Allowance, Case, Debt, Ending, Entry, Offer, Proposal, Seat, Standing }
 import ./rules
 
 // A form shows the message that follows the `where`.
@@ -58,6 +59,13 @@ pub type State {
   pub withdrawals: store.Table<(Text, Text, Int), Moment> = store.Table(),
   pub history: store.Table<(Text, Text), Private<Entry>> = store.Table(),
 
+  // By case and number. One that ends by itself has no row in `endings`.
+  pub proposals: store.Table<(Text, Int), Private<Proposal>> = store.Table(),
+  pub endings: store.Table<(Text, Int), Ending> = store.Table(),
+
+  // By case, proposal and seat. A row outlives its seat, and is then ignored.
+  pub answers: store.Table<(Text, Int, Text), Private<Answer>> = store.Table(),
+
   // By what's limited, and the user or the case that it's limited for.
   pub allowances: store.Table<(Text, Text), Allowance> = store.Table(),
 }
@@ -97,6 +105,9 @@ pub State is saved_state.Stored {
       offers: _,
       withdrawals: _,
       history: _,
+      proposals: _,
+      endings: _,
+      answers: _,
       allowances: _,
     } = after
 
@@ -135,8 +146,8 @@ pub State is saved_state.Stored {
 
     // This can't be proved, since it rests on `tx.new_id` never giving the same id twice.
     tx.guard_rule(
-      "a new seat starts with no instructions",
-      rules.new_seats_are_uninstructed(before, after),
+      "a new seat starts with no instructions or answers",
+      rules.new_seats_are_blank(before, after),
     )
 
     kept_debts = tx.keeps_rule(
@@ -175,8 +186,20 @@ pub State is saved_state.Stored {
     )
     proved require kept_disabled_out
 
+    kept_proposals = tx.keeps_rule(
+      "only the accountant makes or ends a proposal",
+      rules.proposals_are_the_accountants(before, after, user_id, private_rows.read_as),
+    )
+    proved require kept_proposals
+
+    kept_answers = tx.keeps_rule(
+      "only a member gives or changes their own answer",
+      rules.answers_are_own(before, after, user_id, private_rows.read_as),
+    )
+    proved require kept_answers
+
     kept_records = tx.keeps_rule(
-      "offers, withdrawals and the history are never edited",
+      "offers, proposals, withdrawals and the history are never edited",
       rules.records_are_final(before, after),
     )
     proved require kept_records
@@ -199,6 +222,12 @@ pub State is saved_state.Stored {
       history_rules.changes_are_recorded(before, after, by, private_rows.read_as),
     )
     proved require kept_history
+
+    kept_minutes = tx.keeps_rule(
+      "every proposal, answer and ending is in the history",
+      history_rules.proposals_are_recorded(before, after, by, private_rows.read_as),
+    )
+    proved require kept_minutes
 
     kept_truth = tx.keeps_rule(
       "the history only tells of changes that were made",
@@ -268,6 +297,51 @@ pub fn State.committee_on(self, accounts: Members, reader: Reader, debt_id: Str)
 
 spec fn State.stated_by(self, reader: Reader, debt_id: Str, seat_id: Str) -> [Term] {
   opened(@instructions.row((reader.owner, debt_id, seat_id)), reader)?.instructions.terms else []
+}
+
+// A proposal, unless it has been carried out or withdrawn, or its seat or its debt has gone.
+pub fn State.open_proposal(self, reader: Reader, number: Int) -> Proposal? {
+  spec key = (reader.owner, number)
+  claim if result is not none { identical(result, opened(@proposals.row(key), reader)) }
+  claim (result is not none)
+    == (@endings.row(key) is none
+      and (match opened(@proposals.row(key), reader) {
+        none => false
+        some(:appoint(_, _)) => true
+        some(:remove(id, creditor, _)) => @seats.row((reader.owner, id))?.creditor == creditor
+        some(:close(id, _)) =>
+          opened(@debts.row((reader.owner, id)), reader)?.outcome is some(:open)
+      }))
+
+  case_id = reader.owner
+  if @endings.has((case_id, number)) { return none }
+  proposal = try opened(@proposals.get((case_id, number)), reader)
+  is_open = match proposal {
+    :appoint(_, _) => true
+    :remove(seat_id, creditor, _) => @seats.get((case_id, seat_id))?.creditor == creditor
+    :close(debt_id, _) => opened(@debts.get((case_id, debt_id)), reader)?.outcome is some(:open)
+  }
+
+  if is_open { proposal } else { none }
+}
+
+// Where every seat on a case's committee stands on a proposal right now.
+pub fn State.votes_on(self, accounts: Members, reader: Reader, number: Int) -> List<Vote> {
+  spec seats = @seats.all().under(reader.owner).to_list()
+  claim result.size == @seats.count_under(reader.owner)
+  claim every i in 0..result.size {
+    ((_, seat_id), seat) = seats[i]
+    result[i].creditor == seat.creditor
+      and result[i].tenure == tenure_of(accounts, seat)
+      and result[i].answer == opened(@answers.row((reader.owner, number, seat_id)), reader)
+  }
+
+  @seats.all().under(reader.owner).to_list().map(((key, seat)) => Vote {
+    seat_id: key.1,
+    creditor: seat.creditor,
+    tenure: tenure_of(accounts, seat),
+    answer: opened(@answers.get((key.0, number, key.1)), reader),
+  })
 }
 
 pub fn opened<T: Copy + Owned>(stored: Private<T>?, reader: Reader) -> T? {

@@ -36,7 +36,14 @@ fn entry_by(author_id: Str) -> Private<Entry> {
   Private("mill", Entry { at: Moment.epoch(), author_id, event: :opened })
 }
 
-// Ann's case has a debt, an offer of 600 for it, and one member, Bo, who would accept that.
+pub const agreed_to: List<Proposal> = [
+  :appoint("Dyers", "cy@example.com"),
+  :remove("bank", "Bank", "Paid"),
+  :close("kestrel", "Paid"),
+]
+
+// Ann's case has a debt, an offer of 600 for it, and one member, Bo, who would accept that. He has
+// also agreed to proposals 1 to 3, which are those above.
 pub fn sample_state() -> State {
   var sample = State {}
   sample.cases.insert("mill", mill)
@@ -44,6 +51,11 @@ pub fn sample_state() -> State {
   put_debt(edit sample, kestrel)
   sample.instructions.insert(("mill", "kestrel", "bank"), asking_for(600))
   put_offer(edit sample, 1, offer_of(600))
+  for i, proposal in agreed_to {
+    put_proposal(edit sample, i + 1, proposal)
+    put_answer(edit sample, i + 1, "bank", :agrees)
+  }
+
   sample.history.insert(("mill", "1"), entry_by("ann"))
   sample
 }
@@ -83,9 +95,11 @@ const particulars_rule = "a debtor and an amount are fixed by the first instruct
 const instructions_rule = "only a member changes their own instructions"
 const offer_rule = "only the accountant enters or withdraws an offer"
 const majority_rule = "a settlement needs a majority of the whole committee"
-const fresh_rule = "a new seat starts with no instructions"
+const fresh_rule = "a new seat starts with no instructions or answers"
 const dates_rule = "instructions and offers aren't backdated"
-const final_rule = "offers, withdrawals and the history are never edited"
+const final_rule = "offers, proposals, withdrawals and the history are never edited"
+const proposal_rule = "only the accountant makes or ends a proposal"
+const answer_rule = "only a member gives or changes their own answer"
 
 test "only staff can set someone else's name" {
   expect refusal("ann", current => current.names.put("ann", "Ann")) is none
@@ -156,9 +170,14 @@ test "nobody holds two seats on one committee, even under two addresses" {
   expect rules.seats_are_one_each(before, after) == (case_id == "other")
 }
 
-test "a new seat doesn't inherit the instructions of one that has gone" {
+test "a new seat doesn't inherit the instructions or the answers of one that has gone" {
   var vacated = sample_state()
-  vacated.instructions.insert(("mill", "kestrel", "dyers"), asking_for(1))
+  if each(false, true) {
+    vacated.instructions.insert(("mill", "kestrel", "dyers"), asking_for(1))
+  } else {
+    put_answer(edit vacated, 3, "dyers", :agrees)
+  }
+
   expect refusal("ann", before: vacated, current => add_seat(edit current, dyers)) == fresh_rule
 }
 
@@ -214,10 +233,12 @@ test "a private row is only saved as its own case's" {
   var saved = sample_state()
   standing = Standing { instructions: rows.Instructions {}, since: Moment.epoch() }
   entry = Entry { at: Moment.epoch(), author_id: "ann", event: :opened }
-  match each(0..4) {
+  match each(0..6) {
     0 => put_debt(edit saved, kestrel, owner)
     1 => saved.instructions.put(bos, Private(owner, standing))
     2 => saved.offers.put(("mill", "kestrel", 1), Private(owner, offer_of(1)))
+    3 => saved.proposals.put(("mill", 1), Private(owner, agreed_to[0]))
+    4 => saved.answers.put(("mill", 1, "bank"), Private(owner, Answer.agrees))
     else => saved.history.put(("mill", "1"), Private(owner, entry))
   }
 
@@ -367,6 +388,70 @@ test "nothing about a debt changes once it isn't open" {
   expect refusal("ann", before: ended, current => withdraw_offer(edit current)) == offer_rule
   expect refusal("bo", before: ended, current => current.instructions.put(bos, asking_for(1)))
     == instructions_rule
+}
+
+// ## Proposals
+
+pub fn put_proposal(edit current: State, number: Int, proposal: Proposal) {
+  current.proposals.put(("mill", number), Private("mill", proposal))
+}
+
+pub fn put_answer(edit current: State, number: Int, seat_id: Str, answer: Answer) {
+  current.answers.put(("mill", number, seat_id), Private("mill", answer))
+}
+
+pub fn end(edit current: State, number: Int, ending: Ending = :carried_out) {
+  current.endings.put(("mill", number), ending)
+}
+
+test "only the accountant makes or withdraws a proposal" {
+  user_id = each("ann", "bo")
+  expected: Text? = if user_id == "ann" { none } else { proposal_rule }
+  expect expected == refusal(user_id, current => {
+    put_proposal(edit current, 4, agreed_to[0])
+    tell(edit current, user_id, :proposed(4, agreed_to[0]))
+  })
+
+  expect expected == refusal(user_id, current => {
+    end(edit current, 1, :withdrawn)
+    tell(edit current, user_id, :withdrew_proposal(1))
+  })
+}
+
+test "a proposal is never edited" {
+  expect refusal("ann", current => put_proposal(edit current, 1, agreed_to[1])) == final_rule
+  expect refusal("ann", current => current.proposals.remove(("mill", 1))) == final_rule
+}
+
+test "only a member gives or changes their own answer" {
+  expect none == refusal("bo", current => {
+    put_answer(edit current, 1, "bank", :objects)
+    tell(edit current, "bo", :answered(1, "Bank", :objects))
+  })
+
+  other = each("ann", "cy", "")
+  expect refusal(other, current => put_answer(edit current, 1, "bank", :objects)) == answer_rule
+  expect refusal(other, current => current.answers.remove(("mill", 1, "bank"))) == answer_rule
+  expect refusal("bo", current => put_answer(edit current, 1, "dyers", :agrees)) == answer_rule
+}
+
+test "a proposal that has ended is never answered, ended again or reopened" {
+  var ended = sample_state()
+  match each(0..3) {
+    0 => end(edit ended, 3)
+    1 => end(edit ended, 3, :withdrawn)
+    else => put_debt(edit ended, Debt { ..kestrel, outcome: :settled(agreed) })
+  }
+
+  expect refusal("bo", before: ended, current => put_answer(edit current, 3, "bank", :objects))
+    == answer_rule
+  for ending in Ending.all {
+    if ended.endings.get(("mill", 3)) == ending { continue }
+    expect refusal("ann", before: ended, current => end(edit current, 3, ending)) == proposal_rule
+  }
+
+  end(edit ended, 1, :withdrawn)
+  expect refusal("ann", before: ended, current => current.endings.clear()) == proposal_rule
 }
 
 // ## Dates

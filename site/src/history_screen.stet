@@ -78,6 +78,15 @@ fn what_they_did(line: Line, currency: Currency) -> Text {
     :gave_instructions(creditor, instructions) =>
       what_they_ask(creditor, instructions.terms, currency)
     :instructed(creditor, terms) => what_they_ask(creditor, terms, currency)
+    :proposed(number, :appoint(creditor, email)) =>
+      "made proposal {number}, to appoint {creditor} ({email}) to the committee."
+    :proposed(number, :remove(_, creditor, reason)) =>
+      "made proposal {number}, to remove {creditor} from the committee: “{reason}”"
+    :proposed(number, :close(_, reason)) =>
+      "made proposal {number}, to close the debt without a settlement: “{reason}”"
+    :answered(number, creditor, :agrees) => "for {creditor} agreed to proposal {number}."
+    :answered(number, creditor, :objects) => "for {creditor} objected to proposal {number}."
+    :withdrew_proposal(number) => "withdrew proposal {number}."
   }
 }
 
