@@ -16,10 +16,10 @@ pub fn count_agreeing(votes: [Vote]) -> Size {
 
 pub fn is_agreed(votes: [Vote]) -> Bool {
   // Those who agree outnumber all who are disabled, object or have said nothing.
+  spec seated = votes.filter(it => it.tenure is not :invited)
   claim result
-    == (votes.count(it => it.tenure is :active and it.answer is some(:agrees))
-      > votes.count(it => it.tenure is :disabled)
-        + votes.count(it => it.tenure is :active and it.answer is not some(:agrees)))
+    == (seated.count(it => it.tenure is not :disabled and it.answer is some(:agrees))
+      > seated.count(it => it.tenure is :disabled or it.answer is not some(:agrees)))
 
   count_agreeing(votes) >= support.majority_of(count_seated(votes))
 }

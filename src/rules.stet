@@ -2,7 +2,7 @@
 // `before` and `after`, where a row is none before it's added, and after it's removed.
 import server/members { Members }
 import server/private_rows { Private, Reader }
-import ../share/support
+import ../share/support { Position }
 import ./rows { Seat, Settlement }
 import ./state { State, opened }
 
@@ -182,15 +182,33 @@ pub fn settlements_leave_out_the_disabled(
 ) -> Bool {
   after.debts.all_changes(before.debts, ((case_id, _), _, new_row) => {
     some(:settled(settlement)) = opened(new_row, reader_for(case_id))?.outcome else return true
-    seats = before.seats.all().under(case_id).to_list()
-    if seats.size != settlement.committee.size { return false }
-    for i, (_, seat) in seats {
-      is_disabled = seat.holder_id is some(id) and accounts.get(id)?.disabled == true
-      if is_disabled and not settlement.committee[i].terms.is_empty() { return false }
+    omits_disabled(before, accounts, case_id, settlement.committee)
+  })
+}
+
+pub fn omits_disabled(db: State, accounts: Members, case_id: Str, committee: [Position]) -> Bool {
+  spec listed = db.seats.all().under(case_id).to_list()
+  claim result
+    == (listed.size == committee.size
+      and (every i in 0..listed.size {
+        if is_locked_out(accounts, listed[i].1) { committee[i].terms.is_empty() }
+      }))
+
+  seats = db.seats.all().under(case_id).to_list()
+  if seats.size != committee.size { return false }
+  for i, (_, seat) in seats {
+    invariant every j in 0..i {
+      if is_locked_out(accounts, seats[j].1) { committee[j].terms.is_empty() }
     }
 
-    true
-  })
+    if is_locked_out(accounts, seat) and not committee[i].terms.is_empty() { return false }
+  }
+
+  true
+}
+
+fn is_locked_out(accounts: Members, seat: Seat) -> Bool {
+  seat.holder_id is some(id) and accounts.get(id)?.disabled == true
 }
 
 fn is_of_live_offer(db: State, reader: Reader, debt_id: Str, settlement: Settlement) -> Bool {

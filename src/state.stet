@@ -283,6 +283,8 @@ pub fn State.committee_on(self, accounts: Members, reader: Reader, debt_id: Str)
       })
   }
 
+  claim rules.omits_disabled(self, accounts, reader.owner, result)
+
   @seats.all().under(reader.owner).to_list().map(((key, seat)) => {
     standing = opened(@instructions.get((key.0, debt_id, key.1)), reader)
     stated = standing?.instructions.terms else []
