@@ -52,6 +52,9 @@ fn Deed.make(self, edit current: State) {
     :answer => put_answer(edit current, 1, "bank", :objects)
     :withdraw_proposal => end(edit current, 3, :withdrawn)
   }
+
+  // These three carry out the sample's proposals.
+  if [Deed.appoint, :remove, :close].find(self) is some(i) { end(edit current, i + 1) }
 }
 
 // The entry that belongs with the change.

@@ -2,8 +2,9 @@
 // `before` and `after`, where a row is none before it's added, and after it's removed.
 import server/members { Members }
 import server/private_rows { Private, Reader }
+import ../share/agreement
 import ../share/support { Position }
-import ./rows { Seat, Settlement }
+import ./rows { Proposal, Seat, Settlement }
 import ./state { State, opened }
 
 // Gives the Reader for a case. It's passed in so that no query can read a case by calling a rule.
@@ -242,6 +243,61 @@ pub fn answers_are_own(before: State, after: State, user_id: Str, reader_for: Re
       and before.seats.get((case_id, seat_id))?.holder_id == user_id
       and before.open_proposal(reader_for(case_id), number) is not none
   })
+}
+
+pub fn carried_proposals_are_agreed(
+  before: State,
+  after: State,
+  accounts: Members,
+  reader_for: ReaderFor,
+) -> Bool {
+  after.endings.all_changes(before.endings, ((case_id, number), _, ending) => {
+    ending is not some(:carried_out)
+      or agreement.is_agreed(before.votes_on(accounts, reader_for(case_id), number))
+  })
+}
+
+pub fn appointments_and_removals_are_proposed(
+  before: State,
+  after: State,
+  user_id: Str,
+  address: Text?,
+  reader_for: ReaderFor,
+) -> Bool {
+  after.seats.all_changes(before.seats, ((case_id, seat_id), old_seat, new_seat) => {
+    if not before.has_seated_member(case_id) { return true }
+    reader = reader_for(case_id)
+    match (old_seat, new_seat) {
+      (none, some(seat)) =>
+        carries_out(before, after, reader, it => it == :appoint(seat.creditor, seat.email))
+      (some(seat), none) => {
+        is_leaving = seat.holder_id == user_id or (seat.holder_id is none and address == seat.email)
+        is_leaving
+          or carries_out(before, after, reader, it => it is :remove(id, _, _) and id == seat_id)
+      }
+      else => true
+    }
+  })
+}
+
+pub fn closings_are_proposed(before: State, after: State, reader_for: ReaderFor) -> Bool {
+  after.debts.all_changes(before.debts, ((case_id, debt_id), _, new_row) => {
+    reader = reader_for(case_id)
+    some(:closed(reason)) = opened(new_row, reader)?.outcome else return true
+    not before.has_seated_member(case_id)
+      or not before.has_instructions(case_id, debt_id)
+      or carries_out(before, after, reader, it => it == :close(debt_id, reason))
+  })
+}
+
+// Whether this very change carries out one of the case's proposals that `fits`.
+fn carries_out(before: State, after: State, reader: Reader, fits: fn(Proposal) -> Bool) -> Bool {
+  none_fits = after.endings.all_changes(before.endings, (key, _, ending) => {
+    proposal = opened(before.proposals.get(key), reader) else return true
+    key.0 != reader.owner or ending is not some(:carried_out) or not fits(proposal)
+  })
+
+  not none_fits
 }
 
 // ## Dates

@@ -234,6 +234,20 @@ pub State is saved_state.Stored {
       history_rules.entries_are_true(before, after, by, private_rows.read_as),
     )
     proved require kept_truth
+
+    kept_agreement = tx.keeps_rule(
+      "a proposal needs more than half of the seated members",
+      rules.carried_proposals_are_agreed(before, after, tx.members, private_rows.read_as),
+    )
+    proved require kept_agreement
+
+    kept_oversight = tx.keeps_rule(
+      "once anyone is seated, appointing, removing and writing off take a proposal",
+      rules.appointments_and_removals_are_proposed(
+        before, after, user_id, address, private_rows.read_as,
+      ) and rules.closings_are_proposed(before, after, private_rows.read_as),
+    )
+    proved require kept_oversight
   }
 
   // A new release also tests these on all the saved rows, and doesn't start if one is broken.
@@ -253,10 +267,16 @@ pub State is saved_state.Stored {
 }
 
 pub fn State.is_accountant(self, user_id: Str, case_id: Str) -> Bool {
-  // The rules and the code share this function and the next, so each has a claim of its own.
+  // The rules and the code share this function and the next two, so each has a claim of its own.
   claim result == (@cases.row(case_id) is some(case) and case.accountant_id == user_id)
 
   @cases.get(case_id)?.accountant_id == user_id
+}
+
+pub fn State.has_seated_member(self, case_id: Str) -> Bool {
+  claim result == (any seat_id: Text { @seats.row((case_id, seat_id))?.holder_id is not none })
+
+  @seats.all().under(case_id).keys().any(key => @seats.get(key)?.holder_id is not none)
 }
 
 pub fn State.has_instructions(self, case_id: Str, debt_id: Str) -> Bool {

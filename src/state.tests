@@ -60,6 +60,12 @@ pub fn sample_state() -> State {
   sample
 }
 
+fn with_nobody_seated() -> State {
+  var sample = sample_state()
+  sample.seats.put(("mill", "bank"), Seat { ..bank, holder_id: none })
+  sample
+}
+
 // Returns the first rule that stops `user_id` from making this edit. Each test names the rule that
 // it expects, so that another can't be what refuses it. The history's rules come after most, so
 // only an edit that gets that far needs to `tell` of itself.
@@ -99,6 +105,8 @@ const fresh_rule = "a new seat starts with no instructions or answers"
 const dates_rule = "instructions and offers aren't backdated"
 const final_rule = "offers, proposals, withdrawals and the history are never edited"
 const proposal_rule = "only the accountant makes or ends a proposal"
+const agreement_rule = "a proposal needs more than half of the seated members"
+const oversight_rule = "once anyone is seated, appointing, removing and writing off take a proposal"
 const answer_rule = "only a member gives or changes their own answer"
 
 test "only staff can set someone else's name" {
@@ -125,6 +133,7 @@ fn open_other(edit current: State) {
 
 fn add_seat(edit current: State, seat: Seat) {
   current.seats.put(("mill", "dyers"), seat)
+  if seat == dyers { end(edit current, 1) }
   tell(edit current, "ann", :appointed(seat.creditor, seat.email))
 }
 
@@ -158,7 +167,8 @@ test "a new creditor's name is on one line, and an older one that isn't can stay
 
 test "no address or creditor is given a second seat" {
   second = each(Seat { ..dyers, email: bank.email }, Seat { ..dyers, creditor: bank.creditor })
-  expect refusal("ann", current => add_seat(edit current, second)) == one_each_rule
+  expect refusal("ann", before: with_nobody_seated(), current => add_seat(edit current, second))
+    == one_each_rule
 }
 
 test "nobody holds two seats on one committee, even under two addresses" {
@@ -191,6 +201,7 @@ test "only the accountant changes a debt, which stays in its case" {
   closed = Debt { ..kestrel, outcome: :closed("Paid") }
   expect none == refusal("ann", current => {
     put_debt(edit current, closed)
+    end(edit current, 3)
     tell(edit current, "ann", :closed_debt("Paid"), "kestrel")
   })
 
@@ -452,6 +463,78 @@ test "a proposal that has ended is never answered, ended again or reopened" {
 
   end(edit ended, 1, :withdrawn)
   expect refusal("ann", before: ended, current => current.endings.clear()) == proposal_rule
+}
+
+// Makes and tells of the change that the sample's proposal asks for, without ending that.
+fn make_change(edit current: State, number: Int) {
+  match number {
+    1 => {
+      current.seats.put(("mill", "dyers"), dyers)
+      tell(edit current, "ann", :appointed("Dyers", "cy@example.com"))
+    }
+    2 => {
+      current.seats.remove(("mill", "bank"))
+      tell(edit current, "ann", :removed("Bank", "Paid"))
+    }
+    else => {
+      put_debt(edit current, Debt { ..kestrel, outcome: :closed("Paid") })
+      tell(edit current, "ann", :closed_debt("Paid"), "kestrel")
+    }
+  }
+}
+
+test "the accountant only acts alone while nobody is seated" {
+  number = each(1..=3)
+  expect refusal("ann", current => make_change(edit current, number)) == oversight_rule
+  expect none
+    == refusal("ann", before: with_nobody_seated(), current => make_change(edit current, number))
+}
+
+test "a debt that has had no instructions is closed with no proposal" {
+  var uninstructed = sample_state()
+  uninstructed.instructions.clear()
+  expect refusal("ann", before: uninstructed, current => make_change(edit current, 3)) is none
+}
+
+test "one proposal doesn't cover another's change" {
+  (carried, other) = each((1, 2), (2, 3), (3, 1))
+  expect oversight_rule == refusal("ann", current => {
+    for number in [carried, other] { make_change(edit current, number) }
+    end(edit current, carried)
+  })
+}
+
+test "a proposal needs more than half of those who are seated, as they now answer" {
+  (number, variation) = (each(1..=3), each(0..5))
+  var before = sample_state()
+  haulage = Seat { creditor: "Haulage", email: "di@example.com" }
+  match variation {
+    0 => {}
+    1 => before.seats.insert(("mill", "haulage"), haulage)
+    2 => before.seats.insert(("mill", "haulage"), Seat { ..haulage, holder_id: "di" })
+    3 => put_answer(edit before, number, "bank", :objects)
+    else => {
+      before.answers.remove(("mill", number, "bank"))
+      put_answer(edit before, number, "gone", :agrees)
+    }
+  }
+
+  expected: Text? = if variation <= 1 { none } else { agreement_rule }
+  expect expected == refusal("ann", before: before, current => {
+    make_change(edit current, number)
+    end(edit current, number)
+  })
+}
+
+test "a proposal doesn't count the agreement of a member whose account is disabled" {
+  is_disabled = each(false, true)
+  (accounts, holder_id) = one_account(is_disabled)
+  var before = sample_state()
+  before.seats.put(("mill", "bank"), Seat { ..bank, holder_id })
+  var after = copy before
+  end(edit after, 1)
+  expect rules.carried_proposals_are_agreed(before, after, accounts, private_rows.read_as)
+    == not is_disabled
 }
 
 // ## Dates
