@@ -3,14 +3,12 @@
 ## Open questions
 The brief is silent on these. Each has the answer that the app gives today. **Hold the release until 1, 8 and 9 are answered,** since each lets the accountant get around the committee with every proof still true.
 
-1. **Who decides who is on the committee?** The accountant does, alone and with effect at once. So they can remove every member, appoint a second address of their own under a real creditor's name, and settle a £1,000 debt for £1. The printed record then shows that creditor as satisfied. Those who were removed are emailed, but can't open the history, and don't hear of the settlement. Should a change need the committee's consent, or only count after a few days' notice?
 2. **"Within a month" of what?** A deadline is a calendar date that the member chooses, and it doesn't move. The form offers "1 month", "1 year" and so on, counted from the day that it's filled in.
 3. **Can an offer be accepted once one of its dates has passed?** No. Its installments might add up on paper, but the money could no longer come in time. The accountant enters it again with new dates.
 4. **Do members see each other's instructions?** Yes, since they couldn't otherwise check the accountant's count.
 5. **Does a larger creditor have a larger vote?** No. Each seat counts once.
 6. **Can a case pass to another accountant?** Not yet.
 7. **Is a removed member told why?** Not by the app. The reason is free text that may name a debtor or a sum, so it isn't mailed, and they can no longer open the history. Their mail says to ask the accountant. Should they be shown it when they sign in?
-9. **Does closing a debt need a majority?** No, only a reason, and the members are emailed afterward. So the accountant can write off a debt, or settle it outside the app and call it paid, and that can't be undone. Should it need a majority?
 11. **Should strangers be able to join?** They can, and open cases. One account can take about 40 MB of the server's memory a day, and nothing is ever deleted, so someone with many addresses could fill it. Nobody could then save anything, even to withdraw their support. With `anyone_may_join` off, staff would have to invite each member.
 
 ## Rules that always hold
@@ -24,6 +22,14 @@ The brief is silent on these. Each has the answer that the app gives today. **Ho
 - A new creditor's name has no line break or other control character, and no name adds a line to a mail.
 - Only a member changes their own instructions. The accountant can't, and nor can another member or an admin.
 
+### Proposals
+- While no member holds a seat, the accountant appoints, removes and closes debts alone.
+- Once anyone is seated, nobody is appointed or removed, and no debt that has ever had instructions is closed, except by carrying out a proposal to which more than half of the seated members agree at that moment. A member who faces removal is one of those. A seat that hasn't been taken isn't.
+- Taking, declining and resigning a seat need nobody's agreement.
+- Only the accountant makes, withdraws or carries out a proposal. It's never edited, changes nothing by itself, and is carried out at most once. One whose seat has gone, or whose debt is no longer open, ends by itself.
+- Only a member gives or changes their own answer, and only while the proposal is open. The answer of someone who leaves never counts again.
+- The rules for the change itself are checked when it's proposed, and again when it's carried out.
+
 ### Settling
 - An offer satisfies a member when, for at least one of their sums, the installments due on or before that sum's deadline add up to that sum or more.
 - An offer is accepted only if it satisfies more than half of the whole committee, under the instructions standing at that moment. A tie isn't enough. A member who has given no instructions, or hasn't taken their seat yet, counts in the whole and not in favor.
@@ -34,7 +40,7 @@ The brief is silent on these. Each has the answer that the app gives today. **Ho
 - Once anyone has given instructions on a debt, its debtor and its amount never change.
 - A settlement's record gives each seat's address, and says if the seat hadn't been taken or its account was disabled. Older records don't, and stay as they are.
 - A debt is settled at most once. Once it's settled or closed, nothing about it changes.
-- Every change to a case's committee, debts, instructions or offers is in its history once, with who made it and when. The history holds nothing else but the case's opening, and nobody can edit it.
+- Every change to a case's committee, debts, instructions or offers, and each proposal, answer and withdrawal, is in its history once, with who made it and when. The history holds nothing else but the case's opening, and nobody can edit it.
 
 ## Other rules
 - "Today" is the date in the case's time zone. That and the currency are chosen when the case is opened, and never change.
@@ -48,7 +54,7 @@ The brief is silent on these. Each has the answer that the app gives today. **Ho
 - A debt can have several offers open at once. Revising one withdraws it and enters another, and the history shows both.
 - An offer that's being typed is kept on the accountant's device until they save it, cancel it or sign out.
 - The accountant can close a debt with no settlement, as when it's paid in full or was entered by mistake, and has to say why.
-- Everyone on a case is emailed when someone else appoints or removes a member, declines or resigns a seat, enters or accepts an offer, or closes a debt. Whoever is removed is emailed too, even if they hadn't taken their seat. Only a day's first new debt is announced. The app's mail names no debtor and no sum, and so quotes no reason, note or comment. It does give the company's and the creditors' names, as they were typed.
-- One person can appoint up to 100 members a day, since each is sent an email.
+- Everyone on a case is emailed when someone else makes a proposal, appoints or removes a member, declines or resigns a seat, enters or accepts an offer, or closes a debt. Whoever is removed is emailed too, even if they hadn't taken their seat. Only a day's first new debt is announced. The app's mail names no debtor and no sum, and so quotes no reason, note or comment. It does give the company's and the creditors' names, as they were typed.
+- One person can appoint up to 100 members a day, since each is sent an email. A proposal uses one up only when it's carried out, and can't be made while none are left.
 - One person can make up to 2,000 changes a day, in all their cases together, so that one account can't quickly fill the server. A revised offer counts as two. Nobody else can use up their limit. These days end at midnight UTC.
 - A committee has up to 25 seats, a member states up to 8 sums for a debt, and an offer has up to 120 installments.

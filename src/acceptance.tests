@@ -10,6 +10,7 @@ import ./instructions { instruct, instructing }
 import ./main { play }
 import ./offers { offer, offering }
 import ./people { set_disabled_for }
+import ./proposals { agreed, put_through, removing }
 import ./state { held_by }
 
 // The call that the accountant would send from a page that's up to date.
@@ -114,10 +115,9 @@ test "a seat that hasn't been taken counts in the whole, and one that's gone doe
     with scenarios {
   play(() => {
     cast = set_up_majority()
-    cast.ann.send(appointing(cast.case_id, "Weavers", "ed"))
+    put_through(cast, appointing(cast.case_id, "Weavers", "ed"))
     expect cast.ann.send(accepting(cast, 1)) fails e and e.message.contains("2 of 4, and needs 3")
-    seat_id = seat_of(cast.ann, cast.case_id, "Bank")
-    cast.ann.send(Server.committee.remove(cast.case_id, seat_id, "Sold its claim"))
+    put_through(cast, removing(cast, "Bank"))
     expect cast.ann.send(accepting(cast, 1)) fails e and e.message.contains("1 of 3, and needs 2")
   })
 }
@@ -126,7 +126,7 @@ test "a removed member can't take their seat again, or accept an offer" with sce
   play(() => {
     cast = set_up_majority()
     seat_id = seat_of(cast.ann, cast.case_id, "Haulage")
-    cast.ann.send(Server.committee.remove(cast.case_id, seat_id, "Sold its claim"))
+    put_through(cast, removing(cast, "Haulage"))
     for call in [Server.committee.take_seat(cast.case_id, seat_id), accepting(cast, 1)] {
       expect cast.di.send(call) fails e and e.kind is :not_found
     }
@@ -296,6 +296,21 @@ fn Model.may_accept(self, number: Int, counted: [Person] = Person.all) -> Bool {
 
 fn amount_of(dated: Dated) -> Amount { [Amount(100), 200, 300][dated.0 - 1] }
 
+// Everyone who can agrees to the change. Returns whether that was enough.
+fn changes_committee(cast: Cast, model: Model, call: calls.ExportCall<()>) -> Bool {
+  if model.asks.is_empty() {
+    cast.ann.send(call)
+    return true
+  }
+
+  clients = [copy cast.bo, copy cast.cy, copy cast.di]
+  able = model.asks.keys().filter(person => not model.disabled.has(person))
+  is_enough = able.size > model.asks.size - able.size
+  carrying_out = agreed(cast, call, able.map(person => clients[Int(person)]))
+  expect cast.ann.post_call(carrying_out).status() == if is_enough { 200 } else { 400 }
+  is_enough
+}
+
 fn Step.play(self, edit cast: Cast, edit model: Model) {
   Cast { ann, case_id, debt_id, .. } = copy cast
   (clients, creditors) = ([copy cast.bo, copy cast.cy, copy cast.di], ["Bank", "Dyers", "Haulage"])
@@ -311,8 +326,11 @@ fn Step.play(self, edit cast: Cast, edit model: Model) {
     }
     :leave_or_rejoin(person) => if model.asks.swap_remove(person) is not none {
       resign_from(clients[Int(person)], case_id, creditors[Int(person)])
-    } else {
-      ann.send(appointing(case_id, creditors[Int(person)], person.name))
+    } else if changes_committee(
+      cast,
+      model,
+      appointing(case_id, creditors[Int(person)], person.name),
+    ) {
       take_first_seat(clients[Int(person)])
       model.asks[person] = []
     }
@@ -328,13 +346,13 @@ fn Step.play(self, edit cast: Cast, edit model: Model) {
       model.disabled.add(person)
     }
     :toggle_empty_seat => {
-      if model.has_empty_seat {
-        ann.send(Server.committee.remove(case_id, seat_of(ann, case_id, "Weavers"), "No reply"))
+      call = if model.has_empty_seat {
+        removing(cast, "Weavers")
       } else {
-        ann.send(appointing(case_id, "Weavers", "ed"))
+        appointing(case_id, "Weavers", "ed")
       }
 
-      model.has_empty_seat = not model.has_empty_seat
+      if changes_committee(cast, model, call) { model.has_empty_seat = not model.has_empty_seat }
     }
     :enter(first, rest) => {
       payments: List<Dated> = [first] + rest
@@ -554,7 +572,7 @@ test "a settlement's record says who held each seat, and stays as it was"
   play(() => {
     cast = set_up_majority()
     for (creditor, name) in [("Weavers", "ed"), ("Mills", "flo")] {
-      cast.ann.send(appointing(cast.case_id, rows.Name(creditor), name))
+      put_through(cast, appointing(cast.case_id, rows.Name(creditor), name))
     }
 
     ed = joined("ed")

@@ -4,8 +4,9 @@ import calls
 import server/backend { User }
 import server/members { Members }
 import server/private_rows { Private, Reader }
+import ../share/agreement { Answer, Vote }
 import ../share/support { Position }
-import ./rows { Case, Debt, Offer, Seat, Standing }
+import ./rows { Case, Debt, Offer, Proposal, Seat, Standing }
 import ./state { State }
 
 // Someone who is on a case. Only `viewer_for` makes one, so a query can't skip the check.
@@ -168,4 +169,32 @@ pub fn offer(db: State, viewer: Viewer, debt_id: Str, number: Int) -> Offer {
 
 pub fn is_withdrawn(db: State, viewer: Viewer, debt_id: Str, number: Int) -> Bool {
   db.withdrawals.has((viewer.case_id, debt_id, number))
+}
+
+// ## Proposals
+
+// By their numbers, with the oldest first.
+pub fn open_proposals(db: State, viewer: Viewer) -> List<(Int, Proposal)> {
+  db.proposals.all()
+    .under(viewer.case_id)
+    .keys()
+    .filter_map(((_, number)) => { (number, try db.open_proposal(viewer.reader, number)) })
+}
+
+// Every mutation that's about a proposal starts here.
+pub fn open_proposal(db: State, viewer: Viewer, number: Int) -> Proposal {
+  if not db.proposals.has((viewer.case_id, number)) {
+    fail calls.not_found("There's no such proposal.")
+  }
+
+  db.open_proposal(viewer.reader, number) else fail calls.invalid("This proposal has ended.")
+}
+
+pub fn answer(db: State, viewer: Viewer, number: Int, seat_id: Str) -> Answer? {
+  viewer.read(try db.answers.get((viewer.case_id, number, seat_id)))
+}
+
+// Everyone on a case may read each member's answer.
+pub fn votes_on(db: State, accounts: Members, viewer: Viewer, number: Int) -> List<Vote> {
+  db.votes_on(accounts, viewer.reader, number)
 }

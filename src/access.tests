@@ -11,6 +11,7 @@ import ./instructions { instruct, instructing }
 import ./main { play }
 import ./offers
 import ./people { invited }
+import ./proposals { agreed, put_through, removing }
 import ./reset
 
 // This fails if someone can see or change another case, or use what's not for their role. It finds
@@ -53,7 +54,7 @@ test "no stranger, admin, invitee or past member can tell what a member would ac
       cast = set_up_case()
       (debtor, invitee, _) = (joined("mal"), joined("ed"), joined("zed"))
       _ = open_case(debtor, "A Front")
-      cast.ann.send(appointing(cast.case_id, "Weavers", "ed"))
+      put_through(cast, appointing(cast.case_id, "Weavers", "ed"))
       resign_from(cast.di, cast.case_id, "Haulage")
       low = instructing(cast, cast.bo, [by(100, "2027-04-01")])
       high = instructing(cast, cast.bo, [by(900, "2027-04-01")])
@@ -77,6 +78,7 @@ test "no stranger, admin, invitee or past member can tell what a member would ac
 const only_for_the_accountant = """
   /_calls/acceptance/* /_calls/debts/* /_calls/offers/*
   /_calls/committee/appoint /_calls/committee/remove
+  /_calls/proposals/withdraw /_calls/proposals/carry_out
   """
 
 // List what a lower role may use after `except`, so that a route that's added later is refused too.
@@ -91,10 +93,8 @@ fn set_up_users(name: Str) -> Customer {
   (signed_out, admin) = (joined("old-{name}"), signed_in("admin"))
   expect signed_out.post("/_calls/sign_out", "").status() == 204
   (clerk, _) = invited("clerk-{name}", :staff)
-  (cast, leaver) = set_up_busy_case(name)
   invitee = joined("invitee-{name}")
-  cast.ann.send(appointing(cast.case_id, "Weavers {name}", "invitee-{name}"))
-  seat_id = seat_of(cast.ann, cast.case_id, "Leavers {name}")
+  (cast, leaver, removal) = set_up_busy_case(name, invitee)
   Customer {
     people: [copy cast.ann, copy cast.bo, copy cast.cy, copy cast.di, invitee],
     staff: [admin, copy clerk],
@@ -103,15 +103,16 @@ fn set_up_users(name: Str) -> Customer {
       (signed_out, "/_calls/account/my_name"),
       (clerk, only_for_admins),
       (copy cast.bo, only_for_the_accountant),
-      (copy cast.ann, "/_calls/instructions/* /_calls/committee/resign"),
+      (copy cast.ann, "/_calls/instructions/* /_calls/committee/resign /_calls/proposals/answer"),
     ],
-    leavers: [(leaver, cast.ann.new_call(Server.committee.remove(cast.case_id, seat_id, "Left")))],
+    leavers: [(leaver, cast.ann.new_call(removal))],
   }
 }
 
-// A case with one debt that's settled, and another with an offer that could be accepted. It also
-// returns a spare member, who is seated early so that the test can try the later calls as them.
-fn set_up_busy_case(name: Str) -> (Cast, TestClient) {
+// A case with one debt that's settled, another with an offer that could be accepted, and a seat for
+// `invitee`. It also returns a spare member and the call that removes them, which is ready early so
+// that the test can try the later calls as them.
+fn set_up_busy_case(name: Str, invitee: TestClient) -> (Cast, TestClient, calls.ExportCall<()>) {
   ann = joined(name)
   case_id = open_case(ann, "Mills {name}")
   members = seated(
@@ -123,6 +124,7 @@ fn set_up_busy_case(name: Str) -> (Cast, TestClient) {
   )
   debt_id = ann.send(Server.debts.enter(case_id, owed_by("Kestrel {name}", 1_000)))
   cast = Cast { ann, bo: members[0], cy: members[1], di: members[2], case_id, debt_id }
+  removal = agreed(cast, removing(cast, "Leavers {name}", "Left {name}"))
   settled = cast.with_debt("Osprey {name}", 900)
   for debt in [copy cast, copy settled] {
     for member in [copy cast.bo, copy cast.cy, copy cast.di] {
@@ -133,9 +135,16 @@ fn set_up_busy_case(name: Str) -> (Cast, TestClient) {
     _ = cast.ann.send(Server.offers.enter(cast.case_id, debt.debt_id, details))
   }
 
+  inviting = appointing(case_id, "Weavers {name}", "invitee-{name}")
+  put_through(cast, inviting)
+  invitee.send(Server.committee.decline(case_id, seat_of(ann, case_id, "Weavers {name}")))
+  put_through(cast, inviting)
+  ann.send(cast.closing())
+  ann.send(Server.proposals.withdraw(case_id, 4))
+
   revised = offers.NewOffer { schedule: [on(650, "2027-03-20")], note: "Revised {name}" }
   cast.ann.send(
     accepting(settled, cast.ann.send(Server.offers.revise(case_id, settled.debt_id, 1, revised)))
   )
-  (cast, members[3])
+  (cast, members[3], removal)
 }

@@ -16,11 +16,14 @@ pub fn charge_for_change(edit db: State, user_id: Str, now: Moment) {
 
 // Uses up one of the day's `limit`, or returns false if they've all gone.
 pub fn spend(edit db: State, key: (Text, Text), limit: Int, now: Moment) -> Bool {
-  day = time.date(now)
-  used = if db.allowances.get(key) is some(saved) and saved.day == day { saved.used } else { 0 }
-  if used >= limit { return false }
-  db.allowances.put(key, Allowance { day, used: used + 1 })
+  spent = spent_today(db, key, now)
+  if spent >= limit { return false }
+  db.allowances.put(key, Allowance { day: time.date(now), used: spent + 1 })
   true
+}
+
+pub fn spent_today(db: State, key: (Text, Text), now: Moment) -> Int {
+  if db.allowances.get(key) is some(saved) and saved.day == time.date(now) { saved.used } else { 0 }
 }
 
 // How much of an allowance has gone on the day of `now`.

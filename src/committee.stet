@@ -1,5 +1,5 @@
 // Who sits on a case's committee. The accountant appoints a creditor by an email address, and its
-// owner then takes the seat.
+// owner then takes the seat. Once anyone has, an appointment or a removal is first a proposal.
 import calls
 import email { Email }
 import unicode
@@ -9,6 +9,7 @@ import ./access { Viewer }
 import ./account
 import ./history
 import ./notices
+import ./proposals
 import ./rows { Name, Reason, Seat, max_seats }
 import ./state { database, State }
 
@@ -47,18 +48,32 @@ export mutation appoint(
 ) {
   viewer = access.accountant_for(db, user, case_id)
   seat = Seat { creditor, email: "{address}" }
-  if not rows.is_one_line(creditor) {
+  if db.has_seated_member(case_id) {
+    check_may_appoint(db, tx, viewer, seat)
+    proposals.propose(edit db, edit tx, viewer, :appoint(creditor, seat.email))
+  } else {
+    add_seat(edit db, edit tx, viewer, seat)
+  }
+}
+
+pub fn add_seat(edit db: State, edit tx: Tx, viewer: Viewer, seat: Seat) {
+  check_may_appoint(db, tx, viewer, seat)
+  db.seats.insert(viewer.key(tx.new_id()), seat)
+  history.record(edit db, edit tx, viewer.case_id, :appointed(seat.creditor, seat.email))
+  notices.invite(edit db, edit tx, viewer.case_id, viewer.case.company, seat)
+}
+
+fn check_may_appoint(db: State, tx: Tx, viewer: Viewer, seat: Seat) {
+  if not rows.is_one_line(seat.creditor) {
     fail calls.invalid("Enter the name on one line, with no control characters.", field: "creditor")
   }
 
-  if state.address_of(tx.members, user.id) == seat.email {
+  if state.address_of(tx.members, tx.user_id) == seat.email {
     fail calls.invalid("You can't sit on the committee that oversees you.", field: "address")
   }
 
   check_room_for(db, viewer, seat)
-  db.seats.insert(viewer.key(tx.new_id()), seat)
-  history.record(edit db, edit tx, case_id, :appointed(creditor, seat.email))
-  notices.invite(edit db, edit tx, case_id, viewer.case.company, seat)
+  notices.check_may_invite(db, tx)
 }
 
 fn check_room_for(db: State, viewer: Viewer, seat: Seat) {
@@ -95,18 +110,34 @@ export mutation remove(
   seat_id: Text,
   reason: Reason,
 ) {
+  // A seat only goes by way of the function that tells its creditor.
+  claim if succeeds and db.seats.row((case_id, seat_id)) is none { remove_seat returned _ }
+
+  viewer = access.accountant_for(db, user, case_id)
+  if db.has_seated_member(case_id) {
+    creditor = seat_to_remove(db, viewer, seat_id).creditor
+    proposals.propose(edit db, edit tx, viewer, :remove(seat_id, creditor, reason))
+  } else {
+    remove_seat(edit db, edit tx, viewer, seat_id, reason)
+  }
+}
+
+pub fn remove_seat(edit db: State, edit tx: Tx, viewer: Viewer, seat_id: Str, reason: Reason) {
   // A removal can change what has a majority, so no creditor loses a seat without being told.
   claim if succeeds { notices.tell_removed returned _ }
   claim before notices.tell_removed(_, _, _, told) {
-    (old db).seats.row((case_id, seat_id))?.email == told.email
+    (old db).seats.row((viewer.case_id, seat_id))?.email == told.email
   }
 
-  viewer = access.accountant_for(db, user, case_id)
-  key = viewer.key(seat_id)
-  seat = db.seats.get(key) else fail calls.not_found("They have already left the committee.")
-  db.seats.remove(key)
-  history.record(edit db, edit tx, case_id, :removed(seat.creditor, reason))
-  notices.tell_removed(edit tx, case_id, viewer.case.company, seat)
+  seat = seat_to_remove(db, viewer, seat_id)
+  db.seats.remove(viewer.key(seat_id))
+  history.record(edit db, edit tx, viewer.case_id, :removed(seat.creditor, reason))
+  notices.tell_removed(edit tx, viewer.case_id, viewer.case.company, seat)
+}
+
+fn seat_to_remove(db: State, viewer: Viewer, seat_id: Str) -> Seat {
+  db.seats.get(viewer.key(seat_id))
+    else fail calls.not_found("They have already left the committee.")
 }
 
 // This names the seat, so that a resignation that arrives late can't end a later appointment.

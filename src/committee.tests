@@ -4,6 +4,7 @@ import server/scenarios { TestClient, becomes_true }
 import ./account { joined, signed_in }
 import ./cases { open_case }
 import ./main { play }
+import ./proposals { answering }
 
 pub fn appointing(case_id: Str, creditor: Name, name: Str) -> calls.ExportCall<()> {
   address = Email.read("{name}@example.com") else panic("that isn't an address")
@@ -99,6 +100,8 @@ test "only the accountant appoints and removes, and whoever leaves loses the cas
     expect resign_from(ann, case_id, "Dyers") fails e and e.kind is :forbidden
 
     ann.send(removing)
+    for member in members { member.send(answering(member, case_id, 1, :agrees)) }
+    ann.send(Server.proposals.carry_out(case_id, 1))
     resign_from(bo, case_id, "Bank")
     expect ann.send(Server.committee.members(case_id)).is_empty()
     for gone in [bo, cy] {
@@ -142,7 +145,7 @@ test "a removal needs a reason, which the rest of the committee can read"
   play(() => {
     ann = joined("ann")
     case_id = open_case(ann, "Harlow Mills")
-    bo = seated(ann, case_id, [("Bank", "bo"), ("Dyers", "cy")])[0]
+    ann.send(appointing(case_id, "Dyers", "cy"))
     office = ann.open_tab("/cases/{case_id}/committee")
     office.click("Remove Dyers")
     office.type("Reason", " ")
@@ -151,8 +154,8 @@ test "a removal needs a reason, which the rest of the committee can read"
     office.type("Reason", "Sold its claim")
     office.click("Remove from the committee")
 
-    tab = bo.open_tab("/cases/{case_id}/history")
-    expect tab.texts(css(".history p"))[0]
+    tab = seated(ann, case_id, [("Bank", "bo")])[0].open_tab("/cases/{case_id}/history")
+    expect tab.texts(css(".history p"))[2]
       == "ann removed Dyers from the committee: “Sold its claim”"
     tab.click("Committee")
     tab.click("Resign")

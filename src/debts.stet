@@ -1,8 +1,9 @@
 // Entering, correcting and closing the debts that are owed to a case's company.
 import calls { Edit, Seen }
 import server/backend { Tx, User }
-import ./access
+import ./access { Viewer }
 import ./history
+import ./proposals
 import ./rows { Debt, Particulars, Reason }
 import ./state { State }
 
@@ -44,7 +45,8 @@ export mutation correct(
   particulars
 }
 
-// This ends the work on a debt without settling it, so it needs no majority.
+// This ends the work on a debt without settling it. If the committee has had a say on the debt,
+// that's first a proposal.
 export mutation close(
   user: User,
   edit db: State,
@@ -55,8 +57,16 @@ export mutation close(
   reason: Reason,
 ) {
   viewer = access.accountant_for(db, user, case_id)
+  seen.check_unchanged(access.open_debt(db, viewer, id).particulars)
+  if db.has_seated_member(case_id) and db.has_instructions(case_id, id) {
+    proposals.propose(edit db, edit tx, viewer, :close(id, reason))
+  } else {
+    mark_closed(edit db, edit tx, viewer, id, reason)
+  }
+}
+
+pub fn mark_closed(edit db: State, edit tx: Tx, viewer: Viewer, id: Str, reason: Reason) {
   debt = access.open_debt(db, viewer, id)
-  seen.check_unchanged(debt.particulars)
   db.debts.put(viewer.key(id), viewer.own(Debt { ..debt, outcome: :closed(reason) }))
-  history.record(edit db, edit tx, case_id, :closed_debt(reason), debt_id: id)
+  history.record(edit db, edit tx, viewer.case_id, :closed_debt(reason), debt_id: id)
 }

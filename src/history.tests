@@ -1,5 +1,5 @@
 import test_tabs { css }
-import server/scenarios { wait }
+import server/scenarios { TestClient, wait }
 import ../share/support { by, on }
 import ./acceptance { accepting, set_up_majority }
 import ./account { joined }
@@ -9,6 +9,7 @@ import ./debts { Cast, owed_by, set_up_case }
 import ./instructions { instruct, instructing }
 import ./main { play }
 import ./offers { offer, revising }
+import ./proposals { answering, put_through, removing }
 import ./rows { Particulars }
 import ./state { asked_for }
 
@@ -50,15 +51,20 @@ test "every kind of change is read back with its author, its debt and its time" 
   play(() => {
     cast = set_up_case()
     Cast { ann, bo, di, case_id, debt_id, .. } = copy cast
+    both: List<TestClient> = [copy bo, copy cast.cy]
+    dyers_id = seat_of(ann, case_id, "Dyers")
     wait(1h)
-    ann.send(appointing(case_id, "Weavers", "ed"))
+    put_through(cast, appointing(case_id, "Weavers", "ed"), both)
     joined("ed").send(Server.committee.decline(case_id, seat_of(ann, case_id, "Weavers")))
     resign_from(di, case_id, "Haulage")
-    ann.send(Server.committee.remove(case_id, seat_of(ann, case_id, "Dyers"), "Sold its claim"))
+    put_through(cast, removing(cast, "Dyers"), both)
 
     wait(1h)
     _ = ann.send(cast.correcting(owed_by("Kestrel", 1_200)))
     instruct(cast, bo, [by(600, "2027-04-01")])
+    ann.send(cast.closing())
+    bo.send(answering(bo, case_id, 3, :objects))
+    ann.send(Server.proposals.withdraw(case_id, 3))
     (first, second) = (offer(cast, [on(300, "2027-03-20")]), offer(cast, [on(400, "2027-03-20")]))
     ann.send(Server.offers.withdraw(case_id, debt_id, second))
     revised = ann.send(revising(cast, first, [on(500, "2027-03-20"), on(150, "2027-04-01")]))
@@ -77,12 +83,21 @@ test "every kind of change is read back with its author, its debt and its time" 
       (9, "cy", none, :took_seat("Dyers")),
       (9, "di", none, :took_seat("Haulage")),
       (9, "ann", "Kestrel", :entered_debt(owed_by("Kestrel", 1_000))),
+      (10, "ann", none, :proposed(1, :appoint("Weavers", "ed@example.com"))),
+      (10, "bo", none, :answered(1, "Bank", :agrees)),
+      (10, "cy", none, :answered(1, "Dyers", :agrees)),
       (10, "ann", none, :appointed("Weavers", "ed@example.com")),
       (10, "ed", none, :declined("Weavers")),
       (10, "di", none, :resigned("Haulage")),
+      (10, "ann", none, :proposed(2, :remove(dyers_id, "Dyers", "Sold its claim"))),
+      (10, "bo", none, :answered(2, "Bank", :agrees)),
+      (10, "cy", none, :answered(2, "Dyers", :agrees)),
       (10, "ann", none, :removed("Dyers", "Sold its claim")),
       (11, "ann", "Kestrel", :corrected_debt(owed_by("Kestrel", 1_200))),
       (11, "bo", "Kestrel", asked_for("Bank", 600)),
+      (11, "ann", "Kestrel", :proposed(3, :close(debt_id, "Paid in full"))),
+      (11, "bo", "Kestrel", :answered(3, "Bank", :objects)),
+      (11, "ann", "Kestrel", :withdrew_proposal(3)),
       (11, "ann", "Kestrel", :entered_offer(1, 300)),
       (11, "ann", "Kestrel", :entered_offer(2, 400)),
       (11, "ann", "Kestrel", :withdrew_offer(2)),
@@ -120,7 +135,7 @@ test "the page tells of a declined seat, a revision and a withdrawal" with scena
   play(() => {
     cast = set_up_majority()
     Cast { ann, case_id, debt_id, .. } = copy cast
-    ann.send(appointing(case_id, "Weavers", "ed"))
+    put_through(cast, appointing(case_id, "Weavers", "ed"))
     joined("ed").send(Server.committee.decline(case_id, seat_of(ann, case_id, "Weavers")))
     revised = ann.send(revising(cast, 1, [on(500, "2027-03-20"), on(150.25, "2027-04-01")]))
     ann.send(Server.offers.withdraw(case_id, debt_id, revised))

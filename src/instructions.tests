@@ -6,6 +6,7 @@ import ./committee { appointing, seat_of, take_first_seat }
 import ./debts { Cast, owed_by, set_up_case }
 import ./main { play }
 import ./files
+import ./proposals { put_through, removing }
 import ./rows { Particulars }
 
 // The call that `member` would send from a page that's up to date.
@@ -97,9 +98,8 @@ test "someone who is appointed again starts with no instructions" with scenarios
     cast = set_up_case()
     instruct(cast, cast.bo, [april])
     late = instructing(cast, cast.bo, [next_year])
-    seat_id = seat_of(cast.ann, cast.case_id, "Bank")
-    cast.ann.send(Server.committee.remove(cast.case_id, seat_id, "A mistake"))
-    cast.ann.send(appointing(cast.case_id, "Bank", "bo"))
+    put_through(cast, removing(cast, "Bank"))
+    put_through(cast, appointing(cast.case_id, "Bank", "bo"), [copy cast.cy, copy cast.di])
     expect cast.bo.send(late) fails e and e.kind is :not_found
     take_first_seat(cast.bo)
     expect terms_by_seat(cast) == [[], [], []]
@@ -161,7 +161,7 @@ test "a member removes one sum, and then the other" with scenarios, test_tabs {
 test "a comment is shown, and so is a seat that nobody has taken" with scenarios, test_tabs {
   play(() => {
     cast = set_up_case()
-    cast.ann.send(appointing(cast.case_id, "Weavers", "ed"))
+    put_through(cast, appointing(cast.case_id, "Weavers", "ed"))
     tab = cast.open_debt_tab(cast.bo)
     tab.click("Give your instructions")
     tab.click("Remove sum 1")

@@ -106,9 +106,19 @@ spec fn differ_only_in_secrets(event: Event, other: Event) -> Bool {
 // Anyone can open a case, so without a limit they could use it to mail any number of strangers.
 const daily_invitations = 100
 
+pub fn check_may_invite(db: State, tx: Tx) {
+  if allowances.spent_today(db, ("invitations", tx.user_id), tx.now) >= daily_invitations {
+    fail too_many_invitations()
+  }
+}
+
+fn too_many_invitations() -> calls.CallError {
+  calls.invalid("You can appoint {daily_invitations} members a day. Try again tomorrow.")
+}
+
 pub fn invite(edit db: State, edit tx: Tx, case_id: Str, company: Str, seat: Seat) {
   if not spend(edit db, ("invitations", tx.user_id), daily_invitations, tx.now) {
-    fail calls.invalid("You can appoint {daily_invitations} members a day. Try again tomorrow.")
+    fail too_many_invitations()
   }
 
   sender = state.address_of(tx.members, tx.user_id) else "The accountant"

@@ -10,6 +10,7 @@ import ./debts { Cast, owed_by, set_up_case }
 import ./instructions { instruct }
 import ./main { play }
 import ./offers { offer, revising }
+import ./proposals { agreed, put_through, removing }
 import ./history
 
 // The first line of each mail to `name`.
@@ -49,7 +50,8 @@ test "each change to a committee is mailed to everyone else on the case" with sc
     (cast, ed) = (set_up_majority(), joined("ed"))
     Cast { ann, di, case_id, .. } = copy cast
     invitation = "ann@example.com has appointed you to the creditors' committee, for Weavers. To take your seat, sign in or create an account with this email address."
-    expect mail_after(() => ann.send(appointing(case_id, "Weavers", "ed")))
+    appointing_weavers = agreed(cast, appointing(case_id, "Weavers", "ed"))
+    expect mail_after(() => ann.send(appointing_weavers))
       == cast.news(
         ["bo", "cy", "di"],
         "Weavers (ed@example.com) has been appointed to the committee.",
@@ -61,13 +63,13 @@ test "each change to a committee is mailed to everyone else on the case" with sc
     expect mail_after(() => resign_from(di, case_id, "Haulage"))
       == cast.news(["ann", "bo", "cy"], "Haulage has resigned from the committee.")
 
-    ann.send(appointing(case_id, "Weavers", "ed"))
+    put_through(cast, appointing(case_id, "Weavers", "ed"), [copy cast.bo, copy cast.cy])
     expect mail_after(() => take_first_seat(ed)).is_empty()
 
     reason = "Owns Kestrel, which owes £1,000"
-    removing = Server.committee.remove(case_id, seat_of(ann, case_id, "Weavers"), reason)
+    removal = agreed(cast, removing(cast, "Weavers", reason), [copy cast.bo, copy cast.cy])
     farewell = "The accountant has removed you from the creditors' committee. You can ask them why."
-    expect mail_after(() => ann.send(removing))
+    expect mail_after(() => ann.send(removal))
       == cast.news(["bo", "cy"], "The accountant has removed Weavers from the committee.")
         + [whole_mail("ed", farewell, "/")]
   })
@@ -78,7 +80,7 @@ test "mail about a debt names no debtor and no sum, and only goes to seated memb
   play(() => {
     cast = set_up_majority()
     Cast { ann, di, case_id, debt_id, .. } = copy cast
-    ann.send(appointing(case_id, "Weavers", "ed"))
+    put_through(cast, appointing(case_id, "Weavers", "ed"))
     members: [Str] = ["bo", "cy", "di"]
     wait(24h)
 
@@ -183,9 +185,9 @@ fn joined_at(address: Str) -> TestClient {
 
 test "a removal is mailed to the member who is removed, and to the rest" with scenarios {
   play(() => {
-    (cast, since) = (set_up_case(), quiet_checkpoint())
-    seat_id = seat_of(cast.ann, cast.case_id, "Haulage")
-    cast.ann.send(Server.committee.remove(cast.case_id, seat_id, "Sold its claim"))
+    cast = set_up_case()
+    (removal, since) = (agreed(cast, removing(cast, "Haulage")), quiet_checkpoint())
+    cast.ann.send(removal)
     expect mail_to(each("bo", "cy"), since)
       == ["The accountant has removed Haulage from the committee."]
     expect mail_to("di", since)
@@ -199,9 +201,9 @@ test "an appointee who is removed before they take their seat is told" with scen
     ann = joined("ann")
     case_id = open_case(ann, "Harlow Mills")
     ann.send(appointing(case_id, "Bank", "bo"))
-    removing = Server.committee.remove(case_id, seat_of(ann, case_id, "Bank"), "No reply")
+    removal = Server.committee.remove(case_id, seat_of(ann, case_id, "Bank"), "No reply")
     farewell = "The accountant has removed you from the creditors' committee. You can ask them why."
-    expect mail_after(() => ann.send(removing)) == [whole_mail("bo", farewell, "/")]
+    expect mail_after(() => ann.send(removal)) == [whole_mail("bo", farewell, "/")]
   })
 }
 

@@ -8,10 +8,17 @@ import ./committee
 import ./files
 import ./history
 import ./ledger
+import ./proposals
 import ./state { State }
 
 // Every query that takes a case's id, with its other arguments. Add a case for each new one.
-pub type Question = info | members | ledger | file(debt_id: Text) | history(before: Text?)
+pub type Question =
+  | info
+  | members
+  | ledger
+  | file(debt_id: Text)
+  | history(before: Text?)
+  | proposals(debt_id: Text?)
 
 fn ask(db: State, user: User, request: Request, now: Now, case_id: Str, question: Question) {
   match question {
@@ -20,6 +27,7 @@ fn ask(db: State, user: User, request: Request, now: Now, case_id: Str, question
     :ledger => { _ = ledger.of_case(user, request, now, case_id) }
     :file(debt_id) => { _ = files.one(user, request, now, case_id, debt_id) }
     :history(before) => { _ = history.page(user, db, case_id, before) }
+    :proposals(debt_id) => { _ = proposals.list(user, request, case_id, debt_id) }
   }
 }
 

@@ -14,6 +14,7 @@ import ./ledger
 import ./notices
 import ./offers
 import ./people
+import ./proposals
 import ./reset
 import ./state { database }
 
@@ -37,6 +38,7 @@ pub fn add(edit router: backend.Router) {
   ledger.add_routes(edit router)
   offers.add_routes(edit router)
   people.add_routes(edit router)
+  proposals.add_routes(edit router)
   reset.add_routes(edit router)
   backend.add_sign_out(edit router, database)
   router.background(() => account_mail.send_codes(database))
