@@ -43,8 +43,8 @@ pub fn Cast.correcting(self, particulars: Particulars) -> calls.ExportCall<Parti
   Server.debts.correct(@case_id, @debt_id, Edit.of(@file().particulars, particulars))
 }
 
-pub fn Cast.closing(self) -> calls.ExportCall<()> {
-  Server.debts.close(@case_id, @debt_id, Seen.of(@file().particulars), "Paid in full")
+pub fn Cast.closing(self, reason: rows.Reason = "Paid in full") -> calls.ExportCall<()> {
+  Server.debts.close(@case_id, @debt_id, Seen.of(@file().particulars), reason)
 }
 
 test "only the accountant enters, corrects and closes a debt" with scenarios {

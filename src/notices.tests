@@ -10,7 +10,7 @@ import ./debts { Cast, owed_by, set_up_case }
 import ./instructions { instruct }
 import ./main { play }
 import ./offers { offer, revising }
-import ./proposals { agreed, put_through, removing }
+import ./proposals { agreed, put_through, removing, say }
 import ./history
 
 // The first line of each mail to `name`.
@@ -44,7 +44,7 @@ fn Cast.news(self, names: [Str], news: Str) -> List<Text> {
   names.map(name => whole_mail(name, news, "/cases/{@case_id}"))
 }
 
-// These two compare every word of every mail, so no debtor or sum can be anywhere in one.
+// These three compare every word of every mail, so no debtor or sum can be anywhere in one.
 test "each change to a committee is mailed to everyone else on the case" with scenarios {
   play(() => {
     (cast, ed) = (set_up_majority(), joined("ed"))
@@ -112,6 +112,35 @@ test "mail about a debt names no debtor and no sum, and only goes to seated memb
     closing = Server.debts.close(case_id, plover.debt_id, seen, "Plover paid £90")
     expect mail_after(() => ann.send(closing))
       == cast.news(members, "The accountant has closed a debt without a settlement.")
+  })
+}
+
+test "a proposal is mailed to the seated members, with no debtor, sum or reason" with scenarios {
+  play(() => {
+    cast = set_up_majority()
+    Cast { ann, case_id, .. } = copy cast
+    put_through(cast, appointing(case_id, "Weavers", "flo"))
+    reason: rows.Reason = "Kestrel is not worth suing for £1,000"
+    proposals = [
+      (appointing(case_id, "Mills", "ed"), "appoint Mills (ed@example.com) to the committee"),
+      (removing(cast, "Haulage", reason), "remove Haulage from the committee"),
+      (cast.closing(reason), "close a debt without a settlement"),
+    ]
+    for (call, gist) in proposals {
+      expect mail_after(() => ann.send(call)) == cast.news(
+        ["bo", "cy", "di"],
+        "The accountant proposes to {gist}. Please agree or object.",
+      )
+    }
+
+    unannounced = mail_after(() => {
+      for member in [copy cast.bo, copy cast.cy] { say(cast, member, 4, :agrees) }
+      ann.send(Server.proposals.withdraw(case_id, 2))
+    })
+
+    expect unannounced.is_empty()
+    expect mail_after(() => ann.send(Server.proposals.carry_out(case_id, 4)))
+      == cast.news(["bo", "cy", "di"], "The accountant has closed a debt without a settlement.")
   })
 }
 
@@ -239,5 +268,24 @@ test "nobody can mail more than 100 invitations in a day" with scenarios {
     expect ann.send(one_more) fails e and e.message.contains("100 members a day")
     wait(24h)
     ann.send(one_more)
+  })
+}
+
+test "the daily limit on invitations also holds for a proposal, and for carrying one out"
+    with scenarios {
+  play(() => {
+    cast = set_up_case()
+    carrying_out = agreed(cast, appointing(cast.case_id, "Mills", "ed"))
+    for count in [25, 25, 25, 22] {
+      case_id = open_case(cast.ann, "Another Company")
+      for n in 0..count { cast.ann.send(appointing(case_id, "Creditor {n}", "c{n}")) }
+    }
+
+    for call in [appointing(cast.case_id, "Weavers", "flo"), copy carrying_out] {
+      expect cast.ann.send(call) fails e and e.message.contains("100 members a day")
+    }
+
+    wait(24h)
+    cast.ann.send(carrying_out)
   })
 }
