@@ -107,6 +107,11 @@ h2 { font: 600 1.25rem var(--font-heading) }
 .authority li { display: flex; justify-content: space-between; gap: 1rem; font-variant-numeric: tabular-nums }
 .authority p { font-size: .85rem }
 
+/* A proposal */
+.proposal { --edge: var(--tone); border-inline-start: 5px solid var(--edge); overflow-wrap: anywhere }
+.votes { display: grid; gap: .25rem; margin: 0; padding: 0; list-style: none }
+.votes li { display: grid; grid-template-columns: minmax(0, 2fr) minmax(0, 3fr); gap: .75rem }
+
 /* Forms with rows */
 .term-fields { display: grid; grid-template-columns: 1fr 1fr auto auto; gap: .25rem .5rem; align-items: start }
 .term-fields > button { margin-block-start: 1.6rem }

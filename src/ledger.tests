@@ -2,6 +2,7 @@ import test_tabs { BrowserTab, css }
 import server/scenarios { wait }
 import ../share/support { by, on }
 import ./acceptance { accepting, set_up_majority }
+import ./committee { appointing }
 import ./debts { Cast }
 import ./instructions { instruct }
 import ./main { play }
@@ -95,6 +96,14 @@ test "each screen fits a phone, even with long names and large sums" with scenar
       .with_debt("Llanfairpwllgwyngyllgogerychwyrndrobwllllantysiliogogogoch", 999_999_999.99)
     instruct(cast, cast.bo, [by(888_888_888.88, "2027-06-01")])
     _ = offer(cast, [on(777_777_777.77, "2027-05-01"), on(1, "9999-12-31")])
+    cast.ann.send(cast.closing())
+    cast.ann.send(
+      appointing(
+        cast.case_id,
+        "Weavers",
+        "the-representative-of-the-weavers-of-harlow-and-district",
+      )
+    )
     tab = cast.ann.open_tab("/")
     tab.resize(390, 800)
     debt: Text = "/debts/{cast.debt_id}"
@@ -109,6 +118,7 @@ test "clicking and typing at random doesn't break a screen" with scenarios, test
   set_time_limit(2m)
   play(() => {
     cast = set_up_majority()
+    cast.ann.send(cast.closing())
     tab = cast.open_debt_tab(each(copy cast.ann, copy cast.bo))
     tab.run_random_steps(80)
   })

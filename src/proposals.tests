@@ -1,5 +1,6 @@
 import tasks
-import server/scenarios { TestClient, kill, start }
+import test_tabs { css }
+import server/scenarios { TestClient, becomes_true, kill, start, wait }
 import ../share/support { by, on }
 import ./acceptance { accepting }
 import ./account { joined, signed_in }
@@ -317,5 +318,129 @@ test "if a member objects, or the accountant presses twice, as a proposal is car
       expect statuses.sorted() == [200, 400]
       expect creditors(cast).size == if statuses[0] == 200 or not is_objection { 4 } else { 3 }
     })
+  })
+}
+
+// ## Through the page
+
+test "the accountant proposes a removal, the members answer, and she carries it out"
+    with scenarios, test_tabs {
+  play(() => {
+    cast = set_up_case()
+    put_through(cast, appointing(cast.case_id, "Mills", "ed"))
+    office = cast.ann.open_tab("/cases/{cast.case_id}/committee")
+    office.click("Remove Haulage")
+    office.type("Reason", "Sold its claim")
+    office.click("Propose the removal")
+    expect office.count(css("dialog[open]")) == 0 and not office.is_visible("Agree")
+
+    tab = cast.di.open_tab("/cases/{cast.case_id}/committee")
+    expect tab.is_visible("Proposal 2: Remove Haulage") and tab.is_visible("“Sold its claim”")
+    expect not tab.is_visible("Withdraw")
+    tab.click("Agree to proposal 2")
+    tab.click("Object to proposal 2")
+    expect tab.texts(css("[aria-pressed=true]")) == ["Object"]
+    say(cast, cast.bo, 2, :agrees)
+    expect becomes_true(5s, () => office.is_visible("1 of 3 in favor. A majority is 2."))
+    wait(2s)
+    expect office.texts(css(".votes li")) == [
+      "Bank Agrees",
+      "Dyers No answer yet",
+      "Haulage Objects",
+      "Mills Hasn't taken their seat, so isn't counted",
+    ]
+    expect not office.is_visible("Carry out")
+
+    say(cast, cast.cy, 2, :agrees)
+    wait(5s)
+    office.click("Carry out proposal 2")
+    office.click("Carry it out")
+    expect office.texts(css(".members strong")) == ["Bank", "Dyers", "Mills"]
+    expect office.count(css(".proposal")) == 0
+    office.click("History")
+    expect office.texts(css(".history p"))[..6] == [
+      "ann removed Haulage from the committee: “Sold its claim”",
+      "cy for Dyers agreed to proposal 2.",
+      "bo for Bank agreed to proposal 2.",
+      "di for Haulage objected to proposal 2.",
+      "di for Haulage agreed to proposal 2.",
+      "ann made proposal 2, to remove Haulage from the committee: “Sold its claim”",
+    ]
+  })
+}
+
+test "the accountant proposes an appointment, loses a disabled member's agreement, and withdraws it"
+    with scenarios, test_tabs {
+  play(() => {
+    cast = set_up_case()
+    office = cast.ann.open_tab("/cases/{cast.case_id}/committee")
+    office.type("Creditor", "Müller & Söhne (UK) Ltd.")
+    office.type("Their representative's email", "ed@example.com")
+    office.click("Propose the appointment")
+    expect office.is_visible("Proposal 1: Appoint Müller & Söhne (UK) Ltd. (ed@example.com)")
+    for member in [copy cast.bo, copy cast.cy] { say(cast, member, 1, :agrees) }
+    wait(5s)
+    office.click("Carry out proposal 1")
+    set_disabled_for("cy")
+    office.click("Carry it out")
+    wait(5s)
+    expect office.is_visible("1 of 3 in favor. A majority is 2.") and creditors(cast).size == 3
+    expect office.texts(css(".votes li"))[1]
+      == "Dyers Agreed, but that doesn't count while their account is disabled"
+
+    office.click("Withdraw proposal 1")
+    office.click("Withdraw the proposal")
+    expect office.count(css(".proposal")) == 0
+    office.click("History")
+    expect office.texts(css(".history p"))[0] == "ann withdrew proposal 1."
+    expect office.texts(css(".history p"))[3]
+      == "ann made proposal 1, to appoint Müller & Söhne (UK) Ltd. (ed@example.com) to the committee."
+  })
+}
+
+test "a proposal to close a debt is on that debt's screen, and on no other's"
+    with scenarios, test_tabs {
+  play(() => {
+    cast = set_up_case()
+    instruct(cast, cast.bo, [eight_hundred])
+    cast.ann.send(removing(cast, "Haulage"))
+    office = cast.open_debt_tab(cast.ann)
+    office.click("More")
+    office.click("Close without a settlement")
+    office.type("Reason", "Not worth suing")
+    office.click("Propose closing it")
+    expect office.texts(css(".proposal h2"))
+      == ["Proposal 2: Close the debt from Kestrel without a settlement"]
+    expect cast.with_debt("Osprey", 5).open_debt_tab(cast.bo).count(css(".proposal")) == 0
+
+    for member in [copy cast.bo, copy cast.cy] {
+      cast.open_debt_tab(member).click("Agree to proposal 2")
+    }
+
+    wait(5s)
+    office.click("Carry out proposal 2")
+    office.click("Carry it out")
+    expect office.is_visible("Closed without a settlement: “Not worth suing”")
+    office.click("History")
+    expect office.is_visible(
+      "ann made proposal 2, to close the debt without a settlement: “Not worth suing”"
+    )
+  })
+}
+
+test "a removal that's overtaken by the first seat being taken becomes a proposal"
+    with scenarios, test_tabs {
+  play(() => {
+    (ann, bo) = (joined("ann"), joined("bo"))
+    case_id = open_case(ann, "Harlow Mills")
+    ann.send(appointing(case_id, "Bank", "bo"))
+    office = ann.open_tab("/cases/{case_id}/committee")
+    office.click("Remove Bank")
+    office.type("Reason", "No reply")
+    office.set_network(:late_request(2s))
+    office.click("Remove from the committee")
+    take_first_seat(bo)
+    expect becomes_true(10s, () => office.is_visible("Proposal 1: Remove Bank"))
+    expect office.texts(css(".members strong")) == ["Bank"]
   })
 }

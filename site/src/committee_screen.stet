@@ -1,4 +1,4 @@
-// Who is on a case's committee, and the forms that change that.
+// Who is on a case's committee, the forms that change that, and the proposals that are before it.
 import avatar { Avatar }
 import icons { Icon }
 import router
@@ -6,12 +6,16 @@ import widgets/dialog
 import ../../share/support { majority_of }
 import ../../src/cases
 import ../../src/committee { Member }
+import ../../src/proposals
 import ./case_layout { CaseLayout }
 import ./layout { EmptyState, Field, FormButtons, FormDialog }
+import ./proposal_cards { ProposalCards }
 
 view CommitteeScreen(case_id: Text) at "/cases/{case_id}/committee" in CaseLayout {
   live case = await Server.cases.info(case_id)
   live members = await Server.committee.members(case_id)
+  live open_proposals = await Server.proposals.list(case_id, none)
+  live needs_agreement = @members.any(member => member.tenure is not :invited)
 
   <title>"Committee · {@case.company}"</title>
   <header>
@@ -25,7 +29,8 @@ view CommitteeScreen(case_id: Text) at "/cases/{case_id}/committee" in CaseLayou
     </hgroup>
   </header>
   <div class="with-aside">
-    <div>
+    <div class="stack">
+      <ProposalCards case={@case} listed={@open_proposals}/>
       if @members.is_empty() {
         <EmptyState title="Nobody has been appointed">
           "No offer can be accepted until there's a committee."
@@ -33,24 +38,29 @@ view CommitteeScreen(case_id: Text) at "/cases/{case_id}/committee" in CaseLayou
       }
       <ul class="list members">
         for member in @members {
-          <MemberRow case_id={case_id} member={member} may_remove={@case.is_accountant}/>
+          <MemberRow
+            case_id={case_id}
+            member={member}
+            may_remove={@case.is_accountant}
+            needs_agreement={@needs_agreement}
+          />
         }
       </ul>
     </div>
     if @case.is_accountant {
-      <AppointForm case_id={case_id}/>
+      <AppointForm case_id={case_id} needs_agreement={@needs_agreement}/>
     } else {
       <aside class="card stack">
         <h2>"Accountant"</h2>
         <p>
-          "{@case.accountant} runs this case, and appoints its committee. Every change is in the history."
+          "{@case.accountant} runs this case. To appoint or remove a member, or to close a debt that has had instructions, they need more than half of the seated members to agree. Every change is in the history."
         </p>
       </aside>
     }
   </div>
 }
 
-view MemberRow(case_id: Str, member: Member, may_remove: Bool) {
+view MemberRow(case_id: Str, member: Member, may_remove: Bool, needs_agreement: Bool) {
   var is_removing = false
 
   action resign() {
@@ -90,24 +100,40 @@ view MemberRow(case_id: Str, member: Member, may_remove: Bool) {
       </button>
     }
     if @is_removing {
-      <RemoveForm case_id={case_id} member={member} on.close={@is_removing = false}/>
+      <RemoveForm
+        case_id={case_id}
+        member={member}
+        needs_agreement={needs_agreement}
+        on.close={@is_removing = false}
+      />
     }
   </li>
 }
 
-view RemoveForm(case_id: Str, member: Member, on.close) {
+view RemoveForm(case_id: Str, member: Member, needs_agreement: Bool, on.close) {
   <FormDialog title="Remove {member.creditor}?" on.close={on.close()}>
-    <form on.submit={await Server.committee.remove(case_id, member.id, form)}>
+    <form
+      on.submit={
+        await Server.committee.remove(case_id, member.id, form)
+        on.close()
+      }
+    >
       <p>
         "Their instructions will stop counting, which can change what has a majority. The committee will see your reason."
       </p>
+      if needs_agreement {
+        <p>"More than half of the seated members have to agree first."</p>
+      }
       <Field label="Reason" name="reason" required autofocus autocomplete="off"/>
-      <FormButtons save="Remove from the committee" on.cancel={on.close()}/>
+      <FormButtons
+        save={if needs_agreement { "Propose the removal" } else { "Remove from the committee" }}
+        on.cancel={on.close()}
+      />
     </form>
   </FormDialog>
 }
 
-view AppointForm(case_id: Str) {
+view AppointForm(case_id: Str, needs_agreement: Bool) {
   <form
     class="card"
     on.submit={
@@ -125,8 +151,12 @@ view AppointForm(case_id: Str) {
       autocomplete="off"
     />
     <p class="muted">
-      "They'll get an email, and take their seat by signing in with that address."
+      if needs_agreement { "More than half of the seated members have to agree first. " }
+      "Whoever is appointed gets an email, and takes their seat by signing in with that address."
     </p>
-    <button class="primary"><Icon name={icons.user_plus}/>"Appoint"</button>
+    <button class="primary">
+      <Icon name={icons.user_plus}/>
+      if needs_agreement { "Propose the appointment" } else { "Appoint" }
+    </button>
   </form>
 }

@@ -74,6 +74,7 @@ view DebtFields(case: CaseInfo, edit draft: Draft<Particulars>, is_fixed: Bool =
 
 pub view CloseDebtForm(case: CaseInfo, file: DebtFile, on.close) {
   live decision = calls.deciding_on(file.particulars)
+  live needs_agreement = file.is_fixed and file.members.any(member => member.tenure is not :invited)
 
   <FormDialog title="Close without a settlement?" on.close={on.close()}>
     <form
@@ -85,8 +86,16 @@ pub view CloseDebtForm(case: CaseInfo, file: DebtFile, on.close) {
       <p>
         "This is for a debt that has been paid in full, or was entered by mistake. It can't be undone, and the committee will see your reason."
       </p>
+      if @needs_agreement {
+        <p>
+          "It has had instructions, so more than half of the seated members have to agree first."
+        </p>
+      }
       <Field label="Reason" name="reason" required autofocus autocomplete="off"/>
-      <FormButtons save="Close the debt" on.cancel={on.close()}/>
+      <FormButtons
+        save={if @needs_agreement { "Propose closing it" } else { "Close the debt" }}
+        on.cancel={on.close()}
+      />
     </form>
   </FormDialog>
 }

@@ -3,11 +3,13 @@ import icons { Icon }
 import widgets/menus
 import ../../src/cases { CaseInfo }
 import ../../src/files { DebtFile }
+import ../../src/proposals
 import ../../src/rows { Instructions }
 import ./case_layout { CaseLayout }
 import ./debt_forms { CloseDebtForm, EditDebtForm }
 import ./instructions_form { InstructionsForm }
 import ./offer_panel { OfferPanel }
+import ./proposal_cards { ProposalCards }
 import ./settlement_record { SettlementRecord }
 import ./wording { format_money }
 
@@ -18,6 +20,7 @@ view DebtScreen(
 ) at "/cases/{case_id}/debts/{id}" in CaseLayout {
   live case = await Server.cases.info(case_id)
   live file = await Server.files.one(case_id, id)
+  live open_proposals = await Server.proposals.list(case_id, id)
   live particulars = @file.particulars
 
   <title>"{@particulars.debtor} · {@case.company}"</title>
@@ -46,6 +49,7 @@ view DebtScreen(
           </span>
         </p>
       }
+      <ProposalCards case={@case} listed={@open_proposals}/>
       <OfferPanel case={@case} file={@file} chosen={edit @offer}/>
     }
   }

@@ -23,17 +23,22 @@ pub table headline(status: OfferStatus) -> Str {
   :withdrawn => "Withdrawn"
 }
 
-// A dot for each seat, with a line after those that a majority needs.
 pub view Tally(schedule: Schedule, committee: [Position]) {
   live satisfied = support.count_satisfied(schedule, committee)
-  live needed = support.majority_of(committee.size)
 
   <div class="tally">
-    <span class="pips" aria-hidden="true">
-      for seat in 1..=committee.size {
-        <i class.filled={seat <= @satisfied} class.last-needed={seat == @needed}></i>
-      }
-    </span>
-    <p>"{@satisfied} of {committee.size} satisfied. A majority is {@needed}."</p>
+    <Pips filled={@satisfied} seats={committee.size}/>
+    <p>
+      "{@satisfied} of {committee.size} satisfied. A majority is {support.majority_of(committee.size)}."
+    </p>
   </div>
+}
+
+// A dot for each seat, with a line after those that a majority needs.
+pub view Pips(filled: Int, seats: Size) {
+  <span class="pips" aria-hidden="true">
+    for seat in 1..=seats {
+      <i class.filled={seat <= filled} class.last-needed={seat == support.majority_of(seats)}></i>
+    }
+  </span>
 }
