@@ -49,6 +49,10 @@ The brief is silent on these. Each has the answer that the app gives today. **Ho
 - Everyone on a case sees the email address of each seat, and an invitee sees the accountant's.
 - The marks that change the direction of text count as control characters. A name that only looks like another, such as "Bank." beside "Bank", gets a seat of its own.
 - A member's comment is only for people to read, and makes no difference to the count.
+- The open proposals are on the committee's screen, and one to close a debt is on that debt's too. One that has ended is only in the history, which has no entry for its ending by itself.
+- A proposal awaits a member until they've answered it. An answer can be changed, but not taken back. Answers and withdrawals aren't mailed.
+- The same change can be proposed twice. A proposal that the rules for its change now refuse stays open, until it's withdrawn.
+- If a first seat is taken, or first instructions are given, while the accountant's form is open, saving it makes a proposal.
 - The history shows each background and comment as it was saved, apart from comments that were saved before it began to keep them. Instructions still stand after a background changes.
 - A sum or an offer may be more than the debt, as with interest or costs.
 - A debt can have several offers open at once. Revising one withdraws it and enters another, and the history shows both.

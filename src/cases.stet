@@ -8,6 +8,7 @@ import ./access { Viewer }
 import ./account
 import ./history
 import ./ledger { Totals }
+import ./proposals
 import ./rows { Case, Name, Reference }
 import ./state { State }
 
@@ -32,7 +33,8 @@ export query time_zones(_user: User, search: Text) -> List<Text> {
   found
 }
 
-// `creditor` is the one that the user sits for, or none if they're the accountant.
+// `creditor` is the one that the user sits for, or none if they're the accountant. `unanswered`
+// counts the open proposals that await them.
 pub data CaseInfo {
   key id: Text,
   company: Text,
@@ -42,6 +44,7 @@ pub data CaseInfo {
   accountant: Text,
   is_accountant: Bool,
   creditor: Text?,
+  unanswered: Int,
 }
 
 fn info_for(db: State, viewer: Viewer) -> CaseInfo {
@@ -55,6 +58,7 @@ fn info_for(db: State, viewer: Viewer) -> CaseInfo {
     accountant: account.name_of(db, case.accountant_id),
     is_accountant: viewer.is_accountant,
     creditor: access.seat_if_member(db, viewer)?.creditor,
+    unanswered: proposals.count_unanswered(db, viewer),
   }
 }
 

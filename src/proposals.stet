@@ -51,6 +51,12 @@ export query list(
   })
 }
 
+pub fn count_unanswered(db: State, viewer: Viewer) -> Int {
+  seat_id = viewer.seat_id else return 0
+  access.open_proposals(db, viewer)
+    .count(((number, _)) => access.answer(db, viewer, number, seat_id) is none)
+}
+
 // This always acts for the caller's own seat. `seen` is that seat's answer as it was shown, so that
 // an answer that arrives late can't undo a newer one.
 export mutation answer(

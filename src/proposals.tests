@@ -444,3 +444,28 @@ test "a removal that's overtaken by the first seat being taken becomes a proposa
     expect office.texts(css(".members strong")) == ["Bank"]
   })
 }
+
+test "a member's list of cases shows the open proposals that they haven't answered"
+    with scenarios, test_tabs {
+  play(() => {
+    cast = set_up_case()
+    instruct(cast, cast.bo, [eight_hundred])
+    for creditor in ["Bank", "Dyers", "Haulage"] { cast.ann.send(removing(cast, creditor)) }
+    cast.ann.send(cast.closing())
+    tab = cast.bo.open_tab("/")
+    expect tab.texts(css(".case .badge")) == ["4 proposals await your answer"]
+    expect cast.ann.open_tab("/").count(css(".case .badge")) == 0
+
+    say(cast, cast.cy, 1, :agrees)
+    cast.ann.send(Server.proposals.withdraw(cast.case_id, 2))
+    resign_from(cast.di, cast.case_id, "Haulage")
+    say(cast, cast.bo, 4, :objects)
+    wait(5s)
+    expect tab.texts(css(".case .badge")) == ["1 proposal awaits your answer"]
+    tab.click("Harlow Mills")
+    tab.click("1 proposal awaits your answer")
+    tab.click("Object to proposal 1")
+    tab.visit("/")
+    expect tab.count(css(".case .badge")) == 0
+  })
+}

@@ -34,6 +34,10 @@ pub view CaseLayout(case_id: Text, children: view()) at "/cases/{case_id}" in Sh
         "The account for {member.creditor} is disabled. Its seat still counts toward the whole committee, but not in favor of anything."
       </p>
     }
+    // A proposal's mail leads to the case's first screen.
+    if @case.unanswered > 0 and @section != "committee" {
+      <p class="alert case-notice"><a href="/cases/{case_id}/committee">{awaiting(@case)}</a></p>
+    }
     children()
     <drafts.UnsavedDrafts/>
   </main>
@@ -48,4 +52,8 @@ pub fn byline(case: CaseInfo) -> Text {
   }
 
   if case.reference.is_blank() { part } else { "{case.reference} · {part}" }
+}
+
+pub fn awaiting(case: CaseInfo) -> Text {
+  "{case.unanswered.with_noun("proposal awaits", "proposals await")} your answer"
 }

@@ -5,7 +5,7 @@ import widgets/dialog
 import ../../src/cases { CaseInfo }
 import ../../src/ledger { Totals }
 import ../../src/committee { Invitation }
-import ./case_layout { byline }
+import ./case_layout { awaiting, byline }
 import ./layout { EmptyState, Shell }
 import ./new_case_form { NewCaseForm }
 import ./wording { format_total }
@@ -50,6 +50,7 @@ view CaseCard(case: CaseInfo, totals: Totals) {
           "{totals.carried.with_noun("debt", "debts")} ready to settle"
         </span>
       }
+      if case.unanswered > 0 { <span class="badge warning">{awaiting(case)}</span> }
       if totals.needing_you > 0 {
         <span class="badge warning">
           "{totals.needing_you.with_noun("debt needs", "debts need")} your instructions"
