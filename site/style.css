@@ -48,6 +48,8 @@ h2 { font: 600 1.25rem var(--font-heading) }
 }
 .case-header nav a:is(:hover, [aria-current]) { color: var(--foreground) }
 .case-header nav a[aria-current] { border-color: var(--primary) }
+.case-notice { max-width: none; overflow-wrap: anywhere }
+.case-notice + header { margin-block-start: 1.75rem }
 .with-aside { display: grid; gap: 2rem; align-items: start; grid-template-columns: minmax(0, 1fr) 22rem }
 @media (max-width: 58rem) {
   .with-aside { grid-template-columns: minmax(0, 1fr) }
@@ -110,7 +112,7 @@ h2 { font: 600 1.25rem var(--font-heading) }
 /* A proposal */
 .proposal { --edge: var(--tone); border-inline-start: 5px solid var(--edge); overflow-wrap: anywhere }
 .votes { display: grid; gap: .25rem; margin: 0; padding: 0; list-style: none }
-.votes li { display: grid; grid-template-columns: minmax(0, 2fr) minmax(0, 3fr); gap: .75rem }
+.votes li { display: grid; grid-template-columns: minmax(0, min(35%, 16rem)) minmax(0, 1fr); gap: .75rem }
 
 /* Forms with rows */
 .term-fields { display: grid; grid-template-columns: 1fr 1fr auto auto; gap: .25rem .5rem; align-items: start }

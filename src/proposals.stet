@@ -8,7 +8,7 @@ import ./access { Viewer }
 import ./committee
 import ./debts
 import ./history
-import ./rows { Proposal, Seat }
+import ./rows { Owing, Proposal, Seat }
 import ./state { State }
 
 pub fn propose(edit db: State, edit tx: Tx, viewer: Viewer, proposal: Proposal) {
@@ -17,11 +17,11 @@ pub fn propose(edit db: State, edit tx: Tx, viewer: Viewer, proposal: Proposal) 
   history.record(edit db, edit tx, viewer.case_id, :proposed(number, proposal), proposal.debt_id())
 }
 
-// `debtor` is for a proposal to close a debt, and `yours` is none for the accountant.
+// `owing` is for a proposal to close a debt, and `yours` is none for the accountant.
 pub data OpenProposal {
   key number: Int,
   proposal: Proposal,
-  debtor: Text?,
+  owing: Owing?,
   votes: List<Vote>,
   yours: Vote?,
 }
@@ -39,11 +39,11 @@ export query list(
       .filter(((_, proposal)) => debt_id is none or proposal.debt_id() == debt_id)
     wanted.map(((number, proposal)) => {
       votes = access.votes_on(db, accounts, viewer, number)
-      debtor = proposal.debt_id().map(id => Text(access.debt(db, viewer, id).particulars.debtor))
+      owing = proposal.debt_id().map(id => access.debt(db, viewer, id).particulars.owing())
       OpenProposal {
         number,
         proposal,
-        debtor,
+        owing,
         yours: votes.first_where(it => it.seat_id == viewer.seat_id),
         votes,
       }

@@ -410,11 +410,14 @@ test "a proposal to close a debt is on that debt's screen, and on no other's"
     office.type("Reason", "Not worth suing")
     office.click("Propose closing it")
     expect office.texts(css(".proposal h2"))
-      == ["Proposal 2: Close the debt from Kestrel without a settlement"]
+      == ["Proposal 2: Close the debt of £1,000 from Kestrel without a settlement"]
     expect cast.with_debt("Osprey", 5).open_debt_tab(cast.bo).count(css(".proposal")) == 0
 
     for member in [copy cast.bo, copy cast.cy] {
-      cast.open_debt_tab(member).click("Agree to proposal 2")
+      tab = member.open_tab("/cases/{cast.case_id}/committee")
+      tab.click("See the debt")
+      expect tab.is_visible("Debt of £1,000")
+      tab.click("Agree to proposal 2")
     }
 
     wait(5s)

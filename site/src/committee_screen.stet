@@ -30,7 +30,7 @@ view CommitteeScreen(case_id: Text) at "/cases/{case_id}/committee" in CaseLayou
   </header>
   <div class="with-aside">
     <div class="stack">
-      <ProposalCards case={@case} listed={@open_proposals}/>
+      <ProposalCards case={@case} listed={@open_proposals} links_debts={true}/>
       if @members.is_empty() {
         <EmptyState title="Nobody has been appointed">
           "No offer can be accepted until there's a committee."

@@ -2,24 +2,29 @@
 import calls
 import widgets/dialog
 import ../../share/agreement { Answer, Vote }
+import ../../share/money { Currency }
 import ../../share/support { majority_of }
 import ../../src/cases { CaseInfo }
 import ../../src/proposals { OpenProposal }
+import ../../src/rows { Owing }
 import ./verdict { Pips }
+import ./wording { format_money }
 
-pub view ProposalCards(case: CaseInfo, listed: [OpenProposal]) {
-  for shown in listed { <ProposalCard case={case} shown={shown}/> }
+pub view ProposalCards(case: CaseInfo, listed: [OpenProposal], links_debts: Bool = false) {
+  for shown in listed {
+    <ProposalCard case={case} shown={shown} links_debts={links_debts}/>
+  }
 }
 
-view ProposalCard(case: CaseInfo, shown: OpenProposal) {
+view ProposalCard(case: CaseInfo, shown: OpenProposal, links_debts: Bool) {
   live is_agreed = agreement.is_agreed(shown.votes)
   live agreeing = agreement.count_agreeing(shown.votes)
   live seated = agreement.count_seated(shown.votes)
 
   <article class="proposal card stack" class.carried={@is_agreed} class.short={not @is_agreed}>
-    <h2>"Proposal {shown.number}: {gist_of(shown)}"</h2>
+    <h2>"Proposal {shown.number}: {gist_of(shown, case.currency)}"</h2>
     if shown.proposal is :remove(_, _, reason) | :close(_, reason) {
-      <p class="reason">"“{reason}”"</p>
+      <p>"“{reason}”"</p>
     }
     if @seated == 0 {
       <p>"Nobody is seated now, so the accountant can withdraw this and act alone."</p>
@@ -42,18 +47,23 @@ view ProposalCard(case: CaseInfo, shown: OpenProposal) {
         <AnswerButtons case_id={case.id} number={shown.number} saved={yours.answer}/>
       }
       if case.is_accountant {
-        <EndingButtons case_id={case.id} shown={shown} is_agreed={@is_agreed}/>
+        <EndingButtons case={case} shown={shown} is_agreed={@is_agreed}/>
+      }
+      if links_debts and shown.proposal is :close(debt_id, _) {
+        <a class="end" href="/cases/{case.id}/debts/{debt_id}">"See the debt"</a>
       }
     </div>
   </article>
 }
 
-fn gist_of(shown: OpenProposal) -> Text {
+fn gist_of(shown: OpenProposal, currency: Currency) -> Text {
   match shown.proposal {
     :appoint(creditor, email) => "Appoint {creditor} ({email})"
     :remove(_, creditor, _) => "Remove {creditor}"
-    :close(_, _) =>
-      "Close the debt from {shown.debtor else panic("a debt has a debtor")} without a settlement"
+    :close(_, _) => {
+      Owing { debtor, amount } = shown.owing else panic("the server sends the debt")
+      "Close the debt of {format_money(amount, currency)} from {debtor} without a settlement"
+    }
   }
 }
 
@@ -77,10 +87,11 @@ fn tone_of(vote: Vote) -> Literal {
 view AnswerButtons(case_id: Str, number: Int, saved: Answer?) {
   live decision = calls.deciding_on(saved)
 
-  <div class="segmented" role="group" aria-label="Your answer to proposal {number}">
+  <div class="row" role="group" aria-label="Your answer to proposal {number}">
     <button
       aria-label="Agree to proposal {number}"
       aria-pressed={saved is some(:agrees)}
+      class.primary={saved is some(:agrees)}
       on.click={await Server.proposals.answer(case_id, number, @decision.seen, :agrees)}
     >
       "Agree"
@@ -88,6 +99,7 @@ view AnswerButtons(case_id: Str, number: Int, saved: Answer?) {
     <button
       aria-label="Object to proposal {number}"
       aria-pressed={saved is some(:objects)}
+      class.primary={saved is some(:objects)}
       on.click={await Server.proposals.answer(case_id, number, @decision.seen, :objects)}
     >
       "Object"
@@ -95,13 +107,13 @@ view AnswerButtons(case_id: Str, number: Int, saved: Answer?) {
   </div>
 }
 
-view EndingButtons(case_id: Str, shown: OpenProposal, is_agreed: Bool) {
+view EndingButtons(case: CaseInfo, shown: OpenProposal, is_agreed: Bool) {
   action carry_out() {
     skip if running
 
-    detail = "{gist_of(shown)}. This takes effect at once."
+    detail = "{gist_of(shown, case.currency)}. This takes effect at once."
     if await dialog.confirm("Carry out proposal {shown.number}?", detail, accept: "Carry it out") {
-      await Server.proposals.carry_out(case_id, shown.number)
+      await Server.proposals.carry_out(case.id, shown.number)
     }
   }
 
@@ -115,7 +127,7 @@ view EndingButtons(case_id: Str, shown: OpenProposal, is_agreed: Bool) {
       accept: "Withdraw the proposal",
       is_destructive: true,
     ) {
-      await Server.proposals.withdraw(case_id, shown.number)
+      await Server.proposals.withdraw(case.id, shown.number)
     }
   }
 
