@@ -15,11 +15,16 @@ pub fn count_agreeing(votes: [Vote]) -> Size {
 }
 
 pub fn is_agreed(votes: [Vote]) -> Bool {
-  // Those who agree outnumber all who are disabled, object or have said nothing.
-  spec seated = votes.filter(it => it.tenure is not :invited)
-  claim result
-    == (seated.count(it => it.tenure is not :disabled and it.answer is some(:agrees))
-      > seated.count(it => it.tenure is :disabled or it.answer is not some(:agrees)))
+  claim result == agreeing_outnumber_the_rest(votes)
 
   count_agreeing(votes) >= support.majority_of(count_seated(votes))
+}
+
+// The rest are the seated members who are disabled, object or have said nothing. This is opaque,
+// or its counts would swamp the proofs about `carry_out`.
+spec fn agreeing_outnumber_the_rest(votes: [Vote]) -> Bool {
+  opaque
+  seated = votes.filter(it => it.tenure is not :invited)
+  seated.count(it => it.tenure is not :disabled and it.answer is some(:agrees))
+    > seated.count(it => it.tenure is :disabled or it.answer is not some(:agrees))
 }

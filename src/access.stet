@@ -198,3 +198,7 @@ pub fn answer(db: State, viewer: Viewer, number: Int, seat_id: Str) -> Answer? {
 pub fn votes_on(db: State, accounts: Members, viewer: Viewer, number: Int) -> List<Vote> {
   db.votes_on(accounts, viewer.reader, number)
 }
+
+pub fn has_agreed(db: State, accounts: Members, viewer: Viewer, number: Int) -> Bool {
+  db.has_agreed(accounts, viewer.reader, number)
+}

@@ -105,7 +105,10 @@ export mutation carry_out(user: User, edit db: State, edit tx: Tx, case_id: Text
 
   viewer = access.accountant_for(db, user, case_id)
   proposal = access.open_proposal(db, viewer, number)
-  check_agreed(access.votes_on(db, tx.members, viewer, number))
+  if not access.has_agreed(db, tx.members, viewer, number) {
+    fail calls.invalid(shortfall(access.votes_on(db, tx.members, viewer, number)))
+  }
+
   db.endings.insert((case_id, number), :carried_out)
   match proposal {
     :appoint(creditor, email) =>
@@ -115,14 +118,7 @@ export mutation carry_out(user: User, edit db: State, edit tx: Tx, case_id: Text
   }
 }
 
-fn check_agreed(votes: [Vote]) {
-  // Refusing everything would keep the rules too, so this says exactly when a proposal gets
-  // through.
-  claim succeeds == agreement.is_agreed(votes)
-
-  if agreement.is_agreed(votes) { return }
+fn shortfall(votes: [Vote]) -> Text {
   (agreeing, seated) = (agreement.count_agreeing(votes), agreement.count_seated(votes))
-  fail calls.invalid(
-    "This proposal doesn't have a majority. It has {agreeing} of {seated}, and needs {support.majority_of(seated)}."
-  )
+  "This proposal doesn't have a majority. It has {agreeing} of {seated}, and needs {support.majority_of(seated)}."
 }

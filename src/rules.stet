@@ -2,7 +2,6 @@
 // `before` and `after`, where a row is none before it's added, and after it's removed.
 import server/members { Members }
 import server/private_rows { Private, Reader }
-import ../share/agreement
 import ../share/support { Position }
 import ./rows { Proposal, Seat, Settlement }
 import ./state { State, opened }
@@ -252,8 +251,7 @@ pub fn carried_proposals_are_agreed(
   reader_for: ReaderFor,
 ) -> Bool {
   after.endings.all_changes(before.endings, ((case_id, number), _, ending) => {
-    ending is not some(:carried_out)
-      or agreement.is_agreed(before.votes_on(accounts, reader_for(case_id), number))
+    ending is not some(:carried_out) or before.has_agreed(accounts, reader_for(case_id), number)
   })
 }
 

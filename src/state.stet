@@ -325,15 +325,7 @@ spec fn State.stated_by(self, reader: Reader, debt_id: Str, seat_id: Str) -> [Te
 pub fn State.open_proposal(self, reader: Reader, number: Int) -> Proposal? {
   spec key = (reader.owner, number)
   claim if result is not none { identical(result, opened(@proposals.row(key), reader)) }
-  claim (result is not none)
-    == (@endings.row(key) is none
-      and (match opened(@proposals.row(key), reader) {
-        none => false
-        some(:appoint(_, _)) => true
-        some(:remove(id, creditor, _)) => @seats.row((reader.owner, id))?.creditor == creditor
-        some(:close(id, _)) =>
-          opened(@debts.row((reader.owner, id)), reader)?.outcome is some(:open)
-      }))
+  claim (result is not none) == @is_pending(reader, number)
 
   case_id = reader.owner
   if @endings.has((case_id, number)) { return none }
@@ -345,6 +337,19 @@ pub fn State.open_proposal(self, reader: Reader, number: Int) -> Proposal? {
   }
 
   if is_open { proposal } else { none }
+}
+
+// This and `has_majority_for` are opaque, or they would swamp the proofs about `carry_out`.
+spec fn State.is_pending(self, reader: Reader, number: Int) -> Bool {
+  opaque
+  key = (reader.owner, number)
+  @endings.row(key) is none
+    and (match opened(@proposals.row(key), reader) {
+      none => false
+      some(:appoint(_, _)) => true
+      some(:remove(id, creditor, _)) => @seats.row((reader.owner, id))?.creditor == creditor
+      some(:close(id, _)) => opened(@debts.row((reader.owner, id)), reader)?.outcome is some(:open)
+    })
 }
 
 // Where every seat on a case's committee stands on a proposal right now.
@@ -364,6 +369,17 @@ pub fn State.votes_on(self, accounts: Members, reader: Reader, number: Int) -> L
     tenure: tenure_of(accounts, seat),
     answer: opened(@answers.get((key.0, number, key.1)), reader),
   })
+}
+
+pub fn State.has_agreed(self, accounts: Members, reader: Reader, number: Int) -> Bool {
+  claim result == @has_majority_for(accounts, reader, number)
+
+  agreement.is_agreed(@votes_on(accounts, reader, number))
+}
+
+spec fn State.has_majority_for(self, accounts: Members, reader: Reader, number: Int) -> Bool {
+  opaque
+  agreement.is_agreed(@votes_on(accounts, reader, number))
 }
 
 pub fn opened<T: Copy + Owned>(stored: Private<T>?, reader: Reader) -> T? {
