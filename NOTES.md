@@ -1,20 +1,16 @@
 # Notes
 
 ## Open questions
-The brief is silent on these. Each has the answer that the app gives today. **Hold the release until 1, 8 and 9 are answered,** since each lets the accountant get around the committee with every proof still true.
+The ticket that brought in proposals is silent on these. Each has the answer that the app gives today, and none holds up a release.
 
-2. **"Within a month" of what?** A deadline is a calendar date that the member chooses, and it doesn't move. The form offers "1 month", "1 year" and so on, counted from the day that it's filled in.
-3. **Can an offer be accepted once one of its dates has passed?** No. Its installments might add up on paper, but the money could no longer come in time. The accountant enters it again with new dates.
-4. **Do members see each other's instructions?** Yes, since they couldn't otherwise check the accountant's count.
-5. **Does a larger creditor have a larger vote?** No. Each seat counts once.
-6. **Can a case pass to another accountant?** Not yet.
-7. **Is a removed member told why?** Not by the app. The reason is free text that may name a debtor or a sum, so it isn't mailed, and they can no longer open the history. Their mail says to ask the accountant. Should they be shown it when they sign in?
-11. **Should strangers be able to join?** They can, and open cases. One account can take about 40 MB of the server's memory a day, and nothing is ever deleted, so someone with many addresses could fill it. Nobody could then save anything, even to withdraw their support. With `anyone_may_join` off, staff would have to invite each member.
+1. **Does the accountant act alone again if every seated member resigns?** Yes, or nobody could ever be appointed. They can then also close a debt that has had instructions. Should that wait for a new member?
+2. **Should an account count again the moment that it's enabled?** It does. So an accountant who is also on the site's staff can enable a locked-out member, and use their sums or their agreement before they've signed in to withdraw them. The history doesn't show that. Should they only count once they've signed in?
+3. **What if half of the seated members are disabled, or never answer?** No proposal can pass, not even one to remove them. The case waits until they answer or resign.
 
 ## Rules that always hold
 
 ### Who may see and do what
-- Anyone who has an account can open a case, and is that case's accountant.
+- Anyone who has an account can open a case, and is that case's accountant. A case never passes to another.
 - Only a case's accountant, and the members who have taken their seats, can see it. To anyone else, including the site's staff and admins, it doesn't exist. Someone who has been invited sees only their invitation.
 - Only the accountant appoints and removes members, enters debts and offers, and records an acceptance.
 - Only the person whose email address was invited can take a seat, and it never passes to anyone else. A member can resign.
@@ -32,9 +28,9 @@ The brief is silent on these. Each has the answer that the app gives today. **Ho
 
 ### Settling
 - An offer satisfies a member when, for at least one of their sums, the installments due on or before that sum's deadline add up to that sum or more.
-- An offer is accepted only if it satisfies more than half of the whole committee, under the instructions standing at that moment. A tie isn't enough. A member who has given no instructions, or hasn't taken their seat yet, counts in the whole and not in favor.
+- An offer is accepted only if it satisfies more than half of the whole committee, under the instructions standing at that moment. Each seat counts once, whatever its creditor is owed, and a tie isn't enough. A member who has given no instructions, or hasn't taken their seat yet, counts in the whole and not in favor.
 - A member whose account is disabled never counts in favor of anything. They're still a seated member, and count in the whole. Enabling the account makes them count again.
-- An offer isn't accepted once it has been withdrawn, or the date of any of its installments has passed.
+- An offer isn't accepted once it has been withdrawn, or the date of any of its installments has passed. The accountant enters it again with new dates.
 - No member outside the majority can hold up an acceptance. It goes through as long as the supporters that the accountant was shown are still a majority. And while a debt is open, no edit to it can stop a member from withdrawing their sums.
 - An offer's installments never change after it's entered.
 - Once anyone has given instructions on a debt, its debtor and its amount never change.
@@ -44,9 +40,10 @@ The brief is silent on these. Each has the answer that the app gives today. **Ho
 
 ## Other rules
 - "Today" is the date in the case's time zone. That and the currency are chosen when the case is opened, and never change.
+- A deadline is a calendar date that the member chooses, and it doesn't move. The form offers "1 month", "1 year" and so on, counted from the day that it's filled in.
 - A new deadline or installment can be today, but no earlier.
 - The instructions of someone who has left the committee no longer count, and don't come back if they're appointed again. Someone whose account is disabled still gets the case's mail. The case's screens say that they're disabled, and its history doesn't.
-- Everyone on a case sees the email address of each seat, and an invitee sees the accountant's.
+- Everyone on a case sees each member's instructions and answers, and the email address of each seat, and an invitee sees the accountant's.
 - The marks that change the direction of text count as control characters. A name that only looks like another, such as "Bank." beside "Bank", gets a seat of its own.
 - A member's comment is only for people to read, and makes no difference to the count.
 - The open proposals are on the committee's screen, and one to close a debt is on that debt's too. One that has ended is only in the history, which has no entry for its ending by itself.
@@ -59,6 +56,7 @@ The brief is silent on these. Each has the answer that the app gives today. **Ho
 - An offer that's being typed is kept on the accountant's device until they save it, cancel it or sign out.
 - The accountant can close a debt with no settlement, as when it's paid in full or was entered by mistake, and has to say why.
 - Everyone on a case is emailed when someone else makes a proposal, appoints or removes a member, declines or resigns a seat, enters or accepts an offer, or closes a debt. Whoever is removed is emailed too, even if they hadn't taken their seat. Only a day's first new debt is announced. The app's mail names no debtor and no sum, and so quotes no reason, note or comment. It does give the company's and the creditors' names, as they were typed.
+- A member who faces removal can read the reason while it's a proposal. Once they're removed the app doesn't show it, and their mail says to ask the accountant.
 - One person can appoint up to 100 members a day, since each is sent an email. A proposal uses one up only when it's carried out, and can't be made while none are left.
-- One person can make up to 2,000 changes a day, in all their cases together, so that one account can't quickly fill the server. A revised offer counts as two. Nobody else can use up their limit. These days end at midnight UTC.
+- One person can make up to 2,000 changes a day, in all their cases together, so that one account can't quickly fill the server. A revised offer counts as two, and each proposal and answer as one. Nobody else can use up their limit. These days end at midnight UTC.
 - A committee has up to 25 seats, a member states up to 8 sums for a debt, and an offer has up to 120 installments.
