@@ -10,7 +10,7 @@ The ticket that brought in proposals is silent on these. Each has the answer tha
 ## Rules that always hold
 
 ### Who may see and do what
-- Anyone who has an account can open a case, and is that case's accountant. A case never passes to another.
+- Anyone can join, unless that's turned off. Anyone who has an account can open a case, and is that case's accountant. A case never passes to another.
 - Only a case's accountant, and the members who have taken their seats, can see it. To anyone else, including the site's staff and admins, it doesn't exist. Someone who has been invited sees only their invitation.
 - Only the accountant appoints and removes members, enters debts and offers, and records an acceptance.
 - Only the person whose email address was invited can take a seat, and it never passes to anyone else. A member can resign.
