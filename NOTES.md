@@ -1,11 +1,11 @@
 # Notes
 
 ## Open questions
-The ticket that brought in proposals is silent on these. Each has the answer that the app gives today, and none holds up a release.
+The ticket that brought in general instructions is silent on these. Each has the answer that the app gives today, and none holds up a release.
 
-1. **Does the accountant act alone again if every seated member resigns?** Yes, or nobody could ever be appointed. They can then also close a debt that has had instructions. Should that wait for a new member?
-2. **Should an account count again the moment that it's enabled?** It does. So an accountant who is also on the site's staff can enable a locked-out member, and use their sums or their agreement before they've signed in to withdraw them. The history doesn't show that. Should they only count once they've signed in?
-3. **What if half of the seated members are disabled, or never answer?** No proposal can pass, not even one to remove them. The case waits until they answer or resign.
+1. **Does a debt that a member has excluded still need their instructions?** Yes. Excluding fixes the debtor and the amount, and makes closing a proposal. But the list of debts counts the members who have a current sum, as it did, so it still says "Needs yours". Should an exclusion quiet that?
+2. **What becomes of a proposal to close a debt whose debtor or amount then changes?** That can now happen, once no line covers the debt. The proposal ends, since the members answered about something else. Should it stand?
+3. **Should the accountant be able to close a debt alone while it waits?** They can, as the ticket's fifth case says. So a committee that relies on its lines has no say if a debt is written off in its first 7 days, and is only mailed afterward. A member can prevent that by giving instructions on it.
 
 ## Rules that always hold
 
@@ -16,47 +16,59 @@ The ticket that brought in proposals is silent on these. Each has the answer tha
 - Only the person whose email address was invited can take a seat, and it never passes to anyone else. A member can resign.
 - Nobody has two seats on one committee, and nor does any address or creditor. The accountant has none, and can't appoint their own address.
 - A new creditor's name has no line break or other control character, and no name adds a line to a mail.
-- Only a member changes their own instructions. The accountant can't, and nor can another member or an admin.
+- Only a member changes their own instructions or lines, excludes a debt from their lines, or goes back to them. The accountant can't, and nor can another member or an admin.
 
 ### Proposals
-- While no member holds a seat, the accountant appoints, removes and closes debts alone.
-- Once anyone is seated, nobody is appointed or removed, and no debt that has ever had instructions is closed, except by carrying out a proposal to which more than half of the seated members agree at that moment. A member who faces removal is one of those. A seat that hasn't been taken isn't.
+- While no member holds a seat, the accountant appoints, removes and closes debts alone. That's so again if every seated member resigns, even for a debt that has had instructions.
+- Once anyone is seated, nobody is appointed or removed, and no debt that has ever had instructions, or that a line covers, is closed, except by carrying out a proposal to which more than half of the seated members agree at that moment. A member who faces removal is one of those. A seat that hasn't been taken isn't.
+- If half of the seated members are disabled or never answer, no proposal can pass, not even one to remove them. The case waits until they answer or resign.
 - Taking, declining and resigning a seat need nobody's agreement.
-- Only the accountant makes, withdraws or carries out a proposal. It's never edited, changes nothing by itself, and is carried out at most once. One whose seat has gone, or whose debt is no longer open, ends by itself.
+- Only the accountant makes, withdraws or carries out a proposal. It's never edited, changes nothing by itself, and is carried out at most once. One whose seat has gone, or whose debt is no longer open or has had its debtor or amount changed, ends by itself.
 - Only a member gives or changes their own answer, and only while the proposal is open. The answer of someone who leaves never counts again.
 - The rules for the change itself are checked when it's proposed, and again when it's carried out.
+
+### General instructions
+- A line covers an open debt, old or new, whose amount is within its limit, once the debt has waited, and unless its member has instructions of their own on that debt. Those replace all their lines there, even if they've expired or have no sums.
+- A debt waits until its debtor and amount have stood for 7 days, so one that's entered on 1 March is covered from 8 March. Changing either starts the wait again. Debts that were saved before there were lines have waited.
+- Each line that covers a debt is one of its member's sums: that percentage of the debt, rounded up to the penny, by that many months after today, or the month's last day if it's shorter. It never counts for less, or for longer.
+- Excluding a debt is giving instructions with no sums. If the member goes back to their lines, the debt has still had instructions.
+- The lines of someone who leaves never count again.
 
 ### Settling
 - An offer satisfies a member when, for at least one of their sums, the installments due on or before that sum's deadline add up to that sum or more.
 - An offer is accepted only if it satisfies more than half of the whole committee, under the instructions standing at that moment. Each seat counts once, whatever its creditor is owed, and a tie isn't enough. A member who has given no instructions, or hasn't taken their seat yet, counts in the whole and not in favor.
-- A member whose account is disabled never counts in favor of anything. They're still a seated member, and count in the whole. Enabling the account makes them count again.
+- A member whose account is disabled never counts in favor of anything. They're still a seated member, and count in the whole. Enabling the account makes them count again at once, before they've signed in.
 - An offer isn't accepted once it has been withdrawn, or the date of any of its installments has passed. The accountant enters it again with new dates.
 - No member outside the majority can hold up an acceptance. It goes through as long as the supporters that the accountant was shown are still a majority. And while a debt is open, no edit to it can stop a member from withdrawing their sums.
 - An offer's installments never change after it's entered.
-- Once anyone has given instructions on a debt, its debtor and its amount never change.
-- A settlement's record gives each seat's address, and says if the seat hadn't been taken or its account was disabled. Older records don't, and stay as they are.
+- Once anyone has given instructions on a debt, its debtor and its amount never change. Nor do they while a seated member's line covers it, even a disabled member's.
+- A settlement's record gives each seat's address, and says if the seat hadn't been taken or its account was disabled. Older records don't, and stay as they are. It keeps the sums and deadlines of that day, with the lines that they came from.
 - A debt is settled at most once. Once it's settled or closed, nothing about it changes.
-- Every change to a case's committee, debts, instructions or offers, and each proposal, answer and withdrawal, is in its history once, with who made it and when. The history holds nothing else but the case's opening, and nobody can edit it.
+- Every change to a case's committee, debts, instructions, lines or offers, and each proposal, answer and withdrawal, is in its history once, with who made it and when. The history holds nothing else but the case's opening, and nobody can edit it.
 
 ## Other rules
 - "Today" is the date in the case's time zone. That and the currency are chosen when the case is opened, and never change.
-- A deadline is a calendar date that the member chooses, and it doesn't move. The form offers "1 month", "1 year" and so on, counted from the day that it's filled in.
+- A deadline in a member's own instructions is a calendar date that the member chooses, and it doesn't move. The form offers "1 month", "1 year" and so on, counted from the day that it's filled in.
 - A new deadline or installment can be today, but no earlier.
 - The instructions of someone who has left the committee no longer count, and don't come back if they're appointed again. Someone whose account is disabled still gets the case's mail. The case's screens say that they're disabled, and its history doesn't.
-- Everyone on a case sees each member's instructions and answers, and the email address of each seat, and an invitee sees the accountant's.
+- Everyone on a case sees each member's instructions, lines and answers, and the email address of each seat, and an invitee sees the accountant's.
 - The marks that change the direction of text count as control characters. A name that only looks like another, such as "Bank." beside "Bank", gets a seat of its own.
+- A member can exclude a debt while it waits, and before they have any lines. Saving the form for a debt with no sums does the same. Going back to their lines drops their own sums and comment there.
+- Before saving their lines, a member sees how many open debts those would cover, and their total. Debts that are still waiting are counted apart.
+- Each change to a member's lines is one history entry, with the lines. It isn't mailed, and nor is excluding a debt or going back.
+- An amount can be typed with the case's own currency sign or code, before or after it, and no other. A saved amount is shown with separators.
 - A member's comment is only for people to read, and makes no difference to the count.
 - The open proposals are on the committee's screen, and one to close a debt is on that debt's too. One that has ended is only in the history, which has no entry for its ending by itself.
 - A proposal awaits a member until they've answered it. An answer can be changed, but not taken back. Answers and withdrawals aren't mailed.
 - The same change can be proposed twice. A proposal that the rules for its change now refuse stays open, until it's withdrawn.
-- If a first seat is taken, or first instructions are given, while the accountant's form is open, saving it makes a proposal.
+- If a first seat is taken, first instructions are given or a line comes to cover the debt while the accountant's form is open, saving it makes a proposal.
 - The history shows each background and comment as it was saved, apart from comments that were saved before it began to keep them. Instructions still stand after a background changes.
 - A sum or an offer may be more than the debt, as with interest or costs.
 - A debt can have several offers open at once. Revising one withdraws it and enters another, and the history shows both.
 - An offer that's being typed is kept on the accountant's device until they save it, cancel it or sign out.
 - The accountant can close a debt with no settlement, as when it's paid in full or was entered by mistake, and has to say why.
-- Everyone on a case is emailed when someone else makes a proposal, appoints or removes a member, declines or resigns a seat, enters or accepts an offer, or closes a debt. Whoever is removed is emailed too, even if they hadn't taken their seat. Only a day's first new debt is announced. The app's mail names no debtor and no sum, and so quotes no reason, note or comment. It does give the company's and the creditors' names, as they were typed.
+- Everyone on a case is emailed when someone else makes a proposal, appoints or removes a member, declines or resigns a seat, enters or accepts an offer, or closes a debt. Whoever is removed is emailed too, even if they hadn't taken their seat. A change of debtor or amount is announced as a new debt is, and only a day's first of either is. The app's mail names no debtor and no sum, and so quotes no reason, note or comment. It does give the company's and the creditors' names, as they were typed.
 - A member who faces removal can read the reason while it's a proposal. Once they're removed the app doesn't show it, and their mail says to ask the accountant.
 - One person can appoint up to 100 members a day, since each is sent an email. A proposal uses one up only when it's carried out, and can't be made while none are left.
 - One person can make up to 2,000 changes a day, in all their cases together, so that one account can't quickly fill the server. A revised offer counts as two, and each proposal and answer as one. Nobody else can use up their limit. These days end at midnight UTC.
-- A committee has up to 25 seats, a member states up to 8 sums for a debt, and an offer has up to 120 installments.
+- A committee has up to 25 seats, a member states up to 8 sums for a debt and up to 8 lines for a case, and an offer has up to 120 installments. A line's percentage is a whole number from 1 to 100, and its months from 1 to 60.

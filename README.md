@@ -4,9 +4,11 @@ A creditors' committee states in advance what settlements it would accept, so a 
 
 The accountant opens a case, appoints its committee by email, and enters the debts. For each debt, each member states the sums that they would accept, and by when. As the accountant types in an offer, the page shows whom it satisfies, by how much it misses the others, and whether that's a majority. An acceptance keeps the instructions as they stood, in a record that can be printed. Once anyone has taken a seat, the accountant needs the committee's agreement to appoint or remove a member, or to close a debt that has had instructions. NOTES.md has the rules, and the questions that are still open.
 
-It has two limits:
+It has four limits:
 - **The accountant chooses the first members alone,** and the app can't tell whose addresses those are. Members should check who sits beside them.
 - **Strangers can join and open cases, unless that's turned off.** One account can take about 40 MB of the server's memory a day, and nothing is ever deleted, so someone with many addresses could fill it, and then nobody could save anything. Set `anyone_may_join` to false in share/joining.stet, and staff invite each person.
+- **An account counts again the moment that it's enabled.** So an accountant shouldn't also be on the site's staff. They could enable a locked-out member, and use their sums or their agreement before they've signed in to withdraw them. The history wouldn't show that.
+- **If half of the seated members are disabled or never answer, no proposal can pass,** not even one to remove them. The case waits until they answer or resign.
 
 ## Starting it
 
