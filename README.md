@@ -42,7 +42,7 @@ These are proved of the functions that decide.
 - The count on a proposal passes exactly when the members who agree, and aren't disabled, outnumber the other seated members. That it's then carried out is only tested.
 - The members that the server sends for a debt's screen have the same names and sums as the committee that it counts, except that a disabled member's sums are listed and not counted.
 - An offer that meets one of the sums under "What a majority would accept" has a majority. Each is the lowest single payment that would do on its date, and every single payment from today on that has a majority meets one of them. No offer that can be accepted comes to less than the lowest of them, even in installments. That they're listed in order, with none to spare, is only tested.
-- A case opens for its accountant and for those who hold its seats, and for nobody else. What its debts, instructions, offers, proposals, answers and history say can't be read any other way. Its name, its seats, how many rows it has and which offers and proposals the accountant has ended aren't guarded like that, so only a test would catch a new query that gave those away. Anyone else gets the same refusal, whether or not the case exists, from each of the six queries that take a case's id, unless the store itself refuses the read, as when it's too busy. A new query has to be added to src/privacy.stet, and the proof says nothing of timing.
+- A case opens for its accountant and for those who hold its seats, and for nobody else. What its debts, instructions, offers, proposals, answers and history say can't be read any other way. Its name, its seats, how many rows it has and which offers and proposals the accountant has ended aren't guarded like that, so only a test would catch a new query that gave those away. Anyone else gets the same refusal, whether or not the case exists, from each of the six queries that take a case's id, unless the store itself refuses the read, as when it's too busy. No other failure is allowed, which slow/privacy.sh checks by planting one. A new query has to be added to src/privacy.stet, and the proof says nothing of timing, or of a query that panics.
 - The function that writes the history takes at most 2,000 entries a day from one account. That every mutation uses it is only a convention.
 - Adding up a case's totals never crashes, however large they are.
 - A removal queues one mail to the address on the seat, whether or not it had been taken.

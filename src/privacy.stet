@@ -31,6 +31,8 @@ fn ask(db: State, user: User, request: Request, now: Now, case_id: Str, question
   }
 }
 
+pub type Told = no_such_case | internal(error.Error) | something_else
+
 // The refusal is always the same, so it can't show what's in the case, or whether there is one.
 pub fn outsiders_are_told_nothing(
   db: State,
@@ -39,19 +41,26 @@ pub fn outsiders_are_told_nothing(
   now: Now,
   case_id: Str,
   question: Question,
-) -> ProofOnly<Bool> fails nothing {
+) -> ProofOnly<Told> fails nothing {
   // Some of the queries read the State for themselves, so this goes by the one that they read.
-  claim result
+  claim result is :no_such_case
+    or (result is :internal(failure) and is_the_stores_refusal(failure))
     or (any access.viewer_for(saved) returned _ { access.is_on_case(saved, user.id, case_id) })
 
   ask(db, user, request, now, case_id, question) catch e {
     return proof_only(
       match e {
-        CallError(refusal) => identical(refusal, access.no_such_case())
-        error.Error(_) => true  // The store is too busy to read.
+        CallError(refusal) if identical(refusal, access.no_such_case()) => Told.no_such_case
+        CallError(_) => :something_else
+        error.Error(failure) => :internal(failure)
       }
     )
   }
 
-  proof_only(false)
+  proof_only(Told.something_else)
+}
+
+// As when it's too busy to read. The code that a query gives it to run can't fail in this way.
+spec fn is_the_stores_refusal(failure: error.Error) -> Bool {
+  any state.read_with_accounts failed error.Error(refusal) { identical(refusal, failure) }
 }

@@ -411,7 +411,8 @@ pub fn tenure_of(accounts: Members, seat: Seat) -> Tenure {
 }
 
 // For a query that needs to know who is disabled, since one that takes `db` can't read the
-// accounts.
+// accounts. Don't let `answer` fail with an `error.Error`, since src/privacy.stet takes any that
+// comes from here for the store's own.
 pub fn read_with_accounts<T: Copy + Owned>(
   request: Request,
   answer: pure fn(State, Members) -> T fails calls.CallError,
