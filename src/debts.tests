@@ -1,5 +1,5 @@
 import test_tabs { BrowserTab, css }
-import server/scenarios { TestClient }
+import server/scenarios { TestClient, wait }
 import ../share/money { Amount }
 import ./account { joined }
 import ./cases { open_case }
@@ -117,5 +117,52 @@ test "the accountant enters a debt, corrects it and closes it" with scenarios, t
       "ann entered a debt of £48,200.50 from Kestrel.",
       "ann opened the case.",
     ]
+  })
+}
+
+test "a debt's amount takes the case's sign, and comes back with separators"
+    with scenarios, test_tabs {
+  play(() => {
+    cast = set_up_case()
+    tab = cast.open_debt_tab(cast.ann)
+    tab.click("More")
+    tab.click("Edit the debt")
+    expect tab.value("Amount owed (GBP)") == "1,000"
+    _ = cast.ann.send(cast.correcting(owed_by("Kestrel", 1_234_567.50)))
+    wait(5s)
+    expect tab.value("Amount owed (GBP)") == "1,234,567.50"
+
+    for typed in ["$5,000", "£5,00", "£5.000", "£0"] {
+      tab.type("Amount owed (GBP)", typed)
+      tab.click("Save")
+      expect tab.count(css(".field-error")) == 1 and tab.value("Amount owed (GBP)") == typed
+    }
+
+    tab.type("Amount owed (GBP)", "£5,000")
+    tab.click("Save")
+    expect cast.file().particulars.amount == 5_000
+  })
+}
+
+test "separators aren't misread in a browser whose decimal mark is a comma"
+    with scenarios, test_tabs {
+  play(() => {
+    cast = set_up_case()
+    cast.ann.open_tab("/", browser: "berlin").close()
+    tab = test_tabs.open_blank_tab(browser: "berlin")
+    tab.set_language("de")
+    tab.visit("/cases/{cast.case_id}/debts/{cast.debt_id}")
+    tab.click("More")
+    tab.click("Edit the debt")
+    tab.type(css("textarea"), "News")
+    tab.click("Save")
+    expect cast.file().particulars
+      == Particulars { ..owed_by("Kestrel", 1_000), background: "News" }
+
+    tab.click("More")
+    tab.click("Edit the debt")
+    tab.type("Amount owed (GBP)", "5,50")
+    tab.click("Save")
+    expect cast.file().particulars.amount == 5.50
   })
 }

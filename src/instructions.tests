@@ -228,3 +228,16 @@ test "the background can still be saved if instructions come while the debt is b
       == Particulars { ..owed_by("Kestrel", 1_000), background: "News" }
   })
 }
+
+test "a sum takes the case's sign, and comes back with separators" with scenarios, test_tabs {
+  play(() => {
+    cast = set_up_case()
+    instruct(cast, cast.bo, [april, by(1_200.50, "2028-03-01")])
+    tab = cast.open_debt_tab(cast.bo)
+    tab.click("Change your instructions")
+    expect tab.value("Sum 1") == "600" and tab.value("Sum 2") == "1,200.50"
+    tab.type("Sum 1", "£1,100")
+    tab.click("Save instructions")
+    expect terms_by_seat(cast)[0] == [by(1_100, "2027-04-01"), by(1_200.50, "2028-03-01")]
+  })
+}

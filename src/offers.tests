@@ -158,7 +158,7 @@ test "a half-entered offer waits for its own form, until it's canceled or they s
     tab.type("Amount 1", "600")
     tab.click("Kestrel")
     tab.click("Revise")
-    expect tab.value("Amount 1") == "400.00"
+    expect tab.value("Amount 1") == "400"
     tab.click("Kestrel")
     tab.click("Enter an offer")
     expect tab.value("Amount 1") == "600" and tab.value("Amount 2") == ""
@@ -173,5 +173,28 @@ test "a half-entered offer waits for its own form, until it's canceled or they s
 
     tab.click("Enter an offer")
     expect tab.value("Amount 1") == "" and not tab.is_visible("Amount 2")
+  })
+}
+
+test "an installment takes the case's sign, and comes back with separators"
+    with scenarios, test_tabs {
+  play(() => {
+    cast = set_up_case()
+    _ = offer(cast, [on(1_500, "2027-04-01")])
+    tab = cast.open_debt_tab(cast.ann)
+    tab.click("Revise")
+    expect tab.value("Amount 1") == "1,500"
+    tab.type("Amount 1", "£2,500.50")
+    tab.click("Add regular installments")
+    tab.type("Each one (GBP)", "£1,000")
+    tab.type("How many", "1")
+    tab.type("First one due", "2027-05-01")
+    tab.click("Add them")
+    expect tab.value("Amount 2") == "1,000"
+
+    wait(5s)
+    tab.reload()
+    tab.click("Save the offer")
+    expect cast.file().offers[1].schedule == [on(2_500.50, "2027-04-01"), on(1_000, "2027-05-01")]
   })
 }

@@ -6,6 +6,7 @@ import ../../src/cases { CaseInfo }
 import ../../src/debts
 import ../../src/files { DebtFile }
 import ../../src/rows { Particulars }
+import ./amount_field { AmountField, add_separators }
 import ./layout { Field, FormButtons, FormDialog }
 
 pub view NewDebtForm(case: CaseInfo, on.close) {
@@ -27,7 +28,7 @@ pub view NewDebtForm(case: CaseInfo, on.close) {
 }
 
 pub view EditDebtForm(case: CaseInfo, file: DebtFile, on.close) {
-  var draft = Draft.of(file.particulars)
+  var draft = Draft.of(file.particulars).preset((edit new) => add_separators(edit new.amount))
 
   // If instructions arrive meanwhile, what was typed in the locked fields could never be saved.
   task restore_locked_fields {
@@ -35,6 +36,7 @@ pub view EditDebtForm(case: CaseInfo, file: DebtFile, on.close) {
 
     @draft.debtor.set(file.particulars.debtor)
     @draft.amount.set(file.particulars.amount)
+    add_separators(edit @draft.amount)
   }
 
   <FormDialog title="Edit the debt" on.close={on.close()}>
@@ -59,12 +61,11 @@ pub view EditDebtForm(case: CaseInfo, file: DebtFile, on.close) {
 
 view DebtFields(case: CaseInfo, edit draft: Draft<Particulars>, is_fixed: Bool = false) {
   <Field label="Debtor" value={edit @draft.debtor} required readonly={is_fixed} autofocus/>
-  <Field
-    label="Amount owed ({case.currency.code})"
-    inputmode="decimal"
-    value={edit @draft.amount}
+  <AmountField
+    label="Amount owed"
+    currency={case.currency}
+    amount={edit @draft.amount}
     readonly={is_fixed}
-    required
   />
   <label>
     "Background for the committee (optional)"

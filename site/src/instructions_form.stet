@@ -11,14 +11,17 @@ import ../../src/cases { CaseInfo }
 import ../../src/files { DebtFile }
 import ../../src/instructions
 import ../../src/rows { Instructions, Owing }
+import ./amount_field { AmountField, add_separators }
 import ./layout { Field, FormButtons, FormDialog, RemoveButton }
 import ./wording { format_money, format_share }
 
 pub view InstructionsForm(case: CaseInfo, file: DebtFile, saved: Instructions, on.close) {
   live decision =
     calls.deciding_on(Owing { debtor: file.particulars.debtor, amount: file.particulars.amount })
-  var draft =
-    Draft.of(saved).preset((edit new) => if saved.terms.is_empty() { _ = new.terms.add() })
+  var draft = Draft.of(saved).preset((edit new) => {
+    for edit term in new.terms { add_separators(edit term.sum) }
+    if saved.terms.is_empty() { _ = new.terms.add() }
+  })
 
   <FormDialog title="What would you accept?" on.close={on.close()}>
     <form
@@ -64,18 +67,11 @@ pub view InstructionsForm(case: CaseInfo, file: DebtFile, saved: Instructions, o
 
 view TermFields(case: CaseInfo, file: DebtFile, number: Int, edit term: Draft<Term>, on.remove) {
   <div class="term-fields">
-    <Field
-      label={
-        if number == 1 {
-          "At least ({case.currency.code})"
-        } else {
-          "Or at least ({case.currency.code})"
-        }
-      }
+    <AmountField
+      label={if number == 1 { "At least" } else { "Or at least" }}
       aria-label="Sum {number}"
-      inputmode="decimal"
-      value={edit @term.sum}
-      required
+      currency={case.currency}
+      amount={edit @term.sum}
     />
     <Field
       label="Paid by"

@@ -3,10 +3,12 @@ import drafts
 import editing { Draft }
 import icons { Icon }
 import router
+import ../../share/money { Currency }
 import ../../share/support { Installment, Schedule, max_installments }
 import ../../src/cases { CaseInfo }
 import ../../src/files { DebtFile, ShownOffer }
 import ../../src/offers { NewOffer }
+import ./amount_field { AmountInput, add_separators }
 import ./case_layout { CaseLayout }
 import ./chart { Chart }
 import ./layout { RemoveButton }
@@ -52,6 +54,7 @@ view OfferEditor(case: CaseInfo, file: DebtFile, earlier: ShownOffer?) {
   var draft = Draft<NewOffer>.blank().preset((edit new) => {
     if earlier is some(offer) {
       new.set(NewOffer { schedule: offer.schedule, note: offer.note })
+      for edit row in new.schedule { add_separators(edit row.amount) }
     } else {
       _ = new.schedule.add()
     }
@@ -62,7 +65,11 @@ view OfferEditor(case: CaseInfo, file: DebtFile, earlier: ShownOffer?) {
 
   fn add_series(installments: [Installment]) {
     @draft.schedule.retain(row => not is_blank(row))
-    for installment in installments { @draft.schedule.push(Draft.of(installment)) }
+    for installment in installments {
+      var row = Draft.of(installment)
+      add_separators(edit row.amount)
+      @draft.schedule.push(row)
+    }
   }
 
   <div class="offer-editor">
@@ -81,7 +88,7 @@ view OfferEditor(case: CaseInfo, file: DebtFile, earlier: ShownOffer?) {
       }
     >
       <h2>"Installments"</h2>
-      <ScheduleFields currency_code={case.currency.code} schedule={edit @draft.schedule}/>
+      <ScheduleFields currency={case.currency} schedule={edit @draft.schedule}/>
       if @draft.schedule.size < max_installments {
         <div class="row">
           <button type="button" on.click={_ = @draft.schedule.add()}>
@@ -123,7 +130,7 @@ view OfferEditor(case: CaseInfo, file: DebtFile, earlier: ShownOffer?) {
   </div>
   if @is_adding_series {
     <SeriesForm
-      currency_code={case.currency.code}
+      currency={case.currency}
       room={max_installments - @filled_rows}
       on.add={add_series(value)}
       on.close={@is_adding_series = false}
@@ -135,17 +142,16 @@ fn is_blank(row: Draft<Installment>) -> Bool {
   row.amount.text().is_blank() and row.due.text().is_blank()
 }
 
-view ScheduleFields(currency_code: Str, edit schedule: Draft<Schedule>) {
+view ScheduleFields(currency: Currency, edit schedule: Draft<Schedule>) {
   <div class="schedule-fields">
-    <div aria-hidden="true"><span>"Amount ({currency_code})"</span> <span>"Due"</span></div>
+    <div aria-hidden="true"><span>"Amount ({currency.code})"</span> <span>"Due"</span></div>
     for i, _ in @schedule key i {
       <div>
         <div>
-          <input
+          <AmountInput
             aria-label="Amount {i + 1}"
-            inputmode="decimal"
-            value={edit @schedule[i].amount}
-            required
+            currency={currency}
+            amount={edit @schedule[i].amount}
           />
         </div>
         <div>

@@ -1,11 +1,16 @@
 // A dialog that adds many equal installments to an offer at once.
 import calls
+import editing { Draft }
+import ../../share/money { Currency }
 import ../../share/support { Installment }
+import ./amount_field { AmountField }
 import ./layout { Field, FormButtons, FormDialog }
 import ./series { Interval, Series }
 
 // `room` is how many more installments the offer can take.
-pub view SeriesForm(currency_code: Str, room: Int, on.add: List<Installment>, on.close) {
+pub view SeriesForm(currency: Currency, room: Int, on.add: List<Installment>, on.close) {
+  var draft = Draft<Series>.blank().preset((edit new) => new.interval.set(:month))
+
   fn add(details: Series) {
     if details.count > room {
       fail calls.invalid("This offer has room for {room} more.", field: "count")
@@ -16,20 +21,14 @@ pub view SeriesForm(currency_code: Str, room: Int, on.add: List<Installment>, on
   }
 
   <FormDialog title="Add regular installments" on.close={on.close()}>
-    <form on.submit={add(form)}>
+    <form edits={edit @draft} key={1} on.submit={add(form)}>
       <div class="pairs">
-        <Field
-          label="Each one ({currency_code})"
-          name="amount"
-          inputmode="decimal"
-          required
-          autofocus
-        />
-        <Field label="How many" name="count" inputmode="numeric" required/>
-        <Field label="First one due" name="first" type="date" required/>
+        <AmountField label="Each one" currency={currency} amount={edit @draft.amount} autofocus/>
+        <Field label="How many" value={edit @draft.count} inputmode="numeric" required/>
+        <Field label="First one due" value={edit @draft.first} type="date" required/>
         <label>
           "Then every"
-          <select name="interval">
+          <select value={edit @draft.interval}>
             for interval in Interval.all { <option value={interval.name}>{interval.label}</option> }
           </select>
         </label>

@@ -1,11 +1,16 @@
 // How sums and dates are written, so that every screen agrees.
 import locale
+import messages
 import ../../share/money { Amount, Currency, Money }
 import ../../share/support { Schedule, Term }
 
-// Leaves out the decimals of a whole sum.
 pub fn format_money(sum: Money, currency: Currency) -> Text {
-  locale.money(sum, currency.code, decimals: if sum.units % 100 == 0 { 0 } else { 2 })
+  locale.money(sum, currency.code, decimals: decimals_for(sum))
+}
+
+// Leaves out the decimals of a whole sum.
+pub fn decimals_for(sum: Money) -> messages.Decimals {
+  if sum.units % 100 == 0 { 0 } else { 2 }
 }
 
 pub fn format_total(total: Money?, currency: Currency) -> Text {
