@@ -3,6 +3,7 @@ import calls { Edit, Seen }
 import server/backend { Tx, User }
 import ./access { Viewer }
 import ./history
+import ./notices
 import ./proposals
 import ./rows { Debt, Particulars, Reason }
 import ./state { State }
@@ -17,7 +18,8 @@ export mutation enter(
 ) -> Text {
   viewer = access.accountant_for(db, user, case_id)
   id = tx.new_id()
-  db.debts.insert(viewer.key(id), viewer.own(Debt { particulars }))
+  debt = Debt { particulars, stated_on: viewer.case.today(tx.now) }
+  db.debts.insert(viewer.key(id), viewer.own(debt))
   history.record(edit db, edit tx, case_id, :entered_debt(particulars), debt_id: id)
   id
 }
@@ -34,14 +36,22 @@ export mutation correct(
   debt = access.open_debt(db, viewer, id)
   particulars = change.over(debt.particulars)
   if particulars == debt.particulars { return particulars }
-  if db.has_instructions(case_id, id) and particulars.owing() != debt.particulars.owing() {
+  is_restated = particulars.owing() != debt.particulars.owing()
+  if is_restated and db.has_instructions(case_id, id) {
     fail calls.invalid(
       "The committee has given instructions on this debtor and amount, so they can't change. Close the debt, and enter it again."
     )
   }
 
-  db.debts.put(viewer.key(id), viewer.own(Debt { ..debt, particulars }))
+  stated_on = if is_restated { some(viewer.case.today(tx.now)) } else { debt.stated_on }
+  db.debts.put(viewer.key(id), viewer.own(Debt { ..debt, particulars, stated_on }))
   history.record(edit db, edit tx, case_id, :corrected_debt(particulars), debt_id: id)
+
+  // To the members, another debtor or amount is as good as a new debt.
+  if is_restated {
+    notices.announce(edit db, edit tx, case_id, :entered_debt(particulars))
+  }
+
   particulars
 }
 

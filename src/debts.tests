@@ -1,6 +1,7 @@
 import test_tabs { BrowserTab, css }
 import server/scenarios { TestClient, wait }
 import ../share/money { Amount }
+import ../share/support { day }
 import ./account { joined }
 import ./cases { open_case }
 import ./committee { seated }
@@ -82,6 +83,25 @@ test "a closed debt doesn't change, and isn't closed from an old screen" with sc
   })
 }
 
+test "a debt waits 7 of the case's days, and again if its debtor or amount changes" with scenarios {
+  play(() => {
+    // It's 18:00 on March 1 in Tokyo.
+    cast = set_up_case("Asia/Tokyo")
+    wait(24h * 6 + 5h)
+    expect cast.file().end_of_wait == day("2027-03-08")
+    wait(1h)
+    _ = cast.ann.send(cast.correcting(Particulars {
+      ..owed_by("Kestrel", 1_000),
+      background: "News",
+    }))
+
+    expect cast.file().end_of_wait is none
+
+    _ = cast.ann.send(cast.correcting(each(owed_by("Osprey", 1_000), owed_by("Kestrel", 999))))
+    expect cast.file().end_of_wait == day("2027-03-15")
+  })
+}
+
 // ## Through the page
 
 test "the accountant enters a debt, corrects it and closes it" with scenarios, test_tabs {
@@ -97,6 +117,7 @@ test "the accountant enters a debt, corrects it and closes it" with scenarios, t
     tab.type("Amount owed (GBP)", "48,200.5")
     tab.click("Enter the debt")
     expect tab.is_visible("Debt of £48,200.50")
+    expect tab.screen().contains("General instructions can cover this debt from Mar 8, 2027")
 
     tab.click("More")
     tab.click("Edit the debt")

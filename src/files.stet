@@ -27,7 +27,8 @@ pub data ShownOffer {
 
 // `is_fixed` says that the debtor and the amount can no longer be corrected. `committee` is what
 // offers are counted against, and `members` has the rest of what's shown about the same seats.
-// `as_of` is the day that the debt was settled, or else today.
+// `as_of` is the day that the debt was settled, or else today. `end_of_wait` is the first day on
+// which general instructions can cover it, if that's still to come.
 pub data DebtFile {
   key id: Text,
   particulars: Particulars,
@@ -38,6 +39,7 @@ pub data DebtFile {
   offers: List<ShownOffer>,
   today: time.Date,
   as_of: time.Date,
+  end_of_wait: time.Date?,
 }
 
 pub fn file_for(
@@ -61,7 +63,8 @@ pub fn file_for(
       })
   }
 
-  Debt { particulars, outcome } = access.debt(db, viewer, id)
+  debt = access.debt(db, viewer, id)
+  Debt { particulars, outcome, .. } = debt
   members = access.seats(db, viewer)
     .map(((seat_id, seat)) => stance_of(db, accounts, viewer, id, seat_id, seat))
   committee = access.committee_on(db, accounts, viewer, id)
@@ -89,6 +92,7 @@ pub fn file_for(
     offers,
     today,
     as_of,
+    end_of_wait: debt.end_of_wait(today),
   }
 }
 

@@ -251,7 +251,7 @@ fn tells_of_seat(entry: Entry, by: Signature, is_accountant: Bool, was: Seat?, n
 
 // This and the next three return none for a change that no event describes.
 fn debt_event(was: Debt?, now: Debt?) -> Event? {
-  Debt { particulars, outcome } = try now
+  Debt { particulars, outcome, .. } = try now
   match outcome {
     :open if was is none => :entered_debt(particulars)
     :open => :corrected_debt(particulars)

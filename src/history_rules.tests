@@ -1,6 +1,6 @@
 // These break each of the history's rules on purpose, starting from the case in state.tests.
 
-import ../share/support { by }
+import ../share/support { by, day }
 import ./rows { Particulars }
 import ./state {
   add_entry, agreed, agreed_to, end, put_answer, put_proposal, asked_for, asking_for, bos, dyers,
@@ -13,6 +13,7 @@ const minutes_rule = "every proposal, answer and ending is in the history"
 const truth_rule = "the history only tells of changes that were made"
 
 const osprey = Particulars { debtor: "Osprey", amount: 5 }
+const new_debt = Debt { particulars: osprey, stated_on: day("1970-01-01") }
 const annotated = Particulars { ..kestrel.particulars, background: "News" }
 
 // Each kind of change that a test can make with no account. `decline` and `take_seat` need one.
@@ -41,7 +42,7 @@ fn Deed.make(self, edit current: State) {
   match self {
     :appoint => current.seats.put(("mill", "dyers"), dyers)
     :remove | :resign => current.seats.remove(("mill", "bank"))
-    :enter => current.debts.put(("mill", "osprey"), Private("mill", Debt { particulars: osprey }))
+    :enter => current.debts.put(("mill", "osprey"), Private("mill", new_debt))
     :correct => put_debt(edit current, Debt { particulars: annotated })
     :close => put_debt(edit current, Debt { ..kestrel, outcome: :closed("Paid") })
     :instruct => current.instructions.put(bos, asking_for(1))

@@ -115,6 +115,23 @@ test "mail about a debt names no debtor and no sum, and only goes to seated memb
   })
 }
 
+test "a new debtor or amount is announced as a new debt is" with scenarios {
+  play(() => {
+    cast = set_up_case()
+    wait(24h)
+    restating = cast.correcting(each(owed_by("Osprey", 1_000), owed_by("Kestrel", 800)))
+    expect mail_after(() => { _ = cast.ann.send(restating) })
+      == cast.news(["bo", "cy", "di"], "There are new debts that need your instructions.")
+
+    later_that_day = mail_after(() => {
+      _ = cast.ann.send(cast.correcting(owed_by("Kestrel", 700)))
+      _ = cast.with_debt("Plover", 90)
+    })
+
+    expect later_that_day.is_empty()
+  })
+}
+
 test "a proposal is mailed to the seated members, with no debtor, sum or reason" with scenarios {
   play(() => {
     cast = set_up_majority()

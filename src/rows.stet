@@ -56,7 +56,24 @@ pub data Settlement {
 
 pub type Outcome = open | settled(Settlement) | closed(reason: Reason)
 
-pub data Debt { particulars: Particulars, outcome: Outcome = :open }
+// `stated_on` is the day that the debtor and the amount were entered, or last changed. It's none
+// for a debt from before there were general instructions.
+pub data Debt { particulars: Particulars, outcome: Outcome = :open, stated_on: time.Date? = none }
+
+// This gives members time to exclude a debt from their general instructions.
+const days_to_wait = 7
+
+pub fn Debt.has_waited(self, today: time.Date) -> Bool {
+  claim result == (if @stated_on is some(day) { today.day_number() - day.day_number() >= 7 })
+
+  stated_on = @stated_on else return true
+  time.days_between(stated_on, today) >= days_to_wait
+}
+
+// The first day on which general instructions can cover the debt, if that's still to come.
+pub fn Debt.end_of_wait(self, today: time.Date) -> time.Date? {
+  if @has_waited(today) { none } else { (try @stated_on).plus_days(days_to_wait) }
+}
 
 // A member would accept any one of `terms`.
 pub data Instructions { terms: Terms = [], comment: Note = "" }

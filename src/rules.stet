@@ -319,6 +319,20 @@ pub fn dates_are_current(before: State, after: State, now: Moment, reader_for: R
   instructions and offers
 }
 
+// So `stated_on` really is the day since which a debtor and an amount have stood.
+pub fn waits_start_afresh(before: State, after: State, now: Moment, reader_for: ReaderFor) -> Bool {
+  after.debts.all_changes(before.debts, ((case_id, _), old_row, new_row) => {
+    debt = opened(new_row, reader_for(case_id)) else return false
+    if opened(old_row, reader_for(case_id)) is some(was)
+        and was.particulars.debtor == debt.particulars.debtor
+        and was.particulars.amount == debt.particulars.amount {
+      return debt.stated_on == was.stated_on
+    }
+
+    before.cases.get(case_id) is some(case) and debt.stated_on == case.today(now)
+  })
+}
+
 // ## The record
 
 pub fn records_are_final(before: State, after: State) -> Bool {

@@ -210,6 +210,12 @@ pub State is saved_state.Stored {
     )
     proved require kept_dates
 
+    kept_waits = tx.keeps_rule(
+      "a new debtor or amount starts a debt's wait, and nothing else moves it",
+      rules.waits_start_afresh(before, after, tx.now, private_rows.read_as),
+    )
+    proved require kept_waits
+
     by = history_rules.Signature { user_id, address, at: tx.now }
     kept_signatures = tx.keeps_rule(
       "an entry in the history has its real author and time",

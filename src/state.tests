@@ -103,6 +103,7 @@ const offer_rule = "only the accountant enters or withdraws an offer"
 const majority_rule = "a settlement needs a majority of the whole committee"
 const fresh_rule = "a new seat starts with no instructions or answers"
 const dates_rule = "instructions and offers aren't backdated"
+const wait_rule = "a new debtor or amount starts a debt's wait, and nothing else moves it"
 const final_rule = "offers, proposals, withdrawals and the history are never edited"
 const proposal_rule = "only the accountant makes or ends a proposal"
 const agreement_rule = "a proposal needs more than half of the seated members"
@@ -572,6 +573,47 @@ test "a new installment's date hasn't passed, and an offer says when it was real
   expect refusal_to_offer(last_moment, last_moment) is none
   expect refusal_to_offer(last_moment + 1ms, last_moment + 1ms) == dates_rule
   expect refusal_to_offer(last_moment - 1ms, last_moment) == dates_rule
+}
+
+// It's April 1 in London, and the debt has stood since March 1.
+fn refusal_to_restate(
+  particulars: rows.Particulars,
+  stated_on: Str?,
+  is_new: Bool = false,
+) -> Text? {
+  var before = sample_state()
+  before.instructions.clear()
+  put_debt(edit before, Debt { ..kestrel, stated_on: day("2027-03-01") })
+  if is_new { before.debts.clear() }
+  refusal("ann", before: before, now: last_moment, current => {
+    put_debt(edit current, Debt { particulars, stated_on: stated_on.map(day) })
+    event: rows.Event = if is_new {
+      :entered_debt(particulars)
+    } else {
+      :corrected_debt(particulars)
+    }
+
+    add_entry(edit current, "mill", Entry {
+      at: last_moment,
+      author_id: "ann",
+      event,
+      debt_id: "kestrel",
+    })
+  })
+}
+
+test "a new debt, debtor or amount waits from today, and a new background doesn't" {
+  (particulars, is_new, right_day) = each(
+    (kestrel.particulars, true, "2027-04-01"),
+    (rows.Particulars { debtor: "Osprey", amount: 1_000 }, false, "2027-04-01"),
+    (rows.Particulars { debtor: "Kestrel", amount: 999 }, false, "2027-04-01"),
+    (rows.Particulars { ..kestrel.particulars, background: "News" }, false, "2027-03-01"),
+  )
+  expect refusal_to_restate(particulars, none, is_new) == wait_rule
+  for stated_on in ["2027-03-01", "2027-03-31", "2027-04-01", "2027-04-02"] {
+    expected: Text? = if stated_on == right_day { none } else { wait_rule }
+    expect refusal_to_restate(particulars, stated_on, is_new) == expected
+  }
 }
 
 // ## The record

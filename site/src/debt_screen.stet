@@ -1,5 +1,6 @@
 // One debt: what the committee would accept for it, and the offers that have been made.
 import icons { Icon }
+import locale
 import widgets/menus
 import ../../src/cases { CaseInfo }
 import ../../src/files { DebtFile }
@@ -47,6 +48,11 @@ view DebtScreen(
             "No offer can be accepted until "
             <a href="/cases/{case_id}/committee">"a committee is appointed"</a> "."
           </span>
+        </p>
+      }
+      if @file.end_of_wait is some(day) {
+        <p class="muted">
+          "General instructions can cover this debt from {locale.date(day)}, so that members have time to exclude it."
         </p>
       }
       <ProposalCards case={@case} listed={@open_proposals}/>
