@@ -5,6 +5,7 @@ import server/backend { User }
 import server/members { Members }
 import server/private_rows { Private, Reader }
 import ../share/agreement { Answer, Vote }
+import ../share/coverage { Lines }
 import ../share/support { Position }
 import ./rows { Case, Debt, Offer, Proposal, Seat, Standing }
 import ./state { State }
@@ -119,6 +120,11 @@ pub fn invitation(db: State, address: Str?, case_id: Str, seat_id: Str) -> Seat 
   }
 
   fail calls.not_found("That invitation is no longer open.")
+}
+
+// Everyone on a case may read each member's general instructions.
+pub fn lines_of(db: State, viewer: Viewer, seat_id: Str) -> Lines {
+  state.opened(db.lines.get(viewer.key(seat_id)), viewer.reader)?.lines else []
 }
 
 // ## Debts

@@ -7,6 +7,7 @@ import ./account { joined, mailed_code, signed_in }
 import ./cases { open_case }
 import ./committee { appointing, resign_from, seat_of, seated }
 import ./debts { Cast, owed_by, set_up_case }
+import ./general { give_lines, giving_lines, up_to }
 import ./instructions { instruct, instructing }
 import ./main { play }
 import ./offers
@@ -38,8 +39,9 @@ test "only staff can tell what a new user's email address is" with scenarios {
       () => admin.post_call(Server.people.invite("Ann", "amy@example.com", :member)),
     )
 
-    // The test can't make up a time zone by itself.
-    _ = open_case(bo, "ann@example.com")
+    // The test can't make up a time zone or an edit of some lines by itself.
+    case_id = open_case(bo, "ann@example.com")
+    _ = bo.post_call(Server.general.give(case_id, calls.Edit.of([], [up_to(5_000, 70, 3)])))
   })
 }
 
@@ -58,12 +60,25 @@ test "no stranger, admin, invitee or past member can tell what a member would ac
       resign_from(cast.di, cast.case_id, "Haulage")
       low = instructing(cast, cast.bo, [by(100, "2027-04-01")])
       high = instructing(cast, cast.bo, [by(900, "2027-04-01")])
+      low_lines = giving_lines(cast, cast.bo, [up_to(5_000, 10, 3)])
+      high_lines = giving_lines(cast, cast.bo, [up_to(5_000, 90, 3)])
+      outsiders: List<TestClient> = [debtor, signed_in("admin"), invitee, cast.di, anonymous()]
       _ = worlds.secretly_either(
         owner: cast.bo,
-        outsiders: [debtor, signed_in("admin"), invitee, cast.di, anonymous()],
-        () => cast.bo.post_call(low),
-        () => cast.bo.post_call(high),
+        outsiders: outsiders,
+        () => {
+          _ = cast.bo.send(low_lines)
+          cast.bo.post_call(low)
+        },
+        () => {
+          _ = cast.bo.send(high_lines)
+          cast.bo.post_call(high)
+        },
       )
+
+      // A save is refused if it starts from other lines than those saved, so it could test a guess.
+      guess = Server.general.give(cast.case_id, calls.Edit.of([up_to(5_000, 10, 3)], []))
+      for outsider in outsiders { _ = outsider.post_call(guess) }
 
       // The test can't make up a link's code by itself. It's for a spare account, since setting a
       // password signs its owner out.
@@ -79,6 +94,10 @@ const only_for_the_accountant = """
   /_calls/acceptance/* /_calls/debts/* /_calls/offers/*
   /_calls/committee/appoint /_calls/committee/remove
   /_calls/proposals/withdraw /_calls/proposals/carry_out
+  """
+
+const only_for_members = """
+  /_calls/instructions/* /_calls/general/give /_calls/committee/resign /_calls/proposals/answer
   """
 
 // List what a lower role may use after `except`, so that a route that's added later is refused too.
@@ -103,7 +122,7 @@ fn set_up_users(name: Str) -> Customer {
       (signed_out, "/_calls/account/my_name"),
       (clerk, only_for_admins),
       (copy cast.bo, only_for_the_accountant),
-      (copy cast.ann, "/_calls/instructions/* /_calls/committee/resign /_calls/proposals/answer"),
+      (copy cast.ann, only_for_members),
     ],
     leavers: [(leaver, cast.ann.new_call(removal))],
   }
@@ -134,6 +153,10 @@ fn set_up_busy_case(name: Str, invitee: TestClient) -> (Cast, TestClient, calls.
     details = offers.NewOffer { schedule: [on(600, "2027-03-20")], note: "Note {name}" }
     _ = cast.ann.send(Server.offers.enter(cast.case_id, debt.debt_id, details))
   }
+
+  // These leave the lines as they were, so the test can send them again.
+  give_lines(cast, cast.bo, [up_to(5_000, 70, 3)])
+  give_lines(cast, cast.bo, [])
 
   inviting = appointing(case_id, "Weavers {name}", "invitee-{name}")
   put_through(cast, inviting)

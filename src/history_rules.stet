@@ -3,7 +3,7 @@
 import server/private_rows { Private, Reader }
 import ../share/agreement { Answer }
 import ../share/support
-import ./rows { Debt, Ending, Entry, Event, Offer, Proposal, Seat, Standing }
+import ./rows { Debt, Ending, Entry, Event, GeneralInstructions, Offer, Proposal, Seat, Standing }
 import ./rules { ReaderFor }
 import ./state { State, opened }
 
@@ -109,6 +109,18 @@ pub fn proposals_are_recorded(
   proposals and answers and endings
 }
 
+pub fn lines_are_recorded(
+  before: State,
+  after: State,
+  by: Signature,
+  reader_for: ReaderFor,
+) -> Bool {
+  after.lines.all_changes(before.lines, (key, _, now) => {
+    event = lines_event(before.seats.get(key), opened(now, reader_for(key.0))) else return false
+    is_told_once(before, after, by, key.0, none, event)
+  })
+}
+
 fn is_told_once(
   before: State,
   after: State,
@@ -131,6 +143,8 @@ pub fn entries_are_true(before: State, after: State, by: Signature, reader_for: 
       happened_to_proposal(before, after, reader, number, entry)
     } else if entry.debt_id is some(debt_id) {
       happened_to_debt(before, after, reader, debt_id, entry.event)
+    } else if entry.event is :gave_lines(_, _) {
+      happened_to_lines(before, after, reader, entry.event)
     } else {
       happened_to_case(before, after, by, case_id, entry)
     }
@@ -154,6 +168,14 @@ fn happened_to_case(
   })
 
   not fits_no_seat
+}
+
+fn happened_to_lines(before: State, after: State, reader: Reader, event: Event) -> Bool {
+  fits_no_row = after.lines.all_changes(before.lines, (key, _, now) => {
+    key.0 != reader.owner or lines_event(before.seats.get(key), opened(now, reader)) != event
+  })
+
+  not fits_no_row
 }
 
 fn happened_to_debt(
@@ -195,6 +217,7 @@ fn happened_to_debt(
       | :resigned(_)
       | :removed(_, _)
       | :instructed(_, _)
+      | :gave_lines(_, _)
       | :proposed(_, _)
       | :answered(_, _, _)
       | :withdrew_proposal(_) => false
@@ -249,7 +272,7 @@ fn tells_of_seat(entry: Entry, by: Signature, is_accountant: Bool, was: Seat?, n
   }
 }
 
-// This and the next three return none for a change that no event describes.
+// This and the next four return none for a change that no event describes.
 fn debt_event(was: Debt?, now: Debt?) -> Event? {
   Debt { particulars, outcome, .. } = try now
   match outcome {
@@ -269,6 +292,10 @@ fn debt_event(was: Debt?, now: Debt?) -> Event? {
 
 fn instructions_event(seat: Seat?, now: Standing?) -> Event? {
   :gave_instructions((try seat).creditor, (try now).instructions)
+}
+
+fn lines_event(seat: Seat?, now: GeneralInstructions?) -> Event? {
+  :gave_lines((try seat).creditor, (try now).lines)
 }
 
 fn offer_event(number: Int, now: Offer?) -> Event? {

@@ -1,15 +1,18 @@
 // These break each of the history's rules on purpose, starting from the case in state.tests.
 
 import ../share/support { by, day }
+import ./general { banks_line, up_to }
 import ./rows { Particulars }
 import ./state {
   add_entry, agreed, agreed_to, end, put_answer, put_proposal, asked_for, asking_for, bos, dyers,
-  kestrel, mill, offer_of, put_debt, put_offer, refusal, sample_state, tell, withdraw_offer,
+  kestrel, mill, offer_of, put_debt, put_lines, put_offer, refusal, sample_state, tell,
+  withdraw_offer,
 }
 
 const signed_rule = "an entry in the history has its real author and time"
 const recorded_rule = "every change to a case is in its history"
 const minutes_rule = "every proposal, answer and ending is in the history"
+const lines_rule = "every change to a member's lines is in the history"
 const truth_rule = "the history only tells of changes that were made"
 
 const osprey = Particulars { debtor: "Osprey", amount: 5 }
@@ -25,6 +28,7 @@ type Deed =
   | correct
   | close
   | instruct
+  | give_lines
   | offer
   | withdraw
   | accept
@@ -34,6 +38,7 @@ type Deed =
 
 // The rule that asks for the change's entry.
 fn Deed.rule(self) -> Str {
+  if self is :give_lines { return lines_rule }
   if self is :propose | :answer | :withdraw_proposal { minutes_rule } else { recorded_rule }
 }
 
@@ -46,6 +51,7 @@ fn Deed.make(self, edit current: State) {
     :correct => put_debt(edit current, Debt { particulars: annotated })
     :close => put_debt(edit current, Debt { ..kestrel, outcome: :closed("Paid") })
     :instruct => current.instructions.put(bos, asking_for(1))
+    :give_lines => put_lines(edit current, "bank", [banks_line])
     :offer => put_offer(edit current, 2, offer_of(7))
     :withdraw => withdraw_offer(edit current)
     :accept => put_debt(edit current, Debt { ..kestrel, outcome: :settled(agreed) })
@@ -68,6 +74,7 @@ fn Deed.entry(self) -> Entry {
     :correct => :corrected_debt(annotated)
     :close => :closed_debt("Paid")
     :instruct => asked_for("Bank", 1)
+    :give_lines => :gave_lines("Bank", [banks_line])
     :offer => :entered_offer(2, 7)
     :withdraw => :withdrew_offer(1)
     :accept => :accepted(1, 1, 1)
@@ -77,12 +84,12 @@ fn Deed.entry(self) -> Entry {
   }
 
   debt_id: Text? = match self {
-    :appoint | :remove | :resign | :answer => none
+    :appoint | :remove | :resign | :give_lines | :answer => none
     :enter => "osprey"
     else => "kestrel"
   }
 
-  author_id = if self is :resign | :instruct | :answer { "bo" } else { "ann" }
+  author_id = if self is :resign | :instruct | :give_lines | :answer { "bo" } else { "ann" }
   Entry { at: Moment.epoch(), author_id, event, debt_id }
 }
 
@@ -138,6 +145,8 @@ test "an entry has the right names and figures" {
     (:instruct, asked_for("Bank", 600)),
     (:instruct, asked_for("Bank", 1, comment: "Only with a guarantee")),
     (:instruct, :instructed("Bank", [by(1, "2027-04-01")])),
+    (:give_lines, :gave_lines("Dyers", [banks_line])),
+    (:give_lines, :gave_lines("Bank", [up_to(5_000, 71, 3)])),
     (:offer, :entered_offer(1, 7)),
     (:offer, :entered_offer(2, 8)),
     (:withdraw, :withdrew_offer(2)),

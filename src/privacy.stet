@@ -6,6 +6,7 @@ import ./access
 import ./cases
 import ./committee
 import ./files
+import ./general
 import ./history
 import ./ledger
 import ./proposals
@@ -15,6 +16,7 @@ import ./state { State }
 pub type Question =
   | info
   | members
+  | lines
   | ledger
   | file(debt_id: Text)
   | history(before: Text?)
@@ -24,6 +26,7 @@ fn ask(db: State, user: User, request: Request, now: Now, case_id: Str, question
   match question {
     :info => { _ = cases.info(user, db, case_id) }
     :members => { _ = committee.members(user, request, case_id) }
+    :lines => { _ = general.list(user, request, case_id) }
     :ledger => { _ = ledger.of_case(user, request, now, case_id) }
     :file(debt_id) => { _ = files.one(user, request, now, case_id, debt_id) }
     :history(before) => { _ = history.page(user, db, case_id, before) }

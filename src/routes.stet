@@ -8,6 +8,7 @@ import ./cases
 import ./committee
 import ./debts
 import ./files
+import ./general
 import ./history
 import ./instructions
 import ./ledger
@@ -33,6 +34,7 @@ pub fn add(edit router: backend.Router) {
   committee.add_routes(edit router)
   debts.add_routes(edit router)
   files.add_routes(edit router)
+  general.add_routes(edit router)
   history.add_routes(edit router)
   instructions.add_routes(edit router)
   ledger.add_routes(edit router)

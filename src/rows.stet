@@ -2,6 +2,7 @@
 import time
 import tzdata
 import ../share/agreement { Answer }
+import ../share/coverage { Lines }
 import ../share/money { Amount, Currency, Money }
 import ../share/support { Position, Schedule, Terms }
 
@@ -80,6 +81,9 @@ pub data Instructions { terms: Terms = [], comment: Note = "" }
 
 pub data Standing { instructions: Instructions, since: Moment }
 
+// What a member would accept for every debt on which they have no instructions of their own.
+pub data GeneralInstructions { lines: Lines }
+
 pub data Offer { schedule: Schedule, note: Note, entered_at: Moment }
 
 // A change that the accountant can only make with the committee's agreement.
@@ -108,6 +112,7 @@ pub type Event =
   | closed_debt(reason: Text)
   | gave_instructions(creditor: Text, instructions: Instructions)
   | instructed(creditor: Text, terms: Terms)  // only in older entries, which kept no comment
+  | gave_lines(creditor: Text, lines: Lines)
   | entered_offer(number: Int, total: Money)
   | withdrew_offer(number: Int)
   | accepted(number: Int, satisfied: Int, seats: Int)

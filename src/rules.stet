@@ -18,9 +18,10 @@ pub fn cases_are_fixed(before: State, after: State, user_id: Str) -> Bool {
 
 // A row with another owner couldn't be read, so a member's instructions would count as none.
 pub fn rows_belong_to_their_case(before: State, after: State) -> Bool {
-  State { debts, instructions, offers, history, proposals, answers, .. } = after
+  State { debts, instructions, lines, offers, history, proposals, answers, .. } = after
   debts.all_changes(before.debts, (key, _, row) => belongs_to(key.0, row))
     and instructions.all_changes(before.instructions, (key, _, row) => belongs_to(key.0, row))
+    and lines.all_changes(before.lines, (key, _, row) => belongs_to(key.0, row))
     and offers.all_changes(before.offers, (key, _, row) => belongs_to(key.0, row))
     and history.all_changes(before.history, (key, _, row) => belongs_to(key.0, row))
     and proposals.all_changes(before.proposals, (key, _, row) => belongs_to(key.0, row))
@@ -87,13 +88,14 @@ fn starts_to_share(old_seat: Seat?, seat: Seat, other: Seat) -> Bool {
     or (seat.holder_id is some(id) and id == other.holder_id and id != old_seat?.holder_id)
 }
 
-// Instructions and answers outlive their seat, so a new seat under an old id would inherit them.
+// Instructions, lines and answers outlive their seat, so a new one under its id would inherit them.
 pub fn new_seats_are_blank(before: State, after: State) -> Bool {
   after.seats.all_changes(before.seats, ((case_id, seat_id), old_seat, _) => {
     if old_seat is not none { return true }
     debts = after.debts.all().under(case_id).keys()
     proposals = after.proposals.all().under(case_id).keys()
     debts.all(key => not after.instructions.has((case_id, key.1, seat_id)))
+      and not after.lines.has((case_id, seat_id))
       and proposals.all(key => not after.answers.has((case_id, key.1, seat_id)))
   })
 }
@@ -138,6 +140,10 @@ pub fn instructions_are_own(
       and before.seats.get((case_id, seat_id))?.holder_id == user_id
       and is_open(before, reader_for(case_id), debt_id)
   })
+}
+
+pub fn lines_are_own(before: State, after: State, user_id: Str) -> Bool {
+  after.lines.all_changes(before.lines, (key, _, _) => before.seats.get(key)?.holder_id == user_id)
 }
 
 // ## Offers and settlements

@@ -10,7 +10,9 @@ import ../share/agreement { Answer, Vote }
 import ../share/support { Occupant, Position, Tenure, Term }
 import ./history_rules
 import ./roles { Role }
-import ./rows { Allowance, Case, Debt, Ending, Entry, Offer, Proposal, Seat, Standing }
+import ./rows {
+  Allowance, Case, Debt, Ending, Entry, GeneralInstructions, Offer, Proposal, Seat, Standing,
+}
 import ./rules
 
 // A form shows the message that follows the `where`.
@@ -53,6 +55,9 @@ pub type State {
 
   // By case, debt and seat. A row outlives its seat, and is then ignored.
   pub instructions: store.Table<(Text, Text, Text), Private<Standing>> = store.Table(),
+
+  // Each member's general instructions, by case and seat. These outlive their seat too.
+  pub lines: store.Table<(Text, Text), Private<GeneralInstructions>> = store.Table(),
 
   // By case, debt and number.
   pub offers: store.Table<(Text, Text, Int), Private<Offer>> = store.Table(),
@@ -102,6 +107,7 @@ pub State is saved_state.Stored {
       seats: _,
       debts: _,
       instructions: _,
+      lines: _,
       offers: _,
       withdrawals: _,
       history: _,
@@ -146,7 +152,7 @@ pub State is saved_state.Stored {
 
     // This can't be proved, since it rests on `tx.new_id` never giving the same id twice.
     tx.guard_rule(
-      "a new seat starts with no instructions or answers",
+      "a new seat starts with no instructions, lines or answers",
       rules.new_seats_are_blank(before, after),
     )
 
@@ -167,6 +173,12 @@ pub State is saved_state.Stored {
       rules.instructions_are_own(before, after, user_id, private_rows.read_as),
     )
     proved require kept_instructions
+
+    kept_lines = tx.keeps_rule(
+      "only a member changes their own lines",
+      rules.lines_are_own(before, after, user_id),
+    )
+    proved require kept_lines
 
     kept_offers = tx.keeps_rule(
       "only the accountant enters or withdraws an offer",
@@ -234,6 +246,12 @@ pub State is saved_state.Stored {
       history_rules.proposals_are_recorded(before, after, by, private_rows.read_as),
     )
     proved require kept_minutes
+
+    kept_line_history = tx.keeps_rule(
+      "every change to a member's lines is in the history",
+      history_rules.lines_are_recorded(before, after, by, private_rows.read_as),
+    )
+    proved require kept_line_history
 
     kept_truth = tx.keeps_rule(
       "the history only tells of changes that were made",

@@ -1,8 +1,10 @@
 // These tests break each rule in `State.rules` on purpose. The mutations never do, so nothing else
 // would notice if a rule were weakened or removed. The same works for a rule that you add.
 
+import ../share/coverage { Lines }
 import ../share/money { Amount }
 import ../share/support { by, day, on }
+import ./general { banks_line }
 import ./rows { Settlement }
 
 pub const mill = Case {
@@ -99,9 +101,10 @@ const one_each_rule = "no person, address or creditor has two seats on a committ
 const debt_rule = "only the accountant changes a debt, and only while it's open"
 const particulars_rule = "a debtor and an amount are fixed by the first instructions"
 const instructions_rule = "only a member changes their own instructions"
+const lines_rule = "only a member changes their own lines"
 const offer_rule = "only the accountant enters or withdraws an offer"
 const majority_rule = "a settlement needs a majority of the whole committee"
-const fresh_rule = "a new seat starts with no instructions or answers"
+const fresh_rule = "a new seat starts with no instructions, lines or answers"
 const dates_rule = "instructions and offers aren't backdated"
 const wait_rule = "a new debtor or amount starts a debt's wait, and nothing else moves it"
 const final_rule = "offers, proposals, withdrawals and the history are never edited"
@@ -181,12 +184,12 @@ test "nobody holds two seats on one committee, even under two addresses" {
   expect rules.seats_are_one_each(before, after) == (case_id == "other")
 }
 
-test "a new seat doesn't inherit the instructions or the answers of one that has gone" {
+test "a new seat doesn't inherit the instructions, lines or answers of one that has gone" {
   var vacated = sample_state()
-  if each(false, true) {
-    vacated.instructions.insert(("mill", "kestrel", "dyers"), asking_for(1))
-  } else {
-    put_answer(edit vacated, 3, "dyers", :agrees)
+  match each(0..3) {
+    0 => vacated.instructions.insert(("mill", "kestrel", "dyers"), asking_for(1))
+    1 => put_lines(edit vacated, "dyers", [banks_line])
+    else => put_answer(edit vacated, 3, "dyers", :agrees)
   }
 
   expect refusal("ann", before: vacated, current => add_seat(edit current, dyers)) == fresh_rule
@@ -239,18 +242,39 @@ test "instructions stay on record, even if it's their member who removes them" {
   expect refusal("bo", current => current.instructions.remove(bos)) == instructions_rule
 }
 
+pub fn put_lines(edit current: State, seat_id: Str, lines: Lines) {
+  current.lines.put(("mill", seat_id), Private("mill", GeneralInstructions { lines }))
+}
+
+test "only a member changes their own lines" {
+  expect none == refusal("bo", current => {
+    put_lines(edit current, "bank", [banks_line])
+    tell(edit current, "bo", :gave_lines("Bank", [banks_line]))
+  })
+
+  var given = sample_state()
+  put_lines(edit given, "bank", [banks_line])
+  other = each("ann", "cy", "")
+  expect refusal(other, before: given, current => put_lines(edit current, "bank", [])) == lines_rule
+  expect refusal(other, before: given, current => current.lines.clear()) == lines_rule
+  expect refusal("bo", current => put_lines(edit current, "dyers", [banks_line])) == lines_rule
+}
+
 // In a change, the history's rules would refuse these first. So this tests them as a start does.
 test "a private row is only saved as its own case's" {
   owner = each("mill", "other", "bo")
   var saved = sample_state()
   standing = Standing { instructions: rows.Instructions {}, since: Moment.epoch() }
   entry = Entry { at: Moment.epoch(), author_id: "ann", event: :opened }
-  match each(0..6) {
+  match each(0..7) {
     0 => put_debt(edit saved, kestrel, owner)
     1 => saved.instructions.put(bos, Private(owner, standing))
     2 => saved.offers.put(("mill", "kestrel", 1), Private(owner, offer_of(1)))
     3 => saved.proposals.put(("mill", 1), Private(owner, agreed_to[0]))
     4 => saved.answers.put(("mill", 1, "bank"), Private(owner, Answer.agrees))
+    5 => saved.lines.put(("mill", "bank"), Private(owner, GeneralInstructions {
+      lines: [banks_line],
+    }))
     else => saved.history.put(("mill", "1"), Private(owner, entry))
   }
 

@@ -5,7 +5,7 @@ import ../../share/support { Term }
 import ../../src/cases { CaseInfo }
 import ../../src/history { Line }
 import ./case_layout { CaseLayout }
-import ./wording { format_money, format_term }
+import ./wording { format_line, format_money, format_term }
 
 view HistoryScreen(
   case_id: Text,
@@ -43,6 +43,9 @@ view HistoryLine(case: CaseInfo, line: Line) {
           text={debt.background}
         />
         :gave_instructions(_, instructions) => <Quote label="Comment" text={instructions.comment}/>
+        :gave_lines(_, lines) => for i, given in lines key i {
+          <blockquote>{format_line(given, case.currency)}</blockquote>
+        }
         else => {}
       }
     </div>
@@ -78,6 +81,9 @@ fn what_they_did(line: Line, currency: Currency) -> Text {
     :gave_instructions(creditor, instructions) =>
       what_they_ask(creditor, instructions.terms, currency)
     :instructed(creditor, terms) => what_they_ask(creditor, terms, currency)
+    :gave_lines(creditor, lines) if lines.is_empty() =>
+      "for {creditor} withdrew their general instructions."
+    :gave_lines(creditor, _) => "for {creditor} gave these general instructions:"
     :proposed(number, :appoint(creditor, email)) =>
       "made proposal {number}, to appoint {creditor} ({email}) to the committee."
     :proposed(number, :remove(_, creditor, reason)) =>

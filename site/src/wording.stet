@@ -1,6 +1,7 @@
 // How sums and dates are written, so that every screen agrees.
 import locale
 import messages
+import ../../share/coverage { GeneralLine }
 import ../../share/money { Amount, Currency, Money }
 import ../../share/support { Schedule, Term }
 
@@ -19,6 +20,10 @@ pub fn format_total(total: Money?, currency: Currency) -> Text {
 
 pub fn format_term(term: Term, currency: Currency) -> Text {
   "{format_money(term.sum, currency)} by {locale.date(term.deadline)}"
+}
+
+pub fn format_line(line: GeneralLine, currency: Currency) -> Text {
+  "For debts of up to {format_money(line.limit, currency)}, at least {line.percent}% within {line.months.with_noun("month", "months")}"
 }
 
 // Rounds down, so that "100%" is never said of less than the whole.
