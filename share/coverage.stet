@@ -1,5 +1,7 @@
 // A member's general instructions for a whole case, and the sums that they come to on one debt.
-import ./money { Amount }
+import time
+import ./money { Amount, Money }
+import ./support { Term }
 
 pub const max_lines = 8
 
@@ -10,3 +12,21 @@ pub type Months = Int where 1 <= it <= 60, "Enter a whole number from 1 to 60."
 pub data GeneralLine { limit: Amount, percent: Percent, months: Months }
 
 pub type Lines = List<GeneralLine> where it.size <= max_lines, "Give up to 8 lines."
+
+// The sum that a line asks of a debt that it covers.
+pub fn GeneralLine.term_for(self, owed: Amount, today: time.Date) -> Term {
+  // It's never less than the percentage, and a penny less would be.
+  claim result.sum.units * 100 >= owed.units * @percent
+  claim (result.sum.units - 1) * 100 < owed.units * @percent
+  claim is_months_after(result.deadline, @months, today)
+
+  sum = Amount(Money.units((owed.units * @percent).ceil_div(100)))
+  Term { sum, deadline: today.plus_months(@months) else panic("the calendar ends in 9999") }
+}
+
+// That's the same day of a later month, or else that month's last.
+pub spec fn is_months_after(day: time.Date, months: Int, today: time.Date) -> Bool {
+  day.year * 12 + day.month == today.year * 12 + today.month + months
+    and day.day <= today.day
+    and (day.day == today.day or time.Date.of(day.year, day.month, day.day + 1) is none)
+}

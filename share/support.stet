@@ -1,6 +1,7 @@
 // Whether an offer has the committee's support. The server decides by these functions, and the page
 // uses the same ones to show a count while an offer is being typed.
 import time
+import ./coverage { Lines }
 import ./money { Amount, Money }
 
 pub const max_terms = 8
@@ -24,8 +25,8 @@ pub data Occupant { email: Text, tenure: Tenure }
 
 // Where one seat on the committee stands on a debt. `terms` are the sums that count, so a seat
 // has none if it has no instructions, or its holder's account is disabled. Only an older
-// settlement's record has no `occupant`.
-pub data Position { creditor: Text, terms: Terms, occupant: Occupant? = none }
+// settlement's record has no `occupant`. If the sums come from general instructions, `lines` has the line for each.
+pub data Position { creditor: Text, terms: Terms, occupant: Occupant? = none, lines: Lines = [] }
 
 pub fn total(schedule: Schedule) -> Money {
   // The history and its rules share this and `count_satisfied`, so each has a claim of its own.

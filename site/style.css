@@ -68,6 +68,7 @@ h2 { font: 600 1.25rem var(--font-heading) }
 .terms p { display: flex; flex-wrap: wrap; align-items: baseline; justify-content: space-between; gap: 0 .75rem }
 .terms small, .terms q, .expired { color: var(--muted-foreground) }
 .terms p + p > span::before { content: "or "; color: var(--muted-foreground) }
+.terms .source { flex-basis: 100% }
 .terms q { font-style: italic; overflow-wrap: anywhere }
 .expired > span { text-decoration: line-through }
 

@@ -22,9 +22,10 @@ export mutation accept(
   viewer = access.accountant_for(db, user, case_id)
   debt = access.open_debt(db, viewer, debt_id)
   schedule = access.offer(db, viewer, debt_id, number).schedule
-  committee = access.committee_on(db, tx.members, viewer, debt_id)
+  today = viewer.case.today(tx.now)
+  committee = access.committee_on(db, tx.members, viewer, debt_id, today)
   is_withdrawn = access.is_withdrawn(db, viewer, debt_id, number)
-  check_authority(schedule, is_withdrawn, committee, viewer.case.today(tx.now))
+  check_authority(schedule, is_withdrawn, committee, today)
   check_still_as_seen(schedule, committee, supporters)
 
   settlement = Settlement { offer_number: number, schedule, committee, accepted_at: tx.now }

@@ -1,6 +1,7 @@
 // Who may see and do what. Queries and mutations get their rows from here, and don't test the user
 // themselves.
 import calls
+import time
 import server/backend { User }
 import server/members { Members }
 import server/private_rows { Private, Reader }
@@ -8,7 +9,7 @@ import ../share/agreement { Answer, Vote }
 import ../share/coverage { Lines }
 import ../share/support { Position }
 import ./rows { Case, Debt, Offer, Proposal, Seat, Standing }
-import ./state { State }
+import ./state { State, Sums }
 
 // Someone who is on a case. Only `viewer_for` makes one, so a query can't skip the check.
 pub check Viewer {
@@ -156,8 +157,12 @@ pub fn standing(db: State, viewer: Viewer, debt_id: Str, seat_id: Str) -> Standi
   viewer.read(try db.instructions.get((viewer.case_id, debt_id, seat_id)))
 }
 
-pub fn committee_on(db: State, accounts: Members, viewer: Viewer, debt_id: Str) -> List<Position> {
-  db.committee_on(accounts, viewer.reader, debt_id)
+pub fn sums_of(db: State, viewer: Viewer, debt_id: Str, seat_id: Str, today: time.Date) -> Sums {
+  db.sums_of(viewer.reader, debt_id, seat_id, today)
+}
+
+pub fn committee_on(db: State, accounts: Members, viewer: Viewer, debt_id: Str, today: time.Date) -> List<Position> {
+  db.committee_on(accounts, viewer.reader, debt_id, today)
 }
 
 pub fn offer_numbers(db: State, viewer: Viewer, debt_id: Str) -> List<Int> {

@@ -1,13 +1,14 @@
 import server/access_test { Customer }
 import server/scenarios { TestClient, anonymous, checkpoint }
 import server/two_worlds
+import ../share/coverage { up_to }
 import ../share/support { by, on }
 import ./acceptance { accepting }
 import ./account { joined, mailed_code, signed_in }
 import ./cases { open_case }
 import ./committee { appointing, resign_from, seat_of, seated }
 import ./debts { Cast, owed_by, set_up_case }
-import ./general { give_lines, giving_lines, up_to }
+import ./general { give_lines, giving_lines }
 import ./instructions { instruct, instructing }
 import ./main { play }
 import ./offers

@@ -5,9 +5,10 @@ import server/members { Members }
 import ../share/support { OfferStatus, Position, Schedule, Tenure }
 import ./access { Viewer }
 import ./rows { Debt, Instructions, Offer, Outcome, Particulars, Seat }
-import ./state { State }
+import ./state { State, Sums }
 
-// `since` is none until the member has given instructions on this debt.
+// `since` is none until the member has given instructions on this debt. `sums` come from those, or
+// else from their lines.
 pub data MemberStance {
   key seat_id: Text,
   creditor: Text,
@@ -15,6 +16,7 @@ pub data MemberStance {
   is_you: Bool,
   instructions: Instructions,
   since: Moment?,
+  sums: Sums,
 }
 
 pub data ShownOffer {
@@ -53,12 +55,12 @@ pub fn file_for(
   claim if succeeds {
     result.members.size == result.committee.size
       and (every i, member in result.members {
-        Position { creditor, terms, .. } = result.committee[i]
+        Position { creditor, terms, lines, .. } = result.committee[i]
         creditor == member.creditor
           and (if member.tenure is :disabled {
             terms.is_empty()
           } else {
-            terms == member.instructions.terms
+            terms == member.sums.terms and lines == member.sums.lines
           })
       })
   }
@@ -66,8 +68,8 @@ pub fn file_for(
   debt = access.debt(db, viewer, id)
   Debt { particulars, outcome, .. } = debt
   members = access.seats(db, viewer)
-    .map(((seat_id, seat)) => stance_of(db, accounts, viewer, id, seat_id, seat))
-  committee = access.committee_on(db, accounts, viewer, id)
+    .map(((seat_id, seat)) => stance_of(db, accounts, viewer, id, seat_id, seat, today))
+  committee = access.committee_on(db, accounts, viewer, id, today)
   prove members.size == committee.size
   offers = access.offer_numbers(db, viewer, id).map(number => {
     Offer { schedule, note, entered_at } = access.offer(db, viewer, id, number)
@@ -103,6 +105,7 @@ fn stance_of(
   debt_id: Str,
   seat_id: Str,
   seat: Seat,
+  today: time.Date,
 ) -> MemberStance {
   standing = access.standing(db, viewer, debt_id, seat_id)
   MemberStance {
@@ -112,6 +115,7 @@ fn stance_of(
     is_you: viewer.seat_id == seat_id,
     instructions: standing?.instructions else Instructions {},
     since: standing?.since,
+    sums: access.sums_of(db, viewer, debt_id, seat_id, today),
   }
 }
 

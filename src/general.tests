@@ -1,16 +1,19 @@
 import tasks
-import server/scenarios { Call, TestClient }
-import ../share/coverage { GeneralLine, Months, Percent }
-import ../share/money { Amount }
+import test_tabs { css }
+import server/scenarios { Call, TestClient, move_clock, wait }
+import ../share/coverage { up_to }
+import ../share/support { Position, Term, by, day, on }
+import ./acceptance { accepting }
 import ./account { joined, signed_in }
-import ./committee { appointing, take_first_seat }
-import ./debts { Cast, set_up_case }
+import ./cases { open_case }
+import ./committee { appointing, resign_from, take_first_seat }
+import ./debts { Cast, owed_by, set_up_case }
+import ./instructions { instruct }
 import ./main { play }
+import ./offers { offer }
+import ./people { set_disabled_for }
 import ./proposals { put_through }
-
-pub fn up_to(limit: Amount, percent: Percent, months: Months) -> GeneralLine {
-  GeneralLine { limit, percent, months }
-}
+import ./ledger
 
 pub const banks_line = up_to(5_000, 70, 3)
 const dyers_lines: Lines = [up_to(1_000, 60, 1), up_to(10_000, 90, 12)]
@@ -98,5 +101,110 @@ test "the server refuses a line that's out of range, and a ninth" with scenarios
     }
 
     give_lines(cast, cast.bo, List.filled(8, up_to(999_999_999_999.99, 100, 60)))
+  })
+}
+
+// ## How they count
+
+// It's March 1, and Kestrel, Osprey and Heron have waited. Bank and Dyers have their lines.
+pub fn set_up_lines() -> (Cast, Cast, Cast) {
+  move_clock(24h * -7)
+  kestrel = set_up_case()
+  (osprey, heron) = (kestrel.with_debt("Osprey", 1_000.01), kestrel.with_debt("Heron", 5_000.01))
+  move_clock(24h * 7)
+  give_lines(kestrel, kestrel.bo, [banks_line])
+  give_lines(kestrel, kestrel.cy, dyers_lines)
+  (kestrel, osprey, heron)
+}
+
+fn sums_by_seat(cast: Cast) -> List<List<Term>> { cast.file().committee.map(it => it.terms) }
+
+// As in "2 of 3", for the debt's newest offer.
+pub fn tally(cast: Cast) -> Text {
+  file = cast.file()
+  schedule = file.offers.last()?.schedule else panic("there's no offer")
+  "{support.count_satisfied(schedule, file.committee)} of {file.committee.size}"
+}
+
+fn debtors_needing(member: TestClient, case_id: Str) -> List<Text> {
+  book = member.send(Server.ledger.of_case(case_id))
+  book.lines.filter(line => line.needs_you).map(line => line.debtor)
+}
+
+test "each line that covers a debt is one of its member's sums" with scenarios {
+  play(() => {
+    (kestrel, osprey, heron) = set_up_lines()
+    expect sums_by_seat(kestrel)
+      == [[by(700, "2027-06-01")], [by(600, "2027-04-01"), by(900, "2028-03-01")], []]
+    expect sums_by_seat(osprey) == [[by(700.01, "2027-06-01")], [by(900.01, "2028-03-01")], []]
+    expect sums_by_seat(heron) == [[], [by(4_500.01, "2028-03-01")], []]
+
+    _ = offer(kestrel, [on(600, "2027-04-01"), on(100, "2027-06-01")])
+    expect tally(kestrel) == "2 of 3"
+    _ = offer(kestrel, [on(599.99, "2027-04-01"), on(100.01, "2027-06-01")])
+    expect tally(kestrel) == "1 of 3"
+
+    expect debtors_needing(kestrel.bo, kestrel.case_id) == ["Heron"]
+    expect debtors_needing(kestrel.cy, kestrel.case_id).is_empty()
+    expect debtors_needing(kestrel.di, kestrel.case_id) == ["Kestrel", "Osprey", "Heron"]
+  })
+}
+
+test "a line does nothing in another case where its member sits" with scenarios {
+  play(() => {
+    (kestrel, _, _) = set_up_lines()
+    case_id = open_case(kestrel.ann, "Another Company")
+    kestrel.ann.send(appointing(case_id, "Bank", "bo"))
+    take_first_seat(kestrel.bo)
+    other = Cast { ..kestrel, case_id }.with_debt("Kestrel", 1_000)
+    wait(24h * 7)
+    expect sums_by_seat(other) == [[]] and lines_by_seat(other.bo, case_id) == [[]]
+  })
+}
+
+test "the screens count a line's sums, and say where each came from" with scenarios, test_tabs {
+  play(() => {
+    (kestrel, _, _) = set_up_lines()
+    give_lines(kestrel, kestrel.cy, dyers_lines.reversed())
+    _ = offer(kestrel, [on(600, "2027-04-01"), on(100, "2027-06-01")])
+    tab = kestrel.open_debt_tab(kestrel.di)
+    expect tab.is_visible("2 of 3 satisfied. A majority is 2.")
+    expect tab.texts(css(".terms p")) == [
+      "£700 by Jun 1, 2027 Met From the line “For debts of up to £5,000, at least 70% within 3 months”",
+      "£600 by Apr 1, 2027 Met From the line “For debts of up to £1,000, at least 60% within 1 month”",
+      "£900 by Mar 1, 2028 £200 short From the line “For debts of up to £10,000, at least 90% within 12 months”",
+      "No instructions yet",
+    ]
+    expect tab.texts(css(".authority li")) == ["£700 by Apr 1, 2027", "£900 by Jun 1, 2027"]
+    expect tab.count(css(".plot .dot")) == 3 and tab.count(css(".plot .dot.met")) == 2
+
+    tab.click("Debts")
+    expect tab.texts(css("tbody td"))[..5]
+      == ["Kestrel", "£1,000", "£700", "Needs yours 2 of 3", "Has a majority"]
+  })
+}
+
+test "a line's deadline moves each day, and a settlement's record keeps that day's"
+    with scenarios, test_tabs {
+  play(() => {
+    (kestrel, _, _) = set_up_lines()
+    _ = offer(kestrel, [on(900, "2027-06-30")])
+    wait(24h * 28)
+    cast = Cast { ..kestrel, ann: signed_in("ann") }
+    expect cast.file().today == day("2027-03-29") and tally(cast) == "1 of 3"
+    expect cast.ann.send(accepting(cast, 1)) fails e and e.message.contains("1 of 3")
+    wait(24h)
+    expect tally(cast) == "2 of 3"
+    wait(24h)
+    later = Cast { ..cast, ann: signed_in("ann") }
+    later.ann.send(accepting(later, 1))
+
+    wait(24h * 30)
+    bo = signed_in("bo")
+    give_lines(later, bo, [up_to(5_000, 95, 3)])
+    record = later.open_debt_tab(bo)
+    expect record.is_visible("2 of 3 satisfied. A majority is 2.")
+    expect record.texts(css(".terms p"))[0]
+      == "£700 by Jun 30, 2027 Met From the line “For debts of up to £5,000, at least 70% within 3 months”"
   })
 }

@@ -1,7 +1,8 @@
 // These break each of the history's rules on purpose, starting from the case in state.tests.
 
+import ../share/coverage { up_to }
 import ../share/support { by, day }
-import ./general { banks_line, up_to }
+import ./general { banks_line }
 import ./rows { Particulars }
 import ./state {
   add_entry, agreed, agreed_to, end, put_answer, put_proposal, asked_for, asking_for, bos, dyers,

@@ -75,7 +75,7 @@ pub fn ledger_for(db: State, accounts: Members, viewer: Viewer, now: Moment) -> 
 fn open_line(file: DebtFile) -> LedgerLine {
   leader = leading_offer(file.offers)
   silent = file.members.filter(it => {
-    it.tenure is :disabled or it.instructions.terms.all(term => term.deadline < file.today)
+    it.tenure is :disabled or it.sums.terms.all(term => term.deadline < file.today)
   })
 
   LedgerLine {

@@ -172,9 +172,10 @@ pub fn settlements_have_authority(
   after.debts.all_changes(before.debts, ((case_id, debt_id), _, new_row) => {
     reader = reader_for(case_id)
     some(:settled(settlement)) = opened(new_row, reader)?.outcome else return true
+    today = before.cases.get(case_id)?.today(now) else return false
     settlement.accepted_at == now
       and is_of_live_offer(before, reader, debt_id, settlement)
-      and settlement.committee == before.committee_on(accounts, reader, debt_id)
+      and settlement.committee == before.committee_on(accounts, reader, debt_id, today)
       and support.has_majority(settlement.schedule, settlement.committee)
   })
 }

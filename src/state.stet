@@ -1,13 +1,15 @@
 // What the server saves, and the rules that it follows. Rows are held in memory, and each change is
 // synced to a log on disk before the reply is sent.
 import calls
+import time
 import server/backend { Request }
 import server/members { Members }
 import server/private_rows { Private, Reader }
 import server/saved_state
 import server/store
 import ../share/agreement { Answer, Vote }
-import ../share/support { Occupant, Position, Tenure, Term }
+import ../share/coverage { Lines }
+import ../share/support { Occupant, Position, Tenure, Terms }
 import ./history_rules
 import ./roles { Role }
 import ./rows {
@@ -311,8 +313,32 @@ pub fn State.has_instructions(self, case_id: Str, debt_id: Str) -> Bool {
   @instructions.count_under((case_id, debt_id)) > 0
 }
 
+// What one seat would accept for a debt. `lines` has the line that each term came from, or is empty
+// if they're the member's own.
+pub data Sums { terms: Terms = [], lines: Lines = [] }
+
+// This takes no account of whether the member is disabled.
+pub fn State.sums_of(self, reader: Reader, debt_id: Str, seat_id: Str, today: time.Date) -> Sums {
+  if opened(@instructions.get((reader.owner, debt_id, seat_id)), reader) is some(standing) {
+    return Sums { terms: standing.instructions.terms }
+  }
+
+  general = opened(@lines.get((reader.owner, seat_id)), reader) else return Sums {}
+  debt = opened(@debts.get((reader.owner, debt_id)), reader) else return Sums {}
+  if debt.outcome is not :open or not debt.has_waited(today) { return Sums {} }
+  owed = debt.particulars.amount
+  lines = general.lines.filter(line => owed <= line.limit)
+  Sums { terms: lines.map(line => line.term_for(owed, today)), lines }
+}
+
 // Where every seat on a case's committee stands on a debt right now. `reader` is the case's.
-pub fn State.committee_on(self, accounts: Members, reader: Reader, debt_id: Str) -> List<Position> {
+pub fn State.committee_on(
+  self,
+  accounts: Members,
+  reader: Reader,
+  debt_id: Str,
+  today: time.Date,
+) -> List<Position> {
   // The rules and the code both count by this, so only these claims would notice a mistake in it.
   spec seats = @seats.all().under(reader.owner).to_list()
   claim result.size == @seats.count_under(reader.owner)
@@ -321,28 +347,25 @@ pub fn State.committee_on(self, accounts: Members, reader: Reader, debt_id: Str)
     result[i].creditor == seat.creditor
       and result[i].occupant == Occupant { email: seat.email, tenure: tenure_of(accounts, seat) }
       and (if tenure_of(accounts, seat) is :disabled {
-        result[i].terms.is_empty()
+        result[i].terms.is_empty() and result[i].lines.is_empty()
       } else {
-        result[i].terms == @stated_by(reader, debt_id, seat_id)
+        result[i].terms == @sums_of(reader, debt_id, seat_id, today).terms
+          and result[i].lines == @sums_of(reader, debt_id, seat_id, today).lines
       })
   }
 
   claim rules.omits_disabled(self, accounts, reader.owner, result)
 
   @seats.all().under(reader.owner).to_list().map(((key, seat)) => {
-    standing = opened(@instructions.get((key.0, debt_id, key.1)), reader)
-    stated = standing?.instructions.terms else []
     tenure = tenure_of(accounts, seat)
+    sums = if tenure is :disabled { Sums {} } else { @sums_of(reader, debt_id, key.1, today) }
     Position {
       creditor: seat.creditor,
-      terms: if tenure is :disabled { [] } else { stated },
+      terms: sums.terms,
       occupant: Occupant { email: seat.email, tenure },
+      lines: sums.lines,
     }
   })
-}
-
-spec fn State.stated_by(self, reader: Reader, debt_id: Str, seat_id: Str) -> [Term] {
-  opened(@instructions.row((reader.owner, debt_id, seat_id)), reader)?.instructions.terms else []
 }
 
 // A proposal, unless it has been carried out or withdrawn, or its seat or its debt has gone.

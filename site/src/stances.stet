@@ -3,18 +3,21 @@ import avatar { Avatar }
 import icons { Icon }
 import time
 import widgets/relative_time { RelativeTime }
+import ../../share/coverage { GeneralLine }
 import ../../share/money { Currency }
 import ../../share/support { Position, Schedule, Term }
 import ../../src/files { MemberStance }
-import ./wording { format_money, format_term }
+import ./wording { format_line, format_money, format_term }
 
 // `if_silent` is what's shown for a member who has no terms that count. `set_aside` are the terms
-// of one whose account is disabled.
+// of one whose account is disabled. If either come from general instructions, `lines` has the line
+// for each.
 pub data Stance {
   creditor: Text,
   terms: List<Term>,
   if_silent: Text,
   set_aside: List<Term> = [],
+  lines: List<GeneralLine> = [],
   email: Text? = none,
   comment: Text = "",
   since: Moment? = none,
@@ -22,11 +25,12 @@ pub data Stance {
 }
 
 pub fn standing(member: MemberStance) -> Stance {
-  (stated, is_disabled) = (member.instructions.terms, member.tenure is :disabled)
+  (stated, is_disabled) = (member.sums.terms, member.tenure is :disabled)
   Stance {
     creditor: member.creditor,
     terms: if is_disabled { [] } else { stated },
     set_aside: if is_disabled { stated } else { [] },
+    lines: member.sums.lines,
     if_silent: why_silent(member),
     comment: member.instructions.comment,
     since: member.since,
@@ -43,14 +47,14 @@ fn why_silent(member: MemberStance) -> Str {
 }
 
 pub fn recorded(position: Position) -> Stance {
-  Position { creditor, terms, occupant } = position
+  Position { creditor, terms, occupant, lines } = position
   if_silent = match occupant?.tenure {
     some(:invited) => "Hadn't taken their seat"
     some(:disabled) => "Their account was disabled, so their sums didn't count"
     some(:active) | none => "Stated no sum"
   }
 
-  Stance { creditor, terms, if_silent, email: occupant?.email }
+  Stance { creditor, terms, if_silent, lines, email: occupant?.email }
 }
 
 pub view Stances(committee: [Stance], offer: Schedule?, currency: Currency, today: time.Date) {
@@ -81,11 +85,16 @@ view StanceRow(stance: Stance, offer: Schedule?, currency: Currency, today: time
       }
     </div>
     <div class="terms">
-      for i, term in stance.terms.sorted_by(it => it.deadline) key i {
-        <TermLine term={term} offer={offer} currency={currency} today={today}/>
+      for i in by_deadline(stance.terms) {
+        <TermLine term={stance.terms[i]} offer={offer} currency={currency} today={today}>
+          <Source line={stance.lines.get(i)} currency={currency}/>
+        </TermLine>
       }
-      for i, term in stance.set_aside.sorted_by(it => it.deadline) key i {
-        <p class="expired"><span>{format_term(term, currency)}</span></p>
+      for i in by_deadline(stance.set_aside) {
+        <p class="expired">
+          <span>{format_term(stance.set_aside[i], currency)}</span>
+          <Source line={stance.lines.get(i)} currency={currency}/>
+        </p>
       }
       if stance.terms.is_empty() { <p class="muted">{stance.if_silent}</p> }
       if not stance.comment.is_blank() { <q>{stance.comment}</q> }
@@ -93,7 +102,18 @@ view StanceRow(stance: Stance, offer: Schedule?, currency: Currency, today: time
   </li>
 }
 
-view TermLine(term: Term, offer: Schedule?, currency: Currency, today: time.Date) {
+// The terms' positions, with the earliest first.
+fn by_deadline(terms: [Term]) -> List<Int> {
+  List.filled_by(terms.size, i => Int(i)).sorted_by(i => terms[i].deadline)
+}
+
+view Source(line: GeneralLine?, currency: Currency) {
+  if line is some(source) {
+    " " <small class="source">"From the line “{format_line(source, currency)}”"</small>
+  }
+}
+
+view TermLine(term: Term, offer: Schedule?, currency: Currency, today: time.Date, children: view()) {
   <p class.expired={term.deadline < today}>
     <span>{format_term(term, currency)}</span>
     if term.deadline < today {
@@ -108,5 +128,6 @@ view TermLine(term: Term, offer: Schedule?, currency: Currency, today: time.Date
         </small>
       }
     }
+    children()
   </p>
 }
