@@ -25,7 +25,8 @@ pub data Occupant { email: Text, tenure: Tenure }
 
 // Where one seat on the committee stands on a debt. `terms` are the sums that count, so a seat
 // has none if it has no instructions, or its holder's account is disabled. Only an older
-// settlement's record has no `occupant`. If the sums come from general instructions, `lines` has the line for each.
+// settlement's record has no `occupant`. If the sums come from general instructions, `lines` has
+// the line for each.
 pub data Position { creditor: Text, terms: Terms, occupant: Occupant? = none, lines: Lines = [] }
 
 pub fn total(schedule: Schedule) -> Money {

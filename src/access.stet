@@ -161,7 +161,17 @@ pub fn sums_of(db: State, viewer: Viewer, debt_id: Str, seat_id: Str, today: tim
   db.sums_of(viewer.reader, debt_id, seat_id, today)
 }
 
-pub fn committee_on(db: State, accounts: Members, viewer: Viewer, debt_id: Str, today: time.Date) -> List<Position> {
+pub fn is_covered(db: State, viewer: Viewer, debt_id: Str, today: time.Date) -> Bool {
+  db.is_covered(viewer.reader, debt_id, today)
+}
+
+pub fn committee_on(
+  db: State,
+  accounts: Members,
+  viewer: Viewer,
+  debt_id: Str,
+  today: time.Date,
+) -> List<Position> {
   db.committee_on(accounts, viewer.reader, debt_id, today)
 }
 

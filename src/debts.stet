@@ -43,7 +43,14 @@ export mutation correct(
     )
   }
 
-  stated_on = if is_restated { some(viewer.case.today(tx.now)) } else { debt.stated_on }
+  today = viewer.case.today(tx.now)
+  if is_restated and access.is_covered(db, viewer, id, today) {
+    fail calls.invalid(
+      "A member's general instructions cover this debt, so its debtor and amount can't change. Close the debt, and enter it again."
+    )
+  }
+
+  stated_on = if is_restated { some(today) } else { debt.stated_on }
   db.debts.put(viewer.key(id), viewer.own(Debt { ..debt, particulars, stated_on }))
   history.record(edit db, edit tx, case_id, :corrected_debt(particulars), debt_id: id)
 
@@ -55,8 +62,8 @@ export mutation correct(
   particulars
 }
 
-// This ends the work on a debt without settling it. If the committee has had a say on the debt,
-// that's first a proposal.
+// This ends the work on a debt without settling it. If it has had instructions, or a line covers
+// it, that's first a proposal.
 export mutation close(
   user: User,
   edit db: State,
@@ -68,7 +75,9 @@ export mutation close(
 ) {
   viewer = access.accountant_for(db, user, case_id)
   seen.check_unchanged(access.open_debt(db, viewer, id).particulars)
-  if db.has_seated_member(case_id) and db.has_instructions(case_id, id) {
+  has_a_say =
+    db.has_instructions(case_id, id) or access.is_covered(db, viewer, id, viewer.case.today(tx.now))
+  if db.has_seated_member(case_id) and has_a_say {
     proposals.propose(edit db, edit tx, viewer, :close(id, reason))
   } else {
     mark_closed(edit db, edit tx, viewer, id, reason)

@@ -27,7 +27,7 @@ pub data ShownOffer {
   status: OfferStatus,
 }
 
-// `is_fixed` says that the debtor and the amount can no longer be corrected. `committee` is what
+// `is_fixed` says that the debtor and the amount can't be corrected now. `committee` is what
 // offers are counted against, and `members` has the rest of what's shown about the same seats.
 // `as_of` is the day that the debt was settled, or else today. `end_of_wait` is the first day on
 // which general instructions can cover it, if that's still to come.
@@ -87,7 +87,8 @@ pub fn file_for(
   DebtFile {
     id,
     particulars,
-    is_fixed: db.has_instructions(viewer.case_id, id),
+    is_fixed: db.has_instructions(viewer.case_id, id)
+      or members.any(it => not it.sums.lines.is_empty()),
     outcome,
     members,
     committee,

@@ -8,11 +8,11 @@ import ./account { joined, signed_in }
 import ./cases { open_case }
 import ./committee { appointing, resign_from, take_first_seat }
 import ./debts { Cast, owed_by, set_up_case }
-import ./instructions { instruct }
 import ./main { play }
 import ./offers { offer }
 import ./people { set_disabled_for }
-import ./proposals { put_through }
+import ./proposals { open_proposals, put_through }
+import ./rows { Particulars }
 import ./ledger
 
 pub const banks_line = up_to(5_000, 70, 3)
@@ -206,5 +206,78 @@ test "a line's deadline moves each day, and a settlement's record keeps that day
     expect record.is_visible("2 of 3 satisfied. A majority is 2.")
     expect record.texts(css(".terms p"))[0]
       == "£700 by Jun 30, 2027 Met From the line “For debts of up to £5,000, at least 70% within 3 months”"
+  })
+}
+
+// ## What they protect
+
+fn expect_fixed(cast: Cast) {
+  Particulars { debtor, amount, .. } = cast.file().particulars
+  for restated in [owed_by(debtor, 1), owed_by("Another", amount)] {
+    expect cast.ann.send(cast.correcting(restated)) fails e and e.message.contains("can't change")
+  }
+
+  earlier = open_proposals(cast).size
+  cast.ann.send(cast.closing())
+  expect cast.file().is_fixed and cast.file().outcome is :open
+  expect open_proposals(cast).size == earlier + 1
+}
+
+test "no line counts on a debt, or protects it, until its amount has stood for 7 days"
+    with scenarios, test_tabs {
+  play(() => {
+    wren = set_up_lines().0.with_debt("Wren", 8_000)
+    wait(24h * 4)
+    _ = wren.ann.send(wren.correcting(owed_by("Wren", 800)))
+    _ = offer(wren, [on(800, "2027-03-31")])
+    wait(24h * 5)
+    _ = wren.ann.send(wren.correcting(Particulars { ..owed_by("Wren", 800), background: "News" }))
+
+    // It's 23:55 on March 11.
+    wait(38h + 55m)
+    expect tally(wren) == "0 of 3" and not wren.file().is_fixed
+    if each(false, true) {
+      wren.ann.send(wren.closing())
+      expect wren.file().outcome is :closed(_)
+      return
+    }
+
+    tab = wren.open_debt_tab(wren.ann)
+    expect tab.screen().contains("General instructions can cover this debt from Mar 12, 2027")
+    wait(6m)
+    expect tab.is_visible("2 of 3 satisfied. A majority is 2.")
+    expect not tab.screen().contains("can cover this debt")
+    tab.click("More")
+    tab.click("Close without a settlement")
+    expect tab.is_visible(
+      "A member's general instructions cover this debt, so more than half of the seated members have to agree first."
+    )
+    expect_fixed(wren)
+  })
+}
+
+test "a disabled member's lines only protect a debt, and a past member's do nothing"
+    with scenarios {
+  play(() => {
+    (kestrel, _, heron) = set_up_lines()
+    _ = offer(kestrel, [on(700, "2027-04-01")])
+    set_disabled_for("cy")
+    expect tally(kestrel) == "1 of 3"
+    expect kestrel.ann.send(accepting(kestrel, 1)) fails e and e.message.contains("1 of 3")
+    expect_fixed(heron)
+    set_disabled_for("cy", false)
+    expect tally(kestrel) == "2 of 3"
+
+    cy = signed_in("cy")
+    resign_from(cy, kestrel.case_id, "Dyers")
+    expect tally(kestrel) == "1 of 2"
+    _ = heron.ann.send(heron.correcting(owed_by("Heron", 6_000)))
+    put_through(kestrel, appointing(kestrel.case_id, "Dyers", "cy"), [
+      copy kestrel.bo,
+      copy kestrel.di,
+    ])
+    take_first_seat(cy)
+    expect lines_by_seat(cy, kestrel.case_id) == [[banks_line], [], []]
+    expect tally(kestrel) == "1 of 3"
   })
 }

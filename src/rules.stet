@@ -119,12 +119,26 @@ pub fn debts_are_the_accountants(
   })
 }
 
-pub fn instructed_debts_are_fixed(before: State, after: State, reader_for: ReaderFor) -> Bool {
+// Whether a debt has ever had instructions, or a line covers it now.
+fn is_instructed(db: State, reader: Reader, debt_id: Str, now: Moment) -> Bool {
+  db.has_instructions(reader.owner, debt_id)
+    or (db.cases.get(reader.owner) is some(case)
+      and db.is_covered(reader, debt_id, case.today(now)))
+}
+
+pub fn instructed_debts_are_fixed(
+  before: State,
+  after: State,
+  now: Moment,
+  reader_for: ReaderFor,
+) -> Bool {
   after.debts.all_changes(before.debts, ((case_id, debt_id), old_row, new_row) => {
-    if old_row is none or not before.has_instructions(case_id, debt_id) { return true }
-    was = opened(old_row, reader_for(case_id))?.particulars else return false
-    now = opened(new_row, reader_for(case_id))?.particulars else return false
-    now.debtor == was.debtor and now.amount == was.amount
+    if old_row is none { return true }
+    reader = reader_for(case_id)
+    was = opened(old_row, reader)?.particulars else return false
+    saved = opened(new_row, reader)?.particulars else return false
+    (saved.debtor == was.debtor and saved.amount == was.amount)
+      or not is_instructed(before, reader, debt_id, now)
   })
 }
 
@@ -285,12 +299,17 @@ pub fn appointments_and_removals_are_proposed(
   })
 }
 
-pub fn closings_are_proposed(before: State, after: State, reader_for: ReaderFor) -> Bool {
+pub fn closings_are_proposed(
+  before: State,
+  after: State,
+  now: Moment,
+  reader_for: ReaderFor,
+) -> Bool {
   after.debts.all_changes(before.debts, ((case_id, debt_id), _, new_row) => {
     reader = reader_for(case_id)
     some(:closed(reason)) = opened(new_row, reader)?.outcome else return true
     not before.has_seated_member(case_id)
-      or not before.has_instructions(case_id, debt_id)
+      or not is_instructed(before, reader, debt_id, now)
       or carries_out(before, after, reader, it => it == :close(debt_id, reason))
   })
 }

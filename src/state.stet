@@ -165,8 +165,8 @@ pub State is saved_state.Stored {
     proved require kept_debts
 
     kept_particulars = tx.keeps_rule(
-      "a debtor and an amount are fixed by the first instructions",
-      rules.instructed_debts_are_fixed(before, after, private_rows.read_as),
+      "a debtor and an amount are fixed by the first instructions, or while a line covers them",
+      rules.instructed_debts_are_fixed(before, after, tx.now, private_rows.read_as),
     )
     proved require kept_particulars
 
@@ -271,7 +271,7 @@ pub State is saved_state.Stored {
       "once anyone is seated, appointing, removing and writing off take a proposal",
       rules.appointments_and_removals_are_proposed(
         before, after, user_id, address, private_rows.read_as,
-      ) and rules.closings_are_proposed(before, after, private_rows.read_as),
+      ) and rules.closings_are_proposed(before, after, tx.now, private_rows.read_as),
     )
     proved require kept_oversight
   }
@@ -329,6 +329,17 @@ pub fn State.sums_of(self, reader: Reader, debt_id: Str, seat_id: Str, today: ti
   owed = debt.particulars.amount
   lines = general.lines.filter(line => owed <= line.limit)
   Sums { terms: lines.map(line => line.term_for(owed, today)), lines }
+}
+
+// Whether any member's line covers a debt, even a disabled member's.
+pub fn State.is_covered(self, reader: Reader, debt_id: Str, today: time.Date) -> Bool {
+  claim result == (any seat_id: Text {
+    @seats.row((reader.owner, seat_id)) is not none
+      and not @sums_of(reader, debt_id, seat_id, today).lines.is_empty()
+  })
+
+  seat_ids = @seats.all().under(reader.owner).keys().map(key => key.1)
+  seat_ids.any(seat_id => not @sums_of(reader, debt_id, seat_id, today).lines.is_empty())
 }
 
 // Where every seat on a case's committee stands on a debt right now. `reader` is the case's.

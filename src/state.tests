@@ -1,7 +1,7 @@
 // These tests break each rule in `State.rules` on purpose. The mutations never do, so nothing else
 // would notice if a rule were weakened or removed. The same works for a rule that you add.
 
-import ../share/coverage { Lines }
+import ../share/coverage { Lines, up_to }
 import ../share/money { Amount }
 import ../share/support { by, day, on }
 import ./general { banks_line }
@@ -99,7 +99,10 @@ const size_rule = "a committee has at most 25 seats"
 const one_line_rule = "a new creditor's name has no control character"
 const one_each_rule = "no person, address or creditor has two seats on a committee"
 const debt_rule = "only the accountant changes a debt, and only while it's open"
-const particulars_rule = "a debtor and an amount are fixed by the first instructions"
+
+const particulars_rule =
+  "a debtor and an amount are fixed by the first instructions, or while a line covers them"
+
 const instructions_rule = "only a member changes their own instructions"
 const lines_rule = "only a member changes their own lines"
 const offer_rule = "only the accountant enters or withdraws an offer"
@@ -560,6 +563,81 @@ test "a proposal doesn't count the agreement of a member whose account is disabl
   end(edit after, 1)
   expect rules.carried_proposals_are_agreed(before, after, accounts, private_rows.read_as)
     == not is_disabled
+}
+
+// ## Lines
+
+// Bo has no instructions on Kestrel, and has a line that asks 600 of it by April 1, 1970. Returns
+// whether that covers it on January 1, 1970, which it only does in the first three variations.
+fn with_line(variation: Int) -> (State, Bool) {
+  var sample = sample_state()
+  sample.instructions.clear()
+  put_lines(edit sample, "bank", [up_to(1_000, 60, 3)])
+  match variation {
+    0 => {}
+    1 => put_debt(edit sample, Debt { ..kestrel, stated_on: day("1969-12-25") })
+    2 => sample.instructions.insert(("mill", "osprey", "bank"), asking_for(1))
+    3 => put_debt(edit sample, Debt { ..kestrel, stated_on: day("1969-12-26") })
+    4 => put_lines(edit sample, "bank", [up_to(999.99, 60, 3)])
+    else => {
+      sample.lines.clear()
+      put_lines(edit sample, "gone", [up_to(1_000, 60, 3)])
+    }
+  }
+
+  (sample, variation < 3)
+}
+
+fn debt_in(current: State) -> Debt {
+  opened(current.debts.get(("mill", "kestrel")), private_rows.read_as("mill")) else panic("no debt")
+}
+
+test "while a line covers a debt, its amount is fixed and closing it takes a proposal" {
+  (before, is_covered) = with_line(each(0..6))
+  particulars = rows.Particulars { debtor: "Kestrel", amount: 9_000 }
+  to_correct = refusal("ann", before: before, current => {
+    put_debt(edit current, Debt { particulars, stated_on: day("1970-01-01") })
+    tell(edit current, "ann", :corrected_debt(particulars), "kestrel")
+  })
+
+  to_close = refusal("ann", before: before, current => {
+    put_debt(edit current, Debt { ..debt_in(before), outcome: :closed("Paid") })
+    tell(edit current, "ann", :closed_debt("Paid"), "kestrel")
+  })
+
+  if is_covered {
+    expect to_correct == particulars_rule and to_close == oversight_rule
+  } else {
+    expect to_correct is none and to_close is none
+  }
+}
+
+fn refusal_to_settle_by_line(before: State, term: support.Term, lines: Lines) -> Text? {
+  var offered = copy before
+  schedule: support.Schedule = [on(600, "1970-04-01")]
+  put_offer(edit offered, 1, Offer { ..offer_of(600), schedule })
+  committee: List<Position> = [Position { ..bank_in_favor, terms: [term], lines }]
+  refusal("ann", before: offered, current => {
+    outcome: rows.Outcome = :settled(Settlement { ..agreed, schedule, committee })
+    put_debt(edit current, Debt { ..debt_in(before), outcome })
+    tell(edit current, "ann", :accepted(1, 1, 1), "kestrel")
+  })
+}
+
+test "a settlement only rests on a line that covers the debt, and records it as it stood" {
+  (term, line) = (by(600, "1970-04-01"), up_to(1_000, 60, 3))
+  (before, is_covered) = with_line(each(0..6))
+  expected: Text? = if is_covered { none } else { majority_rule }
+  expect refusal_to_settle_by_line(before, term, [line]) == expected
+
+  for wrong in [by(599.99, "1970-04-01"), by(600, "1970-04-02")] {
+    expect refusal_to_settle_by_line(before, wrong, [line]) == majority_rule
+  }
+
+  expect refusal_to_settle_by_line(before, term, []) == majority_rule
+  var overridden = copy before
+  overridden.instructions.put(bos, asking_for(950))
+  expect refusal_to_settle_by_line(overridden, term, [line]) == majority_rule
 }
 
 // ## Dates

@@ -53,7 +53,7 @@ view CommitteeScreen(case_id: Text) at "/cases/{case_id}/committee" in CaseLayou
       <aside class="card stack">
         <h2>"Accountant"</h2>
         <p>
-          "{@case.accountant} runs this case. To appoint or remove a member, or to close a debt that has had instructions, they need more than half of the seated members to agree. Every change is in the history."
+          "{@case.accountant} runs this case. To appoint or remove a member, or to close a debt that has had instructions or that general instructions cover, they need more than half of the seated members to agree. Every change is in the history."
         </p>
       </aside>
     }

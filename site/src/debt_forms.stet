@@ -49,14 +49,20 @@ pub view EditDebtForm(case: CaseInfo, file: DebtFile, on.close) {
       }
     >
       if file.is_fixed {
-        <p class="muted">
-          "The committee has given instructions on this debtor and amount, so only the background can change."
-        </p>
+        <p class="muted">"{why_fixed(file)}, so only the background can change."</p>
       }
       <DebtFields case={case} draft={edit @draft} is_fixed={file.is_fixed}/>
       <FormButtons save="Save" on.cancel={on.close()}/>
     </form>
   </FormDialog>
+}
+
+fn why_fixed(file: DebtFile) -> Str {
+  if file.members.any(member => not member.sums.lines.is_empty()) {
+    "A member's general instructions cover this debt"
+  } else {
+    "The committee has given instructions on this debtor and amount"
+  }
 }
 
 view DebtFields(case: CaseInfo, edit draft: Draft<Particulars>, is_fixed: Bool = false) {
@@ -88,9 +94,7 @@ pub view CloseDebtForm(case: CaseInfo, file: DebtFile, on.close) {
         "This is for a debt that has been paid in full, or was entered by mistake. It can't be undone, and the committee will see your reason."
       </p>
       if @needs_agreement {
-        <p>
-          "It has had instructions, so more than half of the seated members have to agree first."
-        </p>
+        <p>"{why_fixed(file)}, so more than half of the seated members have to agree first."</p>
       }
       <Field label="Reason" name="reason" required autofocus autocomplete="off"/>
       <FormButtons

@@ -113,7 +113,13 @@ view Source(line: GeneralLine?, currency: Currency) {
   }
 }
 
-view TermLine(term: Term, offer: Schedule?, currency: Currency, today: time.Date, children: view()) {
+view TermLine(
+  term: Term,
+  offer: Schedule?,
+  currency: Currency,
+  today: time.Date,
+  children: view(),
+) {
   <p class.expired={term.deadline < today}>
     <span>{format_term(term, currency)}</span>
     if term.deadline < today {
