@@ -7,14 +7,14 @@ import ./access { Viewer }
 import ./rows { Debt, Instructions, Offer, Outcome, Particulars, Seat }
 import ./state { State, Sums }
 
-// `since` is none until the member has given instructions on this debt. `sums` come from those, or
-// else from their lines.
+// `instructions` are the member's own on this debt, and `since` is when they last changed those.
+// `sums` come from them, or else from their lines.
 pub data MemberStance {
   key seat_id: Text,
   creditor: Text,
   tenure: Tenure,
   is_you: Bool,
-  instructions: Instructions,
+  instructions: Instructions?,
   since: Moment?,
   sums: Sums,
 }
@@ -114,7 +114,7 @@ fn stance_of(
     creditor: seat.creditor,
     tenure: state.tenure_of(accounts, seat),
     is_you: viewer.seat_id == seat_id,
-    instructions: standing?.instructions else Instructions {},
+    instructions: rows.in_force(standing),
     since: standing?.since,
     sums: access.sums_of(db, viewer, debt_id, seat_id, today),
   }

@@ -8,6 +8,7 @@ import ./account { joined, signed_in }
 import ./cases { open_case }
 import ./committee { appointing, resign_from, take_first_seat }
 import ./debts { Cast, owed_by, set_up_case }
+import ./instructions { go_back_to_lines, instruct, instructing, replacing_instructions }
 import ./main { play }
 import ./offers { offer }
 import ./people { set_disabled_for }
@@ -279,5 +280,115 @@ test "a disabled member's lines only protect a debt, and a past member's do noth
     take_first_seat(cy)
     expect lines_by_seat(cy, kestrel.case_id) == [[banks_line], [], []]
     expect tally(kestrel) == "1 of 3"
+  })
+}
+
+// ## A member's own instructions
+
+test "a member's own instructions replace their lines, until they go back" with scenarios {
+  play(() => {
+    (kestrel, osprey, _) = set_up_lines()
+    Cast { ann, bo, cy, .. } = copy kestrel
+    _ = offer(kestrel, [on(700, "2027-04-01")])
+    expect tally(kestrel) == "2 of 3"
+    instruct(kestrel, bo, [by(950, "2027-03-10")])
+    expect tally(kestrel) == "1 of 3"
+    wait(24h * 10)
+    expect tally(kestrel) == "1 of 3"
+    go_back_to_lines(kestrel, bo)
+    expect tally(kestrel) == "2 of 3"
+
+    stale = accepting(kestrel, 1)
+    instruct(kestrel, bo, [])
+    for call in [stale, accepting(kestrel, 1)] {
+      expect ann.send(call) fails e and e.message.contains("1 of 3, and needs 2")
+    }
+
+    expect sums_by_seat(osprey)[0] == [by(700.01, "2027-06-11")]
+    go_back_to_lines(kestrel, bo)
+    for member in [bo, cy] { give_lines(kestrel, member, []) }
+    expect_fixed(kestrel)
+    _ = ann.send(osprey.correcting(owed_by("Osprey", 5)))
+  })
+}
+
+test "a debt stays excluded if that was done before the member had lines, or while it waited"
+    with scenarios {
+  play(() => {
+    cast = set_up_case()
+    if each(false, true) { instruct(cast, cast.bo, [by(600, "2027-04-01")]) }
+    instruct(cast, cast.bo, [])
+    give_lines(cast, cast.bo, [banks_line])
+    wait(24h * 7)
+    expect sums_by_seat(cast)[0].is_empty()
+    expect_fixed(cast)
+    go_back_to_lines(cast, cast.bo)
+    expect sums_by_seat(cast)[0] == [by(700, "2027-06-08")]
+  })
+}
+
+test "going back to lines that were never left changes nothing" with scenarios {
+  play(() => {
+    cast = set_up_case()
+    go_back_to_lines(cast, cast.bo)
+    expect not cast.file().is_fixed
+  })
+}
+
+test "a save that arrives late doesn't undo an exclusion" with scenarios {
+  play(() => {
+    (kestrel, _, _) = set_up_lines()
+    late = instructing(kestrel, kestrel.bo, [by(1, "2027-04-01")])
+    instruct(kestrel, kestrel.bo, [])
+    expect kestrel.bo.send(late) fails e and e.code == "changed_elsewhere"
+    expect kestrel.ann.send(replacing_instructions(kestrel, kestrel.bo, none)) fails e
+      and e.kind is :forbidden
+    expect sums_by_seat(kestrel)[0].is_empty()
+  })
+}
+
+test "an acceptance only rests on a line if it comes before the exclusion or the withdrawal"
+    with scenarios {
+  play(() => {
+    (cast, _, _) = set_up_lines()
+    accept = cast.ann.new_call(accepting(cast, offer(cast, [on(700, "2027-04-01")])))
+    retract = if each(false, true) {
+      cast.bo.new_call(instructing(cast, cast.bo, []))
+    } else {
+      cast.bo.new_call(giving_lines(cast, cast.bo, []))
+    }
+
+    simulate(only: [], () => {
+      statuses = tasks.map_index(2, i => [copy accept, copy retract][i].send().status())
+      newest = cast.di.send(Server.history.page(cast.case_id, none)).lines[1].event
+      was_accepted_first = statuses[1] != 200 or newest is :accepted(_, _, _)
+      expect (statuses[0] == 200) == was_accepted_first
+      expect (cast.file().outcome is :settled(_)) == was_accepted_first
+    })
+  })
+}
+
+test "a member excludes a debt in one step, and goes back" with scenarios, test_tabs {
+  play(() => {
+    (kestrel, _, _) = set_up_lines()
+    tab = kestrel.open_debt_tab(kestrel.bo)
+    expect not kestrel.open_debt_tab(kestrel.ann).is_visible("Exclude from your lines")
+    tab.click("Exclude from your lines")
+    expect tab.texts(css(".terms p"))[0] == "States no sum"
+    tab.click("Go back to your lines")
+    tab.click("Go back")
+    expect tab.texts(css(".terms p"))[0].starts_with("£700 by Jun 1, 2027")
+
+    // The form warns that no offer will have their support, so this has to exclude it too.
+    tab.click("Give your instructions")
+    tab.click("Remove sum 1")
+    tab.click("Save instructions")
+    expect tab.texts(css(".terms p"))[0] == "States no sum"
+    tab.click("History")
+    expect tab.texts(css(".history p"))[..3] == [
+      "bo for Bank excluded the debt from their general instructions.",
+      "bo for Bank went back to their general instructions.",
+      "bo for Bank excluded the debt from their general instructions.",
+    ]
   })
 }

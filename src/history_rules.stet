@@ -53,10 +53,10 @@ pub fn changes_are_recorded(
     is_told_once(before, after, by, case_id, debt_id, event)
   })
 
-  instructions = after.instructions.all_changes(before.instructions, (key, _, now) => {
+  instructions = after.instructions.all_changes(before.instructions, (key, was, now) => {
     (case_id, debt_id, seat_id) = key
-    seat = before.seats.get((case_id, seat_id))
-    event = instructions_event(seat, opened(now, reader_for(case_id))) else return false
+    (seat, reader) = (before.seats.get((case_id, seat_id)), reader_for(case_id))
+    event = instructions_event(seat, opened(was, reader), opened(now, reader)) else return false
     is_told_once(before, after, by, case_id, debt_id, event)
   })
 
@@ -192,11 +192,12 @@ fn happened_to_debt(
       now = opened(after.debts.get((case_id, debt_id)), reader)
       was != now and debt_event(was, now) == event
     }
-    :gave_instructions(_, _) => {
-      fits_no_row = after.instructions.all_changes(before.instructions, (key, _, now) => {
+    :gave_instructions(_, _) | :excluded_debt(_) | :returned_to_lines(_) => {
+      fits_no_row = after.instructions.all_changes(before.instructions, (key, was, now) => {
+        seat = before.seats.get((case_id, key.2))
         key.0 != case_id
           or key.1 != debt_id
-          or instructions_event(before.seats.get((case_id, key.2)), opened(now, reader)) != event
+          or instructions_event(seat, opened(was, reader), opened(now, reader)) != event
       })
 
       not fits_no_row
@@ -290,8 +291,17 @@ fn debt_event(was: Debt?, now: Debt?) -> Event? {
   }
 }
 
-fn instructions_event(seat: Seat?, now: Standing?) -> Event? {
-  :gave_instructions((try seat).creditor, (try now).instructions)
+fn instructions_event(seat: Seat?, was: Standing?, now: Standing?) -> Event? {
+  creditor = (try seat).creditor
+  Standing { instructions, is_dropped, .. } = try now
+  had_their_own = was?.is_dropped == false
+  if is_dropped {
+    if had_their_own { :returned_to_lines(creditor) } else { none }
+  } else if not had_their_own and instructions == rows.Instructions {} {
+    :excluded_debt(creditor)
+  } else {
+    :gave_instructions(creditor, instructions)
+  }
 }
 
 fn lines_event(seat: Seat?, now: GeneralInstructions?) -> Event? {

@@ -18,6 +18,7 @@ const truth_rule = "the history only tells of changes that were made"
 
 const osprey = Particulars { debtor: "Osprey", amount: 5 }
 const new_debt = Debt { particulars: osprey, stated_on: day("1970-01-01") }
+const no_sums = Standing { instructions: rows.Instructions {}, since: Moment.epoch() }
 const annotated = Particulars { ..kestrel.particulars, background: "News" }
 
 // Each kind of change that a test can make with no account. `decline` and `take_seat` need one.
@@ -29,6 +30,8 @@ type Deed =
   | correct
   | close
   | instruct
+  | exclude
+  | go_back
   | give_lines
   | offer
   | withdraw
@@ -52,6 +55,9 @@ fn Deed.make(self, edit current: State) {
     :correct => put_debt(edit current, Debt { particulars: annotated })
     :close => put_debt(edit current, Debt { ..kestrel, outcome: :closed("Paid") })
     :instruct => current.instructions.put(bos, asking_for(1))
+    :exclude => current.instructions.put(("mill", "heron", "bank"), Private("mill", no_sums))
+    :go_back =>
+      current.instructions.put(bos, Private("mill", Standing { ..no_sums, is_dropped: true }))
     :give_lines => put_lines(edit current, "bank", [banks_line])
     :offer => put_offer(edit current, 2, offer_of(7))
     :withdraw => withdraw_offer(edit current)
@@ -75,6 +81,8 @@ fn Deed.entry(self) -> Entry {
     :correct => :corrected_debt(annotated)
     :close => :closed_debt("Paid")
     :instruct => asked_for("Bank", 1)
+    :exclude => :excluded_debt("Bank")
+    :go_back => :returned_to_lines("Bank")
     :give_lines => :gave_lines("Bank", [banks_line])
     :offer => :entered_offer(2, 7)
     :withdraw => :withdrew_offer(1)
@@ -87,15 +95,23 @@ fn Deed.entry(self) -> Entry {
   debt_id: Text? = match self {
     :appoint | :remove | :resign | :give_lines | :answer => none
     :enter => "osprey"
+    :exclude => "heron"
     else => "kestrel"
   }
 
-  author_id = if self is :resign | :instruct | :give_lines | :answer { "bo" } else { "ann" }
+  author_id = if self is :resign | :instruct | :exclude | :go_back | :give_lines | :answer {
+    "bo"
+  } else {
+    "ann"
+  }
+
   Entry { at: Moment.epoch(), author_id, event, debt_id }
 }
 
 fn refusal_of(deed: Deed, entries: [Entry], case_id: Str = "mill") -> Text? {
-  refusal(deed.entry().author_id, current => {
+  var before = sample_state()
+  before.debts.insert(("mill", "heron"), Private("mill", kestrel))
+  refusal(deed.entry().author_id, before: before, current => {
     deed.make(edit current)
     for entry in entries { add_entry(edit current, case_id, entry) }
   })
@@ -146,6 +162,9 @@ test "an entry has the right names and figures" {
     (:instruct, asked_for("Bank", 600)),
     (:instruct, asked_for("Bank", 1, comment: "Only with a guarantee")),
     (:instruct, :instructed("Bank", [by(1, "2027-04-01")])),
+    (:exclude, :excluded_debt("Dyers")),
+    (:go_back, :returned_to_lines("Dyers")),
+    (:go_back, :gave_instructions("Bank", no_sums.instructions)),
     (:give_lines, :gave_lines("Dyers", [banks_line])),
     (:give_lines, :gave_lines("Bank", [up_to(5_000, 71, 3)])),
     (:offer, :entered_offer(1, 7)),

@@ -5,13 +5,16 @@ import server/backend { Tx, User }
 import ../share/support { Term }
 import ./access
 import ./history
-import ./rows { Instructions, Owing, Standing }
+import ./rows { Event, Instructions, Owing, Standing }
 import ./state { State }
 
-// This takes no seat, since it always acts for the caller's own. To withdraw their instructions, a
-// member gives some that have no terms. `debt_seen` keeps a sum that was meant for one debtor or
-// amount from being saved against another. It leaves out the background, or the accountant could
-// keep editing that to stop a member from withdrawing.
+// This takes no seat, since it always acts for the caller's own. To withdraw their sums, or to
+// exclude the debt from their lines, a member gives instructions that have no terms. To go back to
+// their lines, they give none.
+//
+// `debt_seen` keeps a sum that was meant for one debtor or amount from being saved against another.
+// It leaves out the background, or the accountant could keep editing that to stop a member from
+// withdrawing.
 export mutation give(
   user: User,
   edit db: State,
@@ -19,8 +22,8 @@ export mutation give(
   case_id: Text,
   debt_id: Text,
   debt_seen: Seen<Owing>,
-  change: Edit<Instructions>,
-) -> Instructions {
+  change: Edit<Instructions?>,
+) -> Instructions? {
   viewer = access.viewer_for(db, user, case_id)
   (seat_id, seat) = access.own_seat(db, viewer)
   debt_seen.check_unchanged(
@@ -28,23 +31,27 @@ export mutation give(
     "The accountant has just edited this debt. Check it, and then save again.",
   )
 
-  saved = access.standing(db, viewer, debt_id, seat_id)?.instructions else Instructions {}
-  instructions = change.over(saved)
-  if instructions == saved { return instructions }
-  check_deadlines(instructions.terms, saved.terms, viewer.case.today(tx.now))
-  db.instructions.put((case_id, debt_id, seat_id), viewer.own(Standing {
-    instructions,
-    since: tx.now,
-  }))
-
+  saved = rows.in_force(access.standing(db, viewer, debt_id, seat_id))
+  given = change.over(saved)
+  if given == saved { return given }
+  instructions = given else Instructions {}
+  check_deadlines(instructions.terms, saved?.terms else [], viewer.case.today(tx.now))
+  standing = Standing { instructions, since: tx.now, is_dropped: given is none }
+  db.instructions.put((case_id, debt_id, seat_id), viewer.own(standing))
   history.record(
     edit db,
     edit tx,
     case_id,
-    :gave_instructions(seat.creditor, instructions),
+    event_for(seat.creditor, saved, given),
     debt_id: debt_id,
   )
-  instructions
+  given
+}
+
+fn event_for(creditor: Str, saved: Instructions?, given: Instructions?) -> Event {
+  instructions = given else return :returned_to_lines(creditor)
+  if saved is none and instructions == Instructions {} { return :excluded_debt(creditor) }
+  :gave_instructions(creditor, instructions)
 }
 
 // A term that has expired since it was saved may stay, so that it doesn't hold up other edits.

@@ -15,10 +15,17 @@ pub fn instructing(
   member: TestClient,
   terms: Terms,
   comment: rows.Note = "",
-) -> calls.ExportCall<Instructions> {
+) -> calls.ExportCall<Instructions?> {
+  replacing_instructions(cast, member, Instructions { terms, comment })
+}
+
+pub fn replacing_instructions(
+  cast: Cast,
+  member: TestClient,
+  given: Instructions?,
+) -> calls.ExportCall<Instructions?> {
   file = member.send(Server.files.one(cast.case_id, cast.debt_id))
-  saved = file.members.first_where(it => it.is_you)?.instructions else Instructions {}
-  change = Edit.of(saved, Instructions { terms, comment })
+  change = Edit.of(file.members.first_where(it => it.is_you)?.instructions, given)
   Server.instructions.give(cast.case_id, cast.debt_id, Seen.of(file.particulars.owing()), change)
 }
 
@@ -26,8 +33,12 @@ pub fn instruct(cast: Cast, member: TestClient, terms: Terms) {
   _ = member.send(instructing(cast, member, terms))
 }
 
+pub fn go_back_to_lines(cast: Cast, member: TestClient) {
+  _ = member.send(replacing_instructions(cast, member, none))
+}
+
 fn terms_by_seat(cast: Cast) -> List<List<Term>> {
-  cast.file().members.map(it => it.instructions.terms)
+  cast.file().members.map(it => it.instructions?.terms else [])
 }
 
 const april = by(600, "2027-04-01")

@@ -67,6 +67,8 @@ fn news_of(event: Event) -> Text? {
       | :corrected_debt(_)
       | :gave_instructions(_, _)
       | :instructed(_, _)
+      | :excluded_debt(_)
+      | :returned_to_lines(_)
       | :gave_lines(_, _)
       | :withdrew_offer(_) => none
   }
@@ -95,6 +97,7 @@ spec fn differ_only_in_secrets(event: Event, other: Event) -> Bool {
     :closed_debt(_) => other is :closed_debt(_)
     :gave_instructions(creditor, _) => other is :gave_instructions(same, _) and same == creditor
     :instructed(creditor, _) => other is :instructed(same, _) and same == creditor
+    :excluded_debt(_) | :returned_to_lines(_) => other == event
     :gave_lines(creditor, _) => other is :gave_lines(same, _) and same == creditor
     :entered_offer(_, _) => other is :entered_offer(_, _)
     :withdrew_offer(_) | :accepted(_, _, _) => other == event

@@ -8,7 +8,7 @@ import ./cases { open_case }
 import ./committee { appointing, resign_from, seat_of, seated, take_first_seat }
 import ./debts { Cast, owed_by, set_up_case }
 import ./general { banks_line, give_lines }
-import ./instructions { instruct }
+import ./instructions { go_back_to_lines, instruct }
 import ./main { play }
 import ./offers { offer, revising }
 import ./proposals { agreed, put_through, removing, say }
@@ -98,7 +98,10 @@ test "mail about a debt names no debtor and no sum, and only goes to seated memb
       ann.send(Server.offers.withdraw(case_id, debt_id, 1))
       instruct(cast, di, [by(790, "2027-06-01")])
       give_lines(cast, di, [banks_line])
+      go_back_to_lines(cast, di)
+      instruct(cast, di, [])
       give_lines(cast, di, [])
+      instruct(cast, di, [by(790, "2027-06-01")])
       _ = ann.send(cast.correcting(rows.Particulars {
         ..owed_by("Kestrel", 1_000),
         background: "News",

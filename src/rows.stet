@@ -79,7 +79,14 @@ pub fn Debt.end_of_wait(self, today: time.Date) -> time.Date? {
 // A member would accept any one of `terms`.
 pub data Instructions { terms: Terms = [], comment: Note = "" }
 
-pub data Standing { instructions: Instructions, since: Moment }
+// `is_dropped` says that the member has gone back to their lines. The row stays, since the debt has
+// still had instructions.
+pub data Standing { instructions: Instructions, since: Moment, is_dropped: Bool = false }
+
+// A member's own instructions on a debt, which replace their lines there.
+pub fn in_force(standing: Standing?) -> Instructions? {
+  if standing is some(row) and not row.is_dropped { row.instructions } else { none }
+}
 
 // What a member would accept for every debt on which they have no instructions of their own.
 pub data GeneralInstructions { lines: Lines }
@@ -112,6 +119,8 @@ pub type Event =
   | closed_debt(reason: Text)
   | gave_instructions(creditor: Text, instructions: Instructions)
   | instructed(creditor: Text, terms: Terms)  // only in older entries, which kept no comment
+  | excluded_debt(creditor: Text)
+  | returned_to_lines(creditor: Text)
   | gave_lines(creditor: Text, lines: Lines)
   | entered_offer(number: Int, total: Money)
   | withdrew_offer(number: Int)

@@ -319,10 +319,8 @@ pub data Sums { terms: Terms = [], lines: Lines = [] }
 
 // This takes no account of whether the member is disabled.
 pub fn State.sums_of(self, reader: Reader, debt_id: Str, seat_id: Str, today: time.Date) -> Sums {
-  if opened(@instructions.get((reader.owner, debt_id, seat_id)), reader) is some(standing) {
-    return Sums { terms: standing.instructions.terms }
-  }
-
+  standing = opened(@instructions.get((reader.owner, debt_id, seat_id)), reader)
+  if rows.in_force(standing) is some(own) { return Sums { terms: own.terms } }
   general = opened(@lines.get((reader.owner, seat_id)), reader) else return Sums {}
   debt = opened(@debts.get((reader.owner, debt_id)), reader) else return Sums {}
   if debt.outcome is not :open or not debt.has_waited(today) { return Sums {} }

@@ -241,6 +241,19 @@ test "only a member changes their own instructions" {
   expect refusal("bo", current => current.instructions.put(cys, asking_for(1))) == instructions_rule
 }
 
+test "only a member excludes a debt from their lines, or goes back to them" {
+  standing = Standing {
+    instructions: rows.Instructions {},
+    since: Moment.epoch(),
+    is_dropped: each(false, true),
+  }
+
+  expect refusal(
+    each("ann", "cy"),
+    current => current.instructions.put(bos, Private("mill", standing)),
+  ) == instructions_rule
+}
+
 test "instructions stay on record, even if it's their member who removes them" {
   expect refusal("bo", current => current.instructions.remove(bos)) == instructions_rule
 }

@@ -1,11 +1,14 @@
 // One debt: what the committee would accept for it, and the offers that have been made.
+import calls { Edit }
 import icons { Icon }
 import locale
+import widgets/dialog
 import widgets/menus
 import ../../src/cases { CaseInfo }
 import ../../src/files { DebtFile }
+import ../../src/instructions
 import ../../src/proposals
-import ../../src/rows { Instructions }
+import ../../src/rows { Instructions, Owing }
 import ./case_layout { CaseLayout }
 import ./debt_forms { CloseDebtForm, EditDebtForm }
 import ./instructions_form { InstructionsForm }
@@ -34,7 +37,7 @@ view DebtScreen(
       <DebtActions case={@case} file={@file} key={id}/>
     }
     if @file.outcome is :open and @file.members.first_where(it => it.is_you) is some(you) {
-      <InstructButton case={@case} file={@file} saved={you.instructions} key={id}/>
+      <InstructButtons case={@case} file={@file} saved={you.instructions} key={id}/>
     }
   </header>
   if not @particulars.background.is_blank() { <p class="background">{@particulars.background}</p> }
@@ -61,13 +64,43 @@ view DebtScreen(
   }
 }
 
-view InstructButton(case: CaseInfo, file: DebtFile, saved: Instructions) {
+view InstructButtons(case: CaseInfo, file: DebtFile, saved: Instructions?) {
   var is_editing = false
+  live decision =
+    calls.deciding_on(Owing { debtor: file.particulars.debtor, amount: file.particulars.amount })
 
-  <button class="primary" on.click={@is_editing = true}>
-    <Icon name={icons.pen_line}/>
-    if saved.terms.is_empty() { "Give your instructions" } else { "Change your instructions" }
-  </button>
+  action exclude() {
+    skip if running
+
+    excluding = Edit.of(saved, some(Instructions {}))
+    await Server.instructions.give(case.id, file.id, @decision.seen, excluding)
+  }
+
+  action go_back() {
+    skip if running
+
+    going_back = Edit.of(saved, none)
+    detail = "Your own instructions on this debt will be dropped, and any of your lines that cover it will count."
+    if await dialog.confirm("Go back to your lines?", detail, accept: "Go back") {
+      await Server.instructions.give(case.id, file.id, @decision.seen, going_back)
+    }
+  }
+
+  <div class="row">
+    if saved is none {
+      <button class="ghost" on.click={exclude()}>"Exclude from your lines"</button>
+    } else {
+      <button class="ghost" on.click={go_back()}>"Go back to your lines"</button>
+    }
+    <button class="primary" on.click={@is_editing = true}>
+      <Icon name={icons.pen_line}/>
+      if saved is some(own) and not own.terms.is_empty() {
+        "Change your instructions"
+      } else {
+        "Give your instructions"
+      }
+    </button>
+  </div>
   if @is_editing {
     <InstructionsForm case={case} file={file} saved={saved} on.close={@is_editing = false}/>
   }

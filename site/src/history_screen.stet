@@ -81,6 +81,8 @@ fn what_they_did(line: Line, currency: Currency) -> Text {
     :gave_instructions(creditor, instructions) =>
       what_they_ask(creditor, instructions.terms, currency)
     :instructed(creditor, terms) => what_they_ask(creditor, terms, currency)
+    :excluded_debt(creditor) => "for {creditor} excluded the debt from their general instructions."
+    :returned_to_lines(creditor) => "for {creditor} went back to their general instructions."
     :gave_lines(creditor, lines) if lines.is_empty() =>
       "for {creditor} withdrew their general instructions."
     :gave_lines(creditor, _) => "for {creditor} gave these general instructions:"

@@ -15,12 +15,13 @@ import ./amount_field { AmountField, add_separators }
 import ./layout { Field, FormButtons, FormDialog, RemoveButton }
 import ./wording { format_money, format_share }
 
-pub view InstructionsForm(case: CaseInfo, file: DebtFile, saved: Instructions, on.close) {
+pub view InstructionsForm(case: CaseInfo, file: DebtFile, saved: Instructions?, on.close) {
   live decision =
     calls.deciding_on(Owing { debtor: file.particulars.debtor, amount: file.particulars.amount })
   var draft = Draft.of(saved).preset((edit new) => {
+    new.switch(true)
     for edit term in new.terms { add_separators(edit term.sum) }
-    if saved.terms.is_empty() { _ = new.terms.add() }
+    if new.terms.is_empty() { _ = new.terms.add() }
   })
 
   <FormDialog title="What would you accept?" on.close={on.close()}>
@@ -34,7 +35,7 @@ pub view InstructionsForm(case: CaseInfo, file: DebtFile, saved: Instructions, o
       }
     >
       <p class="muted">
-        "{file.particulars.debtor} owes {format_money(file.particulars.amount, case.currency)}. An offer has your support if its installments add up to any one of your sums by that sum's deadline."
+        "{file.particulars.debtor} owes {format_money(file.particulars.amount, case.currency)}. An offer has your support if its installments add up to any one of your sums by that sum's deadline. These replace your general instructions on this debt."
       </p>
       for i, _ in @draft.terms key i {
         <TermFields

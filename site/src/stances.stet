@@ -32,7 +32,7 @@ pub fn standing(member: MemberStance) -> Stance {
     set_aside: if is_disabled { stated } else { [] },
     lines: member.sums.lines,
     if_silent: why_silent(member),
-    comment: member.instructions.comment,
+    comment: member.instructions?.comment else "",
     since: member.since,
     is_you: member.is_you,
   }
@@ -42,7 +42,7 @@ fn why_silent(member: MemberStance) -> Str {
   match member.tenure {
     :invited => "Hasn't taken their seat yet"
     :disabled => "Their account is disabled, so their sums don't count"
-    :active => if member.since is none { "No instructions yet" } else { "States no sum" }
+    :active => if member.instructions is none { "No instructions yet" } else { "States no sum" }
   }
 }
 
