@@ -1,5 +1,6 @@
 // Entering, correcting and closing the debts that are owed to a case's company.
 import calls { Edit, Seen }
+import time
 import server/backend { Tx, User }
 import ./access { Viewer }
 import ./history
@@ -37,21 +38,15 @@ export mutation correct(
   particulars = change.over(debt.particulars)
   if particulars == debt.particulars { return particulars }
   is_restated = particulars.owing() != debt.particulars.owing()
-  if is_restated and db.has_instructions(case_id, id) {
-    fail calls.invalid(
-      "The committee has given instructions on this debtor and amount, so they can't change. Close the debt, and enter it again."
-    )
+  var corrected = Debt { ..debt, particulars }
+  if is_restated {
+    today = viewer.case.today(tx.now)
+    check_may_restate(db, viewer, id, today)
+    corrected.stated_on = today
+    corrected.earlier_proposals = db.proposals.count_under(case_id)
   }
 
-  today = viewer.case.today(tx.now)
-  if is_restated and access.is_covered(db, viewer, id, today) {
-    fail calls.invalid(
-      "A member's general instructions cover this debt, so its debtor and amount can't change. Close the debt, and enter it again."
-    )
-  }
-
-  stated_on = if is_restated { some(today) } else { debt.stated_on }
-  db.debts.put(viewer.key(id), viewer.own(Debt { ..debt, particulars, stated_on }))
+  db.debts.put(viewer.key(id), viewer.own(corrected))
   history.record(edit db, edit tx, case_id, :corrected_debt(particulars), debt_id: id)
 
   // To the members, another debtor or amount is as good as a new debt.
@@ -60,6 +55,20 @@ export mutation correct(
   }
 
   particulars
+}
+
+fn check_may_restate(db: State, viewer: Viewer, id: Str, today: time.Date) {
+  if db.has_instructions(viewer.case_id, id) {
+    fail calls.invalid(
+      "The committee has given instructions on this debtor and amount, so they can't change. Close the debt, and enter it again."
+    )
+  }
+
+  if access.is_covered(db, viewer, id, today) {
+    fail calls.invalid(
+      "A member's general instructions cover this debt, so its debtor and amount can't change. Close the debt, and enter it again."
+    )
+  }
 }
 
 // This ends the work on a debt without settling it. If it has had instructions, or a line covers

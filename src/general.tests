@@ -12,7 +12,7 @@ import ./instructions { go_back_to_lines, instruct, instructing, replacing_instr
 import ./main { play }
 import ./offers { offer }
 import ./people { set_disabled_for }
-import ./proposals { open_proposals, put_through }
+import ./proposals { agreed, open_proposals, put_through }
 import ./rows { Particulars }
 import ./ledger
 
@@ -280,6 +280,28 @@ test "a disabled member's lines only protect a debt, and a past member's do noth
     take_first_seat(cy)
     expect lines_by_seat(cy, kestrel.case_id) == [[banks_line], [], []]
     expect tally(kestrel) == "1 of 3"
+  })
+}
+
+test "an agreement to close a debt doesn't pass to another debtor or amount" with scenarios {
+  play(() => {
+    (kestrel, _, heron) = set_up_lines()
+    kestrel.ann.send(kestrel.closing())
+    carrying_out = agreed(heron, heron.closing())
+    give_lines(heron, heron.cy, [])
+    _ = heron.ann.send(heron.correcting(Particulars {
+      ..owed_by("Heron", 5_000.01),
+      background: "News",
+    }))
+
+    expect open_proposals(heron).map(it => it.number) == [1, 2]
+
+    _ = heron.ann.send(heron.correcting(each(owed_by("Heron", 90_000), owed_by("Swift", 5_000.01))))
+    instruct(heron, heron.bo, [by(5_000, "2027-04-01")])
+    expect heron.ann.send(carrying_out) fails e and e.message == "This proposal has ended."
+    expect open_proposals(heron).map(it => it.number) == [1]
+    put_through(heron, heron.closing())
+    expect heron.file().outcome is :closed(_)
   })
 }
 

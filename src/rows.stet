@@ -58,8 +58,14 @@ pub data Settlement {
 pub type Outcome = open | settled(Settlement) | closed(reason: Reason)
 
 // `stated_on` is the day that the debtor and the amount were entered, or last changed. It's none
-// for a debt from before there were general instructions.
-pub data Debt { particulars: Particulars, outcome: Outcome = :open, stated_on: time.Date? = none }
+// for a debt from before there were general instructions. The case's first `earlier_proposals` were
+// made before the last such change, so one to close this debt was about something else.
+pub data Debt {
+  particulars: Particulars,
+  outcome: Outcome = :open,
+  stated_on: time.Date? = none,
+  earlier_proposals: Int = 0,
+}
 
 // This gives members time to exclude a debt from their general instructions.
 const days_to_wait = 7

@@ -314,6 +314,23 @@ pub fn closings_are_proposed(
   })
 }
 
+// Members who agreed to write off one debtor's sum haven't agreed to write off another.
+pub fn restated_debts_lose_their_proposals(
+  before: State,
+  after: State,
+  reader_for: ReaderFor,
+) -> Bool {
+  after.debts.all_changes(before.debts, ((case_id, _), old_row, new_row) => {
+    was = opened(old_row, reader_for(case_id)) else return true
+    debt = opened(new_row, reader_for(case_id)) else return false
+    if debt.particulars.owing() == was.particulars.owing() {
+      return debt.earlier_proposals == was.earlier_proposals
+    }
+
+    before.proposals.all().under(case_id).keys().all(key => key.1 <= debt.earlier_proposals)
+  })
+}
+
 // Whether this very change carries out one of the case's proposals that `fits`.
 fn carries_out(before: State, after: State, reader: Reader, fits: fn(Proposal) -> Bool) -> Bool {
   none_fits = after.endings.all_changes(before.endings, (key, _, ending) => {

@@ -230,6 +230,12 @@ pub State is saved_state.Stored {
     )
     proved require kept_waits
 
+    // This isn't proved, since it rests on proposals being numbered with no gaps.
+    tx.guard_rule(
+      "a new debtor or amount ends the proposals to close that debt",
+      rules.restated_debts_lose_their_proposals(before, after, private_rows.read_as),
+    )
+
     by = history_rules.Signature { user_id, address, at: tx.now }
     kept_signatures = tx.keeps_rule(
       "an entry in the history has its real author and time",
@@ -377,7 +383,8 @@ pub fn State.committee_on(
   })
 }
 
-// A proposal, unless it has been carried out or withdrawn, or its seat or its debt has gone.
+// A proposal, unless it has been carried out or withdrawn, its seat or its debt has gone, or that
+// debt has another debtor or amount.
 pub fn State.open_proposal(self, reader: Reader, number: Int) -> Proposal? {
   spec key = (reader.owner, number)
   claim if result is not none { identical(result, opened(@proposals.row(key), reader)) }
@@ -389,7 +396,9 @@ pub fn State.open_proposal(self, reader: Reader, number: Int) -> Proposal? {
   is_open = match proposal {
     :appoint(_, _) => true
     :remove(seat_id, creditor, _) => @seats.get((case_id, seat_id))?.creditor == creditor
-    :close(debt_id, _) => opened(@debts.get((case_id, debt_id)), reader)?.outcome is some(:open)
+    :close(debt_id, _) => opened(@debts.get((case_id, debt_id)), reader) is some(debt)
+      and debt.outcome is :open
+      and number > debt.earlier_proposals
   }
 
   if is_open { proposal } else { none }
@@ -404,7 +413,9 @@ spec fn State.is_pending(self, reader: Reader, number: Int) -> Bool {
       none => false
       some(:appoint(_, _)) => true
       some(:remove(id, creditor, _)) => @seats.row((reader.owner, id))?.creditor == creditor
-      some(:close(id, _)) => opened(@debts.row((reader.owner, id)), reader)?.outcome is some(:open)
+      some(:close(id, _)) => opened(@debts.row((reader.owner, id)), reader) is some(debt)
+        and debt.outcome is :open
+        and number > debt.earlier_proposals
     })
 }
 

@@ -110,6 +110,7 @@ const majority_rule = "a settlement needs a majority of the whole committee"
 const fresh_rule = "a new seat starts with no instructions, lines or answers"
 const dates_rule = "instructions and offers aren't backdated"
 const wait_rule = "a new debtor or amount starts a debt's wait, and nothing else moves it"
+const outdated_rule = "a new debtor or amount ends the proposals to close that debt"
 const final_rule = "offers, proposals, withdrawals and the history are never edited"
 const proposal_rule = "only the accountant makes or ends a proposal"
 const agreement_rule = "a proposal needs more than half of the seated members"
@@ -609,7 +610,7 @@ test "while a line covers a debt, its amount is fixed and closing it takes a pro
   (before, is_covered) = with_line(each(0..6))
   particulars = rows.Particulars { debtor: "Kestrel", amount: 9_000 }
   to_correct = refusal("ann", before: before, current => {
-    put_debt(edit current, Debt { particulars, stated_on: day("1970-01-01") })
+    put_debt(edit current, Debt { particulars, stated_on: day("1970-01-01"), earlier_proposals: 3 })
     tell(edit current, "ann", :corrected_debt(particulars), "kestrel")
   })
 
@@ -623,6 +624,20 @@ test "while a line covers a debt, its amount is fixed and closing it takes a pro
   } else {
     expect to_correct is none and to_close is none
   }
+}
+
+test "a proposal to close a debt ends if its amount changes, and is never reopened" {
+  var before = sample_state()
+  before.instructions.clear()
+  particulars = rows.Particulars { debtor: "Kestrel", amount: 9_000 }
+  restated = Debt { particulars, stated_on: day("1970-01-01"), earlier_proposals: 2 }
+  expect refusal("ann", before: before, current => put_debt(edit current, restated))
+    == outdated_rule
+
+  put_debt(edit before, Debt { ..restated, earlier_proposals: 3 })
+  expect refusal("ann", before: before, current => put_debt(edit current, restated))
+    == outdated_rule
+  expect refusal("ann", before: before, current => end(edit current, 3)) == proposal_rule
 }
 
 fn refusal_to_settle_by_line(before: State, term: support.Term, lines: Lines) -> Text? {
@@ -699,6 +714,7 @@ fn refusal_to_restate(
   var before = sample_state()
   before.instructions.clear()
   put_debt(edit before, Debt { ..kestrel, stated_on: day("2027-03-01") })
+  before.proposals.clear()
   if is_new { before.debts.clear() }
   refusal("ann", before: before, now: last_moment, current => {
     put_debt(edit current, Debt { particulars, stated_on: stated_on.map(day) })
