@@ -6,6 +6,13 @@ pub type Money = Decimal(2)
 pub type Amount = Money
   where 0.01 <= it <= 999_999_999_999.99, "Enter an amount above zero, and under a trillion."
 
+// Returns none if the total is too large to hold.
+pub fn add_up(sums: [Money]) -> Money? {
+  var total: Money = 0
+  for sum in sums { total = try total.checked_add(sum) }
+  total
+}
+
 // Each of these has two decimal places.
 pub table Currency | code: Str | title: Str {
   gbp              | "GBP"     | "Pound sterling"

@@ -69,6 +69,7 @@ h2 { font: 600 1.25rem var(--font-heading) }
 .terms small, .terms q, .expired { color: var(--muted-foreground) }
 .terms p + p > span::before { content: "or "; color: var(--muted-foreground) }
 .terms .source { flex-basis: 100% }
+.terms.lines p + p > span::before { content: none }
 .terms q { font-style: italic; overflow-wrap: anywhere }
 .expired > span { text-decoration: line-through }
 
@@ -119,7 +120,13 @@ h2 { font: 600 1.25rem var(--font-heading) }
 .term-fields { display: grid; grid-template-columns: 1fr 1fr auto auto; gap: .25rem .5rem; align-items: start }
 .term-fields > button { margin-block-start: 1.6rem }
 .term-fields > small { grid-column: 1 / -1 }
+.line-fields { display: grid; grid-template-columns: minmax(0, 3fr) minmax(0, 1.6fr) minmax(0, 2fr) auto; gap: .5rem; align-items: start }
+.line-fields > button { margin-block-start: 1.6rem }
 @media (max-width: 36rem) {
+  .case-header nav { gap: 1.25rem }
+  .case-header nav svg { display: none }
+  .line-fields { grid-template-columns: minmax(0, 1fr) minmax(0, 1fr) auto }
+  .line-fields > :first-child { grid-column: 1 / -1 }
   .stances > li { grid-template-columns: auto minmax(0, 1fr) }
   .terms { grid-column: 2 }
   .term-fields { grid-template-columns: repeat(4, minmax(0, 1fr)); align-items: center }

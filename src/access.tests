@@ -98,7 +98,8 @@ const only_for_the_accountant = """
   """
 
 const only_for_members = """
-  /_calls/instructions/* /_calls/general/give /_calls/committee/resign /_calls/proposals/answer
+  /_calls/instructions/* /_calls/general/give /_calls/general/candidates
+  /_calls/committee/resign /_calls/proposals/answer
   """
 
 // List what a lower role may use after `except`, so that a route that's added later is refused too.

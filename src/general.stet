@@ -1,7 +1,8 @@
 // The general instructions that a member gives for a whole case.
 import calls { Edit }
-import server/backend { Request, Tx, User }
+import server/backend { Now, Request, Tx, User }
 import ../share/coverage { Lines }
+import ../share/money { Amount }
 import ../share/support { Tenure }
 import ./access
 import ./history
@@ -45,5 +46,21 @@ export query list(user: User, request: Request, case_id: Text) -> List<MemberLin
       is_you: viewer.seat_id == seat_id,
       lines: access.lines_of(db, viewer, seat_id),
     })
+  })
+}
+
+// An open debt on which a member has no instructions of their own, so that a line could cover it.
+pub data Candidate { owed: Amount, has_waited: Bool }
+
+// From these, the form can say what the caller's lines would cover as they're typed.
+export query candidates(user: User, db: State, now: Now, case_id: Text) -> List<Candidate> {
+  viewer = access.viewer_for(db, user, case_id)
+  (seat_id, _) = access.own_seat(db, viewer)
+  today = viewer.case.today(now)
+  access.debt_ids(db, viewer).filter_map(id => {
+    debt = access.debt(db, viewer, id)
+    own = rows.in_force(access.standing(db, viewer, id, seat_id))
+    if debt.outcome is not :open or own is not none { return none }
+    Candidate { owed: debt.particulars.amount, has_waited: debt.has_waited(today) }
   })
 }

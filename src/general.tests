@@ -1,6 +1,6 @@
 import tasks
-import test_tabs { css }
-import server/scenarios { Call, TestClient, move_clock, wait }
+import test_tabs { BrowserTab, css }
+import server/scenarios { Call, TestClient, becomes_true, move_clock, wait }
 import ../share/coverage { up_to }
 import ../share/support { Position, Term, by, day, on }
 import ./acceptance { accepting }
@@ -412,5 +412,117 @@ test "a member excludes a debt in one step, and goes back" with scenarios, test_
       "bo for Bank went back to their general instructions.",
       "bo for Bank excluded the debt from their general instructions.",
     ]
+  })
+}
+
+// ## Their own screen
+
+fn open_lines_tab(cast: Cast, person: TestClient) -> BrowserTab {
+  tab = person.open_tab("/cases/{cast.case_id}")
+  tab.click(css("nav a", text: "Instructions"))
+  tab
+}
+
+test "a member types a line, sees what it would cover, and saves it" with scenarios, test_tabs {
+  play(() => {
+    (cast, _, _) = set_up_lines()
+    (office, tab) = (open_lines_tab(cast, cast.ann), open_lines_tab(cast, cast.di))
+    expect office.texts(css(".terms p")) == [
+      "For debts of up to £5,000, at least 70% within 3 months",
+      "For debts of up to £1,000, at least 60% within 1 month",
+      "For debts of up to £10,000, at least 90% within 12 months",
+      "No lines",
+    ]
+    expect not office.is_visible("Give your lines")
+
+    tab.click("Give your lines")
+    tab.type("Limit 1", "£5,000")
+    expect tab.is_visible("This would cover 2 debts, of £2,000.01.")
+    misfits = [
+      ("£5,000", "0", "3"),
+      ("£5,000", "101", "3"),
+      ("£5,000", "70.5", "3"),
+      ("£5,000", "70", "0"),
+      ("£5,000", "70", "61"),
+      ("$5,000", "70", "3"),
+    ]
+    for (limit, percent, months) in misfits {
+      tab.type("Limit 1", limit)
+      tab.type("Percentage 1", percent)
+      tab.type("Months 1", months)
+      tab.click("Save lines")
+      expect tab.count(css(".field-error")) == 1
+        and lines_by_seat(cast.ann, cast.case_id)[2].is_empty()
+    }
+
+    tab.type("Limit 1", "£5,000")
+    tab.click("Save lines")
+    expect lines_by_seat(cast.ann, cast.case_id)[2] == [banks_line]
+    expect becomes_true(5s, () => not office.is_visible("No lines"))
+
+    tab.click("Change your lines")
+    expect tab.value("Limit 1") == "5,000"
+    for _ in 2..=8 { tab.click("Add a line") }
+    expect not tab.is_visible("Add a line")
+  })
+}
+
+test "the form only counts open debts that have waited, and that the member hasn't instructed"
+    with scenarios, test_tabs {
+  play(() => {
+    (kestrel, osprey, heron) = set_up_lines()
+    _ = kestrel.with_debt("Wren", 800)
+    instruct(kestrel, kestrel.cy, [])
+    instruct(heron, heron.bo, [])
+    instruct(heron, heron.cy, [])
+    go_back_to_lines(heron, heron.cy)
+    put_through(osprey, osprey.closing())
+
+    tab = open_lines_tab(kestrel, kestrel.cy)
+    tab.click("Change your lines")
+    later = "Within 7 days it would also cover 1 debt, of £800."
+    expect tab.is_visible("This would cover 1 debt, of £5,000.01. {later}")
+    tab.type("Limit 2", "5,000.01")
+    expect tab.is_visible("This would cover 1 debt, of £5,000.01. {later}")
+    tab.click("Remove line 2")
+    expect tab.is_visible("This would cover no debt today. {later}")
+  })
+}
+
+test "a member changes a line and then withdraws it, which the history shows"
+    with scenarios, test_tabs {
+  play(() => {
+    (cast, _, _) = set_up_lines()
+    tab = open_lines_tab(cast, cast.bo)
+    tab.click("Change your lines")
+    tab.type("Percentage 1", "80")
+    tab.click("Save lines")
+    tab.click("Change your lines")
+    tab.click("Remove line 1")
+    tab.click("Save lines")
+    set_disabled_for("cy")
+    expect becomes_true(5s, () => tab.count(css(".terms .expired")) == 2)
+    expect tab.texts(css(".terms .muted"))
+      == ["No lines", "Their account is disabled, so these don't count in favor", "No lines"]
+
+    tab.click("History")
+    expect tab.texts(css(".history p"))[..3] == [
+      "bo for Bank withdrew their general instructions.",
+      "bo for Bank gave these general instructions:",
+      "cy for Dyers gave these general instructions:",
+    ]
+    expect tab.texts(css(".history blockquote"))[..3] == [
+      "For debts of up to £5,000, at least 80% within 3 months",
+      "For debts of up to £1,000, at least 60% within 1 month",
+      "For debts of up to £10,000, at least 90% within 12 months",
+    ]
+  })
+}
+
+test "a case with no committee has no lines to show" with scenarios, test_tabs {
+  play(() => {
+    ann = joined("ann")
+    tab = ann.open_tab("/cases/{open_case(ann, "Harlow Mills")}/instructions")
+    expect tab.is_visible("Nobody has been appointed")
   })
 }

@@ -2,7 +2,7 @@
 import fields
 import server/backend { Now, Request, User }
 import server/members { Members }
-import ../share/money { Money }
+import ../share/money { Money, add_up }
 import ./access { Viewer }
 import ./files { DebtFile, ShownOffer }
 import ./state { State }
@@ -114,10 +114,4 @@ fn totals_of(lines: [LedgerLine]) -> Totals {
     carried: open.count(line => line.stage is :carried),
     needing_you: open.count(line => line.needs_you),
   }
-}
-
-fn add_up(sums: [Money]) -> Money? {
-  var total: Money = 0
-  for sum in sums { total = try total.checked_add(sum) }
-  total
 }

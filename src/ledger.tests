@@ -1,9 +1,11 @@
 import test_tabs { BrowserTab, css }
 import server/scenarios { wait }
+import ../share/coverage { up_to }
 import ../share/support { by, on }
 import ./acceptance { accepting, set_up_majority }
 import ./committee { appointing }
 import ./debts { Cast }
+import ./general { give_lines }
 import ./instructions { instruct }
 import ./main { play }
 import ./offers { offer }
@@ -95,6 +97,8 @@ test "each screen fits a phone, even with long names and large sums" with scenar
     cast = set_up_majority()
       .with_debt("Llanfairpwllgwyngyllgogerychwyrndrobwllllantysiliogogogoch", 999_999_999.99)
     instruct(cast, cast.bo, [by(888_888_888.88, "2027-06-01")])
+    give_lines(cast, cast.cy, [up_to(999_999_999_999.99, 100, 60)])
+    wait(24h * 7)
     _ = offer(cast, [on(777_777_777.77, "2027-05-01"), on(1, "9999-12-31")])
     cast.ann.send(cast.closing())
     cast.ann.send(
@@ -107,7 +111,14 @@ test "each screen fits a phone, even with long names and large sums" with scenar
     tab = cast.ann.open_tab("/")
     tab.resize(390, 800)
     debt: Text = "/debts/{cast.debt_id}"
-    for screen in ["", "/committee", "/history", copy debt, "{debt}/new-offer?revises=1"] {
+    for screen in [
+      "",
+      "/instructions",
+      "/committee",
+      "/history",
+      copy debt,
+      "{debt}/new-offer?revises=1",
+    ] {
       tab.visit("/cases/{cast.case_id}{screen}")
       expect tab.is_visible("Harlow Mills") and not tab.overflows_horizontally(css("html"))
     }

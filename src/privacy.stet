@@ -17,6 +17,7 @@ pub type Question =
   | info
   | members
   | lines
+  | candidates
   | ledger
   | file(debt_id: Text)
   | history(before: Text?)
@@ -27,6 +28,7 @@ fn ask(db: State, user: User, request: Request, now: Now, case_id: Str, question
     :info => { _ = cases.info(user, db, case_id) }
     :members => { _ = committee.members(user, request, case_id) }
     :lines => { _ = general.list(user, request, case_id) }
+    :candidates => { _ = general.candidates(user, db, now, case_id) }
     :ledger => { _ = ledger.of_case(user, request, now, case_id) }
     :file(debt_id) => { _ = files.one(user, request, now, case_id, debt_id) }
     :history(before) => { _ = history.page(user, db, case_id, before) }

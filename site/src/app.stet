@@ -6,6 +6,7 @@ import ./account_screen
 import ./cases_screen
 import ./committee_screen
 import ./debt_screen
+import ./general_screen
 import ./history_screen
 import ./layout { Layout }
 import ./ledger_screen

@@ -21,6 +21,12 @@ pub view CaseLayout(case_id: Text, children: view()) at "/cases/{case_id}" in Sh
         <a href="/cases/{case_id}" aria-current={if @section == "debts" { "page" }}>
           <Icon name={icons.receipt_text}/>"Debts"
         </a>
+        <a
+          href="/cases/{case_id}/instructions"
+          aria-current={if @section == "instructions" { "page" }}
+        >
+          <Icon name={icons.list_checks}/>"Instructions"
+        </a>
         <a href="/cases/{case_id}/committee" aria-current={if @section == "committee" { "page" }}>
           <Icon name={icons.users}/>"Committee"
         </a>
