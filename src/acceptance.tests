@@ -1,12 +1,14 @@
 import tasks
 import test_tabs { css }
-import server/scenarios { becomes_true, kill, start, wait }
+import server/scenarios { becomes_true, kill, move_clock, start, wait }
+import ../share/coverage { up_to }
 import ../share/money { Amount }
 import ../share/support { by, on }
 import ./account { joined, signed_in }
 import ./committee { appointing, resign_from, seat_of, take_first_seat }
-import ./debts { Cast, set_up_case }
-import ./instructions { instruct, instructing }
+import ./debts { Cast, owed_by, set_up_case }
+import ./general { give_lines }
+import ./instructions { go_back_to_lines, instruct, instructing }
 import ./main { play }
 import ./offers { offer, offering }
 import ./people { set_disabled_for }
@@ -258,8 +260,17 @@ type March = Int where 1 <= it <= 4
 type Dated = (Hundreds, March)
 type Few = List<Dated> where it.size <= 2
 
+// The debt is 1,000 or 1,000.01, so a line with the low limit only covers the first.
+type OneOrTwo = Int where 1 <= it <= 2
+data Rule { has_low_limit: Bool, tens_of_percent: Hundreds, months: OneOrTwo }
+type Rules = List<Rule> where it.size <= 2
+
 type Step =
   | ask(Person, Few)
+  | give_lines(Person, Rules)
+  | go_back(Person)
+  | change_amount
+  | enter_for_april(Dated)
   | leave_or_rejoin(Person)
   | disable_or_enable(Person)
   | toggle_empty_seat
@@ -271,19 +282,41 @@ type Step =
 
 type Steps = List<Step> where it.size <= 12
 
-// `asks` has a key for each person who holds a seat.
+// `asks` has a key for each person who holds a seat. Days are counted on from March, so April 1
+// is 32.
 data Model {
   asks: Map<Person, List<Dated>>,
+  has_own: Set<Person> = Set(),
+  lines: Map<Person, List<Rule>> = Map(),
+  was_instructed: Bool = false,
+  pennies_owed: Int = 100_000,
+  covered_from: Int = 8,
   disabled: Set<Person> = Set(),
   has_empty_seat: Bool = false,
-  offers: List<(List<Dated>, Bool)> = [],  // each one's payments, and whether it's withdrawn
+  // each one's payments, and whether it's withdrawn
+  offers: List<(List<(Hundreds, Int)>, Bool)> = [],
   today: Int = 1,
 }
 
+fn Model.covering(self, person: Person) -> List<Rule> {
+  if @has_own.has(person) or @today < @covered_from { return [] }
+  lines = @lines.get(person) else return []
+  lines.filter(rule => not rule.has_low_limit or @pennies_owed <= 100_000)
+}
+
+fn Model.hundreds_paid(self, number: Int, deadline: Int) -> Int {
+  @offers[number - 1].0.filter(it => it.1 <= deadline).sum(it => Int(it.0))
+}
+
 fn Model.is_in_favor(self, person: Person, number: Int) -> Bool {
-  not @disabled.has(person) and @asks.get(person) is some(asks) and asks.any(((sum, deadline)) => {
-    @offers[number - 1].0.filter(it => it.1 <= deadline).sum(it => Int(it.0)) >= sum
+  asks = @asks.get(person) else return false
+  meets_an_ask = asks.any(((sum, deadline)) => @hundreds_paid(number, deadline) >= sum)
+  meets_a_line = @covering(person).any(rule => {
+    pennies_paid = @hundreds_paid(number, @today + [31, 61][rule.months - 1]) * 10_000
+    pennies_paid * 10 >= @pennies_owed * rule.tens_of_percent
   })
+
+  not @disabled.has(person) and (meets_an_ask or meets_a_line)
 }
 
 // Only those who are `counted` can be in favor.
@@ -316,16 +349,53 @@ fn Step.play(self, edit cast: Cast, edit model: Model) {
   (clients, creditors) = ([copy cast.bo, copy cast.cy, copy cast.di], ["Bank", "Dyers", "Haulage"])
   match self {
     // Someone who is disabled can't sign in.
-    :ask(person, _) | :leave_or_rejoin(person) if model.disabled.has(person) => {}
+    :ask(person, _) | :give_lines(person, _) | :go_back(person) | :leave_or_rejoin(person)
+      if model.disabled.has(person) => {}
     :ask(person, asks) => if model.asks.get(person) is some(saved) {
       terms = asks.map(it => by(amount_of(it), "2027-03-0{it.1}"))
       call = instructing(cast, clients[Int(person)], terms)
       is_valid = asks.all(it => it.1 >= model.today or saved.has(it))
       expect clients[Int(person)].post_call(call).status() == if is_valid { 200 } else { 400 }
-      if is_valid { model.asks[person] = asks }
+      if is_valid {
+        model.asks[person] = asks
+        model.has_own.add(person)
+        model.was_instructed = true
+      }
+    }
+    :give_lines(person, rules) => if model.asks.has(person) {
+      give_lines(cast, clients[Int(person)], rules.map(rule => {
+        up_to(
+          if rule.has_low_limit { 1_000 } else { 2_000 },
+          rule.tens_of_percent * 10,
+          rule.months,
+        )
+      }))
+
+      model.lines[person] = rules
+    }
+    :go_back(person) => if model.asks.has(person) {
+      go_back_to_lines(cast, clients[Int(person)])
+      model.asks[person] = []
+      _ = model.has_own.swap_remove(person)
+    }
+    :change_amount => {
+      is_fixed = model.was_instructed or Person.all.any(it => not model.covering(it).is_empty())
+      is_rise = model.pennies_owed == 100_000
+      call = cast.correcting(owed_by("Kestrel", if is_rise { 1_000.01 } else { 1_000 }))
+      expect ann.post_call(call).status() == if is_fixed { 400 } else { 200 }
+      if not is_fixed {
+        model.pennies_owed += if is_rise { 1 } else { -1 }
+        model.covered_from = model.today + 7
+      }
+    }
+    :enter_for_april(dated) => {
+      _ = offer(cast, [on(amount_of(dated), "2027-04-0{dated.1}")])
+      model.offers.push(([(dated.0, 31 + dated.1)], false))
     }
     :leave_or_rejoin(person) => if model.asks.swap_remove(person) is not none {
       resign_from(clients[Int(person)], case_id, creditors[Int(person)])
+      _ = model.lines.swap_remove(person)
+      _ = model.has_own.swap_remove(person)
     } else if changes_committee(
       cast,
       model,
@@ -359,7 +429,9 @@ fn Step.play(self, edit cast: Cast, edit model: Model) {
       call = offering(cast, payments.map(it => on(amount_of(it), "2027-03-0{it.1}")))
       is_valid = payments.all(it => it.1 >= model.today)
       expect ann.post_call(call).status() == if is_valid { 200 } else { 400 }
-      if is_valid { model.offers.push((payments, false)) }
+      if is_valid {
+        model.offers.push((payments.map(it => (it.0, Int(it.1))), false))
+      }
     }
     :withdraw_newest => {
       newest = model.offers.size
@@ -398,24 +470,48 @@ const opening: List<Step> = [
 
 test "an offer can be accepted just when a plain model says so" (steps: Steps) with scenarios {
   set_time_limit(2m)
-  play(() => {
-    var cast = set_up_case()
-    var model = Model()
-    for step in opening + steps {
-      step.play(edit cast, edit model)
-      for shown in cast.file().offers {
-        expect (shown.status is :carried) == model.may_accept(shown.number)
-        if shown.status is not :carried { expect ann_accepts(cast, shown.number) == 400 }
-      }
-    }
+  play(() => compare_with_model(set_up_case(), Model(), opening + steps))
+}
 
-    expect cast.file().offers.size == model.offers.size and settlement_of(cast) is none
-    for number in 1..=model.offers.size {
-      if not model.may_accept(number) { continue }
-      expect ann_accepts(cast, number) == 200 and settlement_of(cast)?.offer_number == number
-      break
-    }
+// Two lines make a bare majority from March 2, by when one's deadline has just reached the offer.
+const opening_with_lines: List<Step> = [
+  :give_lines(:bo, [Rule { has_low_limit: true, tens_of_percent: 2, months: 1 }]),
+  :give_lines(:cy, [Rule { has_low_limit: false, tens_of_percent: 1, months: 2 }]),
+  :enter_for_april((2, 2)),
+]
+
+test "lines count just when the plain model says so" (steps: Steps, has_waited: Bool)
+    with scenarios {
+  set_time_limit(2m)
+  play(() => {
+    move_clock(24h * -6)
+    cast = set_up_case()
+    move_clock(24h * 6)
+    first_night: List<Step> = if has_waited { [:next_day] } else { [] }
+    compare_with_model(
+      cast,
+      Model { ..Model(), covered_from: 2 },
+      opening_with_lines + first_night + steps,
+    )
   })
+}
+
+fn compare_with_model(take first_cast: Cast, take first_model: Model, steps: [Step]) {
+  var cast = first_cast, model = first_model
+  for step in steps {
+    step.play(edit cast, edit model)
+    for shown in cast.file().offers {
+      expect (shown.status is :carried) == model.may_accept(shown.number)
+      if shown.status is not :carried { expect ann_accepts(cast, shown.number) == 400 }
+    }
+  }
+
+  expect cast.file().offers.size == model.offers.size and settlement_of(cast) is none
+  for number in 1..=model.offers.size {
+    if not model.may_accept(number) { continue }
+    expect ann_accepts(cast, number) == 200 and settlement_of(cast)?.offer_number == number
+    break
+  }
 }
 
 // Every kind of step, with asks that do and don't support the opening's offer.
@@ -424,6 +520,10 @@ const interruptions: List<Step> = [
   :ask(:cy, [(1, 3)]),
   :ask(:di, [(3, 2)]),
   :ask(:di, [(1, 4)]),
+  :give_lines(:di, [Rule { has_low_limit: false, tens_of_percent: 1, months: 1 }]),
+  :go_back(:cy),
+  :change_amount,
+  :enter_for_april((3, 1)),
   :leave_or_rejoin(:cy),
   :leave_or_rejoin(:di),
   :disable_or_enable(:cy),
