@@ -57,6 +57,36 @@ export mutation appoint(
 }
 
 pub fn add_seat(edit db: State, edit tx: Tx, viewer: Viewer, seat: Seat) {
+  // These keep the proofs about `carry_out` small.
+  claim identical(db, State {
+    ..old db,
+    seats: db.seats,
+    history: db.history,
+    allowances: db.allowances,
+  })
+
+  claim tx.user_id == old tx.user_id
+    and tx.now == old tx.now
+    and identical(tx.members, old tx.members)
+  claim if succeeds {
+    history.has_one_more(
+      old db,
+      db,
+      tx,
+      viewer.case_id,
+      :appointed(seat.creditor, seat.email),
+      none,
+    )
+      and rows.is_one_line(seat.creditor)
+      and state.address_of(tx.members, tx.user_id) != seat.email
+      and has_room_for(old db, viewer.case_id, seat)
+      and (any id: Text {
+        (old db).seats.row((viewer.case_id, id)) is none
+          and db.seats.differs_only_at(old db.seats, (viewer.case_id, id))
+          and identical(db.seats.row((viewer.case_id, id)), some(seat))
+      })
+  }
+
   check_may_appoint(db, tx, viewer, seat)
   db.seats.insert(viewer.key(tx.new_id()), seat)
   history.record(edit db, edit tx, viewer.case_id, :appointed(seat.creditor, seat.email))
@@ -76,15 +106,17 @@ fn check_may_appoint(db: State, tx: Tx, viewer: Viewer, seat: Seat) {
   notices.check_may_invite(db, tx)
 }
 
+spec fn has_room_for(db: State, case_id: Str, seat: Seat) -> Bool {
+  db.seats.count_in(:under(case_id)) < max_seats
+    and (every id: Text {
+      if db.seats.row((case_id, id)) is some(other) {
+        other.email != seat.email and other.creditor != seat.creditor
+      }
+    })
+}
+
 fn check_room_for(db: State, viewer: Viewer, seat: Seat) {
-  claim if succeeds {
-    db.seats.count_in(:under(viewer.case_id)) < max_seats
-      and (every id: Text {
-        if db.seats.row((viewer.case_id, id)) is some(other) {
-          other.email != seat.email and other.creditor != seat.creditor
-        }
-      })
-  }
+  claim if succeeds { has_room_for(db, viewer.case_id, seat) }
 
   seats = access.seats(db, viewer)
   if seats.size >= max_seats {
@@ -127,6 +159,25 @@ pub fn remove_seat(edit db: State, edit tx: Tx, viewer: Viewer, seat_id: Str, re
   claim if succeeds { notices.tell_removed returned _ }
   claim before notices.tell_removed(_, _, _, told) {
     (old db).seats.row((viewer.case_id, seat_id))?.email == told.email
+  }
+
+  // These keep the proofs about `carry_out` small.
+  spec key = (viewer.case_id, seat_id)
+  claim identical(db, State {
+    ..old db,
+    seats: db.seats,
+    history: db.history,
+    allowances: db.allowances,
+  })
+
+  claim tx.user_id == old tx.user_id
+    and tx.now == old tx.now
+    and identical(tx.members, old tx.members)
+  claim if succeeds {
+    db.seats.differs_only_at(old db.seats, key)
+      and db.seats.row(key) is none
+      and (old db).seats.row(key) is some(was)
+      and history.has_one_more(old db, db, tx, viewer.case_id, :removed(was.creditor, reason), none)
   }
 
   seat = seat_to_remove(db, viewer, seat_id)

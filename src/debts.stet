@@ -94,6 +94,27 @@ export mutation close(
 }
 
 pub fn mark_closed(edit db: State, edit tx: Tx, viewer: Viewer, id: Str, reason: Reason) {
+  // These keep the proofs about `carry_out` small.
+  spec key = (viewer.case_id, id)
+  claim identical(db, State {
+    ..old db,
+    debts: db.debts,
+    history: db.history,
+    allowances: db.allowances,
+  })
+
+  claim tx.user_id == old tx.user_id
+    and tx.now == old tx.now
+    and identical(tx.members, old tx.members)
+  claim if succeeds {
+    db.debts.differs_only_at(old db.debts, key)
+      and history.has_one_more(old db, db, tx, viewer.case_id, :closed_debt(reason), id)
+      and (old db).debts.row(key) is some(stored)
+      and viewer.read(stored) is some(was)
+      and was.outcome is :open
+      and identical(db.debts.row(key), some(viewer.own(Debt { ..was, outcome: :closed(reason) })))
+  }
+
   debt = access.open_debt(db, viewer, id)
   db.debts.put(viewer.key(id), viewer.own(Debt { ..debt, outcome: :closed(reason) }))
   history.record(edit db, edit tx, viewer.case_id, :closed_debt(reason), debt_id: id)

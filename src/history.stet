@@ -38,6 +38,25 @@ pub fn record(edit db: State, edit tx: Tx, case_id: Str, event: Event, debt_id: 
   notices.announce(edit db, edit tx, case_id, event)
 }
 
+// Whether the history has gained just this entry, for the claims of those who call `record`.
+pub spec fn has_one_more(
+  before: State,
+  after: State,
+  tx: Tx,
+  case_id: Str,
+  event: Event,
+  debt_id: Str?,
+) -> Bool {
+  any id: Text {
+    before.history.row((case_id, id)) is none
+      and after.history.differs_only_at(before.history, (case_id, id))
+      and identical(
+        after.history.row((case_id, id)),
+        some(Private(case_id, Entry { at: tx.now, author_id: tx.user_id, event, debt_id })),
+      )
+  }
+}
+
 pub data DebtLink { id: Text, debtor: Text }
 
 pub data Line { key id: Text, at: Moment, author: Text, event: Event, debt: DebtLink? }

@@ -8,7 +8,7 @@ import server/private_rows { Private, Reader }
 import server/saved_state
 import server/store
 import ../share/agreement { Answer, Vote }
-import ../share/coverage { Lines }
+import ../share/coverage { GeneralLine, Lines }
 import ../share/support { Occupant, Position, Tenure, Terms }
 import ./history_rules
 import ./roles { Role }
@@ -325,6 +325,34 @@ pub data Sums { terms: Terms = [], lines: Lines = [] }
 
 // This takes no account of whether the member is disabled.
 pub fn State.sums_of(self, reader: Reader, debt_id: Str, seat_id: Str, today: time.Date) -> Sums {
+  spec own_row = opened(@instructions.row((reader.owner, debt_id, seat_id)), reader)
+  spec given = opened(@lines.row((reader.owner, seat_id)), reader)
+  spec subject = opened(@debts.row((reader.owner, debt_id)), reader)
+
+  // A member's own instructions replace all their lines, whatever they say.
+  claim if own_row is some(row) and not row.is_dropped {
+    result.terms == row.instructions.terms and result.lines.is_empty()
+  } else {
+    result.terms.size == result.lines.size
+  }
+
+  // Otherwise their lines count on an open debt that has waited, and is within the line's limit.
+  claim every line: GeneralLine {
+    result.lines.has(line)
+      == (own_row?.is_dropped != false
+        and given is some(general)
+        and general.lines.has(line)
+        and subject is some(debt)
+        and debt.outcome is :open
+        and debt.particulars.amount <= line.limit
+        and (if debt.stated_on is some(day) { today.day_number() - day.day_number() >= 7 }))
+  }
+
+  // And each one's sum is what the line asks of this debt today.
+  claim every i, line in result.lines {
+    subject is some(debt) and result.terms[i] == line.term_for(debt.particulars.amount, today)
+  }
+
   standing = opened(@instructions.get((reader.owner, debt_id, seat_id)), reader)
   if rows.in_force(standing) is some(own) { return Sums { terms: own.terms } }
   general = opened(@lines.get((reader.owner, seat_id)), reader) else return Sums {}
@@ -333,6 +361,33 @@ pub fn State.sums_of(self, reader: Reader, debt_id: Str, seat_id: Str, today: ti
   owed = debt.particulars.amount
   lines = general.lines.filter(line => owed <= line.limit)
   Sums { terms: lines.map(line => line.term_for(owed, today)), lines }
+}
+
+// A member with no instructions on a debt is never taken to support an offer that pays less, or
+// later, than one of their lines says, or that's for a larger debt, or one that they've had under
+// a week to exclude.
+pub proof fn lines_are_never_stretched(
+  db: State,
+  reader: Reader,
+  debt_id: Str,
+  seat_id: Str,
+  today: time.Date,
+  schedule: support.Schedule,
+) {
+  spec sums = db.sums_of(reader, debt_id, seat_id, today)
+
+  require opened(db.instructions.row((reader.owner, debt_id, seat_id)), reader)?.is_dropped != false
+  require support.satisfies(schedule, sums.terms)
+
+  claim opened(db.debts.row((reader.owner, debt_id)), reader) is some(debt)
+    and opened(db.lines.row((reader.owner, seat_id)), reader) is some(general)
+    and (if debt.stated_on is some(day) { time.days_between(day, today) >= 7 })
+    and (any line in general.lines, deadline: time.Date {
+      debt.particulars.amount <= line.limit
+        and coverage.is_months_after(deadline, line.months, today)
+        and support.paid_by(schedule, deadline).units * 100
+          >= debt.particulars.amount.units * line.percent
+    })
 }
 
 // Whether any member's line covers a debt, even a disabled member's.
