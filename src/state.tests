@@ -606,6 +606,20 @@ fn debt_in(current: State) -> Debt {
   opened(current.debts.get(("mill", "kestrel")), private_rows.read_as("mill")) else panic("no debt")
 }
 
+// These rows have only the fields that were saved before there were lines.
+test "an older debt has waited, and older withdrawn sums keep a line off it until they're dropped" {
+  (reader, today) = (private_rows.read_as("mill"), day("2027-03-01"))
+  var saved = sample_state()
+  withdrawn = Standing { instructions: rows.Instructions {}, since: Moment.epoch() }
+  saved.instructions.put(bos, Private("mill", withdrawn))
+  put_lines(edit saved, "bank", [banks_line])
+  expect saved.sums_of(reader, "kestrel", "bank", today) == Sums {}
+
+  saved.instructions.put(bos, Private("mill", Standing { ..withdrawn, is_dropped: true }))
+  expect saved.sums_of(reader, "kestrel", "bank", today)
+    == Sums { terms: [by(700, "2027-06-01")], lines: [banks_line] }
+}
+
 test "while a line covers a debt, its amount is fixed and closing it takes a proposal" {
   (before, is_covered) = with_line(each(0..6))
   particulars = rows.Particulars { debtor: "Kestrel", amount: 9_000 }
