@@ -56,7 +56,7 @@ The ticket that brought in general instructions is silent on these. Each has the
 - A member can exclude a debt while it waits, and before they have any lines. Saving the form for a debt with no sums does the same. Going back to their lines drops their own sums and comment there.
 - Before saving their lines, a member sees how many open debts those would cover, and their total. Debts that are still waiting are counted apart.
 - Each change to a member's lines is one history entry, with the lines. It isn't mailed, and nor is excluding a debt or going back.
-- An amount can be typed with the case's own currency sign or code, before or after it, and no other. A saved amount is shown with separators.
+- An amount can be typed with the case's own currency sign or code, before or after it, and no other. With a sign, its decimal mark is a point, as the page writes it, whatever the browser's language. A saved amount is shown with separators.
 - A member's comment is only for people to read, and makes no difference to the count.
 - The open proposals are on the committee's screen, and one to close a debt is on that debt's too. One that has ended is only in the history, which has no entry for its ending by itself.
 - A proposal awaits a member until they've answered it. An answer can be changed, but not taken back. Answers and withdrawals aren't mailed.

@@ -2,7 +2,7 @@
 
 A creditors' committee states in advance what settlements it would accept, so a case accountant can tell at once whether an offer has enough support.
 
-The accountant opens a case, appoints its committee by email, and enters the debts. For each debt, each member states the sums that they would accept, and by when. As the accountant types in an offer, the page shows whom it satisfies, by how much it misses the others, and whether that's a majority. An acceptance keeps the instructions as they stood, in a record that can be printed. Once anyone has taken a seat, the accountant needs the committee's agreement to appoint or remove a member, or to close a debt that has had instructions. NOTES.md has the rules, and the questions that are still open.
+The accountant opens a case, appoints its committee by email, and enters the debts. For each debt, each member states the sums that they would accept, and by when. They can also give general instructions for the whole case, in lines such as "For debts of up to £5,000, at least 70% within 3 months". Those cover each debt after 7 days, unless the member excludes it or states sums of their own. As the accountant types in an offer, the page shows whom it satisfies, by how much it misses the others, and whether that's a majority. An acceptance keeps the instructions as they stood, in a record that can be printed. Once anyone has taken a seat, the accountant needs the committee's agreement to appoint or remove a member, or to close a debt that has had instructions or that a line covers. NOTES.md has the rules, and the questions that are still open.
 
 It has four limits:
 - **The accountant chooses the first members alone,** and the app can't tell whose addresses those are. Members should check who sits beside them.
@@ -15,24 +15,27 @@ It has four limits:
     stet run --watch    # serves it at http://127.0.0.1:8081, and needs Node 22.15 or later
     stet prove          # proves the claims
     stet test           # runs the tests, some of them in Chromium
+    slow/privacy.sh     # checks that the proof about outsiders refuses a leak
 
 It needs no settings. Create an account with the code that's printed in place of an email, and open a case. To play a member too, appoint another address, and join with that in a private window.
 
 ## What's proved
 These hold for every mutation, including any that's added later, and each is also checked on every change. They take the word of Stet's store and sign-in. They say what may be saved, and not that a valid request is.
-- While anyone holds a seat, nobody is appointed or removed, and no debt that has ever had instructions is closed, except by carrying out a proposal for just that change. More than half of the seated members agree to it at that moment. A member can still resign, and an invitee decline.
+- While anyone holds a seat, nobody is appointed or removed, and no debt that has ever had instructions, or that a line covers, is closed, except by carrying out a proposal for just that change. More than half of the seated members agree to it at that moment. A member can still resign, and an invitee decline.
 - Only the accountant makes, withdraws or carries out a proposal. It's never edited, and ends at most once. Only the member who holds a seat gives or changes its answer, and only while the proposal is open.
-- A debt is only settled by an offer that satisfies more than half of all the seats, under the instructions standing at that moment. That offer was entered, hasn't been withdrawn, and has no date before today. A new settlement's record has every seat, with its creditor's name, its address, whether it was taken or disabled, and those of its own sums that counted.
+- A debt is only settled by an offer that satisfies more than half of all the seats, under the instructions standing at that moment. That offer was entered, hasn't been withdrawn, and has no date before today. A new settlement's record has every seat, with its creditor's name, its address, whether it was taken or disabled, and those of its sums that counted, with the lines that they came from.
 - A member whose account is disabled at that moment never counts in favor of a settlement or a proposal, and still counts in the whole.
-- Only the member who holds a seat changes its instructions.
+- Only the member who holds a seat changes its instructions or its lines, excludes a debt from those, or goes back to them.
+- A line counts on a debt just when the debt is open, is within the line's limit and has waited 7 days, and the member has no instructions of their own there. Its sum is its percentage of the debt, rounded up to the penny, and its deadline is its months after today, or that month's last day. So no offer has a member's support, by their lines, unless it pays that much by then.
+- A debt's wait starts on the day that it's entered, and again on any day that its debtor or amount changes. Nothing else moves it. A debt from before there were lines is taken to have waited.
 - Only the accountant makes a seat, and only the owner of the invited address takes it. It never passes to anyone else, or to the accountant, whose own address is never appointed.
 - A committee has at most 25 seats, and no account, address or creditor's name is given two. This stops at accounts, so it can't tell that two belong to one person. Catching a name that differs only in its capitals is only tested, and one that merely looks the same isn't caught.
 - A new creditor's name has no line break or other control character. That an older one is mailed on one line is only tested.
 - Only the accountant changes a debt, or enters or withdraws an offer. An offer is never edited, and nor is a case's accountant, currency or time zone.
-- A debtor and an amount don't change once anyone has given instructions on them, and a debt that's settled or closed doesn't change at all.
+- A debtor and an amount don't change once anyone has given instructions on them, or while the line of anyone on the committee covers them, even a disabled member's. A debt that's settled or closed doesn't change at all.
 - No new deadline or installment is before today, and instructions and offers carry the time that they were saved.
-- A debt, an offer, instructions, a proposal, an answer or a history entry is only saved as the property of the case that it's filed under.
-- Each change to a case, or to its seats, debts, instructions, offers, proposals or answers, has exactly one entry in that case's history, with the right debt, names, figures, background and comment. So a revised offer has two, and a proposal that's carried out shares one with its change. Each entry tells of a change that was made, has the account that made it and the time, and is never edited. The entries' order, and the reason for a removal that needed no proposal, are only tested, and no entry holds an offer's note.
+- A debt, an offer, instructions, a member's lines, a proposal, an answer or a history entry is only saved as the property of the case that it's filed under.
+- Each change to a case, or to its seats, debts, instructions, lines, offers, proposals or answers, has exactly one entry in that case's history, with the right debt, names, figures, background and comment. So a revised offer has two, and a proposal that's carried out shares one with its change. Each entry tells of a change that was made, has the account that made it and the time, and is never edited. The entries' order, and the reason for a removal that needed no proposal, are only tested, and no entry holds an offer's note.
 
 Wherever those say "today", working out the date in the case's time zone is only tested.
 
@@ -40,35 +43,35 @@ These are proved of the functions that decide.
 - An offer satisfies a member exactly when the installments due by one of their deadlines add up to that deadline's sum. A sum that has expired never supports an offer that can still be accepted.
 - The check on an acceptance passes every offer that's live and has a majority. The check on an old screen passes just while the supporters that it showed are still a majority, whatever the other members do. That the settlement is then saved is only tested.
 - The count on a proposal passes exactly when the members who agree, and aren't disabled, outnumber the other seated members. That it's then carried out is only tested.
-- The members that the server sends for a debt's screen have the same names and sums as the committee that it counts, except that a disabled member's sums are listed and not counted.
+- The members that the server sends for a debt's screen have the same names, sums and lines as the committee that it counts, except that a disabled member's sums are listed and not counted.
 - An offer that meets one of the sums under "What a majority would accept" has a majority. Each is the lowest single payment that would do on its date, and every single payment from today on that has a majority meets one of them. No offer that can be accepted comes to less than the lowest of them, even in installments. That they're listed in order, with none to spare, is only tested.
-- A case opens for its accountant and for those who hold its seats, and for nobody else. What its debts, instructions, offers, proposals, answers and history say can't be read any other way. Its name, its seats, how many rows it has and which offers and proposals the accountant has ended aren't guarded like that, so only a test would catch a new query that gave those away. Anyone else gets the same refusal, whether or not the case exists, from each of the six queries that take a case's id, unless the store itself refuses the read, as when it's too busy. No other failure is allowed, which slow/privacy.sh checks by planting one. A new query has to be added to src/privacy.stet, and the proof says nothing of timing, or of a query that panics.
+- A case opens for its accountant and for those who hold its seats, and for nobody else. What its debts, instructions, lines, offers, proposals, answers and history say can't be read any other way. Its name, its seats, how many rows it has and which offers and proposals the accountant has ended aren't guarded like that, so only a test would catch a new query that gave those away. Anyone else gets the same refusal, whether or not the case exists, from each of the eight queries that take a case's id, unless the store itself refuses the read, as when it's too busy. No other failure is allowed, which slow/privacy.sh checks by planting one. A new query has to be added to src/privacy.stet, and the proof says nothing of timing, or of a query that panics.
 - The function that writes the history takes at most 2,000 entries a day from one account. That every mutation uses it is only a convention.
 - Adding up a case's totals never crashes, however large they are.
 - A removal queues one mail to the address on the seat, whether or not it had been taken.
 - The news of an event that's mailed to a committee doesn't depend on any debtor, sum or reason in it. The rest of each mail is only tested.
 
 ## What's checked at run time
-- On every change: a new seat has no instructions or answers left over from an old one, and only staff set someone else's name.
+- On every change: a new seat has no instructions, lines or answers left over from an old one, a new debtor or amount ends any proposal to close that debt, and only staff set someone else's name.
 - When a new release first starts: in all the saved rows, nobody has two seats, and each private row belongs to its case.
 
 ## What's only tested
 - That the mutations, the list of cases and the list of invitations show an outsider nothing about a case.
-- That valid requests are accepted, and that what's saved is what was typed, through old screens, races, lost replies and crashes. Acceptances are also compared with a plain model, as instructions, seats, accounts, offers and the date change.
+- That valid requests are accepted, and that what's saved is what was typed, through old screens, races, lost replies and crashes. Acceptances are also compared with a plain model, as instructions, lines, seats, accounts, offers, the debt's amount and the date change.
 - That an appointment is refused when it's proposed if it would be refused then, and how many proposals await a member.
 - That nothing another person does to an open debt stops a member from withdrawing their sums.
 - Who is mailed about each kind of change, and every word of that mail.
-- All that the page shows, including the totals, the chart and the history's sentences. Also accounts.
+- All that the page shows, including the totals, which debts need instructions, how many a member's lines would cover, the chart and the history's sentences. Also how a typed amount is read, and accounts.
 
 ## Finding your way
-- share/support.stet counts an offer's support, and share/agreement.stet a proposal's, for both the server and the page.
+- share/support.stet counts an offer's support, and share/agreement.stet a proposal's, for both the server and the page. share/coverage.stet turns a line into a sum, and `sums_of` in src/state.stet says which lines count.
 - src/ is the server. Start with rows.stet and state.stet for what's saved, rules.stet and history_rules.stet for how it may change, and access.stet for who may see it. The .tests files there play scenes with several people.
-- site/ is the page, which starts in site/src/app.stet. It uses Stet's look, data tables, dialogs, menus, tabs, toasts, tooltips and combobox. The history, and the members' instructions and answers, are plain lists and not data tables, since they're sentences in a fixed order. A case's sections are links and not tabs, since each has an address. Stet has no part for charts, so that one is drawn by hand.
+- site/ is the page, which starts in site/src/app.stet. It uses Stet's look, data tables, dialogs, menus, tabs, toasts, tooltips and combobox. The history, and the members' instructions, lines and answers, are plain lists and not data tables, since they're sentences in a fixed order. A case's sections are links and not tabs, since each has an address. Stet has no part for charts, so that one is drawn by hand.
 
 Anyone can join, with a code that's mailed to their address. The site's staff and admins manage accounts at /people, and see no cases. Admins give roles, and can demote or disable each other.
 
 ## Putting it online
-Stet's pages are experimental. If the saved types have changed, run `stet accept` before a release. Going back to a release from before proposals takes a backup.
+Stet's pages are experimental. If the saved types have changed, run `stet accept` before a release. Going back to a release from before general instructions takes a backup.
 
 For a hosting service, run `stet release --verify --target x86_64-linux-gnu` and then `stet deploy docker`, which adds a Dockerfile and out/backup. Ship everything in out/, and give it these settings. `stet doc DEPLOY BACKUPS` has the rest.
 - HOST=0.0.0.0 serves other machines, and PORT is 8080 by default. HOSTS lists the names that people call it by, separated by commas, such as notes.example.com or a router's nas.lan or nas.fritz.box. The server refuses any other, apart from an address or a local name such as localhost.
