@@ -26,7 +26,7 @@ These hold for every mutation, including any that's added later, and each is als
 - A debt is only settled by an offer that satisfies more than half of all the seats, under the instructions standing at that moment. That offer was entered, hasn't been withdrawn, and has no date before today. A new settlement's record has every seat, with its creditor's name, its address, whether it was taken or disabled, and those of its sums that counted, with the lines that they came from.
 - A member whose account is disabled at that moment never counts in favor of a settlement or a proposal, and still counts in the whole.
 - Only the member who holds a seat changes its instructions or its lines, excludes a debt from those, or goes back to them.
-- A line counts on a debt just when the debt is open, is within the line's limit and has waited 7 days, and the member has no instructions of their own there. Its sum is its percentage of the debt, rounded up to the penny, and its deadline is its months after today, or that month's last day. So no offer has a member's support, by their lines, unless it pays that much by then.
+- Unless its member has left or is disabled, a line counts on a debt just when the debt is open, is within the line's limit and has waited 7 days, and the member has no instructions of their own there. Its sum is its percentage of the debt, rounded up to the penny, and its deadline is its months after today, or that month's last day. So no offer has a member's support, by their lines, unless it pays that much by then.
 - A debt's wait starts on the day that it's entered, and again on any day that its debtor or amount changes. Nothing else moves it. A debt from before there were lines is taken to have waited.
 - Only the accountant makes a seat, and only the owner of the invited address takes it. It never passes to anyone else, or to the accountant, whose own address is never appointed.
 - A committee has at most 25 seats, and no account, address or creditor's name is given two. This stops at accounts, so it can't tell that two belong to one person. Catching a name that differs only in its capitals is only tested, and one that merely looks the same isn't caught.
