@@ -1,18 +1,17 @@
 # Notes
 
 ## Open questions
-The ticket that brought in general instructions is silent on these. Each has the answer that the app gives today, and none holds up a release.
+The ticket that brought in pasting is silent on these. Each has the answer that the app gives today, and neither holds up a release.
 
-1. **Does a debt that a member has excluded still need their instructions?** Yes. Excluding fixes the debtor and the amount, and makes closing a proposal. But the list of debts counts the members who have a current sum, as it did, so it still says "Needs yours". Should an exclusion quiet that?
-2. **What becomes of a proposal to close a debt whose debtor or amount then changes?** That can now happen, once no line covers the debt. The proposal ends, since the members answered about something else. Should it stand?
-3. **Should the accountant be able to close a debt alone while it waits?** They can, as the ticket's fifth case says. So a committee that relies on its lines has no say if a debt is written off in its first 7 days, and is only mailed afterward. A member can prevent that by giving instructions on it.
+1. **Does a settled or closed debt count as one of its debtor's, in a paste?** Yes, so an old ledger can't bring back a debt that has been dealt with. But a debtor whose debt was closed and entered again then has several, and their rows are always left out. Should a paste go to their one open debt?
+2. **What should a corrected ledger do to a debt whose amount is fixed?** The row is left out, with the reason, since that rule outranks the ticket. Where members have lines, that's every debt within their limits after 7 days, and each has to be closed by a proposal and entered again. Is a quicker way wanted?
 
 ## Rules that always hold
 
 ### Who may see and do what
 - Anyone can join, unless that's turned off. Anyone who has an account can open a case, and is that case's accountant. A case never passes to another.
 - Only a case's accountant, and the members who have taken their seats, can see it. To anyone else, including the site's staff and admins, it doesn't exist. Someone who has been invited sees only their invitation.
-- Only the accountant appoints and removes members, enters debts and offers, and records an acceptance.
+- Only the accountant appoints and removes members, enters or pastes debts, enters offers, and records an acceptance.
 - Only the person whose email address was invited can take a seat, and it never passes to anyone else. A member can resign.
 - Nobody has two seats on one committee, and nor does any address or creditor. The accountant has none, and can't appoint their own address.
 - A new creditor's name has no line break or other control character, and no name adds a line to a mail.
@@ -23,7 +22,7 @@ The ticket that brought in general instructions is silent on these. Each has the
 - Once anyone is seated, nobody is appointed or removed, and no debt that has ever had instructions, or that a line covers, is closed, except by carrying out a proposal to which more than half of the seated members agree at that moment. A member who faces removal is one of those. A seat that hasn't been taken isn't.
 - If half of the seated members are disabled or never answer, no proposal can pass, not even one to remove them. The case waits until they answer or resign.
 - Taking, declining and resigning a seat need nobody's agreement.
-- Only the accountant makes, withdraws or carries out a proposal. It's never edited, changes nothing by itself, and is carried out at most once. One whose seat has gone, or whose debt is no longer open or has had its debtor or amount changed, ends by itself.
+- Only the accountant makes, withdraws or carries out a proposal. It's never edited, changes nothing by itself, and is carried out at most once. One whose seat has gone, or whose debt is no longer open or has had its debtor or amount changed, ends by itself, since the members answered about something else.
 - Only a member gives or changes their own answer, and only while the proposal is open. The answer of someone who leaves never counts again.
 - The rules for the change itself are checked when it's proposed, and again when it's carried out.
 
@@ -32,7 +31,16 @@ The ticket that brought in general instructions is silent on these. Each has the
 - A debt waits until its debtor and amount have stood for 7 days, so one that's entered on 1 March is covered from 8 March. Changing either starts the wait again. Debts that were saved before there were lines have waited.
 - Each line that covers a debt is one of its member's sums: that percentage of the debt, rounded up to the penny, by that many months after today, or the month's last day if it's shorter. It never counts for less, or for longer.
 - Excluding a debt is giving instructions with no sums. If the member goes back to their lines, the debt has still had instructions.
+- While a debt waits, no line protects it. The accountant can close it alone, unless a member has given instructions on it or excluded it.
+- A debt doesn't need the instructions of a member who has excluded it or withdrawn their sums, until they go back to their lines. It does if their sums have expired. The count beside it is of the members who have a current sum.
 - The lines of someone who leaves never count again.
+
+### Pasting a list of debts
+- A paste saves just what the page showed, or nothing. If any row would by then do something else, nothing is saved, and the page shows the list afresh.
+- Pasting the same list again changes nothing.
+- A row for a new debtor becomes a new debt. If the debtor is already in the case, ignoring capitals, that debt takes the amount, and keeps its name and background. If the amount is the same, nothing happens. Debts that aren't in the list are left alone.
+- A row that can't be used is left out, with the reason. So are all the rows for a debtor who is pasted twice or has several debts in the case, and a row that would change a debt that's settled, closed or fixed.
+- Each change is treated as one made by hand, by the history, the mail, the daily limit, the wait and any proposal to close the debt. A list that needs more of the day's changes than are left saves nothing.
 
 ### Settling
 - An offer satisfies a member when, for at least one of their sums, the installments due on or before that sum's deadline add up to that sum or more.
@@ -57,6 +65,8 @@ The ticket that brought in general instructions is silent on these. Each has the
 - Before saving their lines, a member sees how many open debts those would cover, and their total. Debts that are still waiting are counted apart.
 - Each change to a member's lines is one history entry, with the lines. It isn't mailed, and nor is excluding a debt or going back.
 - An amount can be typed with the case's own currency sign or code, before or after it, and no other. With a sign, its decimal mark is a point, as the page writes it, whatever the browser's language. A saved amount is shown with separators.
+- While a debt waits, its screens show the lines that will cover it, marked as not counting yet. A disabled member's aren't shown there.
+- A pasted list has up to 500 rows, including those that are left out, and a longer one is refused whole. Each is a debtor, a tab and an amount, written as in any amount field. Blank rows, empty cells at a row's end, spaces around either part and the quotes that a spreadsheet puts round a cell are ignored. A debtor counts as pasted twice even if one of their rows can't be used.
 - A member's comment is only for people to read, and makes no difference to the count.
 - The open proposals are on the committee's screen, and one to close a debt is on that debt's too. One that has ended is only in the history, which has no entry for its ending by itself.
 - A proposal awaits a member until they've answered it. An answer can be changed, but not taken back. Answers and withdrawals aren't mailed.
