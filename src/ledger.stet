@@ -4,7 +4,7 @@ import server/backend { Now, Request, User }
 import server/members { Members }
 import ../share/money { Money, add_up }
 import ./access { Viewer }
-import ./files { DebtFile, ShownOffer }
+import ./files { DebtFile, MemberStance, ShownOffer }
 import ./state { State }
 import ../share/support
 
@@ -14,7 +14,8 @@ pub type Stage = carried | short | no_offer | settled | closed
 pub fn Stage.is_open(self) -> Bool { self is not :settled | :closed }
 
 // `offered` is the total of the offer that was accepted, or else of the leading one. `instructed`
-// counts the members who have a sum that still counts, and `needs_you` is for one who hasn't.
+// counts the members who have a sum that still counts, and `needs_you` is for one who hasn't,
+// unless they've excluded the debt or withdrawn their sums.
 pub data LedgerLine {
   key id: Text,
   debtor: Text,
@@ -90,8 +91,12 @@ fn open_line(file: DebtFile) -> LedgerLine {
     offered: leader.map(offer => support.total(offer.schedule)),
     leading_offer: leader?.number,
     instructed: file.members.size - silent.size,
-    needs_you: silent.any(member => member.is_you),
+    needs_you: silent.any(member => member.is_you and not has_opted_out(member)),
   }
+}
+
+fn has_opted_out(member: MemberStance) -> Bool {
+  member.instructions is some(own) and own.terms.is_empty()
 }
 
 // The newest that has a majority, or else the newest that could still get one.

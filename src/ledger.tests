@@ -4,9 +4,9 @@ import ../share/coverage { up_to }
 import ../share/support { by, on }
 import ./acceptance { accepting, set_up_majority }
 import ./committee { appointing }
-import ./debts { Cast }
+import ./debts { Cast, set_up_case }
 import ./general { give_lines }
-import ./instructions { instruct }
+import ./instructions { go_back_to_lines, instruct }
 import ./main { play }
 import ./offers { offer }
 
@@ -73,6 +73,27 @@ test "a member sees which debts need their instructions" with scenarios, test_ta
     expect tab.texts(css(".stats dd"))[6] == "2" and not tab.is_visible("Enter a debt")
     expect rows_shown(tab).map(row => row.contains("Needs yours"))
       == [false, true, true, false, false]
+  })
+}
+
+test "a debt doesn't need a member who has excluded it or withdrawn their sums"
+    with scenarios, test_tabs {
+  play(() => {
+    cast = set_up_case()
+    if each(false, true) { instruct(cast, cast.bo, [by(600, "2027-04-01")]) }
+    instruct(cast, cast.bo, [])
+    instruct(cast, cast.cy, [by(900, "2027-03-02")])
+    wait(48h)
+    tabs =
+      [copy cast.bo, copy cast.cy, copy cast.di].map(it => it.open_tab("/cases/{cast.case_id}"))
+    expect tabs.map(tab => tab.texts(css("tbody td"))[3])
+      == ["0 of 3", "Needs yours 0 of 3", "Needs yours 0 of 3"]
+    expect tabs.map(tab => tab.texts(css(".stats dd"))[6]) == ["0", "1", "1"]
+    expect not cast.bo.open_tab("/").is_visible("1 debt needs your instructions")
+
+    go_back_to_lines(cast, cast.bo)
+    wait(5s)
+    expect tabs[0].texts(css("tbody td"))[3] == "Needs yours 0 of 3"
   })
 }
 

@@ -58,7 +58,7 @@ view Summary(case: CaseInfo, totals: Totals) {
       <div>
         <dt>"Waiting for you"</dt>
         <dd>"{totals.needing_you}"</dd>
-        <dd>"With no current sum from you"</dd>
+        <dd>"With no current sum or exclusion from you"</dd>
       </div>
     }
   </dl>
