@@ -2,13 +2,15 @@
 import time
 import server/backend { Now, Request, User }
 import server/members { Members }
+import ../share/coverage { Lines }
 import ../share/support { OfferStatus, Position, Schedule, Tenure }
 import ./access { Viewer }
 import ./rows { Debt, Instructions, Offer, Outcome, Particulars, Seat }
 import ./state { State, Sums }
 
 // `instructions` are the member's own on this debt, and `since` is when they last changed those.
-// `sums` come from them, or else from their lines.
+// `sums` come from them, or else from their lines. `coming_lines` will count once the debt has
+// waited, and are only filled in for the debt's own screens.
 pub data MemberStance {
   key seat_id: Text,
   creditor: Text,
@@ -17,6 +19,7 @@ pub data MemberStance {
   instructions: Instructions?,
   since: Moment?,
   sums: Sums,
+  coming_lines: Lines = [],
 }
 
 pub data ShownOffer {
@@ -123,6 +126,13 @@ fn stance_of(
 export query one(user: User, request: Request, now: Now, case_id: Text, id: Text) -> DebtFile {
   state.read_with_accounts(request, (db, accounts) => {
     viewer = access.viewer_for(db, user, case_id)
-    file_for(db, accounts, viewer, id, viewer.case.today(now))
+    var file = file_for(db, accounts, viewer, id, viewer.case.today(now))
+    if file.end_of_wait is some(day) {
+      for edit member in file.members {
+        member.coming_lines = access.sums_of(db, viewer, id, member.seat_id, day).lines
+      }
+    }
+
+    file
   })
 }

@@ -257,6 +257,30 @@ test "no line counts on a debt, or protects it, until its amount has stood for 7
   })
 }
 
+test "while a debt waits, its screens show just the lines that will count on it"
+    with scenarios, test_tabs {
+  play(() => {
+    wren = set_up_lines().0.with_debt("Wren", 1_000.01)
+    give_lines(wren, wren.di, [up_to(1_000, 50, 1)])
+    tab = wren.open_debt_tab(wren.ann)
+    if each(false, true) { tab.click("Enter an offer") }
+    expect tab.texts(css(".terms p")) == [
+      "For debts of up to £5,000, at least 70% within 3 months Not counting yet",
+      "For debts of up to £10,000, at least 90% within 12 months Not counting yet",
+      "No instructions yet",
+    ]
+
+    instruct(wren, wren.bo, [])
+    set_disabled_for("cy")
+    wait(5s)
+    expect tab.texts(css(".terms p")) == [
+      "States no sum",
+      "Their account is disabled, so their sums don't count",
+      "No instructions yet",
+    ]
+  })
+}
+
 test "a disabled member's lines only protect a debt, and a past member's do nothing"
     with scenarios {
   play(() => {

@@ -11,13 +11,14 @@ import ./wording { format_line, format_money, format_term }
 
 // `if_silent` is what's shown for a member who has no terms that count. `set_aside` are the terms
 // of one whose account is disabled. If either come from general instructions, `lines` has the line
-// for each.
+// for each. `coming_lines` are shown in place of `if_silent`, while the debt waits.
 pub data Stance {
   creditor: Text,
   terms: List<Term>,
   if_silent: Text,
   set_aside: List<Term> = [],
   lines: List<GeneralLine> = [],
+  coming_lines: List<GeneralLine> = [],
   email: Text? = none,
   comment: Text = "",
   since: Moment? = none,
@@ -31,6 +32,7 @@ pub fn standing(member: MemberStance) -> Stance {
     terms: if is_disabled { [] } else { stated },
     set_aside: if is_disabled { stated } else { [] },
     lines: member.sums.lines,
+    coming_lines: if is_disabled { [] } else { member.coming_lines },
     if_silent: why_silent(member),
     comment: member.instructions?.comment else "",
     since: member.since,
@@ -96,7 +98,14 @@ view StanceRow(stance: Stance, offer: Schedule?, currency: Currency, today: time
           <Source line={stance.lines.get(i)} currency={currency}/>
         </p>
       }
-      if stance.terms.is_empty() { <p class="muted">{stance.if_silent}</p> }
+      for i, line in stance.coming_lines key i {
+        <p class="muted">
+          <span>{format_line(line, currency)}</span> " " <small>"Not counting yet"</small>
+        </p>
+      }
+      if stance.terms.is_empty() and stance.coming_lines.is_empty() {
+        <p class="muted">{stance.if_silent}</p>
+      }
       if not stance.comment.is_blank() { <q>{stance.comment}</q> }
     </div>
   </li>
