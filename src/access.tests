@@ -92,7 +92,7 @@ test "no stranger, admin, invitee or past member can tell what a member would ac
 }
 
 const only_for_the_accountant = """
-  /_calls/acceptance/* /_calls/debts/* /_calls/offers/*
+  /_calls/acceptance/* /_calls/debts/* /_calls/offers/* /_calls/pastes/*
   /_calls/committee/appoint /_calls/committee/remove
   /_calls/proposals/withdraw /_calls/proposals/carry_out
   """

@@ -2,6 +2,7 @@
 import calls { CallError }
 import error
 import server/backend { Now, Request, User }
+import ../share/pasting { Rows }
 import ./access
 import ./cases
 import ./committee
@@ -9,6 +10,7 @@ import ./files
 import ./general
 import ./history
 import ./ledger
+import ./pastes
 import ./proposals
 import ./state { State }
 
@@ -22,6 +24,7 @@ pub type Question =
   | file(debt_id: Text)
   | history(before: Text?)
   | proposals(debt_id: Text?)
+  | preview(pasted: Rows)
 
 fn ask(db: State, user: User, request: Request, now: Now, case_id: Str, question: Question) {
   match question {
@@ -33,6 +36,7 @@ fn ask(db: State, user: User, request: Request, now: Now, case_id: Str, question
     :file(debt_id) => { _ = files.one(user, request, now, case_id, debt_id) }
     :history(before) => { _ = history.page(user, db, case_id, before) }
     :proposals(debt_id) => { _ = proposals.list(user, request, case_id, debt_id) }
+    :preview(pasted) => { _ = pastes.preview(user, db, now, case_id, pasted) }
   }
 }
 

@@ -14,6 +14,7 @@ import ./instructions
 import ./ledger
 import ./notices
 import ./offers
+import ./pastes
 import ./people
 import ./proposals
 import ./reset
@@ -39,6 +40,7 @@ pub fn add(edit router: backend.Router) {
   instructions.add_routes(edit router)
   ledger.add_routes(edit router)
   offers.add_routes(edit router)
+  pastes.add_routes(edit router)
   people.add_routes(edit router)
   proposals.add_routes(edit router)
   reset.add_routes(edit router)

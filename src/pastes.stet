@@ -1,0 +1,100 @@
+// Entering and correcting many debts at once, from a list that the accountant has pasted.
+import time
+import unicode
+import server/backend { Now, User }
+import ../share/money { Amount }
+import ../share/pasting { Row, Rows, max_rows }
+import ./access { Viewer }
+import ./rows { Name, Owing }
+import ./state { State }
+
+// Why a row is left out.
+pub type Obstacle =
+  | no_debtor
+  | long_name
+  | broken_name
+  | no_amount
+  | unreadable_amount
+  | several_amounts
+  | pasted_twice
+  | several_debts
+  | settled
+  | closed
+  | instructed
+  | covered
+
+// What saving a row would do.
+pub type Effect =
+  | new(Owing)
+  | changed(debt_id: Text, was: Amount, amount: Amount)
+  | same
+  | left_out(Obstacle)
+
+pub data Step { row: Row, effect: Effect }
+
+pub type Plan = List<Step> where it.size <= max_rows, "Paste up to 500 rows at a time."
+
+export query preview(user: User, db: State, now: Now, case_id: Text, pasted: Rows) -> Plan {
+  viewer = access.accountant_for(db, user, case_id)
+  plan_for(db, viewer, pasted, viewer.case.today(now))
+}
+
+fn plan_for(db: State, viewer: Viewer, pasted: Rows, today: time.Date) -> Plan {
+  debts = debts_by_name(db, viewer)
+  names = pasted.map(row => unicode.name_key(row.debtor))
+  pasted.map(row => {
+    name = unicode.name_key(row.debtor)
+    is_repeated = names.count(other => other == name) > 1
+    Step { row, effect: effect_of(db, viewer, row, is_repeated, debts.get(name) else [], today) }
+  })
+}
+
+// The ids of each debtor's debts, whether or not they're open, under the key of the debtor's name.
+fn debts_by_name(db: State, viewer: Viewer) -> Map<Text, List<Text>> {
+  var found = Map<Text, List<Text>>()
+  for id in access.debt_ids(db, viewer) {
+    name = unicode.name_key(access.debt(db, viewer, id).particulars.debtor)
+    found.get_or_insert(name, []).push(id)
+  }
+
+  found
+}
+
+// `debt_ids` are the debts that the row's debtor already has.
+fn effect_of(
+  db: State,
+  viewer: Viewer,
+  row: Row,
+  is_repeated: Bool,
+  debt_ids: [Text],
+  today: time.Date,
+) -> Effect {
+  if row.debtor.is_blank() { return :left_out(:no_debtor) }
+  if row.debtor.has('\n') or row.debtor.has('\t') { return :left_out(:broken_name) }
+  debtor = Name.of(row.debtor) else return :left_out(:long_name)
+  amount = match row.figure {
+    :amount(given) => given
+    :missing => return :left_out(:no_amount)
+    :unreadable(_) => return :left_out(:unreadable_amount)
+    :several => return :left_out(:several_amounts)
+  }
+
+  if is_repeated { return :left_out(:pasted_twice) }
+  match debt_ids {
+    [] => :new(Owing { debtor, amount })
+    [id] => effect_on(db, viewer, id, amount, today)
+    else => :left_out(:several_debts)
+  }
+}
+
+fn effect_on(db: State, viewer: Viewer, id: Str, amount: Amount, today: time.Date) -> Effect {
+  debt = access.debt(db, viewer, id)
+  if debt.particulars.amount == amount { return :same }
+  match debt.outcome {
+    :settled(_) => :left_out(:settled)
+    :closed(_) => :left_out(:closed)
+    :open if db.has_instructions(viewer.case_id, id) => :left_out(:instructed)
+    :open if access.is_covered(db, viewer, id, today) => :left_out(:covered)
+    :open => :changed(id, debt.particulars.amount, amount)
+  }
+}
