@@ -12,6 +12,7 @@ import ./general { give_lines, giving_lines }
 import ./instructions { instruct, instructing }
 import ./main { play }
 import ./offers
+import ./pastes { pasting, rows_of }
 import ./people { invited }
 import ./proposals { agreed, put_through, removing }
 import ./reset
@@ -159,6 +160,12 @@ fn set_up_busy_case(name: Str, invitee: TestClient) -> (Cast, TestClient, calls.
   // These leave the lines as they were, so the test can send them again.
   give_lines(cast, cast.bo, [up_to(5_000, 70, 3)])
   give_lines(cast, cast.bo, [])
+
+  // This changes nothing, so the test can send it again.
+  ann.send(pasting(cast, rows_of([("Kestrel {name}", 1_000)])))
+
+  spare = offers.offer(cast, [on(500, "2027-03-20")])
+  ann.send(Server.offers.withdraw(case_id, debt_id, spare))
 
   inviting = appointing(case_id, "Weavers {name}", "invitee-{name}")
   put_through(cast, inviting)

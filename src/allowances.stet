@@ -14,6 +14,16 @@ pub fn charge_for_change(edit db: State, user_id: Str, now: Moment) {
   }
 }
 
+// For several changes that are saved together, so that the refusal can say how many would fit.
+pub fn check_room_for_changes(db: State, user_id: Str, count: Int, now: Moment) {
+  left = daily_changes - spent_today(db, ("changes", user_id), now)
+  if count > left {
+    fail calls.invalid(
+      "You can make 2,000 changes a day. This would take {count}, and you have {left} left, so nothing was saved."
+    )
+  }
+}
+
 // Uses up one of the day's `limit`, or returns false if they've all gone.
 pub fn spend(edit db: State, key: (Text, Text), limit: Int, now: Moment) -> Bool {
   spent = spent_today(db, key, now)

@@ -17,11 +17,14 @@ export mutation enter(
   case_id: Text,
   particulars: Particulars,
 ) -> Text {
-  viewer = access.accountant_for(db, user, case_id)
+  add(edit db, edit tx, access.accountant_for(db, user, case_id), particulars)
+}
+
+pub fn add(edit db: State, edit tx: Tx, viewer: Viewer, particulars: Particulars) -> Text {
   id = tx.new_id()
   debt = Debt { particulars, stated_on: viewer.case.today(tx.now) }
   db.debts.insert(viewer.key(id), viewer.own(debt))
-  history.record(edit db, edit tx, case_id, :entered_debt(particulars), debt_id: id)
+  history.record(edit db, edit tx, viewer.case_id, :entered_debt(particulars), debt_id: id)
   id
 }
 
@@ -34,9 +37,15 @@ export mutation correct(
   change: Edit<Particulars>,
 ) -> Particulars {
   viewer = access.accountant_for(db, user, case_id)
+  particulars = change.over(access.open_debt(db, viewer, id).particulars)
+  amend(edit db, edit tx, viewer, id, particulars)
+  particulars
+}
+
+pub fn amend(edit db: State, edit tx: Tx, viewer: Viewer, id: Str, particulars: Particulars) {
+  case_id = viewer.case_id
   debt = access.open_debt(db, viewer, id)
-  particulars = change.over(debt.particulars)
-  if particulars == debt.particulars { return particulars }
+  if particulars == debt.particulars { return }
   is_restated = particulars.owing() != debt.particulars.owing()
   var corrected = Debt { ..debt, particulars }
   if is_restated {
@@ -53,8 +62,6 @@ export mutation correct(
   if is_restated {
     notices.announce(edit db, edit tx, case_id, :entered_debt(particulars))
   }
-
-  particulars
 }
 
 fn check_may_restate(db: State, viewer: Viewer, id: Str, today: time.Date) {

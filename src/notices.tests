@@ -11,6 +11,7 @@ import ./general { banks_line, give_lines }
 import ./instructions { go_back_to_lines, instruct }
 import ./main { play }
 import ./offers { offer, revising }
+import ./pastes { pasting, rows_of }
 import ./proposals { agreed, put_through, removing, say }
 import ./history
 
@@ -276,6 +277,19 @@ test "new debts are mailed about once a day" with scenarios {
     wait(24h)
     for debtor in ["Osprey", "Plover"] { _ = cast.with_debt(debtor, 5) }
     expect mail_to("bo", since) == ["There are new debts that need your instructions."]
+  })
+}
+
+test "a paste is mailed as new debts are, unless it changes nothing" with scenarios {
+  play(() => {
+    cast = set_up_case()
+    pasted = each(rows_of([("Osprey", 2_400.50), ("Heron", 300)]), rows_of([("Kestrel", 1_250)]))
+    wait(24h)
+    expect mail_after(() => cast.ann.send(pasting(cast, pasted)))
+      == cast.news(["bo", "cy", "di"], "There are new debts that need your instructions.")
+    expect mail_after(() => cast.ann.send(pasting(cast, rows_of([("Wren", 5)])))).is_empty()
+    wait(24h)
+    expect mail_after(() => cast.ann.send(pasting(cast, pasted))).is_empty()
   })
 }
 

@@ -1,11 +1,14 @@
 // Entering and correcting many debts at once, from a list that the accountant has pasted.
+import calls { Seen }
 import time
 import unicode
-import server/backend { Now, User }
+import server/backend { Now, Tx, User }
 import ../share/money { Amount }
 import ../share/pasting { Row, Rows, max_rows }
 import ./access { Viewer }
-import ./rows { Name, Owing }
+import ./allowances
+import ./debts
+import ./rows { Name, Owing, Particulars }
 import ./state { State }
 
 // Why a row is left out.
@@ -39,13 +42,38 @@ export query preview(user: User, db: State, now: Now, case_id: Text, pasted: Row
   plan_for(db, viewer, pasted, viewer.case.today(now))
 }
 
+// `seen` is the plan that the page showed. It's made afresh from the same rows, and has to match.
+export mutation save(user: User, edit db: State, edit tx: Tx, case_id: Text, seen: Seen<Plan>) {
+  viewer = access.accountant_for(db, user, case_id)
+  plan = plan_for(db, viewer, seen.value.map(step => step.row), viewer.case.today(tx.now))
+  seen.check_unchanged(
+    plan,
+    "Some of these debts have just changed, so nothing was saved. Check the list, and then save again.",
+  )
+
+  changes = plan.count(step => step.effect is :new(_) | :changed(_, _, _))
+  allowances.check_room_for_changes(db, tx.user_id, changes, tx.now)
+  for step in plan {
+    match step.effect {
+      :new(Owing { debtor, amount }) => {
+        _ = debts.add(edit db, edit tx, viewer, Particulars { debtor, amount })
+      }
+      :changed(id, _, amount) => {
+        particulars = Particulars { ..access.debt(db, viewer, id).particulars, amount }
+        debts.amend(edit db, edit tx, viewer, id, particulars)
+      }
+      :same | :left_out(_) => {}
+    }
+  }
+}
+
 fn plan_for(db: State, viewer: Viewer, pasted: Rows, today: time.Date) -> Plan {
-  debts = debts_by_name(db, viewer)
+  known = debts_by_name(db, viewer)
   names = pasted.map(row => unicode.name_key(row.debtor))
   pasted.map(row => {
     name = unicode.name_key(row.debtor)
     is_repeated = names.count(other => other == name) > 1
-    Step { row, effect: effect_of(db, viewer, row, is_repeated, debts.get(name) else [], today) }
+    Step { row, effect: effect_of(db, viewer, row, is_repeated, known.get(name) else [], today) }
   })
 }
 

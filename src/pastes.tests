@@ -1,6 +1,7 @@
-import server/scenarios { move_clock, wait }
+import tasks
+import server/scenarios { Call, move_clock, wait }
 import ../share/pasting { Figure }
-import ../share/support { by, on }
+import ../share/support { by, day, on }
 import ./acceptance { accepting }
 import ./account { joined, signed_in }
 import ./cases { open_case }
@@ -9,7 +10,10 @@ import ./general { banks_line, give_lines }
 import ./instructions { instruct }
 import ./main { play }
 import ./offers { offer }
-import ./rows { Particulars }
+import ./proposals { agreed }
+import ./rows { Event }
+import ./ledger
+import ./history
 
 const disputed = Particulars { debtor: "Kestrel", amount: 1_000, background: "Disputed" }
 
@@ -30,6 +34,22 @@ pub fn rows_of(list: [(Str, Amount)]) -> Rows {
   })
 
   Rows.of(rows) else panic("that's too many")
+}
+
+// The call that Ann would send from a page that's up to date.
+pub fn pasting(cast: Cast, pasted: Rows) -> calls.ExportCall<()> {
+  plan = cast.ann.send(Server.pastes.preview(cast.case_id, pasted))
+  Server.pastes.save(cast.case_id, Seen.of(plan))
+}
+
+// As in "Kestrel 1000.00", in the order that they were entered.
+fn debts_in(cast: Cast) -> List<Text> {
+  cast.ann.send(Server.ledger.of_case(cast.case_id)).lines.map(it => Text("{it.debtor} {it.owed}"))
+}
+
+// The newest come first.
+fn events_in(cast: Cast) -> List<Event> {
+  cast.bo.send(Server.history.page(cast.case_id, none)).lines.map(line => line.event)
 }
 
 fn effects(cast: Cast, pasted: Rows) -> List<Effect> {
@@ -82,5 +102,151 @@ test "a row that would change a debt that's fixed, settled or closed is left out
     wait(24h * 7)
     later = Cast { ..cast, ann: signed_in("ann") }
     expect effects(later, rows_of([("Heron", 9_000)])) == [:left_out(:covered)]
+  })
+}
+
+// ## Saving
+
+test "each change is saved as one made by hand, and the same list then does nothing"
+    with scenarios {
+  play(() => {
+    cast = set_up_kestrel()
+    _ = cast.with_debt("Wren", 7)
+    earlier = events_in(cast)
+    cast.ann.send(pasting(cast, rows_of([("Kestrel", 1_000)])))
+    expect cast.file().end_of_wait is none and events_in(cast) == earlier
+
+    corrected = Particulars { ..disputed, amount: 1_250 }
+    for _ in 0..2 {
+      cast.ann.send(pasting(cast, rows_of([("Osprey", 10), ("KESTREL", 1_250), ("", 5)])))
+      expect debts_in(cast) == ["Kestrel 1250.00", "Wren 7.00", "Osprey 10.00"]
+      expect cast.file().particulars == corrected and cast.file().end_of_wait == day("2027-03-08")
+      expect events_in(cast)
+        == [Event.corrected_debt(corrected), :entered_debt(owed_by("Osprey", 10))] + earlier
+    }
+  })
+}
+
+test "a pasted amount ends a proposal to close its debt" with scenarios {
+  play(() => {
+    cast = set_up_kestrel()
+    give_lines(cast, cast.bo, [banks_line])
+    carrying_out = agreed(cast, cast.closing())
+    give_lines(cast, cast.bo, [])
+    cast.ann.send(pasting(cast, rows_of([("Kestrel", 90_000)])))
+    expect cast.ann.send(carrying_out) fails e and e.message == "This proposal has ended."
+  })
+}
+
+test "nothing is saved if any row would by now do something else" with scenarios {
+  play(() => {
+    cast = set_up_kestrel()
+    (heron, dove) = (cast.with_debt("Heron", 300), cast.with_debt("Dove", 1))
+    _ = cast.with_debt("Dove", 2)
+    stale = pasting(cast, rows_of([
+      ("Wren", 5), ("Kestrel", 1_250), ("Osprey", 10), ("Heron", 300), ("Dove", 3),
+    ]))
+    match each(0..9) {
+      0 => {
+        _ = cast.ann.send(cast.correcting(owed_by("Kestrel", 1_100)))
+      }
+      1 => { _ = cast.with_debt("osprey", 10) }
+      2 => { _ = cast.with_debt("Kestrel", 1_000) }
+      3 => { _ = cast.ann.send(heron.correcting(owed_by("Heron", 301))) }
+      4 => { _ = cast.ann.send(dove.correcting(owed_by("Pigeon", 1))) }
+      5 => instruct(cast, cast.bo, [])
+      6 => give_lines(cast, cast.bo, [banks_line])
+      7 => cast.ann.send(cast.closing())
+      else => {
+        // Another debt takes the place of the one that was shown.
+        _ = cast.ann.send(cast.correcting(owed_by("Falcon", 1_000)))
+        _ = cast.with_debt("Kestrel", 1_000)
+      }
+    }
+
+    earlier = (debts_in(cast), events_in(cast))
+    expect cast.ann.send(stale) fails e and e.code == "changed_elsewhere"
+    expect (debts_in(cast), events_in(cast)) == earlier
+  })
+}
+
+test "a change that no row depends on doesn't stop a paste, and isn't undone" with scenarios {
+  play(() => {
+    cast = set_up_kestrel()
+    call = pasting(cast, rows_of([("Kestrel", 1_250)]))
+    _ = cast.with_debt("Osprey", 10)
+    _ = cast.ann.send(cast.correcting(Particulars { ..disputed, background: "Admitted" }))
+    cast.ann.send(call)
+    expect cast.file().particulars
+      == Particulars { debtor: "Kestrel", amount: 1_250, background: "Admitted" }
+  })
+}
+
+test "of two pastes that would enter one debtor at the same time, exactly one is saved"
+    with scenarios {
+  play(() => {
+    cast = set_up_kestrel()
+    debtors: [Str] = ["Heron", "Wren"]
+    both = debtors.map(debtor => pasting(cast, rows_of([(debtor, 5), ("Osprey", 10)])))
+    simulate(only: [], () => {
+      is_saved = tasks.map_index(2, i => cast.ann.post_call(both[i]).status() == 200)
+      expect is_saved[0] != is_saved[1]
+      winner = debtors[if is_saved[0] { 0 } else { 1 }]
+      expect debts_in(cast) == ["Kestrel 1000.00", "{winner} 5.00", "Osprey 10.00"]
+    })
+  })
+}
+
+test "only the accountant can paste, and an outsider can't tell that there's a case"
+    with scenarios {
+  play(() => {
+    (cast, admin) = (set_up_kestrel(), signed_in("admin"))
+    pasted = rows_of([("Osprey", 10)])
+    seen = Seen.of(cast.ann.send(Server.pastes.preview(cast.case_id, pasted)))
+    expect cast.bo.send(Server.pastes.preview(cast.case_id, pasted)) fails e
+      and e.kind is :forbidden
+    expect cast.bo.send(Server.pastes.save(cast.case_id, seen)) fails e and e.kind is :forbidden
+
+    ids: [Str] = [cast.case_id, "none"]
+    for replies in [
+      ids.map(id => admin.post_call(Server.pastes.preview(id, pasted))),
+      ids.map(id => admin.post_call(Server.pastes.save(id, seen))),
+    ] {
+      expect replies.all(it => it.status() == 404) and replies[0].body == replies[1].body
+    }
+
+    expect debts_in(cast) == ["Kestrel 1000.00"]
+  })
+}
+
+// Debtors `first` and on, who each owe 1.
+fn numbered(first: Int, count: Size) -> Rows {
+  debtors = List.filled_by(count, i => Text("Debtor {first + i}"))
+  rows_of(debtors.map(debtor => (debtor[..], Amount(1))))
+}
+
+test "the server takes a 500th row, and refuses a 501st" with scenarios {
+  play(() => {
+    (cast, (others, status, debts)) = (set_up_kestrel(), each((499, 200, 500), (500, 400, 1)))
+    call = cast.ann.new_call(pasting(cast, numbered(1, others)))
+    extra = `{"row":{"number":0,"debtor":"","figure":"missing"},"effect":{"left_out":"no_debtor"}}`
+    expect Call { ..call, body: call.body.replace("[", "[{extra},") }.send().status() == status
+    expect debts_in(cast).size == debts
+  })
+}
+
+test "each change counts toward the daily limit, and a list that doesn't fit saves nothing"
+    with scenarios {
+  set_time_limit(2m)
+  play(() => {
+    cast = set_up_kestrel()
+    for i, count in [500, 500, 500, 498] { cast.ann.send(pasting(cast, numbered(i * 500, count))) }
+    expect cast.ann.send(pasting(cast, numbered(1_998, 3))) fails e
+      and e.message
+        == "You can make 2,000 changes a day. This would take 3, and you have 2 left, so nothing was saved."
+    expect debts_in(cast).size == 1_999
+
+    cast.ann.send(pasting(cast, rows_of([("Kestrel", 5), ("Debtor 0", 1), ("", 1), ("Wren", 1)])))
+    expect cast.with_debt("Osprey", 1) fails e and e.message.contains("2,000 changes a day")
   })
 }
