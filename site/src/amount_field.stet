@@ -3,7 +3,7 @@ import decimal
 import editing { Draft }
 import locale
 import unicode
-import ../../share/money { Amount, Currency }
+import ../../share/money { Amount, Currency, Money }
 import ./wording
 
 // Stet reads a number by itself, in the person's own digits. This steps in when there's a sign.
@@ -35,6 +35,31 @@ pub fn add_separators(edit amount: Draft<Amount>) {
   sum = amount.value() else return
   shown = locale.number(sum, decimals: wording.decimals_for(sum))
   editing.enter(edit amount, "{sum}", shown: shown)
+}
+
+// The mark that the browser's language has. A field takes a point in any language.
+pub type DecimalMark = point | comma
+
+// Reads an amount that isn't in a field, as a field would.
+pub fn read_amount(typed: Str, currency: Currency, mark: DecimalMark) -> Amount? {
+  plain = without_sign(typed, currency) else try respelled(unicode.trim(typed), mark)
+  Amount.of(Money.units(try decimal.read_entered(plain, 2)))
+}
+
+// Stet does this for a field, but has no function for it. "٫" is the Arabic decimal mark.
+fn respelled(number: Str, mark: DecimalMark) -> Text? {
+  var plain = ""
+  for char in number.replace("٫", ".").chars {
+    if unicode.digit_value(char) is some(digit) {
+      plain.add("{digit}")
+    } else {
+      plain.push_char(char)
+    }
+  }
+
+  if mark is :comma { return plain.replace(",", ".") }
+  is_scientific = plain.has(',') and plain.lower_ascii().has('e')
+  if is_well_grouped(plain) and not is_scientific { plain.replace(",", "") } else { none }
 }
 
 // Each list has the sign that the page writes, and those that are used at home.

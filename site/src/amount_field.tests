@@ -21,3 +21,22 @@ test "whatever the page writes reads back" (sum: Amount, currency: Currency)
   plain = without_sign(wording.format_money(sum, currency), currency) else panic("it was refused")
   expect money.Money.read(plain) == sum
 }
+
+test "an amount outside a field goes by the browser's decimal mark, unless it has a sign" {
+  readings: [(Str, Amount?, Amount?)] = [
+    ("1,250", 1_250, none),
+    ("5,50", none, 5.50),
+    (" 5.50 ", 5.50, 5.50),
+    ("٥٫٥", 5.50, 5.50),
+    ("£1,250.5", 1_250.50, 1_250.50),
+    ("999999999999.99", 999_999_999_999.99, 999_999_999_999.99),
+  ]
+  for (typed, with_point, with_comma) in readings {
+    expect read_amount(typed, :gbp, :point) == with_point
+    expect read_amount(typed, :gbp, :comma) == with_comma
+  }
+
+  for typed in ["", "0", "-20", "£-20", "$50", "£5,50", "1.250", "1000000000000"] {
+    expect read_amount(typed, :gbp, each(DecimalMark.point, :comma)) is none
+  }
+}
