@@ -55,6 +55,13 @@ h2 { font: 600 1.25rem var(--font-heading) }
   .with-aside { grid-template-columns: minmax(0, 1fr) }
 }
 
+/* A pasted list */
+.form-dialog:has(.paste) { width: 58rem }
+.paste p { margin-block: 0 }
+.paste textarea { field-sizing: fixed; tab-size: 24 }
+.paste .plan { max-height: 40vh }
+.paste .plan td.wrap { min-width: 9rem; overflow-wrap: anywhere }
+
 /* A debt */
 .background { max-width: 48rem; white-space: pre-line }
 

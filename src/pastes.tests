@@ -1,4 +1,5 @@
 import tasks
+import test_tabs { BrowserTab, css }
 import server/scenarios { Call, move_clock, wait }
 import ../share/pasting { Figure }
 import ../share/support { by, day, on }
@@ -248,5 +249,93 @@ test "each change counts toward the daily limit, and a list that doesn't fit sav
 
     cast.ann.send(pasting(cast, rows_of([("Kestrel", 5), ("Debtor 0", 1), ("", 1), ("Wren", 1)])))
     expect cast.with_debt("Osprey", 1) fails e and e.message.contains("2,000 changes a day")
+  })
+}
+
+// ## Through the page
+
+// An arrow stands for a tab.
+fn paste_into(tab: BrowserTab, list: Str) {
+  tab.click("Paste a list")
+  tab.type("Debtors and amounts (GBP)", list.replace("→", "\t"))
+}
+
+fn open_pasted(cast: Cast, list: Str) -> BrowserTab {
+  tab = cast.ann.open_tab("/cases/{cast.case_id}")
+  paste_into(tab, list)
+  tab
+}
+
+fn rows_shown(tab: BrowserTab) -> List<Text> {
+  tab.texts(css(".plan tbody td")).chunks(5).map(cells => cells.join(" | "))
+}
+
+const not_an_amount = "That isn't an amount in GBP above zero, and under a trillion."
+
+test "the accountant pastes a list, sees what it would do, and saves it" with scenarios, test_tabs {
+  play(() => {
+    cast = set_up_kestrel()
+    list = "Debtor→Amount\nOsprey→£2,400.50\n\n Heron → 300 "
+    (tab, entries) = (open_pasted(cast, list), events_in(cast).size)
+    expect tab.is_visible("2 new, 0 changed, 0 the same, 1 left out")
+    expect rows_shown(tab) == [
+      "1 | Debtor | Amount | Left out | {not_an_amount}",
+      "2 | Osprey | £2,400.50 | New | ",
+      "4 | Heron | £300 | New | ",
+    ]
+    expect debts_in(cast).size == 1
+
+    tab.click("Save the list")
+    expect tab.is_visible("Saved 2 changes.") and tab.count(css(".paste")) == 0
+    expect tab.texts(css(".stats dd"))[..2] == ["£3,700.50", "3 open debts"]
+
+    paste_into(tab, list)
+    expect tab.is_visible("0 new, 0 changed, 2 the same, 1 left out")
+    expect tab.is_disabled("Save the list") and events_in(cast).size == entries + 2
+    tab.click("Cancel")
+    tab.click("Heron")
+    expect tab.screen().contains("General instructions can cover this debt from Mar 8, 2027")
+    expect not cast.bo.open_tab("/cases/{cast.case_id}").is_visible("Paste a list")
+  })
+}
+
+test "a changed row shows the old amount, and what's saved is the list as it was last typed"
+    with scenarios, test_tabs {
+  play(() => {
+    cast = set_up_kestrel()
+    tab = open_pasted(cast, "Kestrel→£1,000.00")
+    expect rows_shown(tab) == ["1 | Kestrel | £1,000 | The same | "]
+    for amount in ["9", "1,250"] { tab.type("Debtors and amounts (GBP)", "KESTREL\t{amount}") }
+    expect rows_shown(tab) == ["1 | KESTREL | £1,250 | Changed | From £1,000"]
+    tab.click("Save the list")
+    expect cast.file().particulars == Particulars { ..disputed, amount: 1_250 }
+  })
+}
+
+test "each row that's left out has its reason" with scenarios, test_tabs {
+  play(() => {
+    cast = set_up_kestrel()
+    for _ in 0..2 { _ = cast.with_debt("Dove", 1) }
+    long = "é".repeat(101)
+    tab = open_pasted(
+      cast,
+      "Wren→$50\nSwift→0\nTern→-20\nRook\n→40\nTeal→10→20\n{long}→5\nLark→10\nlark→10\nDove→5\nFinch→75",
+    )
+    expect tab.is_visible("1 new, 0 changed, 0 the same, 10 left out")
+    expect rows_shown(tab) == [
+      "1 | Wren | $50 | Left out | {not_an_amount}",
+      "2 | Swift | 0 | Left out | {not_an_amount}",
+      "3 | Tern | -20 | Left out | {not_an_amount}",
+      "4 | Rook |  | Left out | It has no amount after a tab.",
+      "5 |  | £40 | Left out | It has no debtor.",
+      "6 | Teal |  | Left out | It has more than two columns.",
+      "7 | {long} | £5 | Left out | The name is over 100 characters.",
+      "8 | Lark | £10 | Left out | This debtor is in the list more than once.",
+      "9 | lark | £10 | Left out | This debtor is in the list more than once.",
+      "10 | Dove | £5 | Left out | This debtor has several debts in the case.",
+      "11 | Finch | £75 | New | ",
+    ]
+    tab.click("Save the list")
+    expect debts_in(cast) == ["Kestrel 1000.00", "Dove 1.00", "Dove 1.00", "Finch 75.00"]
   })
 }

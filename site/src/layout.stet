@@ -59,9 +59,9 @@ pub view FormDialog(title: Str, on.close, children: view()) {
   </dialog.AlertDialog>
 }
 
-pub view FormButtons(save: Str, on.cancel) {
+pub view FormButtons(save: Str, on.cancel, can_save: Bool = true) {
   <footer>
-    <button class="primary">{save}</button>
+    <button class="primary" disabled={not can_save}>{save}</button>
     <button type="button" on.click={on.cancel()}>"Cancel"</button>
   </footer>
 }

@@ -6,20 +6,27 @@ import ../../src/ledger { Ledger, LedgerLine, Stage, Totals }
 import ./case_layout { CaseLayout }
 import ./debt_forms { NewDebtForm }
 import ./layout { EmptyState }
+import ./paste_form { PasteForm }
 import ./wording { format_money, format_total }
 
 view LedgerScreen(case_id: Text) at "/cases/{case_id}" in CaseLayout {
   live case = await Server.cases.info(case_id)
   live book = await Server.ledger.of_case(case_id)
   var is_entering = false
+  var is_pasting = false
 
   <title>"Debts · {@case.company}"</title>
   <header>
     <h1>"Debts to collect"</h1>
     if @case.is_accountant {
-      <button class="primary" on.click={@is_entering = true}>
-        <Icon name={icons.plus}/>"Enter a debt"
-      </button>
+      <div class="row">
+        <button on.click={@is_pasting = true}>
+          <Icon name={icons.clipboard_paste}/>"Paste a list"
+        </button>
+        <button class="primary" on.click={@is_entering = true}>
+          <Icon name={icons.plus}/>"Enter a debt"
+        </button>
+      </div>
     }
   </header>
   if @book.lines.is_empty() {
@@ -32,6 +39,9 @@ view LedgerScreen(case_id: Text) at "/cases/{case_id}" in CaseLayout {
   }
   if @is_entering {
     <NewDebtForm case={@case} on.close={@is_entering = false}/>
+  }
+  if @is_pasting {
+    <PasteForm case={@case} on.close={@is_pasting = false}/>
   }
 }
 
