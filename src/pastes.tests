@@ -1,6 +1,6 @@
 import tasks
 import test_tabs { BrowserTab, css }
-import server/scenarios { Call, move_clock, wait }
+import server/scenarios { Call, kill, move_clock, start, wait }
 import ../share/pasting { Figure }
 import ../share/support { by, day, on }
 import ./acceptance { accepting }
@@ -237,7 +237,7 @@ test "the server takes a 500th row, and refuses a 501st" with scenarios {
 }
 
 test "each change counts toward the daily limit, and a list that doesn't fit saves nothing"
-    with scenarios {
+    with scenarios, test_tabs {
   set_time_limit(2m)
   play(() => {
     cast = set_up_kestrel()
@@ -245,6 +245,9 @@ test "each change counts toward the daily limit, and a list that doesn't fit sav
     expect cast.ann.send(pasting(cast, numbered(1_998, 3))) fails e
       and e.message
         == "You can make 2,000 changes a day. This would take 3, and you have 2 left, so nothing was saved."
+    tab = open_pasted(cast, "Heron→1\nSwift→1\nTern→1")
+    tab.click("Save the list")
+    expect tab.screen().contains("This would take 3, and you have 2 left")
     expect debts_in(cast).size == 1_999
 
     cast.ann.send(pasting(cast, rows_of([("Kestrel", 5), ("Debtor 0", 1), ("", 1), ("Wren", 1)])))
@@ -254,10 +257,12 @@ test "each change counts toward the daily limit, and a list that doesn't fit sav
 
 // ## Through the page
 
+const list_field = "Debtors and amounts (GBP)"
+
 // An arrow stands for a tab.
 fn paste_into(tab: BrowserTab, list: Str) {
   tab.click("Paste a list")
-  tab.type("Debtors and amounts (GBP)", list.replace("→", "\t"))
+  tab.paste(list_field, list.replace("→", "\t"))
 }
 
 fn open_pasted(cast: Cast, list: Str) -> BrowserTab {
@@ -305,7 +310,7 @@ test "a changed row shows the old amount, and what's saved is the list as it was
     cast = set_up_kestrel()
     tab = open_pasted(cast, "Kestrel→£1,000.00")
     expect rows_shown(tab) == ["1 | Kestrel | £1,000 | The same | "]
-    for amount in ["9", "1,250"] { tab.type("Debtors and amounts (GBP)", "KESTREL\t{amount}") }
+    for amount in ["9", "1,250"] { tab.type(list_field, "KESTREL\t{amount}") }
     expect rows_shown(tab) == ["1 | KESTREL | £1,250 | Changed | From £1,000"]
     tab.click("Save the list")
     expect cast.file().particulars == Particulars { ..disputed, amount: 1_250 }
@@ -337,5 +342,142 @@ test "each row that's left out has its reason" with scenarios, test_tabs {
     ]
     tab.click("Save the list")
     expect debts_in(cast) == ["Kestrel 1000.00", "Dove 1.00", "Dove 1.00", "Finch 75.00"]
+  })
+}
+
+test "500 rows are saved in one click, and 501 are refused whole" with scenarios, test_tabs {
+  set_time_limit(2m)
+  play(() => {
+    cast = set_up_kestrel()
+    list = List.filled_by(500, i => Text("Debtor {i}\t{i + 1}\r\n\r\n")).join("")
+    tab = open_pasted(cast, "{list}Rook")
+    expect tab.is_visible("This list has 501 rows. Paste up to 500 at a time.")
+    expect tab.is_disabled("Save the list") and rows_shown(tab).is_empty()
+
+    tab.click("Cancel")
+    paste_into(tab, list)
+    expect tab.is_visible("500 new, 0 changed, 0 the same, 0 left out")
+    tab.click("Save the list")
+    expect tab.texts(css(".stats dd"))[..2] == ["£126,250", "501 open debts"]
+  })
+}
+
+test "a change in another window stops the click, whether or not the page has heard of it"
+    with scenarios, test_tabs {
+  play(() => {
+    cast = set_up_kestrel()
+    tab = open_pasted(cast, "Kestrel→1,250\nOsprey→10")
+    (is_corrected, has_heard) = (each(true, false), each(true, false))
+    if not has_heard {
+      tab.set_network(:late_request(1s), only: "/_calls/pastes/save")
+      tab.click("Save the list")
+    }
+
+    if is_corrected {
+      _ = cast.ann.send(cast.correcting(Particulars { ..disputed, amount: 1_100 }))
+    } else {
+      _ = cast.with_debt("Osprey", 10)
+    }
+
+    earlier = debts_in(cast)
+    wait(10s)
+    if has_heard { tab.click("Save the list") }
+    expect debts_in(cast) == earlier and tab.count(css(".form-error")) == 1
+    expect rows_shown(tab)
+      == (if is_corrected {
+        ["1 | Kestrel | £1,250 | Changed | From £1,100", "2 | Osprey | £10 | New | "]
+      } else {
+        ["1 | Kestrel | £1,250 | Changed | From £1,000", "2 | Osprey | £10 | The same | "]
+      })
+
+    tab.set_network(:ok)
+    tab.click("Save the list")
+    expect debts_in(cast) == ["Kestrel 1250.00", "Osprey 10.00"]
+  })
+}
+
+test "a list is saved once, through a double click, a lost reply or a crash"
+    with scenarios, test_tabs {
+  play(() => {
+    cast = set_up_kestrel()
+    (tab, entries) = (open_pasted(cast, "Kestrel→1,250\nOsprey→10"), events_in(cast).size)
+    if each(true, false) {
+      tab.double_click("Save the list")
+    } else {
+      tab.set_network(:lost_reply(1))
+      tab.click("Save the list")
+    }
+
+    if each(false, true) {
+      kill()
+      start([])
+    }
+
+    wait(1m)
+    expect debts_in(cast) == ["Kestrel 1250.00", "Osprey 10.00"]
+    expect events_in(cast).size == entries + 2 and tab.count(css(".paste")) == 0
+  })
+}
+
+test "the list that's on the screen can't be saved once the text has moved on"
+    with scenarios, test_tabs {
+  play(() => {
+    cast = set_up_kestrel()
+    tab = open_pasted(cast, "Osprey→10")
+    tab.press_in(css(".paste input[type=search]"), "enter")
+    tab.set_network(:late_request(1s), only: "/_calls/pastes/preview")
+    tab.paste(list_field, "0")
+    expect tab.is_disabled("Save the list") and debts_in(cast).size == 1
+    wait(5s)
+    tab.click("Save the list")
+    expect debts_in(cast) == ["Kestrel 1000.00", "Osprey 100.00"]
+  })
+}
+
+test "a line is shown on a pasted debt, and counts once that has waited" with scenarios, test_tabs {
+  play(() => {
+    cast = set_up_kestrel()
+    give_lines(cast, cast.bo, [banks_line])
+    cast.ann.send(pasting(cast, rows_of([("Wren", 800)])))
+    wren = Cast { ..cast, debt_id: cast.ann.send(Server.ledger.of_case(cast.case_id)).lines[1].id }
+    _ = offer(wren, [on(800, "2027-03-31")])
+
+    // It's 23:55 on March 7.
+    wait(24h * 6 + 14h + 55m)
+    tab = wren.open_debt_tab(signed_in("bo"))
+    expect tab.is_visible("0 of 3 satisfied. A majority is 2.")
+    expect tab.texts(css(".terms p"))[..2] == [
+      "For debts of up to £5,000, at least 70% within 3 months Not counting yet",
+      "No instructions yet",
+    ]
+    wait(6m)
+    expect tab.is_visible("1 of 3 satisfied. A majority is 2.")
+    expect not tab.screen().contains("Not counting yet")
+  })
+}
+
+test "a pasted amount is read just as the field for a debt reads it" with scenarios, test_tabs {
+  set_time_limit(2m)
+  play(() => {
+    cast = set_up_kestrel()
+    cast.ann.open_tab("/", browser: "abroad").close()
+    tab = test_tabs.open_blank_tab(browser: "abroad")
+    tab.set_language(each("en-GB", "de", "ar-EG"))
+    tab.visit("/cases/{cast.case_id}")
+    amounts = "1,250|1.250|5,50|5.50|1,234.50|1.234,50|1 234|12,34,567|0,500|+5|1.5E+3|1,2e3|,5|٥٫٥|５０|£5,50|5,000 GBP"
+    for i, typed in amounts.split('|').list() {
+      tab.click("Enter a debt")
+      tab.type("Debtor", "Debtor {i}")
+      tab.type("Amount owed (GBP)", typed)
+      tab.click("Enter the debt")
+      if tab.count(css(".field-error")) > 0 { tab.click("Cancel") } else { tab.click("Debts") }
+    }
+
+    var list = ""
+    for i, typed in amounts.split('|').list() { list.add("Debtor {i}→{typed}\n") }
+    paste_into(tab, list)
+    entered = debts_in(cast).size - 1
+    expect tab.is_visible("0 new, 0 changed, {entered} the same, {17 - entered} left out")
+    expect entered >= 8
   })
 }
