@@ -17,12 +17,29 @@ export mutation enter(
   case_id: Text,
   particulars: Particulars,
 ) -> Text {
-  add(edit db, edit tx, access.accountant_for(db, user, case_id), particulars)
+  viewer = access.accountant_for(db, user, case_id)
+  add(edit db, edit tx, viewer, particulars, viewer.case.today(tx.now))
 }
 
-pub fn add(edit db: State, edit tx: Tx, viewer: Viewer, particulars: Particulars) -> Text {
+pub fn add(
+  edit db: State,
+  edit tx: Tx,
+  viewer: Viewer,
+  particulars: Particulars,
+  today: time.Date,
+) -> Text {
+  // These and the claims of `restate` are all that a paste's proofs need.
+  claim edits_only_debts(old db, db, old tx, tx)
+  claim if succeeds {
+    debt = Debt { particulars, stated_on: today }
+    (old db).debts.row((viewer.case_id, result)) is none
+      and db.debts.differs_only_at(old db.debts, (viewer.case_id, result))
+      and identical(db.debts.row((viewer.case_id, result)), some(viewer.own(debt)))
+      and history.has_one_more(old db, db, tx, viewer.case_id, :entered_debt(particulars), result)
+  }
+
   id = tx.new_id()
-  debt = Debt { particulars, stated_on: viewer.case.today(tx.now) }
+  debt = Debt { particulars, stated_on: today }
   db.debts.insert(viewer.key(id), viewer.own(debt))
   history.record(edit db, edit tx, viewer.case_id, :entered_debt(particulars), debt_id: id)
   id
@@ -37,31 +54,68 @@ export mutation correct(
   change: Edit<Particulars>,
 ) -> Particulars {
   viewer = access.accountant_for(db, user, case_id)
-  particulars = change.over(access.open_debt(db, viewer, id).particulars)
-  amend(edit db, edit tx, viewer, id, particulars)
+  debt = access.open_debt(db, viewer, id)
+  particulars = change.over(debt.particulars)
+  if particulars.owing() != debt.particulars.owing() {
+    restate(edit db, edit tx, viewer, id, particulars, viewer.case.today(tx.now))
+  } else if particulars != debt.particulars {
+    db.debts.put(viewer.key(id), viewer.own(Debt { ..debt, particulars }))
+    history.record(edit db, edit tx, case_id, :corrected_debt(particulars), debt_id: id)
+  }
+
   particulars
 }
 
-pub fn amend(edit db: State, edit tx: Tx, viewer: Viewer, id: Str, particulars: Particulars) {
-  case_id = viewer.case_id
-  debt = access.open_debt(db, viewer, id)
-  if particulars == debt.particulars { return }
-  is_restated = particulars.owing() != debt.particulars.owing()
-  var corrected = Debt { ..debt, particulars }
-  if is_restated {
-    today = viewer.case.today(tx.now)
-    check_may_restate(db, viewer, id, today)
-    corrected.stated_on = today
-    corrected.earlier_proposals = db.proposals.count_under(case_id)
+// Gives a debt another debtor or amount, which starts its wait again.
+pub fn restate(
+  edit db: State,
+  edit tx: Tx,
+  viewer: Viewer,
+  id: Str,
+  particulars: Particulars,
+  today: time.Date,
+) {
+  spec key = (viewer.case_id, id)
+  claim edits_only_debts(old db, db, old tx, tx)
+  claim if succeeds {
+    (old db).debts.row(key) is some(stored)
+      and viewer.read(stored)?.outcome is some(:open)
+      and not (old db).has_instructions(viewer.case_id, id)
+      and not access.is_covered(old db, viewer, id, today)
   }
 
-  db.debts.put(viewer.key(id), viewer.own(corrected))
-  history.record(edit db, edit tx, case_id, :corrected_debt(particulars), debt_id: id)
+  claim if succeeds {
+    db.debts.differs_only_at(old db.debts, key)
+      and history.has_one_more(old db, db, tx, viewer.case_id, :corrected_debt(particulars), id)
+      and db.debts.row(key) is some(stored)
+      and viewer.read(stored) is some(debt)
+      and debt.particulars == particulars
+      and debt.outcome is :open
+      and debt.stated_on == today
+  }
+
+  debt = access.open_debt(db, viewer, id)
+  check_may_restate(db, viewer, id, today)
+  earlier_proposals = db.proposals.count_under(viewer.case_id)
+  restated = Debt { ..debt, particulars, stated_on: today, earlier_proposals }
+  db.debts.put(viewer.key(id), viewer.own(restated))
+  history.record(edit db, edit tx, viewer.case_id, :corrected_debt(particulars), debt_id: id)
 
   // To the members, another debtor or amount is as good as a new debt.
-  if is_restated {
-    notices.announce(edit db, edit tx, case_id, :entered_debt(particulars))
-  }
+  notices.announce(edit db, edit tx, viewer.case_id, :entered_debt(particulars))
+}
+
+// Apart from the history and the allowances, which go with every change.
+pub spec fn edits_only_debts(before: State, after: State, old_tx: Tx, tx: Tx) -> Bool {
+  identical(after, State {
+    ..before,
+    debts: after.debts,
+    history: after.history,
+    allowances: after.allowances,
+  })
+    and tx.user_id == old_tx.user_id
+    and tx.now == old_tx.now
+    and identical(tx.members, old_tx.members)
 }
 
 fn check_may_restate(db: State, viewer: Viewer, id: Str, today: time.Date) {

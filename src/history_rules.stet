@@ -121,7 +121,7 @@ pub fn lines_are_recorded(
   })
 }
 
-fn is_told_once(
+pub fn is_told_once(
   before: State,
   after: State,
   by: Signature,

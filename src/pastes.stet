@@ -8,6 +8,7 @@ import ../share/pasting { Row, Rows, max_rows }
 import ./access { Viewer }
 import ./allowances
 import ./debts
+import ./paste_claims
 import ./rows { Name, Owing, Particulars }
 import ./state { State }
 
@@ -45,7 +46,8 @@ export query preview(user: User, db: State, now: Now, case_id: Text, pasted: Row
 // `seen` is the plan that the page showed. It's made afresh from the same rows, and has to match.
 export mutation save(user: User, edit db: State, edit tx: Tx, case_id: Text, seen: Seen<Plan>) {
   viewer = access.accountant_for(db, user, case_id)
-  plan = plan_for(db, viewer, seen.value.map(step => step.row), viewer.case.today(tx.now))
+  today = viewer.case.today(tx.now)
+  plan = plan_for(db, viewer, seen.value.map(step => step.row), today)
   seen.check_unchanged(
     plan,
     "Some of these debts have just changed, so nothing was saved. Check the list, and then save again.",
@@ -53,21 +55,52 @@ export mutation save(user: User, edit db: State, edit tx: Tx, case_id: Text, see
 
   changes = plan.count(step => step.effect is :new(_) | :changed(_, _, _))
   allowances.check_room_for_changes(db, tx.user_id, changes, tx.now)
-  for step in plan {
+  apply(edit db, edit tx, viewer, plan, today)
+}
+
+fn apply(edit db: State, edit tx: Tx, viewer: Viewer, plan: Plan, today: time.Date) {
+  proved require paste_claims.fits(db, viewer, plan, today)
+  claim debts.edits_only_debts(old db, db, old tx, tx)
+  claim if succeeds {
+    paste_claims.does_just(old db, db, viewer, today, plan, plan.size)
+  }
+
+  claim if succeeds { paste_claims.tells_of_each_change(old db, db, viewer, tx) }
+  claim if succeeds { paste_claims.tells_each_once(old db, db, viewer, tx) }
+
+  for done, step in plan {
+    invariant debts.edits_only_debts(old db, db, old tx, tx)
+    invariant paste_claims.does_just(old db, db, viewer, today, plan, done)
+    invariant paste_claims.tells_of_each_change(old db, db, viewer, tx)
+
+    spec so_far = db
     match step.effect {
       :new(Owing { debtor, amount }) => {
-        _ = debts.add(edit db, edit tx, viewer, Particulars { debtor, amount })
+        id = debts.add(edit db, edit tx, viewer, Particulars { debtor, amount }, today)
+        proof paste_claims.does_one_more(old db, so_far, db, viewer, today, plan, done, id)
+        proof paste_claims.tells_of_one_more(old db, so_far, db, viewer, tx, id)
       }
       :changed(id, _, amount) => {
+        proof paste_claims.is_changed_only_once(old db, db, viewer, today, plan, done, id)
         particulars = Particulars { ..access.debt(db, viewer, id).particulars, amount }
-        debts.amend(edit db, edit tx, viewer, id, particulars)
+        debts.restate(edit db, edit tx, viewer, id, particulars, today)
+        proof paste_claims.does_one_more(old db, so_far, db, viewer, today, plan, done, id)
+        proof paste_claims.tells_of_one_more(old db, so_far, db, viewer, tx, id)
       }
       :same | :left_out(_) => {}
     }
   }
+
+  proof paste_claims.each_is_told_once(old db, db, viewer, tx)
 }
 
 fn plan_for(db: State, viewer: Viewer, pasted: Rows, today: time.Date) -> Plan {
+  claim if succeeds {
+    result.size == pasted.size and (every i, step in result { step.row == pasted[i] })
+  }
+
+  claim if succeeds { paste_claims.fits(db, viewer, result, today) }
+
   known = debts_by_name(db, viewer)
   names = pasted.map(row => unicode.name_key(row.debtor))
   pasted.map(row => {
@@ -79,8 +112,29 @@ fn plan_for(db: State, viewer: Viewer, pasted: Rows, today: time.Date) -> Plan {
 
 // The ids of each debtor's debts, whether or not they're open, under the key of the debtor's name.
 fn debts_by_name(db: State, viewer: Viewer) -> Map<Text, List<Text>> {
+  claim if succeeds {
+    every name: Text {
+      paste_claims.are_debts_of(db, viewer, name, result.get(name) else [])
+    }
+  }
+
   var found = Map<Text, List<Text>>()
-  for id in access.debt_ids(db, viewer) {
+  ids = access.debt_ids(db, viewer)
+  prove every id: Text {
+    ids.has(id) == (db.debts.row((viewer.case_id, id)) is not none)
+  }
+
+  prove every i in 0..ids.size, j in 0..i { ids[i] != ids[j] }
+  for done, id in ids {
+    invariant every name: Text, other: Text {
+      (found.get(name) else []).has(other)
+        == (ids[..done].has(other) and paste_claims.name_at(db, viewer, other) == name)
+    }
+
+    invariant every _, listed in found {
+      every i in 0..listed.size, j in 0..i { listed[i] != listed[j] }
+    }
+
     name = unicode.name_key(access.debt(db, viewer, id).particulars.debtor)
     found.get_or_insert(name, []).push(id)
   }
