@@ -165,6 +165,10 @@ pub fn is_covered(db: State, viewer: Viewer, debt_id: Str, today: time.Date) -> 
   db.is_covered(viewer.reader, debt_id, today)
 }
 
+pub spec fn is_under_a_line(db: State, viewer: Viewer, debt_id: Str, today: time.Date) -> Bool {
+  db.is_under_a_line(viewer.reader, debt_id, today)
+}
+
 pub fn committee_on(
   db: State,
   accounts: Members,

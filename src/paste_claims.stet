@@ -1,12 +1,12 @@
 // What the claims in pastes.stet say. Nothing here is built.
 import time
-import unicode
 import server/backend { Tx }
 import server/private_rows { Private }
+import ../share/money { Amount }
+import ../share/pasting { Row, Rows }
 import ./access { Viewer }
-import ./history
 import ./history_rules { Signature }
-import ./pastes { Effect, Plan }
+import ./pastes { Effect, Plan, key_of }
 import ./rows { Debt, Entry, Event, Particulars }
 import ./state { State }
 
@@ -16,11 +16,7 @@ pub spec fn debt_at(db: State, viewer: Viewer, id: Str) -> Debt? {
 
 // The key of the debtor's name.
 pub spec fn name_at(db: State, viewer: Viewer, id: Str) -> Text? {
-  if debt_at(db, viewer, id) is some(debt) {
-    unicode.name_key(debt.particulars.debtor)
-  } else {
-    none
-  }
+  if debt_at(db, viewer, id) is some(debt) { key_of(debt.particulars.debtor) } else { none }
 }
 
 // Whether `ids` has each of a debtor's debts once, and no others.
@@ -31,27 +27,85 @@ pub spec fn are_debts_of(db: State, viewer: Viewer, name: Str, ids: [Text]) -> B
 
 // ## The plan
 
+// Whether a row should enter or change a debt, unless its debtor is pasted twice.
+pub spec fn calls_for_change(db: State, viewer: Viewer, row: Row, today: time.Date) -> Bool {
+  row.figure is :amount(amount)
+    and key_of(row.debtor) is some(name)
+    and row.debtor.char_count() <= 100
+    and not row.debtor.has('\n')
+    and not row.debtor.has('\t')
+    and ((every id: Text { name_at(db, viewer, id) != name })
+      or (any id: Text {
+        is_only_debt_of(db, viewer, name, id) and may_become(db, viewer, id, amount, today)
+      }))
+}
+
+spec fn is_only_debt_of(db: State, viewer: Viewer, name: Str, id: Str) -> Bool {
+  name_at(db, viewer, id) == name
+    and (every other: Text { other == id or name_at(db, viewer, other) != name })
+}
+
+pub spec fn may_become(
+  db: State,
+  viewer: Viewer,
+  id: Str,
+  amount: Amount,
+  today: time.Date,
+) -> Bool {
+  debt_at(db, viewer, id) is some(debt)
+    and debt.particulars.amount != amount
+    and debt.outcome is :open
+    and (every seat_id: Text { db.instructions.row((viewer.case_id, id, seat_id)) is none })
+    and not access.is_under_a_line(db, viewer, id, today)
+}
+
+// Whether any change that `effect` makes is the right one for its row.
+pub spec fn suits(db: State, viewer: Viewer, row: Row, effect: Effect, today: time.Date) -> Bool {
+  match effect {
+    :new(owing) => key_of(row.debtor) is some(name)
+      and owing.debtor == row.debtor
+      and row.figure == :amount(owing.amount)
+      and (every id: Text { name_at(db, viewer, id) != name })
+    :changed(id, was, amount) => key_of(row.debtor) is some(name)
+      and row.figure == :amount(amount)
+      and is_only_debt_of(db, viewer, name, id)
+      and may_become(db, viewer, id, amount, today)
+      and debt_at(db, viewer, id)?.particulars.amount == was
+    :same | :left_out(_) => true
+  }
+}
+
+// Whether every step suits its row, and none changes anything for a debtor who is pasted twice.
 pub spec fn fits(db: State, viewer: Viewer, plan: Plan, today: time.Date) -> Bool {
   every i, step in plan {
-    name = unicode.name_key(step.row.debtor)
-    is_alone = every j, other in plan { j == i or unicode.name_key(other.row.debtor) != name }
-    match step.effect {
-      :new(owing) => is_alone
-        and owing.debtor == step.row.debtor
-        and step.row.figure == :amount(owing.amount)
-        and (every id: Text { name_at(db, viewer, id) != name })
-      :changed(id, was, amount) => is_alone
-        and step.row.figure == :amount(amount)
-        and (every other: Text { (name_at(db, viewer, other) == name) == (other == id) })
-        and debt_at(db, viewer, id) is some(debt)
-        and debt.particulars.amount == was
-        and was != amount
-        and debt.outcome is :open
-        and not db.has_instructions(viewer.case_id, id)
-        and not access.is_covered(db, viewer, id, today)
-      :same | :left_out(_) => true
-    }
+    suits(db, viewer, step.row, step.effect, today)
+      and (step.effect is :same | :left_out(_)
+        or (every j, other in plan {
+          j == i or key_of(other.row.debtor) != key_of(step.row.debtor)
+        }))
   }
+}
+
+pub spec fn is_pasted_once(pasted: [Row], i: Int) -> Bool {
+  require 0 <= i < pasted.size
+
+  every j, other in pasted { j == i or key_of(other.debtor) != key_of(pasted[i].debtor) }
+}
+
+// Whether the plan has a step for each row, which makes a change just if the row calls for one.
+pub spec fn follows_rows(
+  db: State,
+  viewer: Viewer,
+  pasted: Rows,
+  plan: Plan,
+  today: time.Date,
+) -> Bool {
+  plan.size == pasted.size
+    and (every i, step in plan {
+      step.row == pasted[i]
+        and (step.effect is :new(_) | :changed(_, _, _))
+          == (is_pasted_once(pasted, i) and calls_for_change(db, viewer, pasted[i], today))
+    })
 }
 
 // ## Saving it
@@ -106,8 +160,24 @@ pub spec fn does_just(
     })
 }
 
+// So a step that enters a debt only enters one.
+pub spec fn touches_each_debtor_once(before: State, after: State, viewer: Viewer) -> Bool {
+  every id: Text, other: Text {
+    if is_touched(before, after, (viewer.case_id, id))
+        and is_touched(before, after, (viewer.case_id, other)) {
+      id == other or name_at(after, viewer, id) != name_at(after, viewer, other)
+    }
+  }
+}
+
 // Whether `row` is the entry for a debt that has been entered or corrected.
-spec fn is_due(before: State, after: State, viewer: Viewer, tx: Tx, row: Private<Entry>) -> Bool {
+pub spec fn is_due(
+  before: State,
+  after: State,
+  viewer: Viewer,
+  tx: Tx,
+  row: Private<Entry>,
+) -> Bool {
   viewer.read(row) is some(entry)
     and entry.at == tx.now
     and entry.author_id == tx.user_id
@@ -117,7 +187,7 @@ spec fn is_due(before: State, after: State, viewer: Viewer, tx: Tx, row: Private
     and entry.event == event_for(before, viewer, id, debt)
 }
 
-spec fn event_for(before: State, viewer: Viewer, id: Str, debt: Debt) -> Event {
+pub spec fn event_for(before: State, viewer: Viewer, id: Str, debt: Debt) -> Event {
   if before.debts.row((viewer.case_id, id)) is none {
     :entered_debt(debt.particulars)
   } else {
@@ -150,112 +220,5 @@ pub spec fn tells_each_once(before: State, after: State, viewer: Viewer, tx: Tx)
         and event == event_for(before, viewer, id, debt) {
       history_rules.is_told_once(before, after, author, viewer.case_id, id, event)
     }
-  }
-}
-
-// ## The steps of `apply`'s proof
-
-// No two rows that are saved have the same debtor, so an earlier one can't have changed this debt.
-pub proof fn is_changed_only_once(
-  before: State,
-  so_far: State,
-  viewer: Viewer,
-  today: time.Date,
-  plan: Plan,
-  done: Size,
-  id: Str,
-) {
-  require done < plan.size, plan[done].effect is :changed(debt_id, _, _) and debt_id == id
-  require fits(before, viewer, plan, today)
-  require does_just(before, so_far, viewer, today, plan, done)
-
-  claim not is_touched(before, so_far, (viewer.case_id, id))
-
-  prove name_at(before, viewer, id) == unicode.name_key(plan[done].row.debtor)
-  prove every i in 0..done { not did(before, so_far, viewer, today, plan[i].effect, id) }
-}
-
-pub proof fn does_one_more(
-  before: State,
-  so_far: State,
-  after: State,
-  viewer: Viewer,
-  today: time.Date,
-  plan: Plan,
-  done: Size,
-  id: Str,
-) {
-  require done < plan.size, does_just(before, so_far, viewer, today, plan, done)
-  require not is_touched(before, so_far, (viewer.case_id, id))
-  require after.debts.differs_only_at(so_far.debts, (viewer.case_id, id))
-  require did(before, after, viewer, today, plan[done].effect, id)
-
-  claim does_just(before, after, viewer, today, plan, done + 1)
-
-  prove every i in 0..done, other: Text {
-    if did(before, so_far, viewer, today, plan[i].effect, other) {
-      did(before, after, viewer, today, plan[i].effect, other)
-    }
-  }
-}
-
-pub proof fn tells_of_one_more(
-  before: State,
-  so_far: State,
-  after: State,
-  viewer: Viewer,
-  tx: Tx,
-  id: Str,
-) {
-  spec key = (viewer.case_id, id)
-
-  require tells_of_each_change(before, so_far, viewer, tx)
-  require not is_touched(before, so_far, key), is_touched(before, after, key)
-  require after.debts.differs_only_at(so_far.debts, key)
-  require debt_at(after, viewer, id) is some(debt)
-    and history.has_one_more(
-      so_far,
-      after,
-      tx,
-      viewer.case_id,
-      event_for(before, viewer, id, debt),
-      id,
-    )
-
-  claim tells_of_each_change(before, after, viewer, tx)
-
-  debt = debt_at(after, viewer, id) else return
-  event = event_for(before, viewer, id, debt)
-  added = Private(viewer.case_id, Entry { at: tx.now, author_id: tx.user_id, event, debt_id: id })
-  prove not is_due(before, so_far, viewer, tx, added)
-  prove every row: Private<Entry> {
-    is_due(before, after, viewer, tx, row)
-      == (row == added or is_due(before, so_far, viewer, tx, row))
-  }
-}
-
-pub proof fn each_is_told_once(before: State, after: State, viewer: Viewer, tx: Tx) {
-  require tells_of_each_change(before, after, viewer, tx)
-
-  claim tells_each_once(before, after, viewer, tx)
-
-  prove every author: Signature, id: Text, event: Event {
-    if is_due(before, after, viewer, tx, Private(viewer.case_id, Entry {
-      at: author.at,
-      author_id: author.user_id,
-      event,
-      debt_id: id,
-    })) {
-      history_rules.is_told_once(before, after, author, viewer.case_id, id, event)
-    }
-  } by {
-    expected = Private(viewer.case_id, Entry {
-      at: author.at,
-      author_id: author.user_id,
-      event,
-      debt_id: id,
-    })
-
-    prove after.history.sum_change(before.history, row => if row == expected { 1 } else { 0 }) == 1
   }
 }

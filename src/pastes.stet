@@ -9,6 +9,7 @@ import ./access { Viewer }
 import ./allowances
 import ./debts
 import ./paste_claims
+import ./paste_lemmas
 import ./rows { Name, Owing, Particulars }
 import ./state { State }
 
@@ -45,6 +46,13 @@ export query preview(user: User, db: State, now: Now, case_id: Text, pasted: Row
 
 // `seen` is the plan that the page showed. It's made afresh from the same rows, and has to match.
 export mutation save(user: User, edit db: State, edit tx: Tx, case_id: Text, seen: Seen<Plan>) {
+  // Only the accountant gets as far as saving, and only with the plan that they were shown.
+  claim before apply(saved, _, viewer, plan, _) {
+    saved.is_accountant(user.id, case_id) and viewer.case_id == case_id and plan == seen.value
+  }
+
+  claim if succeeds { apply.calls.size == 1 }
+
   viewer = access.accountant_for(db, user, case_id)
   today = viewer.case.today(tx.now)
   plan = plan_for(db, viewer, seen.value.map(step => step.row), today)
@@ -58,6 +66,7 @@ export mutation save(user: User, edit db: State, edit tx: Tx, case_id: Text, see
   apply(edit db, edit tx, viewer, plan, today)
 }
 
+// Makes each of the plan's changes as one that's made by hand is.
 fn apply(edit db: State, edit tx: Tx, viewer: Viewer, plan: Plan, today: time.Date) {
   proved require paste_claims.fits(db, viewer, plan, today)
   claim debts.edits_only_debts(old db, db, old tx, tx)
@@ -65,49 +74,82 @@ fn apply(edit db: State, edit tx: Tx, viewer: Viewer, plan: Plan, today: time.Da
     paste_claims.does_just(old db, db, viewer, today, plan, plan.size)
   }
 
+  claim if succeeds { paste_claims.touches_each_debtor_once(old db, db, viewer) }
   claim if succeeds { paste_claims.tells_of_each_change(old db, db, viewer, tx) }
   claim if succeeds { paste_claims.tells_each_once(old db, db, viewer, tx) }
 
   for done, step in plan {
     invariant debts.edits_only_debts(old db, db, old tx, tx)
     invariant paste_claims.does_just(old db, db, viewer, today, plan, done)
+    invariant paste_claims.touches_each_debtor_once(old db, db, viewer)
     invariant paste_claims.tells_of_each_change(old db, db, viewer, tx)
 
     spec so_far = db
     match step.effect {
       :new(Owing { debtor, amount }) => {
         id = debts.add(edit db, edit tx, viewer, Particulars { debtor, amount }, today)
-        proof paste_claims.does_one_more(old db, so_far, db, viewer, today, plan, done, id)
-        proof paste_claims.tells_of_one_more(old db, so_far, db, viewer, tx, id)
+        proof paste_lemmas.does_one_more(old db, so_far, db, viewer, today, plan, done, id)
+        proof paste_lemmas.touches_one_more(old db, so_far, db, viewer, today, plan, done, id)
+        proof paste_lemmas.tells_of_one_more(old db, so_far, db, viewer, tx, id)
       }
       :changed(id, _, amount) => {
-        proof paste_claims.is_changed_only_once(old db, db, viewer, today, plan, done, id)
+        proof paste_lemmas.is_changed_only_once(old db, db, viewer, today, plan, done, id)
         particulars = Particulars { ..access.debt(db, viewer, id).particulars, amount }
         debts.restate(edit db, edit tx, viewer, id, particulars, today)
-        proof paste_claims.does_one_more(old db, so_far, db, viewer, today, plan, done, id)
-        proof paste_claims.tells_of_one_more(old db, so_far, db, viewer, tx, id)
+        proof paste_lemmas.does_one_more(old db, so_far, db, viewer, today, plan, done, id)
+        proof paste_lemmas.touches_one_more(old db, so_far, db, viewer, today, plan, done, id)
+        proof paste_lemmas.tells_of_one_more(old db, so_far, db, viewer, tx, id)
       }
       :same | :left_out(_) => {}
     }
   }
 
-  proof paste_claims.each_is_told_once(old db, db, viewer, tx)
+  proof paste_lemmas.each_is_told_once(old db, db, viewer, tx)
+}
+
+// Proves that a list that has just been saved would change nothing more. Nothing calls this.
+pub fn pasting_again_changes_nothing(
+  edit db: State,
+  edit tx: Tx,
+  viewer: Viewer,
+  pasted: Rows,
+  today: time.Date,
+) -> Plan {
+  claim if succeeds {
+    every step in result { step.effect is :same | :left_out(_) }
+  }
+
+  plan = plan_for(db, viewer, pasted, today)
+  apply(edit db, edit tx, viewer, plan, today)
+  prove every i in 0..pasted.size {
+    not (paste_claims.is_pasted_once(pasted, i)
+      and paste_claims.calls_for_change(db, viewer, pasted[i], today))
+  } by {
+    paste_lemmas.leaves_nothing_to_do(old db, db, viewer, today, pasted, plan, i)
+  }
+
+  plan_for(db, viewer, pasted, today)
 }
 
 fn plan_for(db: State, viewer: Viewer, pasted: Rows, today: time.Date) -> Plan {
-  claim if succeeds {
-    result.size == pasted.size and (every i, step in result { step.row == pasted[i] })
-  }
-
+  claim if succeeds { paste_claims.follows_rows(db, viewer, pasted, result, today) }
   claim if succeeds { paste_claims.fits(db, viewer, result, today) }
 
   known = debts_by_name(db, viewer)
-  names = pasted.map(row => unicode.name_key(row.debtor))
-  pasted.map(row => {
-    name = unicode.name_key(row.debtor)
-    is_repeated = names.count(other => other == name) > 1
-    Step { row, effect: effect_of(db, viewer, row, is_repeated, known.get(name) else [], today) }
-  })
+  names = pasted.map(row => key_of(row.debtor))
+  prove every i, name in names {
+    (names.count(other => other == name) <= 1) == paste_claims.is_pasted_once(pasted, i)
+  } by {
+    paste_lemmas.counts_once(names, i)
+  }
+
+  pasted.map(row => Step { row, effect: effect_of(db, viewer, row, names, known, today) })
+}
+
+// Names that differ only in their capitals have the same key, and a blank one has none. The claims
+// call this and not `name_key`, since a proof can only rely on such a call if it's optional.
+pub fn key_of(debtor: Str) -> Text? {
+  if debtor.is_blank() { none } else { unicode.name_key(debtor) }
 }
 
 // The ids of each debtor's debts, whether or not they're open, under the key of the debtor's name.
@@ -135,23 +177,34 @@ fn debts_by_name(db: State, viewer: Viewer) -> Map<Text, List<Text>> {
       every i in 0..listed.size, j in 0..i { listed[i] != listed[j] }
     }
 
-    name = unicode.name_key(access.debt(db, viewer, id).particulars.debtor)
+    name = key_of(access.debt(db, viewer, id).particulars.debtor) else panic("a debt has a debtor")
     found.get_or_insert(name, []).push(id)
   }
 
   found
 }
 
-// `debt_ids` are the debts that the row's debtor already has.
+// `names` has the key of each row's debtor, and `known` is from `debts_by_name`.
 fn effect_of(
   db: State,
   viewer: Viewer,
   row: Row,
-  is_repeated: Bool,
-  debt_ids: [Text],
+  names: [Text?],
+  known: Map<Text, List<Text>>,
   today: time.Date,
 ) -> Effect {
-  if row.debtor.is_blank() { return :left_out(:no_debtor) }
+  proved require every name: Text {
+    paste_claims.are_debts_of(db, viewer, name, known.get(name) else [])
+  }
+
+  claim if succeeds { paste_claims.suits(db, viewer, row, result, today) }
+  claim if succeeds {
+    (result is :new(_) | :changed(_, _, _))
+      == (names.count(other => other == key_of(row.debtor)) <= 1
+        and paste_claims.calls_for_change(db, viewer, row, today))
+  }
+
+  name = key_of(row.debtor) else return :left_out(:no_debtor)
   if row.debtor.has('\n') or row.debtor.has('\t') { return :left_out(:broken_name) }
   debtor = Name.of(row.debtor) else return :left_out(:long_name)
   amount = match row.figure {
@@ -161,7 +214,14 @@ fn effect_of(
     :several => return :left_out(:several_amounts)
   }
 
-  if is_repeated { return :left_out(:pasted_twice) }
+  if names.count(other => other == name) > 1 { return :left_out(:pasted_twice) }
+  debt_ids = known.get(name) else []
+  prove paste_claims.are_debts_of(db, viewer, name, debt_ids)
+  prove if debt_ids.size > 0 { paste_claims.name_at(db, viewer, debt_ids[0]) == name }
+  prove if debt_ids.size > 1 {
+    paste_claims.name_at(db, viewer, debt_ids[1]) == name and debt_ids[0] != debt_ids[1]
+  }
+
   match debt_ids {
     [] => :new(Owing { debtor, amount })
     [id] => effect_on(db, viewer, id, amount, today)
@@ -170,6 +230,15 @@ fn effect_of(
 }
 
 fn effect_on(db: State, viewer: Viewer, id: Str, amount: Amount, today: time.Date) -> Effect {
+  claim if succeeds {
+    if paste_claims.may_become(db, viewer, id, amount, today) {
+      paste_claims.debt_at(db, viewer, id) is some(debt)
+        and result == :changed(id, debt.particulars.amount, amount)
+    } else {
+      result is :same | :left_out(_)
+    }
+  }
+
   debt = access.debt(db, viewer, id)
   if debt.particulars.amount == amount { return :same }
   match debt.outcome {

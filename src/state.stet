@@ -312,9 +312,7 @@ pub fn State.has_seated_member(self, case_id: Str) -> Bool {
 }
 
 pub fn State.has_instructions(self, case_id: Str, debt_id: Str) -> Bool {
-  claim every seat_id: Text {
-    if @instructions.row((case_id, debt_id, seat_id)) is not none { result }
-  }
+  claim result == (any seat_id: Text { @instructions.row((case_id, debt_id, seat_id)) is not none })
 
   @instructions.count_under((case_id, debt_id)) > 0
 }
@@ -397,8 +395,30 @@ pub fn State.is_covered(self, reader: Reader, debt_id: Str, today: time.Date) ->
       and not @sums_of(reader, debt_id, seat_id, today).lines.is_empty()
   })
 
+  claim result == @is_under_a_line(reader, debt_id, today)
+
   seat_ids = @seats.all().under(reader.owner).keys().map(key => key.1)
+  prove every seat_id in seat_ids {
+    if @sums_of(reader, debt_id, seat_id, today) returns sums and not sums.lines.is_empty() {
+      sums.lines.has(sums.lines[0]) and @is_under_a_line(reader, debt_id, today)
+    }
+  }
+
   seat_ids.any(seat_id => not @sums_of(reader, debt_id, seat_id, today).lines.is_empty())
+}
+
+// The same in terms of the rows alone, for claims that can't assume that `sums_of` returns.
+pub spec fn State.is_under_a_line(self, reader: Reader, debt_id: Str, today: time.Date) -> Bool {
+  opened(@debts.row((reader.owner, debt_id)), reader) is some(debt)
+    and debt.outcome is :open
+    and (if debt.stated_on is some(day) { today.day_number() - day.day_number() >= 7 })
+    and (any seat_id: Text, line: GeneralLine {
+      @seats.row((reader.owner, seat_id)) is not none
+        and opened(@instructions.row((reader.owner, debt_id, seat_id)), reader)?.is_dropped != false
+        and opened(@lines.row((reader.owner, seat_id)), reader) is some(general)
+        and general.lines.has(line)
+        and debt.particulars.amount <= line.limit
+    })
 }
 
 // Where every seat on a case's committee stands on a debt right now. `reader` is the case's.
