@@ -79,7 +79,8 @@ test "a debtor is pasted twice even if the rows agree, or one can't be used" wit
   })
 }
 
-test "a row that would change a debt that's fixed, settled or closed is left out" with scenarios {
+test "a row that would change a debt that's fixed, settled or closed is left out"
+    with scenarios, test_tabs {
   play(() => {
     cast = set_up_kestrel()
     give_lines(cast, cast.bo, [banks_line])
@@ -98,6 +99,16 @@ test "a row that would change a debt that's fixed, settled or closed is left out
       )
     expect effects(cast, rows_of(debtors.map(debtor => (debtor, Amount(1_000)))))
       == [:same, :same, :same, :same, :left_out(:several_debts)]
+
+    tab = open_pasted(cast, "Kestrel→1\nOsprey→1\nRaven→1\nSwift→1\n\"Mill\nLane\"→1")
+    expect rows_shown(tab).map(row => Text(row.cut_last('|').1 else "")) == [
+      " A member's general instructions cover this debt, so its amount can't change.",
+      " The committee has given instructions on this debt, so its amount can't change.",
+      " This debt has been settled, so its amount can't change.",
+      " This debt has been closed, so its amount can't change.",
+      " The name has a line break or a tab in it.",
+    ]
+    tab.close()
 
     expect effects(cast, rows_of([("Heron", 9_000)]))[0] is :changed(_, _, _)
     wait(24h * 7)
@@ -479,5 +490,19 @@ test "a pasted amount is read just as the field for a debt reads it" with scenar
     entered = debts_in(cast).size - 1
     expect tab.is_visible("0 new, 0 changed, {entered} the same, {17 - entered} left out")
     expect entered >= 8
+  })
+}
+
+test "long cells don't push a row's result out of sight, on a phone or a desk"
+    with scenarios, test_tabs {
+  set_time_limit(2m)
+  play(() => {
+    (cast, long) = (set_up_kestrel(), "W".repeat(100))
+    tab = open_pasted(cast, "{long}→999,999,999,999.99\nRook→{long}")
+    for width in [390, 1_280] {
+      tab.resize(width, 800)
+      expect tab.is_visible("1 new, 0 changed, 0 the same, 1 left out")
+      for part in [css("dialog"), css(".plan")] { expect not tab.overflows_horizontally(part) }
+    }
   })
 }
