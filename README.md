@@ -2,13 +2,14 @@
 
 A creditors' committee states in advance what settlements it would accept, so a case accountant can tell at once whether an offer has enough support.
 
-The accountant opens a case, appoints its committee by email, and enters the debts. For each debt, each member states the sums that they would accept, and by when. They can also give general instructions for the whole case, in lines such as "For debts of up to £5,000, at least 70% within 3 months". Those cover each debt after 7 days, unless the member excludes it or states sums of their own. As the accountant types in an offer, the page shows whom it satisfies, by how much it misses the others, and whether that's a majority. An acceptance keeps the instructions as they stood, in a record that can be printed. Once anyone has taken a seat, the accountant needs the committee's agreement to appoint or remove a member, or to close a debt that has had instructions or that a line covers. NOTES.md has the rules, and the questions that are still open.
+The accountant opens a case, appoints its committee by email, and enters the debts, one at a time or by pasting up to 500 from a spreadsheet. A corrected list changes their amounts, and the page shows what each row would do before it's saved. For each debt, each member states the sums that they would accept, and by when. They can also give general instructions for the whole case, in lines such as "For debts of up to £5,000, at least 70% within 3 months". Those cover each debt after 7 days, unless the member excludes it or states sums of their own. As the accountant types in an offer, the page shows whom it satisfies, by how much it misses the others, and whether that's a majority. An acceptance keeps the instructions as they stood, in a record that can be printed. Once anyone has taken a seat, the accountant needs the committee's agreement to appoint or remove a member, or to close a debt that has had instructions or that a line covers. NOTES.md has the rules, and the questions that are still open.
 
-It has four limits:
+It has five limits:
 - **The accountant chooses the first members alone,** and the app can't tell whose addresses those are. Members should check who sits beside them.
 - **Strangers can join and open cases, unless that's turned off.** One account can take about 40 MB of the server's memory a day, and nothing is ever deleted, so someone with many addresses could fill it, and then nobody could save anything. Set `anyone_may_join` to false in share/joining.stet, and staff invite each person.
 - **An account counts again the moment that it's enabled.** So an accountant shouldn't also be on the site's staff. They could enable a locked-out member, and use their sums or their agreement before they've signed in to withdraw them. The history wouldn't show that.
 - **If half of the seated members are disabled or never answer, no proposal can pass,** not even one to remove them. The case waits until they answer or resign.
+- **The accountant can write a debt off alone in its first 7 days,** since no line covers it yet. A committee that relies on its lines has no say, and is only mailed afterward. A member can prevent that by giving instructions on the debt, or excluding it.
 
 ## Starting it
 
@@ -45,7 +46,9 @@ These are proved of the functions that decide.
 - The count on a proposal passes exactly when the members who agree, and aren't disabled, outnumber the other seated members. That it's then carried out is only tested.
 - The members that the server sends for a debt's screen have the same names, sums and lines as the committee that it counts, except that a disabled member's sums are listed and not counted.
 - An offer that meets one of the sums under "What a majority would accept" has a majority. Each is the lowest single payment that would do on its date, and every single payment from today on that has a majority meets one of them. No offer that can be accepted comes to less than the lowest of them, even in installments. That they're listed in order, with none to spare, is only tested.
-- A case opens for its accountant and for those who hold its seats, and for nobody else. What its debts, instructions, lines, offers, proposals, answers and history say can't be read any other way. Its name, its seats, how many rows it has and which offers and proposals the accountant has ended aren't guarded like that, so only a test would catch a new query that gave those away. Anyone else gets the same refusal, whether or not the case exists, from each of the eight queries that take a case's id, unless the store itself refuses the read, as when it's too busy. No other failure is allowed, which slow/privacy.sh checks by planting one. A new query has to be added to src/privacy.stet, and the proof says nothing of timing, or of a query that panics.
+- A case opens for its accountant and for those who hold its seats, and for nobody else. What its debts, instructions, lines, offers, proposals, answers and history say can't be read any other way. Its name, its seats, how many rows it has and which offers and proposals the accountant has ended aren't guarded like that, so only a test would catch a new query that gave those away. Anyone else gets the same refusal, whether or not the case exists, from each of the nine queries that take a case's id, unless the store itself refuses the read, as when it's too busy. No other failure is allowed, which slow/privacy.sh checks by planting one. A new query has to be added to src/privacy.stet, and the proof says nothing of timing, or of a query that panics.
+- A paste is only saved for the case's accountant, and only if the plan that their page sent is still what its rows would do. Each row that's shown as new then enters one debt, with that debtor and amount. Each that's shown as changed takes its debt from the old amount to the new, and keeps its name and background. No other debt changes. That the page draws the plan that it sends is only tested.
+- A pasted row makes a change just when it has a usable name and amount, its debtor is in the list once, and they have no debt, or have just one, of another amount, that's open and not fixed. The same rows, planned again straight after they're saved, change nothing. Reading the text, matching names that differ in their capitals, telling a row that's the same from one that's left out, and the reasons are only tested.
 - The function that writes the history takes at most 2,000 entries a day from one account. That every mutation uses it is only a convention.
 - Adding up a case's totals never crashes, however large they are.
 - A removal queues one mail to the address on the seat, whether or not it had been taken.
@@ -61,12 +64,12 @@ These are proved of the functions that decide.
 - That an appointment is refused when it's proposed if it would be refused then, and how many proposals await a member.
 - That nothing another person does to an open debt stops a member from withdrawing their sums.
 - Who is mailed about each kind of change, and every word of that mail.
-- All that the page shows, including the totals, which debts need instructions, how many a member's lines would cover, the chart and the history's sentences. Also how a typed amount is read, and accounts.
+- All that the page shows, including the totals, which debts need instructions, the lines that don't count yet, how many a member's lines would cover, the chart and the history's sentences. Also how a typed or pasted amount is read, and accounts. Stet has no function for what its fields do, so a test compares a paste with the field, in three languages.
 
 ## Finding your way
 - share/support.stet counts an offer's support, and share/agreement.stet a proposal's, for both the server and the page. share/coverage.stet turns a line into a sum, and `sums_of` in src/state.stet says which lines count.
-- src/ is the server. Start with rows.stet and state.stet for what's saved, rules.stet and history_rules.stet for how it may change, and access.stet for who may see it. The .tests files there play scenes with several people.
-- site/ is the page, which starts in site/src/app.stet. It uses Stet's look, data tables, dialogs, menus, tabs, toasts, tooltips and combobox. The history, and the members' instructions, lines and answers, are plain lists and not data tables, since they're sentences in a fixed order. A case's sections are links and not tabs, since each has an address. Stet has no part for charts, so that one is drawn by hand.
+- src/ is the server. Start with rows.stet and state.stet for what's saved, rules.stet and history_rules.stet for how it may change, and access.stet for who may see it. pastes.stet plans and saves a pasted list, and paste_claims.stet has what its claims say. The .tests files there play scenes with several people.
+- site/ is the page, which starts in site/src/app.stet. It uses Stet's look, data tables and their reader for pasted cells, dialogs, menus, tabs, toasts, tooltips and combobox. The history, and the members' instructions, lines and answers, are plain lists and not data tables, since they're sentences in a fixed order. A list is pasted into a text box and not the data table's grid, which edits rows that are already there. A case's sections are links and not tabs, since each has an address. Stet has no part for charts, so that one is drawn by hand.
 
 Anyone can join, with a code that's mailed to their address. The site's staff and admins manage accounts at /people, and see no cases. Admins give roles, and can demote or disable each other.
 
