@@ -47,7 +47,7 @@ These are proved of the functions that decide.
 - The members that the server sends for a debt's screen have the same names, sums and lines as the committee that it counts, except that a disabled member's sums are listed and not counted.
 - An offer that meets one of the sums under "What a majority would accept" has a majority. Each is the lowest single payment that would do on its date, and every single payment from today on that has a majority meets one of them. No offer that can be accepted comes to less than the lowest of them, even in installments. That they're listed in order, with none to spare, is only tested.
 - A case opens for its accountant and for those who hold its seats, and for nobody else. What its debts, instructions, lines, offers, proposals, answers and history say can't be read any other way. Its name, its seats, how many rows it has and which offers and proposals the accountant has ended aren't guarded like that, so only a test would catch a new query that gave those away. Anyone else gets the same refusal, whether or not the case exists, from each of the nine queries that take a case's id, unless the store itself refuses the read, as when it's too busy. No other failure is allowed, which slow/privacy.sh checks by planting one. A new query has to be added to src/privacy.stet, and the proof says nothing of timing, or of a query that panics.
-- A paste is only saved for the case's accountant, and only if the plan that their page sent is still what its rows would do. Each row that's shown as new then enters one debt, with that debtor and amount. Each that's shown as changed takes its debt from the old amount to the new, and keeps its name and background. No other debt changes. That the page draws the plan that it sends is only tested.
+- A paste is only saved for the case's accountant, and only if the plan that their page sent is still what its rows would do. Each row that's shown as new then enters one debt, with that debtor and amount. Each that's shown as changed takes its debt from the old amount to the new, and keeps its name and background. No other debt changes. That's proved of the function that saves a plan. That the mutation saves nothing besides, and that the page draws the plan that it sends, are only tested.
 - A pasted row makes a change just when it has a usable name and amount, its debtor is in the list once, and they have no debt, or have just one, of another amount, that's open and not fixed. The same rows, planned again straight after they're saved, change nothing. Reading the text, matching names that differ in their capitals, telling a row that's the same from one that's left out, and the reasons are only tested.
 - The function that writes the history takes at most 2,000 entries a day from one account. That every mutation uses it is only a convention.
 - Adding up a case's totals never crashes, however large they are.

@@ -1,7 +1,7 @@
 #!/bin/sh
 # Makes a copy of the project in which reading a history fails with an internal error whenever the
 # case has 17 seats. The proof in src/privacy.stet has to refuse that if it comes before the query
-# asks who is reading, and allow it if it comes after. This can take three minutes.
+# asks who is reading, and allow it if it comes after. This can take five minutes.
 set -eu
 cd "$(dirname "$0")/.."
 copy=$(mktemp -d)
