@@ -9,7 +9,7 @@ It has five limits:
 - **Strangers can join and open cases, unless that's turned off.** One account can take about 40 MB of the server's memory a day, and nothing is ever deleted, so someone with many addresses could fill it, and then nobody could save anything. Set `anyone_may_join` to false in share/joining.stet, and staff invite each person.
 - **An account counts again the moment that it's enabled.** So an accountant shouldn't also be on the site's staff. They could enable a locked-out member, and use their sums or their agreement before they've signed in to withdraw them. The history wouldn't show that.
 - **If half of the seated members are disabled or never answer, no proposal can pass,** not even one to remove them. The case waits until they answer or resign.
-- **The accountant can write a debt off alone in its first 7 days,** since no line covers it yet. A committee that relies on its lines has no say, and is only mailed afterward. A member can prevent that by giving instructions on the debt, or excluding it.
+- **The accountant can write a debt off alone while no line covers it.** That's so for its first 7 days, for 7 more each time that they change its debtor or amount, and always if it's above every line's limit. A committee that relies on its lines has no say, and is only mailed afterward. A member can prevent that by giving instructions on the debt, or excluding it.
 
 ## Starting it
 
@@ -21,38 +21,68 @@ It has five limits:
 It needs no settings. Create an account with the code that's printed in place of an email, and open a case. To play a member too, appoint another address, and join with that in a private window.
 
 ## What's proved
-These hold for every mutation, including any that's added later, and each is also checked on every change. They take the word of Stet's store and sign-in. They say what may be saved, and not that a valid request is.
-- While anyone holds a seat, nobody is appointed or removed, and no debt that has ever had instructions, or that a line covers, is closed, except by carrying out a proposal for just that change. More than half of the seated members agree to it at that moment. A member can still resign, and an invitee decline.
-- Only the accountant makes, withdraws or carries out a proposal. It's never edited, and ends at most once. Only the member who holds a seat gives or changes its answer, and only while the proposal is open.
-- A debt is only settled by an offer that satisfies more than half of all the seats, under the instructions standing at that moment. That offer was entered, hasn't been withdrawn, and has no date before today. A new settlement's record has every seat, with its creditor's name, its address, whether it was taken or disabled, and those of its sums that counted, with the lines that they came from.
-- A member whose account is disabled at that moment never counts in favor of a settlement or a proposal, and still counts in the whole.
-- Only the member who holds a seat changes its instructions or its lines, excludes a debt from those, or goes back to them.
-- Unless its member has left or is disabled, a line counts on a debt just when the debt is open, is within the line's limit and has waited 7 days, and the member has no instructions of their own there. Its sum is its percentage of the debt, rounded up to the penny, and its deadline is its months after today, or that month's last day. So no offer has a member's support, by their lines, unless it pays that much by then.
+The proofs take the word of Stet's store and sign-in. Wherever a rule says "today", working out the date in the case's time zone is only tested.
+
+### Of every change
+These hold for every mutation, including any that's added later, and each is also checked on every change. They say what may be saved, and not that a valid request is.
+
+**Settling**
+- A debt is only settled by an offer that satisfies more than half of all the seats, under the instructions standing at that moment. That offer was entered, hasn't been withdrawn, and has no date before today.
+- A new settlement's record has every seat: its creditor, its address, whether it was taken or disabled, and the sums that counted, with the lines that they came from.
+- A member whose account is disabled never counts in favor of a settlement or a proposal, and still counts in the whole.
+
+**Instructions and lines**
+- Only the member who holds a seat changes its instructions or its lines, excludes a debt from those lines, or goes back to them.
+- A line counts on a debt just when the debt is open, is within the line's limit and has waited 7 days, and the member has no instructions of their own there. It doesn't count in favor if the member has left or is disabled.
+- A line's sum is its percentage of the debt, rounded up to the penny. Its deadline is its months after today, or that month's last day if the month is too short. No offer has a member's support by their lines unless it pays that much by then.
 - A debt's wait starts on the day that it's entered, and again on any day that its debtor or amount changes. Nothing else moves it. A debt from before there were lines is taken to have waited.
-- Only the accountant makes a seat, and only the owner of the invited address takes it. It never passes to anyone else, or to the accountant, whose own address is never appointed.
-- A committee has at most 25 seats, and no account, address or creditor's name is given two. This stops at accounts, so it can't tell that two belong to one person. Catching a name that differs only in its capitals is only tested, and one that merely looks the same isn't caught.
-- A new creditor's name has no line break or other control character. That an older one is mailed on one line is only tested.
+
+**Debts and offers**
 - Only the accountant changes a debt, or enters or withdraws an offer. An offer is never edited, and nor is a case's accountant, currency or time zone.
-- A debtor and an amount don't change once anyone has given instructions on them, or while the line of anyone on the committee covers them, even a disabled member's. A debt that's settled or closed doesn't change at all.
+- A debt's debtor and amount are *fixed* once anyone has given instructions on it, and while any member's line covers it, even a disabled member's. A debt that's settled or closed doesn't change at all.
 - No new deadline or installment is before today, and instructions and offers carry the time that they were saved.
-- A debt, an offer, instructions, a member's lines, a proposal, an answer or a history entry is only saved as the property of the case that it's filed under.
-- Each change to a case, or to its seats, debts, instructions, lines, offers, proposals or answers, has exactly one entry in that case's history, with the right debt, names, figures, background and comment. So a revised offer has two, and a proposal that's carried out shares one with its change. Each entry tells of a change that was made, has the account that made it and the time, and is never edited. The entries' order, and the reason for a removal that needed no proposal, are only tested, and no entry holds an offer's note.
 
-Wherever those say "today", working out the date in the case's time zone is only tested.
+**Seats and proposals**
+- While anyone holds a seat, it takes a proposal to appoint or remove a member, or to close a debt that's fixed. The proposal is for just that change, and more than half of the seated members agree to it when it's carried out. A member can still resign, and an invitee decline.
+- Only the accountant makes, withdraws or carries out a proposal. It's never edited, and ends at most once. Only the member who holds a seat gives or changes its answer, and only while the proposal is open.
+- Only the accountant makes a seat, and only the owner of the invited address takes it. It never passes to anyone else, or to the accountant, whose own address is never appointed.
+- A committee has at most 25 seats, and no account, address or creditor's name has two. The app can't tell that two accounts belong to one person, or that two names look alike. Catching a name that differs only in its capitals is only tested.
+- A new creditor's name has no line break or other control character. Recognizing those characters is only tested, and so is mailing an older name on one line.
 
-These are proved of the functions that decide.
-- An offer satisfies a member exactly when the installments due by one of their deadlines add up to that deadline's sum. A sum that has expired never supports an offer that can still be accepted.
-- The check on an acceptance passes every offer that's live and has a majority. The check on an old screen passes just while the supporters that it showed are still a majority, whatever the other members do. That the settlement is then saved is only tested.
-- The count on a proposal passes exactly when the members who agree, and aren't disabled, outnumber the other seated members. That it's then carried out is only tested.
-- The members that the server sends for a debt's screen have the same names, sums and lines as the committee that it counts, except that a disabled member's sums are listed and not counted.
-- An offer that meets one of the sums under "What a majority would accept" has a majority. Each is the lowest single payment that would do on its date, and every single payment from today on that has a majority meets one of them. No offer that can be accepted comes to less than the lowest of them, even in installments. That they're listed in order, with none to spare, is only tested.
-- A case opens for its accountant and for those who hold its seats, and for nobody else. What its debts, instructions, lines, offers, proposals, answers and history say can't be read any other way. Its name, its seats, how many rows it has and which offers and proposals the accountant has ended aren't guarded like that, so only a test would catch a new query that gave those away. Anyone else gets the same refusal, whether or not the case exists, from each of the nine queries that take a case's id, unless the store itself refuses the read, as when it's too busy. No other failure is allowed, which slow/privacy.sh checks by planting one. A new query has to be added to src/privacy.stet, and the proof says nothing of timing, or of a query that panics.
-- A paste is only saved for the case's accountant, and only if the plan that their page sent is still what its rows would do. Each row that's shown as new then enters one debt, with that debtor and amount. Each that's shown as changed takes its debt from the old amount to the new, and keeps its name and background. No other debt changes. That's proved of the function that saves a plan. That the mutation saves nothing besides, and that the page draws the plan that it sends, are only tested.
-- A pasted row makes a change just when it has a usable name and amount, its debtor is in the list once, and they have no debt, or have just one, of another amount, that's open and not fixed. The same rows, planned again straight after they're saved, change nothing. Reading the text, matching names that differ in their capitals, telling a row that's the same from one that's left out, and the reasons are only tested.
-- The function that writes the history takes at most 2,000 entries a day from one account. That every mutation uses it is only a convention.
+**The record**
+- Each change to a case, or to its seats, debts, instructions, lines, offers, proposals or answers, has exactly one entry in that case's history. A revised offer is two changes, and a proposal that's carried out shares the entry of the change that it makes.
+- Each entry tells of a change that was made, and is never edited. It has the right account, time, debt, names, figures, background and comment, but never an offer's note. The entries' order, and the reason for a removal that needed no proposal, are only tested.
+- A case's debts, offers, instructions, lines, proposals, answers and history are never saved as another case's.
+
+### Of the functions that decide
+These proofs stop at the function that decides. Beyond the rules above, that the server and the page give it the right input, and save or show just its answer, is only tested.
+
+**Counting**
+- An offer satisfies a member exactly when the installments due by one of their deadlines add up to at least that deadline's sum. A sum that has expired never supports an offer that can still be accepted.
+- The check on an acceptance passes every offer that has a majority, unless it's withdrawn or one of its dates has passed. If the accountant's screen is out of date, the supporters that it showed have to be a majority still. Nothing that the other members do can stop it.
+- A proposal has a majority exactly when the members who agree, and aren't disabled, outnumber the other seated members.
+- The members that are listed for a debt have the same names, sums and lines as those who are counted, except that a disabled member's sums are listed and not counted.
+- An offer that meets one of the sums under "What a majority would accept" has a majority. Each is the lowest single payment that would do on its date, and every single payment from today on that has a majority meets one of them. No offer that can be accepted comes to less than the lowest, even in installments. That they're listed in order, with none to spare, is only tested.
 - Adding up a case's totals never crashes, however large they are.
+
+**Pasting**
+
+These start from the rows as the page has read them. Splitting the text into rows, reading the amounts, and deciding which names are the same debtor are only tested.
+- Only the case's accountant can save a paste.
+- A paste is only saved if each row that was shown as new or changed would still do just that. Refusing it when a row that was shown as the same or left out would now do something else is only tested.
+- Each new row enters one debt, with that debtor and amount. Each changed row takes its debt from the old amount to the new, and keeps its name and background. No other debt changes.
+- A row is new or changed just when its name and amount are usable, its debtor is in the list once, and they have either no debt or a single open one, of another amount, that isn't fixed. Whether any other row is shown as the same or as left out, and why, is only tested.
+- The same rows, pasted again straight after they're saved, change nothing.
+
+**Mail and limits**
 - A removal queues one mail to the address on the seat, whether or not it had been taken.
-- The news of an event that's mailed to a committee doesn't depend on any debtor, sum or reason in it. The rest of each mail is only tested.
+- The sentence that tells a committee of an event doesn't depend on any debtor, sum or reason in it. The rest of each mail is only tested.
+- Each entry in the history uses one of its author's 2,000 changes for the day, and is refused when they've gone. Nothing makes a new mutation write its entries by that function.
+
+### Of who sees a case
+- A case opens for its accountant and for those who hold its seats, and for nobody else. What its debts, instructions, lines, offers, proposals, answers and history say can't be read any other way.
+- Its name, its seats, how many rows it has, and which offers and proposals the accountant has ended aren't guarded like that. Only a test would catch a new query that gave those away.
+- Each of the nine queries that take a case's id gives anyone else the same refusal, whether or not the case exists, unless the store itself refuses the read, as when it's too busy. This says nothing of timing, of a query that panics, or of a new query until it's added to src/privacy.stet.
 
 ## What's checked at run time
 - On every change: a new seat has no instructions, lines or answers left over from an old one, a new debtor or amount ends any proposal to close that debt, and only staff set someone else's name.
