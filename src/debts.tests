@@ -40,6 +40,15 @@ pub fn Cast.open_debt_tab(self, person: TestClient) -> BrowserTab {
   person.open_tab("/cases/{@case_id}/debts/{@debt_id}")
 }
 
+// A tab in another of the person's browsers, which is set to `language`.
+pub fn open_tab_in(language: Str, person: TestClient, address: Str, browser: Str) -> BrowserTab {
+  person.open_tab("/", browser: browser).close()
+  tab = test_tabs.open_blank_tab(browser: browser)
+  tab.set_language(language)
+  tab.visit(address)
+  tab
+}
+
 pub fn Cast.correcting(self, particulars: Particulars) -> calls.ExportCall<Particulars> {
   Server.debts.correct(@case_id, @debt_id, Edit.of(@file().particulars, particulars))
 }
@@ -169,10 +178,7 @@ test "separators aren't misread in a browser whose decimal mark is a comma"
     with scenarios, test_tabs {
   play(() => {
     cast = set_up_case()
-    cast.ann.open_tab("/", browser: "berlin").close()
-    tab = test_tabs.open_blank_tab(browser: "berlin")
-    tab.set_language("de")
-    tab.visit("/cases/{cast.case_id}/debts/{cast.debt_id}")
+    tab = open_tab_in("de", cast.ann, "/cases/{cast.case_id}/debts/{cast.debt_id}", "berlin")
     tab.click("More")
     tab.click("Edit the debt")
     tab.type(css("textarea"), "News")

@@ -6,7 +6,7 @@ import ../share/support { by, day, on }
 import ./acceptance { accepting }
 import ./account { joined, signed_in }
 import ./cases { open_case }
-import ./debts { Cast, owed_by, set_up_case }
+import ./debts { Cast, open_tab_in, owed_by, set_up_case }
 import ./general { banks_line, give_lines }
 import ./instructions { instruct }
 import ./main { play }
@@ -271,7 +271,7 @@ test "each change counts toward the daily limit, and a list that doesn't fit sav
 const list_field = "Debtors and amounts (GBP)"
 
 // An arrow stands for a tab.
-fn paste_into(tab: BrowserTab, list: Str) {
+pub fn paste_into(tab: BrowserTab, list: Str) {
   tab.click("Paste a list")
   tab.paste(list_field, list.replace("→", "\t"))
 }
@@ -282,7 +282,7 @@ fn open_pasted(cast: Cast, list: Str) -> BrowserTab {
   tab
 }
 
-fn rows_shown(tab: BrowserTab) -> List<Text> {
+pub fn rows_shown(tab: BrowserTab) -> List<Text> {
   tab.texts(css(".plan tbody td")).chunks(5).map(cells => cells.join(" | "))
 }
 
@@ -471,10 +471,7 @@ test "a pasted amount is read just as the field for a debt reads it" with scenar
   set_time_limit(2m)
   play(() => {
     cast = set_up_kestrel()
-    cast.ann.open_tab("/", browser: "abroad").close()
-    tab = test_tabs.open_blank_tab(browser: "abroad")
-    tab.set_language(each("en-GB", "de", "ar-EG"))
-    tab.visit("/cases/{cast.case_id}")
+    tab = open_tab_in(each("en-GB", "de", "ar-EG"), cast.ann, "/cases/{cast.case_id}", "abroad")
     amounts = "1,250|1.250|5,50|5.50|1,234.50|1.234,50|1 234|12,34,567|0,500|+5|1.5E+3|1,2e3|,5|٥٫٥|５０|£5,50|5,000 GBP"
     for i, typed in amounts.split('|').list() {
       tab.click("Enter a debt")

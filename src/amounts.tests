@@ -1,0 +1,101 @@
+// Amounts are read and written in one way, whatever the browser's language.
+import test_tabs { BrowserTab, css }
+import server/scenarios
+import ../share/coverage { up_to }
+import ../share/money { Currency }
+import ../share/support { by, on }
+import ./cases { NewCase }
+import ./debts { Cast, open_tab_in, set_up_case }
+import ./instructions { instruct }
+import ./main { play }
+import ./pastes { paste_into, rows_shown }
+import ./general
+
+with scenarios, test_tabs
+
+const languages: [Str] = ["en-GB", "de", "fr", "en-ZA"]
+
+fn address_of_debt(cast: Cast) -> Text { "/cases/{cast.case_id}/debts/{cast.debt_id}" }
+
+// Whether the form is stopped, with a message that shows how to write an amount.
+fn refuses(tab: BrowserTab, field: Str, typed: Str, button: Str) -> Bool {
+  tab.type(field, typed)
+  tab.click(button)
+  tab.texts(css(".field-error")) is [message] and message.contains(".50")
+}
+
+// Another of Ann's cases, which has nothing in it.
+fn case_in(cast: Cast, currency: Currency) -> Cast {
+  details = NewCase { company: "Cape Mills", reference: "", currency, time_zone: "UTC" }
+  Cast { ..cast, case_id: cast.ann.send(Server.cases.open(details)) }
+}
+
+test "a sum that a form filled in is refused once it has lost a digit" {
+  play(() => {
+    (cast, language) = (set_up_case(), each(languages))
+    office = open_tab_in(language, cast.ann, address_of_debt(cast), "office")
+    office.click("More")
+    office.click("Edit the debt")
+    expect office.value("Amount owed (GBP)") == "1,000"
+    expect refuses(office, "Amount owed (GBP)", "1,00", "Save")
+    expect cast.file().particulars.amount == 1_000
+
+    instruct(cast, cast.bo, [by(10_000, "2027-04-01")])
+    bank = open_tab_in(language, cast.bo, address_of_debt(cast), "bank")
+    bank.click("Change your instructions")
+    expect bank.value("Sum 1") == "10,000"
+    expect refuses(bank, "Sum 1", "10,00", "Save instructions")
+    bank.type("Sum 1", "12,000")
+    bank.click("Save instructions")
+    expect cast.file().committee[0].terms == [by(12_000, "2027-04-01")]
+  })
+}
+
+test "a line's limit and an installment take a point, and not a comma" {
+  play(() => {
+    (cast, language) = (set_up_case(), each(languages))
+    bank = open_tab_in(language, cast.bo, "/cases/{cast.case_id}/instructions", "bank")
+    bank.click("Give your lines")
+    bank.type("Percentage 1", "70")
+    bank.type("Months 1", "3")
+    expect refuses(bank, "Limit 1", "5,50", "Save lines")
+    bank.type("Limit 1", "5.50")
+    bank.click("Save lines")
+    expect cast.bo.send(Server.general.list(cast.case_id))[0].lines == [up_to(5.50, 70, 3)]
+
+    office = open_tab_in(language, cast.ann, "{address_of_debt(cast)}/new-offer", "office")
+    office.type("Date 1", "2027-04-01")
+    expect refuses(office, "Amount 1", "5,50", "Save the offer")
+    office.type("Amount 1", "5.50")
+    office.click("Save the offer")
+    expect cast.file().offers.map(it => it.schedule) == [[on(5.50, "2027-04-01")]]
+  })
+}
+
+test "a pasted amount has a point before its pence" {
+  play(() => {
+    cast = set_up_case()
+    tab = open_tab_in(each(languages), cast.ann, "/cases/{cast.case_id}", "office")
+    paste_into(tab, "Wren→1,250\nSwift→1,250.50\nTern→1250,50\nRook→1.250\nLark→75.005")
+    shown = rows_shown(tab)
+    expect shown[..2] == ["1 | Wren | £1,250 | New | ", "2 | Swift | £1,250.50 | New | "]
+    expect shown[2..].count(row => row.contains("Left out") and row.contains("1,250.50")) == 3
+  })
+}
+
+test "a debt in rand is shown with a point, and reads back in a field and in a paste" {
+  play(() => {
+    cast = case_in(set_up_case(), :zar).with_debt("Wren", 12_500.50)
+    tab = open_tab_in(each(languages), cast.ann, "/cases/{cast.case_id}", "office")
+    expect tab.texts(css(".stats dd"))[0] == "ZAR 12,500.50"
+
+    tab.click("Enter a debt")
+    tab.type("Debtor", "Swift")
+    tab.type("Amount owed (ZAR)", "ZAR\u{a0}12,500.50")
+    tab.click("Enter the debt")
+    tab.click("Debts")
+    tab.click("Paste a list")
+    tab.paste("Debtors and amounts (ZAR)", "Wren\tZAR\u{a0}12,500.50\nSwift\tR 12,500.50")
+    expect tab.is_visible("0 new, 0 changed, 2 the same, 0 left out")
+  })
+}
