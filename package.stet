@@ -15,6 +15,8 @@ limits site
   may connect to self
   // The server says what day it is in a case, since a browser may not know the case's time zone.
   nobody may use locale.local_date
+  // An amount has to mean the same to everyone, so none is written in the browser's language.
+  nobody may use locale.money, locale.money_minor, locale.number, locale.compact
 
 ui site/
 shared share/  // Both the server and the page may import these files, so anyone can read them.

@@ -2,12 +2,13 @@
 import test_tabs { BrowserTab, css }
 import server/scenarios
 import ../share/coverage { up_to }
-import ../share/money { Currency }
+import ../share/money { Amount, Currency }
 import ../share/support { by, on }
 import ./cases { NewCase }
 import ./debts { Cast, open_tab_in, set_up_case }
 import ./instructions { instruct }
 import ./main { play }
+import ./offers { offer }
 import ./pastes { paste_into, rows_shown }
 import ./general
 
@@ -97,5 +98,79 @@ test "a debt in rand is shown with a point, and reads back in a field and in a p
     tab.click("Paste a list")
     tab.paste("Debtors and amounts (ZAR)", "Wren\tZAR\u{a0}12,500.50\nSwift\tR 12,500.50")
     expect tab.is_visible("0 new, 0 changed, 2 the same, 0 left out")
+  })
+}
+
+// ## Any amount, in any browser
+
+table Key | text: Str {
+  digit   | "5"
+  pair    | "25"
+  triple  | "100"
+  comma   | ","
+  point   | "."
+  space   | " "
+  sign    | "£"
+}
+
+type Keys = List<Key> where 1 <= it.size <= 5
+type Entries = List<Keys> where 1 <= it.size <= 8
+
+// What an installment's field and a paste make of each text, as the page writes it.
+fn readings_in(language: Str, cast: Cast, texts: [Text]) -> (List<Text?>, List<Text?>) {
+  tab = open_tab_in(language, cast.ann, "{address_of_debt(cast)}/new-offer", language)
+  tab.type("Date 1", "2027-04-01")
+  in_field = texts.map(typed => {
+    tab.type("Amount 1", typed)
+    tab.texts(css(".offer-total strong")).first().map(total => Text(total.cut_text(" on ").0))
+  })
+
+  tab.click("Cancel")
+  tab.click("Debts")
+  tab.click("Paste a list")
+  tab.paste(
+    css(".paste textarea"),
+    List.filled_by(texts.size, i => Text("Debtor {i}\t{texts[i]}\n")).join(""),
+  )
+
+  rows = tab.texts(css(".plan tbody td")).chunks(5)
+  in_paste = rows.map(cells => if cells[3] == "New" { some(Text(cells[2])) } else { none })
+  tab.close()
+  (in_field, in_paste)
+}
+
+test "a field and a paste in any browser read just what a British field does" (entries: Entries) {
+  set_time_limit(2m)
+  play(() => {
+    cast = set_up_case()
+    texts = entries.map(keys => keys.map(key => Text(key.text)).join(""))
+    (british, _) = readings_in("en-GB", cast, texts)
+    for language in ["en-US", "de", "en-ZA"] {
+      expect readings_in(language, cast, texts) == (british, british)
+    }
+  })
+}
+
+test "any sum is written alike in every browser, and reads back" (sum: Amount, currency: Currency) {
+  set_time_limit(2m)
+  play(() => {
+    cast = case_in(set_up_case(), currency).with_debt("Wren", sum)
+    _ = offer(cast, [on(sum, "2027-04-01")])
+    written = ["en-GB", "en-IN", "en-ZA"].map(language => {
+      tab = open_tab_in(language, cast.ann, address_of_debt(cast), "reading {language}")
+      axis = tab.texts(css(".level span"))
+      tab.click("More")
+      tab.click("Edit the debt")
+      in_form = tab.value("Amount owed ({currency.code})")
+      in_table = copy tab.texts(css(".installments tbody td"))[1]
+      tab.close()
+      (in_table, in_form, axis)
+    })
+
+    expect written.all(it => it == written[0])
+    (in_table, in_form, _) = written[0]
+    expect in_form.replace(",", "") == "{sum}".replace(".00", "") and in_table.ends_with(in_form)
+    both: List<Text?> = [in_table, in_table]
+    expect readings_in("de", cast, [in_table, in_form]) == (both, both)
   })
 }
