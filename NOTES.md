@@ -17,6 +17,9 @@ The ticket that brought in pasting is silent on these. Each has the answer that 
 - A new creditor's name has no line break or other control character, and no name adds a line to a mail.
 - Only a member changes their own instructions or lines, excludes a debt from their lines, or goes back to them. The accountant can't, and nor can another member or an admin.
 
+### Amounts
+- An amount means the same in every browser, in any field and in a paste, and any that the page writes in full reads back as the same sum. It has a point before the pence, and commas only between its thousands, so "5,50" is refused everywhere.
+
 ### Proposals
 - While no member holds a seat, the accountant appoints, removes and closes debts alone. That's so again if every seated member resigns, even for a debt that has had instructions.
 - Once anyone is seated, nobody is appointed or removed, and no debt that has ever had instructions, or that a line covers, is closed, except by carrying out a proposal to which more than half of the seated members agree at that moment. A member who faces removal is one of those. A seat that hasn't been taken isn't.
@@ -64,7 +67,7 @@ The ticket that brought in pasting is silent on these. Each has the answer that 
 - A member can exclude a debt while it waits, and before they have any lines. Saving the form for a debt with no sums does the same. Going back to their lines drops their own sums and comment there.
 - Before saving their lines, a member sees how many open debts those would cover, and their total. Debts that are still waiting are counted apart.
 - Each change to a member's lines is one history entry, with the lines. It isn't mailed, and nor is excluding a debt or going back.
-- An amount can be typed with the case's own currency sign or code, before or after it, and no other. With a sign, its decimal mark is a point, as the page writes it, whatever the browser's language. A saved amount is shown with separators.
+- An amount can be typed with the case's own currency sign or code, before or after it, and no other. It's written as a British browser would, as in US$1,250.50 or ZAR 1,250.50. Its field gets a phone's whole keyboard, since the number pad may have no point. Dates still follow the browser.
 - While a debt waits, its screens show the lines that will cover it, marked as not counting yet. A disabled member's aren't shown there.
 - A pasted list has up to 500 rows, including those that are left out, and a longer one is refused whole. Each is a debtor, a tab and an amount, written as in any amount field. Blank rows, empty cells at a row's end, spaces around either part and the quotes that a spreadsheet puts round a cell are ignored. A debtor counts as pasted twice even if one of their rows can't be used.
 - A member's comment is only for people to read, and makes no difference to the count.

@@ -11,6 +11,9 @@ It has five limits:
 - **If half of the seated members are disabled or never answer, no proposal can pass,** not even one to remove them. The case waits until they answer or resign.
 - **The accountant can write a debt off alone while no line covers it.** That's so for its first 7 days, for 7 more each time that they change its debtor or amount, and always if it's above every line's limit. A committee that relies on its lines has no say, and is only mailed afterward. A member can prevent that by giving instructions on the debt, or excluding it.
 
+The rules for reading what's typed or pasted are simple on purpose, so check what the page shows before you save:
+- **Amounts are British in every browser.** "5,50", "1.250" and "1 250" are refused, so a ledger that's written that way has to be converted first. "1,250" is always 1250, even from someone who meant 1.25. The chart's axis is shortened, as in "£1.5K", which can't be typed in, and nor can a total of zero or of a trillion or more.
+
 ## Starting it
 
     stet run --watch    # serves it at http://127.0.0.1:8081, and needs Node 22.15 or later
@@ -94,7 +97,8 @@ These start from the rows as the page has read them. Splitting the text into row
 - That an appointment is refused when it's proposed if it would be refused then, and how many proposals await a member.
 - That nothing another person does to an open debt stops a member from withdrawing their sums.
 - Who is mailed about each kind of change, and every word of that mail.
-- All that the page shows, including the totals, which debts need instructions, the lines that don't count yet, how many a member's lines would cover, the chart and the history's sentences. Also how a typed or pasted amount is read, and accounts. Stet has no function for what its fields do, so a test compares a paste with the field, in three languages.
+- All that the page shows, including the totals, which debts need instructions, the lines that don't count yet, how many a member's lines would cover, the chart and the history's sentences. Also accounts.
+- That an amount is read and written alike in every browser, and reads back. Fields and pastes share one reader, and tests try drawn texts and sums in several languages. The compiler refuses a page that calls Stet's functions for writing a number in the browser's language.
 
 ## Finding your way
 - share/support.stet counts an offer's support, and share/agreement.stet a proposal's, for both the server and the page. share/coverage.stet turns a line into a sum, and `sums_of` in src/state.stet says which lines count.

@@ -22,7 +22,8 @@ fn address_of_debt(cast: Cast) -> Text { "/cases/{cast.case_id}/debts/{cast.debt
 fn refuses(tab: BrowserTab, field: Str, typed: Str, button: Str) -> Bool {
   tab.type(field, typed)
   tab.click(button)
-  tab.texts(css(".field-error")) is [message] and message.contains(".50")
+  tab.texts(css(".field-error"))
+    == ["Write an amount like 1,250.50, with up to two digits after the point."]
 }
 
 // Another of Ann's cases, which has nothing in it.
@@ -38,6 +39,9 @@ test "a sum that a form filled in is refused once it has lost a digit" {
     office.click("More")
     office.click("Edit the debt")
     expect office.value("Amount owed (GBP)") == "1,000"
+
+    // A phone then shows its whole keyboard, which has the point.
+    expect office.attribute("Amount owed (GBP)", "inputmode") is none
     expect refuses(office, "Amount owed (GBP)", "1,00", "Save")
     expect cast.file().particulars.amount == 1_000
 

@@ -190,6 +190,9 @@ test "separators aren't misread in a browser whose decimal mark is a comma"
     tab.click("Edit the debt")
     tab.type("Amount owed (GBP)", "5,50")
     tab.click("Save")
+    expect cast.file().particulars.amount == 1_000
+    tab.type("Amount owed (GBP)", "5.50")
+    tab.click("Save")
     expect cast.file().particulars.amount == 5.50
   })
 }

@@ -286,7 +286,7 @@ pub fn rows_shown(tab: BrowserTab) -> List<Text> {
   tab.texts(css(".plan tbody td")).chunks(5).map(cells => cells.join(" | "))
 }
 
-const not_an_amount = "That isn't an amount in GBP above zero, and under a trillion."
+const not_an_amount = "That isn't an amount in GBP above zero, and under a trillion. Write an amount like 1,250.50, with up to two digits after the point."
 
 test "the accountant pastes a list, sees what it would do, and saves it" with scenarios, test_tabs {
   play(() => {

@@ -1,21 +1,27 @@
 // The field for a sum of money, which reads and shows one as the rest of the page writes it.
 import decimal
 import editing { Draft }
-import locale
 import unicode
 import ../../share/money { Amount, Currency, Money }
 import ./wording
 
-// Stet reads a number by itself, in the person's own digits. This steps in when there's a sign.
+pub const how_to_write = "Write an amount like 1,250.50, with up to two digits after the point."
+
+// Stet reads a tied number in the browser's language, so this replaces its reading and its message.
+// There's no `inputmode`, since a phone's decimal keypad may have a comma and no point.
 pub view AmountInput(currency: Currency, edit amount: Draft<Amount>, ...input) {
+  live is_unreadable = not @amount.text().is_blank() and read_sum(@amount.text(), currency) is none
+
   <input
-    inputmode="decimal"
     required
     value={edit @amount}
+    form-problem={if @is_unreadable { how_to_write }}
     on.input={
       typed = copy @amount.text()
-      if without_sign(typed, currency) is some(plain) {
-        editing.enter(edit @amount, plain, shown: typed)
+      if read_sum(typed, currency) is some(sum) {
+        editing.enter(edit @amount, "{sum}", shown: typed)
+      } else if not typed.is_blank() {
+        editing.enter_invalid(edit @amount, typed)
       }
     }
     ...
@@ -33,33 +39,47 @@ pub view AmountField(label: Str, currency: Currency, edit amount: Draft<Amount>,
 // Call this in a draft's preset, so that the form doesn't take it for an edit.
 pub fn add_separators(edit amount: Draft<Amount>) {
   sum = amount.value() else return
-  shown = locale.number(sum, decimals: wording.decimals_for(sum))
-  editing.enter(edit amount, "{sum}", shown: shown)
+  editing.enter(edit amount, "{sum}", shown: wording.format_figure(sum))
 }
-
-// The mark that the browser's language has. A field takes a point in any language.
-pub type DecimalMark = point | comma
 
 // Reads an amount that isn't in a field, as a field would.
-pub fn read_amount(typed: Str, currency: Currency, mark: DecimalMark) -> Amount? {
-  plain = without_sign(typed, currency) else try respelled(unicode.trim(typed), mark)
-  Amount.of(Money.units(try decimal.read_entered(plain, 2)))
+pub fn read_amount(typed: Str, currency: Currency) -> Amount? {
+  Amount.of(try read_sum(typed, currency))
 }
 
-// Stet does this for a field, but has no function for it. "٫" is the Arabic decimal mark.
-fn respelled(number: Str, mark: DecimalMark) -> Text? {
+// This may be out of an amount's range, for which a field has a message of its own.
+fn read_sum(typed: Str, currency: Currency) -> Money? {
+  text = unicode.trim(typed)
+  for sign in [Text(currency.code)] + signs_of(currency) {
+    number = text.strip_prefix(sign) else text.strip_suffix(sign) else continue
+    if read_number(number) is some(sum) { return sum }
+  }
+
+  read_number(respelled(text))
+}
+
+fn read_number(typed: Str) -> Money? {
+  number = unicode.trim(typed)
+  if not is_well_grouped(number) { return none }
+  Money.units(try decimal.read_entered(number.replace(",", ""), 2))
+}
+
+// Turns other scripts' digits and points into plain ones, and drops marks of the text's direction.
+fn respelled(number: Str) -> Text {
   var plain = ""
-  for char in number.replace("٫", ".").chars {
-    if unicode.digit_value(char) is some(digit) {
-      plain.add("{digit}")
-    } else {
-      plain.push_char(char)
+  for char in number.chars {
+    match char {
+      '\u{200e}' | '\u{200f}' | '\u{61c}' => {}
+      '٫' | '．' => plain.push('.')
+      else => if unicode.digit_value(char) is some(digit) {
+        plain.add("{digit}")
+      } else {
+        plain.push_char(char)
+      }
     }
   }
 
-  if mark is :comma { return plain.replace(",", ".") }
-  is_scientific = plain.has(',') and plain.lower_ascii().has('e')
-  if is_well_grouped(plain) and not is_scientific { plain.replace(",", "") } else { none }
+  plain
 }
 
 // Each list has the sign that the page writes, and those that are used at home.
@@ -79,28 +99,18 @@ fn signs_of(currency: Currency) -> List<Text> {
   }
 }
 
-// Turns "£5,000" into "5000". It's none unless that's an amount with the currency's sign or code.
-fn without_sign(typed: Str, currency: Currency) -> Text? {
-  text = unicode.trim(typed)
-  for sign in [Text(currency.code)] + signs_of(currency) {
-    number = unicode.trim(text.strip_prefix(sign) else text.strip_suffix(sign) else continue)
-    plain = number.replace(",", "")
-    if is_well_grouped(number) and decimal.read_entered(plain, 2) is not none { return plain }
-  }
-
-  none
-}
-
 // A comma anywhere else may be a slip or a decimal mark, so "5,00" isn't taken for 500. India has
 // groups of two, as in "12,34,567".
 fn is_well_grouped(number: Str) -> Bool {
-  (whole, fraction) = number.cut('.')
-  if fraction?.has(',') == true { return false }
-  groups = whole.split(',').list()
-  if groups.size < 2 { return true }
-  (first, middle, last) = (groups[0], groups[1..groups.size - 1], groups[groups.size - 1])
-  1 <= first.size <= 3
-    and not first.starts_with("0")
-    and last.size == 3
-    and (middle.all(it => it.size == 3) or middle.all(it => it.size == 2))
+  unsigned = number.strip_prefix("+") else number.strip_prefix("-") else number
+  (whole, rest) = unicode.split_prefix_where(unsigned, char => char is '0'..='9' | ',')
+  if rest.has(',') { return false }
+  sizes = whole.split(',').list().map(group => group.size)
+  if sizes.size < 2 { return true }
+  (first, later) = (sizes[0], sizes[1..])
+  1 <= first <= 3
+    and not whole.starts_with("0")
+    and later.last() == 3
+    and later.min() is some(2 | 3)
+    and later == later.sorted()
 }

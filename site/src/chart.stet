@@ -4,7 +4,7 @@ import time
 import ../../share/money { Amount, Currency, Money }
 import ../../share/support { Position, Schedule, Term }
 import ./plot { Frame }
-import ./wording { format_money, format_term }
+import ./wording { format_money, format_round_sum, format_term }
 
 pub view Chart(
   owed: Amount,
@@ -64,7 +64,7 @@ fn frame_for(owed: Amount, terms: [Term], offer: Schedule?, today: time.Date) ->
 view Axes(frame: Frame, currency: Currency) {
   for i, level in frame.levels() key i {
     <div class="level" style.bottom="{frame.y(level).round_to(2)}%" aria-hidden="true">
-      <span>{locale.money(level, currency.code, compact: true)}</span>
+      <span>{format_round_sum(level, currency)}</span>
     </div>
   }
   for i, month in frame.months() key i {

@@ -1,19 +1,16 @@
 // The accountant pastes a list of debts, and sees what each row would do before saving it.
-import browser
 import calls
 import widgets/toasts
 import ../../share/pasting { Rows, max_rows }
 import ../../src/cases { CaseInfo }
 import ../../src/pastes { Plan }
-import ./amount_field { DecimalMark }
 import ./layout { FormButtons, FormDialog }
 import ./pasted_rows { read_rows }
 import ./plan_table { Kind, PlanTable, kind_of }
 
 pub view PasteForm(case: CaseInfo, on.close) {
   var text = ""
-  var mark = browsers_decimal_mark()
-  live found = read_rows(@text, case.currency, @mark)
+  live found = read_rows(@text, case.currency)
 
   <FormDialog title="Paste a list of debts" on.close={on.close()}>
     <div class="stack paste">
@@ -37,11 +34,6 @@ pub view PasteForm(case: CaseInfo, on.close) {
       }
     </div>
   </FormDialog>
-}
-
-// `locale.decimal_mark` goes by the page's language, and a field by the browser's.
-fn browsers_decimal_mark() -> DecimalMark {
-  if NumberFormat(navigator.language).format(0.5).has(',') { :comma } else { :point }
 }
 
 view Preview(case: CaseInfo, pasted: Rows, on.close) {

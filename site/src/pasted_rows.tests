@@ -1,7 +1,7 @@
 import ../../share/money { Amount }
 
 fn read(text: Str) -> List<(Int, Text, Figure)> {
-  read_rows(text, :gbp, :point).map(row => (row.number, row.debtor, row.figure))
+  read_rows(text, :gbp).map(row => (row.number, row.debtor, row.figure))
 }
 
 test "blank rows, spaces and empty cells at a row's end are ignored" {

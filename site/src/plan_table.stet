@@ -3,6 +3,7 @@ import fields
 import extra/data_table
 import ../../share/money { Currency }
 import ../../src/pastes { Effect, Obstacle, Plan, Step }
+import ./amount_field { how_to_write }
 import ./wording { format_money }
 
 pub table Kind | label: Str | tone: Literal {
@@ -73,7 +74,7 @@ fn reason_for(obstacle: Obstacle, currency: Currency) -> Text {
     :broken_name => "The name has a line break or a tab in it."
     :no_amount => "It has no amount after a tab."
     :unreadable_amount =>
-      "That isn't an amount in {currency.code} above zero, and under a trillion."
+      "That isn't an amount in {currency.code} above zero, and under a trillion. {how_to_write}"
     :several_amounts => "It has more than two columns."
     :pasted_twice => "This debtor is in the list more than once."
     :several_debts => "This debtor has several debts in the case."

@@ -1,17 +1,43 @@
-// How sums and dates are written, so that every screen agrees.
+// How sums and dates are written, so that every screen agrees. Sums are the same in any language.
 import locale
-import messages
 import ../../share/coverage { GeneralLine }
 import ../../share/money { Amount, Currency, Money }
 import ../../share/support { Schedule, Term }
 
-pub fn format_money(sum: Money, currency: Currency) -> Text {
-  locale.money(sum, currency.code, decimals: decimals_for(sum))
+// What a British browser writes before a sum. A code is followed by a no-break space.
+table sign_of(currency: Currency) -> Str {
+  :gbp => "£"
+  :eur => "€"
+  :usd => "US$"
+  :aud => "A$"
+  :cad => "CA$"
+  :chf => "CHF\u{a0}"
+  :hkd => "HK$"
+  :inr => "₹"
+  :nzd => "NZ$"
+  :sgd => "SGD\u{a0}"
+  :zar => "ZAR\u{a0}"
 }
 
-// Leaves out the decimals of a whole sum.
-pub fn decimals_for(sum: Money) -> messages.Decimals {
-  if sum.units % 100 == 0 { 0 } else { 2 }
+pub fn format_money(sum: Money, currency: Currency) -> Text {
+  "{sign_of(currency)}{format_figure(sum)}"
+}
+
+// As in "1,250.50". It leaves out the decimals of a whole sum.
+pub fn format_figure(sum: Money) -> Text {
+  if sum.units % 100 == 0 { (sum.units / 100).with_commas() } else { sum.text().with_commas() }
+}
+
+// As in "£1.5K". It's for a round sum, such as one on a chart's axis, since it keeps one decimal.
+pub fn format_round_sum(sum: Money, currency: Currency) -> Text {
+  var tenths = sum.units / 10, power = 0
+  while tenths >= 10_000 and power < 4 {
+    tenths /= 1_000
+    power += 1
+  }
+
+  figure = "{tenths / 10}.{tenths % 10}".replace(".0", "")
+  "{sign_of(currency)}{figure}{["", "K", "M", "B", "T"][power]}"
 }
 
 pub fn format_total(total: Money?, currency: Currency) -> Text {
