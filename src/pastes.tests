@@ -288,6 +288,8 @@ pub fn rows_shown(tab: BrowserTab) -> List<Text> {
 
 const not_an_amount = "That isn't an amount in GBP above zero, and under a trillion. Write an amount like 1,250.50, with up to two digits after the point."
 
+const unpaired = "It has a quotation mark without its pair."
+
 test "the accountant pastes a list, sees what it would do, and saves it" with scenarios, test_tabs {
   play(() => {
     cast = set_up_kestrel()
@@ -353,6 +355,50 @@ test "each row that's left out has its reason" with scenarios, test_tabs {
     ]
     tab.click("Save the list")
     expect debts_in(cast) == ["Kestrel 1000.00", "Dove 1.00", "Dove 1.00", "Finch 75.00"]
+  })
+}
+
+test "two ditto marks don't swallow the rows between them" with scenarios, test_tabs {
+  play(() => {
+    cast = set_up_kestrel()
+    between = List.filled_by(600, i => Text("Debtor {i}→1\n")).join("")
+    tab = open_pasted(cast, "Osprey→100\n\"→200\n{between}\"→400\nKestrel→50")
+    expect tab.is_visible("This list has 604 rows. Paste up to 500 at a time.")
+    expect tab.is_disabled("Save the list")
+
+    tab.click("Cancel")
+    paste_into(tab, "Osprey→100\n\"→200\nKestrel→1,400\nHeron→300\n\"→400\nKestrel→50")
+    expect rows_shown(tab) == [
+      "1 | Osprey | £100 | New | ",
+      "2 | \" | 200 | Left out | {unpaired}",
+      "3 | Kestrel | £1,400 | Left out | This debtor is in the list more than once.",
+      "4 | Heron | £300 | New | ",
+      "5 | \" | 400 | Left out | {unpaired}",
+      "6 | Kestrel | £50 | Left out | This debtor is in the list more than once.",
+    ]
+    tab.click("Save the list")
+    expect tab.texts(css(".stats dd"))[..2] == ["£1,400", "3 open debts"]
+    expect debts_in(cast) == ["Kestrel 1000.00", "Osprey 100.00", "Heron 300.00"]
+  })
+}
+
+test "a line with quotation marks does the same in a list as it does alone"
+    with scenarios, test_tabs {
+  play(() => {
+    lines: [(Str, Text)] = [
+      (`"Mill Lane`, `"Mill Lane |  | Left out | ` + unpaired),
+      (`Bakery"→200`, `Bakery" | 200 | Left out | ` + unpaired),
+      (`The "Crown"→100`, `The "Crown" | £100 | New | `),
+      (`"Kestrel"→1,250`, `Kestrel | £1,250 | Changed | From £1,000`),
+      (`Pipes 12"→400`, `Pipes 12" | 400 | Left out | ` + unpaired),
+    ]
+    tab = open_pasted(set_up_kestrel(), lines.map(it => Text(it.0)).join("\n"))
+    expect rows_shown(tab) == List.filled_by(5, i => Text("{i + 1} | {lines[i].1}"))
+    for (line, shown) in lines {
+      tab.click("Cancel")
+      paste_into(tab, line)
+      expect rows_shown(tab) == ["1 | {shown}"]
+    }
   })
 }
 
