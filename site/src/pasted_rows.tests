@@ -32,3 +32,32 @@ test "any amounts that are pasted read back" (sums: List<Amount>) {
   text = sums.map(sum => Text("Lark\t{sum.text().with_commas()}\r\n")).join("")
   expect read(text).map(row => row.2) == sums.map(sum => Figure.amount(sum))
 }
+
+table Piece | text: Str {
+  name      | "Lark"
+  figure    | "1,250"
+  quote     | "\""
+  tab       | "\t"
+  space     | " "
+}
+
+test "each line that isn't blank is one row, whatever the others say" (drawn: List<List<Piece>>) {
+  lines = drawn.map(pieces => pieces.map(piece => Text(piece.text)).join(""))
+  var expected = List<(Int, Text, Figure)>()
+  for i, line in lines {
+    if line.is_blank() { continue }
+    [(_, debtor, figure)] = read(line) else panic("a line is one row")
+    if line.bytes.count(byte => byte == '"') % 2 == 1 { expect figure is not :amount(_) }
+    expected.push((i + 1, debtor, figure))
+  }
+
+  expect read(lines.join(each("\n", "\r\n"))) == expected
+}
+
+test "the quotes round either cell are ignored, whatever the other has" (sum: Amount) {
+  debtor = each("Lark", `The "Crown"`, `"Swan" Inn`)
+  debtor_cell = each(Text(debtor), "\"{debtor.replace("\"", "\"\"")}\"")
+  amount_cell = each(Text("{sum}"), "\"{sum}\"")
+  space = each("", " ")
+  expect read("{space}{debtor_cell}{space}\t{space}{amount_cell}") == [(1, debtor, :amount(sum))]
+}
