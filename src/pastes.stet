@@ -21,6 +21,7 @@ pub type Obstacle =
   | no_amount
   | unreadable_amount
   | several_amounts
+  | unpaired_quote
   | pasted_twice
   | several_debts
   | settled
@@ -212,6 +213,7 @@ fn effect_of(
     :missing => return :left_out(:no_amount)
     :unreadable(_) => return :left_out(:unreadable_amount)
     :several => return :left_out(:several_amounts)
+    :unpaired_quote(_) => return :left_out(:unpaired_quote)
   }
 
   if names.count(other => other == name) > 1 { return :left_out(:pasted_twice) }

@@ -69,7 +69,14 @@ test "a row is new, changed or the same, whatever its capitals" with scenarios {
 
 test "a debtor is pasted twice even if the rows agree, or one can't be used" with scenarios {
   play(() => {
-    figure: Figure = each(:amount(10), :amount(20), :missing, :unreadable("ten"), :several)
+    figure: Figure = each(
+      :amount(10),
+      :amount(20),
+      :missing,
+      :unreadable("ten"),
+      :several,
+      :unpaired_quote("10\""),
+    )
     pasted: Rows = [
       Row { number: 1, debtor: "Lark", figure: :amount(10) },
       Row { number: 2, debtor: "lark", figure },
@@ -100,7 +107,7 @@ test "a row that would change a debt that's fixed, settled or closed is left out
     expect effects(cast, rows_of(debtors.map(debtor => (debtor, Amount(1_000)))))
       == [:same, :same, :same, :same, :left_out(:several_debts)]
 
-    tab = open_pasted(cast, "Kestrel→1\nOsprey→1\nRaven→1\nSwift→1\n\"Mill\nLane\"→1")
+    tab = open_pasted(cast, "Kestrel→1\nOsprey→1\nRaven→1\nSwift→1\n\"Mill→Lane\"→1")
     expect rows_shown(tab).map(row => Text(row.cut_last('|').1 else "")) == [
       " A member's general instructions cover this debt, so its amount can't change.",
       " The committee has given instructions on this debt, so its amount can't change.",

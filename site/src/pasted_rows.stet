@@ -5,17 +5,42 @@ import ../../share/money { Currency }
 import ../../share/pasting { Figure, Row }
 import ./amount_field { read_amount }
 
-// Gives every row that isn't blank, whether or not it can be used.
+// Gives a row for every line that isn't blank, whether or not it can be used.
 pub fn read_rows(text: Str, currency: Currency) -> List<Row> {
   var found = List<Row>()
-  for i, untrimmed in clipboard_text.read(text) {
-    cells = untrimmed.map(cell => Text(unicode.trim(cell)))
-    last = cells.find_last_where(cell => not cell.is_empty()) else continue
-    figure = figure_in(cells[1..last + 1], currency)
-    found.push(Row { number: i + 1, debtor: cells[0], figure })
+  for i, line in text.lines() {
+    if not unicode.trim(line).is_empty() { found.push(read_row(i + 1, line, currency)) }
   }
 
   found
+}
+
+fn read_row(number: Int, line: Str, currency: Currency) -> Row {
+  cells = cells_in(line)
+  last = cells.find_last_where(cell => not cell.is_empty()) else 0
+  figure: Figure = if has_unpaired_quote(line) {
+    :unpaired_quote(cells[1..last + 1].join(" "))
+  } else {
+    figure_in(cells[1..last + 1], currency)
+  }
+
+  Row { number, debtor: cells[0], figure }
+}
+
+fn has_unpaired_quote(text: Str) -> Bool { text.bytes.count(byte => byte == '"') % 2 == 1 }
+
+// Stet's reader is given one cell at a time, since a quotation mark that isn't a spreadsheet's
+// makes it leave the quotes on every cell.
+fn cells_in(line: Str) -> List<Text> {
+  var written = List<Text>(), is_in_quotes = false
+  for part in line.split('\t') {
+    if is_in_quotes { written[written.size - 1].add("\t{part}") } else { written.push(part) }
+    if has_unpaired_quote(part) { is_in_quotes = not is_in_quotes }
+  }
+
+  written
+    .flat_map(cell => clipboard_text.read(unicode.trim(cell))[0])
+    .map(cell => Text(unicode.trim(cell)))
 }
 
 fn figure_in(cells: [Text], currency: Currency) -> Figure {

@@ -23,9 +23,13 @@ test "a row that isn't a debtor, a tab and an amount is kept, to be shown with i
 }
 
 test "a spreadsheet's quotes are taken off, and a stray one doesn't swallow other rows" {
-  expect read("\"The \"\"Swan\"\"\"\t1\n\"Mill\nLane\"\t2")
-    == [(1, "The \"Swan\"", :amount(1)), (2, "Mill\nLane", :amount(2))]
-  expect read("\"Swan\t1\nMill\t2") == [(1, "\"Swan", :amount(1)), (2, "Mill", :amount(2))]
+  expect read("\"The \"\"Swan\"\"\"\t1\n\"Mill\tLane\"\t2\n\"\"")
+    == [(1, "The \"Swan\"", :amount(1)), (2, "Mill\tLane", :amount(2)), (3, "", :missing)]
+  expect read("\"Swan\t1\nMill\t2\n\"Lark\"\t3\"") == [
+    (1, "\"Swan", :unpaired_quote("1")),
+    (2, "Mill", :amount(2)),
+    (3, "Lark", :unpaired_quote("3\"")),
+  ]
 }
 
 test "any amounts that are pasted read back" (sums: List<Amount>) {

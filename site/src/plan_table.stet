@@ -55,7 +55,7 @@ fn line_for(step: Step, currency: Currency) -> PlanLine {
     debtor: step.row.debtor,
     amount: match step.row.figure {
       :amount(sum) => format_money(sum, currency)
-      :unreadable(typed) => typed
+      :unreadable(typed) | :unpaired_quote(typed) => typed
       :missing | :several => ""
     },
     kind: kind_of(step.effect),
@@ -76,6 +76,7 @@ fn reason_for(obstacle: Obstacle, currency: Currency) -> Text {
     :unreadable_amount =>
       "That isn't an amount in {currency.code} above zero, and under a trillion. {how_to_write}"
     :several_amounts => "It has more than two columns."
+    :unpaired_quote => "It has a quotation mark without its pair."
     :pasted_twice => "This debtor is in the list more than once."
     :several_debts => "This debtor has several debts in the case."
     :settled => "This debt has been settled, so its amount can't change."
