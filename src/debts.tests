@@ -1,12 +1,13 @@
 import test_tabs { BrowserTab, css }
 import server/scenarios { TestClient, wait }
 import ../share/money { Amount }
-import ../share/support { day }
+import ../share/support { day, on }
 import ./account { joined }
 import ./cases { open_case }
 import ./committee { seated }
 import ./files { DebtFile }
 import ./main { play }
+import ./offers { offer }
 import ./rows { Name }
 
 // Ann is the accountant. Bo sits for Bank, Cy for Dyers and Di for Haulage. Kestrel owes 1,000.
@@ -111,6 +112,23 @@ test "a debt waits 7 of the case's days, and again if its debtor or amount chang
   })
 }
 
+const withdraw_first =
+  "Withdraw this debt's offers first, since they were made in its debtor's name."
+
+test "any change to a debtor is refused while any of their offers stands" with scenarios {
+  play(() => {
+    cast = set_up_case()
+    for _ in 0..2 { _ = offer(cast, [on(600, "2027-03-02")]) }
+    cast.ann.send(Server.offers.withdraw(cast.case_id, cast.debt_id, each(1, 2)))
+    for changed in [owed_by("Swift", 5), owed_by("KESTREL", 1_000), owed_by("Kestrel ", 1_000)] {
+      expect cast.ann.send(cast.correcting(changed)) fails e and e.message == withdraw_first
+    }
+
+    heron = cast.with_debt("Heron", 300)
+    expect heron.ann.send(heron.correcting(owed_by("Swift", 300))).debtor == "Swift"
+  })
+}
+
 // ## Through the page
 
 test "the accountant enters a debt, corrects it and closes it" with scenarios, test_tabs {
@@ -147,6 +165,38 @@ test "the accountant enters a debt, corrects it and closes it" with scenarios, t
       "ann entered a debt of £48,200.50 from Kestrel.",
       "ann opened the case.",
     ]
+  })
+}
+
+test "a debtor can't change until their offer is withdrawn, even once its date has passed"
+    with scenarios, test_tabs {
+  play(() => {
+    cast = set_up_case()
+    tab = cast.open_debt_tab(cast.ann)
+    tab.click("More")
+    tab.click("Edit the debt")
+    tab.type("Debtor", "Swift")
+    _ = offer(cast, [on(600, "2027-03-02")])
+    wait(each(0s, 5s, 48h))
+    tab.click("Save")
+    expect cast.file().particulars.debtor == "Kestrel"
+    expect tab.texts(css(".field-error")) == [withdraw_first]
+
+    tab.type("Debtor", "Kestrel")
+    tab.type("Amount owed (GBP)", "1,100")
+    tab.click("Save")
+    expect cast.file().particulars == owed_by("Kestrel", 1_100)
+    annotated = Particulars { ..owed_by("Kestrel", 1_100), background: "News" }
+    expect cast.ann.send(cast.correcting(annotated)) == annotated
+
+    wait(5s)
+    tab.click("Withdraw")
+    tab.click("Withdraw the offer")
+    tab.click("More")
+    tab.click("Edit the debt")
+    tab.type("Debtor", "Swift")
+    tab.click("Save")
+    expect cast.file().particulars == Particulars { ..annotated, debtor: "Swift" }
   })
 }
 
