@@ -176,6 +176,15 @@ pub fn offers_are_the_accountants(
     })
 }
 
+// An offer doesn't say who made it, so it would be accepted in the new debtor's name.
+pub fn offers_keep_their_debtor(before: State, after: State, reader_for: ReaderFor) -> Bool {
+  after.debts.all_changes(before.debts, ((case_id, debt_id), old_row, new_row) => {
+    was = opened(old_row, reader_for(case_id))?.particulars else return true
+    opened(new_row, reader_for(case_id))?.particulars.debtor == was.debtor
+      or before.offers.all().under((case_id, debt_id)).keys().all(key => before.withdrawals.has(key))
+  })
+}
+
 pub fn settlements_have_authority(
   before: State,
   after: State,

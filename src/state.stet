@@ -188,6 +188,12 @@ pub State is saved_state.Stored {
     )
     proved require kept_offers
 
+    kept_debtors = tx.keeps_rule(
+      "a debtor doesn't change until their offers are withdrawn",
+      rules.offers_keep_their_debtor(before, after, private_rows.read_as),
+    )
+    proved require kept_debtors
+
     kept_majority = tx.keeps_rule(
       "a settlement needs a majority of the whole committee",
       rules.settlements_have_authority(before, after, tx.members, tx.now, private_rows.read_as),

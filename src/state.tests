@@ -106,6 +106,7 @@ const particulars_rule =
 const instructions_rule = "only a member changes their own instructions"
 const lines_rule = "only a member changes their own lines"
 const offer_rule = "only the accountant enters or withdraws an offer"
+const debtor_rule = "a debtor doesn't change until their offers are withdrawn"
 const majority_rule = "a settlement needs a majority of the whole committee"
 const fresh_rule = "a new seat starts with no instructions, lines or answers"
 const dates_rule = "instructions and offers aren't backdated"
@@ -320,6 +321,26 @@ test "only the accountant enters or withdraws an offer" {
 
 pub fn withdraw_offer(edit current: State) {
   current.withdrawals.put(("mill", "kestrel", 1), Moment.epoch())
+}
+
+fn refusal_to_correct(before: State, particulars: rows.Particulars) -> Text? {
+  refusal("ann", before: before, current => {
+    put_debt(edit current, Debt { particulars, stated_on: day("1970-01-01"), earlier_proposals: 3 })
+    tell(edit current, "ann", :corrected_debt(particulars), "kestrel")
+  })
+}
+
+test "a debtor only changes once every offer has been withdrawn, and an amount needn't wait" {
+  var before = sample_state()
+  before.instructions.clear()
+  renamed = rows.Particulars { debtor: "Swift", amount: 1_000 }
+  expect refusal_to_correct(before, renamed) == debtor_rule
+  expect refusal_to_correct(before, rows.Particulars { debtor: "Kestrel", amount: 5 }) is none
+
+  withdraw_offer(edit before)
+  expect refusal_to_correct(before, renamed) is none
+  put_offer(edit before, 2, offer_of(700))
+  expect refusal_to_correct(before, renamed) == debtor_rule
 }
 
 test "an offer never changes" {
@@ -622,12 +643,7 @@ test "an older debt has waited, and older withdrawn sums keep a line off it unti
 
 test "while a line covers a debt, its amount is fixed and closing it takes a proposal" {
   (before, is_covered) = with_line(each(0..6))
-  particulars = rows.Particulars { debtor: "Kestrel", amount: 9_000 }
-  to_correct = refusal("ann", before: before, current => {
-    put_debt(edit current, Debt { particulars, stated_on: day("1970-01-01"), earlier_proposals: 3 })
-    tell(edit current, "ann", :corrected_debt(particulars), "kestrel")
-  })
-
+  to_correct = refusal_to_correct(before, rows.Particulars { debtor: "Kestrel", amount: 9_000 })
   to_close = refusal("ann", before: before, current => {
     put_debt(edit current, Debt { ..debt_in(before), outcome: :closed("Paid") })
     tell(edit current, "ann", :closed_debt("Paid"), "kestrel")
@@ -729,6 +745,7 @@ fn refusal_to_restate(
   before.instructions.clear()
   put_debt(edit before, Debt { ..kestrel, stated_on: day("2027-03-01") })
   before.proposals.clear()
+  withdraw_offer(edit before)
   if is_new { before.debts.clear() }
   refusal("ann", before: before, now: last_moment, current => {
     put_debt(edit current, Debt { particulars, stated_on: stated_on.map(day) })
