@@ -53,6 +53,7 @@ The ticket that brought in pasting is silent on these. Each has the answer that 
 - An offer isn't accepted once it has been withdrawn, or the date of any of its installments has passed. The accountant enters it again with new dates.
 - No member outside the majority can hold up an acceptance. It goes through as long as the supporters that the accountant was shown are still a majority. And while a debt is open, no edit to it can stop a member from withdrawing their sums.
 - An offer's installments never change after it's entered.
+- A debt's debtor never changes while it has an offer that hasn't been withdrawn, even one whose dates have passed. That goes for any change, even to its capitals. An offer doesn't hold its amount or background.
 - Once anyone has given instructions on a debt, its debtor and its amount never change. Nor do they while a seated member's line covers it, even a disabled member's.
 - A settlement's record gives each seat's address, and says if the seat hadn't been taken or its account was disabled. Older records don't, and stay as they are. It keeps the sums and deadlines of that day, with the lines that they came from.
 - A debt is settled at most once. Once it's settled or closed, nothing about it changes.

@@ -44,6 +44,7 @@ These hold for every mutation, including any that's added later, and each is als
 **Debts and offers**
 - Only the accountant changes a debt, or enters or withdraws an offer. An offer is never edited, and nor is a case's accountant, currency or time zone.
 - A debt's debtor and amount are *fixed* once anyone has given instructions on it, and while any member's line covers it, even a disabled member's. A debt that's settled or closed doesn't change at all.
+- A debt's debtor never changes while it has an offer that hasn't been withdrawn, whatever that offer's dates.
 - No new deadline or installment is before today, and instructions and offers carry the time that they were saved.
 
 **Seats and proposals**

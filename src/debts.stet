@@ -82,6 +82,8 @@ pub fn restate(
       and viewer.read(stored)?.outcome is some(:open)
       and not (old db).has_instructions(viewer.case_id, id)
       and not access.is_covered(old db, viewer, id, today)
+      and (viewer.read(stored)?.particulars.debtor == particulars.debtor
+        or not (old db).has_standing_offer(viewer.case_id, id))
   }
 
   claim if succeeds {
@@ -96,6 +98,13 @@ pub fn restate(
 
   debt = access.open_debt(db, viewer, id)
   check_may_restate(db, viewer, id, today)
+  if particulars.debtor != debt.particulars.debtor and db.has_standing_offer(viewer.case_id, id) {
+    fail calls.invalid(
+      "Withdraw this debt's offers first, since they were made in its debtor's name.",
+      field: "debtor",
+    )
+  }
+
   earlier_proposals = db.proposals.count_under(viewer.case_id)
   restated = Debt { ..debt, particulars, stated_on: today, earlier_proposals }
   db.debts.put(viewer.key(id), viewer.own(restated))

@@ -181,7 +181,7 @@ pub fn offers_keep_their_debtor(before: State, after: State, reader_for: ReaderF
   after.debts.all_changes(before.debts, ((case_id, debt_id), old_row, new_row) => {
     was = opened(old_row, reader_for(case_id))?.particulars else return true
     opened(new_row, reader_for(case_id))?.particulars.debtor == was.debtor
-      or before.offers.all().under((case_id, debt_id)).keys().all(key => before.withdrawals.has(key))
+      or not before.has_standing_offer(case_id, debt_id)
   })
 }
 

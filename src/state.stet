@@ -305,7 +305,7 @@ pub State is saved_state.Stored {
 }
 
 pub fn State.is_accountant(self, user_id: Str, case_id: Str) -> Bool {
-  // The rules and the code share this function and the next two, so each has a claim of its own.
+  // The rules and the code share this function and the next three, so each has a claim of its own.
   claim result == (@cases.row(case_id) is some(case) and case.accountant_id == user_id)
 
   @cases.get(case_id)?.accountant_id == user_id
@@ -321,6 +321,16 @@ pub fn State.has_instructions(self, case_id: Str, debt_id: Str) -> Bool {
   claim result == (any seat_id: Text { @instructions.row((case_id, debt_id, seat_id)) is not none })
 
   @instructions.count_under((case_id, debt_id)) > 0
+}
+
+// Whether a debt has an offer that hasn't been withdrawn, even one whose dates have passed.
+pub fn State.has_standing_offer(self, case_id: Str, debt_id: Str) -> Bool {
+  claim result == (any number: Int {
+    @offers.row((case_id, debt_id, number)) is not none
+      and @withdrawals.row((case_id, debt_id, number)) is none
+  })
+
+  @offers.all().under((case_id, debt_id)).keys().any(key => not @withdrawals.has(key))
 }
 
 // What one seat would accept for a debt. `lines` has the line that each term came from, or is empty
