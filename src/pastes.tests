@@ -67,6 +67,15 @@ test "a row is new, changed or the same, whatever its capitals" with scenarios {
   })
 }
 
+test "look-alike or invisible names that are already saved don't stop a paste" with scenarios {
+  play(() => {
+    cast = set_up_kestrel()
+    for debtor in [Name("Mill Lane"), "Mill  Lane", "\u{ad}"] { _ = cast.with_debt(debtor, 5) }
+    expect effects(cast, rows_of([("Mill Lane", 6), ("\u{ad}", 6), ("Kestrel", 1_000)]))
+      == [:left_out(:several_debts), :left_out(:no_debtor), :same]
+  })
+}
+
 test "a debtor is pasted twice even if the rows agree, or one can't be used" with scenarios {
   play(() => {
     figure: Figure = each(
@@ -406,6 +415,25 @@ test "a line with quotation marks does the same in a list as it does alone"
       paste_into(tab, line)
       expect rows_shown(tab) == ["1 | {shown}"]
     }
+  })
+}
+
+test "a name that looks the same is the same debtor" with scenarios, test_tabs {
+  play(() => {
+    cast = set_up_kestrel()
+    _ = cast.with_debt("Mill Lane", 100).with_debt("O'Brien", 200)
+    tab = open_pasted(cast, "Mill  Lane→150\nO’Brien→200\nKestrel\u{200b}→1,000\nMill Lane Ltd→5")
+    expect tab.is_visible("1 new, 1 changed, 2 the same, 0 left out")
+    tab.click("Save the list")
+    expect debts_in(cast)
+      == ["Kestrel 1000.00", "Mill Lane 150.00", "O'Brien 200.00", "Mill Lane Ltd 5.00"]
+
+    paste_into(tab, "Wren Ltd→1\nWren\u{a0}Ltd→2\n\u{200b}→3")
+    expect rows_shown(tab).map(row => Text(row.cut_last('|').1 else "")) == [
+      " This debtor is in the list more than once.",
+      " This debtor is in the list more than once.",
+      " It has no debtor.",
+    ]
   })
 }
 
