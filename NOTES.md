@@ -42,7 +42,8 @@ The ticket that brought in pasting is silent on these. Each has the answer that 
 - A paste saves just what the page showed, or nothing. If any row would by then do something else, nothing is saved, and the page shows the list afresh.
 - Pasting the same list again changes nothing.
 - Each line that isn't blank is one row, and its debtor and amount never depend on the other lines. One with an odd number of straight double quotation marks is left out.
-- A row for a new debtor becomes a new debt. If the debtor is already in the case, ignoring capitals, that debt takes the amount, and keeps its name and background. If the amount is the same, nothing happens. Debts that aren't in the list are left alone.
+- A row for a new debtor becomes a new debt. If the debtor is already in the case, that debt takes the amount, and keeps its name and background. If the amount is the same, nothing happens. Debts that aren't in the list are left alone.
+- Names are the same debtor if they differ only in capitals, in the kind or number of spaces between words, in invisible characters, or in curly against straight apostrophes and quotation marks. Any other difference makes another debtor. A name that's all invisible is no debtor.
 - A row that can't be used is left out, with the reason. So are all the rows for a debtor who is pasted twice or has several debts in the case, and a row that would change a debt that's settled, closed or fixed.
 - Each change is treated as one made by hand, by the history, the mail, the daily limit, the wait and any proposal to close the debt. A list that needs more of the day's changes than are left saves nothing.
 
@@ -72,6 +73,7 @@ The ticket that brought in pasting is silent on these. Each has the answer that 
 - An amount can be typed with the case's own currency sign or code, before or after it, and no other. It's written as a British browser would, as in US$1,250.50 or ZAR 1,250.50. Its field gets a phone's whole keyboard, since the number pad may have no point. Dates still follow the browser.
 - While a debt waits, its screens show the lines that will cover it, marked as not counting yet. A disabled member's aren't shown there.
 - A pasted list has up to 500 rows, including those that are left out, and a longer one is refused whole. Each is a debtor, a tab and an amount, written as in any amount field. Blank lines, empty cells at a row's end, spaces around either part and the quotes that a spreadsheet puts round a cell are ignored. A debtor counts as pasted twice even if one of their rows can't be used.
+- A new debt keeps its name as it was pasted. An accent is the same whether it's one character with its letter or two.
 - A member's comment is only for people to read, and makes no difference to the count.
 - The open proposals are on the committee's screen, and one to close a debt is on that debt's too. One that has ended is only in the history, which has no entry for its ending by itself.
 - A proposal awaits a member until they've answered it. An answer can be changed, but not taken back. Answers and withdrawals aren't mailed.

@@ -14,6 +14,7 @@ It has five limits:
 The rules for reading what's typed or pasted are simple on purpose, so check what the page shows before you save:
 - **Amounts are British in every browser.** "5,50", "1.250" and "1 250" are refused, so a ledger that's written that way has to be converted first. "1,250" is always 1250, even from someone who meant 1.25. The chart's axis is shortened, as in "£1.5K", which can't be typed in, and nor can a total of zero or of a trillion or more.
 - **Each pasted line is one row.** A name with an odd number of `"`, such as `Pipes 12"`, has to be entered by hand, and a ditto mark isn't taken for the name above. A cell of several lines isn't put together again. Its first and last lines are left out for their quotes, and any between them are rows of their own.
+- **A paste only matches names** that differ in capitals, spacing, invisible characters, or curly against straight quotes. So "Mill Lane Ltd", "MillLane" and "Mill-Lane" are all new beside "Mill Lane". So is a name with another accent, a look-alike letter from another alphabet, or Turkish capitals, as in "IŞIK" for "Işık". A debt that's entered by hand isn't compared at all.
 
 ## Starting it
 

@@ -147,10 +147,29 @@ fn plan_for(db: State, viewer: Viewer, pasted: Rows, today: time.Date) -> Plan {
   pasted.map(row => Step { row, effect: effect_of(db, viewer, row, names, known, today) })
 }
 
-// Names that differ only in their capitals have the same key, and a blank one has none. The claims
-// call this and not `name_key`, since a proof can only rely on such a call if it's optional.
+// Names that look alike have the same key, and one that shows nothing has none. The claims call
+// this and not `name_key`, since a proof can only rely on such a call if it's optional.
 pub fn key_of(debtor: Str) -> Text? {
-  if debtor.is_blank() { none } else { unicode.name_key(debtor) }
+  if debtor.is_blank() { none } else { unicode.name_key(try plain_words(debtor)) }
+}
+
+// A name with straight quotes, one space between its words, and nothing invisible, if any is left.
+fn plain_words(name: Str) -> Text? {
+  var plain = ""
+  for char in name.chars {
+    match char {
+      '\u{2018}'..='\u{201b}' | '\u{2bc}' => plain.push('\'')  // such as ‘ and ’
+      '\u{201c}'..='\u{201f}' => plain.push('"')               // such as “ and ”
+      else => if not is_invisible(char) { plain.push_char(char) }
+    }
+  }
+
+  words = unicode.words(plain)
+  if words.is_empty() { none } else { words.join(" ") }
+}
+
+fn is_invisible(char: Char) -> Bool {
+  unicode.is_default_ignorable(char) or (unicode.category(char) is :control and not char.is_space())
 }
 
 // The ids of each debtor's debts, whether or not they're open, under the key of the debtor's name.
@@ -178,7 +197,8 @@ fn debts_by_name(db: State, viewer: Viewer) -> Map<Text, List<Text>> {
       every i in 0..listed.size, j in 0..i { listed[i] != listed[j] }
     }
 
-    name = key_of(access.debt(db, viewer, id).particulars.debtor) else panic("a debt has a debtor")
+    // A name that was entered by hand may be invisible, and then no row is for it.
+    name = key_of(access.debt(db, viewer, id).particulars.debtor) else continue
     found.get_or_insert(name, []).push(id)
   }
 
