@@ -484,6 +484,22 @@ test "a name that looks the same is the same debtor" with scenarios, test_tabs {
   })
 }
 
+test "a ledger's totals are left out, but can be entered by hand" with scenarios, test_tabs {
+  play(() => {
+    cast = set_up_kestrel()
+    tab = open_pasted(cast, "Lark→100\nRook→200\nSubtotal→300\nTotal Fitness→50\nGRAND  TOTAL:→350")
+    expect tab.is_visible("3 new, 0 changed, 0 the same, 2 left out")
+    expect rows_shown(tab)[2]
+      == "3 | Subtotal | £300 | Left out | It looks like a total. If it's a debt, enter it by hand."
+    tab.click("Save the list")
+    expect tab.texts(css(".stats dd"))[..2] == ["£1,350", "4 open debts"]
+
+    _ = cast.with_debt("Total", 5)
+    paste_into(tab, "Total→350")
+    expect tab.is_visible("0 new, 0 changed, 0 the same, 1 left out")
+  })
+}
+
 test "500 rows are saved in one click, and 501 are refused whole" with scenarios, test_tabs {
   set_time_limit(2m)
   play(() => {
