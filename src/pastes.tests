@@ -202,6 +202,55 @@ test "each change is saved as one made by hand, and the same list then does noth
   })
 }
 
+table Label   | text: Str       | is_debtor: Bool {
+  total       | "Total"         | false
+  subtotal    | "Subtotal"      | false
+  grand_total | "Grand total"   | false
+  gym         | "Total Fitness" | true
+  oil         | "Motor Total"   | true
+  tote        | "Totalizator"   | true
+  hotel       | "Grand"         | true
+}
+
+type Pounds = Int where 1 <= it <= 999
+
+data LedgerRow { label: Label, is_upper: Bool, is_spaced: Bool, colon: Colon, amount: Pounds }
+
+table Colon | text: Str {
+  absent    | ""
+  close     | ":"
+  apart     | "\u{a0}:"
+}
+
+fn LedgerRow.debtor(self) -> Text {
+  name = "{@label.text}{@colon.text}"
+  cased = if @is_upper { name.upper_ascii() } else { name }
+  if @is_spaced { "\u{200b}{cased.replace(" ", "  ")} " } else { cased }
+}
+
+type Ledger = List<LedgerRow> where it.size <= 20
+
+test "a paste adds what a ledger's debtors owe, and none of its totals" (drawn: Ledger)
+    with scenarios {
+  play(() => {
+    cast = set_up_kestrel()
+    var pasted = List<Row>(), debtors = Set<Label>(), owed = 1_000
+    for i, row in drawn {
+      if row.label.is_debtor {
+        if not debtors.add(row.label) { continue }
+        owed += row.amount
+      }
+
+      amount = Amount(money.Money.units(row.amount * 100))
+      pasted.push(Row { number: i + 1, debtor: row.debtor(), figure: :amount(amount) })
+    }
+
+    cast.ann.send(pasting(cast, Rows(pasted)))
+    totals = cast.ann.send(Server.ledger.of_case(cast.case_id)).totals
+    expect totals.outstanding?.units == owed * 100 and totals.open_debts == debtors.size + 1
+  })
+}
+
 test "a pasted amount ends a proposal to close its debt" with scenarios {
   play(() => {
     cast = set_up_kestrel()
