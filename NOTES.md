@@ -45,6 +45,7 @@ The ticket that brought in pasting is silent on these. Each has the answer that 
 - A row for a new debtor becomes a new debt. If the debtor is already in the case, that debt takes the amount, and keeps its name and background. If the amount is the same, nothing happens. Debts that aren't in the list are left alone.
 - Names are the same debtor if they differ only in capitals, in the kind or number of spaces between words, in invisible characters, or in curly against straight apostrophes and quotation marks. Any other difference makes another debtor. A name that's all invisible is no debtor.
 - A row that can't be used is left out, with the reason. So are all the rows for a debtor who is pasted twice or has several debts in the case, and a row that would change a debt that's settled, closed or fixed.
+- A row whose debtor is "Total", "Subtotal" or "Grand total", compared as names are, is left out. It may have a colon after it, with or without a space. Such a debtor can still be entered by hand, and a paste never changes that debt.
 - Each change is treated as one made by hand, by the history, the mail, the daily limit, the wait and any proposal to close the debt. A list that needs more of the day's changes than are left saves nothing.
 
 ### Settling

@@ -15,6 +15,7 @@ The rules for reading what's typed or pasted are simple on purpose, so check wha
 - **Amounts are British in every browser.** "5,50", "1.250" and "1 250" are refused, so a ledger that's written that way has to be converted first. "1,250" is always 1250, even from someone who meant 1.25. The chart's axis is shortened, as in "£1.5K", which can't be typed in, and nor can a total of zero or of a trillion or more.
 - **Each pasted line is one row.** A name with an odd number of `"`, such as `Pipes 12"`, has to be entered by hand, and a ditto mark isn't taken for the name above. A cell of several lines isn't put together again. Its first and last lines are left out for their quotes, and any between them are rows of their own.
 - **A paste only matches names** that differ in capitals, spacing, invisible characters, or curly against straight quotes. So "Mill Lane Ltd", "MillLane" and "Mill-Lane" are all new beside "Mill Lane". So is a name with another accent, a look-alike letter from another alphabet, or Turkish capitals, as in "IŞIK" for "Işık". A debt that's entered by hand isn't compared at all.
+- **Only "Total", "Subtotal" and "Grand total" are taken for totals,** with or without a colon. "Totals", "Sub-total", "Total due" and "Balance" would be new debtors, since the figures aren't added up to check. A real debtor called Total has to be entered and corrected by hand.
 
 ## Starting it
 
@@ -73,11 +74,11 @@ These proofs stop at the function that decides. Beyond the rules above, that the
 
 **Pasting**
 
-These start from the rows as the page has read them. Splitting the text into rows, reading the amounts, and deciding which names are the same debtor are only tested.
+These start from the rows as the page has read them. Splitting the text into rows, reading the amounts, and deciding which names are the same debtor and which are totals are only tested.
 - Only the case's accountant can save a paste.
 - A paste is only saved if each row that was shown as new or changed would still do just that. Refusing it when a row that was shown as the same or left out would now do something else is only tested.
 - Each new row enters one debt, with that debtor and amount. Each changed row takes its debt from the old amount to the new, and keeps its name and background. No other debt changes.
-- A row is new or changed just when its name and amount are usable, its debtor is in the list once, and they have either no debt or a single open one, of another amount, that isn't fixed. Whether any other row is shown as the same or as left out, and why, is only tested.
+- A row is new or changed just when its name and amount are usable, it isn't a total, its debtor is in the list once, and they have either no debt or a single open one, of another amount, that isn't fixed. Whether any other row is shown as the same or as left out, and why, is only tested.
 - The same rows, pasted again straight after they're saved, change nothing.
 
 **Mail and limits**

@@ -6,7 +6,7 @@ import ../share/money { Amount }
 import ../share/pasting { Row, Rows }
 import ./access { Viewer }
 import ./history_rules { Signature }
-import ./pastes { Effect, Plan, key_of }
+import ./pastes { Effect, Plan, is_total, key_of }
 import ./rows { Debt, Entry, Event, Particulars }
 import ./state { State }
 
@@ -31,6 +31,7 @@ pub spec fn are_debts_of(db: State, viewer: Viewer, name: Str, ids: [Text]) -> B
 pub spec fn calls_for_change(db: State, viewer: Viewer, row: Row, today: time.Date) -> Bool {
   row.figure is :amount(amount)
     and key_of(row.debtor) is some(name)
+    and not is_total(name)
     and row.debtor.char_count() <= 100
     and not row.debtor.has('\n')
     and not row.debtor.has('\t')

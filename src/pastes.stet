@@ -16,6 +16,7 @@ import ./state { State }
 // Why a row is left out.
 pub type Obstacle =
   | no_debtor
+  | total
   | long_name
   | broken_name
   | no_amount
@@ -172,6 +173,12 @@ fn is_invisible(char: Char) -> Bool {
   unicode.is_default_ignorable(char) or (unicode.category(char) is :control and not char.is_space())
 }
 
+// Whether the key of a row's debtor is that of a ledger's total.
+pub fn is_total(name: Str) -> Bool {
+  label = name.strip_suffix(" :") else name.strip_suffix(":") else name
+  label is "total" | "subtotal" | "grand total"
+}
+
 // The ids of each debtor's debts, whether or not they're open, under the key of the debtor's name.
 fn debts_by_name(db: State, viewer: Viewer) -> Map<Text, List<Text>> {
   claim if succeeds {
@@ -226,6 +233,7 @@ fn effect_of(
   }
 
   name = key_of(row.debtor) else return :left_out(:no_debtor)
+  if is_total(name) { return :left_out(:total) }
   if row.debtor.has('\n') or row.debtor.has('\t') { return :left_out(:broken_name) }
   debtor = Name.of(row.debtor) else return :left_out(:long_name)
   amount = match row.figure {

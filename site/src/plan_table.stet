@@ -70,6 +70,7 @@ fn line_for(step: Step, currency: Currency) -> PlanLine {
 fn reason_for(obstacle: Obstacle, currency: Currency) -> Text {
   match obstacle {
     :no_debtor => "It has no debtor."
+    :total => "It looks like a total. If it's a debt, enter it by hand."
     :long_name => "The name is over 100 characters."
     :broken_name => "The name has a line break or a tab in it."
     :no_amount => "It has no amount after a tab."
