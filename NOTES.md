@@ -1,10 +1,11 @@
 # Notes
 
 ## Open questions
-The ticket that brought in pasting is silent on these. Each has the answer that the app gives today, and neither holds up a release.
+The ticket about debtors' names is silent on these. Each has the answer that the app gives today, and none holds up a release.
 
-1. **Does a settled or closed debt count as one of its debtor's, in a paste?** Yes, so an old ledger can't bring back a debt that has been dealt with. But a debtor whose debt was closed and entered again then has several, and their rows are always left out. Should a paste go to their one open debt?
-2. **What should a corrected ledger do to a debt whose amount is fixed?** The row is left out, with the reason, since that rule outranks the ticket. Where members have lines, that's every debt within their limits after 7 days, and each has to be closed by a proposal and entered again. Is a quicker way wanted?
+1. **Should the history name the debtor of the day?** Each entry is headed by its debt's present debtor. So if Kestrel's offer is withdrawn and the debtor is changed to Swift, the entries for that offer are headed Swift, and it's listed as withdrawn on Swift's debt. It can't be accepted.
+2. **Should an offer be refused if the debtor changed while it was being typed?** It's saved for the debt's present debtor, whose name is at the top of its screen. A member's instructions are refused in that case.
+3. **What should happen to an offer whose debtor was changed before that was refused?** It still stands, and could be accepted in the new name. The history shows such an edit, and the accountant can withdraw the offer.
 
 ## Rules that always hold
 
@@ -43,8 +44,9 @@ The ticket that brought in pasting is silent on these. Each has the answer that 
 - Pasting the same list again changes nothing.
 - Each line that isn't blank is one row, and its debtor and amount never depend on the other lines. One with an odd number of straight double quotation marks is left out.
 - A row for a new debtor becomes a new debt. If the debtor is already in the case, that debt takes the amount, and keeps its name and background. If the amount is the same, nothing happens. Debts that aren't in the list are left alone.
+- A debtor's closed debts are ignored if they have exactly one other debt, open or settled, since closing and entering again is how a fixed debt is corrected. Otherwise all their debts count, so an old ledger can't bring back one that has been dealt with.
 - Names are the same debtor if they differ only in capitals, in the kind or number of spaces between words, in invisible characters, or in curly against straight apostrophes and quotation marks. Any other difference makes another debtor. A name that's all invisible is no debtor.
-- A row that can't be used is left out, with the reason. So are all the rows for a debtor who is pasted twice or has several debts in the case, and a row that would change a debt that's settled, closed or fixed.
+- A row that can't be used is left out, with the reason. So are all the rows for a debtor who is pasted twice or has several debts in the case, and a row that would change a debt that's settled, closed or fixed. A fixed debt can only be closed and entered again, and there's no quicker way.
 - A row whose debtor is "Total", "Subtotal" or "Grand total", compared as names are, is left out. It may have a colon after it, with or without a space. Such a debtor can still be entered by hand, and a paste never changes that debt.
 - Each change is treated as one made by hand, by the history, the mail, the daily limit, the wait and any proposal to close the debt. A list that needs more of the day's changes than are left saves nothing.
 
