@@ -78,7 +78,7 @@ These start from the rows as the page has read them. Splitting the text into row
 - Only the case's accountant can save a paste.
 - A paste is only saved if each row that was shown as new or changed would still do just that. Refusing it when a row that was shown as the same or left out would now do something else is only tested.
 - Each new row enters one debt, with that debtor and amount. Each changed row takes its debt from the old amount to the new, and keeps its name and background. No other debt changes.
-- A row is new or changed just when its name and amount are usable, it isn't a total, its debtor is in the list once, and they have either no debt or a single open one, of another amount, that isn't fixed. Whether any other row is shown as the same or as left out, and why, is only tested.
+- A row is new or changed just when its name and amount are usable, it isn't a total, its debtor is in the list once, and they have either no debt at all, or an open one of another amount that isn't fixed, and no others but closed ones. Whether any other row is shown as the same or as left out, and why, is only tested.
 - The same rows, pasted again straight after they're saved, change nothing.
 
 **Mail and limits**

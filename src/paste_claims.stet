@@ -41,9 +41,16 @@ pub spec fn calls_for_change(db: State, viewer: Viewer, row: Row, today: time.Da
       }))
 }
 
+// Apart from any that are closed.
 spec fn is_only_debt_of(db: State, viewer: Viewer, name: Str, id: Str) -> Bool {
   name_at(db, viewer, id) == name
-    and (every other: Text { other == id or name_at(db, viewer, other) != name })
+    and (every other: Text {
+      other == id or name_at(db, viewer, other) != name or is_closed(db, viewer, other)
+    })
+}
+
+pub spec fn is_closed(db: State, viewer: Viewer, id: Str) -> Bool {
+  debt_at(db, viewer, id)?.outcome is some(:closed(_))
 }
 
 pub spec fn may_become(

@@ -248,15 +248,43 @@ fn effect_of(
   debt_ids = known.get(name) else []
   prove paste_claims.are_debts_of(db, viewer, name, debt_ids)
   prove if debt_ids.size > 0 { paste_claims.name_at(db, viewer, debt_ids[0]) == name }
-  prove if debt_ids.size > 1 {
-    paste_claims.name_at(db, viewer, debt_ids[1]) == name and debt_ids[0] != debt_ids[1]
+  if debt_ids.is_empty() { return :new(Owing { debtor, amount }) }
+  id = debt_meant(db, viewer, debt_ids) else return :left_out(:several_debts)
+  effect_on(db, viewer, id, amount, today)
+}
+
+// Which of a debtor's debts a row is for. Closed ones give way to just one other, since a fixed
+// debt is corrected by closing it and entering it again.
+fn debt_meant(db: State, viewer: Viewer, ids: [Text]) -> Text? {
+  proved require every i in 0..ids.size, j in 0..i { ids[i] != ids[j] }
+  claim if succeeds {
+    every id in ids {
+      are_others_closed = every other in ids {
+        other == id or paste_claims.is_closed(db, viewer, other)
+      }
+
+      (result == id)
+        == (are_others_closed and (ids.size == 1 or not paste_claims.is_closed(db, viewer, id)))
+    }
   }
 
-  match debt_ids {
-    [] => :new(Owing { debtor, amount })
-    [id] => effect_on(db, viewer, id, amount, today)
-    else => :left_out(:several_debts)
+  claim if succeeds and result is some(id) { ids.has(id) }
+
+  if ids is [only] { return only }
+  var found: Text? = none
+  for done, id in ids {
+    invariant every other in ids[..done] {
+      paste_claims.is_closed(db, viewer, other) == (found != other)
+    }
+
+    invariant if found is some(earlier) { ids[..done].has(earlier) }
+
+    if access.debt(db, viewer, id).outcome is :closed(_) { continue }
+    if found is not none { return none }
+    found = id
   }
+
+  found
 }
 
 fn effect_on(db: State, viewer: Viewer, id: Str, amount: Amount, today: time.Date) -> Effect {

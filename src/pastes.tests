@@ -153,7 +153,7 @@ test "a row that would change a debt that's fixed, settled or closed is left out
     for member in [copy cast.bo, copy cast.cy] { instruct(raven, member, [by(5, "2027-06-01")]) }
     cast.ann.send(accepting(raven, offer(raven, [on(5, "2027-04-01")])))
     for debtor in [Name("Swift"), "Dove"] { cast.ann.send(cast.with_debt(debtor, 1_000).closing()) }
-    _ = cast.with_debt("Dove", 1_000)
+    cast.ann.send(cast.with_debt("Dove", 1_000).closing())
 
     debtors: [Str] = ["Kestrel", "Osprey", "Raven", "Swift", "Dove"]
     expect effects(cast, rows_of(debtors.map(debtor => (debtor, Amount(9_000)))))
@@ -177,6 +177,36 @@ test "a row that would change a debt that's fixed, settled or closed is left out
     wait(24h * 7)
     later = Cast { ..cast, ann: signed_in("ann") }
     expect effects(later, rows_of([("Heron", 9_000)])) == [:left_out(:covered)]
+  })
+}
+
+test "a debtor's closed debts are ignored if they have just one other" with scenarios {
+  play(() => {
+    (cast, pasted) = (set_up_kestrel(), rows_of([("Kestrel", 1_300)]))
+    cast.ann.send(cast.closing())
+    expect effects(cast, pasted) == [:left_out(:closed)]
+    if each(false, true) { cast.ann.send(cast.with_debt("Kestrel", 1_300).closing()) }
+
+    again = cast.with_debt("Kestrel", 1_200)
+    expect effects(cast, pasted) == [:changed(again.debt_id, 1_200, 1_300)]
+    cast.ann.send(pasting(cast, pasted))
+    expect (cast.file().particulars.amount, again.file().particulars.amount) == (1_000, 1_300)
+    expect effects(cast, pasted) == [:same]
+
+    _ = cast.with_debt("Kestrel", 5)
+    expect effects(cast, pasted) == [:left_out(:several_debts)]
+  })
+}
+
+test "a settled debt isn't ignored, as a closed one is" with scenarios {
+  play(() => {
+    (cast, pasted) = (set_up_kestrel(), rows_of([("Kestrel", 1_300)]))
+    for member in [copy cast.bo, copy cast.cy] { instruct(cast, member, [by(5, "2027-06-01")]) }
+    cast.ann.send(accepting(cast, offer(cast, [on(5, "2027-04-01")])))
+    other = cast.with_debt("Kestrel", 1_200)
+    expect effects(cast, pasted) == [:left_out(:several_debts)]
+    cast.ann.send(other.closing())
+    expect effects(cast, pasted) == [:left_out(:settled)]
   })
 }
 
