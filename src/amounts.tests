@@ -1,6 +1,6 @@
 // Amounts are read and written in one way, whatever the browser's language.
 import test_tabs { BrowserTab, css }
-import server/scenarios
+import server/scenarios { wait }
 import ../share/coverage { up_to }
 import ../share/money { Amount, Currency }
 import ../share/support { by, on }
@@ -74,6 +74,24 @@ test "a line's limit and an installment take a point, and not a comma" {
     office.type("Amount 1", "5.50")
     office.click("Save the offer")
     expect cast.file().offers.map(it => it.schedule) == [[on(5.50, "2027-04-01")]]
+  })
+}
+
+test "a half-entered offer is read in the same way after a reload" {
+  play(() => {
+    cast = set_up_case()
+    tab = open_tab_in("de", cast.ann, "{address_of_debt(cast)}/new-offer", "office")
+    tab.click("Add one")
+    for (row, typed) in [(1, "1,250"), (2, "5,50")] {
+      tab.type("Amount {row}", typed)
+      tab.type("Date {row}", "2027-04-01")
+    }
+
+    wait(2s)
+    tab.reload()
+    expect tab.is_visible("£1,250 on Apr 1, 2027")
+    tab.click("Save the offer")
+    expect cast.file().offers.is_empty() and tab.count(css(".field-error")) == 1
   })
 }
 
