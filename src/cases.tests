@@ -67,6 +67,6 @@ test "a case keeps the currency and the time zone that were chosen" with scenari
     tab.click("History")
     expect tab.has_text(css(".history time"), "Mar 1, 2027, 4:00")
     tab.visit("/")
-    expect tab.texts(css(".case dd")) == ["$0", "$0"]
+    expect tab.texts(css(".case dd")) == ["US$0", "US$0"]
   })
 }
