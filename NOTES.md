@@ -19,7 +19,7 @@ The ticket about debtors' names is silent on these. Each has the answer that the
 - Only a member changes their own instructions or lines, excludes a debt from their lines, or goes back to them. The accountant can't, and nor can another member or an admin.
 
 ### Amounts
-- An amount means the same in every browser, in any field and in a paste, and any that the page writes in full reads back as the same sum. It has a point before the pence, and commas only between its thousands, so "5,50" is refused everywhere.
+- An amount means the same in every browser, in any field and in a paste, and any that the page writes in full reads back as the same sum. It has a point before the pence, and commas only between its thousands, or in India's groups of two, so "5,50" is refused everywhere.
 
 ### Proposals
 - While no member holds a seat, the accountant appoints, removes and closes debts alone. That's so again if every seated member resigns, even for a debt that has had instructions.
