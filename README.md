@@ -2,14 +2,20 @@
 
 A creditors' committee states in advance what settlements it would accept, so a case accountant can tell at once whether an offer has enough support.
 
-The accountant opens a case, appoints its committee by email, and enters the debts, one at a time or by pasting up to 500 from a spreadsheet. A corrected list changes their amounts, and the page shows what each row would do before it's saved. For each debt, each member states the sums that they would accept, and by when. They can also give general instructions for the whole case, in lines such as "For debts of up to £5,000, at least 70% within 3 months". Those cover each debt after 7 days, unless the member excludes it or states sums of their own. As the accountant types in an offer, the page shows whom it satisfies, by how much it misses the others, and whether that's a majority. An acceptance keeps the instructions as they stood, in a record that can be printed. Once anyone has taken a seat, the accountant needs the committee's agreement to appoint or remove a member, or to close a debt that has had instructions or that a line covers. NOTES.md has the rules, and the questions that are still open.
+The accountant opens a case, appoints its committee by email, and enters the debts, one at a time or by pasting up to 500 from a spreadsheet. A corrected list changes their amounts, and the page shows what each row would do before it's saved. For each debt, each member states the sums that they would accept, and by when. They can also give general instructions for the whole case, in lines such as "For debts of up to £5,000, at least 70% within 3 months". Those cover each debt after 7 days, unless the member excludes it or states sums of their own. As the accountant types in an offer, the page shows whom it satisfies, by how much it misses the others, and whether that's a majority. An acceptance keeps the instructions as they stood, in a record that can be printed. Once anyone has taken a seat, the accountant needs the committee's agreement to appoint or remove a member, or to close a debt that has had instructions or that a line covers. NOTES.md has the rules.
 
-It has five limits:
+It has these limits:
 - **The accountant chooses the first members alone,** and the app can't tell whose addresses those are. Members should check who sits beside them.
-- **Strangers can join and open cases, unless that's turned off.** One account can take about 40 MB of the server's memory a day, and nothing is ever deleted, so someone with many addresses could fill it, and then nobody could save anything. Set `anyone_may_join` to false in share/joining.stet, and staff invite each person.
+- **Strangers can join and open cases, unless that's turned off.** One account can take 60 to 70 MB of the server's memory a day, and nothing is ever deleted, so someone with many addresses could fill it, and then nobody could save anything. Set `anyone_may_join` to false in share/joining.stet, and staff invite each person.
 - **An account counts again the moment that it's enabled.** So an accountant shouldn't also be on the site's staff. They could enable a locked-out member, and use their sums or their agreement before they've signed in to withdraw them. The history wouldn't show that.
 - **If half of the seated members are disabled or never answer, no proposal can pass,** not even one to remove them. The case waits until they answer or resign.
 - **The accountant can write a debt off alone while no line covers it.** That's so for its first 7 days, for 7 more each time that they change its debtor or amount, and always if it's above every line's limit. A committee that relies on its lines has no say, and is only mailed afterward. A member can prevent that by giving instructions on the debt, or excluding it.
+- **A seat that hasn't been taken has no say in its own removal.** So the accountant and the first member to sit can remove the rest.
+- **Only a day's first new or changed debt is mailed.** So a debt can be cut to fit the members' lines with no mail of its own. Only the history has the old amount.
+- **Members aren't told that the accountant's account is disabled,** and nothing can be settled meanwhile.
+- **The history heads each entry with its debt's present debtor.** If Kestrel's offer is withdrawn and the debtor is changed to Swift, that offer's entries are headed Swift, and it's listed as withdrawn on Swift's debt. It can't be accepted.
+- **An offer is saved for the debt's present debtor,** even if another window changed that while the offer was being typed. The name is at the top of its screen. A member's instructions are refused in that case.
+- **An offer still stands if an earlier release let its debtor be changed,** and it could be accepted in the new name. The history shows such an edit, and the accountant can withdraw the offer.
 
 The rules for reading what's typed or pasted are simple on purpose, so check what the page shows before you save:
 - **Amounts are British in every browser.** "5,50", "1.250" and "1 250" are refused, so a ledger that's written that way has to be converted first. "1,250" is always 1250, even from someone who meant 1.25. The chart's axis is shortened, as in "£1.5K", which can't be typed in, and nor can a total of zero or of a trillion or more.
