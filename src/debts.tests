@@ -1,13 +1,16 @@
 import test_tabs { BrowserTab, css }
-import server/scenarios { TestClient, wait }
+import server/scenarios { TestClient, move_clock, wait }
 import ../share/money { Amount }
-import ../share/support { day, on }
+import ../share/support { by, day, on }
 import ./account { joined }
 import ./cases { open_case }
 import ./committee { seated }
 import ./files { DebtFile }
+import ./general { banks_line, give_lines }
+import ./instructions { instruct }
 import ./main { play }
 import ./offers { offer }
+import ./pastes { paste_into, rows_shown }
 import ./rows { Name }
 
 // Ann is the accountant. Bo sits for Bank, Cy for Dyers and Di for Haulage. Kestrel owes 1,000.
@@ -129,7 +132,46 @@ test "any change to a debtor is refused while any of their offers stands" with s
   })
 }
 
+const instructed_refusal = "The committee has given instructions on this debtor and amount, so they can't change. Close the debt, and enter it again."
+
+test "a fixed debt's new debtor is refused for that, and not for its offer" with scenarios {
+  play(() => {
+    cast = set_up_case()
+    _ = offer(cast, [on(600, "2027-03-31")])
+    instruct(cast, cast.bo, [by(600, "2027-04-01")])
+    expect cast.ann.send(cast.correcting(owed_by("Swift", 1_000))) fails e
+      and e.message == instructed_refusal
+  })
+}
+
 // ## Through the page
+
+test "if a debt is fixed in both ways, its form names the line, and the server the instructions"
+    with scenarios, test_tabs {
+  play(() => {
+    move_clock(24h * -7)
+    cast = set_up_case()
+    move_clock(24h * 7)
+    give_lines(cast, cast.bo, [banks_line])
+    instruct(cast, cast.di, [by(800, "2027-06-01")])
+
+    tab = cast.open_debt_tab(cast.ann)
+    tab.click("More")
+    tab.click("Edit the debt")
+    expect tab.is_visible(
+      "A member's general instructions cover this debt, so only the background can change."
+    )
+
+    tab.click("Cancel")
+    tab.click("Debts")
+    paste_into(tab, "Kestrel→900")
+    expect rows_shown(tab) == [
+      "1 | Kestrel | £900 | Left out | The committee has given instructions on this debt, so its amount can't change.",
+    ]
+    expect cast.ann.send(cast.correcting(owed_by("Kestrel", 900))) fails e
+      and e.message == instructed_refusal
+  })
+}
 
 test "the accountant enters a debt, corrects it and closes it" with scenarios, test_tabs {
   play(() => {

@@ -192,3 +192,18 @@ test "the history shows each background and comment as it was saved" with scenar
     expect cast.file().committee[0].terms == terms
   })
 }
+
+test "a debt's entries are all headed by its present debtor" with scenarios, test_tabs {
+  play(() => {
+    cast = set_up_case()
+    number = offer(cast, [on(600, "2027-03-31")])
+    cast.ann.send(Server.offers.withdraw(cast.case_id, cast.debt_id, number))
+    _ = cast.ann.send(cast.correcting(owed_by("Swift", 1_000)))
+
+    tab = cast.bo.open_tab("/cases/{cast.case_id}/history")
+    expect tab.texts(css(".history a")) == ["Swift", "Swift", "Swift", "Swift"]
+    expect tab.texts(css(".history p"))[3] == "ann entered a debt of £1,000 from Kestrel."
+    expect cast.ann.send(accepting(cast, number)) fails e
+      and e.message == "This offer has been withdrawn."
+  })
+}

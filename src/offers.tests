@@ -2,7 +2,7 @@ import test_tabs { css }
 import server/scenarios { wait }
 import ../share/support { by, on }
 import ./account { sign_in_by_form }
-import ./debts { Cast, set_up_case }
+import ./debts { Cast, owed_by, set_up_case }
 import ./instructions { instruct }
 import ./main { play }
 
@@ -196,5 +196,21 @@ test "an installment takes the case's sign, and comes back with separators"
     tab.reload()
     tab.click("Save the offer")
     expect cast.file().offers[1].schedule == [on(2_500.50, "2027-04-01"), on(1_000, "2027-05-01")]
+  })
+}
+
+test "an offer that's being typed is saved for the debtor that another window has just given"
+    with scenarios, test_tabs {
+  play(() => {
+    cast = set_up_case()
+    tab = cast.open_debt_tab(cast.ann)
+    tab.click("Enter an offer")
+    tab.type("Amount 1", "600")
+    tab.type("Date 1", "2027-03-31")
+    _ = cast.ann.send(cast.correcting(owed_by("Swift", 1_000)))
+    wait(5s)
+    expect tab.is_visible("Swift owes £1,000")
+    tab.click("Save the offer")
+    expect cast.file().offers.map(it => it.schedule) == [[on(600, "2027-03-31")]]
   })
 }

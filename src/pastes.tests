@@ -500,6 +500,26 @@ test "each row that's left out has its reason" with scenarios, test_tabs {
   })
 }
 
+test "a row with several faults gets the first reason, and an accent is one in either form"
+    with scenarios, test_tabs {
+  play(() => {
+    tab = open_pasted(
+      set_up_case().with_debt("Émile", 5),
+      "Total→ten\nTotal→5\n→ten\nLark→10\nLark→ten\nWren→5→\"\nEmile→7\nE\u{301}mile→6",
+    )
+    expect rows_shown(tab) == [
+      "1 | Total | ten | Left out | It looks like a total. If it's a debt, enter it by hand.",
+      "2 | Total | £5 | Left out | It looks like a total. If it's a debt, enter it by hand.",
+      "3 |  | ten | Left out | It has no debtor.",
+      "4 | Lark | £10 | Left out | This debtor is in the list more than once.",
+      "5 | Lark | ten | Left out | {not_an_amount}",
+      "6 | Wren | 5 \" | Left out | {unpaired}",
+      "7 | Emile | £7 | New | ",
+      "8 | E\u{301}mile | £6 | Changed | From £5",
+    ]
+  })
+}
+
 test "two ditto marks don't swallow the rows between them" with scenarios, test_tabs {
   play(() => {
     cast = set_up_kestrel()

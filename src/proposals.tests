@@ -210,6 +210,17 @@ test "closing a debt is a proposal once it has had instructions, and a settlemen
   })
 }
 
+test "carrying out one proposal to close a debt ends another" with scenarios {
+  play(() => {
+    cast = set_up_case()
+    instruct(cast, cast.bo, [])
+    _ = agreed(cast, cast.closing("Paid"))
+    put_through(cast, cast.closing("Gone"))
+    expect cast.file().outcome == :closed("Gone") and open_proposals(cast).is_empty()
+    expect_ended(cast, 1)
+  })
+}
+
 test "a disabled member counts in favor of neither an offer nor a proposal" with scenarios {
   play(() => {
     cast = set_up_case()

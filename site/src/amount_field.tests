@@ -13,6 +13,19 @@ test "another currency's sign, or a figure that could be misread, is turned down
   for typed in ["£5", "US$5", "A$5", "USD 5"] { expect read_sum(typed, :cad) is none }
 }
 
+test "a sign that's used at home is read, but only for its own currency" {
+  expect read_amount("Fr. 1,250.50", :chf) == 1_250.50 and read_amount("$5", :chf) is none
+  expect wording.format_money(1_250.50, :chf) == "CHF\u{a0}1,250.50"
+  expect read_amount(each("S$5", "$5"), :sgd) == 5 and read_amount("US$5", :sgd) is none
+  expect wording.format_money(5, :sgd) == "SGD\u{a0}5"
+  expect read_amount("AU$5", :aud) == 5 and read_amount("S$5", :aud) is none
+  expect wording.format_money(5, :aud) == "A$5"
+}
+
+test "full-width digits are only read without a sign" {
+  expect read_amount("５０", :gbp) == 50 and read_amount("£５０", :gbp) is none
+}
+
 // A total may be zero, or larger than any one amount.
 test "whatever the page writes reads back" (units: u64, currency: Currency) {
   sum = Money.units(Int(units / 2))
