@@ -6,8 +6,8 @@ import ../share/money { Amount }
 import ../share/support { by, on }
 import ./account { joined, signed_in }
 import ./committee { appointing, resign_from, seat_of, take_first_seat }
-import ./debts { Cast, owed_by, set_up_case }
 import ./general { give_lines }
+import ./helpers { Cast, owed_by, set_up_case }
 import ./instructions { go_back_to_lines, instruct, instructing }
 import ./main { play }
 import ./offers { offer, offering }
@@ -244,8 +244,7 @@ test "an acceptance is saved once, even if the server crashes or its disk fails"
     (same_call, accept) = (cast.ann.with_header("idempotency-key", "k1"), accepting(cast, 1))
     _ = simulate(() => same_call.post_call(accept))
     same_call.send(accept)
-    lines = cast.bo.send(Server.history.page(cast.case_id, none)).lines
-    expect lines.count(line => line.event == :accepted(1, 2, 3)) == 1
+    expect cast.events().count(event => event == :accepted(1, 2, 3)) == 1
   })
 }
 

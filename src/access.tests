@@ -7,8 +7,8 @@ import ./acceptance { accepting }
 import ./account { joined, mailed_code, signed_in }
 import ./cases { open_case }
 import ./committee { appointing, resign_from, seat_of, seated }
-import ./debts { Cast, owed_by, set_up_case }
 import ./general { give_lines, giving_lines }
+import ./helpers { Cast, owed_by, set_up_case }
 import ./instructions { instruct, instructing }
 import ./main { play }
 import ./offers
@@ -16,6 +16,7 @@ import ./pastes { pasting, rows_of }
 import ./people { invited }
 import ./proposals { agreed, put_through, removing }
 import ./reset
+import ./debts
 
 // This fails if someone can see or change another case, or use what's not for their role. It finds
 // each export by itself.

@@ -2,9 +2,10 @@ import server/scenarios { wait }
 import ../share/support { by }
 import ./account { joined }
 import ./cases { open_case }
-import ./debts { owed_by, set_up_case }
+import ./helpers { owed_by, set_up_case }
 import ./instructions { instruct }
 import ./main { play }
+import ./debts
 
 test "one account can make 2,000 changes in a day, and no more" with scenarios {
   set_time_limit(2m)

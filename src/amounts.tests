@@ -5,18 +5,16 @@ import ../share/coverage { up_to }
 import ../share/money { Amount, Currency }
 import ../share/support { by, on }
 import ./cases { NewCase }
-import ./debts { Cast, open_tab_in, set_up_case }
+import ./helpers { Cast, open_tab_in, rows_shown, set_up_case }
 import ./instructions { instruct }
 import ./main { play }
 import ./offers { offer }
-import ./pastes { paste_into, rows_shown }
+import ./pastes { paste_into }
 import ./general
 
 with scenarios, test_tabs
 
 const languages: [Str] = ["en-GB", "de", "fr", "en-ZA"]
-
-fn address_of_debt(cast: Cast) -> Text { "/cases/{cast.case_id}/debts/{cast.debt_id}" }
 
 // Whether the form is stopped, with a message that shows how to write an amount.
 fn refuses(tab: BrowserTab, field: Str, typed: Str, button: Str) -> Bool {
@@ -35,7 +33,7 @@ fn case_in(cast: Cast, currency: Currency) -> Cast {
 test "a sum that a form filled in is refused once it has lost a digit" {
   play(() => {
     (cast, language) = (set_up_case(), each(languages))
-    office = open_tab_in(language, cast.ann, address_of_debt(cast), "office")
+    office = open_tab_in(language, cast.ann, cast.debt_address(), "office")
     office.click("More")
     office.click("Edit the debt")
     expect office.value("Amount owed (GBP)") == "1,000"
@@ -46,7 +44,7 @@ test "a sum that a form filled in is refused once it has lost a digit" {
     expect cast.file().particulars.amount == 1_000
 
     instruct(cast, cast.bo, [by(10_000, "2027-04-01")])
-    bank = open_tab_in(language, cast.bo, address_of_debt(cast), "bank")
+    bank = open_tab_in(language, cast.bo, cast.debt_address(), "bank")
     bank.click("Change your instructions")
     expect bank.value("Sum 1") == "10,000"
     expect refuses(bank, "Sum 1", "10,00", "Save instructions")
@@ -68,7 +66,7 @@ test "a line's limit and an installment take a point, and not a comma" {
     bank.click("Save lines")
     expect cast.bo.send(Server.general.list(cast.case_id))[0].lines == [up_to(5.50, 70, 3)]
 
-    office = open_tab_in(language, cast.ann, "{address_of_debt(cast)}/new-offer", "office")
+    office = open_tab_in(language, cast.ann, "{cast.debt_address()}/new-offer", "office")
     office.type("Date 1", "2027-04-01")
     expect refuses(office, "Amount 1", "5,50", "Save the offer")
     office.type("Amount 1", "5.50")
@@ -80,7 +78,7 @@ test "a line's limit and an installment take a point, and not a comma" {
 test "a half-entered offer is read in the same way after a reload" {
   play(() => {
     cast = set_up_case()
-    tab = open_tab_in("de", cast.ann, "{address_of_debt(cast)}/new-offer", "office")
+    tab = open_tab_in("de", cast.ann, "{cast.debt_address()}/new-offer", "office")
     tab.click("Add one")
     for (row, typed) in [(1, "1,250"), (2, "5,50")] {
       tab.type("Amount {row}", typed)
@@ -100,7 +98,7 @@ test "a pasted amount has a point before its pence" {
     cast = set_up_case()
     tab = open_tab_in(each(languages), cast.ann, "/cases/{cast.case_id}", "office")
     paste_into(tab, "Wren→1,250\nSwift→1,250.50\nTern→1250,50\nRook→1.250\nLark→75.005")
-    shown = rows_shown(tab)
+    shown = rows_shown(tab, ".plan")
     expect shown[..2] == ["1 | Wren | £1,250 | New | ", "2 | Swift | £1,250.50 | New | "]
     expect shown[2..].count(row => row.contains("Left out") and row.contains("1,250.50")) == 3
   })
@@ -140,7 +138,7 @@ type Entries = List<Keys> where 1 <= it.size <= 8
 
 // What an installment's field and a paste make of each text, as the page writes it.
 fn readings_in(language: Str, cast: Cast, texts: [Text]) -> (List<Text?>, List<Text?>) {
-  tab = open_tab_in(language, cast.ann, "{address_of_debt(cast)}/new-offer", language)
+  tab = open_tab_in(language, cast.ann, "{cast.debt_address()}/new-offer", language)
   tab.type("Date 1", "2027-04-01")
   in_field = texts.map(typed => {
     tab.type("Amount 1", typed)
@@ -179,7 +177,7 @@ test "any sum is written alike in every browser, and reads back" (sum: Amount, c
     cast = case_in(set_up_case(), currency).with_debt("Wren", sum)
     _ = offer(cast, [on(sum, "2027-04-01")])
     written = ["en-GB", "en-IN", "en-ZA"].map(language => {
-      tab = open_tab_in(language, cast.ann, address_of_debt(cast), "reading {language}")
+      tab = open_tab_in(language, cast.ann, cast.debt_address(), "reading {language}")
       axis = tab.texts(css(".level span"))
       tab.click("More")
       tab.click("Edit the debt")

@@ -1,65 +1,15 @@
-import test_tabs { BrowserTab, css }
-import server/scenarios { TestClient, move_clock, wait }
-import ../share/money { Amount }
+import test_tabs { css }
+import server/scenarios { move_clock, wait }
 import ../share/support { by, day, on }
 import ./account { joined }
 import ./cases { open_case }
-import ./committee { seated }
-import ./files { DebtFile }
+import ./files
 import ./general { banks_line, give_lines }
+import ./helpers { open_tab_in, owed_by, rows_shown, set_up_case }
 import ./instructions { instruct }
 import ./main { play }
 import ./offers { offer }
-import ./pastes { paste_into, rows_shown }
-import ./rows { Name }
-
-// Ann is the accountant. Bo sits for Bank, Cy for Dyers and Di for Haulage. Kestrel owes 1,000.
-pub data Cast {
-  ann: TestClient,
-  bo: TestClient,
-  cy: TestClient,
-  di: TestClient,
-  case_id: Text,
-  debt_id: Text,
-}
-
-pub fn set_up_case(time_zone: Str = "Europe/London") -> Cast {
-  ann = joined("ann")
-  case_id = open_case(ann, "Harlow Mills", time_zone)
-  members = seated(ann, case_id, [("Bank", "bo"), ("Dyers", "cy"), ("Haulage", "di")])
-  debt_id = ann.send(Server.debts.enter(case_id, owed_by("Kestrel", 1_000)))
-  Cast { ann, bo: members[0], cy: members[1], di: members[2], case_id, debt_id }
-}
-
-pub fn owed_by(debtor: Name, amount: Amount) -> Particulars { Particulars { debtor, amount } }
-
-// The same case, with another debt.
-pub fn Cast.with_debt(self, debtor: Name, amount: Amount) -> Cast {
-  Cast { ..self, debt_id: @ann.send(Server.debts.enter(@case_id, owed_by(debtor, amount))) }
-}
-
-pub fn Cast.file(self) -> DebtFile { @ann.send(Server.files.one(@case_id, @debt_id)) }
-
-pub fn Cast.open_debt_tab(self, person: TestClient) -> BrowserTab {
-  person.open_tab("/cases/{@case_id}/debts/{@debt_id}")
-}
-
-// A tab in another of the person's browsers, which is set to `language`.
-pub fn open_tab_in(language: Str, person: TestClient, address: Str, browser: Str) -> BrowserTab {
-  person.open_tab("/", browser: browser).close()
-  tab = test_tabs.open_blank_tab(browser: browser)
-  tab.set_language(language)
-  tab.visit(address)
-  tab
-}
-
-pub fn Cast.correcting(self, particulars: Particulars) -> calls.ExportCall<Particulars> {
-  Server.debts.correct(@case_id, @debt_id, Edit.of(@file().particulars, particulars))
-}
-
-pub fn Cast.closing(self, reason: rows.Reason = "Paid in full") -> calls.ExportCall<()> {
-  Server.debts.close(@case_id, @debt_id, Seen.of(@file().particulars), reason)
-}
+import ./pastes { paste_into }
 
 test "only the accountant enters, corrects and closes a debt" with scenarios {
   play(() => {
@@ -165,7 +115,7 @@ test "if a debt is fixed in both ways, its form names the line, and the server t
     tab.click("Cancel")
     tab.click("Debts")
     paste_into(tab, "Kestrel→900")
-    expect rows_shown(tab) == [
+    expect rows_shown(tab, ".plan") == [
       "1 | Kestrel | £900 | Left out | The committee has given instructions on this debt, so its amount can't change.",
     ]
     expect cast.ann.send(cast.correcting(owed_by("Kestrel", 900))) fails e
@@ -270,7 +220,7 @@ test "separators aren't misread in a browser whose decimal mark is a comma"
     with scenarios, test_tabs {
   play(() => {
     cast = set_up_case()
-    tab = open_tab_in("de", cast.ann, "/cases/{cast.case_id}/debts/{cast.debt_id}", "berlin")
+    tab = open_tab_in("de", cast.ann, cast.debt_address(), "berlin")
     tab.click("More")
     tab.click("Edit the debt")
     tab.type(css("textarea"), "News")

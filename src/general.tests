@@ -7,7 +7,7 @@ import ./acceptance { accepting }
 import ./account { joined, signed_in }
 import ./cases { open_case }
 import ./committee { appointing, resign_from, take_first_seat }
-import ./debts { Cast, owed_by, set_up_case }
+import ./helpers { Cast, owed_by, set_up_case }
 import ./instructions { go_back_to_lines, instruct, instructing, replacing_instructions }
 import ./main { play }
 import ./offers { offer }
@@ -406,7 +406,7 @@ test "an acceptance only rests on a line if it comes before the exclusion or the
 
     simulate(only: [], () => {
       statuses = tasks.map_index(2, i => [copy accept, copy retract][i].send().status())
-      newest = cast.di.send(Server.history.page(cast.case_id, none)).lines[1].event
+      newest = cast.events()[1]
       was_accepted_first = statuses[1] != 200 or newest is :accepted(_, _, _)
       expect (statuses[0] == 200) == was_accepted_first
       expect (cast.file().outcome is :settled(_)) == was_accepted_first

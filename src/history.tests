@@ -5,13 +5,14 @@ import ./acceptance { accepting, set_up_majority }
 import ./account { joined }
 import ./cases { open_case }
 import ./committee { appointing, resign_from, seat_of, seated }
-import ./debts { Cast, owed_by, set_up_case }
+import ./helpers { Cast, owed_by, set_up_case }
 import ./instructions { instruct, instructing }
 import ./main { play }
 import ./offers { offer, revising }
 import ./proposals { answering, put_through, removing }
 import ./rows { Particulars }
 import ./state { asked_for }
+import ./debts
 
 test "the history says who changed the committee, with the newest first" with scenarios {
   play(() => {

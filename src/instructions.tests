@@ -3,7 +3,7 @@ import server/scenarios { TestClient, becomes_true, wait }
 import ../share/support { Terms, by }
 import ./account { signed_in }
 import ./committee { appointing, seat_of, take_first_seat }
-import ./debts { Cast, owed_by, set_up_case }
+import ./helpers { Cast, owed_by, set_up_case }
 import ./main { play }
 import ./files
 import ./proposals { put_through, removing }

@@ -1,11 +1,11 @@
-import test_tabs { BrowserTab, css }
+import test_tabs { css }
 import server/scenarios { wait }
 import ../share/coverage { up_to }
 import ../share/support { by, on }
 import ./acceptance { accepting, set_up_majority }
 import ./committee { appointing }
-import ./debts { Cast, set_up_case }
 import ./general { give_lines }
+import ./helpers { Cast, rows_shown, set_up_case }
 import ./instructions { go_back_to_lines, instruct }
 import ./main { play }
 import ./offers { offer }
@@ -32,10 +32,6 @@ fn set_up_ledger() -> Cast {
   // Bank's sum for Osprey expires, and Plover's offer lapses.
   wait(24h)
   kestrel
-}
-
-fn rows_shown(tab: BrowserTab) -> List<Text> {
-  tab.texts(css("tbody td")).chunks(5).map(cells => cells.join(" | "))
 }
 
 test "the accountant sees which debts can be settled, and the totals" with scenarios, test_tabs {

@@ -6,14 +6,15 @@ import ./acceptance { accepting, set_up_majority }
 import ./account { joined }
 import ./cases { open_case }
 import ./committee { appointing, resign_from, seat_of, seated, take_first_seat }
-import ./debts { Cast, owed_by, set_up_case }
 import ./general { banks_line, give_lines }
+import ./helpers { Cast, owed_by, set_up_case }
 import ./instructions { go_back_to_lines, instruct }
 import ./main { play }
 import ./offers { offer, revising }
 import ./pastes { pasting, rows_of }
 import ./proposals { agreed, put_through, removing, say }
 import ./history
+import ./debts
 
 // The first line of each mail to `name`.
 fn mail_to(name: Str, since: Checkpoint) -> List<Text> {

@@ -2,7 +2,7 @@ import test_tabs { css }
 import server/scenarios { wait }
 import ../share/support { by, on }
 import ./account { sign_in_by_form }
-import ./debts { Cast, owed_by, set_up_case }
+import ./helpers { Cast, owed_by, set_up_case }
 import ./instructions { instruct }
 import ./main { play }
 
@@ -168,7 +168,7 @@ test "a half-entered offer waits for its own form, until it's canceled or they s
     } else {
       tab.click("Sign out")
       sign_in_by_form(tab, "ann", "a-password")
-      tab.visit("/cases/{cast.case_id}/debts/{cast.debt_id}")
+      tab.visit(cast.debt_address())
     }
 
     tab.click("Enter an offer")

@@ -6,15 +6,14 @@ import ../share/support { by, day, on }
 import ./acceptance { accepting }
 import ./account { joined, signed_in }
 import ./cases { open_case }
-import ./debts { Cast, open_tab_in, owed_by, set_up_case }
 import ./general { banks_line, give_lines }
+import ./helpers { Cast, open_tab_in, owed_by, rows_shown, set_up_case }
 import ./instructions { instruct }
 import ./main { play }
 import ./offers { offer }
 import ./proposals { agreed }
 import ./rows { Event }
 import ./ledger
-import ./history
 
 const disputed = Particulars { debtor: "Kestrel", amount: 1_000, background: "Disputed" }
 
@@ -46,11 +45,6 @@ pub fn pasting(cast: Cast, pasted: Rows) -> calls.ExportCall<()> {
 // As in "Kestrel 1000.00", in the order that they were entered.
 fn debts_in(cast: Cast) -> List<Text> {
   cast.ann.send(Server.ledger.of_case(cast.case_id)).lines.map(it => Text("{it.debtor} {it.owed}"))
-}
-
-// The newest come first.
-fn events_in(cast: Cast) -> List<Event> {
-  cast.bo.send(Server.history.page(cast.case_id, none)).lines.map(line => line.event)
 }
 
 fn effects(cast: Cast, pasted: Rows) -> List<Effect> {
@@ -164,7 +158,7 @@ test "a row that would change a debt that's fixed, settled or closed is left out
       == [:same, :same, :same, :same, :left_out(:several_debts)]
 
     tab = open_pasted(cast, "Kestrel→1\nOsprey→1\nRaven→1\nSwift→1\n\"Mill→Lane\"→1")
-    expect rows_shown(tab).map(row => Text(row.cut_last('|').1 else "")) == [
+    expect rows_shown(tab, ".plan").map(row => Text(row.cut_last('|').1 else "")) == [
       " A member's general instructions cover this debt, so its amount can't change.",
       " The committee has given instructions on this debt, so its amount can't change.",
       " This debt has been settled, so its amount can't change.",
@@ -217,16 +211,16 @@ test "each change is saved as one made by hand, and the same list then does noth
   play(() => {
     cast = set_up_kestrel()
     _ = cast.with_debt("Wren", 7)
-    earlier = events_in(cast)
+    earlier = cast.events()
     cast.ann.send(pasting(cast, rows_of([("Kestrel", 1_000)])))
-    expect cast.file().end_of_wait is none and events_in(cast) == earlier
+    expect cast.file().end_of_wait is none and cast.events() == earlier
 
     corrected = Particulars { ..disputed, amount: 1_250 }
     for _ in 0..2 {
       cast.ann.send(pasting(cast, rows_of([("Osprey", 10), ("KESTREL", 1_250), ("", 5)])))
       expect debts_in(cast) == ["Kestrel 1250.00", "Wren 7.00", "Osprey 10.00"]
       expect cast.file().particulars == corrected and cast.file().end_of_wait == day("2027-03-08")
-      expect events_in(cast)
+      expect cast.events()
         == [Event.corrected_debt(corrected), :entered_debt(owed_by("Osprey", 10))] + earlier
     }
   })
@@ -318,9 +312,9 @@ test "nothing is saved if any row would by now do something else" with scenarios
       }
     }
 
-    earlier = (debts_in(cast), events_in(cast))
+    earlier = (debts_in(cast), cast.events())
     expect cast.ann.send(stale) fails e and e.code == "changed_elsewhere"
-    expect (debts_in(cast), events_in(cast)) == earlier
+    expect (debts_in(cast), cast.events()) == earlier
   })
 }
 
@@ -424,10 +418,6 @@ fn open_pasted(cast: Cast, list: Str) -> BrowserTab {
   tab
 }
 
-pub fn rows_shown(tab: BrowserTab) -> List<Text> {
-  tab.texts(css(".plan tbody td")).chunks(5).map(cells => cells.join(" | "))
-}
-
 const not_an_amount = "That isn't an amount in GBP above zero, and under a trillion. Write an amount like 1,250.50, with up to two digits after the point."
 
 const unpaired = "It has a quotation mark without its pair."
@@ -436,9 +426,9 @@ test "the accountant pastes a list, sees what it would do, and saves it" with sc
   play(() => {
     cast = set_up_kestrel()
     list = "Debtor→Amount\nOsprey→£2,400.50\n\n Heron → 300 "
-    (tab, entries) = (open_pasted(cast, list), events_in(cast).size)
+    (tab, entries) = (open_pasted(cast, list), cast.events().size)
     expect tab.is_visible("2 new, 0 changed, 0 the same, 1 left out")
-    expect rows_shown(tab) == [
+    expect rows_shown(tab, ".plan") == [
       "1 | Debtor | Amount | Left out | {not_an_amount}",
       "2 | Osprey | £2,400.50 | New | ",
       "4 | Heron | £300 | New | ",
@@ -451,7 +441,7 @@ test "the accountant pastes a list, sees what it would do, and saves it" with sc
 
     paste_into(tab, list)
     expect tab.is_visible("0 new, 0 changed, 2 the same, 1 left out")
-    expect tab.is_disabled("Save the list") and events_in(cast).size == entries + 2
+    expect tab.is_disabled("Save the list") and cast.events().size == entries + 2
     tab.click("Cancel")
     tab.click("Heron")
     expect tab.screen().contains("General instructions can cover this debt from Mar 8, 2027")
@@ -464,9 +454,9 @@ test "a changed row shows the old amount, and what's saved is the list as it was
   play(() => {
     cast = set_up_kestrel()
     tab = open_pasted(cast, "Kestrel→£1,000.00")
-    expect rows_shown(tab) == ["1 | Kestrel | £1,000 | The same | "]
+    expect rows_shown(tab, ".plan") == ["1 | Kestrel | £1,000 | The same | "]
     for amount in ["9", "1,250"] { tab.type(list_field, "KESTREL\t{amount}") }
-    expect rows_shown(tab) == ["1 | KESTREL | £1,250 | Changed | From £1,000"]
+    expect rows_shown(tab, ".plan") == ["1 | KESTREL | £1,250 | Changed | From £1,000"]
     tab.click("Save the list")
     expect cast.file().particulars == Particulars { ..disputed, amount: 1_250 }
   })
@@ -482,7 +472,7 @@ test "each row that's left out has its reason" with scenarios, test_tabs {
       "Wren→$50\nSwift→0\nTern→-20\nRook\n→40\nTeal→10→20\n{long}→5\nLark→10\nlark→10\nDove→5\nFinch→75",
     )
     expect tab.is_visible("1 new, 0 changed, 0 the same, 10 left out")
-    expect rows_shown(tab) == [
+    expect rows_shown(tab, ".plan") == [
       "1 | Wren | $50 | Left out | {not_an_amount}",
       "2 | Swift | 0 | Left out | {not_an_amount}",
       "3 | Tern | -20 | Left out | {not_an_amount}",
@@ -507,7 +497,7 @@ test "a row with several faults gets the first reason, and an accent is one in e
       set_up_case().with_debt("Émile", 5),
       "Total→ten\nTotal→5\n→ten\nLark→10\nLark→ten\nWren→5→\"\nEmile→7\nE\u{301}mile→6",
     )
-    expect rows_shown(tab) == [
+    expect rows_shown(tab, ".plan") == [
       "1 | Total | ten | Left out | It looks like a total. If it's a debt, enter it by hand.",
       "2 | Total | £5 | Left out | It looks like a total. If it's a debt, enter it by hand.",
       "3 |  | ten | Left out | It has no debtor.",
@@ -530,7 +520,7 @@ test "two ditto marks don't swallow the rows between them" with scenarios, test_
 
     tab.click("Cancel")
     paste_into(tab, "Osprey→100\n\"→200\nKestrel→1,400\nHeron→300\n\"→400\nKestrel→50")
-    expect rows_shown(tab) == [
+    expect rows_shown(tab, ".plan") == [
       "1 | Osprey | £100 | New | ",
       "2 | \" | 200 | Left out | {unpaired}",
       "3 | Kestrel | £1,400 | Left out | This debtor is in the list more than once.",
@@ -555,11 +545,11 @@ test "a line with quotation marks does the same in a list as it does alone"
       (`Pipes 12"→400`, `Pipes 12" | 400 | Left out | ` + unpaired),
     ]
     tab = open_pasted(set_up_kestrel(), lines.map(it => Text(it.0)).join("\n"))
-    expect rows_shown(tab) == List.filled_by(5, i => Text("{i + 1} | {lines[i].1}"))
+    expect rows_shown(tab, ".plan") == List.filled_by(5, i => Text("{i + 1} | {lines[i].1}"))
     for (line, shown) in lines {
       tab.click("Cancel")
       paste_into(tab, line)
-      expect rows_shown(tab) == ["1 | {shown}"]
+      expect rows_shown(tab, ".plan") == ["1 | {shown}"]
     }
   })
 }
@@ -575,7 +565,7 @@ test "a name that looks the same is the same debtor" with scenarios, test_tabs {
       == ["Kestrel 1000.00", "Mill Lane 150.00", "O'Brien 200.00", "Mill Lane Ltd 5.00"]
 
     paste_into(tab, "Wren Ltd→1\nWren\u{a0}Ltd→2\n\u{200b}→3")
-    expect rows_shown(tab).map(row => Text(row.cut_last('|').1 else "")) == [
+    expect rows_shown(tab, ".plan").map(row => Text(row.cut_last('|').1 else "")) == [
       " This debtor is in the list more than once.",
       " This debtor is in the list more than once.",
       " It has no debtor.",
@@ -588,7 +578,7 @@ test "a ledger's totals are left out, but can be entered by hand" with scenarios
     cast = set_up_kestrel()
     tab = open_pasted(cast, "Lark→100\nRook→200\nSubtotal→300\nTotal Fitness→50\nGRAND  TOTAL:→350")
     expect tab.is_visible("3 new, 0 changed, 0 the same, 2 left out")
-    expect rows_shown(tab)[2]
+    expect rows_shown(tab, ".plan")[2]
       == "3 | Subtotal | £300 | Left out | It looks like a total. If it's a debt, enter it by hand."
     tab.click("Save the list")
     expect tab.texts(css(".stats dd"))[..2] == ["£1,350", "4 open debts"]
@@ -606,7 +596,7 @@ test "500 rows are saved in one click, and 501 are refused whole" with scenarios
     list = List.filled_by(500, i => Text("Debtor {i}\t{i + 1}\r\n\r\n")).join("")
     tab = open_pasted(cast, "{list}Rook")
     expect tab.is_visible("This list has 501 rows. Paste up to 500 at a time.")
-    expect tab.is_disabled("Save the list") and rows_shown(tab).is_empty()
+    expect tab.is_disabled("Save the list") and rows_shown(tab, ".plan").is_empty()
 
     tab.click("Cancel")
     paste_into(tab, list)
@@ -637,7 +627,7 @@ test "a change in another window stops the click, whether or not the page has he
     wait(10s)
     if has_heard { tab.click("Save the list") }
     expect debts_in(cast) == earlier and tab.count(css(".form-error")) == 1
-    expect rows_shown(tab)
+    expect rows_shown(tab, ".plan")
       == (if is_corrected {
         ["1 | Kestrel | £1,250 | Changed | From £1,100", "2 | Osprey | £10 | New | "]
       } else {
@@ -654,7 +644,7 @@ test "a list is saved once, through a double click, a lost reply or a crash"
     with scenarios, test_tabs {
   play(() => {
     cast = set_up_kestrel()
-    (tab, entries) = (open_pasted(cast, "Kestrel→1,250\nOsprey→10"), events_in(cast).size)
+    (tab, entries) = (open_pasted(cast, "Kestrel→1,250\nOsprey→10"), cast.events().size)
     if each(true, false) {
       tab.double_click("Save the list")
     } else {
@@ -669,7 +659,7 @@ test "a list is saved once, through a double click, a lost reply or a crash"
 
     wait(1m)
     expect debts_in(cast) == ["Kestrel 1250.00", "Osprey 10.00"]
-    expect events_in(cast).size == entries + 2 and tab.count(css(".paste")) == 0
+    expect cast.events().size == entries + 2 and tab.count(css(".paste")) == 0
   })
 }
 

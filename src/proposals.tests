@@ -6,7 +6,7 @@ import ./acceptance { accepting }
 import ./account { joined, signed_in }
 import ./cases { open_case }
 import ./committee { appointing, resign_from, seat_of, seated, take_first_seat }
-import ./debts { Cast, set_up_case }
+import ./helpers { Cast, set_up_case }
 import ./instructions { instruct }
 import ./main { play }
 import ./offers { offer }
@@ -77,10 +77,6 @@ fn expect_ended(cast: Cast, number: Int) {
 
 fn creditors(cast: Cast) -> List<Text> { cast.file().committee.map(it => it.creditor) }
 
-fn events(cast: Cast) -> List<rows.Event> {
-  cast.ann.send(Server.history.page(cast.case_id, none)).lines.reversed().map(it => it.event)
-}
-
 const eight_hundred = by(800, "2027-04-01")
 
 test "a removal needs more than half of the seated members, including the one who faces it"
@@ -88,7 +84,7 @@ test "a removal needs more than half of the seated members, including the one wh
   play(() => {
     cast = set_up_case()
     instruct(cast, cast.di, [eight_hundred])
-    earlier = events(cast).size
+    earlier = cast.events().size
     proposal: Proposal =
       :remove(seat_of(cast.ann, cast.case_id, "Haulage"), "Haulage", "Sold its claim")
     cast.ann.send(removing(cast, "Haulage"))
@@ -103,7 +99,7 @@ test "a removal needs more than half of the seated members, including the one wh
     expect creditors(cast).size == 3
     carry_out_now(cast, 1)
     expect creditors(cast) == ["Bank", "Dyers"]
-    expect events(cast)[earlier..] == [
+    expect cast.events().reversed()[earlier..] == [
       :proposed(1, proposal),
       :answered(1, "Bank", :agrees),
       :answered(1, "Haulage", :objects),
@@ -241,7 +237,7 @@ test "a disabled member counts in favor of neither an offer nor a proposal" with
         state.held_by("cy", "Dyers", [], :disabled),
         state.held_by("di", "Haulage", [eight_hundred]),
       ]
-    expect events(cast).last() == some(rows.Event.accepted(1, 2, 3))
+    expect cast.events().first() == some(rows.Event.accepted(1, 2, 3))
 
     set_disabled_for("cy", false)
     expect cast.file().outcome == record
