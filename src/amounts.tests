@@ -5,16 +5,17 @@ import ../share/coverage { up_to }
 import ../share/money { Amount, Currency }
 import ../share/support { by, on }
 import ./cases { NewCase }
-import ./helpers { Cast, open_tab_in, rows_shown, set_up_case }
+import ./helpers { Cast, open_tab_in, owed_by, rows_shown, set_up_case }
 import ./instructions { instruct }
 import ./main { play }
 import ./offers { offer }
 import ./pastes { paste_into }
+import ./rows { Particulars }
 import ./general
 
 with scenarios, test_tabs
 
-const languages: [Str] = ["en-GB", "de", "fr", "en-ZA"]
+const languages: [Str] = ["en-GB", "de", "fr", "en-ZA", "ar-EG"]
 
 // Whether the form is stopped, with a message that shows how to write an amount.
 fn refuses(tab: BrowserTab, field: Str, typed: Str, button: Str) -> Bool {
@@ -51,6 +52,27 @@ test "a sum that a form filled in is refused once it has lost a digit" {
     bank.type("Sum 1", "12,000")
     bank.click("Save instructions")
     expect cast.file().committee[0].terms == [by(12_000, "2027-04-01")]
+  })
+}
+
+test "a debt's form reads back its own separators, and takes a point and not a comma" {
+  play(() => {
+    cast = set_up_case()
+    tab = open_tab_in(each(languages), cast.ann, cast.debt_address(), "office")
+    tab.click("More")
+    tab.click("Edit the debt")
+    tab.type(css("textarea"), "News")
+    tab.click("Save")
+    expect cast.file().particulars
+      == Particulars { ..owed_by("Kestrel", 1_000), background: "News" }
+
+    tab.click("More")
+    tab.click("Edit the debt")
+    expect refuses(tab, "Amount owed (GBP)", "5,50", "Save")
+    expect cast.file().particulars.amount == 1_000
+    tab.type("Amount owed (GBP)", "5.50")
+    tab.click("Save")
+    expect cast.file().particulars.amount == 5.50
   })
 }
 
@@ -93,14 +115,60 @@ test "a half-entered offer is read in the same way after a reload" {
   })
 }
 
-test "a pasted amount has a point before its pence" {
+// What's typed, and how the page then writes it.
+const readable: [(Str, Str)] = [
+  ("1,250", "£1,250"),
+  ("1,250.50", "£1,250.50"),
+  ("1,234.50", "£1,234.50"),
+  ("5.50", "£5.50"),
+  ("12,34,567", "£1,234,567"),
+  ("+5", "£5"),
+  ("1.5E+3", "£1,500"),
+  ("٥٫٥", "£5.50"),
+  ("５０", "£50"),
+  ("5,000 GBP", "£5,000"),
+]
+
+const unreadable: [Str] = [
+  "1.250", "75.005", "5,50", "£5,50", "1250,50", "1.234,50", "1 234", "0,500", "1,2e3", ",5",
+]
+
+test "a paste and the field for a debt read these amounts alike, and refuse the rest" {
+  set_time_limit(2m)
   play(() => {
     cast = set_up_case()
     tab = open_tab_in(each(languages), cast.ann, "/cases/{cast.case_id}", "office")
-    paste_into(tab, "Wren→1,250\nSwift→1,250.50\nTern→1250,50\nRook→1.250\nLark→75.005")
+    var list = ""
+    for (typed, _) in readable { list.add("Payer of {typed}→{typed}\n") }
+    for typed in unreadable { list.add("Payer of {typed}→{typed}\n") }
+    paste_into(tab, list)
     shown = rows_shown(tab, ".plan")
-    expect shown[..2] == ["1 | Wren | £1,250 | New | ", "2 | Swift | £1,250.50 | New | "]
-    expect shown[2..].count(row => row.contains("Left out") and row.contains("1,250.50")) == 3
+    for i, (typed, written) in readable {
+      expect shown[i] == "{i + 1} | Payer of {typed} | {written} | New | "
+    }
+
+    expect shown[readable.size..].count(
+      row => row.contains("Left out") and row.contains("1,250.50")
+    ) == unreadable.size
+
+    tab.click("Cancel")
+    for typed in unreadable {
+      tab.click("Enter a debt")
+      tab.type("Debtor", "Payer of {typed}")
+      expect refuses(tab, "Amount owed (GBP)", typed, "Enter the debt")
+      tab.click("Cancel")
+    }
+
+    for (typed, _) in readable {
+      tab.click("Enter a debt")
+      tab.type("Debtor", "Payer of {typed}")
+      tab.type("Amount owed (GBP)", typed)
+      tab.click("Enter the debt")
+      tab.click("Debts")
+    }
+
+    paste_into(tab, list)
+    expect tab.is_visible("0 new, 0 changed, 10 the same, 10 left out")
   })
 }
 

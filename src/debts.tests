@@ -5,7 +5,7 @@ import ./account { joined }
 import ./cases { open_case }
 import ./files
 import ./general { banks_line, give_lines }
-import ./helpers { open_tab_in, owed_by, rows_shown, set_up_case }
+import ./helpers { owed_by, rows_shown, set_up_case }
 import ./instructions { instruct }
 import ./main { play }
 import ./offers { offer }
@@ -213,28 +213,5 @@ test "a debt's amount takes the case's sign, and comes back with separators"
     tab.type("Amount owed (GBP)", "£5,000")
     tab.click("Save")
     expect cast.file().particulars.amount == 5_000
-  })
-}
-
-test "separators aren't misread in a browser whose decimal mark is a comma"
-    with scenarios, test_tabs {
-  play(() => {
-    cast = set_up_case()
-    tab = open_tab_in("de", cast.ann, cast.debt_address(), "berlin")
-    tab.click("More")
-    tab.click("Edit the debt")
-    tab.type(css("textarea"), "News")
-    tab.click("Save")
-    expect cast.file().particulars
-      == Particulars { ..owed_by("Kestrel", 1_000), background: "News" }
-
-    tab.click("More")
-    tab.click("Edit the debt")
-    tab.type("Amount owed (GBP)", "5,50")
-    tab.click("Save")
-    expect cast.file().particulars.amount == 1_000
-    tab.type("Amount owed (GBP)", "5.50")
-    tab.click("Save")
-    expect cast.file().particulars.amount == 5.50
   })
 }

@@ -4,10 +4,10 @@ import server/scenarios { Call, kill, move_clock, start, wait }
 import ../share/pasting { Figure }
 import ../share/support { by, day, on }
 import ./acceptance { accepting }
-import ./account { joined, signed_in }
+import ./account { signed_in }
 import ./cases { open_case }
 import ./general { banks_line, give_lines }
-import ./helpers { Cast, open_tab_in, owed_by, rows_shown, set_up_case }
+import ./helpers { Cast, owed_by, rows_shown, set_up_case }
 import ./instructions { instruct }
 import ./main { play }
 import ./offers { offer }
@@ -697,29 +697,6 @@ test "a line is shown on a pasted debt, and counts once that has waited" with sc
     wait(6m)
     expect tab.is_visible("1 of 3 satisfied. A majority is 2.")
     expect not tab.screen().contains("Not counting yet")
-  })
-}
-
-test "a pasted amount is read just as the field for a debt reads it" with scenarios, test_tabs {
-  set_time_limit(2m)
-  play(() => {
-    cast = set_up_kestrel()
-    tab = open_tab_in(each("en-GB", "de", "ar-EG"), cast.ann, "/cases/{cast.case_id}", "abroad")
-    amounts = "1,250|1.250|5,50|5.50|1,234.50|1.234,50|1 234|12,34,567|0,500|+5|1.5E+3|1,2e3|,5|٥٫٥|５０|£5,50|5,000 GBP"
-    for i, typed in amounts.split('|').list() {
-      tab.click("Enter a debt")
-      tab.type("Debtor", "Debtor {i}")
-      tab.type("Amount owed (GBP)", typed)
-      tab.click("Enter the debt")
-      if tab.count(css(".field-error")) > 0 { tab.click("Cancel") } else { tab.click("Debts") }
-    }
-
-    var list = ""
-    for i, typed in amounts.split('|').list() { list.add("Debtor {i}→{typed}\n") }
-    paste_into(tab, list)
-    entered = debts_in(cast).size - 1
-    expect tab.is_visible("0 new, 0 changed, {entered} the same, {17 - entered} left out")
-    expect entered >= 8
   })
 }
 
