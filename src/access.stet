@@ -8,8 +8,10 @@ import server/private_rows { Private, Reader }
 import ../share/agreement { Answer, Vote }
 import ../share/coverage { Lines }
 import ../share/support { Position }
+import ./positions { Sums }
 import ./rows { Case, Debt, Offer, Proposal, Seat, Standing }
-import ./state { State, Sums }
+import ./state { State }
+import ./votes
 
 // Someone who is on a case. Only `viewer_for` makes one, so a query can't skip the check.
 pub check Viewer {
@@ -158,15 +160,15 @@ pub fn standing(db: State, viewer: Viewer, debt_id: Str, seat_id: Str) -> Standi
 }
 
 pub fn sums_of(db: State, viewer: Viewer, debt_id: Str, seat_id: Str, today: time.Date) -> Sums {
-  db.sums_of(viewer.reader, debt_id, seat_id, today)
+  positions.sums_of(db, viewer.reader, debt_id, seat_id, today)
 }
 
 pub fn is_covered(db: State, viewer: Viewer, debt_id: Str, today: time.Date) -> Bool {
-  db.is_covered(viewer.reader, debt_id, today)
+  positions.is_covered(db, viewer.reader, debt_id, today)
 }
 
 pub spec fn is_under_a_line(db: State, viewer: Viewer, debt_id: Str, today: time.Date) -> Bool {
-  db.is_under_a_line(viewer.reader, debt_id, today)
+  positions.is_under_a_line(db, viewer.reader, debt_id, today)
 }
 
 pub fn committee_on(
@@ -176,7 +178,7 @@ pub fn committee_on(
   debt_id: Str,
   today: time.Date,
 ) -> List<Position> {
-  db.committee_on(accounts, viewer.reader, debt_id, today)
+  positions.committee_on(db, accounts, viewer.reader, debt_id, today)
 }
 
 pub fn offer_numbers(db: State, viewer: Viewer, debt_id: Str) -> List<Int> {
@@ -203,7 +205,7 @@ pub fn open_proposals(db: State, viewer: Viewer) -> List<(Int, Proposal)> {
   db.proposals.all()
     .under(viewer.case_id)
     .keys()
-    .filter_map(((_, number)) => { (number, try db.open_proposal(viewer.reader, number)) })
+    .filter_map(((_, number)) => { (number, try votes.open_proposal(db, viewer.reader, number)) })
 }
 
 // Every mutation that's about a proposal starts here.
@@ -212,7 +214,7 @@ pub fn open_proposal(db: State, viewer: Viewer, number: Int) -> Proposal {
     fail calls.not_found("There's no such proposal.")
   }
 
-  db.open_proposal(viewer.reader, number) else fail calls.invalid("This proposal has ended.")
+  votes.open_proposal(db, viewer.reader, number) else fail calls.invalid("This proposal has ended.")
 }
 
 pub fn answer(db: State, viewer: Viewer, number: Int, seat_id: Str) -> Answer? {
@@ -221,9 +223,9 @@ pub fn answer(db: State, viewer: Viewer, number: Int, seat_id: Str) -> Answer? {
 
 // Everyone on a case may read each member's answer.
 pub fn votes_on(db: State, accounts: Members, viewer: Viewer, number: Int) -> List<Vote> {
-  db.votes_on(accounts, viewer.reader, number)
+  votes.votes_on(db, accounts, viewer.reader, number)
 }
 
 pub fn has_agreed(db: State, accounts: Members, viewer: Viewer, number: Int) -> Bool {
-  db.has_agreed(accounts, viewer.reader, number)
+  votes.has_agreed(db, accounts, viewer.reader, number)
 }

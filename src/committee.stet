@@ -8,6 +8,7 @@ import ../share/support { Tenure }
 import ./access { Viewer }
 import ./account
 import ./history
+import ./holders
 import ./notices
 import ./proposals
 import ./rows { Name, Reason, Seat, max_seats }
@@ -32,7 +33,7 @@ export query members(user: User, request: Request, case_id: Text) -> List<Member
       creditor: seat.creditor,
       holder: seat.holder_id.map(holder_id => account.name_of(db, holder_id)),
       email: seat.email,
-      tenure: state.tenure_of(accounts, seat),
+      tenure: holders.tenure_of(accounts, seat),
       is_you: viewer.seat_id == id,
     })
   })
@@ -78,7 +79,7 @@ pub fn add_seat(edit db: State, edit tx: Tx, viewer: Viewer, seat: Seat) {
       none,
     )
       and rows.is_one_line(seat.creditor)
-      and state.address_of(tx.members, tx.user_id) != seat.email
+      and holders.address_of(tx.members, tx.user_id) != seat.email
       and has_room_for(old db, viewer.case_id, seat)
       and (any id: Text {
         (old db).seats.row((viewer.case_id, id)) is none
@@ -98,7 +99,7 @@ fn check_may_appoint(db: State, tx: Tx, viewer: Viewer, seat: Seat) {
     fail calls.invalid("Enter the name on one line, with no control characters.", field: "creditor")
   }
 
-  if state.address_of(tx.members, tx.user_id) == seat.email {
+  if holders.address_of(tx.members, tx.user_id) == seat.email {
     fail calls.invalid("You can't sit on the committee that oversees you.", field: "address")
   }
 
@@ -213,12 +214,12 @@ pub data Invitation {
 }
 
 export query invitations(user: User) -> List<Invitation> {
-  address = state.address_of(database.members(), user.id) else return []
+  address = holders.address_of(database.members(), user.id) else return []
   db = database.state()
   access.invitations(db, address).map((((case_id, seat_id), seat)) => {
     case = db.cases.get(case_id) else panic("a case is never removed")
     accountant = account.name_of(db, case.accountant_id)
-    accountant_email = state.address_of(database.members(), case.accountant_id) else ""
+    accountant_email = holders.address_of(database.members(), case.accountant_id) else ""
     Invitation {
       case_id,
       seat_id,
@@ -231,7 +232,7 @@ export query invitations(user: User) -> List<Invitation> {
 }
 
 export mutation take_seat(user: User, edit db: State, edit tx: Tx, case_id: Text, seat_id: Text) {
-  seat = access.invitation(db, state.address_of(tx.members, user.id), case_id, seat_id)
+  seat = access.invitation(db, holders.address_of(tx.members, user.id), case_id, seat_id)
   if db.is_accountant(user.id, case_id) {
     fail calls.forbidden("You can't sit on the committee that oversees you.")
   }
@@ -245,7 +246,7 @@ export mutation take_seat(user: User, edit db: State, edit tx: Tx, case_id: Text
 }
 
 export mutation decline(user: User, edit db: State, edit tx: Tx, case_id: Text, seat_id: Text) {
-  seat = access.invitation(db, state.address_of(tx.members, user.id), case_id, seat_id)
+  seat = access.invitation(db, holders.address_of(tx.members, user.id), case_id, seat_id)
   db.seats.remove((case_id, seat_id))
   history.record(edit db, edit tx, case_id, :declined(seat.creditor))
 }

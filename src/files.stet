@@ -5,8 +5,10 @@ import server/members { Members }
 import ../share/coverage { Lines }
 import ../share/support { OfferStatus, Position, Schedule, Tenure }
 import ./access { Viewer }
+import ./holders
+import ./positions { Sums }
 import ./rows { Debt, Instructions, Offer, Outcome, Particulars, Seat }
-import ./state { State, Sums }
+import ./state { State }
 
 // `instructions` are the member's own on this debt, and `since` is when they last changed those.
 // `sums` come from them, or else from their lines. `coming_lines` will count once the debt has
@@ -115,7 +117,7 @@ fn stance_of(
   MemberStance {
     seat_id,
     creditor: seat.creditor,
-    tenure: state.tenure_of(accounts, seat),
+    tenure: holders.tenure_of(accounts, seat),
     is_you: viewer.seat_id == seat_id,
     instructions: rows.in_force(standing),
     since: standing?.since,

@@ -6,6 +6,7 @@ import ../share/money { Amount }
 import ../share/support { Tenure }
 import ./access
 import ./history
+import ./holders
 import ./rows { GeneralInstructions }
 import ./state { State }
 
@@ -42,7 +43,7 @@ export query list(user: User, request: Request, case_id: Text) -> List<MemberLin
     access.seats(db, viewer).map(((seat_id, seat)) => MemberLines {
       seat_id,
       creditor: seat.creditor,
-      tenure: state.tenure_of(accounts, seat),
+      tenure: holders.tenure_of(accounts, seat),
       is_you: viewer.seat_id == seat_id,
       lines: access.lines_of(db, viewer, seat_id),
     })

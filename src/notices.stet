@@ -7,6 +7,7 @@ import server/backend { Tx }
 import server/jobs
 import server/mail
 import ./allowances { spend }
+import ./holders
 import ./mail_settings { Mailer }
 import ./rows { Event, Proposal, Seat }
 import ./state { database, State }
@@ -38,10 +39,10 @@ fn tell_everyone_else(db: State, edit tx: Tx, case_id: Str, news: Str) {
     and identical(tx.members, old tx.members)
 
   case = db.cases.get(case_id) else panic("a case is never removed")
-  holders = db.seats.all().under(case_id).values().filter_map(seat => seat.holder_id)
-  for user_id in holders + [case.accountant_id] {
+  holder_ids = db.seats.all().under(case_id).values().filter_map(seat => seat.holder_id)
+  for user_id in holder_ids + [case.accountant_id] {
     if user_id == tx.user_id { continue }
-    to = state.address_of(tx.members, user_id) else continue
+    to = holders.address_of(tx.members, user_id) else continue
     queue(edit tx, case_id, Notice { to, subject: subject_for(case.company), news, case_id })
   }
 }
@@ -126,7 +127,7 @@ pub fn invite(edit db: State, edit tx: Tx, case_id: Str, company: Str, seat: Sea
     fail too_many_invitations()
   }
 
-  sender = state.address_of(tx.members, tx.user_id) else "The accountant"
+  sender = holders.address_of(tx.members, tx.user_id) else "The accountant"
   news: Text = "{sender} has appointed you to the creditors' committee, for {seat.creditor}. To take your seat, sign in or create an account with this email address."
   queue(edit tx, case_id, Notice {
     to: seat.email,

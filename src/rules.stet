@@ -3,8 +3,10 @@
 import server/members { Members }
 import server/private_rows { Private, Reader }
 import ../share/support { Position }
+import ./positions
 import ./rows { Proposal, Seat, Settlement }
 import ./state { State, opened }
+import ./votes
 
 // Gives the Reader for a case. It's passed in so that no query can read a case by calling a rule.
 pub type ReaderFor = fn(Str) -> Reader
@@ -123,7 +125,7 @@ pub fn debts_are_the_accountants(
 fn is_instructed(db: State, reader: Reader, debt_id: Str, now: Moment) -> Bool {
   db.has_instructions(reader.owner, debt_id)
     or (db.cases.get(reader.owner) is some(case)
-      and db.is_covered(reader, debt_id, case.today(now)))
+      and positions.is_covered(db, reader, debt_id, case.today(now)))
 }
 
 pub fn instructed_debts_are_fixed(
@@ -198,7 +200,7 @@ pub fn settlements_have_authority(
     today = before.cases.get(case_id)?.today(now) else return false
     settlement.accepted_at == now
       and is_of_live_offer(before, reader, debt_id, settlement)
-      and settlement.committee == before.committee_on(accounts, reader, debt_id, today)
+      and settlement.committee == positions.committee_on(before, accounts, reader, debt_id, today)
       and support.has_majority(settlement.schedule, settlement.committee)
   })
 }
@@ -262,7 +264,7 @@ pub fn proposals_are_the_accountants(
   })
     and after.endings.all_changes(before.endings, ((case_id, number), _, _) => {
       before.is_accountant(user_id, case_id)
-        and before.open_proposal(reader_for(case_id), number) is not none
+        and votes.open_proposal(before, reader_for(case_id), number) is not none
     })
 }
 
@@ -270,7 +272,7 @@ pub fn answers_are_own(before: State, after: State, user_id: Str, reader_for: Re
   after.answers.all_changes(before.answers, ((case_id, number, seat_id), _, new_row) => {
     new_row is not none
       and before.seats.get((case_id, seat_id))?.holder_id == user_id
-      and before.open_proposal(reader_for(case_id), number) is not none
+      and votes.open_proposal(before, reader_for(case_id), number) is not none
   })
 }
 
@@ -281,7 +283,8 @@ pub fn carried_proposals_are_agreed(
   reader_for: ReaderFor,
 ) -> Bool {
   after.endings.all_changes(before.endings, ((case_id, number), _, ending) => {
-    ending is not some(:carried_out) or before.has_agreed(accounts, reader_for(case_id), number)
+    ending is not some(:carried_out)
+      or votes.has_agreed(before, accounts, reader_for(case_id), number)
   })
 }
 

@@ -1,16 +1,14 @@
 // What the server saves, and the rules that it follows. Rows are held in memory, and each change is
 // synced to a log on disk before the reply is sent.
 import calls
-import time
 import server/backend { Request }
 import server/members { Members }
 import server/private_rows { Private, Reader }
 import server/saved_state
 import server/store
-import ../share/agreement { Answer, Vote }
-import ../share/coverage { GeneralLine, Lines }
-import ../share/support { Occupant, Position, Tenure, Terms }
+import ../share/agreement { Answer }
 import ./history_rules
+import ./holders
 import ./roles { Role }
 import ./rows {
   Allowance, Case, Debt, Ending, Entry, GeneralInstructions, Offer, Proposal, Seat, Standing,
@@ -120,7 +118,7 @@ pub State is saved_state.Stored {
     } = after
 
     user_id = copy tx.user_id
-    address = address_of(tx.members, user_id)
+    address = holders.address_of(tx.members, user_id)
 
     only_own_name = names.all_changes(before.names, (member_id, _, _) => member_id == user_id)
     tx.guard_rule(
@@ -333,239 +331,11 @@ pub fn State.has_standing_offer(self, case_id: Str, debt_id: Str) -> Bool {
   @offers.all().under((case_id, debt_id)).keys().any(key => not @withdrawals.has(key))
 }
 
-// What one seat would accept for a debt. `lines` has the line that each term came from, or is empty
-// if they're the member's own.
-pub data Sums { terms: Terms = [], lines: Lines = [] }
-
-// This takes no account of whether the member is disabled.
-pub fn State.sums_of(self, reader: Reader, debt_id: Str, seat_id: Str, today: time.Date) -> Sums {
-  spec own_row = opened(@instructions.row((reader.owner, debt_id, seat_id)), reader)
-  spec given = opened(@lines.row((reader.owner, seat_id)), reader)
-  spec subject = opened(@debts.row((reader.owner, debt_id)), reader)
-
-  // A member's own instructions replace all their lines, whatever they say.
-  claim if own_row is some(row) and not row.is_dropped {
-    result.terms == row.instructions.terms and result.lines.is_empty()
-  } else {
-    result.terms.size == result.lines.size
-  }
-
-  // Otherwise their lines count on an open debt that has waited, and is within the line's limit.
-  claim every line: GeneralLine {
-    result.lines.has(line)
-      == (own_row?.is_dropped != false
-        and given is some(general)
-        and general.lines.has(line)
-        and subject is some(debt)
-        and debt.outcome is :open
-        and debt.particulars.amount <= line.limit
-        and (if debt.stated_on is some(day) { today.day_number() - day.day_number() >= 7 }))
-  }
-
-  // And each one's sum is what the line asks of this debt today.
-  claim every i, line in result.lines {
-    subject is some(debt) and result.terms[i] == line.term_for(debt.particulars.amount, today)
-  }
-
-  standing = opened(@instructions.get((reader.owner, debt_id, seat_id)), reader)
-  if rows.in_force(standing) is some(own) { return Sums { terms: own.terms } }
-  general = opened(@lines.get((reader.owner, seat_id)), reader) else return Sums {}
-  debt = opened(@debts.get((reader.owner, debt_id)), reader) else return Sums {}
-  if debt.outcome is not :open or not debt.has_waited(today) { return Sums {} }
-  owed = debt.particulars.amount
-  lines = general.lines.filter(line => owed <= line.limit)
-  Sums { terms: lines.map(line => line.term_for(owed, today)), lines }
-}
-
-// A member with no instructions on a debt is never taken to support an offer that pays less, or
-// later, than one of their lines says, or that's for a larger debt, or one that they've had under
-// a week to exclude.
-pub proof fn lines_are_never_stretched(
-  db: State,
-  reader: Reader,
-  debt_id: Str,
-  seat_id: Str,
-  today: time.Date,
-  schedule: support.Schedule,
-) {
-  spec sums = db.sums_of(reader, debt_id, seat_id, today)
-
-  require opened(db.instructions.row((reader.owner, debt_id, seat_id)), reader)?.is_dropped != false
-  require support.satisfies(schedule, sums.terms)
-
-  claim opened(db.debts.row((reader.owner, debt_id)), reader) is some(debt)
-    and opened(db.lines.row((reader.owner, seat_id)), reader) is some(general)
-    and (if debt.stated_on is some(day) { time.days_between(day, today) >= 7 })
-    and (any line in general.lines, deadline: time.Date {
-      debt.particulars.amount <= line.limit
-        and coverage.is_months_after(deadline, line.months, today)
-        and support.paid_by(schedule, deadline).units * 100
-          >= debt.particulars.amount.units * line.percent
-    })
-}
-
-// Whether any member's line covers a debt, even a disabled member's.
-pub fn State.is_covered(self, reader: Reader, debt_id: Str, today: time.Date) -> Bool {
-  claim result == (any seat_id: Text {
-    @seats.row((reader.owner, seat_id)) is not none
-      and not @sums_of(reader, debt_id, seat_id, today).lines.is_empty()
-  })
-
-  claim result == @is_under_a_line(reader, debt_id, today)
-
-  seat_ids = @seats.all().under(reader.owner).keys().map(key => key.1)
-  prove every seat_id in seat_ids {
-    if @sums_of(reader, debt_id, seat_id, today) returns sums and not sums.lines.is_empty() {
-      sums.lines.has(sums.lines[0]) and @is_under_a_line(reader, debt_id, today)
-    }
-  }
-
-  seat_ids.any(seat_id => not @sums_of(reader, debt_id, seat_id, today).lines.is_empty())
-}
-
-// The same in terms of the rows alone, for claims that can't assume that `sums_of` returns.
-pub spec fn State.is_under_a_line(self, reader: Reader, debt_id: Str, today: time.Date) -> Bool {
-  opened(@debts.row((reader.owner, debt_id)), reader) is some(debt)
-    and debt.outcome is :open
-    and (if debt.stated_on is some(day) { today.day_number() - day.day_number() >= 7 })
-    and (any seat_id: Text, line: GeneralLine {
-      @seats.row((reader.owner, seat_id)) is not none
-        and opened(@instructions.row((reader.owner, debt_id, seat_id)), reader)?.is_dropped != false
-        and opened(@lines.row((reader.owner, seat_id)), reader) is some(general)
-        and general.lines.has(line)
-        and debt.particulars.amount <= line.limit
-    })
-}
-
-// Where every seat on a case's committee stands on a debt right now. `reader` is the case's.
-pub fn State.committee_on(
-  self,
-  accounts: Members,
-  reader: Reader,
-  debt_id: Str,
-  today: time.Date,
-) -> List<Position> {
-  // The rules and the code both count by this, so only these claims would notice a mistake in it.
-  spec seats = @seats.all().under(reader.owner).to_list()
-  claim result.size == @seats.count_under(reader.owner)
-  claim every i in 0..result.size {
-    ((_, seat_id), seat) = seats[i]
-    result[i].creditor == seat.creditor
-      and result[i].occupant == Occupant { email: seat.email, tenure: tenure_of(accounts, seat) }
-      and (if tenure_of(accounts, seat) is :disabled {
-        result[i].terms.is_empty() and result[i].lines.is_empty()
-      } else {
-        result[i].terms == @sums_of(reader, debt_id, seat_id, today).terms
-          and result[i].lines == @sums_of(reader, debt_id, seat_id, today).lines
-      })
-  }
-
-  claim rules.omits_disabled(self, accounts, reader.owner, result)
-
-  @seats.all().under(reader.owner).to_list().map(((key, seat)) => {
-    tenure = tenure_of(accounts, seat)
-    sums = if tenure is :disabled { Sums {} } else { @sums_of(reader, debt_id, key.1, today) }
-    Position {
-      creditor: seat.creditor,
-      terms: sums.terms,
-      occupant: Occupant { email: seat.email, tenure },
-      lines: sums.lines,
-    }
-  })
-}
-
-// A proposal, unless it has been carried out or withdrawn, its seat or its debt has gone, or that
-// debt has another debtor or amount.
-pub fn State.open_proposal(self, reader: Reader, number: Int) -> Proposal? {
-  spec key = (reader.owner, number)
-  claim if result is not none { identical(result, opened(@proposals.row(key), reader)) }
-  claim (result is not none) == @is_pending(reader, number)
-
-  case_id = reader.owner
-  if @endings.has((case_id, number)) { return none }
-  proposal = try opened(@proposals.get((case_id, number)), reader)
-  is_open = match proposal {
-    :appoint(_, _) => true
-    :remove(seat_id, creditor, _) => @seats.get((case_id, seat_id))?.creditor == creditor
-    :close(debt_id, _) => opened(@debts.get((case_id, debt_id)), reader) is some(debt)
-      and debt.outcome is :open
-      and number > debt.earlier_proposals
-  }
-
-  if is_open { proposal } else { none }
-}
-
-// This and `has_majority_for` are opaque, or they would swamp the proofs about `carry_out`.
-spec fn State.is_pending(self, reader: Reader, number: Int) -> Bool {
-  opaque
-  key = (reader.owner, number)
-  @endings.row(key) is none
-    and (match opened(@proposals.row(key), reader) {
-      none => false
-      some(:appoint(_, _)) => true
-      some(:remove(id, creditor, _)) => @seats.row((reader.owner, id))?.creditor == creditor
-      some(:close(id, _)) => opened(@debts.row((reader.owner, id)), reader) is some(debt)
-        and debt.outcome is :open
-        and number > debt.earlier_proposals
-    })
-}
-
-// Where every seat on a case's committee stands on a proposal right now.
-pub fn State.votes_on(self, accounts: Members, reader: Reader, number: Int) -> List<Vote> {
-  spec seats = @seats.all().under(reader.owner).to_list()
-  claim result.size == @seats.count_under(reader.owner)
-  claim every i in 0..result.size {
-    ((_, seat_id), seat) = seats[i]
-    result[i].creditor == seat.creditor
-      and result[i].tenure == tenure_of(accounts, seat)
-      and result[i].answer == opened(@answers.row((reader.owner, number, seat_id)), reader)
-  }
-
-  @seats.all().under(reader.owner).to_list().map(((key, seat)) => Vote {
-    seat_id: key.1,
-    creditor: seat.creditor,
-    tenure: tenure_of(accounts, seat),
-    answer: opened(@answers.get((key.0, number, key.1)), reader),
-  })
-}
-
-pub fn State.has_agreed(self, accounts: Members, reader: Reader, number: Int) -> Bool {
-  claim result == @has_majority_for(accounts, reader, number)
-
-  agreement.is_agreed(@votes_on(accounts, reader, number))
-}
-
-spec fn State.has_majority_for(self, accounts: Members, reader: Reader, number: Int) -> Bool {
-  opaque
-  agreement.is_agreed(@votes_on(accounts, reader, number))
-}
-
 pub fn opened<T: Copy + Owned>(stored: Private<T>?, reader: Reader) -> T? {
   claim (result is not none) == (stored?.owner == reader.owner)
   claim if stored is some(row) { identical(result, row.read(reader)) }
 
   (try stored).read(reader)
-}
-
-// A user's email address, spelled as a seat has it. Nobody can sign in until they've shown that the
-// address is theirs, apart from the admin that ADMIN_EMAIL adds.
-pub fn address_of(accounts: Members, user_id: Str) -> Text? {
-  // The rules and the code both go by this. If it dropped a tag or a dot, they would both let
-  // someone take a seat that was meant for another mailbox.
-  claim if result is some(address) {
-    accounts.get(user_id) is some(account) and address.equals_no_case_ascii(account.name)
-  }
-
-  accounts.get(user_id).map(account => account.name.lower_ascii())
-}
-
-pub fn tenure_of(accounts: Members, seat: Seat) -> Tenure {
-  claim (result is :invited) == (seat.holder_id is none)
-  claim (result is :disabled)
-    == (seat.holder_id is some(id) and accounts.get(id) is some(account) and account.disabled)
-
-  holder_id = seat.holder_id else return :invited
-  if accounts.get(holder_id)?.disabled == true { :disabled } else { :active }
 }
 
 // For a query that needs to know who is disabled, since one that takes `db` can't read the

@@ -3,8 +3,9 @@
 
 import ../share/coverage { Lines, up_to }
 import ../share/money { Amount }
-import ../share/support { by, day, on }
+import ../share/support { Occupant, Position, Tenure, by, day, on }
 import ./general { banks_line }
+import ./positions { Sums }
 import ./rows { Settlement }
 
 pub const mill = Case {
@@ -634,10 +635,10 @@ test "an older debt has waited, and older withdrawn sums keep a line off it unti
   withdrawn = Standing { instructions: rows.Instructions {}, since: Moment.epoch() }
   saved.instructions.put(bos, Private("mill", withdrawn))
   put_lines(edit saved, "bank", [banks_line])
-  expect saved.sums_of(reader, "kestrel", "bank", today) == Sums {}
+  expect positions.sums_of(saved, reader, "kestrel", "bank", today) == Sums {}
 
   saved.instructions.put(bos, Private("mill", Standing { ..withdrawn, is_dropped: true }))
-  expect saved.sums_of(reader, "kestrel", "bank", today)
+  expect positions.sums_of(saved, reader, "kestrel", "bank", today)
     == Sums { terms: [by(700, "2027-06-01")], lines: [banks_line] }
 }
 
