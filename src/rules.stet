@@ -11,26 +11,14 @@ import ./votes
 // Gives the Reader for a case. It's passed in so that no query can read a case by calling a rule.
 pub type ReaderFor = fn(Str) -> Reader
 
+// ## Cases
+
 // Every sum and date in a case would mean something else in another currency or time zone.
 pub fn cases_are_fixed(before: State, after: State, user_id: Str) -> Bool {
   after.cases.all_changes(before.cases, (_, old_case, new_case) => {
     old_case is none and new_case?.accountant_id == user_id
   })
 }
-
-// A row with another owner couldn't be read, so a member's instructions would count as none.
-pub fn rows_belong_to_their_case(before: State, after: State) -> Bool {
-  State { debts, instructions, lines, offers, history, proposals, answers, .. } = after
-  debts.all_changes(before.debts, (key, _, row) => belongs_to(key.0, row))
-    and instructions.all_changes(before.instructions, (key, _, row) => belongs_to(key.0, row))
-    and lines.all_changes(before.lines, (key, _, row) => belongs_to(key.0, row))
-    and offers.all_changes(before.offers, (key, _, row) => belongs_to(key.0, row))
-    and history.all_changes(before.history, (key, _, row) => belongs_to(key.0, row))
-    and proposals.all_changes(before.proposals, (key, _, row) => belongs_to(key.0, row))
-    and answers.all_changes(before.answers, (key, _, row) => belongs_to(key.0, row))
-}
-
-fn belongs_to<T>(case_id: Str, row: Private<T>?) -> Bool { row is none or row?.owner == case_id }
 
 // ## Seats
 
@@ -72,24 +60,6 @@ pub fn new_names_are_one_line(before: State, after: State) -> Bool {
   after.seats.all_new_values(before.seats, seat => seat.creditor, name => rows.is_one_line(name))
 }
 
-// This compares the holders themselves, so it holds even if people can one day change address.
-pub fn seats_are_one_each(before: State, after: State) -> Bool {
-  after.seats.all_changes(before.seats, (key, old_seat, new_seat) => {
-    seat = new_seat else return true
-    after.seats.all().under(key.0).keys().all(other_key => {
-      other = after.seats.get(other_key) else return true
-      other_key == key or not starts_to_share(old_seat, seat, other)
-    })
-  })
-}
-
-// Whether a seat has just been given something that `other` has.
-fn starts_to_share(old_seat: Seat?, seat: Seat, other: Seat) -> Bool {
-  (seat.email == other.email and seat.email != old_seat?.email)
-    or (seat.creditor == other.creditor and seat.creditor != old_seat?.creditor)
-    or (seat.holder_id is some(id) and id == other.holder_id and id != old_seat?.holder_id)
-}
-
 // Instructions, lines and answers outlive their seat, so a new one under its id would inherit them.
 pub fn new_seats_are_blank(before: State, after: State) -> Bool {
   after.seats.all_changes(before.seats, ((case_id, seat_id), old_seat, _) => {
@@ -102,7 +72,7 @@ pub fn new_seats_are_blank(before: State, after: State) -> Bool {
   })
 }
 
-// ## Debts and instructions
+// ## Debts
 
 fn is_open(db: State, reader: Reader, debt_id: Str) -> Bool {
   opened(db.debts.get((reader.owner, debt_id)), reader)?.outcome is some(:open)
@@ -144,6 +114,48 @@ pub fn instructed_debts_are_fixed(
   })
 }
 
+// An offer doesn't say who made it, so it would be accepted in the new debtor's name.
+pub fn offers_keep_their_debtor(before: State, after: State, reader_for: ReaderFor) -> Bool {
+  after.debts.all_changes(before.debts, ((case_id, debt_id), old_row, new_row) => {
+    was = opened(old_row, reader_for(case_id))?.particulars else return true
+    opened(new_row, reader_for(case_id))?.particulars.debtor == was.debtor
+      or not before.has_standing_offer(case_id, debt_id)
+  })
+}
+
+// So `stated_on` really is the day since which a debtor and an amount have stood.
+pub fn waits_start_afresh(before: State, after: State, now: Moment, reader_for: ReaderFor) -> Bool {
+  after.debts.all_changes(before.debts, ((case_id, _), old_row, new_row) => {
+    debt = opened(new_row, reader_for(case_id)) else return false
+    if opened(old_row, reader_for(case_id)) is some(was)
+        and was.particulars.debtor == debt.particulars.debtor
+        and was.particulars.amount == debt.particulars.amount {
+      return debt.stated_on == was.stated_on
+    }
+
+    before.cases.get(case_id) is some(case) and debt.stated_on == case.today(now)
+  })
+}
+
+// Members who agreed to write off one debtor's sum haven't agreed to write off another.
+pub fn restated_debts_lose_their_proposals(
+  before: State,
+  after: State,
+  reader_for: ReaderFor,
+) -> Bool {
+  after.debts.all_changes(before.debts, ((case_id, _), old_row, new_row) => {
+    was = opened(old_row, reader_for(case_id)) else return true
+    debt = opened(new_row, reader_for(case_id)) else return false
+    if debt.particulars.owing() == was.particulars.owing() {
+      return debt.earlier_proposals == was.earlier_proposals
+    }
+
+    before.proposals.all().under(case_id).keys().all(key => key.1 <= debt.earlier_proposals)
+  })
+}
+
+// ## Instructions and lines
+
 pub fn instructions_are_own(
   before: State,
   after: State,
@@ -176,15 +188,6 @@ pub fn offers_are_the_accountants(
     and after.withdrawals.all_changes(before.withdrawals, ((case_id, debt_id, _), _, _) => {
       before.is_accountant(user_id, case_id) and is_open(before, reader_for(case_id), debt_id)
     })
-}
-
-// An offer doesn't say who made it, so it would be accepted in the new debtor's name.
-pub fn offers_keep_their_debtor(before: State, after: State, reader_for: ReaderFor) -> Bool {
-  after.debts.all_changes(before.debts, ((case_id, debt_id), old_row, new_row) => {
-    was = opened(old_row, reader_for(case_id))?.particulars else return true
-    opened(new_row, reader_for(case_id))?.particulars.debtor == was.debtor
-      or not before.has_standing_offer(case_id, debt_id)
-  })
 }
 
 pub fn settlements_have_authority(
@@ -276,6 +279,38 @@ pub fn answers_are_own(before: State, after: State, user_id: Str, reader_for: Re
   })
 }
 
+// ## The record
+// history_rules.stet has the rules for what the history says.
+
+pub fn records_are_final(before: State, after: State) -> Bool {
+  after.offers.all_old_rows(before.offers, _ => false)
+    and after.withdrawals.all_old_rows(before.withdrawals, _ => false)
+    and after.proposals.all_old_rows(before.proposals, _ => false)
+    and after.endings.all_old_rows(before.endings, _ => false)
+    and after.history.all_old_rows(before.history, _ => false)
+}
+
+// A deadline that has passed since it was saved may stay.
+pub fn dates_are_current(before: State, after: State, now: Moment, reader_for: ReaderFor) -> Bool {
+  instructions = after.instructions.all_changes(before.instructions, (key, old_row, new_row) => {
+    today = before.cases.get(key.0)?.today(now) else return false
+    standing = opened(new_row, reader_for(key.0)) else return false
+    kept = opened(old_row, reader_for(key.0))?.instructions.terms else []
+    standing.since == now
+      and standing.instructions.terms.all(term => term.deadline >= today or kept.has(term))
+  })
+
+  offers = after.offers.all_changes(before.offers, (key, _, new_row) => {
+    today = before.cases.get(key.0)?.today(now) else return false
+    offer = opened(new_row, reader_for(key.0)) else return false
+    offer.entered_at == now and not support.has_lapsed(offer.schedule, today)
+  })
+
+  instructions and offers
+}
+
+// ## What needs the committee's agreement
+
 pub fn carried_proposals_are_agreed(
   before: State,
   after: State,
@@ -326,23 +361,6 @@ pub fn closings_are_proposed(
   })
 }
 
-// Members who agreed to write off one debtor's sum haven't agreed to write off another.
-pub fn restated_debts_lose_their_proposals(
-  before: State,
-  after: State,
-  reader_for: ReaderFor,
-) -> Bool {
-  after.debts.all_changes(before.debts, ((case_id, _), old_row, new_row) => {
-    was = opened(old_row, reader_for(case_id)) else return true
-    debt = opened(new_row, reader_for(case_id)) else return false
-    if debt.particulars.owing() == was.particulars.owing() {
-      return debt.earlier_proposals == was.earlier_proposals
-    }
-
-    before.proposals.all().under(case_id).keys().all(key => key.1 <= debt.earlier_proposals)
-  })
-}
-
 // Whether this very change carries out one of the case's proposals that `fits`.
 fn carries_out(before: State, after: State, reader: Reader, fits: fn(Proposal) -> Bool) -> Bool {
   none_fits = after.endings.all_changes(before.endings, (key, _, ending) => {
@@ -353,47 +371,37 @@ fn carries_out(before: State, after: State, reader: Reader, fits: fn(Proposal) -
   not none_fits
 }
 
-// ## Dates
+// ## Invariants
+// A new release also tests these on all the saved rows.
 
-// A deadline that has passed since it was saved may stay.
-pub fn dates_are_current(before: State, after: State, now: Moment, reader_for: ReaderFor) -> Bool {
-  instructions = after.instructions.all_changes(before.instructions, (key, old_row, new_row) => {
-    today = before.cases.get(key.0)?.today(now) else return false
-    standing = opened(new_row, reader_for(key.0)) else return false
-    kept = opened(old_row, reader_for(key.0))?.instructions.terms else []
-    standing.since == now
-      and standing.instructions.terms.all(term => term.deadline >= today or kept.has(term))
-  })
-
-  offers = after.offers.all_changes(before.offers, (key, _, new_row) => {
-    today = before.cases.get(key.0)?.today(now) else return false
-    offer = opened(new_row, reader_for(key.0)) else return false
-    offer.entered_at == now and not support.has_lapsed(offer.schedule, today)
-  })
-
-  instructions and offers
+// A row with another owner couldn't be read, so a member's instructions would count as none.
+pub fn rows_belong_to_their_case(before: State, after: State) -> Bool {
+  State { debts, instructions, lines, offers, history, proposals, answers, .. } = after
+  debts.all_changes(before.debts, (key, _, row) => belongs_to(key.0, row))
+    and instructions.all_changes(before.instructions, (key, _, row) => belongs_to(key.0, row))
+    and lines.all_changes(before.lines, (key, _, row) => belongs_to(key.0, row))
+    and offers.all_changes(before.offers, (key, _, row) => belongs_to(key.0, row))
+    and history.all_changes(before.history, (key, _, row) => belongs_to(key.0, row))
+    and proposals.all_changes(before.proposals, (key, _, row) => belongs_to(key.0, row))
+    and answers.all_changes(before.answers, (key, _, row) => belongs_to(key.0, row))
 }
 
-// So `stated_on` really is the day since which a debtor and an amount have stood.
-pub fn waits_start_afresh(before: State, after: State, now: Moment, reader_for: ReaderFor) -> Bool {
-  after.debts.all_changes(before.debts, ((case_id, _), old_row, new_row) => {
-    debt = opened(new_row, reader_for(case_id)) else return false
-    if opened(old_row, reader_for(case_id)) is some(was)
-        and was.particulars.debtor == debt.particulars.debtor
-        and was.particulars.amount == debt.particulars.amount {
-      return debt.stated_on == was.stated_on
-    }
+fn belongs_to<T>(case_id: Str, row: Private<T>?) -> Bool { row is none or row?.owner == case_id }
 
-    before.cases.get(case_id) is some(case) and debt.stated_on == case.today(now)
+// This compares the holders themselves, so it holds even if people can one day change address.
+pub fn seats_are_one_each(before: State, after: State) -> Bool {
+  after.seats.all_changes(before.seats, (key, old_seat, new_seat) => {
+    seat = new_seat else return true
+    after.seats.all().under(key.0).keys().all(other_key => {
+      other = after.seats.get(other_key) else return true
+      other_key == key or not starts_to_share(old_seat, seat, other)
+    })
   })
 }
 
-// ## The record
-
-pub fn records_are_final(before: State, after: State) -> Bool {
-  after.offers.all_old_rows(before.offers, _ => false)
-    and after.withdrawals.all_old_rows(before.withdrawals, _ => false)
-    and after.proposals.all_old_rows(before.proposals, _ => false)
-    and after.endings.all_old_rows(before.endings, _ => false)
-    and after.history.all_old_rows(before.history, _ => false)
+// Whether a seat has just been given something that `other` has.
+fn starts_to_share(old_seat: Seat?, seat: Seat, other: Seat) -> Bool {
+  (seat.email == other.email and seat.email != old_seat?.email)
+    or (seat.creditor == other.creditor and seat.creditor != old_seat?.creditor)
+    or (seat.holder_id is some(id) and id == other.holder_id and id != old_seat?.holder_id)
 }

@@ -99,6 +99,7 @@ pub State is saved_state.Stored {
 
   // This runs after every change, whichever mutation, job or sign-up made it. If a rule is broken,
   // nothing is saved. Each `proved require` also shows that no mutation can break that rule.
+  // src/rules.stet has the rules in the same order. The first that's broken is the one named.
   fn rules(before: State, after: State, edit tx: saved_state.Tx) {
     // A new table won't compile until it's listed here, as a reminder to give it a rule.
     State {
@@ -120,6 +121,8 @@ pub State is saved_state.Stored {
     user_id = copy tx.user_id
     address = holders.address_of(tx.members, user_id)
 
+    // ## Names and cases
+
     only_own_name = names.all_changes(before.names, (member_id, _, _) => member_id == user_id)
     tx.guard_rule(
       "only staff can set someone else's name",
@@ -131,6 +134,8 @@ pub State is saved_state.Stored {
       rules.cases_are_fixed(before, after, user_id),
     )
     proved require kept_cases
+
+    // ## Seats
 
     kept_seats = tx.keeps_rule(
       "the accountant makes a seat, and only its invitee takes it",
@@ -156,6 +161,8 @@ pub State is saved_state.Stored {
       rules.new_seats_are_blank(before, after),
     )
 
+    // ## Debts
+
     kept_debts = tx.keeps_rule(
       "only the accountant changes a debt, and only while it's open",
       rules.debts_are_the_accountants(before, after, user_id, private_rows.read_as),
@@ -167,6 +174,26 @@ pub State is saved_state.Stored {
       rules.instructed_debts_are_fixed(before, after, tx.now, private_rows.read_as),
     )
     proved require kept_particulars
+
+    kept_debtors = tx.keeps_rule(
+      "a debtor doesn't change until their offers are withdrawn",
+      rules.offers_keep_their_debtor(before, after, private_rows.read_as),
+    )
+    proved require kept_debtors
+
+    kept_waits = tx.keeps_rule(
+      "a new debtor or amount starts a debt's wait, and nothing else moves it",
+      rules.waits_start_afresh(before, after, tx.now, private_rows.read_as),
+    )
+    proved require kept_waits
+
+    // This isn't proved, since it rests on proposals being numbered with no gaps.
+    tx.guard_rule(
+      "a new debtor or amount ends the proposals to close that debt",
+      rules.restated_debts_lose_their_proposals(before, after, private_rows.read_as),
+    )
+
+    // ## Instructions and lines
 
     kept_instructions = tx.keeps_rule(
       "only a member changes their own instructions",
@@ -180,17 +207,13 @@ pub State is saved_state.Stored {
     )
     proved require kept_lines
 
+    // ## Offers and settlements
+
     kept_offers = tx.keeps_rule(
       "only the accountant enters or withdraws an offer",
       rules.offers_are_the_accountants(before, after, user_id, private_rows.read_as),
     )
     proved require kept_offers
-
-    kept_debtors = tx.keeps_rule(
-      "a debtor doesn't change until their offers are withdrawn",
-      rules.offers_keep_their_debtor(before, after, private_rows.read_as),
-    )
-    proved require kept_debtors
 
     kept_majority = tx.keeps_rule(
       "a settlement needs a majority of the whole committee",
@@ -204,6 +227,8 @@ pub State is saved_state.Stored {
     )
     proved require kept_disabled_out
 
+    // ## Proposals
+
     kept_proposals = tx.keeps_rule(
       "only the accountant makes or ends a proposal",
       rules.proposals_are_the_accountants(before, after, user_id, private_rows.read_as),
@@ -216,6 +241,8 @@ pub State is saved_state.Stored {
     )
     proved require kept_answers
 
+    // ## The record
+
     kept_records = tx.keeps_rule(
       "offers, proposals, withdrawals and the history are never edited",
       rules.records_are_final(before, after),
@@ -227,18 +254,6 @@ pub State is saved_state.Stored {
       rules.dates_are_current(before, after, tx.now, private_rows.read_as),
     )
     proved require kept_dates
-
-    kept_waits = tx.keeps_rule(
-      "a new debtor or amount starts a debt's wait, and nothing else moves it",
-      rules.waits_start_afresh(before, after, tx.now, private_rows.read_as),
-    )
-    proved require kept_waits
-
-    // This isn't proved, since it rests on proposals being numbered with no gaps.
-    tx.guard_rule(
-      "a new debtor or amount ends the proposals to close that debt",
-      rules.restated_debts_lose_their_proposals(before, after, private_rows.read_as),
-    )
 
     by = history_rules.Signature { user_id, address, at: tx.now }
     kept_signatures = tx.keeps_rule(
@@ -270,6 +285,8 @@ pub State is saved_state.Stored {
       history_rules.entries_are_true(before, after, by, private_rows.read_as),
     )
     proved require kept_truth
+
+    // ## What needs the committee's agreement
 
     kept_agreement = tx.keeps_rule(
       "a proposal needs more than half of the seated members",
