@@ -1,7 +1,7 @@
 // A member's general instructions for a whole case, and the sums that they come to on one debt.
 import time
 import ./money { Amount, Money }
-import ./support { Term }
+import ./support { Term, Terms }
 
 pub const max_lines = 8
 
@@ -12,6 +12,12 @@ pub type Months = Int where 1 <= it <= 60, "Enter a whole number from 1 to 60."
 pub data GeneralLine { limit: Amount, percent: Percent, months: Months }
 
 pub type Lines = List<GeneralLine> where it.size <= max_lines, "Give up to 8 lines."
+
+// What one seat would accept for a debt. `lines` has the line that each term came from, or is empty
+// if they're the member's own.
+pub data Sums { terms: Terms = [], lines: Lines = [] }
+
+pub fn Sums.are_from_lines(self) -> Bool { not @lines.is_empty() }
 
 // The sum that a line asks of a debt that it covers.
 pub fn GeneralLine.term_for(self, owed: Amount, today: time.Date) -> Term {

@@ -6,9 +6,9 @@ import server/backend { User }
 import server/members { Members }
 import server/private_rows { Private, Reader }
 import ../share/agreement { Answer, Vote }
-import ../share/coverage { Lines }
+import ../share/coverage { Lines, Sums }
 import ../share/support { Position }
-import ./positions { Sums }
+import ./positions
 import ./rows { Case, Debt, Offer, Proposal, Seat, Standing }
 import ./state { State }
 import ./votes

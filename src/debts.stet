@@ -3,6 +3,7 @@ import calls { Edit, Seen }
 import time
 import server/backend { Tx, User }
 import ./access { Viewer }
+import ./fixing { why_fixed }
 import ./history
 import ./notices
 import ./proposals
@@ -97,14 +98,7 @@ pub fn restate(
   }
 
   debt = access.open_debt(db, viewer, id)
-  check_may_restate(db, viewer, id, today)
-  if particulars.debtor != debt.particulars.debtor and db.has_standing_offer(viewer.case_id, id) {
-    fail calls.invalid(
-      "Withdraw this debt's offers first, since they were made in its debtor's name.",
-      field: "debtor",
-    )
-  }
-
+  check_may_restate(db, viewer, id, today, particulars.debtor != debt.particulars.debtor)
   earlier_proposals = db.proposals.count_under(viewer.case_id)
   restated = Debt { ..debt, particulars, stated_on: today, earlier_proposals }
   db.debts.put(viewer.key(id), viewer.own(restated))
@@ -112,6 +106,25 @@ pub fn restate(
 
   // To the members, another debtor or amount is as good as a new debt.
   notices.announce(edit db, edit tx, viewer.case_id, :entered_debt(particulars))
+}
+
+fn check_may_restate(db: State, viewer: Viewer, id: Str, today: time.Date, is_new_debtor: Bool) {
+  match why_fixed(db, viewer, id, today) {
+    some(:instructed) => fail calls.invalid(
+      "The committee has given instructions on this debtor and amount, so they can't change. Close the debt, and enter it again."
+    )
+    some(:covered) => fail calls.invalid(
+      "A member's general instructions cover this debt, so its debtor and amount can't change. Close the debt, and enter it again."
+    )
+    none => {}
+  }
+
+  if is_new_debtor and db.has_standing_offer(viewer.case_id, id) {
+    fail calls.invalid(
+      "Withdraw this debt's offers first, since they were made in its debtor's name.",
+      field: "debtor",
+    )
+  }
 }
 
 // Apart from the history and the allowances, which go with every change.
@@ -127,22 +140,7 @@ pub spec fn edits_only_debts(before: State, after: State, old_tx: Tx, tx: Tx) ->
     and identical(tx.members, old_tx.members)
 }
 
-fn check_may_restate(db: State, viewer: Viewer, id: Str, today: time.Date) {
-  if db.has_instructions(viewer.case_id, id) {
-    fail calls.invalid(
-      "The committee has given instructions on this debtor and amount, so they can't change. Close the debt, and enter it again."
-    )
-  }
-
-  if access.is_covered(db, viewer, id, today) {
-    fail calls.invalid(
-      "A member's general instructions cover this debt, so its debtor and amount can't change. Close the debt, and enter it again."
-    )
-  }
-}
-
-// This ends the work on a debt without settling it. If it has had instructions, or a line covers
-// it, that's first a proposal.
+// This ends the work on a debt without settling it. If it's fixed, that's first a proposal.
 export mutation close(
   user: User,
   edit db: State,
@@ -154,9 +152,8 @@ export mutation close(
 ) {
   viewer = access.accountant_for(db, user, case_id)
   seen.check_unchanged(access.open_debt(db, viewer, id).particulars)
-  has_a_say =
-    db.has_instructions(case_id, id) or access.is_covered(db, viewer, id, viewer.case.today(tx.now))
-  if db.has_seated_member(case_id) and has_a_say {
+  is_fixed = why_fixed(db, viewer, id, viewer.case.today(tx.now)) is not none
+  if db.has_seated_member(case_id) and is_fixed {
     proposals.propose(edit db, edit tx, viewer, :close(id, reason))
   } else {
     mark_closed(edit db, edit tx, viewer, id, reason)

@@ -2,11 +2,11 @@
 import time
 import server/backend { Now, Request, User }
 import server/members { Members }
-import ../share/coverage { Lines }
+import ../share/coverage { Lines, Sums }
 import ../share/support { OfferStatus, Position, Schedule, Tenure }
 import ./access { Viewer }
+import ./fixing { why_fixed }
 import ./holders
-import ./positions { Sums }
 import ./rows { Debt, Instructions, Offer, Outcome, Particulars, Seat }
 import ./state { State }
 
@@ -89,11 +89,11 @@ pub fn file_for(
     today
   }
 
+  is_covered = members.any(member => member.sums.are_from_lines())
   DebtFile {
     id,
     particulars,
-    is_fixed: db.has_instructions(viewer.case_id, id)
-      or members.any(it => not it.sums.lines.is_empty()),
+    is_fixed: why_fixed(db, viewer, id, today, is_covered) is not none,
     outcome,
     members,
     committee,

@@ -8,6 +8,7 @@ import ../share/pasting { Row, Rows, max_rows }
 import ./access { Viewer }
 import ./allowances
 import ./debts
+import ./fixing { why_fixed }
 import ./paste_claims
 import ./paste_lemmas
 import ./rows { Name, Owing, Particulars }
@@ -302,8 +303,10 @@ fn effect_on(db: State, viewer: Viewer, id: Str, amount: Amount, today: time.Dat
   match debt.outcome {
     :settled(_) => :left_out(:settled)
     :closed(_) => :left_out(:closed)
-    :open if db.has_instructions(viewer.case_id, id) => :left_out(:instructed)
-    :open if access.is_covered(db, viewer, id, today) => :left_out(:covered)
-    :open => :changed(id, debt.particulars.amount, amount)
+    :open => match why_fixed(db, viewer, id, today) {
+      some(:instructed) => :left_out(:instructed)
+      some(:covered) => :left_out(:covered)
+      none => :changed(id, debt.particulars.amount, amount)
+    }
   }
 }

@@ -2,16 +2,12 @@
 import time
 import server/members { Members }
 import server/private_rows { Reader }
-import ../share/coverage { GeneralLine, Lines }
-import ../share/support { Occupant, Position, Terms }
+import ../share/coverage { GeneralLine, Sums }
+import ../share/support { Occupant, Position }
 import ./holders { tenure_of }
 import ./rows
 import ./rules
 import ./state { State, opened }
-
-// What one seat would accept for a debt. `lines` has the line that each term came from, or is empty
-// if they're the member's own.
-pub data Sums { terms: Terms = [], lines: Lines = [] }
 
 // This takes no account of whether the member is disabled.
 pub fn sums_of(db: State, reader: Reader, debt_id: Str, seat_id: Str, today: time.Date) -> Sums {
@@ -96,7 +92,7 @@ pub fn is_covered(db: State, reader: Reader, debt_id: Str, today: time.Date) -> 
     }
   }
 
-  seat_ids.any(seat_id => not sums_of(db, reader, debt_id, seat_id, today).lines.is_empty())
+  seat_ids.any(seat_id => sums_of(db, reader, debt_id, seat_id, today).are_from_lines())
 }
 
 // The same in terms of the rows alone, for claims that can't assume that `sums_of` returns.

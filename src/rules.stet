@@ -91,14 +91,15 @@ pub fn debts_are_the_accountants(
   })
 }
 
-// Whether a debt has ever had instructions, or a line covers it now.
-fn is_instructed(db: State, reader: Reader, debt_id: Str, now: Moment) -> Bool {
+// Whether a debt has ever had instructions, or a line covers it now. This doesn't call
+// `fixing.why_fixed`, so that a slip there is noticed.
+fn is_fixed(db: State, reader: Reader, debt_id: Str, now: Moment) -> Bool {
   db.has_instructions(reader.owner, debt_id)
     or (db.cases.get(reader.owner) is some(case)
       and positions.is_covered(db, reader, debt_id, case.today(now)))
 }
 
-pub fn instructed_debts_are_fixed(
+pub fn fixed_debts_are_not_restated(
   before: State,
   after: State,
   now: Moment,
@@ -110,7 +111,7 @@ pub fn instructed_debts_are_fixed(
     was = opened(old_row, reader)?.particulars else return false
     saved = opened(new_row, reader)?.particulars else return false
     (saved.debtor == was.debtor and saved.amount == was.amount)
-      or not is_instructed(before, reader, debt_id, now)
+      or not is_fixed(before, reader, debt_id, now)
   })
 }
 
@@ -356,7 +357,7 @@ pub fn closings_are_proposed(
     reader = reader_for(case_id)
     some(:closed(reason)) = opened(new_row, reader)?.outcome else return true
     not before.has_seated_member(case_id)
-      or not is_instructed(before, reader, debt_id, now)
+      or not is_fixed(before, reader, debt_id, now)
       or carries_out(before, after, reader, it => it == :close(debt_id, reason))
   })
 }

@@ -171,7 +171,7 @@ pub State is saved_state.Stored {
 
     kept_particulars = tx.keeps_rule(
       "a debtor and an amount are fixed by the first instructions, or while a line covers them",
-      rules.instructed_debts_are_fixed(before, after, tx.now, private_rows.read_as),
+      rules.fixed_debts_are_not_restated(before, after, tx.now, private_rows.read_as),
     )
     proved require kept_particulars
 

@@ -1,11 +1,11 @@
 // These tests break each rule in `State.rules` on purpose. The mutations never do, so nothing else
 // would notice if a rule were weakened or removed. The same works for a rule that you add.
 
-import ../share/coverage { Lines, up_to }
+import ../share/coverage { Lines, Sums, up_to }
 import ../share/money { Amount }
 import ../share/support { Occupant, Position, Tenure, by, day, on }
 import ./general { banks_line }
-import ./positions { Sums }
+import ./positions
 import ./rows { Settlement }
 
 pub const mill = Case {

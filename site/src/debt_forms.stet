@@ -2,6 +2,7 @@
 import calls { Seen }
 import editing { Draft }
 import router
+import ../../share/coverage
 import ../../src/cases { CaseInfo }
 import ../../src/debts
 import ../../src/files { DebtFile }
@@ -49,7 +50,7 @@ pub view EditDebtForm(case: CaseInfo, file: DebtFile, on.close) {
       }
     >
       if file.is_fixed {
-        <p class="muted">"{why_fixed(file)}, so only the background can change."</p>
+        <p class="muted">"{cause_in_words(file)}, so only the background can change."</p>
       }
       <DebtFields case={case} draft={edit @draft} is_fixed={file.is_fixed}/>
       <FormButtons save="Save" on.cancel={on.close()}/>
@@ -57,8 +58,10 @@ pub view EditDebtForm(case: CaseInfo, file: DebtFile, on.close) {
   </FormDialog>
 }
 
-fn why_fixed(file: DebtFile) -> Str {
-  if file.members.any(member => not member.sums.lines.is_empty()) {
+// The server decides `is_fixed`, but doesn't send its cause. If a line shows, that's the one named,
+// even on a debt that has also had instructions.
+fn cause_in_words(file: DebtFile) -> Str {
+  if file.members.any(member => member.sums.are_from_lines()) {
     "A member's general instructions cover this debt"
   } else {
     "The committee has given instructions on this debtor and amount"
@@ -94,7 +97,7 @@ pub view CloseDebtForm(case: CaseInfo, file: DebtFile, on.close) {
         "This is for a debt that has been paid in full, or was entered by mistake. It can't be undone, and the committee will see your reason."
       </p>
       if @needs_agreement {
-        <p>"{why_fixed(file)}, so more than half of the seated members have to agree first."</p>
+        <p>"{cause_in_words(file)}, so more than half of the seated members have to agree first."</p>
       }
       <Field label="Reason" name="reason" required autofocus autocomplete="off"/>
       <FormButtons
