@@ -7,11 +7,12 @@ import server/backend { Request, Tx, User }
 import ../share/support { Tenure }
 import ./access { Viewer }
 import ./account
+import ./edit_claims { edits_only_seats, is_same_call }
 import ./history
 import ./holders
 import ./notices
 import ./proposals
-import ./rows { Name, Reason, Seat, max_seats }
+import ./rows { Event, Name, Reason, Seat, max_seats }
 import ./state { database, State }
 
 // `holder` is the name of whoever has taken the seat. Everyone on the case is given `email`,
@@ -59,33 +60,12 @@ export mutation appoint(
 
 pub fn add_seat(edit db: State, edit tx: Tx, viewer: Viewer, seat: Seat) {
   // These keep the proofs about `carry_out` small.
-  claim identical(db, State {
-    ..old db,
-    seats: db.seats,
-    history: db.history,
-    allowances: db.allowances,
-  })
-
-  claim tx.user_id == old tx.user_id
-    and tx.now == old tx.now
-    and identical(tx.members, old tx.members)
+  claim edits_only_seats(old db, db) and is_same_call(old tx, tx)
   claim if succeeds {
-    history.has_one_more(
-      old db,
-      db,
-      tx,
-      viewer.case_id,
-      :appointed(seat.creditor, seat.email),
-      none,
-    )
-      and rows.is_one_line(seat.creditor)
-      and holders.address_of(tx.members, tx.user_id) != seat.email
-      and has_room_for(old db, viewer.case_id, seat)
-      and (any id: Text {
-        (old db).seats.row((viewer.case_id, id)) is none
-          and db.seats.differs_only_at(old db.seats, (viewer.case_id, id))
-          and identical(db.seats.row((viewer.case_id, id)), some(seat))
-      })
+    event = Event.appointed(seat.creditor, seat.email)
+    may_appoint(old db, tx, viewer.case_id, seat)
+      and has_one_more_seat(old db, db, viewer.case_id, seat)
+      and history.has_one_more(old db, db, tx, viewer.case_id, event, none)
   }
 
   check_may_appoint(db, tx, viewer, seat)
@@ -107,15 +87,6 @@ fn check_may_appoint(db: State, tx: Tx, viewer: Viewer, seat: Seat) {
   notices.check_may_invite(db, tx)
 }
 
-spec fn has_room_for(db: State, case_id: Str, seat: Seat) -> Bool {
-  db.seats.count_in(:under(case_id)) < max_seats
-    and (every id: Text {
-      if db.seats.row((case_id, id)) is some(other) {
-        other.email != seat.email and other.creditor != seat.creditor
-      }
-    })
-}
-
 fn check_room_for(db: State, viewer: Viewer, seat: Seat) {
   claim if succeeds { has_room_for(db, viewer.case_id, seat) }
 
@@ -132,6 +103,29 @@ fn check_room_for(db: State, viewer: Viewer, seat: Seat) {
     if unicode.name_key(other.creditor) == unicode.name_key(seat.creditor) {
       fail calls.invalid("That creditor already has a seat.", field: "creditor")
     }
+  }
+}
+
+spec fn may_appoint(db: State, tx: Tx, case_id: Str, seat: Seat) -> Bool {
+  rows.is_one_line(seat.creditor)
+    and holders.address_of(tx.members, tx.user_id) != seat.email
+    and has_room_for(db, case_id, seat)
+}
+
+spec fn has_room_for(db: State, case_id: Str, seat: Seat) -> Bool {
+  db.seats.count_in(:under(case_id)) < max_seats
+    and (every id: Text {
+      if db.seats.row((case_id, id)) is some(other) {
+        other.email != seat.email and other.creditor != seat.creditor
+      }
+    })
+}
+
+spec fn has_one_more_seat(before: State, after: State, case_id: Str, seat: Seat) -> Bool {
+  any id: Text {
+    before.seats.row((case_id, id)) is none
+      and after.seats.differs_only_at(before.seats, (case_id, id))
+      and identical(after.seats.row((case_id, id)), some(seat))
   }
 }
 
@@ -164,16 +158,7 @@ pub fn remove_seat(edit db: State, edit tx: Tx, viewer: Viewer, seat_id: Str, re
 
   // These keep the proofs about `carry_out` small.
   spec key = (viewer.case_id, seat_id)
-  claim identical(db, State {
-    ..old db,
-    seats: db.seats,
-    history: db.history,
-    allowances: db.allowances,
-  })
-
-  claim tx.user_id == old tx.user_id
-    and tx.now == old tx.now
-    and identical(tx.members, old tx.members)
+  claim edits_only_seats(old db, db) and is_same_call(old tx, tx)
   claim if succeeds {
     db.seats.differs_only_at(old db.seats, key)
       and db.seats.row(key) is none

@@ -3,6 +3,7 @@ import calls { Edit, Seen }
 import time
 import server/backend { Tx, User }
 import ./access { Viewer }
+import ./edit_claims { edits_only_debts, is_same_call }
 import ./fixing { why_fixed }
 import ./history
 import ./notices
@@ -30,7 +31,7 @@ pub fn add(
   today: time.Date,
 ) -> Text {
   // These and the claims of `restate` are all that a paste's proofs need.
-  claim edits_only_debts(old db, db, old tx, tx)
+  claim edits_only_debts(old db, db) and is_same_call(old tx, tx)
   claim if succeeds {
     debt = Debt { particulars, stated_on: today }
     (old db).debts.row((viewer.case_id, result)) is none
@@ -77,7 +78,7 @@ pub fn restate(
   today: time.Date,
 ) {
   spec key = (viewer.case_id, id)
-  claim edits_only_debts(old db, db, old tx, tx)
+  claim edits_only_debts(old db, db) and is_same_call(old tx, tx)
   claim if succeeds {
     (old db).debts.row(key) is some(stored)
       and viewer.read(stored)?.outcome is some(:open)
@@ -127,19 +128,6 @@ fn check_may_restate(db: State, viewer: Viewer, id: Str, today: time.Date, is_ne
   }
 }
 
-// Apart from the history and the allowances, which go with every change.
-pub spec fn edits_only_debts(before: State, after: State, old_tx: Tx, tx: Tx) -> Bool {
-  identical(after, State {
-    ..before,
-    debts: after.debts,
-    history: after.history,
-    allowances: after.allowances,
-  })
-    and tx.user_id == old_tx.user_id
-    and tx.now == old_tx.now
-    and identical(tx.members, old_tx.members)
-}
-
 // This ends the work on a debt without settling it. If it's fixed, that's first a proposal.
 export mutation close(
   user: User,
@@ -163,16 +151,7 @@ export mutation close(
 pub fn mark_closed(edit db: State, edit tx: Tx, viewer: Viewer, id: Str, reason: Reason) {
   // These keep the proofs about `carry_out` small.
   spec key = (viewer.case_id, id)
-  claim identical(db, State {
-    ..old db,
-    debts: db.debts,
-    history: db.history,
-    allowances: db.allowances,
-  })
-
-  claim tx.user_id == old tx.user_id
-    and tx.now == old tx.now
-    and identical(tx.members, old tx.members)
+  claim edits_only_debts(old db, db) and is_same_call(old tx, tx)
   claim if succeeds {
     db.debts.differs_only_at(old db.debts, key)
       and history.has_one_more(old db, db, tx, viewer.case_id, :closed_debt(reason), id)

@@ -4,6 +4,7 @@ import server/private_rows { Private }
 import ./access { Viewer }
 import ./account
 import ./allowances
+import ./edit_claims { edits_only_history, is_same_call }
 import ./notices
 import ./rows { Entry, Event }
 import ./state { State }
@@ -11,20 +12,8 @@ import ./state { State }
 // Adds to the history, and mails those who should hear of it.
 pub fn record(edit db: State, edit tx: Tx, case_id: Str, event: Event, debt_id: Str? = none) {
   // These are all that a mutation's proof needs, so it doesn't have to look at the mail.
-  claim identical(db, State { ..old db, history: db.history, allowances: db.allowances })
-  claim tx.user_id == old tx.user_id
-    and tx.now == old tx.now
-    and identical(tx.members, old tx.members)
-  claim if succeeds {
-    any id: Text {
-      (old db).history.row((case_id, id)) is none
-        and db.history.differs_only_at(old db.history, (case_id, id))
-        and identical(
-          db.history.row((case_id, id)),
-          some(Private(case_id, Entry { at: tx.now, author_id: tx.user_id, event, debt_id })),
-        )
-    }
-  }
+  claim edits_only_history(old db, db) and is_same_call(old tx, tx)
+  claim if succeeds { has_one_more(old db, db, tx, case_id, event, debt_id) }
 
   // Every change to a case comes through here, so this bounds what one account can save in a day.
   claim if succeeds {
@@ -38,7 +27,7 @@ pub fn record(edit db: State, edit tx: Tx, case_id: Str, event: Event, debt_id: 
   notices.announce(edit db, edit tx, case_id, event)
 }
 
-// Whether the history has gained just this entry, for the claims of those who call `record`.
+// Whether the history has gained just this entry.
 pub spec fn has_one_more(
   before: State,
   after: State,

@@ -7,6 +7,7 @@ import server/backend { Tx }
 import server/jobs
 import server/mail
 import ./allowances { spend }
+import ./edit_claims { is_same_call }
 import ./holders
 import ./mail_settings { Mailer }
 import ./rows { Event, Proposal, Seat }
@@ -34,9 +35,7 @@ pub fn announce(edit db: State, edit tx: Tx, case_id: Str, event: Event) {
 }
 
 fn tell_everyone_else(db: State, edit tx: Tx, case_id: Str, news: Str) {
-  claim tx.user_id == old tx.user_id
-    and tx.now == old tx.now
-    and identical(tx.members, old tx.members)
+  claim is_same_call(old tx, tx)
 
   case = db.cases.get(case_id) else panic("a case is never removed")
   holder_ids = db.seats.all().under(case_id).values().filter_map(seat => seat.holder_id)

@@ -5,6 +5,7 @@ import server/private_rows { Private }
 import ../share/money { Amount }
 import ../share/pasting { Rows }
 import ./access { Viewer }
+import ./edit_claims { edits_only_debts }
 import ./history
 import ./history_rules { Signature }
 import ./paste_claims {
@@ -182,12 +183,7 @@ pub proof fn leaves_nothing_to_do(
   require 0 <= i < pasted.size
   require follows_rows(before, viewer, pasted, plan, today), fits(before, viewer, plan, today)
   require does_just(before, after, viewer, today, plan, plan.size)
-  require identical(after, State {
-    ..before,
-    debts: after.debts,
-    history: after.history,
-    allowances: after.allowances,
-  })
+  require edits_only_debts(before, after)
 
   claim not (is_pasted_once(pasted, i) and calls_for_change(after, viewer, pasted[i], today))
 
@@ -224,13 +220,7 @@ pub proof fn leaves_nothing_to_do(
 }
 
 proof fn cover_is_kept(before: State, after: State, viewer: Viewer, today: time.Date, id: Str) {
-  require identical(after, State {
-    ..before,
-    debts: after.debts,
-    history: after.history,
-    allowances: after.allowances,
-  })
-
+  require edits_only_debts(before, after)
   require not is_touched(before, after, (viewer.case_id, id))
 
   claim access.is_under_a_line(after, viewer, id, today)

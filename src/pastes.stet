@@ -8,6 +8,7 @@ import ../share/pasting { Row, Rows, max_rows }
 import ./access { Viewer }
 import ./allowances
 import ./debts
+import ./edit_claims { edits_only_debts, is_same_call }
 import ./fixing { why_fixed }
 import ./paste_claims
 import ./paste_lemmas
@@ -72,7 +73,7 @@ export mutation save(user: User, edit db: State, edit tx: Tx, case_id: Text, see
 // Makes each of the plan's changes as one that's made by hand is.
 fn apply(edit db: State, edit tx: Tx, viewer: Viewer, plan: Plan, today: time.Date) {
   proved require paste_claims.fits(db, viewer, plan, today)
-  claim debts.edits_only_debts(old db, db, old tx, tx)
+  claim edits_only_debts(old db, db) and is_same_call(old tx, tx)
   claim if succeeds {
     paste_claims.does_just(old db, db, viewer, today, plan, plan.size)
   }
@@ -82,7 +83,7 @@ fn apply(edit db: State, edit tx: Tx, viewer: Viewer, plan: Plan, today: time.Da
   claim if succeeds { paste_claims.tells_each_once(old db, db, viewer, tx) }
 
   for done, step in plan {
-    invariant debts.edits_only_debts(old db, db, old tx, tx)
+    invariant edits_only_debts(old db, db) and is_same_call(old tx, tx)
     invariant paste_claims.does_just(old db, db, viewer, today, plan, done)
     invariant paste_claims.touches_each_debtor_once(old db, db, viewer)
     invariant paste_claims.tells_of_each_change(old db, db, viewer, tx)
