@@ -112,7 +112,7 @@ These start from the rows as the page has read them. Splitting the text into row
 
 ## Finding your way
 - share/support.stet counts an offer's support, and share/agreement.stet a proposal's, for both the server and the page. share/coverage.stet turns a line into a sum, and `sums_of` in src/positions.stet says which lines count.
-- src/ is the server. Start with rows.stet and state.stet for what's saved, rules.stet and history_rules.stet for how it may change, and access.stet for who may see it. pastes.stet plans and saves a pasted list, and paste_claims.stet has what its claims say. The .tests files there play scenes with several people.
+- src/ is the server. Start with rows.stet and state.stet for what's saved, rules.stet and history_rules.stet for how it may change, and access.stet for who may see it. paste_plans.stet plans a pasted list, pastes.stet saves it, and paste_claims.stet has what its claims say. The .tests files there play scenes with several people.
 - site/ is the page, which starts in site/src/app.stet. It uses Stet's look, data tables and their reader for pasted cells, dialogs, menus, tabs, toasts, tooltips and combobox. The history, and the members' instructions, lines and answers, are plain lists and not data tables, since they're sentences in a fixed order. A list is pasted into a text box and not the data table's grid, which edits rows that are already there. A case's sections are links and not tabs, since each has an address. Stet has no part for charts, so that one is drawn by hand.
 
 Anyone can join, with a code that's mailed to their address. The site's staff and admins manage accounts at /people, and see no cases. Admins give roles, and can demote or disable each other.

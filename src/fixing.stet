@@ -1,5 +1,6 @@
 // Why a debt is fixed. A fixed debt's debtor and amount can't change, and while anyone is seated,
-// closing it takes a proposal. `rules.is_fixed` says this again by itself, since it checks this code.
+// closing it takes a proposal. `rules.is_fixed` says this again by itself, since it checks this
+// code.
 import time
 import ./access { Viewer }
 import ./state { State }

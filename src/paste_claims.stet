@@ -1,12 +1,13 @@
-// What the claims in pastes.stet say. Nothing here is built.
+// What the claims in paste_plans.stet and pastes.stet say. Nothing here is built.
 import time
 import server/backend { Tx }
 import server/private_rows { Private }
 import ../share/money { Amount }
 import ../share/pasting { Row, Rows }
 import ./access { Viewer }
+import ./debtor_names { is_total, key_of }
 import ./history_rules { Signature }
-import ./pastes { Effect, Plan, is_total, key_of }
+import ./paste_plans { Effect, Plan }
 import ./rows { Debt, Entry, Event, Particulars }
 import ./state { State }
 

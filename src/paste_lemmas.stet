@@ -1,18 +1,16 @@
-// The steps by which the claims in pastes.stet are proved. Nothing here is built.
+// The steps by which the claims about a paste are proved. Nothing here is built.
 import time
 import server/backend { Tx }
 import server/private_rows { Private }
-import ../share/money { Amount }
-import ../share/pasting { Rows }
 import ./access { Viewer }
-import ./edit_claims { edits_only_debts }
+import ./debtor_names { key_of }
 import ./history
 import ./history_rules { Signature }
 import ./paste_claims {
-  calls_for_change, debt_at, did, does_just, event_for, fits, follows_rows, is_due, is_pasted_once,
-  is_touched, may_become, name_at, tells_each_once, tells_of_each_change, touches_each_debtor_once,
+  debt_at, did, does_just, event_for, fits, is_due, is_touched, name_at, tells_each_once,
+  tells_of_each_change, touches_each_debtor_once,
 }
-import ./pastes { Plan, key_of }
+import ./paste_plans { Plan }
 import ./rows { Entry, Event }
 import ./state { State }
 
@@ -124,7 +122,13 @@ pub proof fn each_is_told_once(before: State, after: State, viewer: Viewer, tx: 
 }
 
 // Each debt that a step touches is that step's debtor's.
-proof fn names_match(before: State, after: State, viewer: Viewer, today: time.Date, plan: Plan) {
+pub proof fn names_match(
+  before: State,
+  after: State,
+  viewer: Viewer,
+  today: time.Date,
+  plan: Plan,
+) {
   require fits(before, viewer, plan, today)
 
   claim every i in 0..plan.size, id: Text {
@@ -167,64 +171,6 @@ pub proof fn touches_one_more(
       name_at(so_far, viewer, other) != name_at(after, viewer, id)
     }
   }
-}
-
-// ## The same list again
-
-pub proof fn leaves_nothing_to_do(
-  before: State,
-  after: State,
-  viewer: Viewer,
-  today: time.Date,
-  pasted: Rows,
-  plan: Plan,
-  i: Int,
-) {
-  require 0 <= i < pasted.size
-  require follows_rows(before, viewer, pasted, plan, today), fits(before, viewer, plan, today)
-  require does_just(before, after, viewer, today, plan, plan.size)
-  require edits_only_debts(before, after)
-
-  claim not (is_pasted_once(pasted, i) and calls_for_change(after, viewer, pasted[i], today))
-
-  name = key_of(pasted[i].debtor)
-  if name is none or not is_pasted_once(pasted, i) { return }
-  names_match(before, after, viewer, today, plan)
-  if plan[i].effect is :new(_) | :changed(_, _, _) {
-    // Its debtor now has a debt of that amount.
-    prove any id: Text {
-      name_at(after, viewer, id) == name
-        and debt_at(after, viewer, id) is some(debt)
-        and pasted[i].figure == :amount(debt.particulars.amount)
-    }
-  } else {
-    // No other row has touched its debtor's debts.
-    prove every id: Text {
-      if is_touched(before, after, (viewer.case_id, id)) {
-        name_at(after, viewer, id) != name and name_at(before, viewer, id) != name
-      }
-    }
-
-    prove every id: Text {
-      (name_at(after, viewer, id) == name) == (name_at(before, viewer, id) == name)
-    }
-
-    prove every id: Text, amount: Amount {
-      if name_at(after, viewer, id) == name and may_become(after, viewer, id, amount, today) {
-        may_become(before, viewer, id, amount, today)
-      }
-    } by {
-      cover_is_kept(before, after, viewer, today, id)
-    }
-  }
-}
-
-proof fn cover_is_kept(before: State, after: State, viewer: Viewer, today: time.Date, id: Str) {
-  require edits_only_debts(before, after)
-  require not is_touched(before, after, (viewer.case_id, id))
-
-  claim access.is_under_a_line(after, viewer, id, today)
-    == access.is_under_a_line(before, viewer, id, today)
 }
 
 // ## A debtor who is pasted twice

@@ -97,7 +97,9 @@ pub view CloseDebtForm(case: CaseInfo, file: DebtFile, on.close) {
         "This is for a debt that has been paid in full, or was entered by mistake. It can't be undone, and the committee will see your reason."
       </p>
       if @needs_agreement {
-        <p>"{cause_in_words(file)}, so more than half of the seated members have to agree first."</p>
+        <p>
+          "{cause_in_words(file)}, so more than half of the seated members have to agree first."
+        </p>
       }
       <Field label="Reason" name="reason" required autofocus autocomplete="off"/>
       <FormButtons

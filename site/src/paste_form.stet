@@ -3,7 +3,8 @@ import calls
 import widgets/toasts
 import ../../share/pasting { Rows, max_rows }
 import ../../src/cases { CaseInfo }
-import ../../src/pastes { Plan }
+import ../../src/paste_plans { Plan }
+import ../../src/pastes
 import ./layout { FormButtons, FormDialog }
 import ./pasted_rows { read_rows }
 import ./plan_table { Kind, PlanTable, kind_of }

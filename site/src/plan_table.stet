@@ -2,7 +2,7 @@
 import fields
 import extra/data_table
 import ../../share/money { Currency }
-import ../../src/pastes { Effect, Obstacle, Plan, Step }
+import ../../src/paste_plans { Effect, Obstacle, Plan, Step }
 import ./amount_field { how_to_write }
 import ./wording { format_money }
 
