@@ -30,7 +30,7 @@ pub spec fn are_debts_of(db: State, viewer: Viewer, name: Str, ids: [Text]) -> B
 
 // Whether a row should enter or change a debt, unless its debtor is pasted twice.
 pub spec fn calls_for_change(db: State, viewer: Viewer, row: Row, today: time.Date) -> Bool {
-  row.figure is :amount(amount)
+  row.reading is :amount(amount)
     and key_of(row.debtor) is some(name)
     and not is_total(name)
     and row.debtor.char_count() <= 100
@@ -73,10 +73,10 @@ pub spec fn suits(db: State, viewer: Viewer, row: Row, effect: Effect, today: ti
   match effect {
     :new(owing) => key_of(row.debtor) is some(name)
       and owing.debtor == row.debtor
-      and row.figure == :amount(owing.amount)
+      and row.reading == :amount(owing.amount)
       and (every id: Text { name_at(db, viewer, id) != name })
     :changed(id, was, amount) => key_of(row.debtor) is some(name)
-      and row.figure == :amount(amount)
+      and row.reading == :amount(amount)
       and is_only_debt_of(db, viewer, name, id)
       and may_become(db, viewer, id, amount, today)
       and debt_at(db, viewer, id)?.particulars.amount == was

@@ -136,7 +136,7 @@ pub proof fn names_match(
       name_at(after, viewer, id) == key_of(plan[i].row.debtor)
         and name_at(after, viewer, id) is not none
         and debt_at(after, viewer, id) is some(debt)
-        and plan[i].row.figure == :amount(debt.particulars.amount)
+        and plan[i].row.reading == :amount(debt.particulars.amount)
         and (name_at(before, viewer, id) is none
           or name_at(before, viewer, id) == name_at(after, viewer, id))
         and (every j in 0..plan.size {

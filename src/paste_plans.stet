@@ -110,7 +110,7 @@ fn effect_of(
   if is_total(name) { return :left_out(:total) }
   if row.debtor.has('\n') or row.debtor.has('\t') { return :left_out(:broken_name) }
   debtor = Name.of(row.debtor) else return :left_out(:long_name)
-  amount = match row.figure {
+  amount = match row.reading {
     :amount(given) => given
     :missing => return :left_out(:no_amount)
     :unreadable(_) => return :left_out(:unreadable_amount)

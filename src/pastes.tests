@@ -2,7 +2,7 @@ import tasks
 import test_tabs { BrowserTab, css }
 import server/scenarios { Call, kill, move_clock, start, wait }
 import ../share/money { Amount }
-import ../share/pasting { Figure, Row }
+import ../share/pasting { Reading, Row }
 import ../share/support { by, day, on }
 import ./acceptance { accepting }
 import ./account { signed_in }
@@ -32,7 +32,7 @@ pub fn rows_of(list: [(Str, Amount)]) -> Rows {
   rows = List.filled_by(list.size, i => Row {
     number: i + 1,
     debtor: list[i].0,
-    figure: :amount(list[i].1),
+    reading: :amount(list[i].1),
   })
 
   Rows.of(rows) else panic("that's too many")
@@ -74,7 +74,7 @@ test "look-alike or invisible names that are already saved don't stop a paste" w
 
 test "a debtor is pasted twice even if the rows agree, or one can't be used" with scenarios {
   play(() => {
-    figure: Figure = each(
+    reading: Reading = each(
       :amount(10),
       :amount(20),
       :missing,
@@ -83,8 +83,8 @@ test "a debtor is pasted twice even if the rows agree, or one can't be used" wit
       :unpaired_quote("10\""),
     )
     pasted: Rows = [
-      Row { number: 1, debtor: "Lark", figure: :amount(10) },
-      Row { number: 2, debtor: "lark", figure },
+      Row { number: 1, debtor: "Lark", reading: :amount(10) },
+      Row { number: 2, debtor: "lark", reading },
     ]
     found = effects(set_up_kestrel(), pasted)
     expect found[0] == :left_out(:pasted_twice) and found[1] is :left_out(_)
@@ -221,7 +221,7 @@ test "a paste adds what a ledger's debtors owe, and none of its totals" (drawn: 
       }
 
       amount = Amount(money.Money.units(row.amount * 100))
-      pasted.push(Row { number: i + 1, debtor: row.debtor(), figure: :amount(amount) })
+      pasted.push(Row { number: i + 1, debtor: row.debtor(), reading: :amount(amount) })
     }
 
     cast.ann.send(pasting(cast, Rows(pasted)))
@@ -335,6 +335,16 @@ test "the server takes a 500th row, and refuses a 501st" with scenarios {
     extra = `{"row":{"number":0,"debtor":"","figure":"missing"},"effect":{"left_out":"no_debtor"}}`
     expect Call { ..call, body: call.body.replace("[", "[{extra},") }.send().status() == status
     expect debts_in(cast).size == debts
+  })
+}
+
+test "a row's reading is sent and returned as its figure" with scenarios {
+  play(() => {
+    cast = set_up_case()
+    pasted: Rows = [Row { number: 1, debtor: "Wren", reading: :unpaired_quote("5") }]
+    row = `{"number":1,"debtor":"Wren","figure":{"unpaired_quote":"5"}}`
+    call = cast.ann.new_call(Server.pastes.preview(cast.case_id, pasted))
+    expect call.body.contains(row) and call.send().body.contains(row)
   })
 }
 

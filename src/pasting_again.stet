@@ -61,7 +61,7 @@ proof fn leaves_nothing_to_do(
     prove any id: Text {
       name_at(after, viewer, id) == name
         and debt_at(after, viewer, id) is some(debt)
-        and pasted[i].figure == :amount(debt.particulars.amount)
+        and pasted[i].reading == :amount(debt.particulars.amount)
     }
   } else {
     // No other row has touched its debtor's debts.

@@ -2,7 +2,7 @@
 import unicode
 import extra/data_table/clipboard_text
 import ../../share/money { Currency }
-import ../../share/pasting { Figure, Row }
+import ../../share/pasting { Reading, Row }
 import ./amount_field { read_amount }
 
 // Gives a row for every line that isn't blank, whether or not it can be used.
@@ -18,13 +18,14 @@ pub fn read_rows(text: Str, currency: Currency) -> List<Row> {
 fn read_row(number: Int, line: Str, currency: Currency) -> Row {
   cells = cells_in(line)
   last = cells.find_last_where(cell => not cell.is_empty()) else 0
-  figure: Figure = if has_unpaired_quote(line) {
-    :unpaired_quote(cells[1..last + 1].join(" "))
+  rest = cells[1..last + 1]
+  reading: Reading = if has_unpaired_quote(line) {
+    :unpaired_quote(rest.join(" "))
   } else {
-    figure_in(cells[1..last + 1], currency)
+    amount_in(rest, currency)
   }
 
-  Row { number, debtor: cells[0], figure }
+  Row { number, debtor: cells[0], reading }
 }
 
 fn has_unpaired_quote(text: Str) -> Bool { text.bytes.count(byte => byte == '"') % 2 == 1 }
@@ -43,7 +44,7 @@ fn cells_in(line: Str) -> List<Text> {
     .map(cell => Text(unicode.trim(cell)))
 }
 
-fn figure_in(cells: [Text], currency: Currency) -> Figure {
+fn amount_in(cells: [Text], currency: Currency) -> Reading {
   match cells {
     [] => :missing
     [typed] => if read_amount(typed, currency) is some(sum) {

@@ -1,7 +1,7 @@
 import ../../share/money { Amount }
 
-fn read(text: Str) -> List<(Int, Text, Figure)> {
-  read_rows(text, :gbp).map(row => (row.number, row.debtor, row.figure))
+fn read(text: Str) -> List<(Int, Text, Reading)> {
+  read_rows(text, :gbp).map(row => (row.number, row.debtor, row.reading))
 }
 
 test "blank rows, spaces and empty cells at a row's end are ignored" {
@@ -34,7 +34,7 @@ test "a spreadsheet's quotes are taken off, and a stray one doesn't swallow othe
 
 test "any amounts that are pasted read back" (sums: List<Amount>) {
   text = sums.map(sum => Text("Lark\t{sum.text().with_commas()}\r\n")).join("")
-  expect read(text).map(row => row.2) == sums.map(sum => Figure.amount(sum))
+  expect read(text).map(row => row.2) == sums.map(sum => Reading.amount(sum))
 }
 
 table Piece | text: Str {
@@ -47,12 +47,12 @@ table Piece | text: Str {
 
 test "each line that isn't blank is one row, whatever the others say" (drawn: List<List<Piece>>) {
   lines = drawn.map(pieces => pieces.map(piece => Text(piece.text)).join(""))
-  var expected = List<(Int, Text, Figure)>()
+  var expected = List<(Int, Text, Reading)>()
   for i, line in lines {
     if line.is_blank() { continue }
-    [(_, debtor, figure)] = read(line) else panic("a line is one row")
-    if line.bytes.count(byte => byte == '"') % 2 == 1 { expect figure is not :amount(_) }
-    expected.push((i + 1, debtor, figure))
+    [(_, debtor, reading)] = read(line) else panic("a line is one row")
+    if line.bytes.count(byte => byte == '"') % 2 == 1 { expect reading is not :amount(_) }
+    expected.push((i + 1, debtor, reading))
   }
 
   expect read(lines.join(each("\n", "\r\n"))) == expected

@@ -53,7 +53,7 @@ fn line_for(step: Step, currency: Currency) -> PlanLine {
   PlanLine {
     number: step.row.number,
     debtor: step.row.debtor,
-    amount: match step.row.figure {
+    amount: match step.row.reading {
       :amount(sum) => format_money(sum, currency)
       :unreadable(typed) | :unpaired_quote(typed) => typed
       :missing | :several => ""
