@@ -2,8 +2,8 @@
 import locale
 import ../../share/money { Currency }
 import ../../src/files { DebtFile }
+import ./amounts { format_money }
 import ./authority { majority_terms }
-import ./wording { format_money }
 import ../../share/support
 
 pub view AuthorityCard(file: DebtFile, currency: Currency) {

@@ -5,10 +5,10 @@ import widgets/dialog
 import ../../src/cases { CaseInfo }
 import ../../src/ledger { Totals }
 import ../../src/committee { Invitation }
+import ./amounts { format_total }
 import ./case_layout { awaiting, byline }
 import ./layout { EmptyState, Shell }
 import ./new_case_form { NewCaseForm }
-import ./wording { format_total }
 
 view CasesScreen() at "/" in Shell {
   live listed = await Server.cases.list()

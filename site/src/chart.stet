@@ -3,8 +3,9 @@ import locale
 import time
 import ../../share/money { Amount, Currency, Money }
 import ../../share/support { Position, Schedule, Term }
+import ./amounts { format_money, format_round_sum }
 import ./plot { Frame }
-import ./wording { format_money, format_round_sum, format_term }
+import ./wording { format_term }
 
 pub view Chart(
   owed: Amount,

@@ -9,13 +9,13 @@ import ../../src/files { DebtFile }
 import ../../src/instructions
 import ../../src/proposals
 import ../../src/rows { Instructions, Owing }
+import ./amounts { format_money }
 import ./case_layout { CaseLayout }
 import ./debt_forms { CloseDebtForm, EditDebtForm }
 import ./instructions_form { InstructionsForm }
 import ./offer_panel { OfferPanel }
 import ./proposal_cards { ProposalCards }
 import ./settlement_record { SettlementRecord }
-import ./wording { format_money }
 
 view DebtScreen(
   case_id: Text,

@@ -4,8 +4,9 @@ import ../../share/money { Currency }
 import ../../share/support { Term }
 import ../../src/cases { CaseInfo }
 import ../../src/history { Line }
+import ./amounts { format_money }
 import ./case_layout { CaseLayout }
-import ./wording { format_line, format_money, format_term }
+import ./wording { format_line, format_term }
 
 view HistoryScreen(
   case_id: Text,

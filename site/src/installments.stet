@@ -5,7 +5,7 @@ import time
 import extra/data_table
 import ../../share/money { Currency, Money }
 import ../../share/support { Schedule }
-import ./wording { format_money }
+import ./amounts { format_money }
 
 data Row { number: Int, due: time.Date, amount: Money, so_far: Money }
 

@@ -12,8 +12,8 @@ import ../../src/files { DebtFile }
 import ../../src/instructions
 import ../../src/rows { Instructions, Owing }
 import ./amount_field { AmountField, add_separators }
+import ./amounts { format_money, format_share }
 import ./layout { Field, FormButtons, FormDialog, RemoveButton }
-import ./wording { format_money, format_share }
 
 pub view InstructionsForm(case: CaseInfo, file: DebtFile, saved: Instructions?, on.close) {
   live decision =

@@ -3,11 +3,11 @@ import icons { Icon }
 import extra/data_table
 import ../../src/cases { CaseInfo }
 import ../../src/ledger { Ledger, LedgerLine, Stage, Totals }
+import ./amounts { format_money, format_total }
 import ./case_layout { CaseLayout }
 import ./debt_forms { NewDebtForm }
 import ./layout { EmptyState }
 import ./paste_form { PasteForm }
-import ./wording { format_money, format_total }
 
 view LedgerScreen(case_id: Text) at "/cases/{case_id}" in CaseLayout {
   live case = await Server.cases.info(case_id)

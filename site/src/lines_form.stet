@@ -7,8 +7,8 @@ import ../../share/money { Amount, Currency }
 import ../../src/cases { CaseInfo }
 import ../../src/general { Candidate }
 import ./amount_field { AmountField, add_separators }
+import ./amounts { format_total }
 import ./layout { Field, FormButtons, FormDialog, RemoveButton }
-import ./wording { format_total }
 
 pub view LinesForm(case: CaseInfo, saved: Lines, on.close) {
   live candidates = Server.general.candidates(case.id)

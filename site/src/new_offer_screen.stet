@@ -9,13 +9,14 @@ import ../../src/cases { CaseInfo }
 import ../../src/files { DebtFile, ShownOffer }
 import ../../src/offers { NewOffer }
 import ./amount_field { AmountInput, add_separators }
+import ./amounts { format_money, format_share }
 import ./case_layout { CaseLayout }
 import ./chart { Chart }
 import ./layout { RemoveButton }
 import ./series_form { SeriesForm }
 import ./stances { Stances }
 import ./verdict { Verdict }
-import ./wording { format_money, format_offer, format_share }
+import ./wording { format_offer }
 
 view NewOfferScreen(
   case_id: Text,

@@ -7,12 +7,13 @@ import ../../src/acceptance
 import ../../src/cases { CaseInfo }
 import ../../src/files { DebtFile, ShownOffer }
 import ../../src/offers
+import ./amounts { format_money, format_share }
 import ./authority_card { AuthorityCard }
 import ./chart { Chart }
 import ./installments { Installments }
 import ./stances { Stances }
 import ./verdict { Verdict }
-import ./wording { format_money, format_offer }
+import ./wording { format_offer }
 import ../../share/support
 
 pub view OfferPanel(case: CaseInfo, file: DebtFile, edit chosen: Int?) {
@@ -135,7 +136,7 @@ pub view OfferCard(case: CaseInfo, file: DebtFile, offer: ShownOffer) {
     <hgroup>
       <h2>"Offer {offer.number}: {format_money(@total, case.currency)}"</h2>
       <p>
-        "{wording.format_share(@total, file.particulars.amount)} of the debt · entered {locale.moment_date(offer.entered_at, zone: case.time_zone)}"
+        "{format_share(@total, file.particulars.amount)} of the debt · entered {locale.moment_date(offer.entered_at, zone: case.time_zone)}"
       </p>
     </hgroup>
     if not offer.note.is_blank() { <p class="background">{offer.note}</p> }

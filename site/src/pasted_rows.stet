@@ -3,7 +3,7 @@ import unicode
 import extra/data_table/clipboard_text
 import ../../share/money { Currency }
 import ../../share/pasting { Reading, Row }
-import ./amount_field { read_amount }
+import ./amounts { read_amount }
 
 // Gives a row for every line that isn't blank, whether or not it can be used.
 pub fn read_rows(text: Str, currency: Currency) -> List<Row> {

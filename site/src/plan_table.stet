@@ -3,8 +3,7 @@ import fields
 import extra/data_table
 import ../../share/money { Currency }
 import ../../src/paste_plans { Effect, Obstacle, Plan, Step }
-import ./amount_field { how_to_write }
-import ./wording { format_money }
+import ./amounts { format_money, how_to_write }
 
 pub table Kind | label: Str | tone: Literal {
   new          | "New"      | "success"

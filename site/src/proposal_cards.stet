@@ -7,8 +7,8 @@ import ../../share/support { majority_of }
 import ../../src/cases { CaseInfo }
 import ../../src/proposals { OpenProposal }
 import ../../src/rows { Owing }
+import ./amounts { format_money }
 import ./verdict { Pips }
-import ./wording { format_money }
 
 pub view ProposalCards(case: CaseInfo, listed: [OpenProposal], links_debts: Bool = false) {
   for shown in listed {

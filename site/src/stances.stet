@@ -7,7 +7,8 @@ import ../../share/coverage { GeneralLine }
 import ../../share/money { Currency }
 import ../../share/support { Position, Schedule, Term }
 import ../../src/files { MemberStance }
-import ./wording { format_line, format_money, format_term }
+import ./amounts { format_money }
+import ./wording { format_line, format_term }
 
 // `if_silent` is what's shown for a member who has no terms that count. `set_aside` are the terms
 // of one whose account is disabled. If either come from general instructions, `lines` has the line
