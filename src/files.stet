@@ -72,8 +72,7 @@ pub fn file_for(
 
   debt = access.debt(db, viewer, id)
   Debt { particulars, outcome, .. } = debt
-  members = access.seats(db, viewer)
-    .map(((seat_id, seat)) => stance_of(db, accounts, viewer, id, seat_id, seat, today))
+  members = stances_on(db, accounts, viewer, id, today)
   committee = access.committee_on(db, accounts, viewer, id, today)
   prove members.size == committee.size
   offers = access.offer_numbers(db, viewer, id).map(number => {
@@ -102,6 +101,29 @@ pub fn file_for(
     as_of,
     end_of_wait: debt.end_of_wait(today),
   }
+}
+
+// Every seat, in order. The claim lets `file_for` tell from these whether a line covers the debt.
+fn stances_on(
+  db: State,
+  accounts: Members,
+  viewer: Viewer,
+  debt_id: Str,
+  today: time.Date,
+) -> List<MemberStance> {
+  claim result.any(member => member.sums.are_from_lines())
+    == access.is_under_a_line(db, viewer, debt_id, today)
+
+  stances = access.seats(db, viewer)
+    .map(((seat_id, seat)) => stance_of(db, accounts, viewer, debt_id, seat_id, seat, today))
+  prove every member in stances {
+    if member.sums.are_from_lines() {
+      member.sums.lines.has(member.sums.lines[0])
+        and access.is_under_a_line(db, viewer, debt_id, today)
+    }
+  }
+
+  stances
 }
 
 fn stance_of(

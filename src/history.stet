@@ -46,6 +46,19 @@ pub spec fn has_one_more(
   }
 }
 
+// How many copies of this entry the history has gained.
+pub spec fn times_told(
+  before: State,
+  after: State,
+  tx: Tx,
+  case_id: Str,
+  event: Event,
+  debt_id: Str?,
+) -> Int? {
+  told = Private(case_id, Entry { at: tx.now, author_id: tx.user_id, event, debt_id })
+  after.history.sum_change(before.history, row => if row == told { 1 } else { 0 })
+}
+
 pub data DebtLink { id: Text, debtor: Text }
 
 pub data Line { key id: Text, at: Moment, author: Text, event: Event, debt: DebtLink? }

@@ -34,7 +34,13 @@ export mutation revise(
 ) -> Int {
   viewer = access.accountant_for(db, user, case_id)
   mark_withdrawn(edit db, edit tx, viewer, debt_id, number)
-  add(edit db, edit tx, viewer, debt_id, details)
+  spec halfway = db
+  replacement = add(edit db, edit tx, viewer, debt_id, details)
+
+  // For the history's rule: the withdrawal is told by the first change, and not by the second.
+  prove history.times_told(old db, halfway, tx, case_id, :withdrew_offer(number), debt_id) == 1
+  prove history.times_told(halfway, db, tx, case_id, :withdrew_offer(number), debt_id) == 0
+  replacement
 }
 
 export mutation withdraw(
