@@ -1,121 +1,89 @@
 # Authority to Settle
 
-A creditors' committee states in advance what settlements it would accept, so a case accountant can tell at once whether an offer has enough support.
+This web app is for an accountant who is collecting the debts owed to a failed company, and for the committee of creditors that oversees them. Each member says in advance what they would accept, such as £600 within a month. When a debtor makes an offer, the accountant sees at once whom it satisfies, and can accept it if that's more than half of the committee.
 
-The accountant opens a case, appoints its committee by email, and enters the debts, one at a time or by pasting up to 500 from a spreadsheet. A corrected list changes their amounts, and the page shows what each row would do before it's saved. For each debt, each member states the sums that they would accept, and by when. They can also give general instructions for the whole case, in lines such as "For debts of up to £5,000, at least 70% within 3 months". Those cover each debt after 7 days, unless the member excludes it or states sums of their own. As the accountant types in an offer, the page shows whom it satisfies, by how much it misses the others, and whether that's a majority. An acceptance keeps the instructions as they stood, in a record that can be printed. Once anyone has taken a seat, the accountant needs the committee's agreement to appoint or remove a member, or to close a debt that has had instructions or that a line covers. NOTES.md has the rules.
+Members can also give general instructions, in *lines* such as "For debts of up to £5,000, at least 70% within 3 months". Those cover a debt once it has waited 7 days. The accountant can paste up to 500 debts from a spreadsheet. To change the committee, or to write off a debt that it has given instructions on, the accountant makes a *proposal* that the members answer. NOTES.md has all the rules.
 
-It has these limits:
-- **The accountant chooses the first members alone,** and the app can't tell whose addresses those are. Members should check who sits beside them.
-- **Strangers can join and open cases, unless that's turned off.** One account can take 60 to 70 MB of the server's memory a day, and nothing is ever deleted, so someone with many addresses could fill it, and then nobody could save anything. Set `anyone_may_join` to false in share/joining.stet, and staff invite each person.
-- **An account counts again the moment that it's enabled.** So an accountant shouldn't also be on the site's staff. They could enable a locked-out member, and use their sums or their agreement before they've signed in to withdraw them. The history wouldn't show that.
-- **If half of the seated members are disabled or never answer, no proposal can pass,** not even one to remove them. The case waits until they answer or resign.
-- **The accountant can write a debt off alone while no line covers it.** That's so for its first 7 days, for 7 more each time that they change its debtor or amount, and always if it's above every line's limit. A committee that relies on its lines has no say, and is only mailed afterward. A member can prevent that by giving instructions on the debt, or excluding it.
+## Settle a first debt
+You need Stet, and Node 22.15 or later. Start the server from this folder:
+
+    stet run --watch
+
+It needs no settings, and it prints each email in the terminal instead of sending it.
+
+1. Open http://127.0.0.1:8081 and click **Create an account**. Join as Ann, with ann@example.com and the password `mills-in-winter`. Type in the code that's printed in the terminal, and click **Join** again.
+2. Click **Open a case**, name the company Harlow Mills, leave the currency as pounds, and click **Open the case**. Ann is now its accountant.
+3. **Appoint** three creditors: Bank at bo@example.com, Dyers at cy@example.com, and Haulage at di@example.com.
+4. Go to **Debts**, click **Enter a debt**, and enter Kestrel's debt of 1,000.
+5. In a private window, join as Bo, with bo@example.com. Click **Take your seat**, **Kestrel** and **Give your instructions**. Ask for at least 600, choose **Within** and **1 month**, and save.
+6. Sign out there, and do the same as Cy, with cy@example.com, asking for 750 within **1 year**. Haulage's seat stays empty.
+7. Back in Ann's window, click **Enter an offer**. Type 600 with tomorrow's date. Click **Add one**, and type 200 with a date six months away. The page says "2 of 3 satisfied. A majority is 2."
+8. Click **Save the offer**, **Record acceptance** and **Accept the offer**. The debt now says "Settled for £800 in 2 installments", above a record of everyone's instructions that can be printed.
+
+## What is proved
+A proof covers every input, where a test covers only those that it tries. `stet prove` checks the proofs, and `stet test` runs the tests. The proofs take the word of Stet's store and sign-in, and working out today's date in a case's time zone is only tested.
+
+**No change can break these rules,** even one that's added later, and each is also checked whenever something is saved.
+- A debt is only settled by an offer that satisfies more than half of all the seats, under the instructions standing at that moment. That offer hasn't been withdrawn, and has no date before today. The record has every seat, with the sums that counted.
+- A member whose account is disabled counts in the whole, and never in favor.
+- Only a member changes their own instructions, lines and answers. Only the accountant changes debts, offers and proposals, and makes seats.
+- Only the owner of the invited address takes a seat, and it never passes on. The accountant has none, nobody has two, and a committee has at most 25.
+- A seated member's line covers a debt just when that is open, is within the line's limit and has waited 7 days since its debtor or amount last changed, and the member has no instructions of their own there. It never counts for a smaller sum or a later date than it says.
+- A debt's debtor and amount are *fixed* once anyone has given instructions on it, and while a line covers it. Its debtor doesn't change while an offer stands, and a settled or closed debt doesn't change at all.
+- While anyone is seated, appointing a member, removing one or closing a fixed debt takes a proposal for just that change, to which more than half of the seated members agree.
+- Offers, proposals and the history are never edited, nor is a case's accountant, currency or time zone. Instructions and offers can't be backdated, and no case's rows are saved as another's.
+- Each change to a case has exactly one entry in its history, with the right author, time and figures, and each entry tells of a real change.
+
+**These are proved of the functions that decide.** That the server and the page give those the right input, and show just their answer, is only tested.
+- An offer satisfies a member exactly when the installments due by one of their deadlines add up to that deadline's sum. The members' sums that a debt lists are those that it counts, apart from a disabled member's.
+- The check on an acceptance passes every offer that has a majority, unless it's withdrawn, one of its dates has passed, or the supporters that the accountant was shown are no longer a majority.
+- Any offer that meets a sum under "What a majority would accept" has a majority, and each of those sums is the lowest single payment that would do on its date.
+- A paste is only saved by the accountant, and only if each row that was shown as new or changed would still do just that. It makes those changes and no others, and the same rows then change nothing more.
+- A removal queues one mail to the seat's address. The sentence that tells a committee of an event doesn't depend on any debtor, sum or reason.
+- Each entry that's added to the history in the usual way uses one of its author's 2,000 changes for the day. Adding up a case's totals never crashes.
+
+**Only a case's accountant and seated members can read** its debts, instructions, lines, offers, proposals, answers and history. Each of the nine queries that take a case's id gives anyone else the same refusal, whether or not the case exists, unless the store itself refuses the read. That proof says nothing of timing, of a query that panics, or of a new query until it's added to src/privacy.stet. A case's name, its seats, how many rows it has, and which offers and proposals were ended aren't guarded in this way.
+
+## What is only tested
+- Valid requests are accepted, and what's saved is what was typed, through old screens, races, lost replies and crashes. Acceptances are also compared with a plain model.
+- Mutations, the list of cases and the list of invitations show an outsider nothing.
+- Nothing that others do to an open debt stops a member from withdrawing their sums.
+- Amounts are read and written alike in every browser.
+- A paste's text is split into rows, and its names are matched to debtors or taken for totals. The reason for leaving a row out is only tested too, and so is refusing a paste when such a row, or one that was the same, would now do something else.
+- A creditor's name is refused if it has a control character, or differs from another only in its capitals.
+- The tests read back who is mailed and what they're told, the history's order, accounts, and all that the page shows, including the example above.
+
+Three more rules aren't proved, but are checked on every change. A new seat inherits nothing from an old one, a new debtor or amount ends any proposal to close that debt, and only staff set someone else's name.
+
+## Limits
+
+### The committee's safeguards
+- **The accountant chooses the first members alone.** The app can't tell whose addresses those are, that two accounts are one person's, or that "Bank." only looks like "Bank". Members should check who sits beside them.
 - **A seat that hasn't been taken has no say in its own removal.** So the accountant and the first member to sit can remove the rest.
+- **The accountant can write a debt off alone while no line covers it.** That's so for its first 7 days, for 7 more each time that they change its debtor or amount, and always if it's above every line's limit. The committee is only mailed afterward. A member can prevent that by giving instructions on the debt, or excluding it.
 - **Only a day's first new or changed debt is mailed.** So a debt can be cut to fit the members' lines with no mail of its own. Only the history has the old amount.
+- **If half of the seated members are disabled or never answer, no proposal can pass,** not even one to remove them. The case waits until they answer or resign.
+
+### Accounts
+The site's staff and admins manage accounts at /people, and see no cases. Admins give roles, and can demote or disable each other.
+- **Strangers can join and open cases, unless that's turned off.** One account can take 60 to 70 MB of the server's memory in a day, and no case is ever deleted. So someone with many addresses could fill it, and then nobody could save anything. Set `anyone_may_join` to false in share/joining.stet, and staff invite each person.
+- **An account counts again the moment that it's enabled.** So an accountant shouldn't also be on the site's staff. They could enable a locked-out member, and use their sums or their agreement before they've signed in to withdraw them. The history wouldn't show that.
 - **Members aren't told that the accountant's account is disabled,** and nothing can be settled meanwhile.
+
+### Changing a debtor
 - **The history heads each entry with its debt's present debtor.** If Kestrel's offer is withdrawn and the debtor is changed to Swift, that offer's entries are headed Swift, and it's listed as withdrawn on Swift's debt. It can't be accepted.
 - **An offer is saved for the debt's present debtor,** even if another window changed that while the offer was being typed. The name is at the top of its screen. A member's instructions are refused in that case.
 - **An offer still stands if an earlier release let its debtor be changed,** and it could be accepted in the new name. The history shows such an edit, and the accountant can withdraw the offer.
 
-The rules for reading what's typed or pasted are simple on purpose, so check what the page shows before you save:
+### What's typed or pasted
+The rules for reading are simple on purpose, so check what the page shows before you save.
 - **Amounts are British in every browser.** "5,50", "1.250" and "1 250" are refused, so a ledger that's written that way has to be converted first. "1,250" is always 1250, even from someone who meant 1.25. The chart's axis is shortened, as in "£1.5K", which can't be typed in, and nor can a total of zero or of a trillion or more.
 - **Each pasted line is one row.** A name with an odd number of `"`, such as `Pipes 12"`, has to be entered by hand, and a ditto mark isn't taken for the name above. A cell of several lines isn't put together again. Its first and last lines are left out for their quotes, and any between them are rows of their own.
 - **A paste only matches names** that differ in capitals, spacing, invisible characters, or curly against straight quotes. So "Mill Lane Ltd", "MillLane" and "Mill-Lane" are all new beside "Mill Lane". So is a name with another accent, a look-alike letter from another alphabet, or Turkish capitals, as in "IŞIK" for "Işık". A debt that's entered by hand isn't compared at all.
 - **Only "Total", "Subtotal" and "Grand total" are taken for totals,** with or without a colon. "Totals", "Sub-total", "Total due" and "Balance" would be new debtors, since the figures aren't added up to check. A real debtor called Total has to be entered and corrected by hand.
 
-## Starting it
-
-    stet run --watch    # serves it at http://127.0.0.1:8081, and needs Node 22.15 or later
-    stet prove          # proves the claims
-    stet test           # runs the tests, some of them in Chromium
-    slow/privacy.sh     # checks that the proof about outsiders refuses a leak
-
-It needs no settings. Create an account with the code that's printed in place of an email, and open a case. To play a member too, appoint another address, and join with that in a private window.
-
-## What's proved
-The proofs take the word of Stet's store and sign-in. Wherever a rule says "today", working out the date in the case's time zone is only tested.
-
-### Of every change
-These hold for every mutation, including any that's added later, and each is also checked on every change. They say what may be saved, and not that a valid request is.
-
-**Settling**
-- A debt is only settled by an offer that satisfies more than half of all the seats, under the instructions standing at that moment. That offer was entered, hasn't been withdrawn, and has no date before today.
-- A new settlement's record has every seat: its creditor, its address, whether it was taken or disabled, and the sums that counted, with the lines that they came from.
-- A member whose account is disabled never counts in favor of a settlement or a proposal, and still counts in the whole.
-
-**Instructions and lines**
-- Only the member who holds a seat changes its instructions or its lines, excludes a debt from those lines, or goes back to them.
-- A line counts on a debt just when the debt is open, is within the line's limit and has waited 7 days, and the member has no instructions of their own there. It doesn't count in favor if the member has left or is disabled.
-- A line's sum is its percentage of the debt, rounded up to the penny. Its deadline is its months after today, or that month's last day if the month is too short. No offer has a member's support by their lines unless it pays that much by then.
-- A debt's wait starts on the day that it's entered, and again on any day that its debtor or amount changes. Nothing else moves it. A debt from before there were lines is taken to have waited.
-
-**Debts and offers**
-- Only the accountant changes a debt, or enters or withdraws an offer. An offer is never edited, and nor is a case's accountant, currency or time zone.
-- A debt's debtor and amount are *fixed* once anyone has given instructions on it, and while any member's line covers it, even a disabled member's. A debt that's settled or closed doesn't change at all.
-- A debt's debtor never changes while it has an offer that hasn't been withdrawn, whatever that offer's dates.
-- No new deadline or installment is before today, and instructions and offers carry the time that they were saved.
-
-**Seats and proposals**
-- While anyone holds a seat, it takes a proposal to appoint or remove a member, or to close a debt that's fixed. The proposal is for just that change, and more than half of the seated members agree to it when it's carried out. A member can still resign, and an invitee decline.
-- Only the accountant makes, withdraws or carries out a proposal. It's never edited, and ends at most once. Only the member who holds a seat gives or changes its answer, and only while the proposal is open.
-- Only the accountant makes a seat, and only the owner of the invited address takes it. It never passes to anyone else, or to the accountant, whose own address is never appointed.
-- A committee has at most 25 seats, and no account, address or creditor's name has two. The app can't tell that two accounts belong to one person, or that two names look alike. Catching a name that differs only in its capitals is only tested.
-- A new creditor's name has no line break or other control character. Recognizing those characters is only tested, and so is mailing an older name on one line.
-
-**The record**
-- Each change to a case, or to its seats, debts, instructions, lines, offers, proposals or answers, has exactly one entry in that case's history. A revised offer is two changes, and a proposal that's carried out shares the entry of the change that it makes.
-- Each entry tells of a change that was made, and is never edited. It has the right account, time, debt, names, figures, background and comment, but never an offer's note. The entries' order, and the reason for a removal that needed no proposal, are only tested.
-- A case's debts, offers, instructions, lines, proposals, answers and history are never saved as another case's.
-
-### Of the functions that decide
-These proofs stop at the function that decides. Beyond the rules above, that the server and the page give it the right input, and save or show just its answer, is only tested.
-
-**Counting**
-- An offer satisfies a member exactly when the installments due by one of their deadlines add up to at least that deadline's sum. A sum that has expired never supports an offer that can still be accepted.
-- The check on an acceptance passes every offer that has a majority, unless it's withdrawn or one of its dates has passed. If the accountant's screen is out of date, the supporters that it showed have to be a majority still. Nothing that the other members do can stop it.
-- A proposal has a majority exactly when the members who agree, and aren't disabled, outnumber the other seated members.
-- The members that are listed for a debt have the same names, sums and lines as those who are counted, except that a disabled member's sums are listed and not counted.
-- An offer that meets one of the sums under "What a majority would accept" has a majority. Each is the lowest single payment that would do on its date, and every single payment from today on that has a majority meets one of them. No offer that can be accepted comes to less than the lowest, even in installments. That they're listed in order, with none to spare, is only tested.
-- Adding up a case's totals never crashes, however large they are.
-
-**Pasting**
-
-These start from the rows as the page has read them. Splitting the text into rows, reading the amounts, and deciding which names are the same debtor and which are totals are only tested.
-- Only the case's accountant can save a paste.
-- A paste is only saved if each row that was shown as new or changed would still do just that. Refusing it when a row that was shown as the same or left out would now do something else is only tested.
-- Each new row enters one debt, with that debtor and amount. Each changed row takes its debt from the old amount to the new, and keeps its name and background. No other debt changes.
-- A row is new or changed just when its name and amount are usable, it isn't a total, its debtor is in the list once, and they have either no debt at all, or an open one of another amount that isn't fixed, and no others but closed ones. Whether any other row is shown as the same or as left out, and why, is only tested.
-- The same rows, pasted again straight after they're saved, change nothing.
-
-**Mail and limits**
-- A removal queues one mail to the address on the seat, whether or not it had been taken.
-- The sentence that tells a committee of an event doesn't depend on any debtor, sum or reason in it. The rest of each mail is only tested.
-- Each entry in the history uses one of its author's 2,000 changes for the day, and is refused when they've gone. Nothing makes a new mutation write its entries by that function.
-
-### Of who sees a case
-- A case opens for its accountant and for those who hold its seats, and for nobody else. What its debts, instructions, lines, offers, proposals, answers and history say can't be read any other way.
-- Its name, its seats, how many rows it has, and which offers and proposals the accountant has ended aren't guarded like that. Only a test would catch a new query that gave those away.
-- Each of the nine queries that take a case's id gives anyone else the same refusal, whether or not the case exists, unless the store itself refuses the read, as when it's too busy. This says nothing of timing, of a query that panics, or of a new query until it's added to src/privacy.stet.
-
-## What's checked at run time
-- On every change: a new seat has no instructions, lines or answers left over from an old one, a new debtor or amount ends any proposal to close that debt, and only staff set someone else's name.
-- When a new release first starts: in all the saved rows, nobody has two seats, and each private row belongs to its case.
-
-## What's only tested
-- That the mutations, the list of cases and the list of invitations show an outsider nothing about a case.
-- That valid requests are accepted, and that what's saved is what was typed, through old screens, races, lost replies and crashes. Acceptances are also compared with a plain model, as instructions, lines, seats, accounts, offers, the debt's amount and the date change.
-- That an appointment is refused when it's proposed if it would be refused then, and how many proposals await a member.
-- That nothing another person does to an open debt stops a member from withdrawing their sums.
-- Who is mailed about each kind of change, and every word of that mail.
-- All that the page shows, including the totals, which debts need instructions, the lines that don't count yet, how many a member's lines would cover, the chart and the history's sentences. Also accounts.
-- That an amount is read and written alike in every browser, and reads back. Fields and pastes share one reader, and tests try drawn texts and sums in several languages. The compiler refuses a page that calls Stet's functions for writing a number in the browser's language.
-
-## Finding your way
-- share/support.stet counts an offer's support, and share/agreement.stet a proposal's, for both the server and the page. share/coverage.stet turns a line into a sum, and `sums_of` in src/positions.stet says which lines count.
-- src/ is the server. Start with rows.stet and state.stet for what's saved, rules.stet and history_rules.stet for how it may change, and access.stet for who may see it. paste_plans.stet plans a pasted list, pastes.stet saves it, and paste_claims.stet has what its claims say. The .tests files there play scenes with several people.
-- site/ is the page, which starts in site/src/app.stet. It uses Stet's look, data tables and their reader for pasted cells, dialogs, menus, tabs, toasts, tooltips and combobox. The history, and the members' instructions, lines and answers, are plain lists and not data tables, since they're sentences in a fixed order. A list is pasted into a text box and not the data table's grid, which edits rows that are already there. A case's sections are links and not tabs, since each has an address. Stet has no part for charts, so that one is drawn by hand.
-
-Anyone can join, with a code that's mailed to their address. The site's staff and admins manage accounts at /people, and see no cases. Admins give roles, and can demote or disable each other.
+## The page's parts
+The page uses Stet's look, data tables and their reader for pasted cells, dialogs, menus, tabs, toasts, tooltips and combobox. The history, and the members' instructions, lines and answers, are plain lists and not data tables, since they're sentences in a fixed order. A list is pasted into a text box and not the data table's grid, which edits rows that are already there. A case's sections are links and not tabs, since each has an address. Stet has no part for charts, so that one is drawn by hand. AGENTS.md says where the code is.
 
 ## Putting it online
 Stet's pages are experimental. If the saved types have changed, run `stet accept` before a release. Going back to a release from before general instructions takes a backup.
